@@ -1,0 +1,8 @@
+# Excavation Layer Browser
+
+A full-screen terminal program for browsing an excavation's recorded layers.
+
+    stet build
+    tmp/main FOLDER
+
+FOLDER holds contexts.csv, with the columns `context`, `trench`, `type` and `description`.

@@ -1,0 +1,57 @@
+// These tests run the real main on a fake terminal. Time is simulated, so waiting takes no time.
+import sockets { FakeSignals }
+import system { FakeDisk, FakeEnv, FakeLog, FakeStdin, FakeStdout }
+import unix { FakeTerminal }
+
+fn disk_with_records() -> FakeDisk {
+  var disk = FakeDisk.new()
+  disk.files["dig/contexts.csv"] = concat(["context,trench,type\n1,A,floor\n2,A,pit fill\n"])
+  disk
+}
+
+with Env = FakeEnv { vars: Map(), arguments: ["dig"] },
+  Fs, Disk = disk_with_records(),
+  Log = FakeLog.new(),
+  Signals = FakeSignals.new(),
+  Stdin = FakeStdin { input: [], stays_open: true },
+  Stdout, Console = FakeStdout.new(),
+  Terminal = FakeTerminal.new()
+
+test "the records are shown until q, and the terminal is put back" {
+  run_as_written()  // If the q were lost, the program would rightly keep running.
+  Stdin.after(1s, "q")
+  expect main() == 0 and Terminal.mode is :normal
+  expect Stdout.out.contains("floor")
+}
+
+test "Ctrl-C isn't a success" {
+  run_as_written()
+  Stdin.after(1s, "\x03")
+  expect main() == 130
+}
+
+test "the terminal is put back after SIGTERM" {
+  run_as_written()
+  Signals.after(1s, :term)
+  _ = main()
+  expect Terminal.mode is :normal and Signals.exit_signal == :term
+}
+
+test "it says so if there's no terminal" {
+  run_as_written()
+  Terminal.attached = false
+  expect main() == 1 and Log.lines.any(line => line.contains("can't use the terminal"))
+}
+
+test "a missing file is named" {
+  run_as_written()
+  _ = Fs.files.swap_remove("dig/contexts.csv")
+  expect main() == 1 and Log.lines.any(line => line.contains("contexts.csv"))
+}
+
+test "bad records are listed, and the browser doesn't start" {
+  run_as_written()
+  Fs.files["dig/contexts.csv"] = concat(["context,trench\n1,A\n1,B\n"])
+  expect main() == 1 and Stdout.out.is_empty()
+  expect Log.lines[0] == "contexts.csv:3: context 1 is already on line 2"
+}

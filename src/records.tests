@@ -1,0 +1,37 @@
+fn problems_in(files: Files) -> List<Text> {
+  _ = Records.read(files) catch e {
+    return e.problems.map(problem => "{problem.file}:{problem.line}: {problem.message}")
+  }
+
+  []
+}
+
+test "contexts are read by their column names, and sorted by number" {
+  contexts = "\u{feff}Type, Context ,Trench,Supervisor\r\nwall,100,B,RK\r\n,,,\r\nfloor, 09 ,A,\r\n"
+  expect Records.read(Files { contexts }).contexts == [
+    Context { number: Number(9), trench: "A", kind: "floor", description: "" },
+    Context { number: Number(100), trench: "B", kind: "wall", description: "" },
+  ]
+}
+
+test "a spreadsheet's semicolons are accepted" {
+  records = Records.read(Files { contexts: "context;trench;description\n1;A;ash, bone\n" })
+  expect records.contexts[0].description == "ash, bone"
+}
+
+test "every bad context is reported with its line" {
+  contexts = "context,trench\n1,A\n01,B\n2a,A\n3,\n-4,A\n9999999999999999999,A\n5,A,extra\n"
+  expect problems_in(Files { contexts }) == [
+    "contexts.csv:3: context 1 is already on line 2",
+    `contexts.csv:4: "2a" isn't a context number`,
+    `contexts.csv:5: the column "trench" is blank`,
+    `contexts.csv:6: "-4" isn't a context number`,
+    `contexts.csv:7: "9999999999999999999" isn't a context number`,
+    "contexts.csv:8: a row has a different number of cells than the header",
+  ]
+}
+
+test "a missing column is named" {
+  expect problems_in(Files { contexts: "context,area\n1,A\n" })
+    == [`contexts.csv:1: there's no column called "trench"`]
+}
