@@ -1,0 +1,220 @@
+// Follows one-way links between numbered nodes. Every order, date and loop that the browser shows
+// comes from the one search in this module.
+
+pub data Link { from: Size, to: Size }
+
+// A chain is one node or more, each of which is linked to the next.
+pub spec fn is_chain(links: [Link], chain: [Size]) -> Bool {
+  chain.size > 0
+    and every i in 1..chain.size { links.has(Link { from: chain[i - 1], to: chain[i] }) }
+}
+
+pub spec fn connects(links: [Link], chain: [Size], from: Int, to: Int) -> Bool {
+  is_chain(links, chain) and chain[0] == from and chain[chain.size - 1] == to
+}
+
+// `next` has, for each node, the nodes that it's linked to.
+pub type Links { pub readonly all: List<Link>, pub readonly next: List<List<Size>> }
+  claim every link in @all {
+    link.from < @next.size and link.to < @next.size and @next[link.from].has(link.to)
+  }
+  claim every from in 0..@next.size {
+    every to in @next[from] { @all.has(Link { from, to }) }
+  }
+
+pub fn Links.new(node_count: Size, take all: List<Link>) -> Links {
+  require all.all(link => link.from < node_count and link.to < node_count)
+  claim result.all == old all and result.next.size == node_count
+
+  var next = List.filled(node_count, List<Size>())
+  for at, link in all {
+    invariant next.size == node_count
+    invariant every done in all[..at] { next[done.from].has(done.to) }
+    invariant every from in 0..node_count {
+      every to in next[from] { all.has(Link { from, to }) }
+    }
+
+    next[link.from].push(link.to)
+  }
+
+  Links { all, next }
+}
+
+// How a search came to a node: from `starts[start]`, in `steps` links, the last from `previous`.
+pub data Visit { start: Size, steps: Size, previous: Size }
+
+spec fn is_explained(links: [Link], starts: [Size], visits: [Visit?], node: Size) -> Bool {
+  visit = visits[node] else return true
+  if visit.start >= starts.size { return false }
+  if visit.steps == 0 { return starts[visit.start] == node }
+  visit.previous < visits.size
+    and links.has(Link { from: visit.previous, to: node })
+    and visits[visit.previous] is some(before)
+    and before.start == visit.start
+    and before.steps + 1 == visit.steps
+}
+
+// Whether the node was reached from `starts[start]` or from a start that's listed before it.
+pub spec fn is_reached_by(visits: [Visit?], node: Int, start: Int) -> Bool {
+  0 <= node < visits.size and visits[node] is some(visit) and visit.start <= start
+}
+
+spec fn is_followed(visits: [Visit?], link: Link) -> Bool {
+  link.from < visits.size
+    and if visits[link.from] is some(visit) { is_reached_by(visits, link.to, visit.start) }
+}
+
+// For each node, the first of `starts` that leads to it, and the way from there.
+pub type Search {
+  pub readonly links: ProofOnly<List<Link>>,
+  pub readonly starts: List<Size>,
+  pub readonly visits: List<Visit?>,
+}
+  claim every node in 0..@visits.size { is_explained(@links, @starts, @visits, node) }
+  claim every link in @links { is_followed(@visits, link) }
+  claim every at, start in @starts { is_reached_by(@visits, start, at) }
+
+// Searches breadth first from each start in turn. It visits no node twice, so it takes linear time
+// however many starts there are.
+pub fn Links.search(self, take starts: List<Size>) -> Search {
+  require starts.all(start => start < @next.size)
+  claim result.links == @all and result.starts == old starts and result.visits.size == @next.size
+
+  var visits = List<Visit?>.filled(@next.size, none)
+  for at, start in starts {
+    invariant visits.size == @next.size
+    invariant every node in 0..visits.size { is_explained(@all, starts, visits, node) }
+    invariant every node in 0..visits.size {
+      if visits[node] is some(visit) { visit.start < at }
+    }
+
+    invariant every link in @all { is_followed(visits, link) }
+    invariant every done in 0..at { is_reached_by(visits, starts[done], done) }
+
+    if visits[start] is none { @spread(starts, at, edit visits) }
+  }
+
+  Search { links: proof_only(@all), starts, visits }
+}
+
+// Visits all that `starts[start]` leads to, apart from what earlier starts have taken.
+fn Links.spread(self, starts: [Size], start: Size, edit visits: List<Visit?>) {
+  proved require visits.size == @next.size and start < starts.size and starts[start] < visits.size
+  proved require visits[starts[start]] is none
+  proved require every node in 0..visits.size { is_explained(@all, starts, visits, node) }
+  proved require every node in 0..visits.size {
+    if visits[node] is some(visit) { visit.start <= start }
+  }
+
+  proved require every link in @all { is_followed(visits, link) }
+  claim visits.size == @next.size and is_reached_by(visits, starts[start], start)
+  claim every node in 0..visits.size { is_explained(@all, starts, visits, node) }
+  claim every node in 0..visits.size {
+    if (old visits)[node] is not none { visits[node] == (old visits)[node] }
+  }
+
+  claim every node in 0..visits.size {
+    if visits[node] is some(visit) { visit.start <= start }
+  }
+
+  claim every link in @all { is_followed(visits, link) }
+
+  first = starts[start]
+  visits[first] = Visit { start, steps: 0, previous: first }
+  var queue: List<Size> = [first], done: Size = 0
+  while done < queue.size {
+    invariant visits.size == @next.size and done <= queue.size and visits[first] is not none
+    invariant every node in 0..visits.size { is_explained(@all, starts, visits, node) }
+    invariant every node in 0..visits.size {
+      if (old visits)[node] is not none { visits[node] == (old visits)[node] }
+    }
+
+    invariant every node in 0..visits.size {
+      if (old visits)[node] is none and visits[node] is some(visit) {
+        visit.start == start and queue.has(node)
+      }
+    }
+
+    invariant every node in queue {
+      node < visits.size and visits[node] is some(visit) and visit.start == start
+    }
+
+    invariant every at in 0..done {
+      every to in @next[queue[at]] { visits[to] is not none }
+    }
+
+    @step_from(queue[done], starts, edit visits, edit queue)
+    done += 1
+  }
+}
+
+// Visits and queues the nodes that `from` is linked to, unless they've been visited.
+fn Links.step_from(
+  self,
+  from: Size,
+  starts: [Size],
+  edit visits: List<Visit?>,
+  edit queue: List<Size>,
+) {
+  proved require visits.size == @next.size and from < visits.size and visits[from] is not none
+  proved require every node in 0..visits.size { is_explained(@all, starts, visits, node) }
+  claim visits.size == @next.size and (old queue).is_prefix_of(queue)
+  claim every node in 0..visits.size { is_explained(@all, starts, visits, node) }
+  claim every node in 0..visits.size {
+    if (old visits)[node] is not none { visits[node] == (old visits)[node] }
+  }
+
+  claim every node in 0..visits.size {
+    if (old visits)[node] is none and visits[node] is not none { queue.has(node) }
+  }
+
+  claim every at in (old queue).size..queue.size {
+    queue[at] < visits.size and visits[queue[at]]?.start == (old visits)[from]?.start
+  }
+
+  claim every to in @next[from] { visits[to] is not none }
+
+  here = visits[from] else panic("a queued node has been visited")
+  for to in @next[from] {
+    if visits[to] is not none { continue }
+    visits[to] = Visit { start: here.start, steps: here.steps + 1, previous: from }
+    queue.push(to)
+  }
+}
+
+// Returns the chain from a start to this node, or none if no start leads to it.
+pub fn Search.chain_to(self, node: Size) -> List<Size>? {
+  require node < @visits.size
+  claim (result is none) == (@visits[node] is none)
+  claim if result is some(chain) and @visits[node] is some(visit) {
+    visit.start < @starts.size and connects(@links, chain, @starts[visit.start], node)
+  }
+
+  last = try @visits[node]
+  var chain = List.filled(last.steps + 1, node)
+  for step in reverse 0..last.steps {
+    invariant chain.size == last.steps + 1 and chain[last.steps] == node
+    invariant chain[step] < @visits.size
+      and @visits[chain[step]] is some(visit)
+      and visit.start == last.start
+      and visit.steps == step
+    invariant every i in step + 1..chain.size {
+      @links.has(Link { from: chain[i - 1], to: chain[i] })
+    }
+
+    visit = @visits[chain[step + 1]] else panic("a search only passes through what it has visited")
+    chain[step] = visit.previous
+  }
+
+  chain
+}
+
+// A search misses nothing: whatever a chain from a start leads to was reached, from that start or
+// an earlier one.
+pub proof fn misses_nothing(search: Search, start: Size, chain: [Size]) {
+  require start < search.starts.size
+  require is_chain(search.links, chain) and chain[0] == search.starts[start]
+  claim is_reached_by(search.visits, chain[chain.size - 1], start)
+
+  if chain.size > 1 { misses_nothing(search, start, chain[..chain.size - 1]) }
+}
