@@ -1,0 +1,132 @@
+// What the recorded relations say about the order of the contexts, which are known here only by
+// their positions. Links and chains run upward, from the lower context to the upper one.
+import graph
+import ./chains { Link, Links, Search, connects, is_chain }
+
+// A relation is *disputed* if it's part of a loop, and *trusted* otherwise. `levels` tells them
+// apart: it never falls along a relation, so it can't rise along one that's in a loop. Levels are
+// private, since they also rank contexts that no chain connects.
+pub type Strata {
+  pub readonly recorded: Links,
+  pub readonly trusted: Links,
+  trusted_downward: Links,
+  levels: List<Size>,
+}
+  claim @recorded.next.size == @levels.size and @trusted.next.size == @levels.size
+  claim @trusted_downward.next.size == @levels.size
+  claim never_falls(@levels, @recorded.all)
+  claim every link in @trusted.all { @recorded.all.has(link) and rises(@levels, link) }
+  claim every link in @recorded.all {
+    if rises(@levels, link) { @trusted.all.has(link) }
+  }
+
+spec fn never_falls(levels: [Size], links: [Link]) -> Bool {
+  every link in links {
+    link.from < levels.size and link.to < levels.size and levels[link.from] <= levels[link.to]
+  }
+}
+
+spec fn rises(levels: [Size], link: Link) -> Bool {
+  link.from < levels.size and link.to < levels.size and levels[link.from] < levels[link.to]
+}
+
+pub fn Strata.new(count: Size, relations: [Link]) -> Strata {
+  require relations.all(link => link.from < count and link.to < count)
+  claim result.recorded.all == relations and result.recorded.next.size == count
+
+  levels = find_levels(count, relations)
+  trusted = relations.filter(link => levels[link.from] < levels[link.to])
+  Strata {
+    recorded: Links(count, relations),
+    trusted_downward: Links(count, trusted.map(link => Link { from: link.to, to: link.from })),
+    trusted: Links(count, trusted),
+    levels,
+  }
+}
+
+// Contexts share a level exactly when each can be reached from the other. The library doesn't prove
+// that, so the half that the dates rely on is checked here.
+fn find_levels(count: Size, relations: [Link]) -> List<Size> {
+  claim result.size == count and never_falls(result, relations)
+
+  downward = graph.Graph.from_edges(count, relations.map(link => (Int(link.to), Int(link.from))))
+    else panic("the relations are between known contexts, and fewer than 2^30")
+  levels = downward.strongly_connected_components().labels.map(label => Size(label))
+  for link in relations {
+    if levels[link.from] > levels[link.to] { panic("components are numbered from the bottom up") }
+  }
+
+  levels
+}
+
+pub fn Strata.count(self) -> Size { @recorded.next.size }
+
+// Everything that must be later than this context, along with the context itself.
+pub fn Strata.search_up(self, context: Size) -> Search { @trusted.search([context]) }
+
+// The same for what must be earlier. Its chains run downward.
+pub fn Strata.search_down(self, context: Size) -> Search { @trusted_downward.search([context]) }
+
+// What's recorded as lying above itself, in groups whose members are all in loops with each other.
+// Both the groups and their members are in order of position.
+pub fn Strata.tangles(self) -> List<List<Size>> {
+  var by_level = Map<Size, List<Size>>()
+  for context, uppers in @recorded.next {
+    level = @levels[context]
+    if uppers.any(upper => @levels[upper] == level) {
+      by_level.get_or_insert(level, []).push(context)
+    }
+  }
+
+  by_level.values()
+}
+
+// Returns a shortest loop of relations that begins and ends at this context.
+pub fn Strata.loop_through(self, context: Size) -> List<Size>? {
+  require context < @count()
+  claim if result is some(found) {
+    found.size > 1 and connects(@recorded.all, found, context, context)
+  }
+
+  claim every chain: List<Size> {
+    if chain.size > 1 and connects(@recorded.all, chain, context, context) { result is not none }
+  }
+
+  search = @recorded.search([context])
+  closing =
+    @recorded.all.filter(link => link.to == context and search.visits[link.from] is not none)
+  prove every chain: List<Size> {
+    if chain.size > 1 and connects(@recorded.all, chain, context, context) { closing.size > 0 }
+  } by {
+    chains.misses_nothing(search, 0, chain[..chain.size - 1])
+    prove closing.has(Link { from: chain[chain.size - 2], to: context })
+  }
+
+  last = try closing.min_by(link => search.visits[link.from]?.steps else 0)
+  var found = search.chain_to(last.from) else panic("the search reached it")
+  found.push(context)
+  found
+}
+
+proof fn levels_along(levels: [Size], links: [Link], chain: [Size]) {
+  require never_falls(levels, links) and is_chain(links, chain) and chain[0] < levels.size
+  claim chain[chain.size - 1] < levels.size and levels[chain[0]] <= levels[chain[chain.size - 1]]
+  claim if chain.size > 1 and every link in links { rises(levels, link) } {
+    levels[chain[0]] < levels[chain[chain.size - 1]]
+  }
+
+  if chain.size > 1 { levels_along(levels, links, chain[..chain.size - 1]) }
+}
+
+// If trusted relations lead up from one context to another, then no records at all lead back.
+pub proof fn trusted_is_uncontradicted(strata: Strata, up: [Size], back: [Size]) {
+  require is_chain(strata.trusted.all, up) and up.size > 1
+  claim not connects(strata.recorded.all, back, up[up.size - 1], up[0])
+
+  prove strata.trusted.all.has(Link { from: up[0], to: up[1] })
+
+  levels_along(strata.levels, strata.trusted.all, up)
+  if connects(strata.recorded.all, back, up[up.size - 1], up[0]) {
+    levels_along(strata.levels, strata.recorded.all, back)
+  }
+}
