@@ -6,3 +6,4 @@ A full-screen terminal program for browsing an excavation's recorded layers.
     tmp/main FOLDER
 
 FOLDER holds contexts.csv, with the columns `context`, `trench`, `type` and `description`.
+It also holds relations.csv, with the columns `upper` and `lower`.

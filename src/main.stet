@@ -20,7 +20,10 @@ Options is cli.Cli { folder as "FOLDER" }
 const time_to_stop = 5s
 
 fn read_files(folder: Path) -> Files {
-  Files { contexts: io.read_text("{folder}/{records.contexts_file}") }
+  Files {
+    contexts: io.read_text("{folder}/{records.contexts_file}"),
+    relations: io.read_text("{folder}/{records.relations_file}"),
+  }
 }
 
 // Takes over the terminal, runs the view until it ends, and then puts the terminal back.

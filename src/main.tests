@@ -6,6 +6,7 @@ import unix { FakeTerminal }
 fn disk_with_records() -> FakeDisk {
   var disk = FakeDisk.new()
   disk.files["dig/contexts.csv"] = concat(["context,trench,type\n1,A,floor\n2,A,pit fill\n"])
+  disk.files["dig/relations.csv"] = concat(["upper,lower\n1,2\n"])
   disk
 }
 

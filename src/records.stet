@@ -1,4 +1,5 @@
 // The excavation's records, and how they're read from its CSV files.
+import ./chains { Link }
 import ./sheet { BadRow, Problem, Row }
 
 // The number that the excavators gave a context. The code refers to a context by its position in
@@ -7,15 +8,18 @@ pub type Number = distinct Int
 
 pub data Context { number: Number, trench: Text, kind: Text, description: Text }
 
-// The contexts are in order of their numbers.
-pub data Records { contexts: List<Context> }
+pub data Records {
+  contexts: List<Context>,     // in order of their numbers
+  relations: Map<Link, Size>,  // from the lower context to the upper, with the line that says so
+}
 
 // What the files hold.
-pub data Files { contexts: Text }
+pub data Files { contexts: Text, relations: Text }
 
 pub data Unreadable { problems: List<Problem> }
 
 pub const contexts_file = "contexts.csv"
+pub const relations_file = "relations.csv"
 
 pub fn parse_number(text: Str) -> Number? { Number(try Int.of(try text.parse_digits(10))) }
 
@@ -23,8 +27,17 @@ pub fn parse_number(text: Str) -> Number? { Number(try Int.of(try text.parse_dig
 pub fn Records.read(files: Files) -> Records {
   var problems = List<Problem>()
   contexts = read_contexts(files.contexts, edit problems)
+
+  // The other files refer to the contexts, so each mistake so far would be echoed there.
   if not problems.is_empty() { fail Unreadable { problems } }
-  Records { contexts }
+  relations = read_relations(files.relations, contexts, edit problems)
+  if not problems.is_empty() { fail Unreadable { problems } }
+  Records { contexts, relations }
+}
+
+pub fn position_of(contexts: [Context], number: Number) -> Size? {
+  at = contexts.partition_point(context => context.number < number)
+  if contexts.get(at)?.number == number { at } else { none }
 }
 
 fn read_contexts(text: Str, edit problems: List<Problem>) -> List<Context> {
@@ -45,6 +58,24 @@ fn read_contexts(text: Str, edit problems: List<Problem>) -> List<Context> {
   })
 
   contexts.sorted_by(context => context.number)
+}
+
+// A relation that's recorded twice, as on the sheets of both its contexts, counts once.
+fn read_relations(text: Str, contexts: [Context], edit problems: List<Problem>) -> Map<Link, Size> {
+  var relations = Map<Link, Size>()
+  sheet.read_rows(relations_file, text, ["upper", "lower"], edit problems, row => {
+    upper = context_in(row, "upper", contexts)
+    link = Link { from: context_in(row, "lower", contexts), to: upper }
+    if not relations.has(link) { relations[link] = row.line }
+  })
+
+  relations
+}
+
+fn context_in(row: Row, column: Str, contexts: [Context]) -> Size {
+  number = number_in(row, column)
+  position_of(contexts, number)
+    else fail BadRow { message: "context {number} isn't in {contexts_file}" }
 }
 
 fn number_in(row: Row, column: Str) -> Number {

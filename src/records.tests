@@ -1,3 +1,7 @@
+const three_contexts = "context,trench\n30,A\n10,A\n20,B\n"
+
+fn only_contexts(contexts: Str) -> Files { Files { contexts, relations: "upper,lower\n" } }
+
 fn problems_in(files: Files) -> List<Text> {
   _ = Records.read(files) catch e {
     return e.problems.map(problem => "{problem.file}:{problem.line}: {problem.message}")
@@ -8,20 +12,20 @@ fn problems_in(files: Files) -> List<Text> {
 
 test "contexts are read by their column names, and sorted by number" {
   contexts = "\u{feff}Type, Context ,Trench,Supervisor\r\nwall,100,B,RK\r\n,,,\r\nfloor, 09 ,A,\r\n"
-  expect Records.read(Files { contexts }).contexts == [
+  expect Records.read(only_contexts(contexts)).contexts == [
     Context { number: Number(9), trench: "A", kind: "floor", description: "" },
     Context { number: Number(100), trench: "B", kind: "wall", description: "" },
   ]
 }
 
 test "a spreadsheet's semicolons are accepted" {
-  records = Records.read(Files { contexts: "context;trench;description\n1;A;ash, bone\n" })
+  records = Records.read(only_contexts("context;trench;description\n1;A;ash, bone\n"))
   expect records.contexts[0].description == "ash, bone"
 }
 
 test "every bad context is reported with its line" {
   contexts = "context,trench\n1,A\n01,B\n2a,A\n3,\n-4,A\n9999999999999999999,A\n5,A,extra\n"
-  expect problems_in(Files { contexts }) == [
+  expect problems_in(only_contexts(contexts)) == [
     "contexts.csv:3: context 1 is already on line 2",
     `contexts.csv:4: "2a" isn't a context number`,
     `contexts.csv:5: the column "trench" is blank`,
@@ -32,6 +36,21 @@ test "every bad context is reported with its line" {
 }
 
 test "a missing column is named" {
-  expect problems_in(Files { contexts: "context,area\n1,A\n" })
+  expect problems_in(only_contexts("context,area\n1,A\n"))
     == [`contexts.csv:1: there's no column called "trench"`]
+}
+
+test "a relation runs from the lower context to the upper, and a repeat counts once" {
+  relations = "lower,upper\n30,10\n20,20\n30,10\n"
+  expect Records.read(Files { contexts: three_contexts, relations }).relations
+    == Map.of_pairs([(Link { from: 2, to: 0 }, Size(2)), (Link { from: 1, to: 1 }, Size(3))])
+}
+
+test "a relation with an unknown context is refused" {
+  relations = "upper,lower\n10,25\n99,10\n10,\n"
+  expect problems_in(Files { contexts: three_contexts, relations }) == [
+    "relations.csv:2: context 25 isn't in contexts.csv",
+    "relations.csv:3: context 99 isn't in contexts.csv",
+    `relations.csv:4: the column "lower" is blank`,
+  ]
 }

@@ -26,6 +26,7 @@ fn main() {
 
   io.make_folders("dig")
   io.save("dig/contexts.csv", "context,trench,type\n1,A,floor\n2,A,pit fill\n")
+  io.save("dig/relations.csv", "upper,lower\n1,2\n")
   :started(child) = exec.start("{program} dig", options) else panic("it didn't start")
   terminal = Exec.stream(child, :input) else panic("it has no terminal")
   var screen = tui.Pane.new(80, 24, 0)
