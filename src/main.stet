@@ -23,7 +23,12 @@ fn read_files(folder: Path) -> Files {
   Files {
     contexts: io.read_text("{folder}/{records.contexts_file}"),
     relations: io.read_text("{folder}/{records.relations_file}"),
+    finds: read_if_there("{folder}/{records.finds_file}"),
   }
+}
+
+fn read_if_there(file: Path) -> Text? {
+  io.read_text(file) catch io.Error { reason: :missing, .. } { none }
 }
 
 // Takes over the terminal, runs the view until it ends, and then puts the terminal back.

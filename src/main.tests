@@ -56,3 +56,9 @@ test "bad records are listed, and the browser doesn't start" {
   expect main() == 1 and Stdout.out.is_empty()
   expect Log.lines[0] == "contexts.csv:3: context 1 is already on line 2"
 }
+
+test "a file of finds that can't be read isn't taken for a missing one" {
+  run_as_written()
+  Fs.files["dig/finds.csv"] = [0xff]
+  expect main() == 1 and Log.lines.any(line => line.contains("finds.csv"))
+}

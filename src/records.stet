@@ -1,6 +1,7 @@
 // The excavation's records, and how they're read from its CSV files.
 import ./chains { Link }
 import ./sheet { BadRow, Problem, Row }
+import ./years { Range, Year }
 
 // The number that the excavators gave a context. The code refers to a context by its position in
 // `Records.contexts` instead, and this type keeps the two apart.
@@ -8,18 +9,22 @@ pub type Number = distinct Int
 
 pub data Context { number: Number, trench: Text, kind: Text, description: Text }
 
+pub data Find { label: Text, context: Size, kind: Text, made: Range, description: Text }
+
 pub data Records {
   contexts: List<Context>,     // in order of their numbers
   relations: Map<Link, Size>,  // from the lower context to the upper, with the line that says so
+  finds: List<Find>,
 }
 
-// What the files hold.
-pub data Files { contexts: Text, relations: Text }
+// What the files hold. A site with no finds needs no file for them.
+pub data Files { contexts: Text, relations: Text, finds: Text? = none }
 
 pub data Unreadable { problems: List<Problem> }
 
 pub const contexts_file = "contexts.csv"
 pub const relations_file = "relations.csv"
+pub const finds_file = "finds.csv"
 
 pub fn parse_number(text: Str) -> Number? { Number(try Int.of(try text.parse_digits(10))) }
 
@@ -31,8 +36,9 @@ pub fn Records.read(files: Files) -> Records {
   // The other files refer to the contexts, so each mistake so far would be echoed there.
   if not problems.is_empty() { fail Unreadable { problems } }
   relations = read_relations(files.relations, contexts, edit problems)
+  finds = if files.finds is some(text) { read_finds(text, contexts, edit problems) } else { [] }
   if not problems.is_empty() { fail Unreadable { problems } }
-  Records { contexts, relations }
+  Records { contexts, relations, finds }
 }
 
 pub fn position_of(contexts: [Context], number: Number) -> Size? {
@@ -70,6 +76,45 @@ fn read_relations(text: Str, contexts: [Context], edit problems: List<Problem>) 
   })
 
   relations
+}
+
+// The columns for dates are required, so that a misspelled heading can't leave every find undated.
+fn read_finds(text: Str, contexts: [Context], edit problems: List<Problem>) -> List<Find> {
+  var finds = List<Find>()
+  sheet.read_rows(
+    finds_file,
+    text,
+    ["find", "context", "kind", "from", "to"],
+    edit problems,
+    row => {
+      finds.push(Find {
+        label: row.required("find"),
+        context: context_in(row, "context", contexts),
+        kind: row.required("kind"),
+        made: range_in(row),
+        description: row.optional("description"),
+      })
+    },
+  )
+
+  finds
+}
+
+fn range_in(row: Row) -> Range {
+  range = Range { from: year_in(row, "from"), to: year_in(row, "to") }
+  if range.from is some(from) and range.to is some(to) and to < from {
+    fail BadRow { message: "the range runs backward, from {years.text(from)} to {years.text(to)}" }
+  }
+
+  range
+}
+
+fn year_in(row: Row, column: Str) -> Year? {
+  cell = row.optional(column)
+  if cell.is_empty() { return none }
+  year = years.parse(cell)
+    else fail BadRow { message: "\"{cell}\" isn't a year, such as 2600 BCE or 150 CE" }
+  year
 }
 
 fn context_in(row: Row, column: Str, contexts: [Context]) -> Size {

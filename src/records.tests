@@ -54,3 +54,43 @@ test "a relation with an unknown context is refused" {
     `relations.csv:4: the column "lower" is blank`,
   ]
 }
+
+fn with_finds(finds: Str) -> Files { Files { ..only_contexts(three_contexts), finds } }
+
+test "a find may have a whole date range, half of one or none" {
+  finds = Records.read(with_finds("""
+    find,context,kind,from,to
+    S1,20,seal,2600 BCE,2450 BCE
+    P1,10,pottery,1900 BCE,
+    B1,30,bead,,
+    """)).finds
+  expect finds.map(find => (find.label, find.context, find.kind, find.made)) == [
+    ("S1", 1, "seal", Range { from: -2600, to: -2450 }),
+    ("P1", 0, "pottery", Range { from: -1900 }),
+    ("B1", 2, "bead", Range {}),
+  ]
+}
+
+test "a doubtful date is refused, and never taken for no date" {
+  expect problems_in(with_finds("""
+    find,context,kind,from,to
+    S1,20,seal,2600,2450 BCE
+    S2,20,seal,2450 BCE,2600 BCE
+    S3,21,seal,,
+    """))
+    == [
+      `finds.csv:2: "2600" isn't a year, such as 2600 BCE or 150 CE`,
+      "finds.csv:3: the range runs backward, from 2450 BCE to 2600 BCE",
+      "finds.csv:4: context 21 isn't in contexts.csv",
+    ]
+  expect problems_in(with_finds("find,context,kind,form,to\n"))
+    == [`finds.csv:1: there's no column called "from"`]
+}
+
+test "any text is either read or refused" (text: Text, file: Int) {
+  _ = problems_in(match file.floor_mod(3) {
+    0 => only_contexts("context,trench\n{text}")
+    1 => Files { contexts: three_contexts, relations: text }
+    else => with_finds("find,context,kind,from,to\nS1,10,seal,{text}")
+  })
+}
