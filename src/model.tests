@@ -43,3 +43,12 @@ pub fn mostly_consistent(pairs: [Pair], mistakes: Spot) -> List<Pair> {
 
   kept
 }
+
+// With so few years, finds often tie.
+pub type FewYears = Int where -3 <= it <= 2 and it != 0
+pub data Buried { spot: Spot, year: FewYears? }
+
+pub fn earliest(pairs: [Pair], finds: [Buried], spot: Int) -> Int? {
+  beneath = finds.filter(find => find.spot == spot or leads_up(pairs, find.spot, spot))
+  beneath.filter_map(find => find.year.map(year => Int(year))).max()
+}

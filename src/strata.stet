@@ -4,8 +4,8 @@ import graph
 import ./chains { Link, Links, Search, connects, is_chain }
 
 // A relation is *disputed* if it's part of a loop, and *trusted* otherwise. `levels` tells them
-// apart: it never falls along a relation, so it can't rise along one that's in a loop. Levels are
-// private, since they also rank contexts that no chain connects.
+// apart: it never falls along a relation, so it can't rise along one that's in a loop. Levels also
+// rank contexts that no chain connects, so they must never be shown as an order.
 pub type Strata {
   pub readonly recorded: Links,
   pub readonly trusted: Links,
@@ -60,6 +60,9 @@ fn find_levels(count: Size, relations: [Link]) -> List<Size> {
 }
 
 pub fn Strata.count(self) -> Size { @recorded.next.size }
+
+// For breaking ties only. A context is higher than all that must be earlier than it.
+pub fn Strata.height(self, context: Size) -> Size { @levels[context] }
 
 // Everything that must be later than this context, along with the context itself.
 pub fn Strata.search_up(self, context: Size) -> Search { @trusted.search([context]) }

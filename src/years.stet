@@ -1,7 +1,7 @@
 // Calendar years, as archaeologists write them.
 
 // A year BCE is negative, so a later year is always greater.
-pub type Year = Int where it != 0
+pub type Year = Int where it != 0 and it > Int.min_value()
 
 // The era is required, since a bare 2600 at a Harappan site almost certainly isn't 2600 CE.
 pub fn parse(text: Str) -> Year? {
@@ -22,7 +22,7 @@ pub fn parse(text: Str) -> Year? {
 
 pub fn text(year: Year) -> Text { "{digits_of(year)} {era_of(year)}" }
 
-fn digits_of(year: Year) -> Text { "{year}".trim_prefix("-") }
+fn digits_of(year: Year) -> Text { "{year.abs()}" }
 
 fn era_of(year: Year) -> Str {
   if year < 0 { "BCE" } else { "CE" }
