@@ -1,10 +1,59 @@
 // Where the researcher is, and how they move. This module knows nothing about the screen.
-import ./records { Records }
+import ./page { Page, Standing }
+import ./site { Site }
 
 pub type App {
   // The screen's library copies the App for every key, so whatever is large is Frozen.
-  pub readonly records: Frozen<Records>,
-  pub selected: Size = 0,
+  pub readonly site: Frozen<Site>,
+  pub readonly page: Frozen<Page>? = none,
+  pub readonly shows_all: Bool = false,
+  pub selected: Size = 0,  // in the list of contexts
+  pub cursor: Size = 0,    // in the page's rows
+  pub notice: Text = "",
+  trail: List<Size> = [],  // the pages that led to this one
 }
 
-pub fn App.new(take records: Records) -> App { App { records: Frozen.of(records) } }
+pub fn App.new(take site: Site) -> App { App { site: Frozen.of(site) } }
+
+pub fn App.open(edit self, context: Size) {
+  if @page?.context is some(current) and current != context { @trail.push(current) }
+  @show_page(context)
+}
+
+pub fn App.go_back(edit self) {
+  if @trail.pop() is some(previous) { @show_page(previous) } else { @close_page() }
+}
+
+pub fn App.close_page(edit self) { (@page, @trail) = (none, []) }
+
+pub fn App.toggle_shows_all(edit self) {
+  @shows_all = not @shows_all
+  if @page?.context is some(current) { @show_page(current) }
+}
+
+fn App.show_page(edit self, context: Size) {
+  opened = Page(@site.value, context, @shows_all)
+  @cursor = opened.own_row
+  @page = Frozen.of(opened)
+}
+
+pub table Direction | standing: Standing | word: Str {
+  up                | :directly_later    | "above"
+  down              | :directly_earlier  | "below"
+}
+
+// Opens the context that's directly later or earlier. If there are several, the researcher chooses.
+pub fn App.walk(edit self, direction: Direction) {
+  current = @page else return
+  number = @site.records.contexts[current.context].number
+  choices = current.rows.filter(row => row.standing == direction.standing)
+  match choices {
+    [] => @notice = "Nothing is known to lie {direction.word} {number}."
+    [only] => @open(only.context)
+    else => {
+      nearest = if direction is :up { choices[choices.size - 1] } else { choices[0] }
+      @cursor = current.rows.find(nearest) else panic("it's one of the rows")
+      @notice = "{choices.size} contexts lie directly {direction.word} {number}. Choose one and press Enter."
+    }
+  }
+}

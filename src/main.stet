@@ -9,6 +9,7 @@ import terminal
 import extra/term_ui as ui
 import ./app { App }
 import ./records { Files, Records }
+import ./site { Site }
 import ./view
 
 // Browses the layers of an excavation, whose records are the CSV files in FOLDER.
@@ -55,7 +56,7 @@ fn main() -> u8 {
     return io.report(1, "layers: the records can't be loaded until that is mended")
   }
 
-  var app = App.new(loaded)
+  var app = App(Site(loaded))
   ending = run_on_screen(edit app) catch e {
     return io.report(1, "layers: can't use the terminal: {e}")
   }

@@ -5,7 +5,7 @@ import ./chains { Link, Links, Search, connects, is_chain }
 
 // A relation is *disputed* if it's part of a loop, and *trusted* otherwise. `levels` tells them
 // apart: it never falls along a relation, so it can't rise along one that's in a loop. Levels also
-// rank contexts that no chain connects, so they must never be shown as an order.
+// rank contexts that no chain connects, so a difference in level says nothing about age.
 pub type Strata {
   pub readonly recorded: Links,
   pub readonly trusted: Links,
@@ -61,8 +61,15 @@ fn find_levels(count: Size, relations: [Link]) -> List<Size> {
 
 pub fn Strata.count(self) -> Size { @recorded.next.size }
 
-// For breaking ties only. A context is higher than all that must be earlier than it.
+// For sorting only. A context is higher than all that must be earlier than it.
 pub fn Strata.height(self, context: Size) -> Size { @levels[context] }
+
+// The disputed relations in which this context is the upper or the lower one.
+pub fn Strata.disputed_at(self, context: Size) -> List<Link> {
+  @recorded.all.filter(
+    link => (link.from == context or link.to == context) and @levels[link.from] == @levels[link.to]
+  )
+}
 
 // Everything that must be later than this context, along with the context itself.
 pub fn Strata.search_up(self, context: Size) -> Search { @trusted.search([context]) }

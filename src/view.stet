@@ -1,28 +1,40 @@
-// What the screen shows, and what each key does.
-import extra/term_ui as ui
-import ./app { App }
+// What the screen shows, and what each key does. Each screen has a part of its own.
+part list_view, page_view
 
-const list_columns = [
-  ui.TableColumn { title: "Context", width: :fit },
-  ui.TableColumn { title: "Trench", width: :at_most(10) },
-  ui.TableColumn { title: "Type", width: :at_most(14) },
-  ui.TableColumn { title: "Description" },
-]
+import extra/term_ui as ui
+import extra/tui { Style }
+import ./app { App }
+import ./page { Page, Standing }
+import ./site { Site }
+
+const heading = Style { bold: true }
+const warning = Style { color: :red, bold: true }
 
 // This runs again after every key, so the state changes only inside a handler.
 pub fn show(edit app: App) {
-  contexts = app.records.contexts
-  selected = ui.table_list("contexts", list_columns, contexts.size, app.selected, (row, column) => {
-    context = contexts[row]
-    ui.label(match column {
-      0 => "{context.number}"
-      1 => context.trench
-      2 => context.kind
-      else => context.description
-    })
+  // A notice lasts until the next key.
+  ui.intercept_keys(_ => {
+    app.notice.clear()
+    false
   })
 
-  app.selected = selected
+  current = copy app.page
+  if current is some(open_page) {
+    page_screen(edit app, open_page.value)
+  } else {
+    list_screen(edit app)
+  }
+
   if ui.is_pressed(:char('q'), help: "quit") { ui.quit() }
-  ui.key_help()
+  if app.notice.is_empty() {
+    ui.key_help()
+  } else {
+    ui.text(app.notice, style: Style { color: :yellow })
+  }
+}
+
+// A context's number and type, as in "104 floor".
+fn name_of(site: Site, context: Size) -> Text {
+  record = site.records.contexts[context]
+  "{record.number} {record.kind}".trim_end()
 }

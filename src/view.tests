@@ -1,12 +1,74 @@
 // A Session runs the view with no terminal.
-import ./records { Files, Records }
+import ./fixtures
 
-test "the list shows every context, and the arrows move through it" {
-  contexts = "context,trench,type,description\n2,B,wall,Baked brick\n1,A,floor,Rammed clay\n"
-  var app = App.new(Records.read(Files { contexts, relations: "upper,lower" }))
-  var session = ui.Session.new((80, 24))
-  session.send_keys("\x1b[B")
-  frame = session.render((edit provider) => with ui.View = edit provider { show(edit app) })
-  expect frame.text().contains("Rammed clay")
-  expect ui.highlighted_text(frame).words().list() == ["2", "B", "wall", "Baked", "brick"]
+const up = "\x1b[A"
+const down = "\x1b[B"
+const escape = "\x1b"
+
+fn render(edit session: ui.Session, edit app: App) -> tui.Frame {
+  session.render((edit provider) => with ui.View = edit provider { show(edit app) })
+}
+
+fn frame_of(take app: App, keys: [Str]) -> tui.Frame {
+  var state = app, session = ui.Session.new((80, 24))
+  for group in keys { session.send_keys(group) }
+  render(edit session, edit state)
+}
+
+// The example site's list, after these keys.
+fn list_after(keys: [Str]) -> Text { frame_of(App(fixtures.example_site()), keys).text() }
+
+// The screen after these keys are typed on the page of one of the example's contexts.
+fn page_after(number: Int, keys: [Str]) -> Text {
+  var state = App(fixtures.example_site())
+  state.open(
+    state.site.records.contexts.find_where(context => Int(context.number) == number)
+      else panic("the example has no such context")
+  )
+  frame_of(state, keys).text()
+}
+
+// Whether the screen has these phrases in this order, however they're spaced.
+fn shows(screen: Str, phrases: [Str]) -> Bool {
+  squeezed = screen.words().list().join(" ")
+  var rest: Str = squeezed
+  for phrase in phrases { rest = rest.cut_text(phrase).1 else return false }
+  true
+}
+
+test "Enter opens the context that's selected in the list" {
+  expect shows(list_after([]), ["100 A topsoil", "Wind-blown silt", "101 A pit fill"])
+  expect list_after([down, "\r"]).starts_with("Context 101 pit fill, trench A")
+}
+
+test "a page lists what's directly above and below, and a adds the rest" {
+  direct = page_after(104, [])
+  expect shows(direct, ["4 later, 8 earlier", "↑ above 103", "● here 104", "↓ below 105"])
+  expect shows(direct, ["↓ below 106"]) and not shows(direct, ["⇣"])
+  expect shows(page_after(104, ["a"]), ["⇡ later 100", "↑ above 103", "⇣ earlier 112"])
+}
+
+test "u and d walk up and down, and stop at the ends" {
+  expect page_after(104, ["uu"]).starts_with("Context 102")
+  expect page_after(109, ["dd"]).starts_with("Context 111")
+  expect shows(page_after(101, ["uu"]), ["Context 100", "Nothing is known to lie above 100."])
+  expect not shows(page_after(101, ["uu", down]), ["Nothing is known"])
+}
+
+test "where the way forks, the researcher chooses" {
+  expect shows(page_after(104, ["d"]), ["Context 104", "2 contexts lie directly below 104."])
+  chosen = [page_after(104, ["d\r"]), page_after(104, ["d", down, "\r"])]
+  expect chosen.map(screen => Text(screen[..11])).sorted() == ["Context 105", "Context 106"]
+  expect page_after(104, [up, "\r"]).starts_with("Context 103")
+}
+
+test "a disputed relation is listed, but isn't walked as if it were known" {
+  expect shows(page_after(302, []), ["0 later, 0 earlier", "? above 301", "? below 303"])
+  expect page_after(302, ["u"]).starts_with("Context 302")
+}
+
+test "b retraces the walk, and Esc goes straight to the list" {
+  expect page_after(104, ["uub"]).starts_with("Context 103")
+  expect page_after(104, ["uubbb"]) == list_after([])
+  expect page_after(104, ["uu", escape]) == list_after([])
 }

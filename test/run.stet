@@ -31,6 +31,8 @@ fn main() {
   terminal = Exec.stream(child, :input) else panic("it has no terminal")
   var screen = tui.Pane.new(80, 24, 0)
   wait_for(terminal, edit screen, "pit fill")
+  terminal.add("\rd".bytes)
+  wait_for(terminal, edit screen, "Context 2 pit fill")
   terminal.add("q".bytes)
 
   // Read to the end, since it can't end while the terminal's buffer is full.

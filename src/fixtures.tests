@@ -1,0 +1,38 @@
+// Sites for the other tests to use.
+import ./chains { Link }
+import ./model { Buried, Pair, site_size }
+import ./records { Context, Files, Find, Number, Records }
+import ./site { Site }
+import ./years { Range, Year }
+
+const example_contexts: Str = embed "../example/contexts.csv"
+const example_relations: Str = embed "../example/relations.csv"
+const example_finds: Str = embed "../example/finds.csv"
+
+pub fn example_site() -> Site {
+  Site(Records.read(Files {
+    contexts: example_contexts,
+    relations: example_relations,
+    finds: example_finds,
+  }))
+}
+
+// A site of the model's size, in which each context's number is its position.
+pub fn small_site(pairs: [Pair], finds: [Buried]) -> Site {
+  Site(Records {
+    contexts: List.filled_by(site_size, at => Context {
+      number: Number(at),
+      trench: "A",
+      kind: "",
+      description: "",
+    }),
+    relations: Map.of(pairs, pair => (Link { from: pair.lower, to: pair.upper }, Size(2))),
+    finds: finds.map(find => Find {
+      label: "",
+      context: find.spot,
+      kind: "",
+      made: Range { from: find.year.map(year => Year(year)), to: 500 },
+      description: "",
+    }),
+  })
+}

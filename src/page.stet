@@ -1,0 +1,63 @@
+// What a context's page has on it. It's worked out once, when the page is opened.
+import ./chains { Search }
+import ./site { Site }
+
+// How another context stands to the page's own.
+pub table Standing | is_disputed: Bool {
+  later            | false
+  directly_later   | false
+  disputed_later   | true
+  itself           | false
+  disputed_earlier | true
+  directly_earlier | false
+  earlier          | false
+}
+
+pub data Row { context: Size, standing: Standing }
+
+pub data Page {
+  context: Size,
+  rows: List<Row>,  // from the top down
+  own_row: Size,
+  later_count: Size,
+  earlier_count: Size,
+}
+
+// Lists the contexts that are directly above and below, or with `shows_all`, every context that
+// must be later or earlier.
+pub fn Page.new(site: Site, context: Size, shows_all: Bool) -> Page {
+  later = rows_of(site, site.strata.search_up(context), :directly_later, :later)
+  earlier = rows_of(site, site.strata.search_down(context), :directly_earlier, :earlier)
+  disputed = site.strata.disputed_at(context)
+
+  var rows = later.filter(row => shows_all or row.standing is :directly_later)
+  for link in disputed {
+    if link.from == context {
+      rows.push(Row { context: link.to, standing: :disputed_later })
+    }
+  }
+
+  own_row = rows.size
+  rows.push(Row { context, standing: :itself })
+  for link in disputed {
+    if link.to == context {
+      rows.push(Row { context: link.from, standing: :disputed_earlier })
+    }
+  }
+
+  rows += earlier.filter(row => shows_all or row.standing is :directly_earlier)
+  Page { context, rows, own_row, later_count: later.size, earlier_count: earlier.size }
+}
+
+// Sorts by height, so that no context is listed above one that must be later than it.
+fn rows_of(site: Site, search: Search, direct: Standing, indirect: Standing) -> List<Row> {
+  var rows = List<Row>()
+  for context, visit in search.visits {
+    if visit?.steps is some(steps) and steps > 0 {
+      rows.push(Row { context, standing: if steps == 1 { direct } else { indirect } })
+    }
+  }
+
+  rows.sort_by_int(row => -site.strata.height(row.context))
+  rows
+}
