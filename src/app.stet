@@ -9,6 +9,7 @@ pub type App {
   pub readonly shows_all: Bool = false,
   pub selected: Size = 0,  // in the list of contexts
   pub cursor: Size = 0,    // in the page's rows
+  pub evidence_cursor: Size = 0,
   pub notice: Text = "",
   trail: List<Size> = [],  // the pages that led to this one
 }
@@ -34,6 +35,7 @@ pub fn App.toggle_shows_all(edit self) {
 fn App.show_page(edit self, context: Size) {
   opened = Page(@site.value, context, @shows_all)
   @cursor = opened.own_row
+  @evidence_cursor = 0
   @page = Frozen.of(opened)
 }
 

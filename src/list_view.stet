@@ -5,6 +5,7 @@ const list_columns = [
   ui.TableColumn { title: "Context", width: :fit },
   ui.TableColumn { title: "Trench", width: :at_most(10) },
   ui.TableColumn { title: "Type", width: :at_most(14) },
+  ui.TableColumn { title: "Not before", width: :fit },
   ui.TableColumn { title: "Description" },
 ]
 
@@ -16,6 +17,7 @@ fn list_screen(edit app: App) {
       0 => "{context.number}"
       1 => context.trench
       2 => context.kind
+      3 => earliest_cell(app.site.value, row)
       else => context.description
     })
   })

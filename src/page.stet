@@ -1,6 +1,9 @@
 // What a context's page has on it. It's worked out once, when the page is opened.
 import ./chains { Search }
+import ./dating { Evidence }
+import ./records { Find }
 import ./site { Site }
+import ./years { Year }
 
 // How another context stands to the page's own.
 pub table Standing | is_disputed: Bool {
@@ -21,6 +24,9 @@ pub data Page {
   own_row: Size,
   later_count: Size,
   earlier_count: Size,
+  evidence: Evidence?,
+  uncounted_find: Size?,
+  finds: List<Size>,  // those in this context
 }
 
 // Lists the contexts that are directly above and below, or with `shows_all`, every context that
@@ -46,7 +52,27 @@ pub fn Page.new(site: Site, context: Size, shows_all: Bool) -> Page {
   }
 
   rows += earlier.filter(row => shows_all or row.standing is :directly_earlier)
-  Page { context, rows, own_row, later_count: later.size, earlier_count: earlier.size }
+
+  var finds = List<Size>()
+  for at, find in site.records.finds {
+    if find.context == context { finds.push(at) }
+  }
+
+  Page {
+    context,
+    rows,
+    own_row,
+    later_count: later.size,
+    earlier_count: earlier.size,
+    evidence: site.evidence(context),
+    uncounted_find: site.uncounted_find(context),
+    finds,
+  }
+}
+
+// A find is residual if it was already old when its layer formed.
+pub fn is_residual(find: Find, earliest: Year?) -> Bool {
+  find.made.to is some(latest_made) and earliest is some(limit) and latest_made < limit
 }
 
 // Sorts by height, so that no context is listed above one that must be later than it.

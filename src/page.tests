@@ -36,3 +36,17 @@ test "a page lists what the model does" (
     expect not page.rows[at..].any(below => model.leads_up(trusted, row.context, below.context))
   }
 }
+
+test "a find is residual only if its whole range is before the layer's limit" {
+  find = Find {
+    label: "P",
+    context: 0,
+    kind: "pot",
+    made: years.Range { from: -30, to: -20 },
+    description: "",
+  }
+
+  expect is_residual(find, -19)
+  expect not is_residual(find, each(-20, -30))
+  expect not is_residual(Find { ..find, made: years.Range { from: -30 } }, -19)
+}

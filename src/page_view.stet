@@ -21,8 +21,17 @@ fn page_screen(edit app: App, shown: Page) {
     ui.column(height: :at_most(3), () => ui.text(record.description))
   }
 
+  earliest_date(app.site.value, shown)
+
   // Each page is a component of its own, so that its focus and scrolling start afresh.
-  ui.component("page {shown.context}", () => sequence_panel(edit app, shown))
+  ui.component("page {shown.context}", () => {
+    ui.row(() => {
+      sequence_panel(edit app, shown)
+      if shown.evidence is some(evidence) { evidence_panel(edit app, evidence) }
+    })
+
+    if not shown.finds.is_empty() { finds_panel(app.site.value, shown) }
+  })
 
   if ui.is_pressed(:char('u'), help: "up") { app.walk(:up) }
   if ui.is_pressed(:char('d'), help: "down") { app.walk(:down) }
@@ -34,27 +43,86 @@ fn page_screen(edit app: App, shown: Page) {
   if ui.is_pressed(:escape, help: "list") { app.close_page() }
 }
 
+fn earliest_date(site: Site, shown: Page) {
+  if shown.evidence is some(evidence) {
+    ui.styled_text([
+      Run { text: "Earliest date: {years.text(evidence.year)}", style: dated },
+      Run { text: ", set by {citation(site, evidence.find)}." },
+    ])
+  } else {
+    ui.text("Earliest date: unknown. No datable find is known to be in it or below it.")
+  }
+
+  if shown.uncounted_find is some(find) {
+    ui.text(
+      "Not counted, as it's connected only through a loop: {citation(site, find)}.",
+      style: caution,
+    )
+  }
+}
+
+fn citation(site: Site, at: Size) -> Text {
+  find = site.records.finds[at]
+  "{find.kind} {find.label} ({find.made.text()}) in {site.records.contexts[find.context].number}"
+}
+
 fn sequence_panel(edit app: App, shown: Page) {
-  site = app.site
-  ui.panel(
-    "Sequence: {shown.later_count} later, {shown.earlier_count} earlier",
-    width: :fill,
-    () => {
-      app.cursor = ui.list("sequence", shown.rows.size, app.cursor, at => {
-        row = shown.rows[at]
-        style = if row.standing.is_disputed {
-          warning
-        } else {
-          Style { bold: row.standing is :itself }
-        }
+  site = copy app.site
+  title = "Sequence: {shown.later_count} later, {shown.earlier_count} earlier"
+  ui.panel(title, width: :fill, () => {
+    app.cursor = ui.list("sequence", shown.rows.size, app.cursor, at => {
+      sequence_row(site.value, shown.rows[at])
+    })
 
-        ui.row(gap: 1, style: style, () => {
-          ui.label(standing_label(row.standing), width: :fixed(9))
-          ui.label(name_of(site.value, row.context), width: :fill)
-        })
+    // A list can't help putting its rows in an order, which the records may not support.
+    if shown.own_row > 1 or shown.rows.size - shown.own_row > 2 {
+      ui.text(
+        "Each row is compared with {site.records.contexts[shown.context].number} only.",
+        style: muted,
+      )
+    }
+
+    if ui.is_pressed(:enter, help: "open") { app.open(shown.rows[app.cursor].context) }
+  })
+}
+
+fn sequence_row(site: Site, row: page.Row) {
+  style = if row.standing.is_disputed { warning } else { Style { bold: row.standing is :itself } }
+  ui.row(gap: 1, style: style, () => {
+    ui.label(standing_label(row.standing), width: :fixed(9))
+    ui.label(name_of(site, row.context), width: :fill)
+    ui.label(earliest_cell(site, row.context))
+  })
+}
+
+// Reads downward, from this context to the find that dates it.
+fn evidence_panel(edit app: App, evidence: Evidence) {
+  site = copy app.site
+  chain = evidence.chain
+  find = site.records.finds[evidence.find]
+  ui.panel("Chain of evidence", width: :fill, () => {
+    app.evidence_cursor = ui.list("evidence", chain.size, app.evidence_cursor, step => {
+      name = name_of(site.value, chain[chain.size - 1 - step])
+      ui.label(if step == 0 { name } else { "lies above {name}" })
+      if step == chain.size - 1 {
+        ui.text("holds {find.kind} {find.label}, {find.made.text()}", style: dated)
+      }
+    })
+
+    if ui.is_pressed(:enter, help: "open") { app.open(chain[chain.size - 1 - app.evidence_cursor]) }
+  })
+}
+
+fn finds_panel(site: Site, shown: Page) {
+  ui.panel("Finds: {shown.finds.size}", height: :fixed(min(shown.finds.size, 4) + 2), () => {
+    ui.scroll_list("finds", shown.finds.size, at => {
+      find = site.records.finds[shown.finds[at]]
+      ui.row(gap: 2, () => {
+        ui.label("{find.kind} {find.label}, {find.made.text()}")
+        if shown.evidence?.find == shown.finds[at] { ui.label("sets the date", style: dated) }
+        if page.is_residual(find, shown.evidence?.year) { ui.label("residual", style: caution) }
+        ui.label(find.description, style: muted, width: :fill)
       })
-
-      if ui.is_pressed(:enter, help: "open") { app.open(shown.rows[app.cursor].context) }
-    },
-  )
+    })
+  })
 }

@@ -2,12 +2,17 @@
 part list_view, page_view
 
 import extra/term_ui as ui
-import extra/tui { Style }
+import extra/tui { Run, Style }
 import ./app { App }
+import ./dating { Evidence }
 import ./page { Page, Standing }
 import ./site { Site }
+import ./years
 
 const heading = Style { bold: true }
+const muted = Style { dim: true }
+const dated = Style { color: :green, bold: true }
+const caution = Style { color: :yellow }
 const warning = Style { color: :red, bold: true }
 
 // This runs again after every key, so the state changes only inside a handler.
@@ -26,15 +31,16 @@ pub fn show(edit app: App) {
   }
 
   if ui.is_pressed(:char('q'), help: "quit") { ui.quit() }
-  if app.notice.is_empty() {
-    ui.key_help()
-  } else {
-    ui.text(app.notice, style: Style { color: :yellow })
-  }
+  if app.notice.is_empty() { ui.key_help() } else { ui.text(app.notice, style: caution) }
 }
 
 // A context's number and type, as in "104 floor".
 fn name_of(site: Site, context: Size) -> Text {
   record = site.records.contexts[context]
   "{record.number} {record.kind}".trim_end()
+}
+
+// A context's earliest date, for a column.
+fn earliest_cell(site: Site, context: Size) -> Text {
+  if site.earliest(context) is some(year) { years.text(year) } else { "-" }
 }

@@ -44,7 +44,8 @@ test "Enter opens the context that's selected in the list" {
 test "a page lists what's directly above and below, and a adds the rest" {
   direct = page_after(104, [])
   expect shows(direct, ["4 later, 8 earlier", "↑ above 103", "● here 104", "↓ below 105"])
-  expect shows(direct, ["↓ below 106"]) and not shows(direct, ["⇣"])
+  expect shows(direct, ["↓ below 106", "Each row is compared with 104 only."])
+    and not shows(direct, ["⇣"])
   expect shows(page_after(104, ["a"]), ["⇡ later 100", "↑ above 103", "⇣ earlier 112"])
 }
 
@@ -71,4 +72,39 @@ test "b retraces the walk, and Esc goes straight to the list" {
   expect page_after(104, ["uub"]).starts_with("Context 103")
   expect page_after(104, ["uubbb"]) == list_after([])
   expect page_after(104, ["uu", escape]) == list_after([])
+}
+
+test "a page gives the earliest date, and the chain down to the find that sets it" {
+  expect shows(page_after(104, []), [
+    "Earliest date: 2340 BCE, set by charcoal C1 (2340–2140 BCE) in 105.",
+    "│104 floor",
+    "│lies above 105 hearth",
+    "│holds charcoal C1, 2340–2140 BCE",
+  ])
+  expect shows(list_after([]), [
+    "100 A topsoil 1862 CE",
+    "102 A pit cut 1900 BCE",
+    "112 A natural -",
+  ])
+}
+
+test "a find doesn't date the wall beside its layer, or the ground below" {
+  expect shows(page_after(106, []), ["Earliest date: 2600 BCE, set by pottery P3"])
+  expect shows(page_after(112, []), ["Earliest date: unknown."])
+}
+
+test "a page lists its finds, and says which sets the date and which are residual" {
+  expect shows(page_after(101, []), [
+    "coin SF1, 1862–1876 CE sets the date",
+    "seal SF2, 2450–2200 BCE residual",
+  ])
+  expect shows(page_after(104, []), ["bangle SF3, undated Shell bangle"])
+}
+
+test "a context in the chain of evidence can be opened" {
+  expect page_after(203, ["\t", down, down, "\r"]).starts_with("Context 108")
+}
+
+test "a find that's only connected through a loop is named, and isn't counted" {
+  expect shows(page_after(302, []), ["Earliest date: unknown.", "Not counted", "pottery P6"])
 }
