@@ -1,20 +1,58 @@
 // Where the researcher is, and how they move. This module knows nothing about the screen.
+import ./filter { Choice, Facet, Filter }
 import ./page { Page, Standing }
 import ./site { Site }
+
+pub type Dialog = menu(Facet, List<Choice>)
 
 pub type App {
   // The screen's library copies the App for every key, so whatever is large is Frozen.
   pub readonly site: Frozen<Site>,
+  pub readonly filter: Frozen<Filter>,
+  pub readonly listed: Frozen<List<Size>>,  // the contexts that pass the filter
+  pub readonly dialog: Frozen<Dialog>? = none,
   pub readonly page: Frozen<Page>? = none,
   pub readonly shows_all: Bool = false,
   pub selected: Size = 0,  // in the list of contexts
   pub cursor: Size = 0,    // in the page's rows
   pub evidence_cursor: Size = 0,
+  pub dialog_cursor: Size = 0,
   pub notice: Text = "",
   trail: List<Size> = [],  // the pages that led to this one
 }
 
-pub fn App.new(take site: Site) -> App { App { site: Frozen.of(site) } }
+pub fn App.new(take site: Site) -> App {
+  listed = Filter {}.apply(site.records.contexts.size)
+  App { site: Frozen.of(site), filter: Frozen.of(Filter {}), listed: Frozen.of(listed) }
+}
+
+pub fn App.open_menu(edit self, facet: Facet) {
+  choices = filter.choices(@site.records, facet)
+  current = choices.find_where(choice => choice.name == @filter.choice(facet)?.name)
+  @dialog_cursor = if current is some(at) { at + 1 } else { 0 }
+  @dialog = Frozen.of(Dialog.menu(facet, choices))
+}
+
+pub fn App.close_dialog(edit self) { @dialog = none }
+
+pub fn App.choose(edit self, facet: Facet, take choice: Choice?) {
+  @set_filter(match facet {
+    :trench => Filter { ..@filter.value, trench: choice }
+    :find_kind => Filter { ..@filter.value, find_kind: choice }
+  })
+
+  @close_dialog()
+}
+
+// The selected context stays selected, if it passes the new filter.
+pub fn App.set_filter(edit self, take new_filter: Filter) {
+  claim identical(@site, old @site)
+
+  listed = new_filter.apply(@site.records.contexts.size)
+  @selected = listed.find_where(context => context == @listed.get(@selected)) else 0
+  @listed = Frozen.of(listed)
+  @filter = Frozen.of(new_filter)
+}
 
 pub fn App.open(edit self, context: Size) {
   if @page?.context is some(current) and current != context { @trail.push(current) }

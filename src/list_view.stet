@@ -1,4 +1,4 @@
-// The list of contexts, where the browser starts.
+// The list of contexts, where the browser starts, and its filters.
 part of view
 
 const list_columns = [
@@ -10,20 +10,74 @@ const list_columns = [
 ]
 
 fn list_screen(edit app: App) {
-  contexts = app.site.records.contexts
-  selected = ui.table_list("contexts", list_columns, contexts.size, app.selected, (row, column) => {
-    context = contexts[row]
-    ui.label(match column {
-      0 => "{context.number}"
-      1 => context.trench
-      2 => context.kind
-      3 => earliest_cell(app.site.value, row)
-      else => context.description
-    })
+  (site, listed) = (copy app.site, copy app.listed)
+  ui.row(gap: 3, () => {
+    ui.label(
+      "{listed.size} of {site.records.contexts.size.with_noun("context", "contexts")}",
+      style: heading,
+    )
+    for facet in Facet.all {
+      ui.label("{facet.label}: {app.filter.choice(facet)?.name else "any"}")
+    }
   })
 
-  app.selected = selected
-  if selected < app.site.records.contexts.size and ui.is_pressed(:enter, help: "open") {
-    app.open(selected)
+  ui.separator()
+  if listed.is_empty() {
+    ui.text("There are no contexts to show.")
+    ui.spacer()
+  } else {
+    app.selected = ui.table_list(
+      "contexts",
+      list_columns,
+      listed.size,
+      app.selected,
+      (row, column) => { ui.label(list_cell(site.value, listed.value[row], column)) },
+    )
+
+    if ui.is_pressed(:enter, help: "open") { app.open(listed.value[app.selected]) }
   }
+
+  if ui.is_pressed(:char('t'), help: "trench") { app.open_menu(:trench) }
+  if ui.is_pressed(:char('f'), help: "finds") { app.open_menu(:find_kind) }
+  if app.filter.value != Filter {} and ui.is_pressed(:char('x'), help: "unfilter") {
+    app.set_filter(Filter {})
+  }
+}
+
+fn list_cell(site: Site, at: Size, column: Size) -> Text {
+  context = site.records.contexts[at]
+  match column {
+    0 => "{context.number}"
+    1 => context.trench
+    2 => context.kind
+    3 => earliest_cell(site, at)
+    else => context.description
+  }
+}
+
+// The first row is "any", and the choices follow it.
+fn filter_dialog(edit app: App, facet: Facet, choices: [Choice]) {
+  ui.dialog("filter", facet.label, () => {
+    height = min(choices.size + 1, 12)
+    app.dialog_cursor = ui.list(
+      "choices",
+      choices.size + 1,
+      app.dialog_cursor,
+      height: :fixed(height),
+      row => {
+        choice = choices.get(row - 1) else return ui.label("any")
+        ui.row(gap: 1, () => {
+          ui.label(choice.name, width: :fill)
+          ui.label(choice.contexts.size.with_noun("context", "contexts"))
+        })
+      },
+    )
+
+    if ui.is_pressed(:enter, help: "choose") {
+      app.choose(facet, choices.get(app.dialog_cursor - 1))
+    }
+
+    if ui.is_pressed(:escape, help: "cancel") { app.close_dialog() }
+    ui.key_help()
+  })
 }

@@ -5,6 +5,7 @@ import extra/term_ui as ui
 import extra/tui { Run, Style }
 import ./app { App }
 import ./dating { Evidence }
+import ./filter { Choice, Facet, Filter }
 import ./page { Page, Standing }
 import ./site { Site }
 import ./years
@@ -32,6 +33,11 @@ pub fn show(edit app: App) {
 
   if ui.is_pressed(:char('q'), help: "quit") { ui.quit() }
   if app.notice.is_empty() { ui.key_help() } else { ui.text(app.notice, style: caution) }
+
+  dialog = copy app.dialog else return
+  match dialog.value {
+    :menu(facet, choices) => filter_dialog(edit app, facet, choices)
+  }
 }
 
 // A context's number and type, as in "104 floor".

@@ -108,3 +108,26 @@ test "a context in the chain of evidence can be opened" {
 test "a find that's only connected through a loop is named, and isn't counted" {
   expect shows(page_after(302, []), ["Earliest date: unknown.", "Not counted", "pottery P6"])
 }
+
+test "the list is filtered by trench, by kind of find, or by both" {
+  trench_b: List<Str> = ["t", down, down, "\r"]
+  seals: List<Str> = ["f", "\x1b[F", up, up, "\r"]
+  expect shows(list_after(["t"]), ["any", "A 13 contexts", "B 6 contexts"])
+  expect shows(list_after(trench_b), ["6 of 25 contexts Trench: B", "200 B", "205 B"])
+  expect shows(list_after(seals), ["3 of 25", "Kind of find: seal", "101 A", "107 A", "202 B"])
+  expect shows(list_after(trench_b + seals), ["1 of 25", "202 B"])
+  expect shows(list_after(trench_b + seals + ["t", up, up, "\r"]), ["3 of 25 contexts Trench: any"])
+  expect shows(list_after(trench_b + seals + ["x"]), ["25 of 25"])
+  expect list_after(["t", down, escape]) == list_after([])
+}
+
+test "a filter that nothing passes says so" {
+  beads_in_a = ["t", down, "\r", "f", down, down, "\r", "\r"]
+  expect shows(list_after(beads_in_a), ["0 of 25", "bead", "There are no contexts to show."])
+}
+
+test "a filter changes no date and hides no relation" {
+  // 205 is in trench B, and is dated by a find in trench A.
+  filtered = list_after(["t", down, down, "\r", "\x1b[F", "\r"])
+  expect filtered == page_after(205, []) and shows(filtered, ["2600 BCE", "↓ below 108"])
+}
