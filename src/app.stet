@@ -3,7 +3,7 @@ import ./filter { Choice, Facet, Filter }
 import ./page { Page, Standing }
 import ./site { Site }
 
-pub type Dialog = menu(Facet, List<Choice>)
+pub type Dialog = menu(Facet, List<Choice>) | own_loop(List<Size>)
 
 pub type App {
   // The screen's library copies the App for every key, so whatever is large is Frozen.
@@ -12,10 +12,12 @@ pub type App {
   pub readonly listed: Frozen<List<Size>>,  // the contexts that pass the filter
   pub readonly dialog: Frozen<Dialog>? = none,
   pub readonly page: Frozen<Page>? = none,
+  pub readonly shows_loops: Bool = false,  // in place of the list, while no page is open
   pub readonly shows_all: Bool = false,
   pub selected: Size = 0,  // in the list of contexts
   pub cursor: Size = 0,    // in the page's rows
   pub evidence_cursor: Size = 0,
+  pub tangle_cursor: Size = 0,
   pub dialog_cursor: Size = 0,
   pub notice: Text = "",
   trail: List<Size> = [],  // the pages that led to this one
@@ -64,6 +66,20 @@ pub fn App.go_back(edit self) {
 }
 
 pub fn App.close_page(edit self) { (@page, @trail) = (none, []) }
+
+// Shows the loop that the open context is in, or else all of the site's contradictions.
+pub fn App.open_loops(edit self) {
+  if @page?.own_loop is some(found) {
+    @dialog = Frozen.of(Dialog.own_loop(found))
+  } else if @site.tangles.is_empty() {
+    @notice = "The relations don't contradict each other."
+  } else {
+    @close_page()
+    @shows_loops = true
+  }
+}
+
+pub fn App.close_loops(edit self) { @shows_loops = false }
 
 pub fn App.toggle_shows_all(edit self) {
   @shows_all = not @shows_all

@@ -21,6 +21,11 @@ fn list_screen(edit app: App) {
     }
   })
 
+  if not site.tangles.is_empty() {
+    count = site.tangles.size.with_noun("contradiction", "contradictions")
+    ui.label("The records have {count}. Press l to see the context numbers.", style: warning)
+  }
+
   ui.separator()
   if listed.is_empty() {
     ui.text("There are no contexts to show.")
@@ -39,6 +44,7 @@ fn list_screen(edit app: App) {
 
   if ui.is_pressed(:char('t'), help: "trench") { app.open_menu(:trench) }
   if ui.is_pressed(:char('f'), help: "finds") { app.open_menu(:find_kind) }
+  if ui.is_pressed(:char('l'), help: "loops") { app.open_loops() }
   if app.filter.value != Filter {} and ui.is_pressed(:char('x'), help: "unfilter") {
     app.set_filter(Filter {})
   }
@@ -58,7 +64,7 @@ fn list_cell(site: Site, at: Size, column: Size) -> Text {
 // The first row is "any", and the choices follow it.
 fn filter_dialog(edit app: App, facet: Facet, choices: [Choice]) {
   ui.dialog("filter", facet.label, () => {
-    height = min(choices.size + 1, 12)
+    height = min(choices.size + 1, max_dialog_rows)
     app.dialog_cursor = ui.list(
       "choices",
       choices.size + 1,

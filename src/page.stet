@@ -26,6 +26,7 @@ pub data Page {
   earlier_count: Size,
   evidence: Evidence?,
   uncounted_find: Size?,
+  own_loop: List<Size>?,
   finds: List<Size>,  // those in this context
 }
 
@@ -66,6 +67,7 @@ pub fn Page.new(site: Site, context: Size, shows_all: Bool) -> Page {
     earlier_count: earlier.size,
     evidence: site.evidence(context),
     uncounted_find: site.uncounted_find(context),
+    own_loop: site.strata.loop_through(context),
     finds,
   }
 }

@@ -22,6 +22,7 @@ fn page_screen(edit app: App, shown: Page) {
   }
 
   earliest_date(app.site.value, shown)
+  if shown.own_loop is some(found) { loop_warning(app.site.value, found) }
 
   // Each page is a component of its own, so that its focus and scrolling start afresh.
   ui.component("page {shown.context}", () => {
@@ -39,8 +40,9 @@ fn page_screen(edit app: App, shown: Page) {
     app.toggle_shows_all()
   }
 
+  if ui.is_pressed(:char('l'), help: "loops") { app.open_loops() }
   if ui.is_pressed(:char('b'), help: "back") or ui.is_pressed(:backspace) { app.go_back() }
-  if ui.is_pressed(:escape, help: "list") { app.close_page() }
+  if ui.is_pressed(:escape, help: "close") { app.close_page() }
 }
 
 fn earliest_date(site: Site, shown: Page) {

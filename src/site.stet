@@ -9,6 +9,7 @@ import ./years { Year }
 pub type Site {
   pub readonly records: Records,
   pub readonly strata: Strata,
+  pub readonly tangles: List<List<Size>>,
   dates: Dates,
   dates_if_trusting: Dates,
 }
@@ -24,6 +25,7 @@ pub fn Site.new(take records: Records) -> Site {
   Site {
     dates: Dates(strata.trusted, records.finds, context => strata.height(context)),
     dates_if_trusting: Dates(strata.recorded, records.finds, context => strata.height(context)),
+    tangles: strata.tangles(),
     strata,
     records,
   }

@@ -66,9 +66,11 @@ pub fn Strata.height(self, context: Size) -> Size { @levels[context] }
 
 // The disputed relations in which this context is the upper or the lower one.
 pub fn Strata.disputed_at(self, context: Size) -> List<Link> {
-  @recorded.all.filter(
-    link => (link.from == context or link.to == context) and @levels[link.from] == @levels[link.to]
-  )
+  @recorded.all.filter(link => (link.from == context or link.to == context) and @is_disputed(link))
+}
+
+pub fn Strata.is_disputed(self, relation: Link) -> Bool {
+  @levels[relation.from] == @levels[relation.to]
 }
 
 // Everything that must be later than this context, along with the context itself.

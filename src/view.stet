@@ -1,14 +1,18 @@
 // What the screen shows, and what each key does. Each screen has a part of its own.
-part list_view, page_view
+part list_view, loops_view, page_view
 
 import extra/term_ui as ui
 import extra/tui { Run, Style }
 import ./app { App }
+import ./chains { Link }
 import ./dating { Evidence }
 import ./filter { Choice, Facet, Filter }
 import ./page { Page, Standing }
+import ./records
 import ./site { Site }
 import ./years
+
+const max_dialog_rows = 12
 
 const heading = Style { bold: true }
 const muted = Style { dim: true }
@@ -27,6 +31,8 @@ pub fn show(edit app: App) {
   current = copy app.page
   if current is some(open_page) {
     page_screen(edit app, open_page.value)
+  } else if app.shows_loops {
+    loops_screen(edit app)
   } else {
     list_screen(edit app)
   }
@@ -37,6 +43,7 @@ pub fn show(edit app: App) {
   dialog = copy app.dialog else return
   match dialog.value {
     :menu(facet, choices) => filter_dialog(edit app, facet, choices)
+    :own_loop(found) => loop_dialog(edit app, found)
   }
 }
 

@@ -1,5 +1,6 @@
 // A Session runs the view with no terminal.
 import ./fixtures
+import ./model { Pair }
 
 const up = "\x1b[A"
 const down = "\x1b[B"
@@ -130,4 +131,37 @@ test "a filter changes no date and hides no relation" {
   // 205 is in trench B, and is dated by a find in trench A.
   filtered = list_after(["t", down, down, "\r", "\x1b[F", "\r"])
   expect filtered == page_after(205, []) and shows(filtered, ["2600 BCE", "↓ below 108"])
+}
+
+const example_loop: List<Str> = [
+  "301 lies above 302 relations.csv:23",
+  "302 lies above 303 relations.csv:24",
+  "303 lies above 301 relations.csv:27",
+]
+
+test "a contradiction is announced, and shown as a loop with the lines that record it" {
+  expect shows(list_after([]), ["The records have 1 contradiction."])
+  expect shows(list_after(["l"]), ["301, 302, 303"]) and shows(list_after(["l"]), example_loop)
+  expect list_after(["l\r"]).starts_with("Context 301")
+  expect list_after(["l\rb"]) == list_after(["l"]) and list_after(["l", escape]) == list_after([])
+}
+
+test "the page of a context in a loop shows that loop" {
+  expect shows(page_after(302, []), ["302 above 303 above 301 above 302"])
+  expect shows(page_after(301, ["l"]), example_loop)
+  expect not shows(page_after(300, []), ["In a loop"])
+}
+
+test "each contradiction has its own loop, even a context recorded above itself" {
+  pairs = [(0, 0), (2, 3), (3, 2), (3, 4), (4, 3)].map(((lower, upper)) => Pair { lower, upper })
+  state = App(fixtures.small_site(pairs, []))
+  expect shows(frame_of(state, ["l"]).text(), ["Contradictions: 2", "0 lies above 0"])
+  expect shows(frame_of(state, ["l", down]).text(), [
+    "2 lies above 3", "3 lies above 2", "Other loops",
+  ])
+}
+
+test "consistent records have no loops to show" {
+  screen = frame_of(App(fixtures.small_site([Pair { lower: 0, upper: 1 }], [])), ["l"]).text()
+  expect shows(screen, ["don't contradict each other"]) and not shows(screen, ["The records have"])
 }
