@@ -1,9 +1,20 @@
 // Where the researcher is, and how they move. This module knows nothing about the screen.
 import ./filter { Choice, Facet, Filter }
 import ./page { Page, Standing }
+import ./records
 import ./site { Site }
+import ./strata { Order }
 
-pub type Dialog = menu(Facet, List<Choice>) | own_loop(List<Size>)
+pub table Purpose | title: Str {
+  go_to           | "Go to"
+  compare         | "Compare with"
+}
+
+pub type Dialog =
+  | menu(Facet, List<Choice>)
+  | own_loop(List<Size>)
+  | number(Purpose)
+  | comparison(Size, Size, Order)
 
 pub type App {
   // The screen's library copies the App for every key, so whatever is large is Frozen.
@@ -19,6 +30,7 @@ pub type App {
   pub evidence_cursor: Size = 0,
   pub tangle_cursor: Size = 0,
   pub dialog_cursor: Size = 0,
+  pub typed: Text = "",
   pub notice: Text = "",
   trail: List<Size> = [],  // the pages that led to this one
 }
@@ -110,6 +122,35 @@ pub fn App.walk(edit self, direction: Direction) {
       nearest = if direction is :up { choices[choices.size - 1] } else { choices[0] }
       @cursor = current.rows.find(nearest) else panic("it's one of the rows")
       @notice = "{choices.size} contexts lie directly {direction.word} {number}. Choose one and press Enter."
+    }
+  }
+}
+
+pub fn App.ask_for_number(edit self, purpose: Purpose) {
+  @typed.clear()
+  @dialog = Frozen.of(Dialog.number(purpose))
+}
+
+// A number that's refused stays in the dialog, to be corrected.
+pub fn App.submit_number(edit self, purpose: Purpose) {
+  number = records.parse_number(@typed.trim()) else {
+    @notice = "Type a context's number."
+    return
+  }
+
+  context = records.position_of(@site.records.contexts, number) else {
+    @notice = "There's no context {number}."
+    return
+  }
+
+  match purpose {
+    :go_to => {
+      @close_dialog()
+      @open(context)
+    }
+    :compare => {
+      here = @page?.context else panic("comparing is only offered on a page")
+      @dialog = Frozen.of(Dialog.comparison(here, context, @site.strata.compare(here, context)))
     }
   }
 }

@@ -209,6 +209,24 @@ pub fn Search.chain_to(self, node: Size) -> List<Size>? {
   chain
 }
 
+// Returns a shortest chain from one node to another.
+pub fn Links.chain(self, from: Size, to: Size) -> List<Size>? {
+  require from < @next.size and to < @next.size
+  claim if result is some(found) { connects(@all, found, from, to) }
+  claim every chain: List<Size> {
+    if connects(@all, chain, from, to) { result is not none }
+  }
+
+  search = @search([from])
+  prove every chain: List<Size> {
+    if connects(@all, chain, from, to) { search.visits[to] is not none }
+  } by {
+    misses_nothing(search, 0, chain)
+  }
+
+  search.chain_to(to)
+}
+
 // A search misses nothing: whatever a chain from a start leads to was reached, from that start or
 // an earlier one.
 pub proof fn misses_nothing(search: Search, start: Size, chain: [Size]) {

@@ -40,9 +40,10 @@ fn page_screen(edit app: App, shown: Page) {
     app.toggle_shows_all()
   }
 
+  if ui.is_pressed(:char('c'), help: "compare") { app.ask_for_number(:compare) }
   if ui.is_pressed(:char('l'), help: "loops") { app.open_loops() }
   if ui.is_pressed(:char('b'), help: "back") or ui.is_pressed(:backspace) { app.go_back() }
-  if ui.is_pressed(:escape, help: "close") { app.close_page() }
+  if ui.is_pressed(:escape) { app.close_page() }
 }
 
 fn earliest_date(site: Site, shown: Page) {

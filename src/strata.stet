@@ -120,6 +120,69 @@ pub fn Strata.loop_through(self, context: Size) -> List<Size>? {
   found
 }
 
+// How one context stands to another, with the chain that says so.
+pub type Order =
+  | same
+  | earlier(List<Size>)
+  | later(List<Size>)
+  | in_loop(List<Size>)   // from the first to the second and back
+  | doubtful(List<Size>)  // one way only, but through a disputed relation
+  | unconnected
+
+pub fn Strata.compare(self, a: Size, b: Size) -> Order {
+  require a < @count() and b < @count()
+  claim (result is :same) == (a == b)
+  claim if result is :earlier(chain) { connects(@recorded.all, chain, a, b) }
+  claim if result is :later(chain) { connects(@recorded.all, chain, b, a) }
+  claim every chain: List<Size> {
+    if a != b and connects(@trusted.all, chain, a, b) { result is :earlier(_) }
+  }
+
+  claim every chain: List<Size> {
+    if a != b and connects(@trusted.all, chain, b, a) { result is :later(_) }
+  }
+
+  // The harm: an answer is never one that some chain of records speaks against.
+  claim every chain: List<Size> {
+    if result is :later(_) | :unconnected { not connects(@recorded.all, chain, a, b) }
+  }
+
+  claim every chain: List<Size> {
+    if result is :earlier(_) | :unconnected { not connects(@recorded.all, chain, b, a) }
+  }
+
+  if a == b { return :same }
+  if @trusted_chain(a, b) is some(chain) { return :earlier(chain) }
+  if @trusted_chain(b, a) is some(chain) { return :later(chain) }
+  match (@recorded.chain(a, b), @recorded.chain(b, a)) {
+    (some(there), some(back)) => :in_loop(there + back[1..])
+    (some(chain), none) | (none, some(chain)) => :doubtful(chain)
+    (none, none) => :unconnected
+  }
+}
+
+fn Strata.trusted_chain(self, lower: Size, upper: Size) -> List<Size>? {
+  require lower < @count() and upper < @count() and lower != upper
+  claim if result is some(found) { connects(@recorded.all, found, lower, upper) }
+  claim every chain: List<Size> {
+    if connects(@trusted.all, chain, lower, upper) { result is not none }
+  }
+
+  claim every back: List<Size> {
+    if result is not none {
+      not connects(@recorded.all, back, upper, lower)
+        and not connects(@trusted.all, back, upper, lower)
+    }
+  }
+
+  found = try @trusted.chain(lower, upper)
+  prove every back: List<Size> { not connects(@recorded.all, back, upper, lower) } by {
+    trusted_is_uncontradicted(self, found, back)
+  }
+
+  found
+}
+
 proof fn levels_along(levels: [Size], links: [Link], chain: [Size]) {
   require never_falls(levels, links) and is_chain(links, chain) and chain[0] < levels.size
   claim chain[chain.size - 1] < levels.size and levels[chain[0]] <= levels[chain[chain.size - 1]]

@@ -51,3 +51,21 @@ test "the tangles agree with the model" (drawn: List<Pair>, mistakes: Spot) {
     }
   }
 }
+
+test "a comparison agrees with the model" (drawn: List<Pair>, mistakes: Spot, a: Spot, b: Spot) {
+  pairs = model.mostly_consistent(drawn, mistakes)
+  (up, down) = (model.leads_up(pairs, a, b), model.leads_up(pairs, b, a))
+  undisputed = model.undisputed(pairs)
+  is_sure = model.leads_up(undisputed, a, b) or model.leads_up(undisputed, b, a)
+  match strata_of(pairs).compare(a, b) {
+    :same => expect a == b
+    :earlier(chain) => expect up and is_sure and model.is_recorded_chain(undisputed, chain)
+    :later(chain) => expect down and is_sure and model.is_recorded_chain(undisputed, chain)
+    :doubtful(chain) => expect up != down and not is_sure and model.is_recorded_chain(pairs, chain)
+    :in_loop(chain) => {
+      expect up and down and model.is_recorded_chain(pairs, chain)
+      expect chain.first() == a and chain.has(b) and chain.last() == a
+    }
+    :unconnected => expect not up and not down
+  }
+}

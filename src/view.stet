@@ -1,15 +1,16 @@
 // What the screen shows, and what each key does. Each screen has a part of its own.
-part list_view, loops_view, page_view
+part compare_view, list_view, loops_view, page_view
 
 import extra/term_ui as ui
 import extra/tui { Run, Style }
-import ./app { App }
+import ./app { App, Purpose }
 import ./chains { Link }
 import ./dating { Evidence }
 import ./filter { Choice, Facet, Filter }
 import ./page { Page, Standing }
 import ./records
 import ./site { Site }
+import ./strata { Order }
 import ./years
 
 const max_dialog_rows = 12
@@ -37,6 +38,7 @@ pub fn show(edit app: App) {
     list_screen(edit app)
   }
 
+  if ui.is_pressed(:char('g'), help: "go to") { app.ask_for_number(:go_to) }
   if ui.is_pressed(:char('q'), help: "quit") { ui.quit() }
   if app.notice.is_empty() { ui.key_help() } else { ui.text(app.notice, style: caution) }
 
@@ -44,6 +46,8 @@ pub fn show(edit app: App) {
   match dialog.value {
     :menu(facet, choices) => filter_dialog(edit app, facet, choices)
     :own_loop(found) => loop_dialog(edit app, found)
+    :number(purpose) => number_dialog(edit app, purpose)
+    :comparison(first, second, order) => comparison_dialog(edit app, first, second, order)
   }
 }
 

@@ -165,3 +165,28 @@ test "consistent records have no loops to show" {
   screen = frame_of(App(fixtures.small_site([Pair { lower: 0, upper: 1 }], [])), ["l"]).text()
   expect shows(screen, ["don't contradict each other"]) and not shows(screen, ["The records have"])
 }
+
+test "g goes to a context by its number, and a wrong number can be corrected" {
+  expect list_after(["g205\r"]).starts_with("Context 205")
+  expect shows(list_after(["g2055\r"]), ["There's no context 2055."])
+  expect list_after(["g2055\r\x7f\r"]).starts_with("Context 205")
+  expect shows(list_after(["gq\r"]), ["Type a context's number."])
+}
+
+test "two contexts are put in order only by a chain of relations" {
+  expect shows(page_after(104, ["c107\r"]), [
+    "104 must be later than 107.",
+    "104 lies above 105",
+    "105 lies above 107",
+  ])
+  expect shows(page_after(108, ["c203\r"]), ["108 must be earlier than 203."])
+
+  // The dates of these two are centuries apart, which still doesn't order them.
+  expect shows(page_after(103, ["c205\r"]), ["No chain of relations connects 103 and 205"])
+}
+
+test "a comparison says when a loop is in the way" {
+  expect shows(page_after(301, ["c303\r"]), ["each of 301 and 303 above the other."])
+  expect shows(page_after(301, ["c303\r"]), example_loop)
+  expect shows(page_after(300, ["c305\r"]), ["300 and 305 are connected only through a loop"])
+}

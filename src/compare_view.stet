@@ -1,0 +1,37 @@
+// Asking for a context by its number, to go to it or to compare it with the open one.
+part of view
+
+fn number_dialog(edit app: App, purpose: Purpose) {
+  ui.dialog("number", purpose.title, () => {
+    if ui.text_input("number", edit app.typed, placeholder: "context number") {
+      app.submit_number(purpose)
+    }
+
+    if ui.is_pressed(:escape, help: "cancel") { app.close_dialog() }
+    if app.notice.is_empty() { ui.key_help() } else { ui.text(app.notice, style: caution) }
+  })
+}
+
+fn comparison_dialog(edit app: App, first: Size, second: Size, order: Order) {
+  site = copy app.site
+  (a, b) = (site.records.contexts[first].number, site.records.contexts[second].number)
+  (verdict, chain): (Text, [Size]) = match order {
+    :same => ("That's the same context.", [])
+    :earlier(steps) => ("{a} must be earlier than {b}.", steps)
+    :later(steps) => ("{a} must be later than {b}.", steps)
+    :in_loop(steps) => ("The records put each of {a} and {b} above the other.", steps)
+    :doubtful(steps) =>
+      ("{a} and {b} are connected only through a loop, so their order is in doubt.", steps)
+    :unconnected => ("No chain of relations connects {a} and {b}, so their order is unknown.", [])
+  }
+
+  ui.dialog("comparison", "{a} and {b}", width: :fixed(60), () => {
+    ui.text(verdict, style: heading)
+    if chain.size > 1 {
+      relation_list(site.value, chain, :fixed(min(chain.size - 1, max_dialog_rows)))
+    }
+
+    if ui.is_pressed(:escape, help: "close") or ui.is_pressed(:enter) { app.close_dialog() }
+    ui.key_help()
+  })
+}
