@@ -190,3 +190,29 @@ test "a comparison says when a loop is in the way" {
   expect shows(page_after(301, ["c303\r"]), example_loop)
   expect shows(page_after(300, ["c305\r"]), ["300 and 305 are connected only through a loop"])
 }
+
+type ScreenSize = Int where 1 <= it <= 100
+
+test "no keys break the browser, on any site or screen" (
+  pairs: List<Pair>,
+  finds: List<model.Buried>,
+  size: (ScreenSize, ScreenSize),
+  choices: List<u8>,
+) {
+  set_time_limit(120s)
+  keys = ["\r", "\t", up, down, escape, "u", "d", "a", "b", "l", "t", "f", "x", "g1\r", "c2\r"]
+  var state = App(fixtures.small_site(model.mostly_consistent(pairs, 2), finds))
+  var session = ui.Session.new(size)
+  for choice in choices.first_items(40) {
+    session.send_keys(keys[choice % keys.size])
+    _ = render(edit session, edit state)
+    if state.page is some(open_page) { expect state.cursor < open_page.rows.size }
+  }
+}
+
+test "a site with no contexts can be browsed" {
+  empty =
+    records.Records.read(records.Files { contexts: "context,trench", relations: "upper,lower" })
+  screen = frame_of(App(Site(empty)), ["\r", "t\r", "f\r", "l"]).text()
+  expect shows(screen, ["0 of 0 contexts", "There are no contexts to show."])
+}
