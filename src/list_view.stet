@@ -26,6 +26,11 @@ fn list_screen(edit app: App) {
     ui.label("The records have {count}. Press l to see the context numbers.", style: warning)
   }
 
+  // Otherwise a misnamed file of finds would pass for a site with nothing datable.
+  if site.records.finds.is_empty() {
+    ui.label("No finds were loaded from {records.finds_file}, so nothing is dated.", style: caution)
+  }
+
   ui.separator()
   if listed.is_empty() {
     ui.text("There are no contexts to show.")

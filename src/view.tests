@@ -216,3 +216,14 @@ test "a site with no contexts can be browsed" {
   screen = frame_of(App(Site(empty)), ["\r", "t\r", "f\r", "l"]).text()
   expect shows(screen, ["0 of 0 contexts", "There are no contexts to show."])
 }
+
+test "the list says so if there are no finds" {
+  expect shows(frame_of(App(fixtures.small_site([], [])), []).text(), ["No finds were loaded"])
+  expect not shows(list_after([]), ["No finds were loaded"])
+}
+
+test "a narrow screen keeps the context numbers whole" {
+  var state = App(fixtures.example_site()), session = ui.Session.new((50, 20))
+  session.send_keys("g104\r")
+  expect shows(render(edit session, edit state).text(), ["↑ above 103", "● here 104"])
+}
