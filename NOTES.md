@@ -6,7 +6,8 @@
   it. Every relation that is part of a loop is therefore *disputed*: it's shown, but it puts nothing
   in order and carries no date until the records are mended. The rest of the site works as usual.
 - **Whose are the date ranges?** They're taken to be the finds'. A layer that was dated directly,
-  as by radiocarbon, gets its date by listing the sample as a find.
+  as by radiocarbon, gets its date by listing the sample as a find. Date columns in contexts.csv
+  are ignored, like any other extra column.
 - **What form do the records take?** The spec gives none, so they're CSV files, as a spreadsheet
   saves them. "Lies above" is the only relation: there's no "same as" or "abuts".
 
@@ -21,3 +22,24 @@
 5. Every contradiction is reported, as a loop of context numbers in which each step was recorded.
 6. A filter only shortens the list. It never changes a date or hides a relation.
 7. No record is silently dropped or guessed at, and my files are never changed.
+
+## Other rules
+- A context's number is unique across the whole site, and leading zeros don't count.
+- "Directly" earlier or later means by one recorded relation, even if a longer chain implies it too.
+- Dates never put two contexts in order.
+- A relation that's recorded twice counts once. A context that's recorded above itself is a loop.
+- A year needs its era. There's no year 0, BP isn't accepted, and a range can't run backward.
+- A find with only a `to` dates nothing. A find whose `to` is before its context's earliest date is
+  marked residual, and isn't a contradiction.
+- If finds tie for a context's date, one in the context itself is cited, and a find is never cited
+  in preference to one that's known to lie above it.
+- If a find would make a context's date later but for a disputed relation, the page names the latest
+  such find as not counted.
+- Loops that share contexts are one contradiction, shown by a shortest loop through its
+  lowest-numbered context.
+- Trenches and kinds of find that differ only in case are the same. The filter by kind of find keeps
+  the contexts that hold such a find themselves.
+- A find's label, its kind and a context's trench can't be blank. Labels needn't be unique.
+- Where the way forks, `u` and `d` move the cursor to the choices. They don't follow a disputed
+  relation, though Enter opens one.
+- The exit code is 1 if the records can't be loaded or there's no terminal, and 130 after Ctrl-C.
