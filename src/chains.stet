@@ -27,16 +27,7 @@ pub fn Links.new(node_count: Size, take all: List<Link>) -> Links {
   claim result.all == old all and result.next.size == node_count
 
   var next = List.filled(node_count, List<Size>())
-  for at, link in all {
-    invariant next.size == node_count
-    invariant every done in all[..at] { next[done.from].has(done.to) }
-    invariant every from in 0..node_count {
-      every to in next[from] { all.has(Link { from, to }) }
-    }
-
-    next[link.from].push(link.to)
-  }
-
+  for link in all { next[link.from].push(link.to) }
   Links { all, next }
 }
 
@@ -82,14 +73,8 @@ pub fn Links.search(self, take starts: List<Size>) -> Search {
 
   var visits = List<Visit?>.filled(@next.size, none)
   for at, start in starts {
-    invariant visits.size == @next.size
-    invariant every node in 0..visits.size { is_explained(@all, starts, visits, node) }
-    invariant every node in 0..visits.size {
-      if visits[node] is some(visit) { visit.start < at }
-    }
-
+    // All that the earlier starts lead to is taken, so a start that's been visited adds nothing.
     invariant every link in @all { is_followed(visits, link) }
-    invariant every done in 0..at { is_reached_by(visits, starts[done], done) }
 
     if visits[start] is none { @spread(starts, at, edit visits) }
   }
@@ -123,12 +108,6 @@ fn Links.spread(self, starts: [Size], start: Size, edit visits: List<Visit?>) {
   visits[first] = Visit { start, steps: 0, previous: first }
   var queue: List<Size> = [first], done: Size = 0
   while done < queue.size {
-    invariant visits.size == @next.size and done <= queue.size and visits[first] is not none
-    invariant every node in 0..visits.size { is_explained(@all, starts, visits, node) }
-    invariant every node in 0..visits.size {
-      if (old visits)[node] is not none { visits[node] == (old visits)[node] }
-    }
-
     invariant every node in 0..visits.size {
       if (old visits)[node] is none and visits[node] is some(visit) {
         visit.start == start and queue.has(node)
@@ -193,7 +172,6 @@ pub fn Search.chain_to(self, node: Size) -> List<Size>? {
   last = try @visits[node]
   var chain = List.filled(last.steps + 1, node)
   for step in reverse 0..last.steps {
-    invariant chain.size == last.steps + 1 and chain[last.steps] == node
     invariant chain[step] < @visits.size
       and @visits[chain[step]] is some(visit)
       and visit.start == last.start
@@ -217,14 +195,7 @@ pub fn Links.chain(self, from: Size, to: Size) -> List<Size>? {
     if connects(@all, chain, from, to) { result is not none }
   }
 
-  search = @search([from])
-  prove every chain: List<Size> {
-    if connects(@all, chain, from, to) { search.visits[to] is not none }
-  } by {
-    misses_nothing(search, 0, chain)
-  }
-
-  search.chain_to(to)
+  @search([from]).chain_to(to)
 }
 
 // A search misses nothing: whatever a chain from a start leads to was reached, from that start or

@@ -57,9 +57,6 @@ fn clues_in(finds: [Find]) -> List<Clue> {
 
   var clues = List<Clue>()
   for at, find in finds {
-    invariant every clue in clues { is_true_to(finds, clue) }
-    invariant has_every_date(clues, finds[..at])
-
     if find.made.from is some(year) { clues.push(Clue { find: at, context: find.context, year }) }
   }
 

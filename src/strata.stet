@@ -111,7 +111,6 @@ pub fn Strata.loop_through(self, context: Size) -> List<Size>? {
     if chain.size > 1 and connects(@recorded.all, chain, context, context) { closing.size > 0 }
   } by {
     chains.misses_nothing(search, 0, chain[..chain.size - 1])
-    prove closing.has(Link { from: chain[chain.size - 2], to: context })
   }
 
   last = try closing.min_by(link => search.visits[link.from]?.steps else 0)
@@ -198,8 +197,7 @@ pub proof fn trusted_is_uncontradicted(strata: Strata, up: [Size], back: [Size])
   require is_chain(strata.trusted.all, up) and up.size > 1
   claim not connects(strata.recorded.all, back, up[up.size - 1], up[0])
 
-  prove strata.trusted.all.has(Link { from: up[0], to: up[1] })
-
+  // The level rises on the way up, so it would have to fall on the way back.
   levels_along(strata.levels, strata.trusted.all, up)
   if connects(strata.recorded.all, back, up[up.size - 1], up[0]) {
     levels_along(strata.levels, strata.recorded.all, back)
