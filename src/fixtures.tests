@@ -3,6 +3,7 @@ import ./chains { Link }
 import ./model { Buried, Pair, site_size }
 import ./records { Context, Files, Find, Number, Records }
 import ./site { Site }
+import ./spreadsheet { Workbook }
 import ./years { Range, Year }
 
 const example_contexts: Str = embed "../example/contexts.csv"
@@ -35,4 +36,12 @@ pub fn small_site(pairs: [Pair], finds: [Buried]) -> Site {
       description: "",
     }),
   })
+}
+
+pub fn files_of(book: Workbook, seed: u32) -> Files {
+  Files {
+    contexts: book.contexts.save(seed).text,
+    relations: book.relations.save(seed).text,
+    finds: book.finds.save(seed).text,
+  }
 }

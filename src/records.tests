@@ -1,3 +1,7 @@
+import ./digs { Layer, Sketch, Thing }
+import ./fixtures
+import ./spreadsheet { Workbook }
+
 const three_contexts = "context,trench\n30,A\n10,A\n20,B\n"
 
 fn only_contexts(contexts: Str) -> Files { Files { contexts, relations: "upper,lower\n" } }
@@ -93,4 +97,32 @@ test "any text is either read or refused" (text: Text, file: Int) {
     1 => Files { contexts: three_contexts, relations: text }
     else => with_finds("find,context,kind,from,to\nS1,10,seal,{text}")
   })
+}
+
+test "every row arrives, on its own context, the right way up and with its line" (sketch: Sketch) {
+  for dig in sketch.digs() {
+    book = Workbook(dig)
+    records = Records.read(fixtures.files_of(book, dig.seed))
+    expect dig.layers == records.contexts.map(context => Layer {
+      number: Int(context.number),
+      trench: context.trench,
+      kind: context.kind,
+      description: context.description,
+    })
+
+    var first_lines = Map<Link, Size>()
+    for at, line in reverse book.relations.save(dig.seed).lines {
+      first_lines[Link { from: dig.relations[at].lower, to: dig.relations[at].upper }] = line
+    }
+
+    expect records.relations == first_lines
+    expect dig.things == records.finds.map(find => Thing {
+      label: find.label,
+      spot: find.context,
+      kind: find.kind,
+      from: find.made.from.map(year => Int(year)),
+      to: find.made.to.map(year => Int(year)),
+      description: find.description,
+    })
+  }
 }

@@ -1,0 +1,101 @@
+// Invents excavations for the other tests. It calls none of the program's code.
+import random { Rng }
+import ./model { Buried, Pair, Spot, site_size }
+
+pub data Layer { number: Int, trench: Text, kind: Text, description: Text }
+
+// Relations and things refer to a layer by its position.
+pub data Relation { lower: Size, upper: Size }
+pub data Thing { label: Text, spot: Size, kind: Text, from: Int?, to: Int?, description: Text }
+
+// The layers are in order of their numbers. The seed chooses how the files are laid out.
+pub data Dig { layers: List<Layer>, relations: List<Relation>, things: List<Thing>, seed: u32 }
+
+pub type LargeSize = Int where site_size < it <= 40
+
+// What a test takes as its parameter. Each one gives a small, crowded dig and a large one.
+pub data Sketch {
+  pairs: List<Pair>,
+  mistakes: Spot,
+  finds: List<Buried>,
+  large_size: LargeSize,
+  seed: u32,
+}
+
+pub fn Sketch.digs(self) -> List<Dig> { [@small(), @large()] }
+
+fn Sketch.small(self) -> Dig {
+  var rng = random.new(@seed), things = List<Thing>()
+  for at, find in @finds {
+    things.push(invent_thing(at, find.spot, find.year.map(year => Int(year)), edit rng))
+  }
+
+  relations = model.mostly_consistent(@pairs, @mistakes)
+    .map(pair => Relation { lower: pair.lower, upper: pair.upper })
+  Dig { layers: invent_layers(site_size, edit rng), relations, things, seed: @seed }
+}
+
+// The layers were laid down in an order that has nothing to do with their numbers. Relations and
+// mistakes join layers that are near in that order, which makes long chains and separate loops.
+fn Sketch.large(self) -> Dig {
+  size = @large_size
+  var rng = random.new(@seed), relations = List<Relation>(), things = List<Thing>()
+  var by_age = List.filled_by(size, at => Size(at))
+  rng.shuffle(edit by_age)
+  for age in 1..size {
+    for gap in 1..=min(age, 3) {
+      if rng.below(8) < (if gap == 1 { 6 } else { 2 }) {
+        relations.push(Relation { lower: by_age[age - gap], upper: by_age[age] })
+      }
+    }
+  }
+
+  for _ in 0..@mistakes {
+    age = rng.below(size)
+    relations.push(Relation { lower: by_age[age], upper: by_age[max(age - rng.below(6), 0)] })
+  }
+
+  rng.shuffle(edit relations)
+
+  // Later layers tend to hold later things, or one deep find would date nearly everything.
+  for at in 0..rng.below(size) {
+    age = rng.below(size)
+    from: Int? = if rng.below(5) == 0 { none } else { -2600 + 100 * (age / 6 + rng.below(3)) }
+    things.push(invent_thing(at, by_age[age], from, edit rng))
+  }
+
+  Dig { layers: invent_layers(size, edit rng), relations, things, seed: @seed }
+}
+
+const descriptions: List<Str> = ["", "ash, bone", "silt; clay", "the \"well\"", "one\ntwo", "a|b"]
+
+// The numbers have gaps and differ in length, so they're neither positions nor sorted as text is.
+fn invent_layers(count: Size, edit rng: Rng) -> List<Layer> {
+  var layers = List<Layer>(), number = rng.below(12)
+  for _ in 0..count {
+    layers.push(Layer {
+      number,
+      trench: pick(["A", "a", "T2", "t2", "T10", "Öst", "öST"], edit rng),
+      kind: pick(["", "floor", "pit fill"], edit rng),
+      description: pick(descriptions, edit rng),
+    })
+
+    number += 1 + rng.below(2) * rng.below(150)
+  }
+
+  layers
+}
+
+fn invent_thing(at: Size, spot: Size, from: Int?, edit rng: Rng) -> Thing {
+  end = (from else -2500) + 100 * rng.below(3)
+  Thing {
+    label: "F{at % 20}",
+    spot,
+    kind: pick(["seal", "Seal", "sealing", "bead", "BEAD"], edit rng),
+    from,
+    to: if rng.below(4) == 0 { none } else { end },
+    description: pick(descriptions, edit rng),
+  }
+}
+
+pub fn pick(choices: [Str], edit rng: Rng) -> Text { choices[rng.below(choices.size)] }

@@ -1,0 +1,88 @@
+// Writes a dig as CSV files, in the many ways that people and their spreadsheets do. It counts the
+// lines for itself, and calls none of the program's code.
+import random { Rng }
+import ./digs { Dig, pick }
+
+pub data Sheet { headings: List<Text>, rows: List<List<Text>> }
+
+pub data Workbook { contexts: Sheet, relations: Sheet, finds: Sheet }
+
+// The relations and finds keep the dig's order, and the contexts are shuffled.
+pub fn Workbook.new(dig: Dig) -> Workbook {
+  var rng = random.new(dig.seed)
+  var contexts = Sheet { headings: ["context", "trench", "type", "description"], rows: [] }
+  for at, layer in dig.layers {
+    contexts.rows.push([
+      number_cell(dig, at, edit rng),
+      layer.trench,
+      layer.kind,
+      layer.description,
+    ])
+  }
+
+  rng.shuffle(edit contexts.rows)
+
+  var relations = Sheet { headings: ["upper", "lower"], rows: [] }
+  for relation in dig.relations {
+    upper = number_cell(dig, relation.upper, edit rng)
+    relations.rows.push([upper, number_cell(dig, relation.lower, edit rng)])
+  }
+
+  var finds = Sheet { headings: ["find", "context", "kind", "from", "to", "description"], rows: [] }
+  for thing in dig.things {
+    context = number_cell(dig, thing.spot, edit rng)
+    (from, to) = (year_cell(thing.from, edit rng), year_cell(thing.to, edit rng))
+    finds.rows.push([thing.label, context, thing.kind, from, to, thing.description])
+  }
+
+  Workbook { contexts, relations, finds }
+}
+
+fn number_cell(dig: Dig, spot: Size, edit rng: Rng) -> Text {
+  "{pick(["", "", "00"], edit rng)}{dig.layers[spot].number}"
+}
+
+fn year_cell(known: Int?, edit rng: Rng) -> Text {
+  year = known else return ""
+  if year < 0 { return "{-year} {pick(["BCE", "bc", "cal BC"], edit rng)}" }
+  pick(["{year} CE", "{year} ad", "AD {year}"], edit rng)
+}
+
+// `lines` has the line on which each of the sheet's rows starts.
+pub data Saved { text: Text, heading_line: Size, lines: List<Size> }
+
+// Adds a column of notes, shuffles the columns, and scatters blank rows.
+pub fn Sheet.save(self, seed: u32) -> Saved {
+  var rng = random.new(Int(seed) + @headings.size)
+  separator = pick([",", ",", ";", "\t"], edit rng)
+  ending = pick(["\n", "\r\n"], edit rng)
+  var columns = List.filled_by(@headings.size + 1, at => Size(at))
+  rng.shuffle(edit columns)
+
+  var text = pick(["", "\u{feff}"], edit rng) + pick(["", "", ending], edit rng)
+  heading_line = text.count("\n") + 1
+  headings = @headings.map(name => pick([name, name.upper_ascii()], edit rng))
+  text.add(cells_of(headings + ["notes"], columns, edit rng).join(separator))
+
+  var lines = List<Size>()
+  for row in @rows {
+    text.add(ending)
+    if rng.below(6) == 0 {
+      text.add(pick(["", " {separator}".repeat(@headings.size)], edit rng) + ending)
+    }
+
+    lines.push(text.count("\n") + 1)
+    note = pick(["", "", "17", "see plan; 2, 3", "checked{ending}{ending}twice"], edit rng)
+    text.add(cells_of(row + [note], columns, edit rng).join(separator))
+  }
+
+  Saved { text: text + pick(["", ending], edit rng), heading_line, lines }
+}
+
+fn cells_of(row: [Text], columns: [Size], edit rng: Rng) -> List<Text> {
+  columns.map(column => {
+    cell = pick(["", "", " "], edit rng) + row[column] + pick(["", "", " "], edit rng)
+    needs_quotes = cell.bytes.any(byte => byte is ',' | ';' | '"' | '\n')
+    if needs_quotes or rng.below(8) == 0 { "\"{cell.replace("\"", "\"\"")}\"" } else { cell }
+  })
+}
