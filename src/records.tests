@@ -126,3 +126,80 @@ test "every row arrives, on its own context, the right way up and with its line"
     })
   }
 }
+
+// A cell that can't be understood. No invented dig has a context 99999.
+table Slip           | file: Str      | column: Str | cell: Str {
+  lettered_context   | contexts_file  | "context"   | "12a"
+  unnumbered_context | contexts_file  | "context"   | ""
+  no_trench          | contexts_file  | "trench"    | "\u{a0}"
+  unknown_upper      | relations_file | "upper"     | "99999"
+  unknown_lower      | relations_file | "lower"     | "99999"
+  two_lowers         | relations_file | "lower"     | "1, 2"
+  no_upper           | relations_file | "upper"     | ""
+  no_label           | finds_file     | "find"      | ""
+  no_kind            | finds_file     | "kind"      | ""
+  unplaced_find      | finds_file     | "context"   | ""
+  misplaced_find     | finds_file     | "context"   | "99999"
+  from_without_era   | finds_file     | "from"      | "2600"
+  to_before_present  | finds_file     | "to"        | "4500 BP"
+}
+
+test "every row with a slip is named, and no other" (sketch: Sketch, slips: List<(Slip, u8)>) {
+  file = each(contexts_file, relations_file, finds_file)
+  for dig in sketch.digs() {
+    var book = Workbook(dig), spoiled = Set<Int>()
+    edit sheet = book.sheet(file)
+    for (slip, row) in slips {
+      if slip.file != file or sheet.rows.is_empty() { continue }
+      at = Int(row) % sheet.rows.size
+      column = sheet.headings.find(slip.column) else panic("the file has that column")
+      sheet.rows[at][column] = slip.cell
+      spoiled.add(at)
+
+      // Two slips can empty a row, and a blank row isn't a record, so leave something in it.
+      if sheet.rows[at].all(cell => cell.is_blank()) {
+        sheet.rows[at][sheet.headings.size - 1] = "?"
+      }
+    }
+
+    lines = sheet.save(dig.seed).lines
+    problems = problems_in(fixtures.files_of(book, dig.seed))
+    expect problems.map(problem => Text(problem.cut(' ').0))
+      == spoiled.keys().sorted().map(at => "{file}:{lines[at]}:")
+  }
+}
+
+test "a misspelled heading is named, on the line of the headings" (sketch: Sketch, choice: u8) {
+  (file, required_count) = each((contexts_file, 2), (relations_file, 2), (finds_file, 5))
+  for dig in sketch.digs() {
+    var book = Workbook(dig)
+    edit sheet = book.sheet(file)
+    heading = replace(edit sheet.headings[choice % required_count], "misspelled")
+    line = sheet.save(dig.seed).heading_line
+    expect problems_in(fixtures.files_of(book, dig.seed))
+      == ["{file}:{line}: there's no column called \"{heading}\""]
+  }
+}
+
+test "the headings may come after blank lines" {
+  expect problems_in(only_contexts("\n\ncontext,area\n1,A\n"))
+    == [`contexts.csv:3: there's no column called "trench"`]
+}
+
+test "broken CSV is refused, and isn't taken for the end of the file" {
+  (relations, line) = each(
+    ("upper,lower\n10,20\n\"20,30\n10,30\n", 3),
+    ("upper,lower\n10,20\n20\n10,30\n", 3),
+    ("upper,lower\n10,20\r20,30\n", 2),
+    ("upper,lower,Lower\n10,20,30\n", 1),
+  )
+  problems = problems_in(Files { contexts: three_contexts, relations })
+  expect problems.size == 1 and problems[0].starts_with("relations.csv:{line}: ")
+}
+
+test "a file that has been emptied isn't taken for a site with no relations" {
+  expect problems_in(Files { contexts: three_contexts, relations: "" }) == [
+    `relations.csv:1: there's no column called "upper"`,
+    `relations.csv:1: there's no column called "lower"`,
+  ]
+}

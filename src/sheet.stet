@@ -36,7 +36,8 @@ pub fn read_rows(
     reader.rename_columns(name => name.trim().lower_ascii())
     missing = columns.filter(column => not reader.names.any(name => name == column))
     for column in missing {
-      problems.push(Problem { file, line: 1, message: "there's no column called \"{column}\"" })
+      message = "there's no column called \"{column}\""
+      problems.push(Problem { file, line: reader.line, message })
     }
 
     if not missing.is_empty() { return }

@@ -38,6 +38,14 @@ pub fn Workbook.new(dig: Dig) -> Workbook {
   Workbook { contexts, relations, finds }
 }
 
+pub fn Workbook.sheet(self, file: Str) -> edit Sheet {
+  match file {
+    "contexts.csv" => @contexts
+    "relations.csv" => @relations
+    else => @finds
+  }
+}
+
 fn number_cell(dig: Dig, spot: Size, edit rng: Rng) -> Text {
   "{pick(["", "", "00"], edit rng)}{dig.layers[spot].number}"
 }
