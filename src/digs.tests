@@ -1,6 +1,5 @@
 // Invents excavations for the other tests. It calls none of the program's code.
 import random { Rng }
-import ./model { Buried, Pair, Spot, site_size }
 
 pub data Layer { number: Int, trench: Text, kind: Text, description: Text }
 
@@ -10,6 +9,15 @@ pub data Thing { label: Text, spot: Size, kind: Text, from: Int?, to: Int?, desc
 
 // The layers are in order of their numbers. The seed chooses how the files are laid out.
 pub data Dig { layers: List<Layer>, relations: List<Relation>, things: List<Thing>, seed: u32 }
+
+// With so few contexts, random relations often make chains, diamonds and loops.
+pub const site_size = 7
+pub type Spot = Int where 0 <= it < site_size
+pub data Pair { lower: Spot, upper: Spot }
+
+// With so few years, finds often tie.
+pub type FewYears = Int where -3 <= it <= 2 and it != 0
+pub data Buried { spot: Spot, year: FewYears? }
 
 pub type LargeSize = Int where site_size < it <= 40
 
@@ -30,9 +38,23 @@ fn Sketch.small(self) -> Dig {
     things.push(invent_thing(at, find.spot, find.year.map(year => Int(year)), edit rng))
   }
 
-  relations = model.mostly_consistent(@pairs, @mistakes)
+  relations = mostly_consistent(@pairs, @mistakes)
     .map(pair => Relation { lower: pair.lower, upper: pair.upper })
   Dig { layers: invent_layers(site_size, edit rng), relations, things, seed: @seed }
+}
+
+// Random relations are mostly loops, so this turns all but the first few the same way up.
+fn mostly_consistent(pairs: [Pair], mistakes: Spot) -> List<Pair> {
+  var kept = List<Pair>()
+  for at, pair in pairs {
+    if at < mistakes or pair.lower > pair.upper {
+      kept.push(pair)
+    } else if pair.lower < pair.upper {
+      kept.push(Pair { lower: pair.upper, upper: pair.lower })
+    }
+  }
+
+  kept
 }
 
 // The layers were laid down in an order that has nothing to do with their numbers. Relations and

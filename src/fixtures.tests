@@ -1,6 +1,6 @@
 // Sites for the other tests to use.
 import ./chains { Link }
-import ./model { Buried, Pair, site_size }
+import ./digs { Buried, Dig, Pair, site_size }
 import ./records { Context, Files, Find, Number, Records }
 import ./site { Site }
 import ./spreadsheet { Workbook }
@@ -18,7 +18,7 @@ pub fn example_site() -> Site {
   }))
 }
 
-// A site of the model's size, in which each context's number is its position.
+// A site for examples that are written by hand, in which each context's number is its position.
 pub fn small_site(pairs: [Pair], finds: [Buried]) -> Site {
   Site(Records {
     contexts: List.filled_by(site_size, at => Context {
@@ -45,3 +45,6 @@ pub fn files_of(book: Workbook, seed: u32) -> Files {
     finds: book.finds.save(seed).text,
   }
 }
+
+// The dig is written as files and read back, as a researcher's would be.
+pub fn site_of(dig: Dig) -> Site { Site(Records.read(files_of(Workbook(dig), dig.seed))) }

@@ -1,54 +1,107 @@
 // A slow, plain model of the rules, for the other tests to compare with. It's written from the
 // words of SPEC.md and NOTES.md, and calls none of the program's code.
+import ./digs { Dig, Relation }
 
-// With so few contexts, random relations often make chains, diamonds and loops.
-pub const site_size = 7
-pub type Spot = Int where 0 <= it < site_size
-pub data Pair { lower: Spot, upper: Spot }
+// For each lower and upper layer that are joined, the fewest relations that it takes. A layer is
+// joined to itself only by a loop.
+pub data Reach { steps: List<List<Int?>> }
 
-// Whether a chain of one relation or more leads up from `lower` to `upper`.
-pub fn leads_up(pairs: [Pair], lower: Int, upper: Int) -> Bool {
-  var is_above = List.filled(site_size, false)
-  for _ in 0..site_size {
-    for pair in pairs {
-      if pair.lower == lower or is_above[pair.lower] { is_above[pair.upper] = true }
+fn Reach.new(size: Size, relations: [Relation]) -> Reach {
+  var steps = List.filled(size, List<Int?>.filled(size, none))
+  for relation in relations { steps[relation.lower][relation.upper] = 1 }
+  for middle in 0..size {
+    for lower in 0..size {
+      first = steps[lower][middle] else continue
+      for upper in 0..size {
+        second = steps[middle][upper] else continue
+        steps[lower][upper] = min(first + second, steps[lower][upper] else Int.max_value())
+      }
     }
   }
 
-  is_above[upper]
+  Reach { steps }
 }
 
-pub fn undisputed(pairs: [Pair]) -> List<Pair> {
-  pairs.filter(pair => not leads_up(pairs, pair.upper, pair.lower))
-}
+pub fn Reach.leads_up(self, lower: Size, upper: Size) -> Bool { @steps[lower][upper] is not none }
 
-pub fn is_recorded_chain(pairs: [Pair], chain: [Size]) -> Bool {
+pub fn Reach.has(self, lower: Size, upper: Size) -> Bool { @steps[lower][upper] == 1 }
+
+// Whether the chain leads up from `lower` to `upper`, by one of the relations at each step.
+pub fn Reach.is_chain(self, chain: [Size], lower: Size, upper: Size) -> Bool {
   for i in 1..chain.size {
-    if not pairs.any(pair => pair.lower == chain[i - 1] and pair.upper == chain[i]) { return false }
+    if not @has(chain[i - 1], chain[i]) { return false }
   }
 
-  not chain.is_empty()
+  chain.first() == lower and chain.last() == upper
 }
 
-// Random relations are mostly loops, so this turns all but the first few the same way up.
-pub fn mostly_consistent(pairs: [Pair], mistakes: Spot) -> List<Pair> {
-  var kept = List<Pair>()
-  for at, pair in pairs {
-    if at < mistakes or pair.lower > pair.upper {
-      kept.push(pair)
-    } else if pair.lower < pair.upper {
-      kept.push(Pair { lower: pair.upper, upper: pair.lower })
-    }
+pub data Model { dig: Dig, recorded: Reach, trusted: Reach }
+
+pub fn Model.new(dig: Dig) -> Model {
+  recorded = Reach(dig.layers.size, dig.relations)
+  undisputed =
+    dig.relations.filter(relation => not recorded.leads_up(relation.upper, relation.lower))
+  Model { dig, recorded, trusted: Reach(dig.layers.size, undisputed) }
+}
+
+pub fn Model.spots(self) -> List<Size> { List.filled_by(@dig.layers.size, at => Size(at)) }
+
+// The groups of layers that are each above the others, by their lowest numbers.
+pub fn Model.tangles(self) -> List<List<Size>> {
+  var tangles = List<List<Size>>()
+  for a in @spots() {
+    tangle = @spots().filter(b => @recorded.leads_up(a, b) and @recorded.leads_up(b, a))
+    if tangle.first() == a { tangles.push(tangle) }
   }
 
-  kept
+  tangles
 }
 
-// With so few years, finds often tie.
-pub type FewYears = Int where -3 <= it <= 2 and it != 0
-pub data Buried { spot: Spot, year: FewYears? }
+pub type Verdict = same | earlier | later | in_loop | doubtful | unconnected
 
-pub fn earliest(pairs: [Pair], finds: [Buried], spot: Int) -> Int? {
-  beneath = finds.filter(find => find.spot == spot or leads_up(pairs, find.spot, spot))
-  beneath.filter_map(find => find.year.map(year => Int(year))).max()
+pub fn Model.verdict(self, a: Size, b: Size) -> Verdict {
+  if a == b { return :same }
+  if @trusted.leads_up(a, b) { return :earlier }
+  if @trusted.leads_up(b, a) { return :later }
+  (up, down) = (@recorded.leads_up(a, b), @recorded.leads_up(b, a))
+  if up and down { :in_loop } else if up or down { :doubtful } else { :unconnected }
+}
+
+// Whether this chain bears out the verdict on two layers.
+pub fn Model.supports_verdict(self, chain: [Size], a: Size, b: Size) -> Bool {
+  match @verdict(a, b) {
+    :same | :unconnected => chain.is_empty()
+    :earlier => @trusted.is_chain(chain, a, b)
+    :later => @trusted.is_chain(chain, b, a)
+    :in_loop => @recorded.is_chain(chain, a, a) and chain.has(b)
+    :doubtful => @recorded.is_chain(chain, a, b) or @recorded.is_chain(chain, b, a)
+  }
+}
+
+// The datable things in a layer or below it that tie for the latest date.
+fn Model.latest_things(self, reach: Reach, spot: Size) -> List<Size> {
+  things = @dig.things
+  beneath = List
+    .filled_by(things.size, at => Size(at))
+    .filter(at => things[at].spot == spot or reach.leads_up(things[at].spot, spot))
+  latest = beneath.filter_map(at => things[at].from).max() else return []
+  beneath.filter(at => things[at].from == latest)
+}
+
+pub fn Model.earliest(self, spot: Size) -> Int? {
+  @dig.things[try @latest_things(@trusted, spot).first()].from
+}
+
+// The things that may be cited for a layer's date: the latest, unless another of them lies above.
+pub fn Model.citable(self, spot: Size) -> List<Size> {
+  tied = @latest_things(@trusted, spot)
+  tied.filter(at => {
+    not tied.any(other => @trusted.leads_up(@dig.things[at].spot, @dig.things[other].spot))
+  })
+}
+
+// The things that may be named as not counted: the latest, if they'd have changed the date.
+pub fn Model.uncounted(self, spot: Size) -> List<Size> {
+  counted = @earliest(spot)
+  @latest_things(@recorded, spot).filter(at => @dig.things[at].from != counted)
 }

@@ -1,39 +1,36 @@
 import ./fixtures
-import ./model { Pair, Spot, site_size }
+import ./digs { Sketch }
+import ./model { Model }
 
 fn listed(page: Page, standing: Standing) -> List<Size> {
   page.rows.filter(row => row.standing == standing).map(row => row.context).sorted()
 }
 
-test "a page lists what the model does" (
-  drawn: List<Pair>,
-  mistakes: Spot,
-  here: Spot,
-  shows_all: Bool,
-) {
-  pairs = model.mostly_consistent(drawn, mistakes)
-  trusted = model.undisputed(pairs)
-  page = Page(fixtures.small_site(pairs, []), here, shows_all)
-  expect page.rows[page.own_row] == Row { context: here, standing: :itself }
+test "a page lists what the model does" (sketch: Sketch, choice: u8, shows_all: Bool) {
+  for dig in sketch.digs() {
+    expected = Model(dig)
+    (recorded, trusted) = (expected.recorded, expected.trusted)
+    here = Int(choice) % dig.layers.size
+    page = Page(fixtures.site_of(dig), here, shows_all)
+    expect page.rows[page.own_row] == Row { context: here, standing: :itself }
 
-  var later_count = 0, earlier_count = 0
-  for other in 0..site_size {
-    (up, down) = (Pair { lower: here, upper: other }, Pair { lower: other, upper: here })
-    is_later = model.leads_up(trusted, here, other)
-    is_earlier = model.leads_up(trusted, other, here)
-    expect listed(page, :directly_later).has(other) == trusted.has(up)
-    expect listed(page, :directly_earlier).has(other) == trusted.has(down)
-    expect listed(page, :disputed_later).has(other) == (pairs.has(up) and not trusted.has(up))
-    expect listed(page, :disputed_earlier).has(other) == (pairs.has(down) and not trusted.has(down))
-    expect listed(page, :later).has(other) == (shows_all and is_later and not trusted.has(up))
-    expect listed(page, :earlier).has(other) == (shows_all and is_earlier and not trusted.has(down))
-    if is_later { later_count += 1 }
-    if is_earlier { earlier_count += 1 }
-  }
+    later = expected.spots().filter(other => trusted.leads_up(here, other))
+    earlier = expected.spots().filter(other => trusted.leads_up(other, here))
+    expect (page.later_count, page.earlier_count) == (later.size, earlier.size)
+    expect listed(page, :directly_later) == later.filter(other => trusted.has(here, other))
+    expect listed(page, :directly_earlier) == earlier.filter(other => trusted.has(other, here))
+    expect listed(page, :later) == later.filter(other => shows_all and not trusted.has(here, other))
+    expect listed(page, :earlier)
+      == earlier.filter(other => shows_all and not trusted.has(other, here))
+    expect listed(page, :disputed_later) == expected.spots()
+      .filter(other => recorded.has(here, other) and not trusted.has(here, other))
+    expect listed(page, :disputed_earlier) == expected.spots()
+      .filter(other => recorded.has(other, here) and not trusted.has(other, here))
+    for at, row in page.rows {
+      expect not page.rows[at..].any(below => trusted.leads_up(row.context, below.context))
+    }
 
-  expect (page.later_count, page.earlier_count) == (later_count, earlier_count)
-  for at, row in page.rows {
-    expect not page.rows[at..].any(below => model.leads_up(trusted, row.context, below.context))
+    expect page.finds.map(at => dig.things[at]) == dig.things.filter(thing => thing.spot == here)
   }
 }
 

@@ -1,5 +1,6 @@
 import ./fixtures { small_site }
-import ./model { Buried, Pair, Spot, site_size }
+import ./digs { Buried, Pair, Sketch }
+import ./model { Model }
 
 // 0 is at the bottom, and 3 at the top.
 const column = [
@@ -31,16 +32,29 @@ test "a loop doesn't carry a find's date down" {
   expect site.uncounted_find(1) == 0 and site.uncounted_find(3) is none
 }
 
-test "the dates agree with the model" (drawn: List<Pair>, mistakes: Spot, finds: List<Buried>) {
-  pairs = model.mostly_consistent(drawn, mistakes)
-  site = small_site(pairs, finds)
-  for spot in 0..site_size {
-    expected = model.earliest(model.undisputed(pairs), finds, spot)
-    expect site.earliest(spot).map(year => Int(year)) == expected
-    expect (site.uncounted_find(spot) is none) == (model.earliest(pairs, finds, spot) == expected)
-    if site.evidence(spot) is some(evidence) {
-      expect model.is_recorded_chain(pairs, evidence.chain)
-      expect evidence.chain.first() == finds[evidence.find].spot and evidence.chain.last() == spot
+test "of the finds that a loop holds back, the latest is named" {
+  finds = [Buried { spot: 0, year: -2 }, Buried { spot: 2, year: 1 }, Buried { spot: 0, year: -1 }]
+  site = small_site(column + [Pair { lower: 2, upper: 0 }], finds)
+  expect site.uncounted_find(1) == 1
+}
+
+test "the dates, and the finds that are named, agree with the model" (sketch: Sketch) {
+  for dig in sketch.digs() {
+    (site, expected) = (fixtures.site_of(dig), Model(dig))
+    for spot in expected.spots() {
+      expect site.earliest(spot).map(year => Int(year)) == expected.earliest(spot)
+      if site.evidence(spot) is some(evidence) {
+        expect expected.citable(spot).has(evidence.find)
+        expect expected.trusted.is_chain(evidence.chain, dig.things[evidence.find].spot, spot)
+      } else {
+        expect expected.citable(spot).is_empty()
+      }
+
+      if site.uncounted_find(spot) is some(find) {
+        expect expected.uncounted(spot).has(find)
+      } else {
+        expect expected.uncounted(spot).is_empty()
+      }
     }
   }
 }

@@ -1,7 +1,8 @@
-import ./model { Pair, Spot, site_size }
+import ./digs { Dig, Sketch, site_size }
+import ./model { Model, Verdict }
 
-fn strata_of(pairs: [Pair]) -> Strata {
-  Strata(site_size, pairs.map(pair => Link { from: pair.lower, to: pair.upper }))
+fn strata_of(dig: Dig) -> Strata {
+  Strata(dig.layers.size, dig.relations.map(pair => Link { from: pair.lower, to: pair.upper }))
 }
 
 fn upward(pairs: [(Size, Size)]) -> Strata {
@@ -26,46 +27,48 @@ test "the shortest loop is the one that's shown" {
   expect upward([(0, 1), (1, 2), (2, 3), (3, 0), (2, 0)]).loop_through(0) == [0, 1, 2, 0]
 }
 
-test "what's earlier and later agrees with the model" (drawn: List<Pair>, mistakes: Spot) {
-  pairs = model.mostly_consistent(drawn, mistakes)
-  strata = strata_of(pairs)
-  undisputed = model.undisputed(pairs)
-  expect strata.trusted.all == undisputed.map(pair => Link { from: pair.lower, to: pair.upper })
-  for a in 0..site_size {
-    (up, down) = (strata.search_up(a), strata.search_down(a))
-    for b in 0..site_size {
-      expect (up.visits[b] is not none) == (a == b or model.leads_up(undisputed, a, b))
-      expect (down.visits[b] is not none) == (a == b or model.leads_up(undisputed, b, a))
+test "what's earlier and later agrees with the model" (sketch: Sketch) {
+  for dig in sketch.digs() {
+    (strata, expected) = (strata_of(dig), Model(dig))
+    expect strata.trusted.all
+      == strata.recorded.all.filter(link => expected.trusted.has(link.from, link.to))
+    for a in expected.spots() {
+      (up, down) = (strata.search_up(a), strata.search_down(a))
+      for b in expected.spots() {
+        expect (up.visits[b] is not none) == (a == b or expected.trusted.leads_up(a, b))
+        expect (down.visits[b] is not none) == (a == b or expected.trusted.leads_up(b, a))
+      }
     }
   }
 }
 
-test "the tangles agree with the model" (drawn: List<Pair>, mistakes: Spot) {
-  pairs = model.mostly_consistent(drawn, mistakes)
-  tangles = strata_of(pairs).tangles()
-  for a in 0..site_size {
-    for b in 0..site_size {
-      is_tangled = model.leads_up(pairs, a, b) and model.leads_up(pairs, b, a)
-      expect tangles.count(tangle => tangle.has(a) and tangle.has(b))
-        == if is_tangled { 1 } else { 0 }
+test "the tangles and the shortest loops agree with the model" (sketch: Sketch) {
+  for dig in sketch.digs() {
+    (strata, expected) = (strata_of(dig), Model(dig))
+    expect strata.tangles() == expected.tangles()
+    for spot in expected.spots() {
+      found = strata.loop_through(spot)
+      expect found.map(chain => chain.size - 1) == expected.recorded.steps[spot][spot]
+      if found is some(chain) { expect expected.recorded.is_chain(chain, spot, spot) }
     }
   }
 }
 
-test "a comparison agrees with the model" (drawn: List<Pair>, mistakes: Spot, a: Spot, b: Spot) {
-  pairs = model.mostly_consistent(drawn, mistakes)
-  (up, down) = (model.leads_up(pairs, a, b), model.leads_up(pairs, b, a))
-  undisputed = model.undisputed(pairs)
-  is_sure = model.leads_up(undisputed, a, b) or model.leads_up(undisputed, b, a)
-  match strata_of(pairs).compare(a, b) {
-    :same => expect a == b
-    :earlier(chain) => expect up and is_sure and model.is_recorded_chain(undisputed, chain)
-    :later(chain) => expect down and is_sure and model.is_recorded_chain(undisputed, chain)
-    :doubtful(chain) => expect up != down and not is_sure and model.is_recorded_chain(pairs, chain)
-    :in_loop(chain) => {
-      expect up and down and model.is_recorded_chain(pairs, chain)
-      expect chain.first() == a and chain.has(b) and chain.last() == a
+test "a comparison agrees with the model" (sketch: Sketch, choice: u8) {
+  for dig in sketch.digs() {
+    (strata, expected) = (strata_of(dig), Model(dig))
+    a = Int(choice) % dig.layers.size
+    for b in expected.spots() {
+      (verdict, chain): (Verdict, List<Size>) = match strata.compare(a, b) {
+        :same => (:same, [])
+        :earlier(steps) => (:earlier, steps)
+        :later(steps) => (:later, steps)
+        :in_loop(steps) => (:in_loop, steps)
+        :doubtful(steps) => (:doubtful, steps)
+        :unconnected => (:unconnected, [])
+      }
+
+      expect verdict == expected.verdict(a, b) and expected.supports_verdict(chain, a, b)
     }
-    :unconnected => expect not up and not down
   }
 }

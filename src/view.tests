@@ -1,6 +1,6 @@
 // A Session runs the view with no terminal.
 import ./fixtures
-import ./model { Pair }
+import ./digs { Pair, Sketch }
 
 const up = "\x1b[A"
 const down = "\x1b[B"
@@ -194,19 +194,20 @@ test "a comparison says when a loop is in the way" {
 type ScreenSize = Int where 1 <= it <= 100
 
 test "no keys break the browser, on any site or screen" (
-  pairs: List<Pair>,
-  finds: List<model.Buried>,
+  sketch: Sketch,
   size: (ScreenSize, ScreenSize),
   choices: List<u8>,
 ) {
   set_time_limit(120s)
   keys = ["\r", "\t", up, down, escape, "u", "d", "a", "b", "l", "t", "f", "x", "g1\r", "c2\r"]
-  var state = App(fixtures.small_site(model.mostly_consistent(pairs, 2), finds))
-  var session = ui.Session.new(size)
-  for choice in choices.first_items(40) {
-    session.send_keys(keys[choice % keys.size])
-    _ = render(edit session, edit state)
-    if state.page is some(open_page) { expect state.cursor < open_page.rows.size }
+  for dig in sketch.digs() {
+    var state = App(fixtures.site_of(dig))
+    var session = ui.Session.new(size)
+    for choice in choices.first_items(40) {
+      session.send_keys(keys[choice % keys.size])
+      _ = render(edit session, edit state)
+      if state.page is some(open_page) { expect state.cursor < open_page.rows.size }
+    }
   }
 }
 
