@@ -1,3 +1,6 @@
+import ./digs { Sketch }
+import ./fixtures
+import ./model { Model, without_case }
 import ./records { Files }
 
 fn sample() -> Records {
@@ -20,4 +23,36 @@ test "a context has to pass both filters" {
   expect Filter { trench }.apply(4) == [1, 2]
   expect Filter { find_kind }.apply(4) == [0, 2]
   expect Filter { trench, find_kind }.apply(4) == [2]
+}
+
+// Every row of a menu, of which the first is "any".
+fn menu(records: Records, facet: Facet) -> List<Choice?> {
+  var rows: List<Choice?> = [none]
+  for choice in choices(records, facet) { rows.push(choice) }
+  rows
+}
+
+test "every trench and kind of find is offered once" (sketch: Sketch, facet: Facet) {
+  for dig in sketch.digs() {
+    names = match facet {
+      :trench => dig.layers.map(layer => without_case(layer.trench))
+      :find_kind => dig.things.map(thing => without_case(thing.kind))
+    }
+
+    offered = choices(fixtures.site_of(dig).records, facet)
+    expect offered.map(choice => without_case(choice.name)).sorted()
+      == Set.of(names).keys().sorted()
+  }
+}
+
+test "every pair of filters agrees with the model" (sketch: Sketch) {
+  for dig in sketch.digs() {
+    (site, expected) = (fixtures.site_of(dig), Model(dig))
+    for trench in menu(site.records, :trench) {
+      for find_kind in menu(site.records, :find_kind) {
+        expect Filter { trench, find_kind }.apply(dig.layers.size)
+          == expected.passing(trench?.name, find_kind?.name)
+      }
+    }
+  }
 }

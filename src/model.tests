@@ -105,3 +105,19 @@ pub fn Model.uncounted(self, spot: Size) -> List<Size> {
   counted = @earliest(spot)
   @latest_things(@recorded, spot).filter(at => @dig.things[at].from != counted)
 }
+
+// The invented digs have only one letter that isn't ASCII.
+pub fn without_case(name: Str) -> Text { name.lower_ascii().replace("Ö", "ö") }
+
+// The layers that are in this trench and hold this kind of thing. None stands for any.
+pub fn Model.passing(self, trench: Str?, kind: Str?) -> List<Size> {
+  @spots().filter(spot => {
+    is_called(@dig.layers[spot].trench, trench)
+      and (kind is none
+        or @dig.things.any(thing => thing.spot == spot and is_called(thing.kind, kind)))
+  })
+}
+
+fn is_called(name: Str, wanted: Str?) -> Bool {
+  without_case(name) == without_case(wanted else name)
+}
