@@ -1,0 +1,200 @@
+// Reads the text of a screen as a researcher would, and compares it with the model. The screen has
+// to be large enough that nothing is wrapped or cut. This calls none of the program's code.
+import ./digs { Relation, Thing }
+import ./model { Model, without_case }
+import ./spreadsheet { Workbook }
+
+fn squeezed(line: Str) -> Text { line.words().list().join(" ") }
+
+// The rows of the panel or dialog that has this title, or no rows if it isn't on the screen.
+pub fn panel(screen: Str, title: Str) -> List<Text> {
+  (before, some(after)) = screen.cut_text("╭ {title} ─") else return []
+  left = (before.cut_last('\n').1 else before).char_count()
+  var rows = List<Text>()
+  for line in after.lines()[1..] {
+    chars = line.char_list()
+    if chars[left] == '╰' { break }
+    var row = ""
+    for char in chars[left + 1..] {
+      if char is '│' | '┃' { break }
+      row.push_char(char)
+    }
+
+    if not row.is_blank() { rows.push(squeezed(row)) }
+  }
+
+  rows
+}
+
+fn line_after(screen: Str, start: Str) -> Text? {
+  screen.lines().filter_map(line => line.strip_prefix(start)).first().map(rest => Text(rest))
+}
+
+pub fn number(model: Model, spot: Size) -> Text { "{model.dig.layers[spot].number}" }
+
+// The layer whose number is the first in this row.
+pub fn spot_in(model: Model, row: Str) -> Size {
+  first = row.words().filter_map(word => word.to_int()).first()
+  model.dig.layers.find_where(layer => layer.number == first) else panic("{row} names no context")
+}
+
+fn name(model: Model, spot: Size) -> Text {
+  squeezed("{number(model, spot)} {model.dig.layers[spot].kind}")
+}
+
+fn year_text(year: Int) -> Text {
+  if year < 0 { "{-year} BCE" } else { "{year} CE" }
+}
+
+fn date(model: Model, spot: Size) -> Text {
+  model.earliest(spot).map(year => year_text(year)) else "-"
+}
+
+fn made(thing: Thing) -> Text {
+  from = thing.from else return thing.to.map(to => "{year_text(to)} or earlier") else "undated"
+  to = thing.to else return "{year_text(from)} or later"
+  if from == to { return year_text(to) }
+  if from * to > 0 { "{from.abs()}–{year_text(to)}" } else { "{year_text(from)}–{year_text(to)}" }
+}
+
+fn citation(model: Model, at: Size) -> Text {
+  thing = model.dig.things[at]
+  "{thing.kind} {thing.label} ({made(thing)}) in {number(model, thing.spot)}."
+}
+
+pub fn expect_list(model: Model, screen: Str, trench: Str?, kind: Str?) {
+  passing = model.passing(trench, kind)
+  lines = screen.lines().map(line => squeezed(line))
+  expect without_case(lines[0]) == without_case(
+    "{passing.size} of {model.dig.layers.size} contexts Trench: {trench else "any"} Kind of find: {kind else "any"}"
+  )
+
+  announced = line_after(screen, "The records have ").map(rest => Text(rest.cut(' ').0))
+  expect announced == if model.tangles().is_empty() { none } else { "{model.tangles().size}" }
+
+  rows = lines[1..].filter(line => line.get(0) is some('0'..='9'))
+  expect rows.size == passing.size
+  for at, spot in passing {
+    layer = model.dig.layers[spot]
+    expect rows[at].starts_with(
+      squeezed("{layer.number} {layer.trench} {layer.kind} {date(model, spot)}")
+    )
+  }
+}
+
+pub fn expect_page(model: Model, screen: Str, here: Size, shows_all: Bool) {
+  expect screen.lines()[0] == "Context {name(model, here)}, trench {model.dig.layers[here].trench}"
+  expect_sequence(model, screen, here, shows_all)
+  expect_evidence(model, screen, here)
+
+  uncounted = model.uncounted(here).map(at => citation(model, at))
+  match line_after(screen, "Not counted, as it's connected only through a loop: ") {
+    some(named) => expect uncounted.has(named)
+    none => expect uncounted.is_empty()
+  }
+
+  match line_after(screen, "In a loop (l lists it): ") {
+    some(numbers) => expect_loop(
+      model,
+      numbers.split_text(" above ").map(word => spot_in(model, word)).reversed(),
+      here,
+    )
+    none => expect not model.recorded.leads_up(here, here)
+  }
+}
+
+pub fn sequence(model: Model, screen: Str, here: Size) -> List<Text> {
+  later = model.spots().count(other => model.trusted.leads_up(here, other))
+  earlier = model.spots().count(other => model.trusted.leads_up(other, here))
+  panel(screen, "Sequence: {later} later, {earlier} earlier")
+}
+
+fn expect_sequence(model: Model, screen: Str, here: Size, shows_all: Bool) {
+  var above = List<Text>(), below = List<Text>()
+  for other in model.spots() {
+    row = "{name(model, other)} {date(model, other)}"
+    if model.recorded.has(here, other) {
+      above.push("{if model.trusted.has(here, other) { "↑" } else { "?" }} above {row}")
+    } else if shows_all and model.trusted.leads_up(here, other) {
+      above.push("⇡ later {row}")
+    }
+
+    if model.recorded.has(other, here) {
+      below.push("{if model.trusted.has(other, here) { "↓" } else { "?" }} below {row}")
+    } else if shows_all and model.trusted.leads_up(other, here) {
+      below.push("⇣ earlier {row}")
+    }
+  }
+
+  rows = sequence(model, screen, here)
+  expect rows.get(above.size) == "● here {name(model, here)} {date(model, here)}"
+  expect rows[..above.size].sorted() == above.sorted()
+  expect rows[above.size + 1..].sorted() == below.sorted()
+}
+
+fn expect_evidence(model: Model, screen: Str, here: Size) {
+  stated = line_after(screen, "Earliest date: ") else panic("the page gives no date")
+  rows = panel(screen, "Chain of evidence")
+  if model.earliest(here) is none {
+    expect stated.starts_with("unknown.") and rows.is_empty()
+    expect shows_finds(model, screen, here, none)
+    return
+  }
+
+  // Labels needn't be unique, so the words may fit more than one thing.
+  cited =
+    model.citable(here).filter(at => stated == "{date(model, here)}, set by {citation(model, at)}")
+  expect not cited.is_empty()
+  expect cited.any(at => shows_finds(model, screen, here, at))
+
+  thing = model.dig.things[cited[0]]
+  downward = rows[..rows.size - 1].map(row => spot_in(model, row))
+  expect model.trusted.is_chain(downward.reversed(), thing.spot, here)
+  steps = downward.map(spot => name(model, spot)).join(" lies above ")
+  expect rows.join(" ") == "{steps} holds {thing.kind} {thing.label}, {made(thing)}"
+}
+
+// The panel has room for four finds.
+fn shows_finds(model: Model, screen: Str, here: Size, cited: Size?) -> Bool {
+  var expected = List<Text>()
+  for at, thing in model.dig.things {
+    if thing.spot != here { continue }
+    is_residual = thing.to is some(to) and model.earliest(here) is some(limit) and to < limit
+    mark = if at == cited { "sets the date" } else if is_residual { "residual" } else { "" }
+    expected.push(squeezed("{thing.kind} {thing.label}, {made(thing)} {mark} {thing.description}"))
+  }
+
+  panel(screen, "Finds: {expected.size}") == expected.first_items(4)
+}
+
+// Reads rows such as "2 lies above 1 relations.csv:7" as a chain from the bottom up. Each has to go
+// on from the one before, and give the first line that records it.
+pub fn chain_in(model: Model, rows: [Text]) -> List<Size> {
+  last = rows.last() else return []
+  bottom = spot_in(model, last.cut_text("lies above").1 else "")
+  downward = rows.map(row => spot_in(model, row)) + [bottom]
+  lines = Workbook(model.dig).relations.save(model.dig.seed).lines
+  for at, row in rows {
+    (upper, lower) = (downward[at], downward[at + 1])
+    first = model.dig.relations.find(Relation { lower, upper }) else panic("{row} isn't recorded")
+    expect row
+      == "{number(model, upper)} lies above {number(model, lower)} relations.csv:{lines[first]}"
+  }
+
+  downward.reversed()
+}
+
+pub fn expect_loop(model: Model, chain: [Size], spot: Size) {
+  expect model.recorded.is_chain(chain, spot, spot)
+  expect model.recorded.steps[spot][spot] == chain.size - 1
+}
+
+// The screen of contradictions, with this one chosen.
+pub fn expect_tangles(model: Model, screen: Str, chosen: Size) {
+  tangles = model.tangles()
+  expect screen.lines()[0] == "Contradictions: {tangles.size}"
+  expect panel(screen, "Contexts caught")
+    == tangles.map(tangle => tangle.map(spot => number(model, spot)).join(", "))
+  rows = panel(screen, "Loop").filter(row => not row.starts_with("Other loops"))
+  expect_loop(model, chain_in(model, rows), tangles[chosen][0])
+}
