@@ -39,6 +39,7 @@
   lowest-numbered context.
 - Trenches and kinds of find that differ only in case are the same. The filter by kind of find keeps
   the contexts that hold such a find themselves.
+- A line break or a tab inside a cell is read as a space.
 - A find's label, its kind and a context's trench can't be blank. Labels needn't be unique.
 - Where the way forks, `u` and `d` move the cursor to the choices. They don't follow a disputed
   relation, though Enter opens one.

@@ -9,6 +9,7 @@ import ./view
 
 const up = "\x1b[A"
 const down = "\x1b[B"
+const home = "\x1b[H"
 const escape = "\x1b"
 
 // This is enough for the largest dig, so only the dialogs and the finds scroll.
@@ -49,6 +50,156 @@ test "whatever is typed, the screen agrees with the model" (sketch: Sketch, choi
           state.filter.find_kind?.name,
         )
       }
+    }
+  }
+}
+
+// Reads the relations in a dialog, scrolling to the end of a long chain, and closes it.
+fn Browser.read_chain(edit self, expected: Model, title: Str) -> List<Size> {
+  var visible = relations_in(@press(""), title)
+  var rows = copy visible
+  loop {
+    scrolled = relations_in(@press(down), title)
+    if scrolled == visible { break }
+    rows.push(scrolled[scrolled.size - 1])
+    visible = scrolled
+  }
+
+  _ = @press(escape)
+  screens.chain_in(expected, rows)
+}
+
+fn relations_in(screen: Str, title: Str) -> List<Text> {
+  screens.panel(screen, title).filter(row => row.contains("lies above"))
+}
+
+fn Browser.expect_comparison(edit self, expected: Model, here: Size, other: Size) {
+  (a, b) = (screens.number(expected, here), screens.number(expected, other))
+  verdict: Text = match expected.verdict(here, other) {
+    :same => "That's the same context."
+    :earlier => "{a} must be earlier than {b}."
+    :later => "{a} must be later than {b}."
+    :in_loop => "The records put each of {a} and {b} above the other."
+    :doubtful => "{a} and {b} are connected only through a loop, so their order is in doubt."
+    :unconnected => "No chain of relations connects {a} and {b}, so their order is unknown."
+  }
+
+  title = "{a} and {b}"
+  expect screens.panel(@press("g{a}\rc{b}\r"), title).join(" ").starts_with(verdict)
+  chain = @read_chain(expected, title)
+  expect expected.supports_verdict(chain, here, other)
+}
+
+test "each kind of verdict is shown with a chain that bears it out" (sketch: Sketch, choice: u16) {
+  set_time_limit(120s)
+  for dig in sketch.digs() {
+    expected = Model(dig)
+    var browser = Browser(dig)
+    pairs = expected.spots().flat_map(a => expected.spots().map(b => (a, b)))
+    for _, alike in pairs.group_by(((a, b)) => expected.verdict(a, b)) {
+      (here, other) = alike[choice % alike.size]
+      browser.expect_comparison(expected, here, other)
+    }
+  }
+}
+
+test "every contradiction is shown as a loop, and so is a context's own" (sketch: Sketch) {
+  set_time_limit(120s)
+  for dig in sketch.digs() {
+    expected = Model(dig)
+    var browser = Browser(dig)
+    screen = browser.press("l")
+    expect screen.contains("don't contradict each other") == expected.tangles().is_empty()
+    for at, tangle in expected.tangles() {
+      screens.expect_tangles(expected, browser.press(""), at)
+      screens.expect_page(expected, browser.press("\r"), tangle[0], false)
+
+      last = tangle[tangle.size - 1]
+      number = screens.number(expected, last)
+      _ = browser.press("g{number}\rl")
+      screens.expect_loop(expected, browser.read_chain(expected, "Loop through {number}"), last)
+      _ = browser.press(escape)
+      _ = browser.press(down)
+    }
+  }
+}
+
+// Opens a filter's menu, chooses a row of it, and returns the name that the row showed.
+fn Browser.choose(edit self, key: Str, title: Str, choice: u8) -> Text? {
+  rows = screens.panel(@press(key), title).filter(row => not row.contains("cancel"))
+  at = choice % rows.size
+  _ = @press("{home}{down.repeat(at)}\r")
+  if at == 0 { none } else { Text(rows[at].cut(' ').0) }
+}
+
+test "a filter shortens the list, and changes nothing on a page" (
+  sketch: Sketch,
+  choices: [(u8, u8, u8); 2],
+) {
+  set_time_limit(120s)
+  for dig in sketch.digs() {
+    expected = Model(dig)
+    var browser = Browser(dig)
+    for (trench_choice, kind_choice, row_choice) in choices {
+      trench = browser.choose("t", "Trench", trench_choice)
+      kind = browser.choose("f", "Kind of find", kind_choice)
+      screens.expect_list(expected, browser.press(""), trench, kind)
+
+      passing = expected.passing(trench, kind)
+      if passing.is_empty() { continue }
+      row = row_choice % passing.size
+      screens.expect_page(
+        expected,
+        browser.press("{home}{down.repeat(row)}\ra"),
+        passing[row],
+        true,
+      )
+      screens.expect_list(expected, browser.press("ab"), trench, kind)
+    }
+
+    screens.expect_list(expected, browser.press("x"), none, none)
+  }
+}
+
+type Move = up | down | back | open_row(u8) | open_evidence(u8)
+
+test "a walk goes where the relations and the chosen rows lead" (
+  sketch: Sketch,
+  start: u8,
+  moves: [Move; 8],
+) {
+  set_time_limit(120s)
+  for dig in sketch.digs() {
+    expected = Model(dig)
+    var browser = Browser(dig), trail: List<Size> = [start % dig.layers.size]
+    var screen = browser.press("g{screens.number(expected, trail[0])}\r")
+    for move in moves {
+      here = trail[trail.size - 1]
+      (keys, ways): (Text, List<Size>) = match move {
+        :up => ("u", expected.spots().filter(other => expected.trusted.has(here, other)))
+        :down => ("d", expected.spots().filter(other => expected.trusted.has(other, here)))
+        :back => {
+          if trail.size == 1 { continue }
+          _ = trail.pop()
+          ("b", [])
+        }
+        :open_row(choice) => {
+          rows = screens.sequence(expected, screen, here)
+          at = choice % rows.size
+          ("{home}{down.repeat(at)}\r", [screens.spot_in(expected, rows[at])])
+        }
+        :open_evidence(choice) => {
+          rows = relations_in(screen, "Chain of evidence")
+          if rows.is_empty() { continue }
+          at = choice % rows.size
+          ("\t{down.repeat(at + 1)}\r", [screens.spot_in(expected, rows[at])])
+        }
+      }
+
+      // At a fork or an end, the page stays as it is.
+      if ways is [only] and only != here { trail.push(only) }
+      screen = browser.press(keys)
+      screens.expect_page(expected, screen, trail[trail.size - 1], false)
     }
   }
 }

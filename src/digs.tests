@@ -89,7 +89,7 @@ fn Sketch.large(self) -> Dig {
   Dig { layers: invent_layers(size, edit rng), relations, things, seed: @seed }
 }
 
-const descriptions: List<Str> = ["", "ash, bone", "silt; clay", "the \"well\"", "one\ntwo", "a|b"]
+const descriptions: List<Str> = ["", "ash, bone", "silt; clay", "the \"well\"", "a|b"]
 
 // The numbers have gaps and differ in length, so they're neither positions nor sorted as text is.
 fn invent_layers(count: Size, edit rng: Rng) -> List<Layer> {

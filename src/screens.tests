@@ -107,6 +107,7 @@ pub fn sequence(model: Model, screen: Str, here: Size) -> List<Text> {
   later = model.spots().count(other => model.trusted.leads_up(here, other))
   earlier = model.spots().count(other => model.trusted.leads_up(other, here))
   panel(screen, "Sequence: {later} later, {earlier} earlier")
+    .filter(row => not row.starts_with("Each row"))
 }
 
 fn expect_sequence(model: Model, screen: Str, here: Size, shows_all: Bool) {
@@ -130,6 +131,10 @@ fn expect_sequence(model: Model, screen: Str, here: Size, shows_all: Bool) {
   expect rows.get(above.size) == "● here {name(model, here)} {date(model, here)}"
   expect rows[..above.size].sorted() == above.sorted()
   expect rows[above.size + 1..].sorted() == below.sorted()
+
+  // Otherwise two rows on one side would seem to be in order themselves.
+  expect screen.contains("Each row is compared with {number(model, here)} only.")
+    == (above.size > 1 or below.size > 1)
 }
 
 fn expect_evidence(model: Model, screen: Str, here: Size) {
@@ -154,7 +159,7 @@ fn expect_evidence(model: Model, screen: Str, here: Size) {
   expect rows.join(" ") == "{steps} holds {thing.kind} {thing.label}, {made(thing)}"
 }
 
-// The panel has room for four finds.
+// The panel has room for four finds, and may have been scrolled.
 fn shows_finds(model: Model, screen: Str, here: Size, cited: Size?) -> Bool {
   var expected = List<Text>()
   for at, thing in model.dig.things {
@@ -164,7 +169,12 @@ fn shows_finds(model: Model, screen: Str, here: Size, cited: Size?) -> Bool {
     expected.push(squeezed("{thing.kind} {thing.label}, {made(thing)} {mark} {thing.description}"))
   }
 
-  panel(screen, "Finds: {expected.size}") == expected.first_items(4)
+  rows = panel(screen, "Finds: {expected.size}")
+  for scrolled in 0..=max(expected.size - 4, 0) {
+    if rows == expected[scrolled..].first_items(4) { return true }
+  }
+
+  false
 }
 
 // Reads rows such as "2 lies above 1 relations.csv:7" as a chain from the bottom up. Each has to go

@@ -10,10 +10,15 @@ pub data BadRow { message: Text }
 
 pub type Row { pub readonly line: Size, names: [Text], cells: [Text] }
 
+const breaks = ascii_set("\t\r\n")
+
 // Returns the cell without the spaces around it. A column that the file doesn't have is blank.
 pub fn Row.optional(self, column: Str) -> Text {
   at = @names.find_where(name => name == column) else return ""
-  unicode.trim(@cells[at])
+  cell = unicode.trim(@cells[at])
+
+  // A row on the screen would show these as question marks, which read as doubt about the record.
+  if cell.find_in(breaks) is none { cell } else { cell.words().list().join(" ") }
 }
 
 pub fn Row.required(self, column: Str) -> Text {

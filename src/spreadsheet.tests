@@ -89,7 +89,8 @@ pub fn Sheet.save(self, seed: u32) -> Saved {
 
 fn cells_of(row: [Text], columns: [Size], edit rng: Rng) -> List<Text> {
   columns.map(column => {
-    cell = pick(["", "", " "], edit rng) + row[column] + pick(["", "", " "], edit rng)
+    words = row[column].replace(" ", pick([" ", " ", "\n", "\r\n"], edit rng))
+    cell = pick(["", "", " "], edit rng) + words + pick(["", "", " "], edit rng)
     needs_quotes = cell.bytes.any(byte => byte is ',' | ';' | '"' | '\n')
     if needs_quotes or rng.below(8) == 0 { "\"{cell.replace("\"", "\"\"")}\"" } else { cell }
   })

@@ -1,6 +1,6 @@
 // A Session runs the view with no terminal.
 import ./fixtures
-import ./digs { Pair, Sketch }
+import ./digs { Buried, Pair, Sketch }
 
 const up = "\x1b[A"
 const down = "\x1b[B"
@@ -227,4 +227,17 @@ test "a narrow screen keeps the context numbers whole" {
   var state = App(fixtures.example_site()), session = ui.Session.new((50, 20))
   session.send_keys("g104\r")
   expect shows(render(edit session, edit state).text(), ["↑ above 103", "● here 104"])
+}
+
+test "a line break or a tab in a cell isn't drawn as a question mark" {
+  contexts = "context,trench,type,description\n1,A,pit\tfill,\"floor\r\nburnt\"\n"
+  site = Site(records.Records.read(records.Files { contexts, relations: "upper,lower" }))
+  expect shows(frame_of(App(site), []).text(), ["1 A pit fill - floor burnt"])
+}
+
+test "the finds that don't fit can be scrolled to" {
+  finds = List.filled(4, Buried { spot: 0, year: none }) + [Buried { spot: 0, year: 1 }]
+  state = App(fixtures.small_site([], finds))
+  expect not shows(frame_of(state, ["\r"]).text(), ["sets the date"])
+  expect shows(frame_of(state, ["\r\t\t", down]).text(), ["Finds: 5", "sets the date"])
 }
