@@ -13,6 +13,19 @@ pub spec fn connects(links: [Link], chain: [Size], from: Int, to: Int) -> Bool {
   is_chain(links, chain) and chain[0] == from and chain[chain.size - 1] == to
 }
 
+// A chain that only a proof holds, so it can be of any length.
+pub spec data Route { chain: List<Size> }
+
+// Every node leads to itself, by a chain with no links.
+pub spec fn leads_to(links: [Link], from: Int, to: Int) -> Bool {
+  any route: Route { connects(links, route.chain, from, to) }
+}
+
+pub spec fn is_reverse(links: [Link], of: [Link]) -> Bool {
+  every link in links { of.has(Link { from: link.to, to: link.from }) }
+    and every link in of { links.has(Link { from: link.to, to: link.from }) }
+}
+
 // `next` has, for each node, the nodes that it's linked to.
 pub type Links { pub readonly all: List<Link>, pub readonly next: List<List<Size>> }
   claim every link in @all {
@@ -29,6 +42,12 @@ pub fn Links.new(node_count: Size, take all: List<Link>) -> Links {
   var next = List.filled(node_count, List<Size>())
   for link in all { next[link.from].push(link.to) }
   Links { all, next }
+}
+
+pub fn Links.reversed(self) -> Links {
+  claim is_reverse(result.all, @all) and result.next.size == @next.size
+
+  Links(@next.size, @all.map(link => Link { from: link.to, to: link.from }))
 }
 
 // How a search came to a node: from `starts[start]`, in `steps` links, the last from `previous`.
@@ -161,6 +180,16 @@ fn Links.step_from(
   }
 }
 
+// Returns the start from which this node was reached.
+pub fn Search.origin(self, node: Size) -> Size? {
+  require node < @visits.size
+  claim if result is some(start) { leads_to(@links, start, node) } by {
+    invents_nothing(self, node)
+  }
+
+  @starts[(try @visits[node]).start]
+}
+
 // Returns the chain from a start to this node, or none if no start leads to it.
 pub fn Search.chain_to(self, node: Size) -> List<Size>? {
   require node < @visits.size
@@ -206,4 +235,73 @@ pub proof fn misses_nothing(search: Search, start: Size, chain: [Size]) {
   claim is_reached_by(search.visits, chain[chain.size - 1], start)
 
   if chain.size > 1 { misses_nothing(search, start, chain[..chain.size - 1]) }
+}
+
+// And it invents nothing.
+pub proof fn invents_nothing(search: Search, node: Size) {
+  require node < search.visits.size
+  claim if search.visits[node] is some(visit) {
+    visit.start < search.starts.size and leads_to(search.links, search.starts[visit.start], node)
+  }
+
+  decreases search.visits[node]?.steps else 0
+
+  visit = search.visits[node] else return
+  if visit.steps == 0 {
+    chain_leads(search.links, [node])
+  } else {
+    invents_nothing(search, visit.previous)
+    chain_leads(search.links, [visit.previous, node])
+    leads_on(search.links, search.starts[visit.start], visit.previous, node)
+  }
+}
+
+pub proof fn chain_leads(links: [Link], chain: [Size]) {
+  require is_chain(links, chain)
+  claim leads_to(links, chain[0], chain[chain.size - 1])
+
+  route_leads(links, Route { chain }, chain[0], chain[chain.size - 1])
+}
+
+proof fn route_leads(links: [Link], route: Route, from: Size, to: Size) {
+  require connects(links, route.chain, from, to)
+  claim leads_to(links, from, to)
+}
+
+pub proof fn leads_on(links: [Link], from: Size, through: Size, to: Size) {
+  require leads_to(links, from, through) and leads_to(links, through, to)
+  claim leads_to(links, from, to)
+
+  prove every first: Route {
+    every second: Route {
+      if connects(links, first.chain, from, through)
+          and connects(links, second.chain, through, to) {
+        leads_to(links, from, to)
+      }
+    }
+  } by {
+    chain_leads(links, first.chain + second.chain[1..])
+  }
+}
+
+pub proof fn leads_back(links: [Link], reversed: [Link], from: Size, to: Size) {
+  require is_reverse(links, reversed) and leads_to(links, from, to)
+  claim leads_to(reversed, to, from)
+
+  prove every route: Route {
+    if connects(links, route.chain, from, to) { leads_to(reversed, to, from) }
+  } by {
+    chain_leads(reversed, route.chain.reversed())
+  }
+}
+
+pub proof fn leads_with_more(links: [Link], more: [Link], from: Size, to: Size) {
+  require leads_to(links, from, to) and every link in links { more.has(link) }
+  claim leads_to(more, from, to)
+
+  prove every route: Route {
+    if connects(links, route.chain, from, to) { leads_to(more, from, to) }
+  } by {
+    chain_leads(more, route.chain)
+  }
 }

@@ -1,7 +1,7 @@
 // What the recorded relations say about the order of the contexts, which are known here only by
 // their positions. Links and chains run upward, from the lower context to the upper one.
-import graph
-import ./chains { Link, Links, Search, connects, is_chain }
+import ./chains { Link, Links, Search, connects, is_chain, is_reverse, leads_to }
+import ./ranking { are_joined, find_levels, levels_along, never_falls, rises }
 
 // A relation is *disputed* if it's part of a loop, and *trusted* otherwise. `levels` tells them
 // apart: it never falls along a relation, so it can't rise along one that's in a loop. Levels also
@@ -14,49 +14,25 @@ pub type Strata {
 }
   claim @recorded.next.size == @levels.size and @trusted.next.size == @levels.size
   claim @trusted_downward.next.size == @levels.size
-  claim never_falls(@levels, @recorded.all)
+  claim is_reverse(@trusted_downward.all, @trusted.all)
+  claim never_falls(@levels, @recorded.all) and are_joined(@levels, @recorded.all)
   claim every link in @trusted.all { @recorded.all.has(link) and rises(@levels, link) }
   claim every link in @recorded.all {
     if rises(@levels, link) { @trusted.all.has(link) }
   }
-
-spec fn never_falls(levels: [Size], links: [Link]) -> Bool {
-  every link in links {
-    link.from < levels.size and link.to < levels.size and levels[link.from] <= levels[link.to]
-  }
-}
-
-spec fn rises(levels: [Size], link: Link) -> Bool {
-  link.from < levels.size and link.to < levels.size and levels[link.from] < levels[link.to]
-}
 
 pub fn Strata.new(count: Size, relations: [Link]) -> Strata {
   require relations.all(link => link.from < count and link.to < count)
   claim result.recorded.all == relations and result.recorded.next.size == count
 
   levels = find_levels(count, relations)
-  trusted = relations.filter(link => levels[link.from] < levels[link.to])
+  trusted = Links(count, relations.filter(link => levels[link.from] < levels[link.to]))
   Strata {
     recorded: Links(count, relations),
-    trusted_downward: Links(count, trusted.map(link => Link { from: link.to, to: link.from })),
-    trusted: Links(count, trusted),
+    trusted_downward: trusted.reversed(),
+    trusted,
     levels,
   }
-}
-
-// Contexts share a level exactly when each can be reached from the other. The library doesn't prove
-// that, so the half that the dates rely on is checked here.
-fn find_levels(count: Size, relations: [Link]) -> List<Size> {
-  claim result.size == count and never_falls(result, relations)
-
-  downward = graph.Graph.from_edges(count, relations.map(link => (Int(link.to), Int(link.from))))
-    else panic("the relations are between known contexts, and fewer than 2^30")
-  levels = downward.strongly_connected_components().labels.map(label => Size(label))
-  for link in relations {
-    if levels[link.from] > levels[link.to] { panic("components are numbered from the bottom up") }
-  }
-
-  levels
 }
 
 pub fn Strata.count(self) -> Size { @recorded.next.size }
@@ -70,6 +46,15 @@ pub fn Strata.disputed_at(self, context: Size) -> List<Link> {
 }
 
 pub fn Strata.is_disputed(self, relation: Link) -> Bool {
+  // A relation is disputed exactly when the records lead back from its upper context to its lower,
+  // and every other relation is trusted.
+  claim if @recorded.all.has(relation) {
+    result == leads_to(@recorded.all, relation.to, relation.from)
+      and result != @trusted.all.has(relation)
+  } by {
+    ranking.leads_no_lower(@levels, @recorded.all, relation.to, relation.from)
+  }
+
   @levels[relation.from] == @levels[relation.to]
 }
 
@@ -180,16 +165,6 @@ fn Strata.trusted_chain(self, lower: Size, upper: Size) -> List<Size>? {
   }
 
   found
-}
-
-proof fn levels_along(levels: [Size], links: [Link], chain: [Size]) {
-  require never_falls(levels, links) and is_chain(links, chain) and chain[0] < levels.size
-  claim chain[chain.size - 1] < levels.size and levels[chain[0]] <= levels[chain[chain.size - 1]]
-  claim if chain.size > 1 and every link in links { rises(levels, link) } {
-    levels[chain[0]] < levels[chain[chain.size - 1]]
-  }
-
-  if chain.size > 1 { levels_along(levels, links, chain[..chain.size - 1]) }
 }
 
 // If trusted relations lead up from one context to another, then no records at all lead back.
