@@ -21,6 +21,12 @@ pub spec fn leads_to(links: [Link], from: Int, to: Int) -> Bool {
   any route: Route { connects(links, route.chain, from, to) }
 }
 
+pub spec fn is_in_loop(links: [Link], node: Int) -> Bool {
+  any route: Route {
+    route.chain.size > 1 and connects(links, route.chain, node, node)
+  }
+}
+
 pub spec fn is_reverse(links: [Link], of: [Link]) -> Bool {
   every link in links { of.has(Link { from: link.to, to: link.from }) }
     and every link in of { links.has(Link { from: link.to, to: link.from }) }
@@ -266,6 +272,7 @@ pub proof fn chain_leads(links: [Link], chain: [Size]) {
 proof fn route_leads(links: [Link], route: Route, from: Size, to: Size) {
   require connects(links, route.chain, from, to)
   claim leads_to(links, from, to)
+  claim if from == to and route.chain.size > 1 { is_in_loop(links, from) }
 }
 
 pub proof fn leads_on(links: [Link], from: Size, through: Size, to: Size) {
@@ -303,5 +310,29 @@ pub proof fn leads_with_more(links: [Link], more: [Link], from: Size, to: Size) 
     if connects(links, route.chain, from, to) { leads_to(more, from, to) }
   } by {
     chain_leads(more, route.chain)
+  }
+}
+
+// A loop is a link, and a way back from its other end.
+pub proof fn loop_is_link_and_way_back(links: [Link], node: Size) {
+  claim is_in_loop(links, node)
+    == any link in links { link.from == node and leads_to(links, link.to, node) }
+
+  prove every route: Route {
+    if route.chain.size > 1 and connects(links, route.chain, node, node) {
+      any link in links { link.from == node and leads_to(links, link.to, node) }
+    }
+  } by {
+    chain_leads(links, route.chain[1..])
+  }
+
+  prove every link in links {
+    every back: Route {
+      if link.from == node and connects(links, back.chain, link.to, node) {
+        is_in_loop(links, node)
+      }
+    }
+  } by {
+    route_leads(links, Route { chain: [node] + back.chain }, node, node)
   }
 }

@@ -15,6 +15,7 @@ pub type Site {
 }
   claim @strata.recorded.all == @records.relations.keys()
   claim @strata.count() == @records.contexts.size
+  claim strata.are_tangles(@tangles, @strata.count(), @strata.recorded.all)
   claim @dates.finds == @records.finds and @dates.search.links == @strata.trusted.all
   claim @dates.search.visits.size == @records.contexts.size
 

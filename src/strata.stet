@@ -1,6 +1,6 @@
 // What the recorded relations say about the order of the contexts, which are known here only by
 // their positions. Links and chains run upward, from the lower context to the upper one.
-import ./chains { Link, Links, Search, connects, is_chain, is_reverse, leads_to }
+import ./chains { Link, Links, Route, Search, connects, is_chain, is_in_loop, is_reverse, leads_to }
 import ./ranking { are_joined, find_levels, levels_along, never_falls, rises }
 
 // A relation is *disputed* if it's part of a loop, and *trusted* otherwise. `levels` tells them
@@ -64,18 +64,77 @@ pub fn Strata.search_up(self, context: Size) -> Search { @trusted.search([contex
 // The same for what must be earlier. Its chains run downward.
 pub fn Strata.search_down(self, context: Size) -> Search { @trusted_downward.search([context]) }
 
+// Every context that's in a loop is in a tangle, and no other is. Two of them are in the same
+// tangle exactly when each leads to the other, so separate contradictions aren't counted as one.
+pub spec fn are_tangles(tangles: [List<Size>], count: Size, links: [Link]) -> Bool {
+  every context in 0..count {
+    is_in_loop(links, context) == any tangle in tangles { tangle.has(context) }
+  }
+    and every tangle in tangles {
+      tangle.size > 0 and every context in tangle { context < count }
+    }
+    and every i in 0..tangles.size {
+      every j in 0..tangles.size {
+        every a in tangles[i] {
+          every b in tangles[j] {
+            (i == j) == (leads_to(links, a, b) and leads_to(links, b, a))
+          }
+        }
+      }
+    }
+}
+
 // What's recorded as lying above itself, in groups whose members are all in loops with each other.
 // Both the groups and their members are in order of position.
 pub fn Strata.tangles(self) -> List<List<Size>> {
-  var by_level = Map<Size, List<Size>>()
-  for context, uppers in @recorded.next {
-    level = @levels[context]
-    if uppers.any(upper => @levels[upper] == level) {
-      by_level.get_or_insert(level, []).push(context)
+  claim are_tangles(result, @count(), @recorded.all)
+
+  prove every a in 0..@count() {
+    every b in 0..@count() {
+      (@levels[a] == @levels[b])
+        == (leads_to(@recorded.all, a, b) and leads_to(@recorded.all, b, a))
+    }
+  } by {
+    ranking.leads_no_lower(@levels, @recorded.all, a, b)
+    ranking.leads_no_lower(@levels, @recorded.all, b, a)
+  }
+
+  looped = List.filled_by(@count(), at => Size(at)).filter(context => @is_looped(context))
+  prove every context in 0..@count() { looped.has(context) == is_in_loop(@recorded.all, context) }
+  by_level(looped, @levels)
+}
+
+fn by_level(contexts: [Size], levels: [Size]) -> List<List<Size>> {
+  proved require every context in contexts { context < levels.size }
+  claim every context in contexts {
+    any group in result { group.has(context) }
+  }
+
+  claim every group in result {
+    group.size > 0 and every context in group { contexts.has(context) }
+  }
+
+  claim every i, first in result {
+    every j, second in result {
+      every a in first {
+        every b in second { (i == j) == (levels[a] == levels[b]) }
+      }
     }
   }
 
-  by_level.values()
+  contexts.group_by(context => levels[context]).values()
+}
+
+fn Strata.is_looped(self, context: Size) -> Bool {
+  require context < @count()
+  claim result == is_in_loop(@recorded.all, context)
+
+  proof chains.loop_is_link_and_way_back(@recorded.all, context)
+  prove every link in @recorded.all {
+    @is_disputed(link) == leads_to(@recorded.all, link.to, link.from)
+  }
+
+  @recorded.next[context].any(upper => @levels[upper] == @levels[context])
 }
 
 // Returns a shortest loop of relations that begins and ends at this context.
@@ -85,17 +144,17 @@ pub fn Strata.loop_through(self, context: Size) -> List<Size>? {
     found.size > 1 and connects(@recorded.all, found, context, context)
   }
 
-  claim every chain: List<Size> {
-    if chain.size > 1 and connects(@recorded.all, chain, context, context) { result is not none }
-  }
+  claim if is_in_loop(@recorded.all, context) { result is not none }
 
   search = @recorded.search([context])
   closing =
     @recorded.all.filter(link => link.to == context and search.visits[link.from] is not none)
-  prove every chain: List<Size> {
-    if chain.size > 1 and connects(@recorded.all, chain, context, context) { closing.size > 0 }
+  prove every route: Route {
+    if route.chain.size > 1 and connects(@recorded.all, route.chain, context, context) {
+      closing.size > 0
+    }
   } by {
-    chains.misses_nothing(search, 0, chain[..chain.size - 1])
+    chains.misses_nothing(search, 0, route.chain[..route.chain.size - 1])
   }
 
   last = try closing.min_by(link => search.visits[link.from]?.steps else 0)
@@ -118,6 +177,19 @@ pub fn Strata.compare(self, a: Size, b: Size) -> Order {
   claim (result is :same) == (a == b)
   claim if result is :earlier(chain) { connects(@recorded.all, chain, a, b) }
   claim if result is :later(chain) { connects(@recorded.all, chain, b, a) }
+  claim if result is :in_loop(chain) { connects(@recorded.all, chain, a, a) and chain.has(b) }
+  claim if result is :doubtful(chain) {
+    connects(@recorded.all, chain, a, b) or connects(@recorded.all, chain, b, a)
+  }
+
+  claim every there: List<Size> {
+    every back: List<Size> {
+      if a != b and connects(@recorded.all, there, a, b) and connects(@recorded.all, back, b, a) {
+        result is :in_loop(_)
+      }
+    }
+  }
+
   claim every chain: List<Size> {
     if a != b and connects(@trusted.all, chain, a, b) { result is :earlier(_) }
   }
