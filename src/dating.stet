@@ -15,14 +15,22 @@ pub data Evidence { find: Size, year: Year, chain: List<Size> }
 // reaches it.
 pub type Dates {
   pub readonly finds: ProofOnly<List<Find>>,
+  pub readonly heights: ProofOnly<List<Size>>,
   clues: List<Clue>,
   pub readonly search: Search,
 }
   claim @search.starts == @clues.map(clue => clue.context)
-  claim every clue in @clues { is_true_to(@finds, clue) }
+  claim every clue in @clues { is_true_to(@finds, clue) and clue.context < @heights.size }
   claim has_every_date(@clues, @finds)
   claim every i in 0..@clues.size {
     every j in i..@clues.size { @clues[i].year >= @clues[j].year }
+  }
+  claim every i in 0..@clues.size {
+    every j in i..@clues.size {
+      if @clues[i].year == @clues[j].year {
+        @heights[@clues[i].context] >= @heights[@clues[j].context]
+      }
+    }
   }
 
 spec fn is_true_to(finds: [Find], clue: Clue) -> Bool {
@@ -40,15 +48,21 @@ spec fn has_every_date(clues: [Clue], finds: [Find]) -> Bool {
 }
 
 // Of finds with the same date, the one whose context has the greater height is cited.
-pub fn Dates.new(links: Links, finds: [Find], height: fn(Size) -> Size) -> Dates {
+pub fn Dates.new(links: Links, finds: [Find], heights: [Size]) -> Dates {
+  require heights.size == links.next.size
   require finds.all(find => find.context < links.next.size)
-  claim result.finds == finds
+  claim result.finds == finds and result.heights == heights
   claim result.search.links == links.all and result.search.visits.size == links.next.size
 
   var clues = clues_in(finds)
-  clues.sort_by(clue => -height(clue.context))
+  clues.sort_by(clue => -heights[clue.context])
   clues.sort_by(clue => -clue.year)
-  Dates { finds: proof_only(finds), search: links.search(clues.map(clue => clue.context)), clues }
+  Dates {
+    finds: proof_only(finds),
+    heights: proof_only(heights),
+    search: links.search(clues.map(clue => clue.context)),
+    clues,
+  }
 }
 
 fn clues_in(finds: [Find]) -> List<Clue> {
@@ -77,6 +91,21 @@ pub fn Dates.evidence(self, context: Size) -> Evidence? {
     evidence.find < @finds.size
       and @finds[evidence.find].made.from == evidence.year
       and connects(@search.links, evidence.chain, @finds[evidence.find].context, context)
+  }
+
+  // Of the finds that reach the context with that date, none is higher than the one that's cited.
+  claim every find in 0..@finds.size {
+    every way: List<Size> {
+      if result is some(evidence)
+          and @finds[find].made.from == evidence.year
+          and connects(@search.links, way, @finds[find].context, context) {
+        @heights[@finds[find].context] <= @heights[@finds[evidence.find].context]
+      }
+    }
+  } by {
+    if @clues.find_where(other => other.find == find) is some(start) {
+      chains.misses_nothing(@search, start, way)
+    }
   }
 
   clue = @clues[(try @search.visits[context]).start]

@@ -1,6 +1,7 @@
 // An excavation's records, with all that follows from them.
-import ./chains { connects }
+import ./chains { connects, leads_to }
 import ./dating { Dates, Evidence }
+import ./ranking
 import ./records { Records }
 import ./strata { Strata }
 import ./years { Year }
@@ -17,15 +18,18 @@ pub type Site {
   claim @strata.count() == @records.contexts.size
   claim strata.are_tangles(@tangles, @strata.count(), @strata.recorded.all)
   claim @dates.finds == @records.finds and @dates.search.links == @strata.trusted.all
-  claim @dates.search.visits.size == @records.contexts.size
+  claim @dates.search.visits.size == @records.contexts.size and @dates.heights == @strata.levels
+  claim @dates_if_trusting.finds == @records.finds
+  claim @dates_if_trusting.search.links == @strata.recorded.all
+  claim @dates_if_trusting.search.visits.size == @records.contexts.size
 
 pub fn Site.new(take records: Records) -> Site {
   claim identical(result.records, old records)
 
   strata = Strata(records.contexts.size, records.relations.keys())
   Site {
-    dates: Dates(strata.trusted, records.finds, context => strata.height(context)),
-    dates_if_trusting: Dates(strata.recorded, records.finds, context => strata.height(context)),
+    dates: Dates(strata.trusted, records.finds, strata.levels),
+    dates_if_trusting: Dates(strata.recorded, records.finds, strata.levels),
     tangles: strata.tangles(),
     strata,
     records,
@@ -67,11 +71,31 @@ pub fn Site.evidence(self, context: Size) -> Evidence? {
       )
   }
 
+  // No step is a disputed relation.
+  claim if result is some(evidence) { chains.is_chain(@strata.trusted.all, evidence.chain) }
+
   // The harm: no layer is dated by a find that any records, disputed or not, put above it.
   claim every back: List<Size> {
     if result is some(evidence) and @records.finds[evidence.find].context != context {
       not connects(@records.relations.keys(), back, context, @records.finds[evidence.find].context)
     }
+  }
+
+  // Of finds that tie, the one that's cited is never known to lie below another. So one in the
+  // context itself always wins.
+  claim every find in 0..@records.finds.size {
+    every onward: List<Size> {
+      every between: List<Size> {
+        if result is some(cited)
+            and @records.finds[find].made.from == cited.year
+            and connects(@strata.trusted.all, onward, @records.finds[find].context, context)
+            and connects(@strata.trusted.all, between, cited.chain[0], onward[0]) {
+          between.size == 1
+        }
+      }
+    }
+  } by {
+    ranking.levels_along(@strata.levels, @strata.trusted.all, between)
   }
 
   evidence = try @dates.evidence(context)
@@ -89,6 +113,34 @@ pub fn Site.evidence(self, context: Size) -> Evidence? {
 // Returns the latest find that would have made this context's date later, if it didn't take a
 // disputed relation to reach it.
 pub fn Site.uncounted_find(self, context: Size) -> Size? {
+  require context < @records.contexts.size
+
+  // The find that's named is later than the date, and the records do lead up from it.
+  claim if result is some(named) {
+    named < @records.finds.size
+      and is_later(@records.finds[named].made.from, @earliest(context))
+      and leads_to(@records.relations.keys(), @records.finds[named].context, context)
+  }
+
+  // The harm: no find that any records put below the context is later than all that the page says.
+  claim every find in 0..@records.finds.size {
+    every chain: List<Size> {
+      if connects(@records.relations.keys(), chain, @records.finds[find].context, context)
+          and is_later(@records.finds[find].made.from, @earliest(context)) {
+        result is some(named)
+          and not is_later(@records.finds[find].made.from, @records.finds[named].made.from)
+      }
+    }
+  } by {
+    dating.every_find_counts(@dates_if_trusting, find, chain, context)
+  }
+
   doubtful = try @dates_if_trusting.evidence(context)
+  proof chains.chain_leads(@strata.recorded.all, doubtful.chain)
   if @earliest(context) is some(limit) and limit >= doubtful.year { none } else { doubtful.find }
+}
+
+// Any date is later than no limit at all.
+spec fn is_later(date: Year?, limit: Year?) -> Bool {
+  date is some(year) and if limit is some(other) { year > other }
 }

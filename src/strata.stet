@@ -10,7 +10,7 @@ pub type Strata {
   pub readonly recorded: Links,
   pub readonly trusted: Links,
   trusted_downward: Links,
-  levels: List<Size>,
+  pub readonly levels: List<Size>,
 }
   claim @recorded.next.size == @levels.size and @trusted.next.size == @levels.size
   claim @trusted_downward.next.size == @levels.size
