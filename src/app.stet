@@ -34,6 +34,9 @@ pub type App {
   pub notice: Text = "",
   trail: List<Size> = [],  // the pages that led to this one
 }
+  // The list is never stale, and nothing that the researcher does changes a date or a relation.
+  claim @filter.value.lists(@site.records.contexts.size, @listed.value)
+  claim every method { identical(@site, old @site) }
 
 pub fn App.new(take site: Site) -> App {
   listed = Filter {}.apply(site.records.contexts.size)
@@ -60,7 +63,7 @@ pub fn App.choose(edit self, facet: Facet, take choice: Choice?) {
 
 // The selected context stays selected, if it passes the new filter.
 pub fn App.set_filter(edit self, take new_filter: Filter) {
-  claim identical(@site, old @site)
+  claim @filter.value == old new_filter
 
   listed = new_filter.apply(@site.records.contexts.size)
   @selected = listed.find_where(context => context == @listed.get(@selected)) else 0

@@ -1,5 +1,5 @@
 // Narrows the list of contexts. A filter only picks positions, and has no way to change the site.
-import unicode
+import unicode { name_key }
 import ./records { Records }
 
 pub table Facet | label: Str {
@@ -12,30 +12,91 @@ pub data Choice { name: Text, contexts: List<Size> }
 
 // Names that differ only in case are one choice, which is spelled as it first appears.
 pub fn choices(records: Records, facet: Facet) -> List<Choice> {
-  var by_key = Map<Text, Choice>()
+  claim if facet is :trench {
+    every choice in result {
+      every at, context in records.contexts {
+        choice.contexts.has(at) == (name_key(context.trench) == name_key(choice.name))
+      }
+    }
+  }
+
+  claim if facet is :find_kind {
+    every choice in result {
+      every at in 0..records.contexts.size {
+        choice.contexts.has(at) == any find in records.finds {
+          find.context == at and name_key(find.kind) == name_key(choice.name)
+        }
+      }
+    }
+  }
+
   named: List<(Str, Size)> = match facet {
     :trench =>
       List.filled_by(records.contexts.size, at => (records.contexts[at].trench[..], Size(at)))
     :find_kind => records.finds.map(find => (find.kind[..], find.context))
   }
 
-  for (name, context) in named {
-    by_key.get_or_insert(unicode.name_key(name), Choice { name, contexts: [] }).contexts
-      .push(context)
+  prove if facet is :trench {
+    every at, context in records.contexts { named[at].0 == context.trench and named[at].1 == at }
   }
 
-  for _, edit choice in by_key {
-    choice.contexts.sort()
-    choice.contexts.dedup()
+  prove if facet is :find_kind {
+    every at, find in records.finds { named[at].0 == find.kind and named[at].1 == find.context }
   }
 
-  by_key.values().sorted_by(choice => sort_key(choice.name))
+  menu_of(named)
+}
+
+fn menu_of(named: [(Str, Size)]) -> List<Choice> {
+  claim every choice in result { has_just(named, choice) }
+
+  var by_key = Map<Text, Choice>()
+  for at, (name, context) in named {
+    invariant every key, choice in by_key { key == name_key(choice.name) }
+    invariant every i in 0..at {
+      by_key.get(name_key(named[i].0)) is some(choice) and choice.contexts.has(named[i].1)
+    }
+
+    invariant every key, choice in by_key {
+      every member in choice.contexts {
+        any entry in named { entry.1 == member and name_key(entry.0) == key }
+      }
+    }
+
+    by_key.get_or_insert(name_key(name), Choice { name, contexts: [] }).contexts.push(context)
+  }
+
+  prove every choice in by_key.values() { has_just(named, choice) }
+  tidied = by_key.values()
+    .map(choice => Choice { name: choice.name, contexts: once_each(choice.contexts) })
+  prove every choice in tidied { has_just(named, choice) }
+  tidied.sorted_by(choice => sort_key(choice.name))
+}
+
+// Whether the choice has all the contexts that go by its name, and no others.
+spec fn has_just(named: [(Str, Size)], choice: Choice) -> Bool {
+  every entry in named {
+    if name_key(entry.0) == name_key(choice.name) { choice.contexts.has(entry.1) }
+  }
+    and every context in choice.contexts {
+      any entry in named {
+        entry.1 == context and name_key(entry.0) == name_key(choice.name)
+      }
+    }
+}
+
+fn once_each(contexts: [Size]) -> List<Size> {
+  claim every context: Size { result.has(context) == contexts.has(context) }
+
+  var sorted = contexts.sorted()
+  sorted.dedup()
+  sorted
 }
 
 // Puts trench 2 before trench 10, and T2 before T10.
 fn sort_key(name: Str) -> (Text, Int, Text) {
   (stem, digits) = unicode.split_suffix_where(name, char => char.is_digit())
-  (unicode.name_key(stem), digits.size, digits)
+  (name_key(stem), digits.size, digits)
 }
 
 pub data Filter { trench: Choice? = none, find_kind: Choice? = none }
@@ -47,8 +108,23 @@ pub fn Filter.choice(self, facet: Facet) -> read Choice? {
   }
 }
 
-// Returns the contexts that pass, in order.
+pub spec fn Filter.passes(self, context: Size) -> Bool {
+  (if @trench is some(trench) { trench.contexts.has(context) })
+    and if @find_kind is some(kind) { kind.contexts.has(context) }
+}
+
+// Whether `listed` has just the contexts that pass, once each and in order.
+pub spec fn Filter.lists(self, context_count: Size, listed: [Size]) -> Bool {
+  every context in 0..context_count { listed.has(context) == @passes(context) }
+    and every context in listed { context < context_count }
+    and every i in 0..listed.size {
+      every j in i + 1..listed.size { listed[i] < listed[j] }
+    }
+}
+
 pub fn Filter.apply(self, context_count: Size) -> List<Size> {
+  claim @lists(context_count, result)
+
   var passed = List.filled_by(context_count, at => Size(at))
   for facet in Facet.all {
     if @choice(facet) is some(chosen) {
