@@ -30,6 +30,13 @@ pub fn parse_number(text: Str) -> Number? { Number(try Int.of(try text.parse_dig
 
 // Fails with every problem that it finds. Leaving out a bad row would change dates without a word.
 pub fn Records.read(files: Files) -> Records {
+  // No number stands for two contexts, and nothing refers to a context that isn't there.
+  claim if succeeds {
+    are_in_order(result.contexts)
+      and every link in result.relations.keys() { max(link.from, link.to) < result.contexts.size }
+      and every find in result.finds { find.context < result.contexts.size }
+  }
+
   var problems = List<Problem>()
   contexts = read_contexts(files.contexts, edit problems)
 
@@ -41,14 +48,32 @@ pub fn Records.read(files: Files) -> Records {
   Records { contexts, relations, finds }
 }
 
+pub spec fn are_in_order(contexts: [Context]) -> Bool {
+  every i in 0..contexts.size {
+    every j in i + 1..contexts.size { contexts[i].number < contexts[j].number }
+  }
+}
+
 pub fn position_of(contexts: [Context], number: Number) -> Size? {
+  claim if result is some(found) { found < contexts.size and contexts[found].number == number }
+  claim if are_in_order(contexts) and result is none {
+    every context in contexts { context.number != number }
+  }
+
   at = contexts.partition_point(context => context.number < number)
   if contexts.get(at)?.number == number { at } else { none }
 }
 
 fn read_contexts(text: Str, edit problems: List<Problem>) -> List<Context> {
+  claim are_in_order(result)
+
   var contexts = List<Context>(), lines = Map<Number, Size>()
   sheet.read_rows(contexts_file, text, ["context", "trench"], edit problems, row => {
+    invariant every context in contexts { lines.has(context.number) }
+    invariant every i in 0..contexts.size {
+      every j in 0..contexts.size { i == j or contexts[i].number != contexts[j].number }
+    }
+
     number = number_in(row, "context")
     if lines.get(number) is some(line) {
       fail BadRow { message: "context {number} is already on line {line}" }
@@ -68,36 +93,65 @@ fn read_contexts(text: Str, edit problems: List<Problem>) -> List<Context> {
 
 // A relation that's recorded twice, as on the sheets of both its contexts, counts once.
 fn read_relations(text: Str, contexts: [Context], edit problems: List<Problem>) -> Map<Link, Size> {
+  claim every link, _ in result { max(link.from, link.to) < contexts.size }
+
   var relations = Map<Link, Size>()
   sheet.read_rows(relations_file, text, ["upper", "lower"], edit problems, row => {
-    upper = context_in(row, "upper", contexts)
-    link = Link { from: context_in(row, "lower", contexts), to: upper }
+    link = relation_in(row, contexts)
     if not relations.has(link) { relations[link] = row.line }
   })
 
   relations
 }
 
+fn relation_in(row: Row, contexts: [Context]) -> Link {
+  claim if succeeds {
+    max(result.from, result.to) < contexts.size
+      and contexts[result.from].number == parse_number(row.optional("lower"))
+      and contexts[result.to].number == parse_number(row.optional("upper"))
+  }
+
+  upper = context_in(row, "upper", contexts)
+  Link { from: context_in(row, "lower", contexts), to: upper }
+}
+
 // The columns for dates are required, so that a misspelled heading can't leave every find undated.
 fn read_finds(text: Str, contexts: [Context], edit problems: List<Problem>) -> List<Find> {
+  claim every find in result { find.context < contexts.size }
+
   var finds = List<Find>()
+  columns: List<Str> = ["find", "context", "kind", "from", "to"]
   sheet.read_rows(
     finds_file,
     text,
-    ["find", "context", "kind", "from", "to"],
+    columns,
     edit problems,
-    row => {
-      finds.push(Find {
-        label: row.required("find"),
-        context: context_in(row, "context", contexts),
-        kind: row.required("kind"),
-        made: range_in(row),
-        description: row.optional("description"),
-      })
-    },
+    row => finds.push(find_in(row, contexts)),
   )
-
   finds
+}
+
+fn find_in(row: Row, contexts: [Context]) -> Find {
+  claim if succeeds {
+    result.context < contexts.size
+      and contexts[result.context].number == parse_number(row.optional("context"))
+  }
+
+  // The harm: a date that was written down is never taken for no date, or for the other end.
+  claim if succeeds {
+    (result.made.from is none) == row.optional("from").is_empty()
+      and (result.made.to is none) == row.optional("to").is_empty()
+      and (result.made.from is none or result.made.from == years.parse(row.optional("from")))
+      and (result.made.to is none or result.made.to == years.parse(row.optional("to")))
+  }
+
+  Find {
+    label: row.required("find"),
+    context: context_in(row, "context", contexts),
+    kind: row.required("kind"),
+    made: range_in(row),
+    description: row.optional("description"),
+  }
 }
 
 fn range_in(row: Row) -> Range {
