@@ -89,6 +89,7 @@ pub type Search {
   claim every node in 0..@visits.size { is_explained(@links, @starts, @visits, node) }
   claim every link in @links { is_followed(@visits, link) }
   claim every at, start in @starts { is_reached_by(@visits, start, at) }
+  claim if @starts.size > 0 { @visits[@starts[0]]?.steps == 0 }
 
 // Searches breadth first from each start in turn. It visits no node twice, so it takes linear time
 // however many starts there are.
@@ -118,6 +119,7 @@ fn Links.spread(self, starts: [Size], start: Size, edit visits: List<Visit?>) {
 
   proved require every link in @all { is_followed(visits, link) }
   claim visits.size == @next.size and is_reached_by(visits, starts[start], start)
+  claim visits[starts[start]]?.steps == 0
   claim every node in 0..visits.size { is_explained(@all, starts, visits, node) }
   claim every node in 0..visits.size {
     if (old visits)[node] is not none { visits[node] == (old visits)[node] }
@@ -184,6 +186,11 @@ fn Links.step_from(
     visits[to] = Visit { start: here.start, steps: here.steps + 1, previous: from }
     queue.push(to)
   }
+}
+
+// Whether the search reached this node by following one link or more.
+pub spec fn Search.went_to(self, node: Size) -> Bool {
+  node < @visits.size and @visits[node] is some(visit) and visit.steps > 0
 }
 
 // Returns the start from which this node was reached.
@@ -262,6 +269,18 @@ pub proof fn invents_nothing(search: Search, node: Size) {
   }
 }
 
+pub proof fn goes_where_start_leads(search: Search, start: Size, node: Size) {
+  require search.starts == [start] and node < search.visits.size
+  claim search.went_to(node) == (node != start and leads_to(search.links, start, node))
+
+  invents_nothing(search, node)
+  prove every route: Route {
+    if connects(search.links, route.chain, start, node) { search.visits[node] is not none }
+  } by {
+    misses_nothing(search, 0, route.chain)
+  }
+}
+
 pub proof fn chain_leads(links: [Link], chain: [Size]) {
   require is_chain(links, chain)
   claim leads_to(links, chain[0], chain[chain.size - 1])
@@ -292,8 +311,8 @@ pub proof fn leads_on(links: [Link], from: Size, through: Size, to: Size) {
 }
 
 pub proof fn leads_back(links: [Link], reversed: [Link], from: Size, to: Size) {
-  require is_reverse(links, reversed) and leads_to(links, from, to)
-  claim leads_to(reversed, to, from)
+  require is_reverse(links, reversed)
+  claim if leads_to(links, from, to) { leads_to(reversed, to, from) }
 
   prove every route: Route {
     if connects(links, route.chain, from, to) { leads_to(reversed, to, from) }

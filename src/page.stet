@@ -1,5 +1,5 @@
 // What a context's page has on it. It's worked out once, when the page is opened.
-import ./chains { Search }
+import ./chains { Search, leads_to }
 import ./dating { Evidence }
 import ./records { Find }
 import ./site { Site }
@@ -33,12 +33,40 @@ pub data Page {
 // Lists the contexts that are directly above and below, or with `shows_all`, every context that
 // must be later or earlier.
 pub fn Page.new(site: Site, context: Size, shows_all: Bool) -> Page {
-  later = rows_of(site, site.strata.search_up(context), :directly_later, :later)
-  earlier = rows_of(site, site.strata.search_down(context), :directly_earlier, :earlier)
+  require context < site.records.contexts.size
+  claim every row in result.rows {
+    if row.standing is :later | :directly_later { is_before(site, context, row.context) }
+  }
+
+  claim every row in result.rows {
+    if row.standing is :earlier | :directly_earlier { is_before(site, row.context, context) }
+  }
+
+  claim every other in 0..site.records.contexts.size {
+    if shows_all and is_before(site, context, other) {
+      any row in result.rows {
+        row.context == other and row.standing is :later | :directly_later
+      }
+    }
+  }
+
+  claim every other in 0..site.records.contexts.size {
+    if shows_all and is_before(site, other, context) {
+      any row in result.rows {
+        row.context == other and row.standing is :earlier | :directly_earlier
+      }
+    }
+  }
+
+  (later, earlier) = (later_rows(site, context), earlier_rows(site, context))
   disputed = site.strata.disputed_at(context)
 
   var rows = later.filter(row => shows_all or row.standing is :directly_later)
   for link in disputed {
+    invariant if shows_all {
+      every row in later { rows.has(row) }
+    }
+
     if link.from == context {
       rows.push(Row { context: link.to, standing: :disputed_later })
     }
@@ -47,12 +75,23 @@ pub fn Page.new(site: Site, context: Size, shows_all: Bool) -> Page {
   own_row = rows.size
   rows.push(Row { context, standing: :itself })
   for link in disputed {
+    invariant if shows_all {
+      every row in later { rows.has(row) }
+    }
+
     if link.to == context {
       rows.push(Row { context: link.from, standing: :disputed_earlier })
     }
   }
 
   rows += earlier.filter(row => shows_all or row.standing is :directly_earlier)
+  prove if shows_all {
+    every row in later { rows.has(row) }
+  }
+
+  prove if shows_all {
+    every row in earlier { rows.has(row) }
+  }
 
   var finds = List<Size>()
   for at, find in site.records.finds {
@@ -77,8 +116,52 @@ pub fn is_residual(find: Find, earliest: Year?) -> Bool {
   find.made.to is some(latest_made) and earliest is some(limit) and latest_made < limit
 }
 
+pub spec fn is_before(site: Site, lower: Size, upper: Size) -> Bool {
+  lower != upper and leads_to(site.strata.trusted.all, lower, upper)
+}
+
+fn later_rows(site: Site, context: Size) -> List<Row> {
+  proved require context < site.records.contexts.size
+  claim every row in result {
+    row.standing is :later | :directly_later and is_before(site, context, row.context)
+  }
+
+  claim every other in 0..site.records.contexts.size {
+    if is_before(site, context, other) {
+      any row in result { row.context == other }
+    }
+  }
+
+  rows_of(site, site.strata.search_up(context), :directly_later, :later)
+}
+
+fn earlier_rows(site: Site, context: Size) -> List<Row> {
+  proved require context < site.records.contexts.size
+  claim every row in result {
+    row.standing is :earlier | :directly_earlier and is_before(site, row.context, context)
+  }
+
+  claim every other in 0..site.records.contexts.size {
+    if is_before(site, other, context) {
+      any row in result { row.context == other }
+    }
+  }
+
+  rows_of(site, site.strata.search_down(context), :directly_earlier, :earlier)
+}
+
 // Sorts by height, so that no context is listed above one that must be later than it.
 fn rows_of(site: Site, search: Search, direct: Standing, indirect: Standing) -> List<Row> {
+  claim every row in result {
+    (row.standing == direct or row.standing == indirect) and search.went_to(row.context)
+  }
+
+  claim every other in 0..search.visits.size {
+    if search.went_to(other) {
+      any row in result { row.context == other }
+    }
+  }
+
   var rows = List<Row>()
   for context, visit in search.visits {
     if visit?.steps is some(steps) and steps > 0 {

@@ -59,10 +59,30 @@ pub fn Strata.is_disputed(self, relation: Link) -> Bool {
 }
 
 // Everything that must be later than this context, along with the context itself.
-pub fn Strata.search_up(self, context: Size) -> Search { @trusted.search([context]) }
+pub fn Strata.search_up(self, context: Size) -> Search {
+  claim result.visits.size == @count()
+  claim every other in 0..@count() {
+    result.went_to(other) == (other != context and leads_to(@trusted.all, context, other))
+  } by {
+    chains.goes_where_start_leads(result, context, other)
+  }
+
+  @trusted.search([context])
+}
 
 // The same for what must be earlier. Its chains run downward.
-pub fn Strata.search_down(self, context: Size) -> Search { @trusted_downward.search([context]) }
+pub fn Strata.search_down(self, context: Size) -> Search {
+  claim result.visits.size == @count()
+  claim every other in 0..@count() {
+    result.went_to(other) == (other != context and leads_to(@trusted.all, other, context))
+  } by {
+    chains.goes_where_start_leads(result, context, other)
+    chains.leads_back(@trusted.all, @trusted_downward.all, other, context)
+    chains.leads_back(@trusted_downward.all, @trusted.all, context, other)
+  }
+
+  @trusted_downward.search([context])
+}
 
 // Every context that's in a loop is in a tangle, and no other is. Two of them are in the same
 // tangle exactly when each leads to the other, so separate contradictions aren't counted as one.
@@ -177,6 +197,7 @@ pub fn Strata.compare(self, a: Size, b: Size) -> Order {
   claim (result is :same) == (a == b)
   claim if result is :earlier(chain) { connects(@recorded.all, chain, a, b) }
   claim if result is :later(chain) { connects(@recorded.all, chain, b, a) }
+  claim if result is :earlier(chain) | :later(chain) { is_chain(@trusted.all, chain) }
   claim if result is :in_loop(chain) { connects(@recorded.all, chain, a, a) and chain.has(b) }
   claim if result is :doubtful(chain) {
     connects(@recorded.all, chain, a, b) or connects(@recorded.all, chain, b, a)
@@ -220,6 +241,7 @@ pub fn Strata.compare(self, a: Size, b: Size) -> Order {
 fn Strata.trusted_chain(self, lower: Size, upper: Size) -> List<Size>? {
   require lower < @count() and upper < @count() and lower != upper
   claim if result is some(found) { connects(@recorded.all, found, lower, upper) }
+  claim if result is some(found) { is_chain(@trusted.all, found) }
   claim every chain: List<Size> {
     if connects(@trusted.all, chain, lower, upper) { result is not none }
   }
