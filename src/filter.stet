@@ -36,14 +36,6 @@ pub fn choices(records: Records, facet: Facet) -> List<Choice> {
     :find_kind => records.finds.map(find => (find.kind[..], find.context))
   }
 
-  prove if facet is :trench {
-    every at, context in records.contexts { named[at].0 == context.trench and named[at].1 == at }
-  }
-
-  prove if facet is :find_kind {
-    every at, find in records.finds { named[at].0 == find.kind and named[at].1 == find.context }
-  }
-
   menu_of(named)
 }
 

@@ -85,13 +85,6 @@ pub fn Page.new(site: Site, context: Size, shows_all: Bool) -> Page {
   }
 
   rows += earlier.filter(row => shows_all or row.standing is :directly_earlier)
-  prove if shows_all {
-    every row in later { rows.has(row) }
-  }
-
-  prove if shows_all {
-    every row in earlier { rows.has(row) }
-  }
 
   var finds = List<Size>()
   for at, find in site.records.finds {

@@ -51,6 +51,7 @@ fn are_right(levels: [Size], relations: [Link]) -> Bool {
   flat = Links(levels.size, relations.filter(link => levels[link.from] == levels[link.to]))
   (up, down) = (flat.search(starts), flat.reversed().search(starts))
   for context, first in firsts {
+    // Any two contexts on a level are then joined by way of its first.
     invariant every done in 0..context {
       leads_to(flat.all, firsts[done], done) and leads_to(flat.all, done, firsts[done])
     }

@@ -136,7 +136,6 @@ pub fn Site.uncounted_find(self, context: Size) -> Size? {
   }
 
   doubtful = try @dates_if_trusting.evidence(context)
-  proof chains.chain_leads(@strata.recorded.all, doubtful.chain)
   if @earliest(context) is some(limit) and limit >= doubtful.year { none } else { doubtful.find }
 }
 

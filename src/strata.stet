@@ -78,6 +78,8 @@ pub fn Strata.search_down(self, context: Size) -> Search {
   } by {
     chains.goes_where_start_leads(result, context, other)
     chains.leads_back(@trusted.all, @trusted_downward.all, other, context)
+
+    // And a way down is a way up, read backward.
     chains.leads_back(@trusted_downward.all, @trusted.all, context, other)
   }
 
@@ -116,6 +118,8 @@ pub fn Strata.tangles(self) -> List<List<Size>> {
     }
   } by {
     ranking.leads_no_lower(@levels, @recorded.all, a, b)
+
+    // If each leads to the other, neither can be the lower.
     ranking.leads_no_lower(@levels, @recorded.all, b, a)
   }
 
