@@ -1,7 +1,7 @@
 // Types into the browser on invented digs, from their files to the screen.
 import extra/term_ui as ui
 import ./app { App }
-import ./digs { Dig, Sketch }
+import ./digs { Dig, Layer, Relation, Sketch }
 import ./fixtures
 import ./model { Model }
 import ./screens
@@ -12,13 +12,10 @@ const down = "\x1b[B"
 const home = "\x1b[H"
 const escape = "\x1b"
 
-// This is enough for the largest dig, so only the dialogs and the finds scroll.
-const screen_size = (160, 60)
-
 type Browser { app: App, session: ui.Session }
 
 fn Browser.new(dig: Dig) -> Browser {
-  Browser { app: App(fixtures.site_of(dig)), session: ui.Session.new(screen_size) }
+  Browser { app: App(fixtures.site_of(dig)), session: ui.Session.new(screens.size) }
 }
 
 // Returns the screen after these keys.
@@ -122,6 +119,27 @@ test "every contradiction is shown as a loop, and so is a context's own" (sketch
       _ = browser.press(down)
     }
   }
+}
+
+test "a loop that's too long for its line is cut short there, and can be read in full" {
+  ring = Dig {
+    layers: List.filled_by(40, at => Layer {
+      number: 100 + at,
+      trench: "A",
+      kind: "",
+      description: "",
+    }),
+    relations: List.filled_by(40, at => Relation { lower: at, upper: (at + 1) % 40 }),
+    things: [],
+    seed: 0,
+  }
+
+  expected = Model(ring)
+  var browser = Browser(ring)
+  screens.expect_tangles(expected, browser.press("l"), 0)
+  screens.expect_page(expected, browser.press("\r"), 0, false)
+  _ = browser.press("l")
+  screens.expect_loop(expected, browser.read_chain(expected, "Loop through 100"), 0)
 }
 
 // Opens a filter's menu, chooses a row of it, and returns the name that the row showed.

@@ -1,8 +1,13 @@
-// Reads the text of a screen as a researcher would, and compares it with the model. The screen has
-// to be large enough that nothing is wrapped or cut. This calls none of the program's code.
+// Reads the text of a screen as a researcher would, and compares it with the model. This calls
+// none of the program's code.
 import ./digs { Relation, Thing }
 import ./model { Model, without_case }
 import ./spreadsheet { Workbook }
+
+// This is enough for the largest dig, so only the dialogs and the finds scroll, and only a long
+// loop or tangle is cut short.
+pub const size = (160, 60)
+const tangle_width = 53
 
 fn squeezed(line: Str) -> Text { line.words().list().join(" ") }
 
@@ -94,13 +99,21 @@ pub fn expect_page(model: Model, screen: Str, here: Size, shows_all: Bool) {
   }
 
   match line_after(screen, "In a loop (l lists it): ") {
-    some(numbers) => expect_loop(
-      model,
-      numbers.split_text(" above ").map(word => spot_in(model, word)).reversed(),
-      here,
-    )
+    some(numbers) => expect_loop_line(model, numbers, here)
     none => expect not model.recorded.leads_up(here, here)
   }
+}
+
+// If the line is cut short, what's left has to be the start of a shortest loop.
+fn expect_loop_line(model: Model, line: Str, here: Size) {
+  var words = line.split_text(" above ").list()
+  is_cut = line.ends_with("…")
+  if is_cut { _ = words.pop() }
+  chain = words.map(word => spot_in(model, word)).reversed()
+  if not is_cut { return expect_loop(model, chain, here) }
+  expect model.recorded.is_chain(chain, chain[0], here)
+  expect model.recorded.steps[here][chain[0]].map(rest => rest + chain.size - 1)
+    == model.recorded.steps[here][here]
 }
 
 pub fn sequence(model: Model, screen: Str, here: Size) -> List<Text> {
@@ -203,8 +216,11 @@ pub fn expect_loop(model: Model, chain: [Size], spot: Size) {
 pub fn expect_tangles(model: Model, screen: Str, chosen: Size) {
   tangles = model.tangles()
   expect screen.lines()[0] == "Contradictions: {tangles.size}"
-  expect panel(screen, "Contexts caught")
-    == tangles.map(tangle => tangle.map(spot => number(model, spot)).join(", "))
+  expect panel(screen, "Contexts caught") == tangles.map(tangle => {
+    whole = tangle.map(spot => number(model, spot)).join(", ")
+    if whole.size <= tangle_width { whole } else { "{whole[..tangle_width - 1]}…" }
+  })
+
   rows = panel(screen, "Loop").filter(row => not row.starts_with("Other loops"))
   expect_loop(model, chain_in(model, rows), tangles[chosen][0])
 }
