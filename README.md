@@ -38,23 +38,60 @@ A relation that's part of a loop is *disputed*. It's shown in red, and it orders
 no date until it's mended. The other relations are *trusted*.
 
 ## What's proved
-These hold for any records, once they've been read:
-- A comparison calls one context earlier or later only with a chain of recorded relations between
-  them, and never if any chain runs the other way. It calls them unconnected only if no chain joins
-  them, and it always orders two that a chain of trusted relations joins.
-- A context's earliest date is a real find's `from`, and its evidence is a chain of recorded
+**Order.**
+- A comparison calls one context earlier or later only with a chain of trusted relations between
+  them, and never if any chain runs the other way. It always orders two that such a chain joins.
+- It calls two unconnected only if no chain joins them, and says that they're in a loop if chains
+  run both ways. Each step of any chain that it gives was recorded.
+- A page calls a context later or earlier only if a chain of trusted relations says so, and with
+  `a` it lists every such context.
+
+**Dates.**
+- A context's earliest date is a real find's `from`, and its evidence is a chain of trusted
   relations from that find's context up to it.
 - That date is no earlier than the `from` of any find in the context, or below it by trusted
   relations.
 - No context is dated by a find from another context that any records put above it.
+- If finds tie for the date, the one that's cited isn't below another of them by trusted relations.
+- If any records put a find below a context, and it's later than that context's date, then the
+  latest such find is named as not counted. No other is.
+
+**Contradictions.**
+- A relation is disputed if it's in a loop, and trusted if it isn't.
+- The list of contradictions has every context that's in a loop, and no other. Two of them are in
+  the same contradiction exactly when each is recorded, by some chain, above the other.
 - If a context is in a loop, a loop through it is found, and each step of that was recorded.
 
-They rely on no trusted relation being part of a loop, which is checked each time records are loaded.
+All of those rely on a graph library to group the contexts into loops. The library isn't proved, so
+its answer is **checked each time records are loaded**, and the program would stop if it were wrong.
+That check is proved to accept no wrong grouping. That it accepts the right one is only tested.
+
+**Filters.**
+- A trench or a kind of find in a menu stands for just the contexts that have it, by the Unicode
+  library's way of comparing names.
+- The list always has just the contexts that pass both filters, once each and in order.
+- No filter or move changes the site's records, relations or dates.
+
+**Reading.** These start from a row's cells, and take the parsing of a number or a year as given.
+- A relation is read with its `upper` above its `lower`, and a find into the context that it names.
+- A find's `from` and `to` are the years in those cells, and are unknown only if the cell is blank.
+- In records that load, no two contexts share a number, and nothing refers to a missing context.
+
+The proofs stop short of the keys and the screen, and don't rule out a crash.
 
 ## What's only tested
-- Against a slow, plain model: that only the relations in loops are disputed, that the list of
-  contradictions is complete, and which contexts a page lists as earlier and later.
-- By examples: reading the files, the filters, and all that's drawn on the screen. Random keys are
-  tried too, and test/run.stet types into the built program on a site of 200,000 contexts.
+The tests invent sites of 7 to 40 contexts, and write them as CSV files with shuffled columns, gaps
+in the numbers, blank rows, quotes and line breaks.
+- On those files: that every row arrives with all its cells, and each relation with its line, and
+  that every bad row is refused by its line.
+- Against a slow, plain model: which of a page's rows are direct or disputed, their order, a page's
+  finds and which are residual, that a loop is a shortest one, and that the menus offer every trench
+  and kind of find.
+- By typing into the browser and comparing its screen with that model: the list, the pages, dates,
+  chains of evidence, verdicts, loops and their lines, and where each move leads. On a small screen
+  there are only examples, and a test that random keys don't crash it.
+- By examples: how years are spelled, broken CSV, the messages and the exit codes. test/run.stet
+  types into the built program on a site of 200,000 contexts.
 
-The program can only read the folder that it's given, which is enforced as it runs.
+Colors aren't tested. The program can only read the folder that it's given, and can change no file,
+which is enforced as it runs.
