@@ -64,6 +64,10 @@ test "where the way forks, the researcher chooses" {
   expect page_after(104, [up, "\r"]).starts_with("Context 103")
 }
 
+test "Enter takes the choice at a fork, even if another panel had the keys" {
+  expect page_after(104, [each("\t", "\t\t"), "d\r"]).starts_with("Context 106")
+}
+
 test "a disputed relation is listed, but isn't walked as if it were known" {
   expect shows(page_after(302, []), ["0 later, 0 earlier", "? above 301", "? below 303"])
   expect page_after(302, ["u"]).starts_with("Context 302")
