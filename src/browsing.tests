@@ -221,3 +221,31 @@ test "a walk goes where the relations and the chosen rows lead" (
     }
   }
 }
+
+test "whatever was done on a page, u and d lead to a context directly above or below" (
+  sketch: Sketch,
+  start: u8,
+  choices: [u8; 4],
+  goes_up: Bool,
+) {
+  set_time_limit(120s)
+  staying = ["\t", up, down, "a", "c{escape}"]
+  for dig in sketch.digs() {
+    expected = Model(dig)
+    ways = expected.spots().map(here => expected.spots().filter(other => {
+      if goes_up { expected.trusted.has(here, other) } else { expected.trusted.has(other, here) }
+    }))
+
+    for count, alike in expected.spots().group_by(spot => min(ways[spot].size, 2)) {
+      here = alike[start % alike.size]
+      var browser = Browser(dig)
+      _ = browser.press("g{screens.number(expected, here)}\r")
+      for choice in choices { _ = browser.press(staying[choice % staying.size]) }
+      _ = browser.press(if goes_up { "u" } else { "d" })
+      if count > 1 { _ = browser.press("\r") }
+
+      reached = browser.app.page?.context else panic("the page was closed")
+      expect if count == 0 { reached == here } else { ways[here].has(reached) }
+    }
+  }
+}
