@@ -34,8 +34,8 @@ fn page_screen(edit app: App, shown: Page) {
     if not shown.finds.is_empty() { finds_panel(app.site.value, shown) }
   })
 
-  if ui.is_pressed(:char('u'), help: "up") { app.walk(:up) }
-  if ui.is_pressed(:char('d'), help: "down") { app.walk(:down) }
+  if ui.is_pressed(:char('u'), help: "up") { walk(edit app, :up) }
+  if ui.is_pressed(:char('d'), help: "down") { walk(edit app, :down) }
   if ui.is_pressed(:char('a'), help: if app.shows_all { "direct" } else { "all" }) {
     app.toggle_shows_all()
   }
@@ -44,6 +44,12 @@ fn page_screen(edit app: App, shown: Page) {
   if ui.is_pressed(:char('l'), help: "loops") { app.open_loops() }
   if ui.is_pressed(:char('b'), help: "back") or ui.is_pressed(:backspace) { app.go_back() }
   if ui.is_pressed(:escape) { app.close_page() }
+}
+
+// The choices at a fork are in the sequence, so that has to get the keys.
+fn walk(edit app: App, direction: Direction) {
+  app.walk(direction)
+  ui.focus("sequence")
 }
 
 fn earliest_date(site: Site, shown: Page) {

@@ -3,7 +3,7 @@ part compare_view, list_view, loops_view, page_view
 
 import extra/term_ui as ui
 import extra/tui { Run, Style }
-import ./app { App, Purpose }
+import ./app { App, Direction, Purpose }
 import ./chains { Link }
 import ./dating { Evidence }
 import ./filter { Choice, Facet, Filter }
