@@ -17,6 +17,12 @@ test "the choices ignore case, count a context once, and sort numbers by value" 
     == [Choice { name: "bead", contexts: [1] }, Choice { name: "Seal", contexts: [0, 2] }]
 }
 
+test "a trench is one choice, however the words of its name are spaced" {
+  contexts = "context,trench\n1,Area A\n2,Area\u{a0}A\n3,Area  A\n4,Area\u{b}A\n"
+  expect choices(Records.read(Files { contexts, relations: "upper,lower" }), :trench)
+    == [Choice { name: "Area A", contexts: [0, 1, 2, 3] }]
+}
+
 test "a context has to pass both filters" {
   (trench, find_kind) = (choices(sample(), :trench)[1], choices(sample(), :find_kind)[1])
   expect Filter {}.apply(4) == [0, 1, 2, 3]

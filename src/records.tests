@@ -91,6 +91,14 @@ test "a doubtful date is refused, and never taken for no date" {
     == [`finds.csv:1: there's no column called "from"`]
 }
 
+test "a no-break space hides neither a column nor a year" {
+  contexts = "context,trench,type\u{a0}\n1,A,floor\n"
+  expect Records.read(only_contexts(contexts)).contexts[0].kind == "floor"
+
+  finds = "find,context,kind,from,to\nS1,10,seal,2600\u{a0}BCE,\n"
+  expect Records.read(with_finds(finds)).finds[0].made.from == -2600
+}
+
 test "any text is either read or refused" (text: Text, file: Int) {
   _ = problems_in(match file.floor_mod(3) {
     0 => only_contexts("context,trench\n{text}")
