@@ -89,9 +89,21 @@ pub fn Sheet.save(self, seed: u32) -> Saved {
 
 fn cells_of(row: [Text], columns: [Size], edit rng: Rng) -> List<Text> {
   columns.map(column => {
-    words = row[column].replace(" ", pick([" ", " ", "\n", "\r\n"], edit rng))
-    cell = pick(["", "", " "], edit rng) + words + pick(["", "", " "], edit rng)
-    needs_quotes = cell.bytes.any(byte => byte is ',' | ';' | '"' | '\n')
+    words = row[column].replace(" ", space(edit rng))
+    cell = margin(edit rng) + words + margin(edit rng)
+    needs_quotes = cell.bytes.any(byte => byte is ',' | ';' | '"' | '\t' | '\r' | '\n')
     if needs_quotes or rng.below(8) == 0 { "\"{cell.replace("\"", "\"\"")}\"" } else { cell }
   })
+}
+
+// Each kind of character that Unicode counts as white space.
+const spaces = " \t\n\r\u{b}\u{c}\u{85}\u{a0}\u{2009}\u{2028}\u{2029}\u{202f}\u{3000}".char_list()
+
+fn space(edit rng: Rng) -> Text {
+  odd = spaces[rng.below(spaces.size)]
+  pick([" ", " ", "\n", "\r\n", "{odd}", "{odd}", " {odd}"], edit rng)
+}
+
+fn margin(edit rng: Rng) -> Text {
+  if rng.below(3) == 0 { space(edit rng) } else { "" }
 }
