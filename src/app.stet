@@ -1,4 +1,5 @@
 // Where the researcher is, and how they move. This module knows nothing about the screen.
+import unicode
 import ./filter { Choice, Facet, Filter }
 import ./page { Page, Standing }
 import ./records
@@ -136,7 +137,7 @@ pub fn App.ask_for_number(edit self, purpose: Purpose) {
 
 // A number that's refused stays in the dialog, to be corrected.
 pub fn App.submit_number(edit self, purpose: Purpose) {
-  number = records.parse_number(@typed.trim()) else {
+  number = records.parse_number(unicode.trim(@typed)) else {
     @notice = "Type a context's number."
     return
   }

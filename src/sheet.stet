@@ -10,15 +10,14 @@ pub data BadRow { message: Text }
 
 pub type Row { pub readonly line: Size, names: [Text], cells: [Text] }
 
-const breaks = ascii_set("\t\r\n")
+// A spreadsheet doesn't show how words are spaced, so that mustn't tell two names apart.
+fn tidy(cell: Str) -> Text { unicode.words(cell).join(" ") }
 
-// Returns the cell without the spaces around it. A column that the file doesn't have is blank.
+// Returns the cell's words, with a space between them. A column that the file doesn't have is
+// blank.
 pub fn Row.optional(self, column: Str) -> Text {
   at = @names.find_where(name => name == column) else return ""
-  cell = unicode.trim(@cells[at])
-
-  // A row on the screen would show these as question marks, which read as doubt about the record.
-  if cell.find_in(breaks) is none { cell } else { cell.words().list().join(" ") }
+  tidy(@cells[at])
 }
 
 pub fn Row.required(self, column: Str) -> Text {
@@ -38,7 +37,7 @@ pub fn read_rows(
 ) {
   {
     var reader = csv.named_reader(text, csv.guess_separator(text))
-    reader.rename_columns(name => name.trim().lower_ascii())
+    reader.rename_columns(name => tidy(name).lower_ascii())
     missing = columns.filter(column => not reader.names.any(name => name == column))
     for column in missing {
       message = "there's no column called \"{column}\""

@@ -171,7 +171,7 @@ test "consistent records have no loops to show" {
 }
 
 test "g goes to a context by its number, and a wrong number can be corrected" {
-  expect list_after(["g205\r"]).starts_with("Context 205")
+  expect list_after([each("g205\r", "g 205\u{a0}\r")]).starts_with("Context 205")
   expect shows(list_after(["g2055\r"]), ["There's no context 2055."])
   expect list_after(["g2055\r\x7f\r"]).starts_with("Context 205")
   expect shows(list_after(["gq\r"]), ["Type a context's number."])
