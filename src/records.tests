@@ -205,6 +205,17 @@ test "broken CSV is refused, and isn't taken for the end of the file" {
   expect problems.size == 1 and problems[0].starts_with("relations.csv:{line}: ")
 }
 
+test "a row that's broken CSV doesn't hide the mistakes after it" {
+  relations = "upper,lower\n10\n10,25\n10,2\"0\n10,20,30\n99,10\n"
+  expect problems_in(Files { contexts: three_contexts, relations }) == [
+    "relations.csv:2: a row has a different number of cells than the header",
+    "relations.csv:3: context 25 isn't in contexts.csv",
+    "relations.csv:4: an unquoted cell contains a quote",
+    "relations.csv:5: a row has a different number of cells than the header",
+    "relations.csv:6: context 99 isn't in contexts.csv",
+  ]
+}
+
 test "a file that has been emptied isn't taken for a site with no relations" {
   expect problems_in(Files { contexts: three_contexts, relations: "" }) == [
     `relations.csv:1: there's no column called "upper"`,
