@@ -1,6 +1,6 @@
 import ./digs { Layer, Sketch, Thing }
 import ./fixtures
-import ./spreadsheet { Workbook }
+import ./spreadsheet { Damage, Workbook }
 
 const three_contexts = "context,trench\n30,A\n10,A\n20,B\n"
 
@@ -152,7 +152,11 @@ table Slip           | file: Str      | column: Str | cell: Str {
   to_before_present  | finds_file     | "to"        | "4500 BP"
 }
 
-test "every row with a slip is named, and no other" (sketch: Sketch, slips: List<(Slip, u8)>) {
+test "every row with a slip is named, and no other" (
+  sketch: Sketch,
+  slips: List<(Slip, u8)>,
+  damages: List<(Damage, u8)>,
+) {
   file = each(contexts_file, relations_file, finds_file)
   for dig in sketch.digs() {
     var book = Workbook(dig), spoiled = Set<Int>()
@@ -168,6 +172,13 @@ test "every row with a slip is named, and no other" (sketch: Sketch, slips: List
       if sheet.rows[at].all(cell => cell.is_blank()) {
         sheet.rows[at][sheet.headings.size - 1] = "?"
       }
+    }
+
+    for (damage, row) in damages {
+      if sheet.rows.is_empty() { continue }
+      at = Int(row) % sheet.rows.size
+      sheet.damage[at] = damage
+      spoiled.add(at)
     }
 
     lines = sheet.save(dig.seed).lines

@@ -3,7 +3,11 @@
 import random { Rng }
 import ./digs { Dig, pick }
 
-pub data Sheet { headings: List<Text>, rows: List<List<Text>> }
+// How a row that's edited by hand can stop being CSV.
+pub type Damage = lost_cell | extra_cell | stray_quote | text_after_quote
+
+// `damage` goes by a row's position.
+pub data Sheet { headings: List<Text>, rows: List<List<Text>>, damage: Map<Int, Damage> = Map() }
 
 pub data Workbook { contexts: Sheet, relations: Sheet, finds: Sheet }
 
@@ -73,7 +77,7 @@ pub fn Sheet.save(self, seed: u32) -> Saved {
   text.add(cells_of(headings + ["notes"], columns, edit rng).join(separator))
 
   var lines = List<Size>()
-  for row in @rows {
+  for at, row in @rows {
     text.add(ending)
     if rng.below(6) == 0 {
       text.add(pick(["", " {separator}".repeat(@headings.size)], edit rng) + ending)
@@ -81,7 +85,16 @@ pub fn Sheet.save(self, seed: u32) -> Saved {
 
     lines.push(text.count("\n") + 1)
     note = pick(["", "", "17", "see plan; 2, 3", "checked{ending}{ending}twice"], edit rng)
-    text.add(cells_of(row + [note], columns, edit rng).join(separator))
+    var cells = cells_of(row + [note], columns, edit rng)
+    match @damage.get(at) {
+      some(:lost_cell) => cells = ["x"] + cells[2..]
+      some(:extra_cell) => cells.push("x")
+      some(:stray_quote) => cells[0] = `6" deep`
+      some(:text_after_quote) => cells[0] = `"great" bath`
+      none => {}
+    }
+
+    text.add(cells.join(separator))
   }
 
   Saved { text: text + pick(["", ending], edit rng), heading_line, lines }
