@@ -205,6 +205,18 @@ test "the headings may come after blank lines" {
     == [`contexts.csv:3: there's no column called "trench"`]
 }
 
+test "blank rows and other columns never stop the records from loading" {
+  contexts = each(
+    ",\ncontext,trench\n1,A\n",
+    "context,trench\n1,A\n \n",
+    "context,trench,photo,Photo\n1,A,12,13\n",
+    "context;trench;soil (color, texture, finds, depth)\n1;A;grey, firm\n",
+  )
+  expect problems_in(only_contexts(contexts)).is_empty()
+  expect Records.read(only_contexts(contexts)).contexts
+    == [Context { number: Number(1), trench: "A", kind: "", description: "" }]
+}
+
 test "broken CSV is refused, and isn't taken for the end of the file" {
   (relations, line) = each(
     ("upper,lower\n10,20\n\"20,30\n10,30\n", 3),
