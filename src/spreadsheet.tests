@@ -63,29 +63,34 @@ fn year_cell(known: Int?, edit rng: Rng) -> Text {
 // `lines` has the line on which each of the sheet's rows starts.
 pub data Saved { text: Text, heading_line: Size, lines: List<Size> }
 
-// Adds a column of notes, shuffles the columns, and scatters blank rows.
+// Adds two columns of notes, shuffles the columns, and scatters blank rows.
 pub fn Sheet.save(self, seed: u32) -> Saved {
   var rng = random.new(Int(seed) + @headings.size)
   separator = pick([",", ",", ";", "\t"], edit rng)
   ending = pick(["\n", "\r\n"], edit rng)
-  var columns = List.filled_by(@headings.size + 1, at => Size(at))
+  var columns = List.filled_by(@headings.size + 2, at => Size(at))
   rng.shuffle(edit columns)
 
-  var text = pick(["", "\u{feff}"], edit rng) + pick(["", "", ending], edit rng)
+  var text = pick(["", "\u{feff}"], edit rng)
+  if rng.below(3) == 0 {
+    text.add(blank_row(separator, columns.size, edit rng) + ending)
+  }
+
   heading_line = text.count("\n") + 1
   headings = @headings.map(name => pick([name, name.upper_ascii()], edit rng))
-  text.add(cells_of(headings + ["notes"], columns, edit rng).join(separator))
+  other = pick(["Notes", "", "photo", "seen by (a, b, c, d, e, f, g, h, i, j)"], edit rng)
+  text.add(cells_of(headings + ["notes", other], columns, separator, edit rng).join(separator))
 
   var lines = List<Size>()
   for at, row in @rows {
     text.add(ending)
     if rng.below(6) == 0 {
-      text.add(pick(["", " {separator}".repeat(@headings.size)], edit rng) + ending)
+      text.add(blank_row(separator, columns.size, edit rng) + ending)
     }
 
     lines.push(text.count("\n") + 1)
     note = pick(["", "", "17", "see plan; 2, 3", "checked{ending}{ending}twice"], edit rng)
-    var cells = cells_of(row + [note], columns, edit rng)
+    var cells = cells_of(row + [note, "a, b"], columns, separator, edit rng)
     match @damage.get(at) {
       some(:lost_cell) => cells = ["x"] + cells[2..]
       some(:extra_cell) => cells.push("x")
@@ -100,11 +105,17 @@ pub fn Sheet.save(self, seed: u32) -> Saved {
   Saved { text: text + pick(["", ending], edit rng), heading_line, lines }
 }
 
-fn cells_of(row: [Text], columns: [Size], edit rng: Rng) -> List<Text> {
+// A spreadsheet saves a blank row at full width, and an editor at any.
+fn blank_row(separator: Str, width: Size, edit rng: Rng) -> Text {
+  count = [1, width, 1 + rng.below(width + 2)][rng.below(3)]
+  List.filled(count, pick(["", " "], edit rng)).join(separator)
+}
+
+fn cells_of(row: [Text], columns: [Size], separator: Str, edit rng: Rng) -> List<Text> {
   columns.map(column => {
     words = row[column].replace(" ", space(edit rng))
     cell = margin(edit rng) + words + margin(edit rng)
-    needs_quotes = cell.bytes.any(byte => byte is ',' | ';' | '"' | '\t' | '\r' | '\n')
+    needs_quotes = cell.contains(separator) or cell.bytes.any(byte => byte is '"' | '\r' | '\n')
     if needs_quotes or rng.below(8) == 0 { "\"{cell.replace("\"", "\"\"")}\"" } else { cell }
   })
 }
