@@ -1,6 +1,6 @@
 // The excavation's records, and how they're read from its CSV files.
 import ./chains { Link }
-import ./sheet { BadRow, Problem, Row }
+import ./sheet { BadRow, Columns, Problem, Row }
 import ./years { Range, Year }
 
 // The number that the excavators gave a context. The code refers to a context by its position in
@@ -68,7 +68,8 @@ fn read_contexts(text: Str, edit problems: List<Problem>) -> List<Context> {
   claim are_in_order(result)
 
   var contexts = List<Context>(), lines = Map<Number, Size>()
-  sheet.read_rows(contexts_file, text, ["context", "trench"], edit problems, row => {
+  columns = Columns { required: ["context", "trench"], optional: ["type", "description"] }
+  sheet.read_rows(contexts_file, text, columns, edit problems, row => {
     invariant every context in contexts { lines.has(context.number) }
     invariant every i in 0..contexts.size {
       every j in 0..contexts.size { i == j or contexts[i].number != contexts[j].number }
@@ -96,7 +97,8 @@ fn read_relations(text: Str, contexts: [Context], edit problems: List<Problem>) 
   claim every link, _ in result { max(link.from, link.to) < contexts.size }
 
   var relations = Map<Link, Size>()
-  sheet.read_rows(relations_file, text, ["upper", "lower"], edit problems, row => {
+  columns = Columns { required: ["upper", "lower"] }
+  sheet.read_rows(relations_file, text, columns, edit problems, row => {
     link = relation_in(row, contexts)
     if not relations.has(link) { relations[link] = row.line }
   })
@@ -120,7 +122,11 @@ fn read_finds(text: Str, contexts: [Context], edit problems: List<Problem>) -> L
   claim every find in result { find.context < contexts.size }
 
   var finds = List<Find>()
-  columns: List<Str> = ["find", "context", "kind", "from", "to"]
+  columns = Columns {
+    required: ["find", "context", "kind", "from", "to"],
+    optional: ["description"],
+  }
+
   sheet.read_rows(
     finds_file,
     text,

@@ -200,6 +200,20 @@ test "a misspelled heading is named, on the line of the headings" (sketch: Sketc
   }
 }
 
+test "no column that's read may be there twice" (sketch: Sketch, choice: u8) {
+  file = each(contexts_file, relations_file, finds_file)
+  for dig in sketch.digs() {
+    var book = Workbook(dig)
+    edit sheet = book.sheet(file)
+    heading = copy sheet.headings[choice % sheet.headings.size]
+    sheet.headings.push(heading)
+    for edit row in sheet.rows { row.push("1") }
+    line = sheet.save(dig.seed).heading_line
+    expect problems_in(fixtures.files_of(book, dig.seed))
+      == ["{file}:{line}: there's more than one column called \"{heading}\""]
+  }
+}
+
 test "the headings may come after blank lines" {
   expect problems_in(only_contexts("\n\ncontext,area\n1,A\n"))
     == [`contexts.csv:3: there's no column called "trench"`]
