@@ -165,6 +165,13 @@ test "each contradiction has its own loop, even a context recorded above itself"
   ])
 }
 
+test "a loop isn't hidden by another among the same contexts" {
+  ring = [(0, 1), (1, 2), (2, 0), (2, 1)]
+  slips_of_the_pen = [(1, 1), (2, 2), (1, 2), (2, 1)]
+  pairs = each(ring, slips_of_the_pen).map(((lower, upper)) => Pair { lower, upper })
+  expect shows(frame_of(App(fixtures.small_site(pairs, [])), ["l"]).text(), ["1 lies above 2"])
+}
+
 test "consistent records have no loops to show" {
   screen = frame_of(App(fixtures.small_site([Pair { lower: 0, upper: 1 }], [])), ["l"]).text()
   expect shows(screen, ["don't contradict each other"]) and not shows(screen, ["The records have"])
