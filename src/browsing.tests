@@ -14,8 +14,8 @@ const escape = "\x1b"
 
 type Browser { app: App, session: ui.Session }
 
-fn Browser.new(dig: Dig) -> Browser {
-  Browser { app: App(fixtures.site_of(dig)), session: ui.Session.new(screens.size) }
+fn Browser.new(dig: Dig, size: (Int, Int) = screens.size) -> Browser {
+  Browser { app: App(fixtures.site_of(dig)), session: ui.Session.new(size) }
 }
 
 // Returns the screen after these keys.
@@ -118,6 +118,48 @@ test "every contradiction is shown as a loop, and so is a context's own" (sketch
       _ = browser.press(escape)
       _ = browser.press(down)
     }
+  }
+}
+
+fn steps_of(chain: [Size]) -> List<Relation> {
+  List.filled_by(chain.size - 1, at => Relation { lower: chain[at], upper: chain[at + 1] })
+}
+
+// Reads the loop in the dialog that's open, which has to be a shortest one for its lowest step.
+fn Browser.read_loop(edit self, expected: Model) -> List<Size> {
+  title =
+    @press("").cut_text("╭ Loop through ").1.map(rest => Text(rest)) else panic("no loop is shown")
+  start = screens.spot_in(expected, title)
+  chain = @read_chain(expected, "Loop through {screens.number(expected, start)}")
+  expect expected.recorded.is_chain(chain, start, start)
+  expect chain.size == 2 or expected.recorded.steps[chain[1]][start] == chain.size - 2
+  chain
+}
+
+test "every disputed relation is listed once, and can be seen in a loop" (
+  sketch: Sketch,
+  choice: u8,
+) {
+  set_time_limit(120s)
+  for dig in sketch.digs() {
+    expected = Model(dig)
+    var browser = Browser(dig, (160, 160)), listed = List<Relation>()
+    for at, _ in expected.tangles() {
+      screen = browser.press("l{home}{down.repeat(at)}")
+      others = relations_in(screen, "In other loops")
+        .flat_map(row => steps_of(screens.chain_in(expected, [row])))
+      listed += steps_of(screens.chain_in(expected, relations_in(screen, "Loop"))) + others
+      if not others.is_empty() {
+        row = choice % others.size
+        _ = browser.press("\t\t{home}{down.repeat(row)}\r")
+        expect steps_of(browser.read_loop(expected))[0] == others[row]
+      }
+
+      _ = browser.press(escape)
+    }
+
+    disputed = dig.relations.filter(pair => expected.recorded.leads_up(pair.upper, pair.lower))
+    expect Set.of(listed) == Set.of(disputed) and listed.size == Set.of(disputed).size
   }
 }
 
