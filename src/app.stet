@@ -13,7 +13,7 @@ pub table Purpose | title: Str {
 
 pub type Dialog =
   | menu(Facet, List<Choice>)
-  | own_loop(List<Size>)
+  | one_loop(List<Size>)
   | number(Purpose)
   | comparison(Size, Size, Order)
 
@@ -30,6 +30,7 @@ pub type App {
   pub cursor: Size = 0,    // in the page's rows
   pub evidence_cursor: Size = 0,
   pub tangle_cursor: Size = 0,
+  pub crossing_cursor: Size = 0,  // in the relations that a tangle's loop leaves out
   pub dialog_cursor: Size = 0,
   pub typed: Text = "",
   pub notice: Text = "",
@@ -86,7 +87,7 @@ pub fn App.close_page(edit self) { (@page, @trail) = (none, []) }
 // Shows the loop that the open context is in, or else all of the site's contradictions.
 pub fn App.open_loops(edit self) {
   if @page?.own_loop is some(found) {
-    @dialog = Frozen.of(Dialog.own_loop(found))
+    @open_loop(found)
   } else if @site.tangles.is_empty() {
     @notice = "The relations don't contradict each other."
   } else {
@@ -94,6 +95,8 @@ pub fn App.open_loops(edit self) {
     @shows_loops = true
   }
 }
+
+pub fn App.open_loop(edit self, found: [Size]) { @dialog = Frozen.of(Dialog.one_loop(found)) }
 
 pub fn App.close_loops(edit self) { @shows_loops = false }
 

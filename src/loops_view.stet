@@ -16,11 +16,15 @@ fn loops_screen(edit app: App) {
 
     tangle = site.tangles[app.tangle_cursor]
     found = site.strata.loop_through(tangle[0]) else panic("a tangle's contexts are in loops")
-    ui.component("loop {tangle[0]}", () => ui.panel("Loop", width: :fill, () => {
-      relation_list(site.value, found)
-      if tangle.size > found.size - 1 {
-        ui.text("Other loops cross this one. Each context's page shows its own.", style: muted)
-      }
+    others = site.strata.disputed_beside(found)
+    if ui.has_changed("tangle", "{tangle[0]}") { app.crossing_cursor = 0 }
+    ui.component("loop {tangle[0]}", () => ui.column(width: :fill, () => {
+      ui.panel("Loop", () => {
+        relation_list(site.value, found)
+        if not others.is_empty() { ui.text("Other loops cross this one.", style: muted) }
+      })
+
+      if not others.is_empty() { crossing_panel(edit app, others) }
     }))
   })
 
@@ -28,16 +32,36 @@ fn loops_screen(edit app: App) {
   if ui.is_pressed(:escape, help: "close") or ui.is_pressed(:char('b')) { app.close_loops() }
 }
 
+fn crossing_panel(edit app: App, relations: [Link]) {
+  site = copy app.site
+  ui.panel("In other loops", () => {
+    app.crossing_cursor = ui.list("crossing", relations.size, app.crossing_cursor, at => {
+      relation_row(site.value, relations[at])
+    })
+
+    if ui.is_pressed(:enter, help: "its loop") {
+      found = site.strata.loop_along(relations[app.crossing_cursor])
+      app.open_loop(found else panic("a disputed relation is in a loop"))
+    }
+  })
+}
+
 // Lists a chain's relations from the top down, each with the line that records it.
 fn relation_list(site: Site, chain: [Size], height: ui.Length = :fill) {
   ui.scroll_list("relations", chain.size - 1, height: height, step => {
-    link = Link { from: chain[chain.size - 2 - step], to: chain[chain.size - 1 - step] }
-    line = site.records.relations.get(link) else panic("a chain is made of recorded relations")
-    style = if site.strata.is_disputed(link) { warning } else { Style {} }
-    ui.row(gap: 1, () => {
-      ui.label(numbers_of(site, [link.to, link.from], " lies above "), style: style, width: :fill)
-      ui.label("{records.relations_file}:{line}", style: muted)
+    relation_row(site, Link {
+      from: chain[chain.size - 2 - step],
+      to: chain[chain.size - 1 - step],
     })
+  })
+}
+
+fn relation_row(site: Site, link: Link) {
+  line = site.records.relations.get(link) else panic("only recorded relations are shown")
+  style = if site.strata.is_disputed(link) { warning } else { Style {} }
+  ui.row(gap: 1, () => {
+    ui.label(numbers_of(site, [link.to, link.from], " lies above "), style: style, width: :fill)
+    ui.label("{records.relations_file}:{line}", style: muted)
   })
 }
 

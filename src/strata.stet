@@ -187,6 +187,46 @@ pub fn Strata.loop_through(self, context: Size) -> List<Size>? {
   found
 }
 
+// Returns a shortest loop that begins with this relation.
+pub fn Strata.loop_along(self, relation: Link) -> List<Size>? {
+  require @recorded.all.has(relation)
+  claim if result is some(found) {
+    found.size > 1
+      and found[1] == relation.to
+      and connects(@recorded.all, found, relation.from, relation.from)
+  }
+
+  claim if leads_to(@recorded.all, relation.to, relation.from) { result is not none }
+
+  var found = try @recorded.chain(relation.to, relation.from)
+  found.insert(0, relation.from)
+  found
+}
+
+// The relations that are in the same tangle as this loop, but aren't steps of it.
+pub fn Strata.disputed_beside(self, found: [Size]) -> List<Link> {
+  require found.size > 0 and found[0] < @count()
+  claim every link in result { @recorded.all.has(link) }
+
+  // The harm: showing one loop never hides a relation that's only in another.
+  claim every link in @recorded.all {
+    result.has(link)
+      == (leads_to(@recorded.all, found[0], link.from)
+        and leads_to(@recorded.all, link.to, found[0])
+        and not any i in 1..found.size { link == Link { from: found[i - 1], to: found[i] } })
+  } by {
+    ranking.leads_no_lower(@levels, @recorded.all, found[0], link.from)
+    ranking.leads_no_lower(@levels, @recorded.all, link.to, found[0])
+  }
+
+  level = @levels[found[0]]
+  var steps = Set<Link>()
+  for i in 1..found.size { steps.add(Link { from: found[i - 1], to: found[i] }) }
+  @recorded.all.filter(link => {
+    @levels[link.from] == level and @levels[link.to] == level and not steps.has(link)
+  })
+}
+
 // How one context stands to another, with the chain that says so.
 pub type Order =
   | same
