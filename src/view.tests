@@ -240,6 +240,13 @@ test "a narrow screen keeps the context numbers whole" {
   expect shows(render(edit session, edit state).text(), ["↑ above 103", "● here 104"])
 }
 
+test "half of an 80-column terminal is enough for the numbers on a page and in a loop" {
+  (keys, phrase) = each(("g203\r", "↑ above 202"), ("l", "301 lies above 302"))
+  var state = App(fixtures.example_site()), session = ui.Session.new((40, 24))
+  session.send_keys(keys)
+  expect shows(render(edit session, edit state).text(), [phrase])
+}
+
 test "a line break or a tab in a cell isn't drawn as a question mark" {
   contexts = "context,trench,type,description\n1,A,pit\tfill,\"floor\r\nburnt\"\n"
   site = Site(records.Records.read(records.Files { contexts, relations: "upper,lower" }))
