@@ -291,3 +291,35 @@ test "whatever was done on a page, u and d lead to a context directly above or b
     }
   }
 }
+
+type NarrowWidth = Int where 40 <= it <= 80
+
+// What follows each word that places a context, in the rows of the panels.
+fn placed_contexts(screen: Str) -> List<Text> {
+  var placed = List<Text>()
+  for line in screen.lines().filter(line => line.starts_with("│")) {
+    words = line.replace("│", " ").replace("…", " ").words().map(word => Text(word))
+    for at in 1..words.size {
+      if words[at - 1] is "above" | "below" | "here" | "later" | "earlier"
+          and words[at].to_int() is not none {
+        placed.push(words[at])
+      }
+    }
+  }
+
+  placed.sorted()
+}
+
+test "a narrow screen names the same contexts as a wide one" (
+  sketch: Sketch,
+  width: NarrowWidth,
+  choice: u8,
+) {
+  set_time_limit(120s)
+  for dig in sketch.digs() {
+    var narrow = Browser(dig, (width, 160)), wide = Browser(dig, (160, 160))
+    for keys in ["l", "g{dig.layers[choice % dig.layers.size].number}\ra"] {
+      expect placed_contexts(narrow.press(keys)) == placed_contexts(wide.press(keys))
+    }
+  }
+}
