@@ -60,8 +60,8 @@ fn relation_row(site: Site, link: Link) {
   line = site.records.relations.get(link) else panic("only recorded relations are shown")
   style = if site.strata.is_disputed(link) { warning } else { Style {} }
   ui.row(gap: 1, () => {
-    ui.label(numbers_of(site, [link.to, link.from], " lies above "), style: style, width: :fill)
-    ui.label("{records.relations_file}:{line}", style: muted)
+    numbers_label(numbers_of(site, [link.to, link.from], " lies above "), style)
+    ui.label("{records.relations_file}:{line}", style: muted, align: :right, width: :fill)
   })
 }
 

@@ -100,9 +100,7 @@ fn sequence_row(site: Site, row: page.Row) {
   style = if row.standing.is_disputed { warning } else { Style { bold: row.standing is :itself } }
   ui.row(gap: 1, style: style, () => {
     ui.label(standing_label(row.standing), width: :fixed(9))
-
-    // The number has a label of its own, so that a narrow screen cuts the type first.
-    ui.label("{record.number}")
+    numbers_label("{record.number}")
     ui.label(record.kind, width: :fill)
     ui.label(earliest_cell(site, row.context))
   })

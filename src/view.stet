@@ -51,6 +51,11 @@ pub fn show(edit app: App) {
   }
 }
 
+// Where a row is too narrow, its other labels are cut before these context numbers are.
+fn numbers_label(numbers: Str, style: Style = Style {}) {
+  ui.label(numbers, style: style, width: :fixed(numbers.size))
+}
+
 // A context's number and type, as in "104 floor".
 fn name_of(site: Site, context: Size) -> Text {
   record = site.records.contexts[context]
