@@ -55,6 +55,10 @@ pub fn App.open_menu(edit self, facet: Facet) {
 pub fn App.close_dialog(edit self) { @dialog = none }
 
 pub fn App.choose(edit self, facet: Facet, take choice: Choice?) {
+  // A choice sets its own filter, and leaves the other as it was.
+  claim @filter.trench == if facet is :trench { old choice } else { old @filter.trench }
+  claim @filter.find_kind == if facet is :find_kind { old choice } else { old @filter.find_kind }
+
   @set_filter(match facet {
     :trench => Filter { ..@filter.value, trench: choice }
     :find_kind => Filter { ..@filter.value, find_kind: choice }

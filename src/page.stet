@@ -34,6 +34,12 @@ pub data Page {
 // must be later or earlier.
 pub fn Page.new(site: Site, context: Size, shows_all: Bool) -> Page {
   require context < site.records.contexts.size
+
+  // What's proved of the site's dates and loops reaches the page, and is about the right context.
+  claim result.context == context and result.evidence == site.evidence(context)
+  claim result.uncounted_find == site.uncounted_find(context)
+  claim result.own_loop == site.strata.loop_through(context)
+
   claim every row in result.rows {
     if row.standing is :later | :directly_later { is_before(site, context, row.context) }
   }
