@@ -202,6 +202,18 @@ test "a comparison says when a loop is in the way" {
   expect shows(page_after(300, ["c305\r"]), ["300 and 305 are connected only through a loop"])
 }
 
+fn red_text(keys: Str) -> Text {
+  rows = frame_of(App(fixtures.example_site()), [keys]).runs()
+  red = rows.flat_map(runs => runs.filter(run => run.style.color is :red))
+  red.map(run => run.text).join(" ").words().list().join(" ")
+}
+
+test "the disputed relations are red, and the trusted ones aren't" {
+  expect red_text("g300\rc305\r") == "301 lies above 302 302 lies above 303"
+  expect shows(red_text("g303\r"), ["? above 302", "? below 301"])
+  expect not shows(red_text("g303\r"), ["304"])
+}
+
 type ScreenSize = Int where 1 <= it <= 100
 
 test "no keys break the browser, on any site or screen" (
@@ -218,6 +230,23 @@ test "no keys break the browser, on any site or screen" (
       session.send_keys(keys[choice % keys.size])
       _ = render(edit session, edit state)
       if state.page is some(open_page) { expect state.cursor < open_page.rows.size }
+    }
+  }
+}
+
+test "nor does anything else that the screen listens for, such as a click" (
+  sketch: Sketch,
+  size: (ScreenSize, ScreenSize),
+  choices: [u8; 40],
+) {
+  set_time_limit(120s)
+  for dig in sketch.digs() {
+    var state = App(fixtures.site_of(dig)), session = ui.Session.new(size)
+    _ = render(edit session, edit state)
+    for choice in choices {
+      events = session.active_events().filter(event => event is not :key(:char('q'), _))
+      session.send_event(events[choice % events.size])
+      _ = render(edit session, edit state)
     }
   }
 }
