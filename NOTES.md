@@ -5,11 +5,23 @@
   context is both above and below the others, so following it would let a find date a layer beneath
   it. Every relation that is part of a loop is therefore *disputed*: it's shown, but it puts nothing
   in order and carries no date until the records are mended. The rest of the site works as usual.
+  So one wrong line cuts a sequence in two: in example/, topsoil 300 isn't called later than
+  natural 305, though every chain runs that way. The alternative is to let order and dates pass
+  through a loop, between contexts that are outside it.
 - **Whose are the date ranges?** They're taken to be the finds'. A layer that was dated directly,
   as by radiocarbon, gets its date by listing the sample as a find. Date columns in contexts.csv
-  are ignored, like any other extra column.
+  are ignored without a warning, like any other extra column. The alternative is to read them as a
+  limit on that context.
 - **What form do the records take?** The spec gives none, so they're CSV files, as a spreadsheet
-  saves them. "Lies above" is the only relation: there's no "same as" or "abuts".
+  saves them. "Lies above" is the only relation: there's no "same as" or "abuts", and an extra
+  column that says so is ignored.
+- **Should a cell be allowed to span lines?** It is, since spreadsheets save long descriptions that
+  way. But in a file that's typed by hand, a ditto mark (`"`) in the same column of two rows makes
+  one such cell, so the rows are read as one and a find can be lost, against rule 7. The alternative
+  is to refuse line breaks in cells, or to warn of each.
+- **Does long text have to be readable in full?** A page gives a description three rows, and a find
+  one, and ends them with "…". At 80 columns, a kind and label of over 45 characters or so can cut
+  the find's dates too. The alternative is a dialog with the whole record.
 
 ## Rules that must always hold
 1. I'm told that one context is earlier than another only when a chain of recorded relations
@@ -36,10 +48,17 @@
 - If a find would make a context's date later but for a disputed relation, the page names the latest
   such find as not counted.
 - Loops that share contexts are one contradiction, shown by a shortest loop through its
-  lowest-numbered context.
+  lowest-numbered context. Its other relations are listed under that, and each opens its own loop.
+- `l` on a page that isn't in a loop leaves the pages, so `b` doesn't come back to it.
 - Trenches and kinds of find that differ only in case are the same. The filter by kind of find keeps
   the contexts that hold such a find themselves.
-- A line break or a tab inside a cell is read as a space.
+- In a cell or a heading, any run of white space, such as a line break or a no-break space, is read
+  as one space. Zero-width characters are kept, since some scripts need them.
+- The separator is whichever of comma, semicolon, tab and bar gives the required headings. Blank
+  rows are skipped, even above the headings. A heading may be repeated only if it's ignored.
+- Every bad row is named in one run, except that a quote that's never closed hides the rows after
+  it, and the other files aren't checked until contexts.csv is right.
+- A narrow screen cuts a row's type, date or file and line before its context numbers.
 - A find's label, its kind and a context's trench can't be blank. Labels needn't be unique.
 - Where the way forks, `u` and `d` move the cursor to the choices. They don't follow a disputed
   relation, though Enter opens one.

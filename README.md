@@ -18,7 +18,7 @@ jar two layers down. Then press `l` to see the mistake in trench C.
 | `a` | On a page: list all that must be later or earlier, or only the direct ones again |
 | `c` | On a page: compare this context with another, and see the chain between them |
 | `b`, Esc | Go back one page, or leave the pages |
-| `l` | Show the loops in contradictory records, with the lines to check |
+| `l` | Show the loops in contradictory records, with the lines to check. Where loops cross, Tab to the other relations, and Enter shows the loop of each |
 | `g`, `q` | Go to a context by its number, and quit |
 
 ## The records
@@ -55,12 +55,15 @@ no date until it's mended. The other relations are *trusted*.
 - If finds tie for the date, the one that's cited isn't below another of them by trusted relations.
 - If any records put a find below a context, and it's later than that context's date, then the
   latest such find is named as not counted. No other is.
+- A page holds just that evidence and that uncounted find, for its own context.
 
 **Contradictions.**
 - A relation is disputed if it's in a loop, and trusted if it isn't.
 - The list of contradictions has every context that's in a loop, and no other. Two of them are in
   the same contradiction exactly when each is recorded, by some chain, above the other.
 - If a context is in a loop, a loop through it is found, and each step of that was recorded.
+- Each relation in a contradiction is either a step of its loop or is listed beside it, and a loop
+  that goes by any such relation is found.
 
 All of those rely on a graph library to group the contexts into loops. The library isn't proved, so
 its answer is **checked each time records are loaded**, and the program would stop if it were wrong.
@@ -69,6 +72,7 @@ That check is proved to accept no wrong grouping. That it accepts the right one 
 **Filters.**
 - A trench or a kind of find in a menu stands for just the contexts that have it, by the Unicode
   library's way of comparing names.
+- Choosing one sets that filter, and leaves the other as it was.
 - The list always has just the contexts that pass both filters, once each and in order.
 - No filter or move changes the site's records, relations or dates.
 
@@ -81,17 +85,20 @@ The proofs stop short of the keys and the screen, and don't rule out a crash.
 
 ## What's only tested
 The tests invent sites of 7 to 40 contexts, and write them as CSV files with shuffled columns, gaps
-in the numbers, blank rows, quotes and line breaks.
+in the numbers, extra columns, blank rows, quotes and many kinds of white space.
 - On those files: that every row arrives with all its cells, and each relation with its line, and
-  that every bad row is refused by its line.
+  that every bad row is refused by its line, even one with a stray quote or the wrong number of cells.
 - Against a slow, plain model: which of a page's rows are direct or disputed, their order, a page's
   finds and which are residual, that a loop is a shortest one, and that the menus offer every trench
   and kind of find.
 - By typing into the browser and comparing its screen with that model: the list, the pages, dates,
-  chains of evidence, verdicts, loops and their lines, and where each move leads. On a small screen
-  there are only examples, and a test that random keys don't crash it.
+  chains of evidence, verdicts, loops and their lines, and where each move leads. From 40 to 80
+  columns, that the rows of a sequence or a loop name the same contexts. On any screen up to 100 by
+  100, that random keys and clicks don't crash it.
 - By examples: how years are spelled, broken CSV, the messages and the exit codes. test/run.stet
   types into the built program on a site of 200,000 contexts.
 
-Colors aren't tested. The program can only read the folder that it's given, and can change no file,
-which is enforced as it runs.
+Of the colors, only the red of a disputed relation is tested.
+
+The program can only read the folder that it's given, and can change no file, which is enforced as
+it runs.
