@@ -81,7 +81,7 @@ pub fn Page.new(site: Site, context: Size, shows_all: Bool) -> Page {
   own_row = rows.size
   rows.push(Row { context, standing: :itself })
   for link in disputed {
-    // Rows are only added, so no later one is lost. Without this the proof takes a long search.
+    // Rows are only added, so no later one is lost.
     invariant if shows_all {
       every row in later { rows.has(row) }
     }
