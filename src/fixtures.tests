@@ -48,3 +48,12 @@ pub fn files_of(book: Workbook, seed: u32) -> Files {
 
 // The dig is written as files and read back, as a researcher's would be.
 pub fn site_of(dig: Dig) -> Site { Site(Records.read(files_of(Workbook(dig), dig.seed))) }
+
+// Floor 1 lies above hearth 2, and that above natural 3, which holds the only find.
+pub fn hearth_files() -> Files {
+  Files {
+    contexts: "context,trench,type\n1,A,floor\n2,A,hearth\n3,A,natural\n",
+    relations: "upper,lower\n1,2\n2,3\n",
+    finds: "find,context,kind,from,to\nP1,3,pottery,2600 BCE,2450 BCE\n",
+  }
+}

@@ -62,3 +62,16 @@ test "a file of finds that can't be read isn't taken for a missing one" {
   Fs.files["dig/finds.csv"] = [0xff]
   expect main() == 1 and Log.lines.any(line => line.contains("finds.csv"))
 }
+
+test "each line with a ditto mark is named, and the browser doesn't start" {
+  run_as_written()
+  Stdin.after(1s, "q")
+  Fs.files["dig/finds.csv"] = concat([
+    "find,context,kind,from,to,description\n",
+    "P1,2,pottery,2600 BCE,2450 BCE,\"\n",
+    "SF1,1,coin,150 CE,200 CE,\"\n",
+  ])
+  expect main() == 1 and Stdout.out.is_empty()
+  expect Log.lines[0].starts_with("finds.csv:2: ") and Log.lines[0].contains("ditto mark")
+  expect Log.lines[1].starts_with("finds.csv:3: ") and Log.lines[1].contains("ditto mark")
+}

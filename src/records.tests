@@ -259,3 +259,36 @@ test "a file that has been emptied isn't taken for a site with no relations" {
     `relations.csv:1: there's no column called "lower"`,
   ]
 }
+
+const ditto = "a quote on its own looks like a ditto mark, so write the value out"
+
+test "two ditto marks don't swallow the find between them" {
+  finds = """
+    find,context,kind,from,to,description
+    P1,3,pottery,2600 BCE,2450 BCE,"
+    SF1,2,coin,150 CE,200 CE,"
+    """
+  expect problems_in(Files { ..fixtures.hearth_files(), finds })
+    == ["finds.csv:2: {ditto}", "finds.csv:3: {ditto}"]
+}
+
+test "ditto marks in an ignored column don't make up a relation" {
+  relations = "upper;recorder;lower\n1;\";2\n2;\"{each("", " ")};3\n3;AB;9\n"
+  expect problems_in(Files { ..fixtures.hearth_files(), relations }) == [
+    "relations.csv:2: {ditto}",
+    "relations.csv:3: {ditto}",
+    "relations.csv:4: context 9 isn't in contexts.csv",
+  ]
+}
+
+test "other quoted cells may span lines, start with the separator, or hold just a quote" {
+  contexts = [
+    "context,trench,type,description",
+    `1,A,floor,"Rammed clay,`,
+    `patched twice"`,
+    `2,A,hearth,", then ash"`,
+    `3,A,natural,""""`,
+  ].join("\n")
+  expect Records.read(only_contexts(contexts)).contexts.map(context => context.description)
+    == ["Rammed clay, patched twice", ", then ash", "\""]
+}
