@@ -183,8 +183,11 @@ test "every row with a slip is named, and no other" (
 
     lines = sheet.save(dig.seed).lines
     problems = problems_in(fixtures.files_of(book, dig.seed))
+    named = spoiled.keys().sorted()
     expect problems.map(problem => Text(problem.cut(' ').0))
-      == spoiled.keys().sorted().map(at => "{file}:{lines[at]}:")
+      == named.map(at => "{file}:{lines[at]}:")
+    expect problems.map(problem => problem.ends_with(ditto))
+      == named.map(at => book.sheet(file).damage.get(at) == :ditto_mark)
   }
 }
 

@@ -4,7 +4,7 @@ import random { Rng }
 import ./digs { Dig, pick }
 
 // How a row that's edited by hand can stop being CSV.
-pub type Damage = lost_cell | extra_cell | stray_quote | text_after_quote
+pub type Damage = lost_cell | extra_cell | stray_quote | text_after_quote | ditto_mark
 
 // `damage` goes by a row's position.
 pub data Sheet { headings: List<Text>, rows: List<List<Text>>, damage: Map<Int, Damage> = Map() }
@@ -60,7 +60,7 @@ fn year_cell(known: Int?, edit rng: Rng) -> Text {
   pick(["{year} CE", "{year} ad", "AD {year}"], edit rng)
 }
 
-// `lines` has the line on which each of the sheet's rows starts.
+// `lines` has the line on which each of the sheet's rows starts, or else has its ditto mark.
 pub data Saved { text: Text, heading_line: Size, lines: List<Size> }
 
 // Adds two columns of notes, shuffles the columns, and scatters blank rows.
@@ -96,6 +96,16 @@ pub fn Sheet.save(self, seed: u32) -> Saved {
       some(:extra_cell) => cells.push("x")
       some(:stray_quote) => cells[0] = `6" deep`
       some(:text_after_quote) => cells[0] = `"great" bath`
+      some(:ditto_mark) => {
+        column = rng.below(cells.size)
+        lines[at] += cells[..column].sum(cell => cell.count("\n"))
+        cells[column] = "\"" + pick(["", "", " ", " \u{a0}", "\u{3000}"], edit rng)
+
+        // A later quote on the line would close the cell that this one opens.
+        for edit cell in cells[column + 1..] {
+          if cell.has('"') { cell = "x" }
+        }
+      }
       none => {}
     }
 
