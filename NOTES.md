@@ -15,10 +15,10 @@
 - **What form do the records take?** The spec gives none, so they're CSV files, as a spreadsheet
   saves them. "Lies above" is the only relation: there's no "same as" or "abuts", and an extra
   column that says so is ignored.
-- **Should a cell be allowed to span lines?** It is, since spreadsheets save long descriptions that
-  way. But in a file that's typed by hand, a ditto mark (`"`) in the same column of two rows makes
-  one such cell, so the rows are read as one and a find can be lost, against rule 7. The alternative
-  is to refuse line breaks in cells, or to warn of each.
+- **Should a tab-separated row of nothing but ditto marks be refused?** An even number of them pair
+  up into cells that hold only a tab, so the line doesn't end inside a cell, and it's skipped as
+  blank. It could only repeat the row above, so no date or order changes, but a second find with the
+  same label wouldn't be listed. Refusing it would take a second rule.
 - **Does long text have to be readable in full?** A page gives a description three rows, and a find
   one, and ends them with "…". At 80 columns, a kind and label of over 45 characters or so can cut
   the find's dates too. The alternative is a dialog with the whole record.
@@ -34,6 +34,7 @@
 5. Every contradiction is reported, as a loop of context numbers in which each step was recorded.
 6. A filter only shortens the list. It never changes a date or hides a relation.
 7. No record is silently dropped or guessed at, and my files are never changed.
+8. A ditto mark never makes a record vanish, or makes one up.
 
 ## Other rules
 - A context's number is unique across the whole site, and leading zeros don't count.
@@ -57,7 +58,10 @@
 - The separator is whichever of comma, semicolon, tab and bar gives the required headings. Blank
   rows are skipped, even above the headings. A heading may be repeated only if it's ignored.
 - Every bad row is named in one run, except that a quote that's never closed hides the rows after
-  it, and the other files aren't checked until contexts.csv is right.
+  it, a file's rows aren't checked until its headings are right, and the other files aren't checked
+  until contexts.csv is right.
+- A row is named by its first line, but a ditto mark by the line that it's on. The next line starts
+  a new row.
 - A narrow screen cuts a row's type, date or file and line before its context numbers.
 - A find's label, its kind and a context's trench can't be blank. Labels needn't be unique.
 - Where the way forks, `u` and `d` move the cursor to the choices. They don't follow a disputed

@@ -34,6 +34,11 @@ Give it a folder of CSV files in UTF-8, each with a row of headings. Other colum
 and either may be blank. A context's earliest date is the latest `from` of the finds in it and below
 it. If a row can't be understood, its file and line are printed, and the browser doesn't start.
 
+Ditto marks (`"`) are refused, in any column. A line is taken to have one if it ends inside a quoted
+cell whose opening quote is followed, white space aside, by the separator or the end of the line.
+Other quoted cells may span lines, so other stray quotes that pair up are still read as one cell,
+along with any rows between them.
+
 A relation that's part of a loop is *disputed*. It's shown in red, and it orders nothing and carries
 no date until it's mended. The other relations are *trusted*.
 
@@ -87,7 +92,8 @@ The proofs stop short of the keys and the screen, and don't rule out a crash.
 The tests invent sites of 7 to 40 contexts, and write them as CSV files with shuffled columns, gaps
 in the numbers, extra columns, blank rows, quotes and many kinds of white space.
 - On those files: that every row arrives with all its cells, and each relation with its line, and
-  that every bad row is refused by its line, even one with a stray quote or the wrong number of cells.
+  that every bad row is refused by its line, even one with a ditto mark, a stray quote or the wrong
+  number of cells.
 - Against a slow, plain model: which of a page's rows are direct or disputed, their order, a page's
   finds and which are residual, that a loop is a shortest one, and that the menus offer every trench
   and kind of find.

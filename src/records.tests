@@ -295,3 +295,18 @@ test "other quoted cells may span lines, start with the separator, or hold just 
   expect Records.read(only_contexts(contexts)).contexts.map(context => context.description)
     == ["Rammed clay, patched twice", ", then ash", "\""]
 }
+
+test "a ditto mark is named among the headings, beside tabs, and after a cell of two lines" {
+  (relations, line) = each(
+    ("upper;lower;\"\n1;2;\"\n", 1),
+    ("upper\tby\tlower\r\n1\t\"\t2\r\n", 2),
+    ("upper,note,lower\n1,\"see\nplan\",\"\n2,,3\n", 3),
+  )
+  expect problems_in(Files { ..fixtures.hearth_files(), relations })
+    == ["relations.csv:{line}: {ditto}"]
+}
+
+test "two ditto marks on one line leave it short of a cell" {
+  expect problems_in(Files { ..fixtures.hearth_files(), relations: "upper,lower\n\",\"\n" })
+    == ["relations.csv:2: a row has a different number of cells than the header"]
+}

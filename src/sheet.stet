@@ -49,65 +49,93 @@ pub fn read_rows(
 ) {
   var rows = Splitter(text, separator_of(text, columns))
   names = rows.headings() catch bad {
-    problems.push(Problem { file, line: rows.line(), message: bad.message })
+    problems.push(Problem { file, line: rows.line, message: bad.message })
     return
   }
 
   faults = columns.faults_in(names)
-  for message in faults { problems.push(Problem { file, line: rows.line(), message }) }
+  for message in faults { problems.push(Problem { file, line: rows.line, message }) }
   if not faults.is_empty() { return }
 
   loop {
     {
       if not rows.next() { return }
       if rows.reader.row.size != names.size { fail broken(:wrong_cell_count) }
-      read(Row { line: rows.line(), names, cells: rows.reader.row })
+      read(Row { line: rows.line, names, cells: rows.reader.row })
     } catch bad {
-      problems.push(Problem { file, line: rows.line(), message: bad.message })
+      problems.push(Problem { file, line: rows.line, message: bad.message })
     }
   }
 }
 
 const separators: List<csv.Separator> = [',', ';', '\t', '|']
 
-// The headings alone decide, since a guess from the rows is upset by what's in them.
+// The headings alone decide, since a guess from the rows is upset by what's in them. If they can't
+// be read at all, a ditto mark among them is the likeliest reason.
 fn separator_of(text: Str, columns: Columns) -> csv.Separator {
   best = separators.max_by(separator => {
     var rows = Splitter(text, separator)
-    names = rows.headings() catch _ { return 0 }
-    columns.required.count(column => names.has(column))
+    names = rows.headings() catch bad { return (0, bad.message == ditto_message) }
+    (columns.required.count(column => names.has(column)), false)
   })
 
   best else panic("there are separators")
 }
 
 // Splits a text into rows. Unlike a `csv.Reader`, it can go on after one that's broken.
-unique type Splitter { rest: Str, reader: csv.LineReader }
+unique type Splitter {
+  rest: Str,
+  separator: csv.Separator,
+  reader: csv.LineReader,
+  lines_read: Size = 0,
+  line: Size = 1,  // where the current row starts, or has its ditto mark
+}
 
 fn Splitter.new(text: Str, separator: csv.Separator) -> Splitter {
   var reader = csv.line_reader(separator)
   reader.max_row_bytes = system.no_limit  // The whole file is in memory already.
-  Splitter { rest: text, reader }
+  Splitter { rest: text, separator, reader }
 }
-
-// The line on which the current row starts.
-fn Splitter.line(self) -> Size { max(@reader.line, 1) }
 
 // Moves to the next row that isn't blank, or returns false at the end.
 fn Splitter.next(edit self) -> Bool {
   while not @rest.is_empty() {
     end = if @rest.find('\n') is some(at) { at + 1 } else { @rest.size }
-    outcome = @reader.add_line(@rest[..end])
+    text = @rest[..end]
     @rest = @rest[end..]
-    match outcome {
+    @lines_read += 1
+    if not @reader.is_mid_row() { @line = @lines_read }
+    match @reader.add_line(text) {
       :row => if @reader.row.any(cell => not cell.is_blank()) { return true }
-      :need_input => {}
+      :need_input => if @reader.is_mid_row() and has_ditto_mark(text, @separator) {
+        _ = @reader.end()  // The next line starts a new row.
+        @line = @lines_read
+        fail BadRow { message: ditto_message }
+      }
       :invalid(kind) => fail broken(kind)
     }
   }
 
   if @reader.end() is :invalid(kind) { fail broken(kind) }
   false
+}
+
+const ditto_message = "a quote on its own looks like a ditto mark, so write the value out"
+
+// For a line that ends inside a quoted cell. To CSV, a ditto mark opens a cell that takes in every
+// row as far as the next mark.
+fn has_ditto_mark(line: Str, separator: csv.Separator) -> Bool {
+  quote = opening_quote(line) else return false
+  (start, _) = line[quote + 1..].cut(separator)
+  unicode.trim(start).is_empty()
+}
+
+// Where the cell that a line ends inside was opened, or none if that was on an earlier line. The
+// quotes within a cell are doubled, so it's the last one that's left over.
+fn opening_quote(line: Str) -> Size? {
+  var at = try line.find_last('"')
+  while line[..at].ends_with("\"") { at = try line[..at - 1].find_last('"') }
+  at
 }
 
 // Reads the first row. An empty file has no headings.

@@ -1,4 +1,4 @@
-test "the rows are those that a strict reader finds, and what it refuses is refused" (
+test "the rows are those that a strict reader finds, unless it refuses or there's a ditto mark" (
   choices: List<u8>,
 ) {
   pieces = ["a", "b", ",", "\"", "\"a\"", "\n", "\r\n", "\r", " ", "\u{feff}"]
@@ -8,7 +8,23 @@ test "the rows are those that a strict reader finds, and what it refuses is refu
     none
   }
 
-  expect (all_rows(text) catch _ { none }) == expected
+  expect (all_rows(text) catch _ { none }) == if has_ditto(text) { none } else { expected }
+}
+
+// The rule in README.md, read forward over a text that's valid CSV.
+fn has_ditto(text: Str) -> Bool {
+  var is_quoted = false, opening = 0
+  for at, byte in text.bytes {
+    if byte == '"' {
+      if not is_quoted and text.get(at - 1) != '"' { opening = at }
+      is_quoted = not is_quoted
+    } else if byte == '\n' and is_quoted {
+      after = unicode.trim(text[opening + 1..at])
+      if after.is_empty() or after.starts_with(",") { return true }
+    }
+  }
+
+  false
 }
 
 fn all_rows(text: Str) -> List<List<Text>>? {
@@ -46,8 +62,15 @@ test "a file is refused if it has a ditto mark, and otherwise read as it was typ
     arrived.push(["a", "b", "c"].map(column => row.optional(column).replace(separator, ",")))
   })
 
-  has_ditto = rows.any(row => row.any(cell => cell.value is none))
-  expect problems.is_empty() != has_ditto
-  expect has_ditto
-    or arrived == rows.map(row => row.filter_map(cell => cell.value.map(v => Text(v))))
+  expect problems.is_empty() == rows.all(row => not is_marked(row) or pairs_up(row))
+  if not problems.is_empty() { return }
+  expect arrived.size == rows.size
+  for at, row in rows {
+    expect pairs_up(row) or arrived[at] == row.filter_map(cell => cell.value.map(v => Text(v)))
+  }
 }
+
+fn is_marked(row: [Typed]) -> Bool { row.any(cell => cell.value is none) }
+
+// The rule's limit: `",", a,","` is also how a spreadsheet saves three cells, so it's read as that.
+fn pairs_up(row: [Typed]) -> Bool { row is [:ditto | :spaced_ditto, :separated, :ditto] }

@@ -124,10 +124,17 @@ fn blank_row(separator: Str, width: Size, edit rng: Rng) -> Text {
 fn cells_of(row: [Text], columns: [Size], separator: Str, edit rng: Rng) -> List<Text> {
   columns.map(column => {
     words = row[column].replace(" ", space(edit rng))
-    cell = margin(edit rng) + words + margin(edit rng)
+    var cell = margin(edit rng) + words + margin(edit rng)
+    if starts_like_ditto(cell, separator) { cell = row[column] }
     needs_quotes = cell.contains(separator) or cell.bytes.any(byte => byte is '"' | '\r' | '\n')
     if needs_quotes or rng.below(8) == 0 { "\"{cell.replace("\"", "\"\"")}\"" } else { cell }
   })
+}
+
+// Such a cell is refused, though it's valid CSV.
+fn starts_like_ditto(cell: Str, separator: Str) -> Bool {
+  (first_line, some(_)) = cell.cut('\n') else return false
+  first_line.cut_text(separator).0.chars.all(char => char.is_space())
 }
 
 // Each kind of character that Unicode counts as white space.
