@@ -57,3 +57,9 @@ pub fn hearth_files() -> Files {
     finds: "find,context,kind,from,to\nP1,3,pottery,2600 BCE,2450 BCE\n",
   }
 }
+
+// The same, with the hearth's own `from` and `to` as they're typed.
+pub fn hearth_dated(range: Str) -> Files {
+  contexts = "context,trench,type,from,to\n1,A,floor,,\n2,A,hearth,{range}\n3,A,natural,,\n"
+  Files { ..hearth_files(), contexts }
+}

@@ -288,3 +288,21 @@ test "the finds that don't fit can be scrolled to" {
   expect not shows(frame_of(state, ["\r"]).text(), ["sets the date"])
   expect shows(frame_of(state, ["\r\t\t", down]).text(), ["Finds: 5", "sets the date"])
 }
+
+// The screen after these keys are typed on the list of a site with these files.
+fn screen_of(files: records.Files, keys: Str) -> Text {
+  frame_of(App(Site(records.Records.read(files))), [keys]).text()
+}
+
+test "a context's own range dates it and those above, and none below" {
+  files = fixtures.hearth_dated("2200 BCE,2000 BCE")
+  expect shows(screen_of(files, ""), ["floor 2200 BCE", "hearth 2200 BCE", "natural 2600 BCE"])
+  expect shows(screen_of(files, "g1\r"), [
+    "Earliest date: 2200 BCE, set by the range recorded for 2 (2200–2000 BCE).",
+    "│1 floor",
+    "│lies above 2 hearth",
+    "│has the recorded range 2200–2000 BCE",
+  ])
+  expect shows(screen_of(files, "g2\r"), ["Earliest date: 2200 BCE, set by the range"])
+  expect shows(screen_of(files, "g3\r"), ["Earliest date: 2600 BCE, set by pottery P1"])
+}
