@@ -1,7 +1,14 @@
 // Invents excavations for the other tests. It calls none of the program's code.
 import random { Rng }
 
-pub data Layer { number: Int, trench: Text, kind: Text, description: Text }
+pub data Layer {
+  number: Int,
+  trench: Text,
+  kind: Text,
+  description: Text,
+  from: Int? = none,
+  to: Int? = none,
+}
 
 // Relations and things refer to a layer by its position.
 pub data Relation { lower: Size, upper: Size }
@@ -15,7 +22,7 @@ pub const site_size = 7
 pub type Spot = Int where 0 <= it < site_size
 pub data Pair { lower: Spot, upper: Spot }
 
-// With so few years, finds often tie.
+// With so few years, finds and ranges often tie.
 pub type FewYears = Int where -3 <= it <= 2 and it != 0
 pub data Buried { spot: Spot, year: FewYears? }
 
@@ -26,6 +33,7 @@ pub data Sketch {
   pairs: List<Pair>,
   mistakes: Spot,
   finds: List<Buried>,
+  ranges: List<Buried>,
   large_size: LargeSize,
   seed: u32,
 }
@@ -40,7 +48,12 @@ fn Sketch.small(self) -> Dig {
 
   relations = mostly_consistent(@pairs, @mistakes)
     .map(pair => Relation { lower: pair.lower, upper: pair.upper })
-  Dig { layers: invent_layers(site_size, edit rng), relations, things, seed: @seed }
+  var layers = invent_layers(site_size, edit rng)
+  for range in @ranges.first_items(4) {
+    give_range(edit layers[range.spot], range.year.map(year => Int(year)), edit rng)
+  }
+
+  Dig { layers, relations, things, seed: @seed }
 }
 
 // Random relations are mostly loops, so this turns all but the first few the same way up.
@@ -79,14 +92,31 @@ fn Sketch.large(self) -> Dig {
 
   rng.shuffle(edit relations)
 
-  // Later layers tend to hold later things, or one deep find would date nearly everything.
   for at in 0..rng.below(size) {
     age = rng.below(size)
-    from: Int? = if rng.below(5) == 0 { none } else { -2600 + 100 * (age / 6 + rng.below(3)) }
-    things.push(invent_thing(at, by_age[age], from, edit rng))
+    things.push(invent_thing(at, by_age[age], invent_from(age, edit rng), edit rng))
   }
 
-  Dig { layers: invent_layers(size, edit rng), relations, things, seed: @seed }
+  var layers = invent_layers(size, edit rng)
+  for _ in 0..rng.below(size / 2) {
+    age = rng.below(size)
+    give_range(edit layers[by_age[age]], invent_from(age, edit rng), edit rng)
+  }
+
+  Dig { layers, relations, things, seed: @seed }
+}
+
+// Later layers tend to have later dates, or one deep find would date nearly everything.
+fn invent_from(age: Size, edit rng: Rng) -> Int? {
+  if rng.below(5) == 0 { none } else { -2600 + 100 * (age / 6 + rng.below(3)) }
+}
+
+fn invent_to(from: Int?, edit rng: Rng) -> Int? {
+  if rng.below(4) == 0 { none } else { (from else -2500) + 100 * rng.below(3) }
+}
+
+fn give_range(edit layer: Layer, from: Int?, edit rng: Rng) {
+  (layer.from, layer.to) = (from, invent_to(from, edit rng))
 }
 
 const descriptions: List<Str> = ["", "ash, bone", "silt; clay", "the \"well\"", "a|b"]
@@ -109,13 +139,12 @@ fn invent_layers(count: Size, edit rng: Rng) -> List<Layer> {
 }
 
 fn invent_thing(at: Size, spot: Size, from: Int?, edit rng: Rng) -> Thing {
-  end = (from else -2500) + 100 * rng.below(3)
   Thing {
     label: "F{at % 20}",
     spot,
     kind: pick(["seal", "Seal", "sealing", "bead", "BEAD"], edit rng),
     from,
-    to: if rng.below(4) == 0 { none } else { end },
+    to: invent_to(from, edit rng),
     description: pick(descriptions, edit rng),
   }
 }

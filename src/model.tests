@@ -78,32 +78,42 @@ pub fn Model.supports_verdict(self, chain: [Size], a: Size, b: Size) -> Bool {
   }
 }
 
-// The datable things in a layer or below it that tie for the latest date.
-fn Model.latest_things(self, reach: Reach, spot: Size) -> List<Size> {
-  things = @dig.things
-  beneath = List
-    .filled_by(things.size, at => Size(at))
-    .filter(at => things[at].spot == spot or reach.leads_up(things[at].spot, spot))
-  latest = beneath.filter_map(at => things[at].from).max() else return []
-  beneath.filter(at => things[at].from == latest)
+// What may date a layer: one of the things, or with none, the range of the layer at `spot`.
+pub data Witness { thing: Size?, spot: Size, from: Int? }
+
+pub fn Model.thing_witness(self, at: Size) -> Witness {
+  Witness { thing: at, spot: @dig.things[at].spot, from: @dig.things[at].from }
 }
 
-pub fn Model.earliest(self, spot: Size) -> Int? {
-  @dig.things[try @latest_things(@trusted, spot).first()].from
+pub fn Model.range_witness(self, spot: Size) -> Witness {
+  Witness { thing: none, spot, from: @dig.layers[spot].from }
 }
 
-// The things that may be cited for a layer's date: the latest, unless another of them lies above.
-pub fn Model.citable(self, spot: Size) -> List<Size> {
-  tied = @latest_things(@trusted, spot)
-  tied.filter(at => {
-    not tied.any(other => @trusted.leads_up(@dig.things[at].spot, @dig.things[other].spot))
+// The things and ranges in a layer or below it that tie for the latest date. A range gives way to
+// a thing in its own layer.
+fn Model.latest(self, reach: Reach, spot: Size) -> List<Witness> {
+  all = List.filled_by(@dig.things.size, at => @thing_witness(at))
+    + @spots().map(other => @range_witness(other))
+  beneath = all.filter(witness => witness.spot == spot or reach.leads_up(witness.spot, spot))
+  latest = beneath.filter_map(witness => witness.from).max() else return []
+  tied = beneath.filter(witness => witness.from == latest)
+  tied.filter(witness => {
+    witness.thing is not none or tied.count(other => other.spot == witness.spot) == 1
   })
 }
 
-// The things that may be named as not counted: the latest, if they'd have changed the date.
-pub fn Model.uncounted(self, spot: Size) -> List<Size> {
+pub fn Model.earliest(self, spot: Size) -> Int? { (try @latest(@trusted, spot).first()).from }
+
+// What may be cited for a layer's date: the latest, unless another of them lies above.
+pub fn Model.citable(self, spot: Size) -> List<Witness> {
+  tied = @latest(@trusted, spot)
+  tied.filter(witness => not tied.any(other => @trusted.leads_up(witness.spot, other.spot)))
+}
+
+// What may be named as not counted: the latest, if they'd have changed the date.
+pub fn Model.uncounted(self, spot: Size) -> List<Witness> {
   counted = @earliest(spot)
-  @latest_things(@recorded, spot).filter(at => @dig.things[at].from != counted)
+  @latest(@recorded, spot).filter(witness => witness.from != counted)
 }
 
 // The invented digs have only one letter that isn't ASCII.

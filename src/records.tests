@@ -140,6 +140,8 @@ table Slip           | file: Str      | column: Str | cell: Str {
   lettered_context   | contexts_file  | "context"   | "12a"
   unnumbered_context | contexts_file  | "context"   | ""
   no_trench          | contexts_file  | "trench"    | "\u{a0}"
+  formed_without_era | contexts_file  | "from"      | "2200"
+  formed_to_present  | contexts_file  | "to"        | "4500 BP"
   unknown_upper      | relations_file | "upper"     | "99999"
   unknown_lower      | relations_file | "lower"     | "99999"
   two_lowers         | relations_file | "lower"     | "1, 2"

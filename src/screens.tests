@@ -1,7 +1,7 @@
 // Reads the text of a screen as a researcher would, and compares it with the model. This calls
 // none of the program's code.
 import ./digs { Relation, Thing }
-import ./model { Model, without_case }
+import ./model { Model, Witness, without_case }
 import ./spreadsheet { Workbook }
 
 // This is enough for the largest dig, so only the dialogs and the finds scroll, and only a long
@@ -55,16 +55,30 @@ fn date(model: Model, spot: Size) -> Text {
   model.earliest(spot).map(year => year_text(year)) else "-"
 }
 
-fn made(thing: Thing) -> Text {
-  from = thing.from else return thing.to.map(to => "{year_text(to)} or earlier") else "undated"
-  to = thing.to else return "{year_text(from)} or later"
+fn range_text(start: Int?, end: Int?) -> Text {
+  from = start else return end.map(to => "{year_text(to)} or earlier") else "undated"
+  to = end else return "{year_text(from)} or later"
   if from == to { return year_text(to) }
   if from * to > 0 { "{from.abs()}–{year_text(to)}" } else { "{year_text(from)}–{year_text(to)}" }
 }
 
-fn citation(model: Model, at: Size) -> Text {
+fn made(thing: Thing) -> Text { range_text(thing.from, thing.to) }
+
+fn formed(model: Model, spot: Size) -> Text {
+  range_text(model.dig.layers[spot].from, model.dig.layers[spot].to)
+}
+
+fn citation(model: Model, witness: Witness) -> Text {
+  place = number(model, witness.spot)
+  at = witness.thing else return "the range recorded for {place} ({formed(model, witness.spot)})."
   thing = model.dig.things[at]
-  "{thing.kind} {thing.label} ({made(thing)}) in {number(model, thing.spot)}."
+  "{thing.kind} {thing.label} ({made(thing)}) in {place}."
+}
+
+fn end_of_chain(model: Model, witness: Witness) -> Text {
+  at = witness.thing else return "has the recorded range {formed(model, witness.spot)}"
+  thing = model.dig.things[at]
+  "holds {thing.kind} {thing.label}, {made(thing)}"
 }
 
 pub fn expect_list(model: Model, screen: Str, trench: Str?, kind: Str?) {
@@ -92,7 +106,7 @@ pub fn expect_page(model: Model, screen: Str, here: Size, shows_all: Bool) {
   expect_sequence(model, screen, here, shows_all)
   expect_evidence(model, screen, here)
 
-  uncounted = model.uncounted(here).map(at => citation(model, at))
+  uncounted = model.uncounted(here).map(witness => citation(model, witness))
   match line_after(screen, "Not counted, as it's connected only through a loop: ") {
     some(named) => expect uncounted.has(named)
     none => expect uncounted.is_empty()
@@ -160,16 +174,15 @@ fn expect_evidence(model: Model, screen: Str, here: Size) {
   }
 
   // Labels needn't be unique, so the words may fit more than one thing.
-  cited =
-    model.citable(here).filter(at => stated == "{date(model, here)}, set by {citation(model, at)}")
+  cited = model.citable(here)
+    .filter(witness => stated == "{date(model, here)}, set by {citation(model, witness)}")
   expect not cited.is_empty()
-  expect cited.any(at => shows_finds(model, screen, here, at))
+  expect cited.any(witness => shows_finds(model, screen, here, witness.thing))
 
-  thing = model.dig.things[cited[0]]
   downward = rows[..rows.size - 1].map(row => spot_in(model, row))
-  expect model.trusted.is_chain(downward.reversed(), thing.spot, here)
+  expect model.trusted.is_chain(downward.reversed(), cited[0].spot, here)
   steps = downward.map(spot => name(model, spot)).join(" lies above ")
-  expect rows.join(" ") == "{steps} holds {thing.kind} {thing.label}, {made(thing)}"
+  expect rows.join(" ") == "{steps} {end_of_chain(model, cited[0])}"
 }
 
 // The panel has room for four finds, and may have been scrolled.

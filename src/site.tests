@@ -38,20 +38,21 @@ test "of the finds that a loop holds back, the latest is named" {
   expect site.uncounted_find(1) == 1
 }
 
-test "the dates, and the finds that are named, agree with the model" (sketch: Sketch) {
+test "the dates, and what is named for them, agree with the model" (sketch: Sketch) {
   for dig in sketch.digs() {
     (site, expected) = (fixtures.site_of(dig), Model(dig))
     for spot in expected.spots() {
       expect site.earliest(spot).map(year => Int(year)) == expected.earliest(spot)
       if site.evidence(spot) is some(evidence) {
-        expect expected.citable(spot).has(evidence.find)
-        expect expected.trusted.is_chain(evidence.chain, dig.things[evidence.find].spot, spot)
+        cited = expected.thing_witness(evidence.find)
+        expect expected.citable(spot).has(cited)
+        expect expected.trusted.is_chain(evidence.chain, cited.spot, spot)
       } else {
         expect expected.citable(spot).is_empty()
       }
 
       if site.uncounted_find(spot) is some(find) {
-        expect expected.uncounted(spot).has(find)
+        expect expected.uncounted(spot).has(expected.thing_witness(find))
       } else {
         expect expected.uncounted(spot).is_empty()
       }

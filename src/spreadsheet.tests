@@ -14,13 +14,19 @@ pub data Workbook { contexts: Sheet, relations: Sheet, finds: Sheet }
 // The relations and finds keep the dig's order, and the contexts are shuffled.
 pub fn Workbook.new(dig: Dig) -> Workbook {
   var rng = random.new(dig.seed)
-  var contexts = Sheet { headings: ["context", "trench", "type", "description"], rows: [] }
+  var contexts = Sheet {
+    headings: ["context", "trench", "type", "description", "from", "to"],
+    rows: [],
+  }
+
   for at, layer in dig.layers {
     contexts.rows.push([
       number_cell(dig, at, edit rng),
       layer.trench,
       layer.kind,
       layer.description,
+      year_cell(layer.from, edit rng),
+      year_cell(layer.to, edit rng),
     ])
   }
 
