@@ -8,10 +8,6 @@
   So one wrong line cuts a sequence in two: in example/, topsoil 300 isn't called later than
   natural 305, though every chain runs that way. The alternative is to let order and dates pass
   through a loop, between contexts that are outside it.
-- **Whose are the date ranges?** They're taken to be the finds'. A layer that was dated directly,
-  as by radiocarbon, gets its date by listing the sample as a find. Date columns in contexts.csv
-  are ignored without a warning, like any other extra column. The alternative is to read them as a
-  limit on that context.
 - **What form do the records take?** The spec gives none, so they're CSV files, as a spreadsheet
   saves them. "Lies above" is the only relation: there's no "same as" or "abuts", and an extra
   column that says so is ignored.
@@ -26,11 +22,11 @@
 ## Rules that must always hold
 1. I'm told that one context is earlier than another only when a chain of recorded relations
    connects them, and I'm told that two are unconnected only when none does.
-2. A find never dates a layer below its own, even when the records contradict each other.
-3. A context's earliest date takes account of every datable find in it or below it, unless the only
-   way down to that find is by a disputed relation.
-4. The evidence that I'm shown is real: it starts at the find that sets the date, and each step from
-   there is a relation that somebody recorded.
+2. A find or a context's range never dates a layer below its own, even when the records contradict each other.
+3. A context's earliest date is the latest `from` among the finds and ranges in it, or below it by
+   trusted relations.
+4. The evidence that I'm shown is real: it starts at the find or range that sets the date, and each
+   step from there is a relation that somebody recorded.
 5. Every contradiction is reported, as a loop of context numbers in which each step was recorded.
 6. A filter only shortens the list. It never changes a date or hides a relation.
 7. No record is silently dropped or guessed at, and my files are never changed.
@@ -44,10 +40,12 @@
 - A year needs its era. There's no year 0, BP isn't accepted, and a range can't run backward.
 - A find with only a `to` dates nothing. A find whose `to` is before its context's earliest date is
   marked residual, and isn't a contradiction.
-- If finds tie for a context's date, one in the context itself is cited, and a find is never cited
-  in preference to one that's known to lie above it.
-- If a find would make a context's date later but for a disputed relation, the page names the latest
-  such find as not counted.
+- If finds or ranges tie for a context's date, one in the context itself is cited, and none is cited
+  in preference to one that's known to lie above it. Within one context, a find is cited first.
+- If a find or a range would make a context's date later but for a disputed relation, the page names
+  the latest such as not counted.
+- A range isn't a find, so it's in no list, count or filter of finds. The list says so if no finds
+  were loaded, and adds that nothing is dated only if no context has a `from`.
 - Loops that share contexts are one contradiction, shown by a shortest loop through its
   lowest-numbered context. Its other relations are listed under that, and each opens its own loop.
 - `l` on a page that isn't in a loop leaves the pages, so `b` doesn't come back to it.

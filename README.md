@@ -26,13 +26,15 @@ Give it a folder of CSV files in UTF-8, each with a row of headings. Other colum
 
 | File | Columns | Optional columns |
 |-|-|-|
-| contexts.csv | `context` (a whole number), `trench` | `type`, `description` |
+| contexts.csv | `context` (a whole number), `trench` | `type`, `from`, `to`, `description` |
 | relations.csv | `upper`, `lower`: the first context lies above the second | |
 | finds.csv, if there are finds | `find`, `context`, `kind`, `from`, `to` | `description` |
 
-`from` and `to` are when the find could have been made, as in `2600 BCE`, `2600 cal BC` or `150 CE`,
-and either may be blank. A context's earliest date is the latest `from` of the finds in it and below
-it. If a row can't be understood, its file and line are printed, and the browser doesn't start.
+`from` and `to` are when a find could have been made, or when a context formed if it was dated
+directly. They're years such as `2600 BCE`, `2600 cal BC` or `150 CE`, and either may be blank. A
+context's earliest date is the latest `from` among the finds and ranges in it and below it.
+
+If a row can't be understood, its file and line are printed, and the browser doesn't start.
 
 Ditto marks (`"`) are refused, in any column. A line is taken to have one if it ends inside a quoted
 cell whose opening quote is followed, white space aside, by the separator or the end of the line.

@@ -28,7 +28,8 @@ fn list_screen(edit app: App) {
 
   // Otherwise a misnamed file of finds would pass for a site with nothing datable.
   if site.records.finds.is_empty() {
-    ui.label("No finds were loaded from {records.finds_file}, so nothing is dated.", style: caution)
+    outcome = if site.has_dates() { "" } else { ", so nothing is dated" }
+    ui.label("No finds were loaded from {records.finds_file}{outcome}.", style: caution)
   }
 
   ui.separator()

@@ -1,7 +1,7 @@
 // What a context's page has on it. It's worked out once, when the page is opened.
 import ./chains { Search, leads_to }
 import ./dating { Evidence }
-import ./records { Find }
+import ./records { Find, Source }
 import ./site { Site }
 import ./years { Year }
 
@@ -25,7 +25,7 @@ pub data Page {
   later_count: Size,
   earlier_count: Size,
   evidence: Evidence?,
-  uncounted_find: Size?,
+  uncounted: Source?,
   own_loop: List<Size>?,
   finds: List<Size>,  // those in this context
 }
@@ -37,7 +37,7 @@ pub fn Page.new(site: Site, context: Size, shows_all: Bool) -> Page {
 
   // What's proved of the site's dates and loops reaches the page, and is about the right context.
   claim result.context == context and result.evidence == site.evidence(context)
-  claim result.uncounted_find == site.uncounted_find(context)
+  claim result.uncounted == site.uncounted(context)
   claim result.own_loop == site.strata.loop_through(context)
 
   claim every row in result.rows {
@@ -105,7 +105,7 @@ pub fn Page.new(site: Site, context: Size, shows_all: Bool) -> Page {
     later_count: later.size,
     earlier_count: earlier.size,
     evidence: site.evidence(context),
-    uncounted_find: site.uncounted_find(context),
+    uncounted: site.uncounted(context),
     own_loop: site.strata.loop_through(context),
     finds,
   }

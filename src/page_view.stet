@@ -56,23 +56,41 @@ fn earliest_date(site: Site, shown: Page) {
   if shown.evidence is some(evidence) {
     ui.styled_text([
       Run { text: "Earliest date: {years.text(evidence.year)}", style: dated },
-      Run { text: ", set by {citation(site, evidence.find)}." },
+      Run { text: ", set by {citation(site, evidence.source)}." },
     ])
   } else {
     ui.text("Earliest date: unknown. No datable find is known to be in it or below it.")
   }
 
-  if shown.uncounted_find is some(find) {
+  if shown.uncounted is some(source) {
     ui.text(
-      "Not counted, as it's connected only through a loop: {citation(site, find)}.",
+      "Not counted, as it's connected only through a loop: {citation(site, source)}.",
       style: caution,
     )
   }
 }
 
-fn citation(site: Site, at: Size) -> Text {
+fn citation(site: Site, source: Source) -> Text {
+  number = site.records.contexts[site.records.context_of(source)].number
+  range = site.records.range_of(source).text()
+  match source {
+    :find(at) => "{find_name(site, at)} ({range}) in {number}"
+    :range(_) => "the range recorded for {number} ({range})"
+  }
+}
+
+fn end_of_chain(site: Site, source: Source) -> Text {
+  range = site.records.range_of(source).text()
+  match source {
+    :find(at) => "holds {find_name(site, at)}, {range}"
+    :range(_) => "has the recorded range {range}"
+  }
+}
+
+// A find's kind and label, as in "seal SF4".
+fn find_name(site: Site, at: Size) -> Text {
   find = site.records.finds[at]
-  "{find.kind} {find.label} ({find.made.text()}) in {site.records.contexts[find.context].number}"
+  "{find.kind} {find.label}"
 }
 
 fn sequence_panel(edit app: App, shown: Page) {
@@ -106,17 +124,16 @@ fn sequence_row(site: Site, row: page.Row) {
   })
 }
 
-// Reads downward, from this context to the find that dates it.
+// Reads downward, from this context to the find or range that dates it.
 fn evidence_panel(edit app: App, evidence: Evidence) {
   site = copy app.site
   chain = evidence.chain
-  find = site.records.finds[evidence.find]
   ui.panel("Chain of evidence", width: :fill, () => {
     app.evidence_cursor = ui.list("evidence", chain.size, app.evidence_cursor, step => {
       name = name_of(site.value, chain[chain.size - 1 - step])
       ui.label(if step == 0 { name } else { "lies above {name}" })
       if step == chain.size - 1 {
-        ui.text("holds {find.kind} {find.label}, {find.made.text()}", style: dated)
+        ui.text(end_of_chain(site.value, evidence.source), style: dated)
       }
     })
 
@@ -129,8 +146,11 @@ fn finds_panel(site: Site, shown: Page) {
     ui.scroll_list("finds", shown.finds.size, at => {
       find = site.records.finds[shown.finds[at]]
       ui.row(gap: 2, () => {
-        ui.label("{find.kind} {find.label}, {find.made.text()}")
-        if shown.evidence?.find == shown.finds[at] { ui.label("sets the date", style: dated) }
+        ui.label("{find_name(site, shown.finds[at])}, {find.made.text()}")
+        if shown.evidence?.source == :find(shown.finds[at]) {
+          ui.label("sets the date", style: dated)
+        }
+
         if page.is_residual(find, shown.evidence?.year) { ui.label("residual", style: caution) }
         ui.label(find.description, style: muted, width: :fill)
       })

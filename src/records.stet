@@ -7,7 +7,13 @@ import ./years { Range, Year }
 // `Records.contexts` instead, and this type keeps the two apart.
 pub type Number = distinct Int
 
-pub data Context { number: Number, trench: Text, kind: Text, description: Text }
+pub data Context {
+  number: Number,
+  trench: Text,
+  kind: Text,
+  formed: Range = Range {},
+  description: Text,
+}
 
 pub data Find { label: Text, context: Size, kind: Text, made: Range, description: Text }
 
@@ -15,6 +21,30 @@ pub data Records {
   contexts: List<Context>,     // in order of their numbers
   relations: Map<Link, Size>,  // from the lower context to the upper, with the line that says so
   finds: List<Find>,
+}
+
+// What a date can come from: a find or a context's own range, by the position of either.
+pub type Source = find(Size) | range(Size)
+
+pub spec fn Records.has(self, source: Source) -> Bool {
+  match source {
+    :find(at) => at < @finds.size
+    :range(context) => context < @contexts.size
+  }
+}
+
+pub fn Records.context_of(self, source: Source) -> Size {
+  match source {
+    :find(at) => @finds[at].context
+    :range(context) => context
+  }
+}
+
+pub fn Records.range_of(self, source: Source) -> Range {
+  match source {
+    :find(at) => @finds[at].made
+    :range(context) => @contexts[context].formed
+  }
 }
 
 // What the files hold. A site with no finds needs no file for them.
@@ -68,7 +98,11 @@ fn read_contexts(text: Str, edit problems: List<Problem>) -> List<Context> {
   claim are_in_order(result)
 
   var contexts = List<Context>(), lines = Map<Number, Size>()
-  columns = Columns { required: ["context", "trench"], optional: ["type", "description"] }
+  columns = Columns {
+    required: ["context", "trench"],
+    optional: ["type", "from", "to", "description"],
+  }
+
   sheet.read_rows(contexts_file, text, columns, edit problems, row => {
     invariant every context in contexts { lines.has(context.number) }
     invariant every i in 0..contexts.size {
@@ -85,6 +119,7 @@ fn read_contexts(text: Str, edit problems: List<Problem>) -> List<Context> {
       number,
       trench: row.required("trench"),
       kind: row.optional("type"),
+      formed: range_in(row),
       description: row.optional("description"),
     })
   })
@@ -143,13 +178,7 @@ fn find_in(row: Row, contexts: [Context]) -> Find {
       and contexts[result.context].number == parse_number(row.optional("context"))
   }
 
-  // The harm: a date that was written down is never taken for no date, or for the other end.
-  claim if succeeds {
-    (result.made.from is none) == row.optional("from").is_empty()
-      and (result.made.to is none) == row.optional("to").is_empty()
-      and (result.made.from is none or result.made.from == years.parse(row.optional("from")))
-      and (result.made.to is none or result.made.to == years.parse(row.optional("to")))
-  }
+  claim if succeeds { is_range_in(row, result.made) }
 
   Find {
     label: row.required("find"),
@@ -160,7 +189,17 @@ fn find_in(row: Row, contexts: [Context]) -> Find {
   }
 }
 
+// The harm: a date that was written down is never taken for no date, or for the other end.
+spec fn is_range_in(row: Row, range: Range) -> Bool {
+  (range.from is none) == row.optional("from").is_empty()
+    and (range.to is none) == row.optional("to").is_empty()
+    and (range.from is none or range.from == years.parse(row.optional("from")))
+    and (range.to is none or range.to == years.parse(row.optional("to")))
+}
+
 fn range_in(row: Row) -> Range {
+  claim if succeeds { is_range_in(row, result) }
+
   range = Range { from: year_in(row, "from"), to: year_in(row, "to") }
   if range.from is some(from) and range.to is some(to) and to < from {
     fail BadRow { message: "the range runs backward, from {years.text(from)} to {years.text(to)}" }

@@ -91,6 +91,20 @@ test "a doubtful date is refused, and never taken for no date" {
     == [`finds.csv:1: there's no column called "from"`]
 }
 
+test "a context's range may lack either column" {
+  (column, formed) = each(("from", Range { from: -2200 }), ("to", Range { to: -2200 }))
+  contexts = Records.read(only_contexts("context,trench,{column}\n1,A,2200 BCE\n2,A,\n")).contexts
+  expect contexts.map(context => context.formed) == [formed, Range {}]
+}
+
+test "a context's doubtful range is refused as a find's is" {
+  expect problems_in(only_contexts("context,trench,from,to\n1,A,2200,\n2,A,2000 BCE,2200 BCE\n"))
+    == [
+      `contexts.csv:2: "2200" isn't a year, such as 2600 BCE or 150 CE`,
+      "contexts.csv:3: the range runs backward, from 2000 BCE to 2200 BCE",
+    ]
+}
+
 test "a no-break space hides neither a column nor a year" {
   contexts = "context,trench,type\u{a0}\n1,A,floor\n"
   expect Records.read(only_contexts(contexts)).contexts[0].kind == "floor"
@@ -116,6 +130,8 @@ test "every row arrives, on its own context, the right way up and with its line"
       trench: context.trench,
       kind: context.kind,
       description: context.description,
+      from: context.formed.from.map(year => Int(year)),
+      to: context.formed.to.map(year => Int(year)),
     })
 
     var first_lines = Map<Link, Size>()

@@ -2,7 +2,7 @@
 import ./chains { connects, leads_to }
 import ./dating { Dates, Evidence }
 import ./ranking
-import ./records { Records }
+import ./records { Records, Source }
 import ./strata { Strata }
 import ./years { Year }
 
@@ -17,9 +17,9 @@ pub type Site {
   claim @strata.recorded.all == @records.relations.keys()
   claim @strata.count() == @records.contexts.size
   claim strata.are_tangles(@tangles, @strata.count(), @strata.recorded.all)
-  claim @dates.finds == @records.finds and @dates.search.links == @strata.trusted.all
+  claim identical(@dates.records, @records) and @dates.search.links == @strata.trusted.all
   claim @dates.search.visits.size == @records.contexts.size and @dates.heights == @strata.levels
-  claim @dates_if_trusting.finds == @records.finds
+  claim identical(@dates_if_trusting.records, @records)
   claim @dates_if_trusting.search.links == @strata.recorded.all
   claim @dates_if_trusting.search.visits.size == @records.contexts.size
 
@@ -28,28 +28,31 @@ pub fn Site.new(take records: Records) -> Site {
 
   strata = Strata(records.contexts.size, records.relations.keys())
   Site {
-    dates: Dates(strata.trusted, records.finds, strata.levels),
-    dates_if_trusting: Dates(strata.recorded, records.finds, strata.levels),
+    dates: Dates(strata.trusted, records, strata.levels),
+    dates_if_trusting: Dates(strata.recorded, records, strata.levels),
     tangles: strata.tangles(),
     strata,
     records,
   }
 }
 
+pub fn Site.has_dates(self) -> Bool { not @dates.is_empty() }
+
 // The earliest year in which the context could have formed, or none if nothing limits it.
 pub fn Site.earliest(self, context: Size) -> Year? {
   require context < @records.contexts.size
 
-  // A datable find limits its own layer and those above it.
-  claim every find in 0..@records.finds.size {
+  // A datable find or range limits its own layer and those above it.
+  claim every source: Source {
     every chain: List<Size> {
-      if @records.finds[find].made.from is some(made)
-          and connects(@strata.trusted.all, chain, @records.finds[find].context, context) {
-        result is some(limit) and limit >= made
+      if @records.has(source)
+          and @records.range_of(source).from is some(from)
+          and connects(@strata.trusted.all, chain, @records.context_of(source), context) {
+        result is some(limit) and limit >= from
       }
     }
   } by {
-    dating.every_find_counts(@dates, find, chain, context)
+    dating.every_date_counts(@dates, source, chain, context)
   }
 
   @dates.earliest(context)
@@ -59,14 +62,14 @@ pub fn Site.evidence(self, context: Size) -> Evidence? {
   require context < @records.contexts.size
   claim result?.year == @earliest(context)
 
-  // The date is a real find's, and each step up from that find was recorded.
+  // The date is a real find's or range's, and each step up from there was recorded.
   claim if result is some(evidence) {
-    evidence.find < @records.finds.size
-      and @records.finds[evidence.find].made.from == evidence.year
+    @records.has(evidence.source)
+      and @records.range_of(evidence.source).from == evidence.year
       and connects(
         @records.relations.keys(),
         evidence.chain,
-        @records.finds[evidence.find].context,
+        @records.context_of(evidence.source),
         context,
       )
   }
@@ -74,21 +77,22 @@ pub fn Site.evidence(self, context: Size) -> Evidence? {
   // No step is a disputed relation.
   claim if result is some(evidence) { chains.is_chain(@strata.trusted.all, evidence.chain) }
 
-  // The harm: no layer is dated by a find that any records, disputed or not, put above it.
+  // The harm: no layer is dated by anything that any records, disputed or not, put above it.
   claim every back: List<Size> {
-    if result is some(evidence) and @records.finds[evidence.find].context != context {
-      not connects(@records.relations.keys(), back, context, @records.finds[evidence.find].context)
+    if result is some(evidence) and @records.context_of(evidence.source) != context {
+      not connects(@records.relations.keys(), back, context, @records.context_of(evidence.source))
     }
   }
 
-  // Of finds that tie, the one that's cited is never known to lie below another. So one in the
+  // Of sources that tie, the one that's cited is never known to lie below another. So one in the
   // context itself always wins.
-  claim every find in 0..@records.finds.size {
+  claim every source: Source {
     every onward: List<Size> {
       every between: List<Size> {
         if result is some(cited)
-            and @records.finds[find].made.from == cited.year
-            and connects(@strata.trusted.all, onward, @records.finds[find].context, context)
+            and @records.has(source)
+            and @records.range_of(source).from == cited.year
+            and connects(@strata.trusted.all, onward, @records.context_of(source), context)
             and connects(@strata.trusted.all, between, cited.chain[0], onward[0]) {
           between.size == 1
         }
@@ -110,33 +114,34 @@ pub fn Site.evidence(self, context: Size) -> Evidence? {
   evidence
 }
 
-// Returns the latest find that would have made this context's date later, if it didn't take a
-// disputed relation to reach it.
-pub fn Site.uncounted_find(self, context: Size) -> Size? {
+// Returns the latest find or range that would have made this context's date later, if it didn't
+// take a disputed relation to reach it.
+pub fn Site.uncounted(self, context: Size) -> Source? {
   require context < @records.contexts.size
 
-  // The find that's named is later than the date, and the records do lead up from it.
+  // What's named is later than the date, and the records do lead up from it.
   claim if result is some(named) {
-    named < @records.finds.size
-      and is_later(@records.finds[named].made.from, @earliest(context))
-      and leads_to(@records.relations.keys(), @records.finds[named].context, context)
+    @records.has(named)
+      and is_later(@records.range_of(named).from, @earliest(context))
+      and leads_to(@records.relations.keys(), @records.context_of(named), context)
   }
 
-  // The harm: no find that any records put below the context is later than all that the page says.
-  claim every find in 0..@records.finds.size {
+  // The harm: nothing that any records put below the context is later than all that the page says.
+  claim every source: Source {
     every chain: List<Size> {
-      if connects(@records.relations.keys(), chain, @records.finds[find].context, context)
-          and is_later(@records.finds[find].made.from, @earliest(context)) {
+      if @records.has(source)
+          and connects(@records.relations.keys(), chain, @records.context_of(source), context)
+          and is_later(@records.range_of(source).from, @earliest(context)) {
         result is some(named)
-          and not is_later(@records.finds[find].made.from, @records.finds[named].made.from)
+          and not is_later(@records.range_of(source).from, @records.range_of(named).from)
       }
     }
   } by {
-    dating.every_find_counts(@dates_if_trusting, find, chain, context)
+    dating.every_date_counts(@dates_if_trusting, source, chain, context)
   }
 
   doubtful = try @dates_if_trusting.evidence(context)
-  if @earliest(context) is some(limit) and limit >= doubtful.year { none } else { doubtful.find }
+  if @earliest(context) is some(limit) and limit >= doubtful.year { none } else { doubtful.source }
 }
 
 // Any date is later than no limit at all.

@@ -8,7 +8,7 @@ import ./chains { Link }
 import ./dating { Evidence }
 import ./filter { Choice, Facet, Filter }
 import ./page { Page, Standing }
-import ./records
+import ./records { Source }
 import ./site { Site }
 import ./strata { Order }
 import ./years

@@ -1,6 +1,7 @@
 // A Session runs the view with no terminal.
 import ./fixtures
 import ./digs { Buried, Pair, Sketch }
+import ./screens
 
 const up = "\x1b[A"
 const down = "\x1b[B"
@@ -305,4 +306,40 @@ test "a context's own range dates it and those above, and none below" {
   ])
   expect shows(screen_of(files, "g2\r"), ["Earliest date: 2200 BCE, set by the range"])
   expect shows(screen_of(files, "g3\r"), ["Earliest date: 2600 BCE, set by pottery P1"])
+}
+
+test "a range isn't a find, and gives way to one with its date in the same context" {
+  var files = fixtures.hearth_dated("2200 BCE,2000 BCE")
+  expect screens.panel(screen_of(files, "f"), "Kind of find")
+    == ["any", "pottery 1 context", "enter choose escape cancel"]
+  expect not shows(screen_of(files, "g2\r"), ["Finds"])
+
+  files.finds = files.finds.map(finds => finds + "SF1,2,seal,2200 BCE,1900 BCE\n")
+  expect shows(screen_of(files, each("g1\r", "g2\r")), ["set by seal SF1 (2200–1900 BCE) in 2."])
+}
+
+test "a range dates a site that has no finds" {
+  files = records.Files { ..fixtures.hearth_dated("2200 BCE,2000 BCE"), finds: none }
+  expect shows(screen_of(files, ""), [
+    "No finds were loaded from finds.csv.",
+    "floor 2200 BCE",
+    "hearth 2200 BCE",
+    "natural -",
+  ])
+  expect not shows(screen_of(files, ""), ["nothing is dated"])
+
+  only_end = records.Files { ..fixtures.hearth_dated(",2000 BCE"), finds: none }
+  expect shows(screen_of(only_end, ""), ["nothing is dated", "floor -", "hearth -"])
+}
+
+test "a range that's only connected through a loop is named, and isn't counted" {
+  var files = fixtures.hearth_dated("2200 BCE,2000 BCE")
+  files.relations.add("2,1\n")
+  expect shows(screen_of(files, "g2\r"), ["2200 BCE, set by the range recorded for 2"])
+  expect shows(screen_of(files, "g1\r"), [
+    "Earliest date: unknown.",
+    "Not counted",
+    "the range recorded for 2 (2200–2000 BCE).",
+  ])
+  expect shows(screen_of(files, "g3\r"), ["Earliest date: 2600 BCE"])
 }

@@ -28,7 +28,7 @@ fn era_of(year: Year) -> Str {
   if year < 0 { "BCE" } else { "CE" }
 }
 
-// When a find could have been made. Either end may be unknown.
+// When a find could have been made, or a context formed. Either end may be unknown.
 pub data Range { from: Year? = none, to: Year? = none }
 
 pub fn Range.text(self) -> Text {
