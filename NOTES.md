@@ -44,6 +44,8 @@
   in preference to one that's known to lie above it. Within one context, a find is cited first.
 - If a find or a range would make a context's date later but for a disputed relation, the page names
   the latest such as not counted.
+- A page shows its context's range, even half of one, whether or not that sets the date. A `to` that
+  equals the earliest date doesn't conflict with it, and a conflict changes no date or relation.
 - A range isn't a find, so it's in no list, count or filter of finds. The list says so if no finds
   were loaded, and adds that nothing is dated only if no context has a `from`.
 - Loops that share contexts are one contradiction, shown by a shortest loop through its

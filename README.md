@@ -32,7 +32,8 @@ Give it a folder of CSV files in UTF-8, each with a row of headings. Other colum
 
 `from` and `to` are when a find could have been made, or when a context formed if it was dated
 directly. They're years such as `2600 BCE`, `2600 cal BC` or `150 CE`, and either may be blank. A
-context's earliest date is the latest `from` among the finds and ranges in it and below it.
+context's earliest date is the latest `from` among the finds and ranges in it and below it. A `to`
+dates nothing, but a page warns if its context's own `to` is before that date.
 
 If a row can't be understood, its file and line are printed, and the browser doesn't start.
 

@@ -26,6 +26,7 @@ pub data Page {
   earlier_count: Size,
   evidence: Evidence?,
   uncounted: Source?,
+  has_conflict: Bool,  // between the context's own range and its earliest date
   own_loop: List<Size>?,
   finds: List<Size>,  // those in this context
 }
@@ -38,6 +39,7 @@ pub fn Page.new(site: Site, context: Size, shows_all: Bool) -> Page {
   // What's proved of the site's dates and loops reaches the page, and is about the right context.
   claim result.context == context and result.evidence == site.evidence(context)
   claim result.uncounted == site.uncounted(context)
+  claim result.has_conflict == site.has_conflict(context)
   claim result.own_loop == site.strata.loop_through(context)
 
   claim every row in result.rows {
@@ -106,15 +108,14 @@ pub fn Page.new(site: Site, context: Size, shows_all: Bool) -> Page {
     earlier_count: earlier.size,
     evidence: site.evidence(context),
     uncounted: site.uncounted(context),
+    has_conflict: site.has_conflict(context),
     own_loop: site.strata.loop_through(context),
     finds,
   }
 }
 
 // A find is residual if it was already old when its layer formed.
-pub fn is_residual(find: Find, earliest: Year?) -> Bool {
-  find.made.to is some(latest_made) and earliest is some(limit) and latest_made < limit
-}
+pub fn is_residual(find: Find, earliest: Year?) -> Bool { find.made.ends_before(earliest) }
 
 pub spec fn is_before(site: Site, lower: Size, upper: Size) -> Bool {
   lower != upper and leads_to(site.strata.trusted.all, lower, upper)

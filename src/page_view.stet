@@ -21,6 +21,7 @@ fn page_screen(edit app: App, shown: Page) {
     ui.column(height: :at_most(3), () => ui.text(record.description))
   }
 
+  if record.formed != Range {} { ui.text("Recorded range: {record.formed.text()}") }
   earliest_date(app.site.value, shown)
   if shown.own_loop is some(found) { loop_warning(app.site.value, found) }
 
@@ -60,6 +61,10 @@ fn earliest_date(site: Site, shown: Page) {
     ])
   } else {
     ui.text("Earliest date: unknown. No datable find is known to be in it or below it.")
+  }
+
+  if shown.has_conflict {
+    ui.text("The recorded range conflicts with the evidence.", style: caution)
   }
 
   if shown.uncounted is some(source) {

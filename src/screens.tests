@@ -105,6 +105,7 @@ pub fn expect_page(model: Model, screen: Str, here: Size, shows_all: Bool) {
   expect screen.lines()[0] == "Context {name(model, here)}, trench {model.dig.layers[here].trench}"
   expect_sequence(model, screen, here, shows_all)
   expect_evidence(model, screen, here)
+  expect_range(model, screen, here)
 
   uncounted = model.uncounted(here).map(witness => citation(model, witness))
   match line_after(screen, "Not counted, as it's connected only through a loop: ") {
@@ -116,6 +117,15 @@ pub fn expect_page(model: Model, screen: Str, here: Size, shows_all: Bool) {
     some(numbers) => expect_loop_line(model, numbers, here)
     none => expect not model.recorded.leads_up(here, here)
   }
+}
+
+fn expect_range(model: Model, screen: Str, here: Size) {
+  layer = model.dig.layers[here]
+  has_range = layer.from is not none or layer.to is not none
+  expect line_after(screen, "Recorded range: ")
+    == if has_range { formed(model, here) } else { none }
+  expect screen.contains("The recorded range conflicts with the evidence.")
+    == (layer.to is some(to) and model.earliest(here) is some(limit) and to < limit)
 }
 
 // If the line is cut short, what's left has to be the start of a shortest loop.

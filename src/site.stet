@@ -144,6 +144,15 @@ pub fn Site.uncounted(self, context: Size) -> Source? {
   if @earliest(context) is some(limit) and limit >= doubtful.year { none } else { doubtful.source }
 }
 
+// Whether the context's own range ends before it could have formed.
+pub fn Site.has_conflict(self, context: Size) -> Bool {
+  require context < @records.contexts.size
+  claim result
+    == (@records.contexts[context].formed.to is some(to) and is_later(@earliest(context), to))
+
+  @records.contexts[context].formed.ends_before(@earliest(context))
+}
+
 // Any date is later than no limit at all.
 spec fn is_later(date: Year?, limit: Year?) -> Bool {
   date is some(year) and if limit is some(other) { year > other }

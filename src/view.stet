@@ -11,7 +11,7 @@ import ./page { Page, Standing }
 import ./records { Source }
 import ./site { Site }
 import ./strata { Order }
-import ./years
+import ./years { Range }
 
 const max_dialog_rows = 12
 

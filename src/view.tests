@@ -316,6 +316,7 @@ test "a range isn't a find, and gives way to one with its date in the same conte
 
   files.finds = files.finds.map(finds => finds + "SF1,2,seal,2200 BCE,1900 BCE\n")
   expect shows(screen_of(files, each("g1\r", "g2\r")), ["set by seal SF1 (2200–1900 BCE) in 2."])
+  expect shows(screen_of(files, "g2\r"), ["Recorded range: 2200–2000 BCE"])
 }
 
 test "a range dates a site that has no finds" {
@@ -342,4 +343,18 @@ test "a range that's only connected through a loop is named, and isn't counted" 
     "the range recorded for 2 (2200–2000 BCE).",
   ])
   expect shows(screen_of(files, "g3\r"), ["Earliest date: 2600 BCE"])
+}
+
+test "a range that ends before the earliest date is warned of, and changes no date" {
+  (range, shown, conflicts) = each(
+    ("2900 BCE,2700 BCE", "2900–2700 BCE", true),
+    ("2900 BCE,2600 BCE", "2900–2600 BCE", false),
+    (",2700 BCE", "2700 BCE or earlier", true),
+  )
+  for number in 1..=3 {
+    screen = screen_of(fixtures.hearth_dated(range), "g{number}\r")
+    expect shows(screen, ["Earliest date: 2600 BCE, set by pottery P1"])
+    expect shows(screen, ["Recorded range: {shown}"]) == (number == 2)
+    expect shows(screen, ["conflicts with the evidence"]) == (number == 2 and conflicts)
+  }
 }

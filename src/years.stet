@@ -31,6 +31,10 @@ fn era_of(year: Year) -> Str {
 // When a find could have been made, or a context formed. Either end may be unknown.
 pub data Range { from: Year? = none, to: Year? = none }
 
+pub fn Range.ends_before(self, limit: Year?) -> Bool {
+  @to is some(end) and limit is some(year) and end < year
+}
+
 pub fn Range.text(self) -> Text {
   match (@from, @to) {
     (none, none) => "undated"
