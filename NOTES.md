@@ -1,23 +1,10 @@
 # Notes
 
 ## Open questions about the spec
-- **What does a loop do to the contexts around it?** The spec only says to show it. In a loop each
-  context is both above and below the others, so following it would let a find date a layer beneath
-  it. Every relation that is part of a loop is therefore *disputed*: it's shown, but it puts nothing
-  in order and carries no date until the records are mended. The rest of the site works as usual.
-  So one wrong line cuts a sequence in two: in example/, topsoil 300 isn't called later than
-  natural 305, though every chain runs that way. The alternative is to let order and dates pass
-  through a loop, between contexts that are outside it.
-- **What form do the records take?** The spec gives none, so they're CSV files, as a spreadsheet
-  saves them. "Lies above" is the only relation: there's no "same as" or "abuts", and an extra
-  column that says so is ignored.
 - **Should a tab-separated row of nothing but ditto marks be refused?** An even number of them pair
   up into cells that hold only a tab, so the line doesn't end inside a cell, and it's skipped as
   blank. It could only repeat the row above, so no date or order changes, but a second find with the
   same label wouldn't be listed. Refusing it would take a second rule.
-- **Does long text have to be readable in full?** A page gives a description three rows, and a find
-  one, and ends them with "…". At 80 columns, a kind and label of over 45 characters or so can cut
-  the find's dates too. The alternative is a dialog with the whole record.
 
 ## Rules that must always hold
 1. I'm told that one context is earlier than another only when a chain of recorded relations
@@ -35,6 +22,10 @@
 ## Other rules
 - A context's number is unique across the whole site, and leading zeros don't count.
 - "Directly" earlier or later means by one recorded relation, even if a longer chain implies it too.
+- "Lies above" is the only relation: there's no "same as" or "abuts", and an extra column that says
+  so is ignored.
+- Nothing passes through a loop, so one wrong line cuts a sequence in two: in example/, topsoil 300
+  isn't called later than natural 305.
 - Dates never put two contexts in order.
 - A relation that's recorded twice counts once. A context that's recorded above itself is a loop.
 - A year needs its era. There's no year 0, BP isn't accepted, and a range can't run backward.
@@ -63,6 +54,8 @@
 - A row is named by its first line, but a ditto mark by the line that it's on. The next line starts
   a new row.
 - A narrow screen cuts a row's type, date or file and line before its context numbers.
+- A page may cut a description or a find with "…". The whole record, which `i` opens, cuts nothing
+  at 40 columns or more, and Esc returns from it to the page as it was left.
 - A find's label, its kind and a context's trench can't be blank. Labels needn't be unique.
 - Where the way forks, `u` and `d` move the cursor to the choices. They don't follow a disputed
   relation, though Enter opens one.
