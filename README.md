@@ -17,6 +17,7 @@ jar two layers down. Then press `l` to see the mistake in trench C.
 | `u`, `d` | On a page: go up to the context directly later, or down to the one directly earlier |
 | `a` | On a page: list all that must be later or earlier, or only the direct ones again |
 | `c` | On a page: compare this context with another, and see the chain between them |
+| `i` | On a page: read the whole record, with every find and nothing cut. ↑ ↓, PgUp, PgDn, Home and End scroll it, and Esc returns |
 | `b`, Esc | Go back one page, or leave the pages |
 | `l` | Show the loops in contradictory records, with the lines to check. Where loops cross, Tab to the other relations, and Enter shows the loop of each |
 | `g`, `q` | Go to a context by its number, and quit |

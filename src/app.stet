@@ -16,6 +16,7 @@ pub type Dialog =
   | one_loop(List<Size>)
   | number(Purpose)
   | comparison(Size, Size, Order)
+  | record
 
 pub type App {
   // The screen's library copies the App for every key, so whatever is large is Frozen.
@@ -101,6 +102,8 @@ pub fn App.open_loops(edit self) {
 }
 
 pub fn App.open_loop(edit self, found: [Size]) { @dialog = Frozen.of(Dialog.one_loop(found)) }
+
+pub fn App.open_record(edit self) { @dialog = Frozen.of(Dialog.record) }
 
 pub fn App.close_loops(edit self) { @shows_loops = false }
 

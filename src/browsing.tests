@@ -1,7 +1,7 @@
 // Types into the browser on invented digs, from their files to the screen.
 import extra/term_ui as ui
 import ./app { App }
-import ./digs { Dig, Layer, Relation, Sketch }
+import ./digs { Dig, Layer, Relation, Sketch, Thing }
 import ./fixtures
 import ./model { Model }
 import ./screens
@@ -10,6 +10,7 @@ import ./view
 const up = "\x1b[A"
 const down = "\x1b[B"
 const home = "\x1b[H"
+const end = "\x1b[F"
 const escape = "\x1b"
 
 type Browser { app: App, session: ui.Session }
@@ -322,4 +323,98 @@ test "a narrow screen names the same contexts as a wide one" (
       expect placed_contexts(narrow.press(keys)) == placed_contexts(wide.press(keys))
     }
   }
+}
+
+// Opens the whole record, and scrolls to its end a row at a time.
+fn Browser.read_record(edit self) -> List<Text> {
+  var visible = screens.record_rows(@press("i"))
+  var rows = copy visible
+  loop {
+    scrolled = screens.record_rows(@press(down))
+    if scrolled == visible { return rows }
+    rows.push(scrolled[scrolled.size - 1])
+    visible = scrolled
+  }
+}
+
+type Height = Int where 10 <= it <= 30
+
+test "the whole record has every word of a context and its finds" (
+  sketch: Sketch,
+  size: (NarrowWidth, Height),
+  choice: u8,
+) {
+  set_time_limit(120s)
+  for dig in sketch.digs().map(plain => plain.wordy()) {
+    here = choice % dig.layers.size
+    var browser = Browser(dig, size)
+    _ = browser.press("g{dig.layers[here].number}\r")
+    screens.expect_record(Model(dig), browser.read_record(), here)
+  }
+}
+
+test "Esc leaves the whole record for the page as it was, with its focus and scrolling" (
+  sketch: Sketch,
+  size: (NarrowWidth, Height),
+  start: u8,
+  choices: [u8; 6],
+) {
+  set_time_limit(120s)
+  keys = ["\t", up, down, end, "a"]
+  for dig in sketch.digs() {
+    var browser = Browser(dig, size), undisturbed = Browser(dig, size)
+    opening = "g{dig.layers[start % dig.layers.size].number}\r"
+    expect browser.press(opening) == undisturbed.press(opening)
+    for choice in choices {
+      key = keys[choice % keys.size]
+      page = undisturbed.press(key)
+      expect browser.press(key) == page and browser.press("i{end}") != page
+      expect browser.press(escape) == page and browser.app.cursor == undisturbed.app.cursor
+    }
+  }
+}
+
+fn text_of_size(size: Size, ending: Str) -> Text {
+  List.filled_by(size, at => "ash{at} ").join("")[..size - ending.size - 1] + " " + ending
+}
+
+test "a long description and the last of 30 finds can be read in full" {
+  var things = List.filled_by(29, at => Thing {
+    label: "B{at}",
+    spot: 0,
+    kind: "bead",
+    from: -2600,
+    to: none,
+    description: "",
+  })
+
+  things.push(Thing {
+    label: "H2027/3114-02 (lot 17)",
+    spot: 0,
+    kind: "black-on-red painted pottery",
+    from: -2200,
+    to: -1900,
+    description: text_of_size(200, "Rim only."),
+  })
+
+  description = text_of_size(400, "Possibly disturbed by burrows.")
+  dig = Dig {
+    layers: [
+      Layer { number: 1, trench: "A", kind: "floor", description },
+      Layer { number: 2, trench: "A", kind: "hearth", description: "" },
+    ],
+    relations: [Relation { lower: 1, upper: 0 }],
+    things,
+    seed: 0,
+  }
+
+  var browser = Browser(dig, (each(80, 40), 24))
+  page = browser.press("g1\r{down}")
+  expect page.contains("i record")
+
+  rows = browser.read_record()
+  screens.expect_record(Model(dig), rows, 0)
+  expect rows.join(" ").contains(description)
+  expect rows.join(" ").contains("(lot 17) 2200–1900 BCE sets the date {things[29].description}")
+  expect browser.press(escape) == page and browser.press("\r").starts_with("Context 2")
 }

@@ -149,4 +149,27 @@ fn invent_thing(at: Size, spot: Size, from: Int?, edit rng: Rng) -> Thing {
   }
 }
 
+// The same dig with long names and descriptions, in which some words are wider than a screen.
+pub fn Dig.wordy(self) -> Dig {
+  var rng = random.new(@seed), dig = copy self
+  for edit layer in dig.layers {
+    for _ in 0..rng.below(4) { layer.trench.add(invent_word(edit rng)) }
+    for _ in 0..rng.below(4) { layer.kind.add(invent_word(edit rng)) }
+    for _ in 0..rng.below(60) { layer.description.add(invent_word(edit rng)) }
+  }
+
+  for edit thing in dig.things {
+    for _ in 0..rng.below(4) { thing.kind.add(invent_word(edit rng)) }
+    for _ in 0..rng.below(4) { thing.label.add(invent_word(edit rng)) }
+    for _ in 0..rng.below(8) { thing.description.add(invent_word(edit rng)) }
+  }
+
+  dig
+}
+
+fn invent_word(edit rng: Rng) -> Text {
+  pick([" ash", " black-on-red", " 彩陶", " Öst"], edit rng).repeat(1 + rng.below(2))
+    + List.filled_by(rng.below(2) * rng.below(20), _ => "/{rng.below(1000)}").join("")
+}
+
 pub fn pick(choices: [Str], edit rng: Rng) -> Text { choices[rng.below(choices.size)] }

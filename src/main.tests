@@ -27,7 +27,7 @@ test "the records are shown until q, and the terminal is put back" {
 
 test "Ctrl-C isn't a success" {
   run_as_written()
-  Stdin.after(1s, "\x03")
+  Stdin.after(1s, each("\x03", "\ri\x03"))  // in the list, and in the whole record
   expect main() == 130
 }
 

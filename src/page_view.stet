@@ -21,7 +21,7 @@ fn page_screen(edit app: App, shown: Page) {
     ui.column(height: :at_most(3), () => ui.text(record.description))
   }
 
-  if record.formed != Range {} { ui.text("Recorded range: {record.formed.text()}") }
+  recorded_range(record.formed)
   earliest_date(app.site.value, shown)
   if shown.own_loop is some(found) { loop_warning(app.site.value, found) }
 
@@ -42,6 +42,7 @@ fn page_screen(edit app: App, shown: Page) {
   }
 
   if ui.is_pressed(:char('c'), help: "compare") { app.ask_for_number(:compare) }
+  if ui.is_pressed(:char('i'), help: "record") { app.open_record() }
   if ui.is_pressed(:char('l'), help: "loops") { app.open_loops() }
   if ui.is_pressed(:char('b'), help: "back") or ui.is_pressed(:backspace) { app.go_back() }
   if ui.is_pressed(:escape) { app.close_page() }
@@ -51,6 +52,10 @@ fn page_screen(edit app: App, shown: Page) {
 fn walk(edit app: App, direction: Direction) {
   app.walk(direction)
   ui.focus("sequence")
+}
+
+fn recorded_range(formed: Range) {
+  if formed != Range {} { ui.text("Recorded range: {formed.text()}") }
 }
 
 fn earliest_date(site: Site, shown: Page) {
@@ -152,13 +157,16 @@ fn finds_panel(site: Site, shown: Page) {
       find = site.records.finds[shown.finds[at]]
       ui.row(gap: 2, () => {
         ui.label("{find_name(site, shown.finds[at])}, {find.made.text()}")
-        if shown.evidence?.source == :find(shown.finds[at]) {
-          ui.label("sets the date", style: dated)
-        }
-
-        if page.is_residual(find, shown.evidence?.year) { ui.label("residual", style: caution) }
+        find_marks(site, shown, shown.finds[at])
         ui.label(find.description, style: muted, width: :fill)
       })
     })
   })
+}
+
+fn find_marks(site: Site, shown: Page, at: Size) {
+  if shown.evidence?.source == :find(at) { ui.label("sets the date", style: dated) }
+  if page.is_residual(site.records.finds[at], shown.evidence?.year) {
+    ui.label("residual", style: caution)
+  }
 }

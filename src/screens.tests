@@ -1,6 +1,6 @@
 // Reads the text of a screen as a researcher would, and compares it with the model. This calls
 // none of the program's code.
-import ./digs { Relation, Thing }
+import ./digs { Layer, Relation, Thing }
 import ./model { Model, Witness, without_case }
 import ./spreadsheet { Workbook }
 
@@ -64,6 +64,8 @@ fn range_text(start: Int?, end: Int?) -> Text {
 
 fn made(thing: Thing) -> Text { range_text(thing.from, thing.to) }
 
+fn has_range(layer: Layer) -> Bool { layer.from is not none or layer.to is not none }
+
 fn formed(model: Model, spot: Size) -> Text {
   range_text(model.dig.layers[spot].from, model.dig.layers[spot].to)
 }
@@ -121,9 +123,8 @@ pub fn expect_page(model: Model, screen: Str, here: Size, shows_all: Bool) {
 
 fn expect_range(model: Model, screen: Str, here: Size) {
   layer = model.dig.layers[here]
-  has_range = layer.from is not none or layer.to is not none
   expect line_after(screen, "Recorded range: ")
-    == if has_range { formed(model, here) } else { none }
+    == if has_range(layer) { formed(model, here) } else { none }
   expect screen.contains("The recorded range conflicts with the evidence.")
     == (layer.to is some(to) and model.earliest(here) is some(limit) and to < limit)
 }
@@ -195,13 +196,18 @@ fn expect_evidence(model: Model, screen: Str, here: Size) {
   expect rows.join(" ") == "{steps} {end_of_chain(model, cited[0])}"
 }
 
+fn mark_of(model: Model, at: Size, cited: Size?) -> Str {
+  thing = model.dig.things[at]
+  is_residual = thing.to is some(to) and model.earliest(thing.spot) is some(limit) and to < limit
+  if at == cited { "sets the date" } else if is_residual { "residual" } else { "" }
+}
+
 // The panel has room for four finds, and may have been scrolled.
 fn shows_finds(model: Model, screen: Str, here: Size, cited: Size?) -> Bool {
   var expected = List<Text>()
   for at, thing in model.dig.things {
     if thing.spot != here { continue }
-    is_residual = thing.to is some(to) and model.earliest(here) is some(limit) and to < limit
-    mark = if at == cited { "sets the date" } else if is_residual { "residual" } else { "" }
+    mark = mark_of(model, at, cited)
     expected.push(squeezed("{thing.kind} {thing.label}, {made(thing)} {mark} {thing.description}"))
   }
 
@@ -211,6 +217,37 @@ fn shows_finds(model: Model, screen: Str, here: Size, cited: Size?) -> Bool {
   }
 
   false
+}
+
+// The rows of the whole record that are in view, without its border, scroll bar and help line.
+pub fn record_rows(screen: Str) -> List<Text> {
+  lines = screen.lines()
+  expect lines[0].starts_with("╭ Whole record ─")
+  lines[1..lines.size - 2].map(line => squeezed(line.replace("│", "").replace("┃", "")))
+}
+
+// A row may end anywhere, even inside a long word, so spaces aren't compared.
+pub fn expect_record(model: Model, rows: [Text], here: Size) {
+  citable: List<Size?> = model.citable(here).map(witness => witness.thing)
+  expected = (if citable.is_empty() { [none] } else { citable }).map(
+    cited => whole_record(model, here, cited).replace(" ", "")
+  )
+  expect expected.has(rows.join("").replace(" ", ""))
+}
+
+fn whole_record(model: Model, here: Size, cited: Size?) -> Text {
+  layer = model.dig.layers[here]
+  var text = "Context {layer.number} Trench: {layer.trench}"
+  if not layer.kind.is_empty() { text.add(" Type: {layer.kind}") }
+  if has_range(layer) { text.add(" Recorded range: {formed(model, here)}") }
+  text.add(" {layer.description} Finds: {model.dig.things.count(thing => thing.spot == here)}")
+  for at, thing in model.dig.things {
+    if thing.spot != here { continue }
+    mark = mark_of(model, at, cited)
+    text.add(" {thing.kind} {thing.label} {made(thing)} {mark} {thing.description}")
+  }
+
+  text
 }
 
 // Reads rows such as "2 lies above 1 relations.csv:7" as a chain from the bottom up. Each has to go

@@ -1,5 +1,5 @@
 // What the screen shows, and what each key does. Each screen has a part of its own.
-part compare_view, list_view, loops_view, page_view
+part compare_view, list_view, loops_view, page_view, record_view
 
 import extra/term_ui as ui
 import extra/tui { Run, Style }
@@ -48,6 +48,7 @@ pub fn show(edit app: App) {
     :one_loop(found) => loop_dialog(edit app, found)
     :number(purpose) => number_dialog(edit app, purpose)
     :comparison(first, second, order) => comparison_dialog(edit app, first, second, order)
+    :record => record_overlay(edit app)
   }
 }
 

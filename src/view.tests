@@ -48,7 +48,8 @@ test "a page lists what's directly above and below, and a adds the rest" {
   expect shows(direct, ["4 later, 8 earlier", "↑ above 103", "● here 104", "↓ below 105"])
   expect shows(direct, ["↓ below 106", "Each row is compared with 104 only."])
     and not shows(direct, ["⇣"])
-  expect shows(page_after(104, ["a"]), ["⇡ later 100", "↑ above 103", "⇣ earlier 112"])
+  expect shows(page_after(104, ["a"]), ["⇡ later 100", "↑ above 103", "⇣ earlier 111"])
+  expect shows(page_after(104, ["a", "\x1b[F"]), ["↑ above 103", "⇣ earlier 112"])
 }
 
 test "u and d walk up and down, and stop at the ends" {
@@ -223,7 +224,7 @@ test "no keys break the browser, on any site or screen" (
   choices: List<u8>,
 ) {
   set_time_limit(120s)
-  keys = ["\r", "\t", up, down, escape, "u", "d", "a", "b", "l", "t", "f", "x", "g1\r", "c2\r"]
+  keys = ["\r", "\t", up, down, escape, "u", "d", "a", "b", "l", "t", "f", "x", "i", "g1\r", "c2\r"]
   for dig in sketch.digs() {
     var state = App(fixtures.site_of(dig))
     var session = ui.Session.new(size)
@@ -357,4 +358,39 @@ test "a range that ends before the earliest date is warned of, and changes no da
     expect shows(screen, ["Recorded range: {shown}"]) == (number == 2)
     expect shows(screen, ["conflicts with the evidence"]) == (number == 2 and conflicts)
   }
+}
+
+test "nothing that's done in the whole record reaches the page under it" (choices: [u8; 20]) {
+  var state = App(fixtures.example_site()), session = ui.Session.new((40, 12))
+  session.send_keys("g104\r")
+  page = render(edit session, edit state).text()
+  session.send_keys("i")
+  keys = [
+    "\r", "\t", "\x7f", "u", "a", "b", "g", "q", "\x0e", "\x10", "\x04", "\x1b[1;5B", "\x1b[6~",
+  ]
+  for choice in choices {
+    expect render(edit session, edit state).text().contains("Whole record")
+    events = session.active_events().filter(event => event is not :key(:escape, _))
+    session.send_event(events[choice % events.size])
+    session.send_keys(keys[choice % keys.size])
+  }
+
+  session.send_keys(escape)
+  expect render(edit session, edit state).text() == page
+}
+
+test "the whole record scrolls by the page, to its ends and by the wheel" {
+  state = App(
+    fixtures.small_site(
+      [],
+      List.filled(24, Buried { spot: 0, year: none }) + [Buried { spot: 0, year: 1 }],
+    )
+  )
+  (to_end, to_start) =
+    each(("\x1b[6~", "\x1b[5~"), ("\x1b[F", "\x1b[H"), ("\x1b[<65;9;9M", "\x1b[<64;9;9M"))
+  (there, back) = (to_end.repeat(20), to_start.repeat(20))
+  opened = frame_of(state, ["\ri"]).text()
+  expect shows(opened, ["Context 0"]) and not shows(opened, ["sets the date"])
+  expect shows(frame_of(state, ["\ri", there]).text(), ["Whole record", "sets the date"])
+  expect frame_of(state, ["\ri", there, back]).text() == opened
 }
