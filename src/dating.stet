@@ -32,6 +32,17 @@ pub type Dates {
       }
     }
   }
+  claim every i in 0..@clues.size {
+    every j in i..@clues.size {
+      if @clues[i].year == @clues[j].year and @clues[i].context == @clues[j].context {
+        are_in_turn(@clues[i], @clues[j])
+      }
+    }
+  }
+
+spec fn are_in_turn(first: Clue, second: Clue) -> Bool {
+  first.source is :find(_) or second.source is :range(_)
+}
 
 spec fn is_true_to(records: Records, clue: Clue) -> Bool {
   records.has(clue.source)
@@ -66,10 +77,12 @@ pub fn Dates.new(links: Links, records: Records, heights: [Size]) -> Dates {
   }
 }
 
-// The finds come first.
 fn clues_in(records: Records) -> List<Clue> {
   claim every clue in result { is_true_to(records, clue) }
   claim has_every_date(result, records)
+  claim every i in 0..result.size {
+    every j in i..result.size { are_in_turn(result[i], result[j]) }
+  }
 
   var clues = List<Clue>()
   for at, find in records.finds {
@@ -119,6 +132,16 @@ pub fn Dates.evidence(self, context: Size) -> Evidence? {
     }
   }
 
+  claim every at, find in @records.finds {
+    if result is some(evidence) and evidence.source == :range(find.context) {
+      find.made.from != evidence.year
+    }
+  } by {
+    if result is some(evidence) and evidence.source == :range(find.context) {
+      find_comes_first(self, at, evidence.chain, context)
+    }
+  }
+
   clue = @clues[(try @search.visits[context]).start]
   chain = @search.chain_to(context) else panic("the search reached it")
   Evidence { source: clue.source, year: clue.year, chain }
@@ -133,6 +156,22 @@ pub proof fn every_date_counts(dates: Dates, source: Source, chain: [Size], cont
   }
 
   if dates.clues.find_where(clue => clue.source == source) is some(start) {
+    chains.misses_nothing(dates.search, start, chain)
+  }
+}
+
+// A find with the date of its context's range is searched from first, and takes all that it would.
+proof fn find_comes_first(dates: Dates, at: Size, chain: [Size], context: Size) {
+  require at < dates.records.finds.size and context < dates.search.visits.size
+  require connects(dates.search.links, chain, dates.records.finds[at].context, context)
+  claim if dates.search.visits[context] is some(visit)
+      and dates.clues[visit.start].source == :range(dates.records.finds[at].context) {
+    dates.records.finds[at].made.from != dates.clues[visit.start].year
+  }
+
+  if dates.records.finds[at].made.from is none { return }
+  prove dates.records.has(:find(at)) and dates.records.range_of(:find(at)).from is not none
+  if dates.clues.find_where(clue => clue.source == :find(at)) is some(start) {
     chains.misses_nothing(dates.search, start, chain)
   }
 }

@@ -102,6 +102,13 @@ pub fn Site.evidence(self, context: Size) -> Evidence? {
     ranking.levels_along(@strata.levels, @strata.trusted.all, between)
   }
 
+  // A range is never cited in place of a find with its date in the same context.
+  claim every find in @records.finds {
+    if result is some(cited) and cited.source == :range(find.context) {
+      find.made.from != cited.year
+    }
+  }
+
   evidence = try @dates.evidence(context)
   prove every back: List<Size> {
     if evidence.chain.size > 1 {
