@@ -10,16 +10,18 @@ import extra/tui
 const depth = 100_000
 
 // Context 1 is at the top. The only datable find is at the bottom, and beside the column is a loop
-// with as many contexts again.
+// with as many contexts again. Each context in that has a range, and the last has 100,000 finds.
 fn write_site() {
-  var contexts = "context,trench,type\n", relations = "upper,lower\n"
+  var contexts = "context,trench,type,from,to\n", relations = "upper,lower\n"
   var finds = "find,context,kind,from,to\nS1,{depth},seal,2600 BCE,2450 BCE\n"
   for number in 1..=2 * depth {
-    contexts.add("{number},T{number % 50},floor\n")
+    range = if number > depth { "2200 BCE,2000 BCE" } else { "," }
+    contexts.add("{number},T{number % 50},floor,{range}\n")
     finds.add("B{number},{number},bead,,\n")
     if number % depth != 0 { relations.add("{number},{number + 1}\n") }
   }
 
+  for number in 1..depth { finds.add("P{number},{2 * depth},pottery,,\n") }
   relations.add("{2 * depth},{depth + 1}\n")
   io.make_folders("dig")
   io.save("dig/contexts.csv", contexts)
@@ -60,6 +62,10 @@ fn main() {
     ("c100000\r", "3 must be later than 100000."),
     ("\rl", "100001 lies above 100002"),
     ("\r", "In a loop"),
+    ("g200000\r", "set by the range recorded for 200000 (2200–2000 BCE)."),
+    ("i", "Whole record"),
+    ("\x1b[F", "pottery P99999"),
+    ("\x1b", "Context 200000 floor"),
   ]
 
   for (keys, text) in steps { type_until(terminal, edit screen, keys, text) }
