@@ -55,16 +55,18 @@ no date until it's mended. The other relations are *trusted*.
 - A page calls a context later or earlier only if a chain of trusted relations says so, and with
   `a` it lists every such context.
 
-**Dates.**
-- A context's earliest date is a real find's `from`, and its evidence is a chain of trusted
-  relations from that find's context up to it.
-- That date is no earlier than the `from` of any find in the context, or below it by trusted
+**Dates.** A *source* is a find, or a context's own range.
+- A context's earliest date is a real source's `from`, and its evidence is a chain of trusted
+  relations from that source's context up to it.
+- That date is no earlier than the `from` of any source in the context, or below it by trusted
   relations.
-- No context is dated by a find from another context that any records put above it.
-- If finds tie for the date, the one that's cited isn't below another of them by trusted relations.
-- If any records put a find below a context, and it's later than that context's date, then the
-  latest such find is named as not counted. No other is.
-- A page holds just that evidence and that uncounted find, for its own context.
+- No context is dated by a source from another context that any records put above it.
+- If sources tie for the date, the one that's cited isn't below another of them by trusted
+  relations, and isn't a range if a find in the same context has that date.
+- If any records put a source below a context, and it's later than that context's date, then the
+  latest such source is named as not counted. No other is.
+- A context's range conflicts with the evidence exactly when its `to` is before that date.
+- A page holds just that evidence, that uncounted source and that conflict, for its own context.
 
 **Contradictions.**
 - A relation is disputed if it's in a loop, and trusted if it isn't.
@@ -88,6 +90,7 @@ That check is proved to accept no wrong grouping. That it accepts the right one 
 **Reading.** These start from a row's cells, and take the parsing of a number or a year as given.
 - A relation is read with its `upper` above its `lower`, and a find into the context that it names.
 - A find's `from` and `to` are the years in those cells, and are unknown only if the cell is blank.
+  A context's are read by the same function. That they're kept with that context is only tested.
 - In records that load, no two contexts share a number, and nothing refers to a missing context.
 
 The proofs stop short of the keys and the screen, and don't rule out a crash.
@@ -98,13 +101,16 @@ in the numbers, extra columns, blank rows, quotes and many kinds of white space.
 - On those files: that every row arrives with all its cells, and each relation with its line, and
   that every bad row is refused by its line, even one with a ditto mark, a stray quote or the wrong
   number of cells.
+- On rows of ditto marks and awkward quoted cells: that the file is refused, or else no row is lost
+  or made up.
 - Against a slow, plain model: which of a page's rows are direct or disputed, their order, a page's
-  finds and which are residual, that a loop is a shortest one, and that the menus offer every trench
-  and kind of find.
+  finds and which are residual, which of a tie is named as not counted, that a loop is a shortest
+  one, and that the menus offer every trench and kind of find.
 - By typing into the browser and comparing its screen with that model: the list, the pages, dates,
-  chains of evidence, verdicts, loops and their lines, and where each move leads. From 40 to 80
-  columns, that the rows of a sequence or a loop name the same contexts. On any screen up to 100 by
-  100, that random keys and clicks don't crash it.
+  ranges, chains of evidence, verdicts, loops and their lines, and where each move leads. From 40 to
+  80 columns, that the rows of a sequence or a loop name the same contexts, that the whole record
+  has every word, and that Esc leaves it for the page as it was. On any screen up to 100 by 100,
+  that random keys and clicks don't crash it.
 - By examples: how years are spelled, broken CSV, the messages and the exit codes. test/run.stet
   types into the built program on a site of 200,000 contexts.
 
