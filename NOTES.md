@@ -1,15 +1,19 @@
 # Notes
 
 ## Open questions about the spec
-- **Should a tab-separated row of nothing but ditto marks be refused?** An even number of them pair
-  up into cells that hold only a tab, so the line doesn't end inside a cell, and it's skipped as
-  blank. It could only repeat the row above, so no date or order changes, but a second find with the
-  same label wouldn't be listed. Refusing it would take a second rule.
+- **Is the one rule for ditto marks enough for rule 8?** A mark still gets past it by pairing up with
+  another quote, which is the limit that README.md gives. Refusing these would take a second rule,
+  and would refuse some valid CSV.
+  - A mark can close a cell that a stray quote opened on an earlier line, as in `"great bath`. The
+    rows from one to the other are then read as one.
+  - In a tab-separated row of nothing but marks, they can pair up into cells that hold only a tab.
+    The row is skipped as blank. It could only have repeated the row above.
 
 ## Rules that must always hold
 1. I'm told that one context is earlier than another only when a chain of recorded relations
    connects them, and I'm told that two are unconnected only when none does.
-2. A find or a context's range never dates a layer below its own, even when the records contradict each other.
+2. A find or a context's range never dates a layer below its own, even when the records contradict
+   each other.
 3. A context's earliest date is the latest `from` among the finds and ranges in it, or below it by
    trusted relations.
 4. The evidence that I'm shown is real: it starts at the find or range that sets the date, and each

@@ -101,8 +101,8 @@ in the numbers, extra columns, blank rows, quotes and many kinds of white space.
 - On those files: that every row arrives with all its cells, and each relation with its line, and
   that every bad row is refused by its line, even one with a ditto mark, a stray quote or the wrong
   number of cells.
-- On rows of ditto marks and awkward quoted cells: that the file is refused, or else no row is lost
-  or made up.
+- On rows of ditto marks and awkward but well-formed quoted cells, with any separator but a tab:
+  that the file is refused, or else no row is lost or made up.
 - Against a slow, plain model: which of a page's rows are direct or disputed, their order, a page's
   finds and which are residual, which of a tie is named as not counted, that a loop is a shortest
   one, and that the menus offer every trench and kind of find.
