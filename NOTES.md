@@ -1,50 +1,64 @@
 # Notes
 
 ## Open questions about the spec
-- **Is the one rule for ditto marks enough for rule 8?** A mark still gets past it by pairing up with
-  another quote, which is the limit that README.md gives. Refusing these would take a second rule,
-  and would refuse some valid CSV.
-  - A mark can close a cell that a stray quote opened on an earlier line, as in `"great bath`. The
-    rows from one to the other are then read as one.
-  - In a tab-separated row of nothing but marks, they can pair up into cells that hold only a tab.
-    The row is skipped as blank. It could only have repeated the row above.
+None.
 
 ## Rules that must always hold
-1. I'm told that one context is earlier than another only when a chain of recorded relations
-   connects them, and I'm told that two are unconnected only when none does.
+A *step* is a recorded "lies above", or a recorded "same as" taken either way. A chain of steps puts
+its first context below its last only if it has a "lies above".
+
+1. I'm told that one context is earlier than another only when a chain of steps puts it below, and
+   I'm told that two are unconnected only when no chain leads from either to the other.
 2. A find or a context's range never dates a layer below its own, even when the records contradict
-   each other.
-3. A context's earliest date is the latest `from` among the finds and ranges in it, or below it by
-   trusted relations.
+   each other. That covers every chain, except one that needs a disputed "same as".
+3. A context's earliest date is the latest `from` among the finds and ranges in its deposit, or
+   below that by trusted steps.
 4. The evidence that I'm shown is real: it starts at the find or range that sets the date, and each
-   step from there is a relation that somebody recorded.
-5. Every contradiction is reported, as a loop of context numbers in which each step was recorded.
+   step from there is one that somebody recorded.
+5. Every contradiction is reported, as a loop of context numbers in which each step was recorded,
+   and at least one is a "lies above".
 6. A filter only shortens the list. It never changes a date or hides a relation.
 7. No record is silently dropped or guessed at, and my files are never changed.
-8. A ditto mark never makes a record vanish, or makes one up.
+8. A ditto mark never makes a record vanish, or makes one up, within the limit that README.md gives.
+9. "Same as" only ever adds. No row of same.csv, right or wrong, loses or reverses an order that I'd
+   be told without the file, or makes a date earlier or unknown.
+10. Contexts that trusted "same as" steps join have one earliest date, and neither is called earlier
+    than the other.
+11. Every order and every date rests on a chain of recorded steps, none of them disputed.
 
 ## Other rules
 - A context's number is unique across the whole site, and leading zeros don't count.
-- "Directly" earlier or later means by one recorded relation, even if a longer chain implies it too.
-- "Lies above" is the only relation: there's no "same as" or "abuts", and an extra column that says
-  so is ignored.
-- Nothing passes through a loop, so one wrong line cuts a sequence in two: in example/, topsoil 300
-  isn't called later than natural 305.
+- "Directly" earlier or later means by one "lies above" of that very context, even if a longer chain
+  implies it too.
+- "Lies above" and "same as" are the only steps. There's no "abuts", and "same as" is read from
+  same.csv alone, so an extra column that says either is ignored.
+- Nothing passes through a loop of "lies above" alone, so one wrong line cuts a sequence in two: in
+  example/, topsoil 300 isn't called later than natural 305.
+- Two contexts in one contradiction are each said to be above the other, unless trusted steps order
+  them. That goes for the two of a disputed "same as" too.
+- If two contexts are recorded both as the same and as one above the other, a chain that could take
+  either step takes the "lies above".
 - Dates never put two contexts in order.
-- A relation that's recorded twice counts once. A context that's recorded above itself is a loop.
+- A relation or a "same as" that's recorded twice counts once, and is shown with its first line. A
+  context that's recorded above itself is a loop.
 - A year needs its era. There's no year 0, BP isn't accepted, and a range can't run backward.
 - A find with only a `to` dates nothing. A find whose `to` is before its context's earliest date is
   marked residual, and isn't a contradiction.
 - If finds or ranges tie for a context's date, one in the context itself is cited, and none is cited
   in preference to one that's known to lie above it. Within one context, a find is cited first.
-- If a find or a range would make a context's date later but for a disputed relation, the page names
+  Above a deposit, any of its contexts may be the one that's cited.
+- If a find or a range would make a context's date later but for a disputed step, the page names
   the latest such as not counted.
 - A page shows its context's range, even half of one, whether or not that sets the date. A `to` that
   equals the earliest date doesn't conflict with it, and a conflict changes no date or relation.
 - A range isn't a find, so it's in no list, count or filter of finds. The list says so if no finds
   were loaded, and adds that nothing is dated only if no context has a `from`.
 - Loops that share contexts are one contradiction, shown by a shortest loop through its
-  lowest-numbered context. Its other relations are listed under that, and each opens its own loop.
+  lowest-numbered context. Its other steps, trusted or not, are listed under that, and each opens
+  its own loop.
+- The line that gives a page's loop shortens its steps to "above" and "same as", with no file.
+- A page lists "= same" and then "? same" just under its own row. "? same" is only for a context
+  that one row of same.csv pairs with this one, and the whole record doesn't name it.
 - `l` on a page that isn't in a loop leaves the pages, so `b` doesn't come back to it.
 - Trenches and kinds of find that differ only in case are the same. The filter by kind of find keeps
   the contexts that hold such a find themselves.
@@ -61,6 +75,6 @@
 - A page may cut a description or a find with "…". The whole record, which `i` opens, cuts nothing
   at 40 columns or more, and Esc returns from it to the page as it was left.
 - A find's label, its kind and a context's trench can't be blank. Labels needn't be unique.
-- Where the way forks, `u` and `d` move the cursor to the choices. They don't follow a disputed
-  relation, though Enter opens one.
+- Where the way forks, `u`, `d` and `s` move the cursor to the choices. They don't follow a disputed
+  step, though Enter opens one.
 - The exit code is 1 if the records can't be loaded or there's no terminal, and 130 after Ctrl-C.
