@@ -10,12 +10,19 @@ pub data Layer {
   to: Int? = none,
 }
 
-// Relations and things refer to a layer by its position.
+// Relations, twins and things refer to a layer by its position.
 pub data Relation { lower: Size, upper: Size }
+pub data Twins { first: Size, second: Size }  // a row of same.csv
 pub data Thing { label: Text, spot: Size, kind: Text, from: Int?, to: Int?, description: Text }
 
 // The layers are in order of their numbers. The seed chooses how the files are laid out.
-pub data Dig { layers: List<Layer>, relations: List<Relation>, things: List<Thing>, seed: u32 }
+pub data Dig {
+  layers: List<Layer>,
+  relations: List<Relation>,
+  twins: List<Twins> = [],
+  things: List<Thing>,
+  seed: u32,
+}
 
 // With so few contexts, random relations often make chains, diamonds and loops.
 pub const site_size = 7
@@ -32,6 +39,7 @@ pub type LargeSize = Int where site_size < it <= 40
 pub data Sketch {
   pairs: List<Pair>,
   mistakes: Spot,
+  twins: List<(Spot, Spot)>,
   finds: List<Buried>,
   ranges: List<Buried>,
   large_size: LargeSize,
@@ -39,6 +47,46 @@ pub data Sketch {
 }
 
 pub fn Sketch.digs(self) -> List<Dig> { [@small(), @large()] }
+
+// The same two digs, with some of their layers said to be one deposit.
+pub fn Sketch.tied_digs(self) -> List<Dig> {
+  twins = @twins
+    .filter(((first, second)) => first != second)
+    .first_items(1 + @seed % 4)
+    .map(((first, second)) => Twins { first, second })
+  [Dig { ..@small(), twins }, @large().cut_into_trenches(@mistakes)]
+}
+
+// Gives some layers a twin, which takes over some of their relations, as a second trench would.
+// Then it repeats a row, and for each mistake may pair two layers that are near each other.
+fn Dig.cut_into_trenches(self, mistakes: Spot) -> Dig {
+  var rng = random.new(@seed), dig = copy self
+  var spots = List.filled_by(@layers.size, at => Size(at))
+  rng.shuffle(edit spots)
+  (spare, kept) = (spots[..spots.size / 3], spots[spots.size / 3..])
+  dig.relations.retain(relation => kept.has(relation.lower) and kept.has(relation.upper))
+  for at, twin in spare {
+    original = if at > 0 and rng.below(3) == 0 { spare[at - 1] } else { kept[rng.below(kept.size)] }
+    dig.twins.push(Twins { first: original, second: twin })
+    for edit relation in dig.relations {
+      if relation.lower == original and rng.below(2) == 0 { relation.lower = twin }
+      if relation.upper == original and rng.below(2) == 0 { relation.upper = twin }
+    }
+  }
+
+  repeated = dig.twins[rng.below(dig.twins.size)]
+  dig.twins.push(Twins { first: repeated.second, second: repeated.first })
+  for _ in 0..mistakes {
+    if dig.relations.is_empty() or rng.below(2) == 0 { continue }
+    relation = dig.relations[rng.below(dig.relations.size)]
+    onward = dig.relations.first_where(next => next.lower == relation.upper)?.upper
+    second = [relation.upper, onward else relation.upper, spare[0]][rng.below(3)]
+    if second != relation.lower { dig.twins.push(Twins { first: relation.lower, second }) }
+  }
+
+  rng.shuffle(edit dig.twins)
+  dig
+}
 
 fn Sketch.small(self) -> Dig {
   var rng = random.new(@seed), things = List<Thing>()

@@ -43,6 +43,7 @@ pub fn files_of(book: Workbook, seed: u32) -> Files {
     contexts: book.contexts.save(seed).text,
     relations: book.relations.save(seed).text,
     finds: book.finds.save(seed).text,
+    same: book.same.save(seed).text,
   }
 }
 

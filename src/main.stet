@@ -25,6 +25,7 @@ fn read_files(folder: Path) -> Files {
     contexts: io.read_text("{folder}/{records.contexts_file}"),
     relations: io.read_text("{folder}/{records.relations_file}"),
     finds: read_if_there("{folder}/{records.finds_file}"),
+    same: read_if_there("{folder}/{records.same_file}"),
   }
 }
 

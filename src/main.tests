@@ -75,3 +75,21 @@ test "each line with a ditto mark is named, and the browser doesn't start" {
   expect Log.lines[0].starts_with("finds.csv:2: ") and Log.lines[0].contains("ditto mark")
   expect Log.lines[1].starts_with("finds.csv:3: ") and Log.lines[1].contains("ditto mark")
 }
+
+test "every bad row of same.csv is named, and the browser doesn't start" {
+  run_as_written()
+  Fs.files["dig/contexts.csv"] = concat(["context,trench\n1,A\n2,A\n3,A\n12,B\n"])
+  Fs.files["dig/same.csv"] = concat(["context,same_as\n2,99\n3,3\nx,12\n"])
+  expect main() == 1 and Stdout.out.is_empty()
+  expect Log.lines[..3] == [
+    "same.csv:2: context 99 isn't in contexts.csv",
+    "same.csv:3: context 3 can't be the same as itself",
+    `same.csv:4: "x" isn't a context number`,
+  ]
+}
+
+test "a same.csv that can't be read isn't taken for a missing one" {
+  run_as_written()
+  Fs.files["dig/same.csv"] = [0xff]
+  expect main() == 1 and Log.lines.any(line => line.contains("same.csv"))
+}

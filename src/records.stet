@@ -21,6 +21,12 @@ pub data Records {
   contexts: List<Context>,     // in order of their numbers
   relations: Map<Link, Size>,  // from the lower context to the upper, with the line that says so
   finds: List<Find>,
+  same: Map<Link, Size> = Map(),  // the pairs that are one deposit, as `pair_of` gives them
+}
+
+// "Same as" has no direction, so a pair is always kept with its lower number first.
+pub fn pair_of(link: Link) -> Link {
+  Link { from: min(link.from, link.to), to: max(link.from, link.to) }
 }
 
 // What a date can come from: a find or a context's own range, by the position of either.
@@ -47,14 +53,15 @@ pub fn Records.range_of(self, source: Source) -> Range {
   }
 }
 
-// What the files hold. A site with no finds needs no file for them.
-pub data Files { contexts: Text, relations: Text, finds: Text? = none }
+// What the files hold. A site with no finds, or no "same as", needs no file for them.
+pub data Files { contexts: Text, relations: Text, finds: Text? = none, same: Text? = none }
 
 pub data Unreadable { problems: List<Problem> }
 
 pub const contexts_file = "contexts.csv"
 pub const relations_file = "relations.csv"
 pub const finds_file = "finds.csv"
+pub const same_file = "same.csv"
 
 pub fn parse_number(text: Str) -> Number? { Number(try Int.of(try text.parse_digits(10))) }
 
@@ -65,6 +72,7 @@ pub fn Records.read(files: Files) -> Records {
     are_in_order(result.contexts)
       and every link in result.relations.keys() { max(link.from, link.to) < result.contexts.size }
       and every find in result.finds { find.context < result.contexts.size }
+      and every pair in result.same.keys() { pair.from < pair.to < result.contexts.size }
   }
 
   var problems = List<Problem>()
@@ -74,8 +82,9 @@ pub fn Records.read(files: Files) -> Records {
   if not problems.is_empty() { fail Unreadable { problems } }
   relations = read_relations(files.relations, contexts, edit problems)
   finds = if files.finds is some(text) { read_finds(text, contexts, edit problems) } else { [] }
+  same = if files.same is some(text) { read_same(text, contexts, edit problems) } else { Map() }
   if not problems.is_empty() { fail Unreadable { problems } }
-  Records { contexts, relations, finds }
+  Records { contexts, relations, finds, same }
 }
 
 pub spec fn are_in_order(contexts: [Context]) -> Bool {
@@ -150,6 +159,38 @@ fn relation_in(row: Row, contexts: [Context]) -> Link {
 
   upper = context_in(row, "upper", contexts)
   Link { from: context_in(row, "lower", contexts), to: upper }
+}
+
+// A pair that's repeated, either way round, counts once.
+fn read_same(text: Str, contexts: [Context], edit problems: List<Problem>) -> Map<Link, Size> {
+  claim every pair, _ in result { pair.from < pair.to < contexts.size }
+
+  var same = Map<Link, Size>()
+  columns = Columns { required: ["context", "same_as"] }
+  sheet.read_rows(same_file, text, columns, edit problems, row => {
+    pair = pair_in(row, contexts)
+    if not same.has(pair) { same[pair] = row.line }
+  })
+
+  same
+}
+
+fn pair_in(row: Row, contexts: [Context]) -> Link {
+  claim if succeeds {
+    result.from < result.to < contexts.size
+      and every column in ["context", "same_as"] {
+        contexts[result.from].number == parse_number(row.optional(column))
+          or contexts[result.to].number == parse_number(row.optional(column))
+      }
+      and parse_number(row.optional("context")) != parse_number(row.optional("same_as"))
+  }
+
+  (first, second) = (context_in(row, "context", contexts), context_in(row, "same_as", contexts))
+  if first == second {
+    fail BadRow { message: "context {contexts[first].number} can't be the same as itself" }
+  }
+
+  pair_of(Link { from: first, to: second })
 }
 
 // The columns for dates are required, so that a misspelled heading can't leave every find undated.

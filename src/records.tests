@@ -59,6 +59,32 @@ test "a relation with an unknown context is refused" {
   ]
 }
 
+fn with_same(same: Str) -> Files { Files { ..only_contexts(three_contexts), same } }
+
+test "a pair that's the same counts once, whichever way round it's written" {
+  expect Records.read(with_same("context,same_as\n30,10\n10,30\n10,20\n30,10\n")).same
+    == Map.of_pairs([(Link { from: 0, to: 2 }, Size(2)), (Link { from: 0, to: 1 }, Size(4))])
+  expect Records.read(with_same("context,same_as\n")).same.is_empty()
+}
+
+test "a context can't be the same as itself, however its number is written" {
+  expect problems_in(with_same("context,same_as\n10,010\n"))
+    == ["same.csv:2: context 10 can't be the same as itself"]
+}
+
+test "every pair that's the same arrives, with its first line" (sketch: Sketch) {
+  for dig in sketch.tied_digs() {
+    book = Workbook(dig)
+    var first_lines = Map<Link, Size>()
+    for at, line in reverse book.same.save(dig.seed).lines {
+      ends = [dig.twins[at].first, dig.twins[at].second].sorted()
+      first_lines[Link { from: ends[0], to: ends[1] }] = line
+    }
+
+    expect Records.read(fixtures.files_of(book, dig.seed)).same == first_lines
+  }
+}
+
 fn with_finds(finds: Str) -> Files { Files { ..only_contexts(three_contexts), finds } }
 
 test "a find may have a whole date range, half of one or none" {
@@ -114,9 +140,10 @@ test "a no-break space hides neither a column nor a year" {
 }
 
 test "any text is either read or refused" (text: Text, file: Int) {
-  _ = problems_in(match file.floor_mod(3) {
+  _ = problems_in(match file.floor_mod(4) {
     0 => only_contexts("context,trench\n{text}")
     1 => Files { contexts: three_contexts, relations: text }
+    2 => with_same("context,same_as\n{text}")
     else => with_finds("find,context,kind,from,to\nS1,10,seal,{text}")
   })
 }
@@ -168,6 +195,9 @@ table Slip           | file: Str      | column: Str | cell: Str {
   misplaced_find     | finds_file     | "context"   | "99999"
   from_without_era   | finds_file     | "from"      | "2600"
   to_before_present  | finds_file     | "to"        | "4500 BP"
+  unknown_twin       | same_file      | "same_as"   | "99999"
+  lettered_twin      | same_file      | "context"   | "x"
+  no_twin            | same_file      | "same_as"   | ""
 }
 
 test "every row with a slip is named, and no other" (
@@ -175,8 +205,8 @@ test "every row with a slip is named, and no other" (
   slips: List<(Slip, u8)>,
   damages: List<(Damage, u8)>,
 ) {
-  file = each(contexts_file, relations_file, finds_file)
-  for dig in sketch.digs() {
+  file = each(contexts_file, relations_file, finds_file, same_file)
+  for dig in sketch.digs() + sketch.tied_digs() {
     var book = Workbook(dig), spoiled = Set<Int>()
     edit sheet = book.sheet(file)
     for (slip, row) in slips {
@@ -210,7 +240,8 @@ test "every row with a slip is named, and no other" (
 }
 
 test "a misspelled heading is named, on the line of the headings" (sketch: Sketch, choice: u8) {
-  (file, required_count) = each((contexts_file, 2), (relations_file, 2), (finds_file, 5))
+  (file, required_count) =
+    each((contexts_file, 2), (relations_file, 2), (finds_file, 5), (same_file, 2))
   for dig in sketch.digs() {
     var book = Workbook(dig)
     edit sheet = book.sheet(file)
@@ -222,7 +253,7 @@ test "a misspelled heading is named, on the line of the headings" (sketch: Sketc
 }
 
 test "no column that's read may be there twice" (sketch: Sketch, choice: u8) {
-  file = each(contexts_file, relations_file, finds_file)
+  file = each(contexts_file, relations_file, finds_file, same_file)
   for dig in sketch.digs() {
     var book = Workbook(dig)
     edit sheet = book.sheet(file)

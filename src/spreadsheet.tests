@@ -9,9 +9,9 @@ pub type Damage = lost_cell | extra_cell | stray_quote | text_after_quote | ditt
 // `damage` goes by a row's position.
 pub data Sheet { headings: List<Text>, rows: List<List<Text>>, damage: Map<Int, Damage> = Map() }
 
-pub data Workbook { contexts: Sheet, relations: Sheet, finds: Sheet }
+pub data Workbook { contexts: Sheet, relations: Sheet, finds: Sheet, same: Sheet }
 
-// The relations and finds keep the dig's order, and the contexts are shuffled.
+// The relations, finds and twins keep the dig's order, and the contexts are shuffled.
 pub fn Workbook.new(dig: Dig) -> Workbook {
   var rng = random.new(dig.seed)
   var contexts = Sheet {
@@ -45,13 +45,20 @@ pub fn Workbook.new(dig: Dig) -> Workbook {
     finds.rows.push([thing.label, context, thing.kind, from, to, thing.description])
   }
 
-  Workbook { contexts, relations, finds }
+  var same = Sheet { headings: ["context", "same_as"], rows: [] }
+  for twins in dig.twins {
+    first = number_cell(dig, twins.first, edit rng)
+    same.rows.push([first, number_cell(dig, twins.second, edit rng)])
+  }
+
+  Workbook { contexts, relations, finds, same }
 }
 
 pub fn Workbook.sheet(self, file: Str) -> edit Sheet {
   match file {
     "contexts.csv" => @contexts
     "relations.csv" => @relations
+    "same.csv" => @same
     else => @finds
   }
 }
