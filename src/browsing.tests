@@ -75,6 +75,7 @@ fn Browser.expect_comparison(edit self, expected: Model, here: Size, other: Size
   (a, b) = (screens.number(expected, here), screens.number(expected, other))
   verdict: Text = match expected.verdict(here, other) {
     :same => "That's the same context."
+    :one_deposit => "{a} and {b} are the same deposit."
     :earlier => "{a} must be earlier than {b}."
     :later => "{a} must be later than {b}."
     :in_loop => "The records put each of {a} and {b} above the other."

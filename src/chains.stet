@@ -3,6 +3,8 @@
 
 pub data Link { from: Size, to: Size }
 
+pub fn Link.reversed(self) -> Link { Link { from: @to, to: @from } }
+
 // A chain is one node or more, each of which is linked to the next.
 pub spec fn is_chain(links: [Link], chain: [Size]) -> Bool {
   chain.size > 0
@@ -21,9 +23,18 @@ pub spec fn leads_to(links: [Link], from: Int, to: Int) -> Bool {
   any route: Route { connects(links, route.chain, from, to) }
 }
 
-pub spec fn is_in_loop(links: [Link], node: Int) -> Bool {
+pub spec fn takes(chain: [Size], link: Link) -> Bool {
+  any i in 1..chain.size { link == Link { from: chain[i - 1], to: chain[i] } }
+}
+
+pub spec fn takes_any(chain: [Size], needed: [Link]) -> Bool {
+  any i in 1..chain.size { needed.has(Link { from: chain[i - 1], to: chain[i] }) }
+}
+
+// Whether a chain leads from one node to the other, and takes one of the `needed` links on its way.
+pub spec fn leads_by(links: [Link], needed: [Link], from: Int, to: Int) -> Bool {
   any route: Route {
-    route.chain.size > 1 and connects(links, route.chain, node, node)
+    connects(links, route.chain, from, to) and takes_any(route.chain, needed)
   }
 }
 
@@ -53,7 +64,7 @@ pub fn Links.new(node_count: Size, take all: List<Link>) -> Links {
 pub fn Links.reversed(self) -> Links {
   claim is_reverse(result.all, @all) and result.next.size == @next.size
 
-  Links(@next.size, @all.map(link => Link { from: link.to, to: link.from }))
+  Links(@next.size, @all.map(link => link.reversed()))
 }
 
 // How a search came to a node: from `starts[start]`, in `steps` links, the last from `previous`.
@@ -281,13 +292,6 @@ pub proof fn chain_leads(links: [Link], chain: [Size]) {
   claim leads_to(links, chain[0], chain[chain.size - 1])
 }
 
-// Offers the prover a route, as the one that these definitions say exists.
-proof fn route_leads(links: [Link], route: Route, from: Size, to: Size) {
-  require connects(links, route.chain, from, to)
-  claim leads_to(links, from, to)
-  claim if from == to and route.chain.size > 1 { is_in_loop(links, from) }
-}
-
 pub proof fn leads_on(links: [Link], from: Size, through: Size, to: Size) {
   require leads_to(links, from, through) and leads_to(links, through, to)
   claim leads_to(links, from, to)
@@ -318,28 +322,4 @@ pub proof fn leads_back(links: [Link], reversed: [Link], from: Size, to: Size) {
 pub proof fn leads_with_more(links: [Link], more: [Link], from: Size, to: Size) {
   require leads_to(links, from, to) and every link in links { more.has(link) }
   claim leads_to(more, from, to)
-}
-
-// A loop is a link, and a way back from its other end.
-pub proof fn loop_is_link_and_way_back(links: [Link], node: Size) {
-  claim is_in_loop(links, node)
-    == any link in links { link.from == node and leads_to(links, link.to, node) }
-
-  prove every route: Route {
-    if route.chain.size > 1 and connects(links, route.chain, node, node) {
-      any link in links { link.from == node and leads_to(links, link.to, node) }
-    }
-  } by {
-    chain_leads(links, route.chain[1..])
-  }
-
-  prove every link in links {
-    every back: Route {
-      if link.from == node and connects(links, back.chain, link.to, node) {
-        is_in_loop(links, node)
-      }
-    }
-  } by {
-    route_leads(links, Route { chain: [node] + back.chain }, node, node)
-  }
 }

@@ -17,6 +17,7 @@ fn comparison_dialog(edit app: App, first: Size, second: Size, order: Order) {
   (a, b) = (site.records.contexts[first].number, site.records.contexts[second].number)
   (verdict, chain): (Text, [Size]) = match order {
     :same => ("That's the same context.", [])
+    :one_deposit(steps) => ("{a} and {b} are the same deposit.", steps)
     :earlier(steps) => ("{a} must be earlier than {b}.", steps)
     :later(steps) => ("{a} must be later than {b}.", steps)
     :in_loop(steps) => ("The records put each of {a} and {b} above the other.", steps)

@@ -16,7 +16,7 @@ fn loops_screen(edit app: App) {
 
     tangle = site.tangles[app.tangle_cursor]
     found = site.strata.loop_through(tangle[0]) else panic("a tangle's contexts are in loops")
-    others = site.strata.disputed_beside(found)
+    others = site.strata.steps_beside(found)
     if ui.has_changed("tangle", "{tangle[0]}") { app.crossing_cursor = 0 }
     ui.component("loop {tangle[0]}", () => ui.column(width: :fill, () => {
       ui.panel("Loop", () => {
@@ -32,16 +32,16 @@ fn loops_screen(edit app: App) {
   if ui.is_pressed(:escape, help: "close") or ui.is_pressed(:char('b')) { app.close_loops() }
 }
 
-fn crossing_panel(edit app: App, relations: [Link]) {
+fn crossing_panel(edit app: App, steps: [Step]) {
   site = copy app.site
   ui.panel("In other loops", () => {
-    app.crossing_cursor = ui.list("crossing", relations.size, app.crossing_cursor, at => {
-      relation_row(site.value, relations[at])
+    app.crossing_cursor = ui.list("crossing", steps.size, app.crossing_cursor, at => {
+      step_row(site.value, steps[at])
     })
 
     if ui.is_pressed(:enter, help: "its loop") {
-      found = site.strata.loop_along(relations[app.crossing_cursor])
-      app.open_loop(found else panic("a disputed relation is in a loop"))
+      found = site.strata.loop_along(steps[app.crossing_cursor])
+      app.open_loop(found else panic("each step of a tangle is in a loop"))
     }
   })
 }
@@ -49,16 +49,17 @@ fn crossing_panel(edit app: App, relations: [Link]) {
 // Lists a chain's relations from the top down, each with the line that records it.
 fn relation_list(site: Site, chain: [Size], height: ui.Length = :fill) {
   ui.scroll_list("relations", chain.size - 1, height: height, step => {
-    relation_row(site, Link {
+    step_row(site, :above(Link {
       from: chain[chain.size - 2 - step],
       to: chain[chain.size - 1 - step],
-    })
+    }))
   })
 }
 
-fn relation_row(site: Site, link: Link) {
+fn step_row(site: Site, step: Step) {
+  :above(link) = step else panic("the site has no other steps yet")
   line = site.records.relations.get(link) else panic("only recorded relations are shown")
-  style = if site.strata.is_disputed(link) { warning } else { Style {} }
+  style = if site.strata.is_disputed(step) { warning } else { Style {} }
   ui.row(gap: 1, () => {
     numbers_label(numbers_of(site, [link.to, link.from], " lies above "), style)
     ui.label("{records.relations_file}:{line}", style: muted, align: :right, width: :fill)

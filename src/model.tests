@@ -1,47 +1,80 @@
 // A slow, plain model of the rules, for the other tests to compare with. It's written from the
 // words of SPEC.md and NOTES.md, and calls none of the program's code.
-import ./digs { Dig, Relation }
+import ./digs { Dig, Relation, Twins }
 
-// For each lower and upper layer that are joined, the fewest relations that it takes. A layer is
-// joined to itself only by a loop.
-pub data Reach { steps: List<List<Int?>> }
+// For each lower and upper layer, the fewest steps in a chain between them. `ways` is for any
+// chain, even one of no steps, and `steps` for one that has a "lies above".
+pub data Reach { twins: Set<(Size, Size)>, ways: List<List<Int?>>, steps: List<List<Int?>> }
 
-fn Reach.new(size: Size, relations: [Relation]) -> Reach {
-  var steps = List.filled(size, List<Int?>.filled(size, none))
-  for relation in relations { steps[relation.lower][relation.upper] = 1 }
+fn Reach.new(size: Size, relations: [Relation], rows: [Twins]) -> Reach {
+  twins = Set.of(rows.flat_map(row => [(row.first, row.second), (row.second, row.first)]))
+  var ways = List.filled(size, List<Int?>.filled(size, none))
+  var steps = copy ways
+  for relation in relations { ways[relation.lower][relation.upper] = 1 }
+  for (first, second) in twins { ways[first][second] = 1 }
+  for spot in 0..size { ways[spot][spot] = 0 }
   for middle in 0..size {
     for lower in 0..size {
-      first = steps[lower][middle] else continue
+      first = ways[lower][middle] else continue
       for upper in 0..size {
-        second = steps[middle][upper] else continue
-        steps[lower][upper] = min(first + second, steps[lower][upper] else Int.max_value())
+        second = ways[middle][upper] else continue
+        ways[lower][upper] = min(first + second, ways[lower][upper] else Int.max_value())
       }
     }
   }
 
-  Reach { steps }
+  for relation in relations {
+    for lower in 0..size {
+      first = ways[lower][relation.lower] else continue
+      for upper in 0..size {
+        second = ways[relation.upper][upper] else continue
+        steps[lower][upper] = min(first + 1 + second, steps[lower][upper] else Int.max_value())
+      }
+    }
+  }
+
+  Reach { twins, ways, steps }
 }
+
+pub fn Reach.leads(self, from: Size, to: Size) -> Bool { @ways[from][to] is not none }
 
 pub fn Reach.leads_up(self, lower: Size, upper: Size) -> Bool { @steps[lower][upper] is not none }
 
+// Whether one "lies above" joins them.
 pub fn Reach.has(self, lower: Size, upper: Size) -> Bool { @steps[lower][upper] == 1 }
 
-// Whether the chain leads up from `lower` to `upper`, by one of the relations at each step.
+// Whether the chain leads from `lower` to `upper`, by one of the steps each time.
 pub fn Reach.is_chain(self, chain: [Size], lower: Size, upper: Size) -> Bool {
   for i in 1..chain.size {
-    if not @has(chain[i - 1], chain[i]) { return false }
+    if not @has(chain[i - 1], chain[i]) and not @twins.has((chain[i - 1], chain[i])) {
+      return false
+    }
   }
 
   chain.first() == lower and chain.last() == upper
 }
 
-pub data Model { dig: Dig, recorded: Reach, trusted: Reach }
+// The same, for a chain that has a "lies above".
+pub fn Reach.is_chain_up(self, chain: [Size], lower: Size, upper: Size) -> Bool {
+  for i in 1..chain.size {
+    if @has(chain[i - 1], chain[i]) { return @is_chain(chain, lower, upper) }
+  }
+
+  false
+}
+
+// `deposits` has just the trusted "same as" steps.
+pub data Model { dig: Dig, recorded: Reach, trusted: Reach, deposits: Reach }
 
 pub fn Model.new(dig: Dig) -> Model {
-  recorded = Reach(dig.layers.size, dig.relations)
-  undisputed =
-    dig.relations.filter(relation => not recorded.leads_up(relation.upper, relation.lower))
-  Model { dig, recorded, trusted: Reach(dig.layers.size, undisputed) }
+  size = dig.layers.size
+  (recorded, seen) = (Reach(size, dig.relations, dig.twins), Reach(size, dig.relations, []))
+  relations = dig.relations.filter(relation => not seen.leads_up(relation.upper, relation.lower))
+  twins = dig.twins.filter(row => {
+    not recorded.leads_up(row.first, row.first) and not recorded.leads_up(row.second, row.second)
+  })
+
+  Model { dig, recorded, trusted: Reach(size, relations, twins), deposits: Reach(size, [], twins) }
 }
 
 pub fn Model.spots(self) -> List<Size> { List.filled_by(@dig.layers.size, at => Size(at)) }
@@ -57,10 +90,11 @@ pub fn Model.tangles(self) -> List<List<Size>> {
   tangles
 }
 
-pub type Verdict = same | earlier | later | in_loop | doubtful | unconnected
+pub type Verdict = same | one_deposit | earlier | later | in_loop | doubtful | unconnected
 
 pub fn Model.verdict(self, a: Size, b: Size) -> Verdict {
   if a == b { return :same }
+  if @deposits.leads(a, b) { return :one_deposit }
   if @trusted.leads_up(a, b) { return :earlier }
   if @trusted.leads_up(b, a) { return :later }
   (up, down) = (@recorded.leads_up(a, b), @recorded.leads_up(b, a))
@@ -71,10 +105,11 @@ pub fn Model.verdict(self, a: Size, b: Size) -> Verdict {
 pub fn Model.supports_verdict(self, chain: [Size], a: Size, b: Size) -> Bool {
   match @verdict(a, b) {
     :same | :unconnected => chain.is_empty()
-    :earlier => @trusted.is_chain(chain, a, b)
-    :later => @trusted.is_chain(chain, b, a)
-    :in_loop => @recorded.is_chain(chain, a, a) and chain.has(b)
-    :doubtful => @recorded.is_chain(chain, a, b) or @recorded.is_chain(chain, b, a)
+    :one_deposit => @deposits.is_chain(chain, b, a)
+    :earlier => @trusted.is_chain_up(chain, a, b)
+    :later => @trusted.is_chain_up(chain, b, a)
+    :in_loop => @recorded.is_chain_up(chain, a, a) and chain.has(b)
+    :doubtful => @recorded.is_chain_up(chain, a, b) or @recorded.is_chain_up(chain, b, a)
   }
 }
 

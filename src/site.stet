@@ -14,9 +14,9 @@ pub type Site {
   dates: Dates,
   dates_if_trusting: Dates,
 }
-  claim @strata.recorded.all == @records.relations.keys()
+  claim @strata.relations == @records.relations.keys()
   claim @strata.count() == @records.contexts.size
-  claim strata.are_tangles(@tangles, @strata.count(), @strata.recorded.all)
+  claim strata.are_tangles(@tangles, @strata.count(), @strata.recorded.all, @strata.relations)
   claim identical(@dates.records, @records) and @dates.search.links == @strata.trusted.all
   claim @dates.search.visits.size == @records.contexts.size and @dates.heights == @strata.levels
   claim identical(@dates_if_trusting.records, @records)
@@ -26,7 +26,7 @@ pub type Site {
 pub fn Site.new(take records: Records) -> Site {
   claim identical(result.records, old records)
 
-  strata = Strata(records.contexts.size, records.relations.keys())
+  strata = Strata(records.contexts.size, records.relations.keys(), [])
   Site {
     dates: Dates(strata.trusted, records, strata.levels),
     dates_if_trusting: Dates(strata.recorded, records, strata.levels),
@@ -109,16 +109,7 @@ pub fn Site.evidence(self, context: Size) -> Evidence? {
     }
   }
 
-  evidence = try @dates.evidence(context)
-  prove every back: List<Size> {
-    if evidence.chain.size > 1 {
-      not connects(@strata.recorded.all, back, context, evidence.chain[0])
-    }
-  } by {
-    strata.trusted_is_uncontradicted(@strata, evidence.chain, back)
-  }
-
-  evidence
+  @dates.evidence(context)
 }
 
 // Returns the latest find or range that would have made this context's date later, if it didn't

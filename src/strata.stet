@@ -1,64 +1,136 @@
-// What the recorded relations say about the order of the contexts, which are known here only by
-// their positions. Links and chains run upward, from the lower context to the upper one.
-import ./chains { Link, Links, Route, Search, connects, is_chain, is_in_loop, is_reverse, leads_to }
+// What the records say about the order of the contexts, which are known here only by their
+// positions. Links and chains run upward, from the lower context to the upper one. A "lies above"
+// is a *relation*, and is one link. A "same as" is a link each way.
+import ./chains {
+  Link, Links, Route, Search, connects, is_chain, is_reverse, leads_by, leads_to, takes, takes_any,
+}
 import ./ranking { are_joined, find_levels, levels_along, never_falls, rises }
 
-// A relation is *disputed* if it's part of a loop, and *trusted* otherwise. `levels` tells them
-// apart: it never falls along a relation, so it can't rise along one that's in a loop. Levels also
-// rank contexts that no chain connects, so a difference in level says nothing about age.
+// A link alone doesn't say which it is, since two contexts can be recorded both ways.
+pub type Step = above(Link) | same(Link)
+
+// Contexts that each lead to the other share a *group*, which is looped if a relation lies within
+// it. A "same as" is *disputed* in a looped group, and *trusted* otherwise.
+//
+// `levels` does the same without the disputed "same as" steps. It never falls along a relation, so
+// it can't rise along one that's in a loop of relations alone, and just those are disputed. Levels
+// also rank contexts that no chain connects, so a difference in level says nothing about age.
 pub type Strata {
-  pub readonly recorded: Links,
+  pub readonly relations: List<Link>,
+  pub readonly same: Links,
+  pub readonly recorded: Links,  // both of those
   pub readonly trusted: Links,
   trusted_downward: Links,
   pub readonly levels: List<Size>,
+  groups: List<Size>,
+  looped: List<Bool>,  // for each context
 }
   claim @recorded.next.size == @levels.size and @trusted.next.size == @levels.size
-  claim @trusted_downward.next.size == @levels.size
-  claim is_reverse(@trusted_downward.all, @trusted.all)
-  claim never_falls(@levels, @recorded.all) and are_joined(@levels, @recorded.all)
-  claim every link in @trusted.all { @recorded.all.has(link) and rises(@levels, link) }
-  claim every link in @recorded.all {
-    if rises(@levels, link) { @trusted.all.has(link) }
+  claim @trusted_downward.next.size == @levels.size and @same.next.size == @levels.size
+  claim @groups.size == @levels.size and @looped.size == @levels.size
+  claim is_reverse(@trusted_downward.all, @trusted.all) and is_reverse(@same.all, @same.all)
+  claim @recorded.all == @relations + @same.all
+  claim never_falls(@groups, @recorded.all) and are_joined(@groups, @recorded.all)
+  claim never_falls(@levels, @relations) and never_falls(@levels, @trusted.all)
+  claim every context in 0..@looped.size {
+    @looped[context] == leads_by(@recorded.all, @relations, context, context)
+  }
+  claim every link in @relations {
+    rises(@levels, link) != leads_to(@relations, link.to, link.from)
+  }
+  claim every link: Link {
+    @trusted.all.has(link)
+      == ((@relations.has(link) and rises(@levels, link))
+        or (@same.all.has(link) and not @looped[link.from]))
   }
 
-pub fn Strata.new(count: Size, relations: [Link]) -> Strata {
+// `pairs` has each "same as" once.
+pub fn Strata.new(count: Size, take relations: List<Link>, pairs: [Link]) -> Strata {
   require relations.all(link => link.from < count and link.to < count)
-  claim result.recorded.all == relations and result.recorded.next.size == count
+  require pairs.all(link => link.from < count and link.to < count)
+  claim result.relations == old relations and result.count() == count
+  claim every link: Link {
+    result.same.all.has(link) == (pairs.has(link) or pairs.has(link.reversed()))
+  }
 
-  levels = find_levels(count, relations)
-  trusted = Links(count, relations.filter(link => levels[link.from] < levels[link.to]))
+  same = pairs + pairs.map(link => link.reversed())
+  recorded = relations + same
+  groups = find_levels(count, recorded)
+  looped = find_looped(groups, relations)
+
+  trusted_same = same.filter(link => not looped[link.from])
+  levels = if trusted_same == same { groups } else { find_levels(count, relations + trusted_same) }
+  rising = relations.filter(link => levels[link.from] < levels[link.to])
+  trusted = Links(count, rising + trusted_same)
   Strata {
-    recorded: Links(count, relations),
+    relations,
+    same: Links(count, same),
+    recorded: Links(count, recorded),
     trusted_downward: trusted.reversed(),
     trusted,
     levels,
+    groups,
+    looped,
   }
 }
 
+// For each context, whether a relation lies within its group.
+fn find_looped(groups: [Size], relations: [Link]) -> List<Bool> {
+  var by_group = List.filled(groups.size, false)
+  for link in relations {
+    if groups[link.from] == groups[link.to] { by_group[groups[link.from]] = true }
+  }
+
+  groups.map(group => by_group[group])
+}
+
 pub fn Strata.count(self) -> Size { @recorded.next.size }
+
+// Whether any records, disputed or not, put one context below the other.
+pub spec fn Strata.puts_below(self, lower: Size, upper: Size) -> Bool {
+  leads_by(@recorded.all, @relations, lower, upper)
+}
+
+pub spec fn Strata.is_before(self, lower: Size, upper: Size) -> Bool {
+  leads_by(@trusted.all, @relations, lower, upper)
+}
+
+pub spec fn Strata.are_one_deposit(self, a: Size, b: Size) -> Bool {
+  leads_to(@same.all, a, b) and not @puts_below(a, a)
+}
+
+// Every step but the disputed "same as" ones.
+pub spec fn Strata.firm(self) -> [Link] { @relations + @trusted.all }
 
 // For sorting only. A context is higher than all that must be earlier than it.
 pub fn Strata.height(self, context: Size) -> Size { @levels[context] }
 
 // The disputed relations in which this context is the upper or the lower one.
 pub fn Strata.disputed_at(self, context: Size) -> List<Link> {
-  @recorded.all.filter(link => (link.from == context or link.to == context) and @is_disputed(link))
+  @relations.filter(link => {
+    (link.from == context or link.to == context) and @is_disputed(:above(link))
+  })
 }
 
-pub fn Strata.is_disputed(self, relation: Link) -> Bool {
-  // A relation is disputed exactly when the records lead back from its upper context to its lower,
-  // and every other relation is trusted.
-  claim if @recorded.all.has(relation) {
-    result == leads_to(@recorded.all, relation.to, relation.from)
-      and result != @trusted.all.has(relation)
-  } by {
-    ranking.leads_no_lower(@levels, @recorded.all, relation.to, relation.from)
+pub fn Strata.is_disputed(self, step: Step) -> Bool {
+  // A relation is disputed exactly when relations alone lead back from its upper context to its
+  // lower, and every other relation is trusted.
+  claim if step is :above(link) and @relations.has(link) {
+    result == leads_to(@relations, link.to, link.from) and result != @trusted.all.has(link)
   }
 
-  @levels[relation.from] == @levels[relation.to]
+  // A "same as" is disputed exactly when its contexts are in any loop.
+  claim if step is :same(link) and @same.all.has(link) {
+    result == @puts_below(link.from, link.from) and result == @puts_below(link.to, link.to)
+  }
+
+  match step {
+    :above(link) => @levels[link.from] == @levels[link.to]
+    :same(link) => @looped[link.from]
+  }
 }
 
-// Everything that must be later than this context, along with the context itself.
+// Everything that must be later than this context, along with its own deposit.
 pub fn Strata.search_up(self, context: Size) -> Search {
   claim result.visits.size == @count()
   claim every other in 0..@count() {
@@ -88,9 +160,14 @@ pub fn Strata.search_down(self, context: Size) -> Search {
 
 // Every context that's in a loop is in a tangle, and no other is. Two of them are in the same
 // tangle exactly when each leads to the other, so separate contradictions aren't counted as one.
-pub spec fn are_tangles(tangles: [List<Size>], count: Size, links: [Link]) -> Bool {
+pub spec fn are_tangles(
+  tangles: [List<Size>],
+  count: Size,
+  links: [Link],
+  relations: [Link],
+) -> Bool {
   every context in 0..count {
-    is_in_loop(links, context) == any tangle in tangles { tangle.has(context) }
+    leads_by(links, relations, context, context) == any tangle in tangles { tangle.has(context) }
   }
     and every tangle in tangles {
       tangle.size > 0 and every context in tangle { context < count }
@@ -109,23 +186,10 @@ pub spec fn are_tangles(tangles: [List<Size>], count: Size, links: [Link]) -> Bo
 // What's recorded as lying above itself, in groups whose members are all in loops with each other.
 // Both the groups and their members are in order of position.
 pub fn Strata.tangles(self) -> List<List<Size>> {
-  claim are_tangles(result, @count(), @recorded.all)
+  claim are_tangles(result, @count(), @recorded.all, @relations)
 
-  prove every a in 0..@count() {
-    every b in 0..@count() {
-      (@levels[a] == @levels[b])
-        == (leads_to(@recorded.all, a, b) and leads_to(@recorded.all, b, a))
-    }
-  } by {
-    ranking.leads_no_lower(@levels, @recorded.all, a, b)
-
-    // If each leads to the other, neither can be the lower.
-    ranking.leads_no_lower(@levels, @recorded.all, b, a)
-  }
-
-  looped = List.filled_by(@count(), at => Size(at)).filter(context => @is_looped(context))
-  prove every context in 0..@count() { looped.has(context) == is_in_loop(@recorded.all, context) }
-  by_level(looped, @levels)
+  looped = List.filled_by(@count(), at => Size(at)).filter(context => @looped[context])
+  by_level(looped, @groups)
 }
 
 fn by_level(contexts: [Size], levels: [Size]) -> List<List<Size>> {
@@ -149,132 +213,169 @@ fn by_level(contexts: [Size], levels: [Size]) -> List<List<Size>> {
   contexts.group_by(context => levels[context]).values()
 }
 
-fn Strata.is_looped(self, context: Size) -> Bool {
-  require context < @count()
-  claim result == is_in_loop(@recorded.all, context)
-
-  proof chains.loop_is_link_and_way_back(@recorded.all, context)
-  prove every link in @recorded.all {
-    @is_disputed(link) == leads_to(@recorded.all, link.to, link.from)
-  }
-
-  @recorded.next[context].any(upper => @levels[upper] == @levels[context])
+// Whether the chain is a loop: it returns to its start, by recorded steps, and has a relation.
+pub spec fn Strata.is_loop(self, chain: [Size], start: Size) -> Bool {
+  connects(@recorded.all, chain, start, start) and takes_any(chain, @relations)
 }
 
-// Returns a shortest loop of relations that begins and ends at this context.
+// Returns a shortest chain that has a relation. After its last one, it can only take "same as".
+fn Strata.rising_chain(self, from: Size, to: Size) -> List<Size>? {
+  require from < @count() and to < @count()
+  claim if result is some(found) {
+    connects(@recorded.all, found, from, to) and takes_any(found, @relations)
+  }
+
+  claim if @puts_below(from, to) { result is not none }
+
+  (up, across) = (@recorded.search([from]), @same.search([to]))
+  closing = @relations.filter(link => {
+    across.visits[link.to] is not none and up.visits[link.from] is not none
+  })
+
+  last = try closing.min_by(link => {
+    (up.visits[link.from]?.steps else 0) + (across.visits[link.to]?.steps else 0)
+  })
+
+  before = up.chain_to(last.from) else panic("the search reached it")
+  after = across.chain_to(last.to) else panic("the search reached it")
+  before + after.reversed()
+}
+
+// Returns a shortest loop that begins and ends at this context.
 pub fn Strata.loop_through(self, context: Size) -> List<Size>? {
   require context < @count()
-  claim if result is some(found) {
-    found.size > 1 and connects(@recorded.all, found, context, context)
+  claim if result is some(found) { @is_loop(found, context) }
+  claim if @puts_below(context, context) { result is not none }
+
+  if @looped[context] { @rising_chain(context, context) } else { none }
+}
+
+// Returns a shortest loop that begins with this step, which a "same as" may take either way.
+pub fn Strata.loop_along(self, step: Step) -> List<Size>? {
+  require match step {
+    :above(link) => @relations.has(link)
+    :same(link) => @same.all.has(link)
   }
 
-  claim if is_in_loop(@recorded.all, context) { result is not none }
+  claim if step is :above(link) {
+    (if leads_to(@recorded.all, link.to, link.from) { result is not none })
+      and if result is some(found) { @is_loop(found, link.from) and found[1] == link.to }
+  }
 
-  search = @recorded.search([context])
-  closing =
-    @recorded.all.filter(link => link.to == context and search.visits[link.from] is not none)
-  prove every route: Route {
-    if route.chain.size > 1 and connects(@recorded.all, route.chain, context, context) {
-      closing.size > 0
+  // The rest of the loop has a relation, so this step can be the "same as".
+  claim if step is :same(link) {
+    (if @puts_below(link.from, link.from) { result is not none })
+      and if result is some(found) {
+        found.size > 1
+          and @is_loop(found, found[0])
+          and takes_any(found[1..], @relations)
+          and [link, link.reversed()].has(Link { from: found[0], to: found[1] })
+      }
+  }
+
+  match step {
+    :above(link) => [link.from] + try @recorded.chain(link.to, link.from)
+    :same(link) => {
+      forward = [link.from] + try @rising_chain(link.to, link.from)
+      backward = [link.to] + try @rising_chain(link.from, link.to)
+      if backward.size < forward.size { backward } else { forward }
     }
-  } by {
-    chains.misses_nothing(search, 0, route.chain[..route.chain.size - 1])
   }
-
-  last = try closing.min_by(link => search.visits[link.from]?.steps else 0)
-  var found = search.chain_to(last.from) else panic("the search reached it")
-  found.push(context)
-  found
 }
 
-// Returns a shortest loop that begins with this relation.
-pub fn Strata.loop_along(self, relation: Link) -> List<Size>? {
-  require @recorded.all.has(relation)
-  claim if result is some(found) {
-    found.size > 1
-      and found[1] == relation.to
-      and connects(@recorded.all, found, relation.from, relation.from)
-  }
-
-  claim if leads_to(@recorded.all, relation.to, relation.from) { result is not none }
-
-  var found = try @recorded.chain(relation.to, relation.from)
-  found.insert(0, relation.from)
-  found
-}
-
-// The relations that are in the same tangle as this loop, but aren't steps of it.
-pub fn Strata.disputed_beside(self, found: [Size]) -> List<Link> {
+// The steps that are in the same tangle as this loop, but aren't in the loop. Where one of its
+// links is recorded both ways, the loop is taken to have the relation.
+pub fn Strata.steps_beside(self, found: [Size]) -> List<Step> {
   require found.size > 0 and found[0] < @count()
-  claim every link in result { @recorded.all.has(link) }
-
-  // The harm: showing one loop never hides a relation that's only in another.
-  claim every link in @recorded.all {
-    result.has(link)
-      == (leads_to(@recorded.all, found[0], link.from)
-        and leads_to(@recorded.all, link.to, found[0])
-        and not any i in 1..found.size { link == Link { from: found[i - 1], to: found[i] } })
-  } by {
-    ranking.leads_no_lower(@levels, @recorded.all, found[0], link.from)
-    ranking.leads_no_lower(@levels, @recorded.all, link.to, found[0])
+  claim every step in result {
+    match step {
+      :above(link) => @relations.has(link)
+      :same(link) => @same.all.has(link) and link.from <= link.to
+    }
   }
 
-  level = @levels[found[0]]
-  var steps = Set<Link>()
-  for i in 1..found.size { steps.add(Link { from: found[i - 1], to: found[i] }) }
-  @recorded.all.filter(link => {
-    @levels[link.from] == level and @levels[link.to] == level and not steps.has(link)
-  })
+  // The harm: showing one loop never hides a step that's only in another.
+  claim every link in @relations {
+    result.has(:above(link)) == (@is_tangled_with(found[0], link) and not takes(found, link))
+  }
+
+  claim every link in @same.all {
+    if link.from <= link.to {
+      result.has(:same(link))
+        == (@is_tangled_with(found[0], link)
+          and not @takes_same(found, link)
+          and not @takes_same(found, link.reversed()))
+    }
+  }
+
+  group = @groups[found[0]]
+  var links = Set<Link>()
+  for i in 1..found.size { links.add(Link { from: found[i - 1], to: found[i] }) }
+  relations = @relations.filter(link => @groups[link.from] == group and @groups[link.to] == group)
+  beside = relations.filter(link => not links.has(link)).map(link => Step.above(link))
+  pairs = @same.all.filter(link => link.from <= link.to and @groups[link.from] == group)
+  if pairs.is_empty() { return beside }
+
+  crossings = links.difference(Set.of(relations))
+  left_out = pairs.filter(link => not crossings.has(link) and not crossings.has(link.reversed()))
+  beside + left_out.map(link => Step.same(link))
+}
+
+pub spec fn Strata.is_tangled_with(self, context: Size, link: Link) -> Bool {
+  leads_to(@recorded.all, context, link.from) and leads_to(@recorded.all, link.to, context)
+}
+
+pub spec fn Strata.takes_same(self, chain: [Size], link: Link) -> Bool {
+  takes(chain, link) and not @relations.has(link)
 }
 
 // How one context stands to another, with the chain that says so.
 pub type Order =
   | same
+  | one_deposit(List<Size>)  // from the second to the first
   | earlier(List<Size>)
   | later(List<Size>)
   | in_loop(List<Size>)   // from the first to the second and back
-  | doubtful(List<Size>)  // one way only, but through a disputed relation
+  | doubtful(List<Size>)  // one way only, but through a disputed step
   | unconnected
 
 pub fn Strata.compare(self, a: Size, b: Size) -> Order {
   require a < @count() and b < @count()
   claim (result is :same) == (a == b)
+  claim (result is :one_deposit(_)) == (a != b and @are_one_deposit(a, b))
+  claim (result is :earlier(_)) == @is_before(a, b)
+  claim (result is :later(_)) == @is_before(b, a)
+  claim if a != b and @puts_below(a, b) and @puts_below(b, a) {
+    result is :in_loop(_) | :earlier(_) | :later(_)
+  }
+
+  claim if result is :one_deposit(chain) { connects(@same.all, chain, b, a) }
   claim if result is :earlier(chain) { connects(@recorded.all, chain, a, b) }
   claim if result is :later(chain) { connects(@recorded.all, chain, b, a) }
-  claim if result is :earlier(chain) | :later(chain) { is_chain(@trusted.all, chain) }
-  claim if result is :in_loop(chain) { connects(@recorded.all, chain, a, a) and chain.has(b) }
+  claim if result is :earlier(chain) | :later(chain) {
+    is_chain(@trusted.all, chain) and takes_any(chain, @relations)
+  }
+
+  claim if result is :in_loop(chain) { @is_loop(chain, a) and chain.has(b) }
   claim if result is :doubtful(chain) {
-    connects(@recorded.all, chain, a, b) or connects(@recorded.all, chain, b, a)
+    (connects(@recorded.all, chain, a, b) or connects(@recorded.all, chain, b, a))
+      and takes_any(chain, @relations)
   }
 
-  claim every there: List<Size> {
-    every back: List<Size> {
-      if a != b and connects(@recorded.all, there, a, b) and connects(@recorded.all, back, b, a) {
-        result is :in_loop(_)
-      }
-    }
-  }
-
-  claim every chain: List<Size> {
-    if a != b and connects(@trusted.all, chain, a, b) { result is :earlier(_) }
-  }
-
-  claim every chain: List<Size> {
-    if a != b and connects(@trusted.all, chain, b, a) { result is :later(_) }
-  }
-
-  // The harm: an answer is never one that some chain of records speaks against.
-  claim every chain: List<Size> {
-    if result is :later(_) | :unconnected { not connects(@recorded.all, chain, a, b) }
-  }
-
-  claim every chain: List<Size> {
-    if result is :earlier(_) | :unconnected { not connects(@recorded.all, chain, b, a) }
+  // The harm: no chain speaks against an answer, unless it needs a disputed "same as".
+  claim if result is :later(_) { not leads_to(@firm(), a, b) }
+  claim if result is :earlier(_) { not leads_to(@firm(), b, a) }
+  claim if result is :one_deposit(_) { not @puts_below(a, b) and not @puts_below(b, a) }
+  claim if result is :unconnected {
+    not leads_to(@recorded.all, a, b) and not leads_to(@recorded.all, b, a)
   }
 
   if a == b { return :same }
-  if @trusted_chain(a, b) is some(chain) { return :earlier(chain) }
-  if @trusted_chain(b, a) is some(chain) { return :later(chain) }
+  across = @same.chain(b, a)
+  if across is some(chain) and not @looped[a] { return :one_deposit(chain) }
+  if @trusted.chain(a, b) is some(chain) { return :earlier(chain) }
+  if @trusted.chain(b, a) is some(chain) { return :later(chain) }
+  if across is some(chain) { return :in_loop(@loop_across(a, b, chain)) }
   match (@recorded.chain(a, b), @recorded.chain(b, a)) {
     (some(there), some(back)) => :in_loop(there + back[1..])
     (some(chain), none) | (none, some(chain)) => :doubtful(chain)
@@ -282,37 +383,10 @@ pub fn Strata.compare(self, a: Size, b: Size) -> Order {
   }
 }
 
-fn Strata.trusted_chain(self, lower: Size, upper: Size) -> List<Size>? {
-  require lower < @count() and upper < @count() and lower != upper
-  claim if result is some(found) { connects(@recorded.all, found, lower, upper) }
-  claim if result is some(found) { is_chain(@trusted.all, found) }
-  claim every chain: List<Size> {
-    if connects(@trusted.all, chain, lower, upper) { result is not none }
-  }
-
-  claim every back: List<Size> {
-    if result is not none {
-      not connects(@recorded.all, back, upper, lower)
-        and not connects(@trusted.all, back, upper, lower)
-    }
-  }
-
-  found = try @trusted.chain(lower, upper)
-  prove every back: List<Size> { not connects(@recorded.all, back, upper, lower) } by {
-    trusted_is_uncontradicted(self, found, back)
-  }
-
-  found
-}
-
-// If trusted relations lead up from one context to another, then no records at all lead back.
-pub proof fn trusted_is_uncontradicted(strata: Strata, up: [Size], back: [Size]) {
-  require is_chain(strata.trusted.all, up) and up.size > 1
-  claim not connects(strata.recorded.all, back, up[up.size - 1], up[0])
-
-  // The level rises on the way up, so it would have to fall on the way back.
-  levels_along(strata.levels, strata.trusted.all, up)
-  if connects(strata.recorded.all, back, up[up.size - 1], up[0]) {
-    levels_along(strata.levels, strata.recorded.all, back)
-  }
+// A loop through two contexts that disputed "same as" steps join, which lead `back` from b to a.
+// There and back by those alone wouldn't be a loop.
+fn Strata.loop_across(self, a: Size, b: Size, back: [Size]) -> List<Size> {
+  up = @rising_chain(a, b) else panic("they're in a loop")
+  down = @rising_chain(b, a) else panic("they're in a loop")
+  if up.size <= down.size { up + back[1..] } else { back.reversed() + down[1..] }
 }

@@ -10,7 +10,7 @@ import ./filter { Choice, Facet, Filter }
 import ./page { Page, Standing }
 import ./records { Source }
 import ./site { Site }
-import ./strata { Order }
+import ./strata { Order, Step }
 import ./years { Range }
 
 const max_dialog_rows = 12
