@@ -29,7 +29,7 @@ fn comparison_dialog(edit app: App, first: Size, second: Size, order: Order) {
   ui.dialog("comparison", "{a} and {b}", width: :fixed(60), () => {
     ui.text(verdict, style: heading)
     if chain.size > 1 {
-      relation_list(site.value, chain, :fixed(min(chain.size - 1, max_dialog_rows)))
+      step_list(site.value, chain, :fixed(min(chain.size - 1, max_dialog_rows)))
     }
 
     if ui.is_pressed(:escape, help: "close") or ui.is_pressed(:enter) { app.close_dialog() }

@@ -132,6 +132,15 @@ pub fn Dates.evidence(self, context: Size) -> Evidence? {
     }
   }
 
+  claim every source: Source {
+    if result is some(evidence)
+        and @records.has(source)
+        and @records.range_of(source).from == evidence.year
+        and @records.context_of(source) == context {
+      evidence.chain == [context]
+    }
+  }
+
   claim every at, find in @records.finds {
     if result is some(evidence) and evidence.source == :range(find.context) {
       find.made.from != evidence.year
@@ -143,6 +152,13 @@ pub fn Dates.evidence(self, context: Size) -> Evidence? {
   }
 
   clue = @clues[(try @search.visits[context]).start]
+
+  // The search gave the whole deposit to one clue, but a context's own comes first in a tie.
+  if @clues.first_where(other => other.context == context and other.year == clue.year)
+      is some(own) {
+    return Evidence { source: own.source, year: own.year, chain: [context] }
+  }
+
   chain = @search.chain_to(context) else panic("the search reached it")
   Evidence { source: clue.source, year: clue.year, chain }
 }

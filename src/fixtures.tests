@@ -64,3 +64,15 @@ pub fn hearth_dated(range: Str) -> Files {
   contexts = "context,trench,type,from,to\n1,A,floor,,\n2,A,hearth,{range}\n3,A,natural,,\n"
   Files { ..hearth_files(), contexts }
 }
+
+// Trench A has 1 above 2 above 3, which holds the only find, and trench B has 11 above 12 above 13.
+// These are the rows of same.csv.
+pub fn street_files(rows: Str = "2,12\n") -> Files {
+  Files {
+    contexts: "context,trench,type,from,to\n1,A,dump,,\n2,A,street,,\n3,A,fill,,\n"
+      + "11,B,floor,,\n12,B,street,,\n13,B,natural,,\n",
+    relations: "upper,lower\n1,2\n2,3\n11,12\n12,13\n",
+    finds: "find,context,kind,from,to\nP1,3,pottery,2600 BCE,2450 BCE\n",
+    same: "context,same_as\n{rows}",
+  }
+}

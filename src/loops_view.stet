@@ -20,7 +20,7 @@ fn loops_screen(edit app: App) {
     if ui.has_changed("tangle", "{tangle[0]}") { app.crossing_cursor = 0 }
     ui.component("loop {tangle[0]}", () => ui.column(width: :fill, () => {
       ui.panel("Loop", () => {
-        relation_list(site.value, found)
+        step_list(site.value, found)
         if not others.is_empty() { ui.text("Other loops cross this one.", style: muted) }
       })
 
@@ -46,24 +46,29 @@ fn crossing_panel(edit app: App, steps: [Step]) {
   })
 }
 
-// Lists a chain's relations from the top down, each with the line that records it.
-fn relation_list(site: Site, chain: [Size], height: ui.Length = :fill) {
-  ui.scroll_list("relations", chain.size - 1, height: height, step => {
-    step_row(site, :above(Link {
-      from: chain[chain.size - 2 - step],
-      to: chain[chain.size - 1 - step],
-    }))
+// Lists a chain's steps from the top down, each with the line that records it.
+fn step_list(site: Site, chain: [Size], height: ui.Length = :fill) {
+  ui.scroll_list("steps", chain.size - 1, height: height, row => {
+    step_row(site, site.step_of(link_at(chain, chain.size - 2 - row)))
   })
 }
 
 fn step_row(site: Site, step: Step) {
-  :above(link) = step else panic("the site has no other steps yet")
-  line = site.records.relations.get(link) else panic("only recorded relations are shown")
-  style = if site.strata.is_disputed(step) { warning } else { Style {} }
+  (link, words, file, found) = match step {
+    :above(link) => (link, " lies above ", records.relations_file, site.records.relations.get(link))
+    :same(link) =>
+      (link, " is the same as ", records.same_file, site.records.same.get(records.pair_of(link)))
+  }
+
+  line = found else panic("only recorded steps are shown")
   ui.row(gap: 1, () => {
-    numbers_label(numbers_of(site, [link.to, link.from], " lies above "), style)
-    ui.label("{records.relations_file}:{line}", style: muted, align: :right, width: :fill)
+    numbers_label(numbers_of(site, [link.to, link.from], words), step_style(site, step))
+    ui.label("{file}:{line}", style: muted, align: :right, width: :fill)
   })
+}
+
+fn step_style(site: Site, step: Step) -> Style {
+  if site.strata.is_disputed(step) { warning } else { Style {} }
 }
 
 // The line on a context's page. A long loop is cut short, and is listed in full by `loop_dialog`.
@@ -80,7 +85,7 @@ fn loop_dialog(edit app: App, found: [Size]) {
     "Loop through {numbers_of(app.site.value, found[..1], "")}",
     width: :fixed(60),
     () => {
-      relation_list(app.site.value, found, :fixed(min(found.size - 1, max_dialog_rows)))
+      step_list(app.site.value, found, :fixed(min(found.size - 1, max_dialog_rows)))
       if ui.is_pressed(:escape, help: "close") or ui.is_pressed(:enter) { app.close_dialog() }
       ui.key_help()
     },

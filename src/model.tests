@@ -124,12 +124,12 @@ pub fn Model.range_witness(self, spot: Size) -> Witness {
   Witness { thing: none, spot, from: @dig.layers[spot].from }
 }
 
-// The things and ranges in a layer or below it that tie for the latest date. A range gives way to
+// The things and ranges in a deposit or below it that tie for the latest date. A range gives way to
 // a thing in its own layer.
 fn Model.latest(self, reach: Reach, spot: Size) -> List<Witness> {
   all = List.filled_by(@dig.things.size, at => @thing_witness(at))
     + @spots().map(other => @range_witness(other))
-  beneath = all.filter(witness => witness.spot == spot or reach.leads_up(witness.spot, spot))
+  beneath = all.filter(witness => reach.leads(witness.spot, spot))
   latest = beneath.filter_map(witness => witness.from).max() else return []
   tied = beneath.filter(witness => witness.from == latest)
   tied.filter(witness => {
@@ -139,9 +139,11 @@ fn Model.latest(self, reach: Reach, spot: Size) -> List<Witness> {
 
 pub fn Model.earliest(self, spot: Size) -> Int? { (try @latest(@trusted, spot).first()).from }
 
-// What may be cited for a layer's date: the latest, unless another of them lies above.
+// What may be cited for a layer's date: the latest, unless another lies above or is its own.
 pub fn Model.citable(self, spot: Size) -> List<Witness> {
   tied = @latest(@trusted, spot)
+  own = tied.filter(witness => witness.spot == spot)
+  if not own.is_empty() { return own }
   tied.filter(witness => not tied.any(other => @trusted.leads_up(witness.spot, other.spot)))
 }
 

@@ -1,5 +1,5 @@
 // What a context's page has on it. It's worked out once, when the page is opened.
-import ./chains { Search, leads_to }
+import ./chains { Search }
 import ./dating { Evidence }
 import ./records { Find, Source }
 import ./site { Site }
@@ -118,7 +118,7 @@ pub fn Page.new(site: Site, context: Size, shows_all: Bool) -> Page {
 pub fn is_residual(find: Find, earliest: Year?) -> Bool { find.made.ends_before(earliest) }
 
 pub spec fn is_before(site: Site, lower: Size, upper: Size) -> Bool {
-  lower != upper and leads_to(site.strata.trusted.all, lower, upper)
+  site.strata.is_before(lower, upper)
 }
 
 fn later_rows(site: Site, context: Size) -> List<Row> {
@@ -133,7 +133,7 @@ fn later_rows(site: Site, context: Size) -> List<Row> {
     }
   }
 
-  rows_of(site, site.strata.search_up(context), :directly_later, :later)
+  rows_of(site, context, site.strata.search_up(context), :directly_later, :later)
 }
 
 fn earlier_rows(site: Site, context: Size) -> List<Row> {
@@ -148,25 +148,36 @@ fn earlier_rows(site: Site, context: Size) -> List<Row> {
     }
   }
 
-  rows_of(site, site.strata.search_down(context), :directly_earlier, :earlier)
+  rows_of(site, context, site.strata.search_down(context), :directly_earlier, :earlier)
 }
 
-// Sorts by height, so that no context is listed above one that must be later than it.
-fn rows_of(site: Site, search: Search, direct: Standing, indirect: Standing) -> List<Row> {
+// Leaves out the context's own deposit, which is at its own height. Sorts by height, so that no
+// context is listed above one that must be later than it.
+fn rows_of(
+  site: Site,
+  context: Size,
+  search: Search,
+  direct: Standing,
+  indirect: Standing,
+) -> List<Row> {
   claim every row in result {
-    (row.standing == direct or row.standing == indirect) and search.went_to(row.context)
+    (row.standing == direct or row.standing == indirect)
+      and search.went_to(row.context)
+      and site.strata.height(row.context) != site.strata.height(context)
   }
 
   claim every other in 0..search.visits.size {
-    if search.went_to(other) {
+    if search.went_to(other) and site.strata.height(other) != site.strata.height(context) {
       any row in result { row.context == other }
     }
   }
 
   var rows = List<Row>()
-  for context, visit in search.visits {
-    if visit?.steps is some(steps) and steps > 0 {
-      rows.push(Row { context, standing: if steps == 1 { direct } else { indirect } })
+  for other, visit in search.visits {
+    if visit?.steps is some(steps)
+        and steps > 0
+        and site.strata.height(other) != site.strata.height(context) {
+      rows.push(Row { context: other, standing: if steps == 1 { direct } else { indirect } })
     }
   }
 

@@ -140,8 +140,16 @@ fn evidence_panel(edit app: App, evidence: Evidence) {
   chain = evidence.chain
   ui.panel("Chain of evidence", width: :fill, () => {
     app.evidence_cursor = ui.list("evidence", chain.size, app.evidence_cursor, step => {
-      name = name_of(site.value, chain[chain.size - 1 - step])
-      ui.label(if step == 0 { name } else { "lies above {name}" })
+      at = chain.size - 1 - step
+      name = name_of(site.value, chain[at])
+      if step == 0 {
+        ui.label(name)
+      } else if site.step_of(link_at(chain, at)) is :above(_) {
+        ui.label("lies above {name}")
+      } else {
+        ui.text("is the same as {name}")  // This wraps, or a narrow screen would cut the number.
+      }
+
       if step == chain.size - 1 {
         ui.text(end_of_chain(site.value, evidence.source), style: dated)
       }

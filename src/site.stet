@@ -1,12 +1,12 @@
 // An excavation's records, with all that follows from them.
-import ./chains { connects, leads_to }
+import ./chains { Link, connects, leads_by, leads_to }
 import ./dating { Dates, Evidence }
 import ./ranking
 import ./records { Records, Source }
-import ./strata { Strata }
+import ./strata { Step, Strata }
 import ./years { Year }
 
-// `dates_if_trusting` also follows the disputed relations. It's only for saying what was left out.
+// `dates_if_trusting` also follows the disputed steps. It's only for saying what was left out.
 pub type Site {
   pub readonly records: Records,
   pub readonly strata: Strata,
@@ -15,6 +15,9 @@ pub type Site {
   dates_if_trusting: Dates,
 }
   claim @strata.relations == @records.relations.keys()
+  claim every link: Link {
+    @strata.same.all.has(link) == (@records.same.has(link) or @records.same.has(link.reversed()))
+  }
   claim @strata.count() == @records.contexts.size
   claim strata.are_tangles(@tangles, @strata.count(), @strata.recorded.all, @strata.relations)
   claim identical(@dates.records, @records) and @dates.search.links == @strata.trusted.all
@@ -26,7 +29,7 @@ pub type Site {
 pub fn Site.new(take records: Records) -> Site {
   claim identical(result.records, old records)
 
-  strata = Strata(records.contexts.size, records.relations.keys(), [])
+  strata = Strata(records.contexts.size, records.relations.keys(), records.same.keys())
   Site {
     dates: Dates(strata.trusted, records, strata.levels),
     dates_if_trusting: Dates(strata.recorded, records, strata.levels),
@@ -36,13 +39,19 @@ pub fn Site.new(take records: Records) -> Site {
   }
 }
 
+// How a link of a chain reads. If it's recorded both ways, then its "same as" is disputed.
+pub fn Site.step_of(self, link: Link) -> Step {
+  is_same = @records.same.has(records.pair_of(link)) and not @records.relations.has(link)
+  if is_same { :same(link) } else { :above(link) }
+}
+
 pub fn Site.has_dates(self) -> Bool { not @dates.is_empty() }
 
 // The earliest year in which the context could have formed, or none if nothing limits it.
 pub fn Site.earliest(self, context: Size) -> Year? {
   require context < @records.contexts.size
 
-  // A datable find or range limits its own layer and those above it.
+  // A datable find or range limits its own deposit and all above it.
   claim every source: Source {
     every chain: List<Size> {
       if @records.has(source)
@@ -67,39 +76,42 @@ pub fn Site.evidence(self, context: Size) -> Evidence? {
     @records.has(evidence.source)
       and @records.range_of(evidence.source).from == evidence.year
       and connects(
-        @records.relations.keys(),
+        @strata.recorded.all,
         evidence.chain,
         @records.context_of(evidence.source),
         context,
       )
   }
 
-  // No step is a disputed relation.
+  // No step is disputed.
   claim if result is some(evidence) { chains.is_chain(@strata.trusted.all, evidence.chain) }
 
-  // The harm: no layer is dated by anything that any records, disputed or not, put above it.
-  claim every back: List<Size> {
-    if result is some(evidence) and @records.context_of(evidence.source) != context {
-      not connects(@records.relations.keys(), back, context, @records.context_of(evidence.source))
+  // The harm: no layer is dated by anything that the records put above it, even by disputed
+  // relations, unless that takes a disputed "same as".
+  claim if result is some(evidence) and @records.context_of(evidence.source) != context {
+    not leads_by(@strata.firm(), @strata.relations, context, @records.context_of(evidence.source))
+  }
+
+  // Of sources that tie, the one that's cited is never known to lie below another.
+  claim every source: Source {
+    every onward: List<Size> {
+      if result is some(cited)
+          and @records.has(source)
+          and @records.range_of(source).from == cited.year
+          and connects(@strata.trusted.all, onward, @records.context_of(source), context) {
+        not @strata.is_before(cited.chain[0], onward[0])
+      }
     }
   }
 
-  // Of sources that tie, the one that's cited is never known to lie below another. So one in the
-  // context itself always wins.
+  // And one in the context itself always wins, even over the rest of its deposit.
   claim every source: Source {
-    every onward: List<Size> {
-      every between: List<Size> {
-        if result is some(cited)
-            and @records.has(source)
-            and @records.range_of(source).from == cited.year
-            and connects(@strata.trusted.all, onward, @records.context_of(source), context)
-            and connects(@strata.trusted.all, between, cited.chain[0], onward[0]) {
-          between.size == 1
-        }
-      }
+    if result is some(cited)
+        and @records.has(source)
+        and @records.range_of(source).from == cited.year
+        and @records.context_of(source) == context {
+      cited.chain == [context]
     }
-  } by {
-    ranking.levels_along(@strata.levels, @strata.trusted.all, between)
   }
 
   // A range is never cited in place of a find with its date in the same context.
@@ -113,7 +125,7 @@ pub fn Site.evidence(self, context: Size) -> Evidence? {
 }
 
 // Returns the latest find or range that would have made this context's date later, if it didn't
-// take a disputed relation to reach it.
+// take a disputed step to reach it.
 pub fn Site.uncounted(self, context: Size) -> Source? {
   require context < @records.contexts.size
 
@@ -121,14 +133,14 @@ pub fn Site.uncounted(self, context: Size) -> Source? {
   claim if result is some(named) {
     @records.has(named)
       and is_later(@records.range_of(named).from, @earliest(context))
-      and leads_to(@records.relations.keys(), @records.context_of(named), context)
+      and leads_to(@strata.recorded.all, @records.context_of(named), context)
   }
 
   // The harm: nothing that any records put below the context is later than all that the page says.
   claim every source: Source {
     every chain: List<Size> {
       if @records.has(source)
-          and connects(@records.relations.keys(), chain, @records.context_of(source), context)
+          and connects(@strata.recorded.all, chain, @records.context_of(source), context)
           and is_later(@records.range_of(source).from, @earliest(context)) {
         result is some(named)
           and not is_later(@records.range_of(source).from, @records.range_of(named).from)

@@ -1,5 +1,5 @@
 import ./fixtures { small_site }
-import ./digs { Buried, Pair, Sketch }
+import ./digs { Buried, Dig, Pair, Sketch }
 import ./model { Model, Witness }
 
 // 0 is at the bottom, and 3 at the top.
@@ -38,6 +38,25 @@ test "of the finds that a loop holds back, the latest is named" {
   expect site.uncounted(1) == :find(1)
 }
 
+test "no same-as, right or wrong, loses an order or makes a date earlier" (
+  sketch: Sketch,
+  choice: u8,
+) {
+  for dig in sketch.tied_digs() {
+    (tied, alone) = (fixtures.site_of(dig), fixtures.site_of(Dig { ..dig, twins: [] }))
+    here = choice % dig.layers.size
+    for other in 0..dig.layers.size {
+      if alone.earliest(other) is some(year) {
+        expect tied.earliest(other) is some(limit) and limit >= year
+      }
+
+      if alone.strata.compare(here, other) is :earlier(_) {
+        expect tied.strata.compare(here, other) is :earlier(_)
+      }
+    }
+  }
+}
+
 fn witness_of(expected: Model, source: Source) -> Witness {
   match source {
     :find(at) => expected.thing_witness(at)
@@ -46,7 +65,7 @@ fn witness_of(expected: Model, source: Source) -> Witness {
 }
 
 test "the dates, and what is named for them, agree with the model" (sketch: Sketch) {
-  for dig in sketch.digs() {
+  for dig in sketch.digs() + sketch.tied_digs() {
     (site, expected) = (fixtures.site_of(dig), Model(dig))
     for spot in expected.spots() {
       expect site.earliest(spot).map(year => Int(year)) == expected.earliest(spot)

@@ -102,7 +102,8 @@ pub spec fn Strata.are_one_deposit(self, a: Size, b: Size) -> Bool {
 // Every step but the disputed "same as" ones.
 pub spec fn Strata.firm(self) -> [Link] { @relations + @trusted.all }
 
-// For sorting only. A context is higher than all that must be earlier than it.
+// A context is higher than all that must be earlier than it, and level with the rest of its
+// deposit. Between two that no trusted chain joins, this is for sorting only.
 pub fn Strata.height(self, context: Size) -> Size { @levels[context] }
 
 // The disputed relations in which this context is the upper or the lower one.

@@ -57,6 +57,9 @@ fn numbers_label(numbers: Str, style: Style = Style {}) {
   ui.label(numbers, style: style, width: :fixed(numbers.size))
 }
 
+// The link that leaves this position of a chain.
+fn link_at(chain: [Size], at: Size) -> Link { Link { from: chain[at], to: chain[at + 1] } }
+
 // A context's number and type, as in "104 floor".
 fn name_of(site: Site, context: Size) -> Text {
   record = site.records.contexts[context]

@@ -394,3 +394,76 @@ test "the whole record scrolls by the page, to its ends and by the wheel" {
   expect shows(frame_of(state, ["\ri", there]).text(), ["Whole record", "sets the date"])
   expect frame_of(state, ["\ri", there, back]).text() == opened
 }
+
+// The earliest date of each context in the list.
+fn dates_in(screen: Str) -> List<Text> {
+  rows = screen.lines().map(line => line.words().map(word => Text(word)))
+  rows
+    .filter(words => words.size > 3 and words[1] is "A" | "B" | "C")
+    .map(words => "{words[0]} {words[3..].join(" ")}")
+}
+
+test "a find dates the street in both trenches, and all above either" {
+  files = fixtures.street_files(each("2,12\n", "12,2\n"))
+  trench_b: List<Text> = ["11 2600 BCE", "12 2600 BCE", "13 -"]
+  expect dates_in(screen_of(files, "")) == ["1 2600 BCE", "2 2600 BCE", "3 2600 BCE"] + trench_b
+  expect dates_in(screen_of(files, "t{down}{down}\r")) == trench_b
+  expect screens.panel(screen_of(files, "g11\r"), "Chain of evidence") == [
+    "11 floor",
+    "lies above 12 street",
+    "is the same as 2 street",
+    "lies above 3 fill",
+    "holds pottery P1, 2600–2450 BCE",
+  ]
+}
+
+test "with no rows in same.csv, or no such file, each trench is dated alone" {
+  var files = fixtures.street_files("")
+  if each(false, true) { files.same = none }
+  expect dates_in(screen_of(files, ""))[2..] == ["3 2600 BCE", "11 -", "12 -", "13 -"]
+}
+
+test "a comparison crosses between trenches, and only a lies-above gives an order" {
+  files = fixtures.street_files(each("2,12\n", "12,2\n"))
+  expect screens.panel(screen_of(files, "g11\rc3\r"), "11 and 3")[..4] == [
+    "11 must be later than 3.",
+    "11 lies above 12 relations.csv:4",
+    "12 is the same as 2 same.csv:2",
+    "2 lies above 3 relations.csv:3",
+  ]
+  expect screens.panel(screen_of(files, "g2\rc12\r"), "2 and 12")[..2]
+    == ["2 and 12 are the same deposit.", "2 is the same as 12 same.csv:2"]
+  expect shows(screen_of(files, each("g1\rc11\r", "g3\rc13\r")), ["No chain", "unknown."])
+}
+
+fn with_finds(files: records.Files, rows: Str) -> records.Files {
+  records.Files { ..files, finds: files.finds.map(finds => finds + rows) }
+}
+
+test "a deposit shares its date, but each context keeps its own finds and range" {
+  var files = with_finds(
+    fixtures.street_files(),
+    "SF1,12,seal,2200 BCE,1900 BCE\nB1,2,bead,2600 BCE,2450 BCE\n",
+  )
+  files.contexts = files.contexts.replace("\n2,A,street,,", "\n2,A,street,2500 BCE,2300 BCE")
+  expect dates_in(screen_of(files, ""))
+    == ["1 2200 BCE", "2 2200 BCE", "3 2600 BCE", "11 2200 BCE", "12 2200 BCE", "13 -"]
+  for number in [1, 2, 11, 12] {
+    expect shows(screen_of(files, "g{number}\r"), ["set by seal SF1"])
+  }
+
+  expect screens.panel(screen_of(files, "g2\r"), "Finds: 1") == ["bead B1, 2600–2450 BCE residual"]
+  expect shows(screen_of(files, "g2\r"), ["Recorded range: 2500–2300 BCE", "range conflicts"])
+  expect not screen_of(files, "g12\r").contains("range")
+  expect dates_in(screen_of(files, "f\x1b[F\r")) == ["12 2200 BCE"]
+
+  files = with_finds(files, "SF2,2,seal,2200 BCE,1900 BCE\n")
+  expect shows(screen_of(files, "g2\r"), ["set by seal SF2"])
+  expect shows(screen_of(files, "g12\r"), ["set by seal SF1"])
+}
+
+test "a context's own range wins a tie with a find elsewhere in its deposit" {
+  var files = with_finds(fixtures.street_files(), "SF1,12,seal,2200 BCE,1900 BCE\n")
+  files.contexts = files.contexts.replace("\n2,A,street,,", "\n2,A,street,2200 BCE,")
+  expect shows(screen_of(files, "g2\r"), ["set by the range recorded for 2"])
+}
