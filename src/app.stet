@@ -4,7 +4,7 @@ import ./filter { Choice, Facet, Filter }
 import ./page { Page, Standing }
 import ./records
 import ./site { Site }
-import ./strata { Order }
+import ./strata { Order, Step }
 
 pub table Purpose | title: Str {
   go_to           | "Go to"
@@ -13,7 +13,7 @@ pub table Purpose | title: Str {
 
 pub type Dialog =
   | menu(Facet, List<Choice>)
-  | one_loop(List<Size>)
+  | one_loop(List<Size>, Step?)  // with the step that it was opened for
   | number(Purpose)
   | comparison(Size, Size, Order)
   | record
@@ -31,7 +31,7 @@ pub type App {
   pub cursor: Size = 0,    // in the page's rows
   pub evidence_cursor: Size = 0,
   pub tangle_cursor: Size = 0,
-  pub crossing_cursor: Size = 0,  // in the relations that a tangle's loop leaves out
+  pub crossing_cursor: Size = 0,  // in the steps that a tangle's loop leaves out
   pub dialog_cursor: Size = 0,
   pub typed: Text = "",
   pub notice: Text = "",
@@ -101,7 +101,9 @@ pub fn App.open_loops(edit self) {
   }
 }
 
-pub fn App.open_loop(edit self, found: [Size]) { @dialog = Frozen.of(Dialog.one_loop(found)) }
+pub fn App.open_loop(edit self, found: [Size], along: Step? = none) {
+  @dialog = Frozen.of(Dialog.one_loop(found, along))
+}
 
 pub fn App.open_record(edit self) { @dialog = Frozen.of(Dialog.record) }
 

@@ -4,9 +4,7 @@ part of view
 fn loops_screen(edit app: App) {
   site = copy app.site
   ui.label("Contradictions: {site.tangles.size}", style: warning)
-  ui.text(
-    "A context can't lie above itself, so a relation in each loop is wrong. Until it's mended, the loop's relations order nothing and carry no dates."
-  )
+  ui.text(what_is_set_aside(site.value))
   ui.row(() => {
     ui.panel("Contexts caught", width: :percent(35), () => {
       app.tangle_cursor = ui.list("tangles", site.tangles.size, app.tangle_cursor, at => {
@@ -32,6 +30,14 @@ fn loops_screen(edit app: App) {
   if ui.is_pressed(:escape, help: "close") or ui.is_pressed(:char('b')) { app.close_loops() }
 }
 
+fn what_is_set_aside(site: Site) -> Str {
+  if site.records.same.is_empty() {
+    "A context can't lie above itself, so a relation in each loop is wrong. Until it's mended, the loop's relations order nothing and carry no dates."
+  } else {
+    `A context can't lie above itself, so a step in each loop is wrong. Until it's mended, the red steps order nothing and carry no dates: every "same as" in a loop, and any loop of "lies above" alone. The rest are still trusted.`
+  }
+}
+
 fn crossing_panel(edit app: App, steps: [Step]) {
   site = copy app.site
   ui.panel("In other loops", () => {
@@ -40,16 +46,23 @@ fn crossing_panel(edit app: App, steps: [Step]) {
     })
 
     if ui.is_pressed(:enter, help: "its loop") {
-      found = site.strata.loop_along(steps[app.crossing_cursor])
-      app.open_loop(found else panic("each step of a tangle is in a loop"))
+      step = steps[app.crossing_cursor]
+      found = site.strata.loop_along(step) else panic("each step of a tangle is in a loop")
+      app.open_loop(found, step)
     }
   })
 }
 
-// Lists a chain's steps from the top down, each with the line that records it.
-fn step_list(site: Site, chain: [Size], height: ui.Length = :fill) {
+// Lists a chain's steps from the top down, each with the line that records it. A loop that
+// was found `along` a "same as" begins with it, even if a relation joins the same two contexts.
+fn step_list(site: Site, chain: [Size], height: ui.Length = :fill, along: Step? = none) {
   ui.scroll_list("steps", chain.size - 1, height: height, row => {
-    step_row(site, site.step_of(link_at(chain, chain.size - 2 - row)))
+    at = chain.size - 2 - row
+    link = link_at(chain, at)
+    step_row(
+      site,
+      if at == 0 and along is some(:same(_)) { :same(link) } else { site.step_of(link) },
+    )
   })
 }
 
@@ -72,20 +85,29 @@ fn step_style(site: Site, step: Step) -> Style {
 }
 
 // The line on a context's page. A long loop is cut short, and is listed in full by `loop_dialog`.
+// Each step's words have its color.
 fn loop_warning(site: Site, found: [Size]) {
-  ui.label(
-    "In a loop (l lists it): {numbers_of(site, found.reversed(), " above ")}",
-    style: warning,
-  )
+  var runs: List<Run> = [
+    Run { text: "In a loop (l lists it): {numbers_of(site, found[..1], "")}", style: warning },
+  ]
+  for at in reverse 0..found.size - 1 {
+    step = site.step_of(link_at(found, at))
+    style = step_style(site, step)
+    if style != runs[runs.size - 1].style { runs.push(Run { text: "", style }) }
+    words = if step is :above(_) { "above" } else { "same as" }
+    runs[runs.size - 1].text.add(" {words} {site.records.contexts[found[at]].number}")
+  }
+
+  ui.styled_text(runs, wraps: false)
 }
 
-fn loop_dialog(edit app: App, found: [Size]) {
+fn loop_dialog(edit app: App, found: [Size], along: Step?) {
   ui.dialog(
     "loop",
     "Loop through {numbers_of(app.site.value, found[..1], "")}",
     width: :fixed(60),
     () => {
-      step_list(app.site.value, found, :fixed(min(found.size - 1, max_dialog_rows)))
+      step_list(app.site.value, found, :fixed(min(found.size - 1, max_dialog_rows)), along)
       if ui.is_pressed(:escape, help: "close") or ui.is_pressed(:enter) { app.close_dialog() }
       ui.key_help()
     },

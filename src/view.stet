@@ -45,7 +45,7 @@ pub fn show(edit app: App) {
   dialog = copy app.dialog else return
   match dialog.value {
     :menu(facet, choices) => filter_dialog(edit app, facet, choices)
-    :one_loop(found) => loop_dialog(edit app, found)
+    :one_loop(found, along) => loop_dialog(edit app, found, along)
     :number(purpose) => number_dialog(edit app, purpose)
     :comparison(first, second, order) => comparison_dialog(edit app, first, second, order)
     :record => record_overlay(edit app)

@@ -204,8 +204,8 @@ test "a comparison says when a loop is in the way" {
   expect shows(page_after(300, ["c305\r"]), ["300 and 305 are connected only through a loop"])
 }
 
-fn red_text(keys: Str) -> Text {
-  rows = frame_of(App(fixtures.example_site()), [keys]).runs()
+fn red_text(keys: Str, site: Site = fixtures.example_site()) -> Text {
+  rows = frame_of(App(site), [keys]).runs()
   red = rows.flat_map(runs => runs.filter(run => run.style.color is :red))
   red.map(run => run.text).join(" ").words().list().join(" ")
 }
@@ -466,4 +466,63 @@ test "a context's own range wins a tie with a find elsewhere in its deposit" {
   var files = with_finds(fixtures.street_files(), "SF1,12,seal,2200 BCE,1900 BCE\n")
   files.contexts = files.contexts.replace("\n2,A,street,,", "\n2,A,street,2200 BCE,")
   expect shows(screen_of(files, "g2\r"), ["set by the range recorded for 2"])
+}
+
+fn red_on(files: records.Files, keys: Str) -> Text {
+  red_text(keys, Site(records.Records.read(files)))
+}
+
+test "a wrong same-as is shown in its loop, where only the same-as steps are red" {
+  files = fixtures.street_files("2,12\n3,11\n")
+  screen = screen_of(files, "l")
+  expect shows(screen, ["Contradictions: 1", `every "same as" in a loop`, "still trusted."])
+  expect screens.panel(screen, "Contexts caught") == ["2, 3, 11, 12"]
+  expect screens.panel(screen, "Loop") == [
+    "2 lies above 3 relations.csv:3",
+    "3 is the same as 11 same.csv:3",
+    "11 lies above 12 relations.csv:4",
+    "12 is the same as 2 same.csv:2",
+  ]
+  expect red_on(files, "l") == "Contradictions: 1 3 is the same as 11 12 is the same as 2"
+  expect shows(screen_of(files, "g2\r"), ["2 above 3 same as 11 above 12 same as 2"])
+  expect red_on(files, "g2\r").starts_with("In a loop (l lists it): 2 same as 11 same as 2")
+}
+
+test "a wrong same-as leaves both trenches as they'd be alone" {
+  files = fixtures.street_files("2,12\n3,11\n")
+  expect dates_in(screen_of(files, ""))
+    == ["1 2600 BCE", "2 2600 BCE", "3 2600 BCE", "11 -", "12 -", "13 -"]
+  expect shows(screen_of(files, "g2\rc3\r"), ["2 must be later than 3."])
+  expect screen_of(files, "g2\rd").starts_with("Context 3 fill")
+  expect [1, 2, 3, 11, 12, 13].filter(number => {
+    shows(screen_of(files, "g{number}\r"), ["Not counted", "pottery P1"])
+  }) == [11, 12]
+
+  expect shows(screen_of(files, "g1\rc13\r"), ["1 and 13 are connected only through", "in doubt."])
+}
+
+test "a same-as within one sequence doesn't carry a date down it" {
+  files = with_finds(fixtures.street_files("1,3\n"), "SF3,1,coin,150 CE,200 CE\n")
+  expect screens.panel(screen_of(files, "l"), "Contexts caught") == ["1, 2, 3"]
+  expect dates_in(screen_of(files, ""))[..3] == ["1 150 CE", "2 2600 BCE", "3 2600 BCE"]
+  expect shows(screen_of(files, each("g2\r", "g3\r")), ["Not counted", "coin SF3"])
+  expect shows(screen_of(files, "g1\rc3\r"), ["1 must be later than 3."])
+}
+
+test "a loop of relations disputes a same-as that touches it" {
+  var files = fixtures.street_files()
+  files.relations.add("13,12\n")
+  expect screens.panel(screen_of(files, "l"), "Contexts caught") == ["2, 12, 13"]
+  expect red_on(files, "l")
+    == "Contradictions: 1 2 is the same as 12 12 lies above 13 13 lies above 12 12 is the same as 2"
+  expect shows(screen_of(files, "g2\r"), ["Earliest date: 2600 BCE"])
+  expect shows(screen_of(files, "g11\r"), ["Earliest date: unknown.", "Not counted", "pottery P1"])
+}
+
+test "a same-as opens a loop of its own, even where relations run both ways beside it" {
+  var files = fixtures.street_files("1,2\n")
+  files.relations.add("2,1\n")
+  expect screens.panel(screen_of(files, "l"), "In other loops") == ["2 is the same as 1 same.csv:2"]
+  expect screens.panel(screen_of(files, "l\t\t\r"), "Loop through 1")[..2]
+    == ["1 lies above 2 relations.csv:2", "2 is the same as 1 same.csv:2"]
 }
