@@ -121,23 +121,26 @@ fn App.show_page(edit self, context: Size) {
   @page = Frozen.of(opened)
 }
 
-pub table Direction | standing: Standing | word: Str {
-  up                | :directly_later    | "above"
-  down              | :directly_earlier  | "below"
+pub table Direction | standing: Standing | after_none: Str  | after_several: Str {
+  up                | :directly_later    | "lie above"      | "lie directly above"
+  down              | :directly_earlier  | "lie below"      | "lie directly below"
+  across            | :same              | "be the same as" | "are the same as"
 }
 
-// Opens the context that's directly later or earlier. If there are several, the researcher chooses.
+// Opens the context that's directly later, directly earlier or the same. If there are several, the
+// researcher chooses.
 pub fn App.walk(edit self, direction: Direction) {
   current = @page else return
   number = @site.records.contexts[current.context].number
   choices = current.rows.filter(row => row.standing == direction.standing)
   match choices {
-    [] => @notice = "Nothing is known to lie {direction.word} {number}."
+    [] => @notice = "Nothing is known to {direction.after_none} {number}."
     [only] => @open(only.context)
     else => {
       nearest = if direction is :up { choices[choices.size - 1] } else { choices[0] }
       @cursor = current.rows.find(nearest) else panic("it's one of the rows")
-      @notice = "{choices.size} contexts lie directly {direction.word} {number}. Choose one and press Enter."
+      @notice =
+        "{choices.size} contexts {direction.after_several} {number}. Choose one and press Enter."
     }
   }
 }

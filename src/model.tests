@@ -79,6 +79,14 @@ pub fn Model.new(dig: Dig) -> Model {
 
 pub fn Model.spots(self) -> List<Size> { List.filled_by(@dig.layers.size, at => Size(at)) }
 
+pub fn Model.rest_of_deposit(self, spot: Size) -> List<Size> {
+  @spots().filter(other => other != spot and @deposits.leads(spot, other))
+}
+
+pub fn Model.is_disputed_pair(self, a: Size, b: Size) -> Bool {
+  @recorded.twins.has((a, b)) and not @trusted.twins.has((a, b))
+}
+
 // The groups of layers that are each above the others, by their lowest numbers.
 pub fn Model.tangles(self) -> List<List<Size>> {
   var tangles = List<List<Size>>()

@@ -11,6 +11,8 @@ pub table Standing | is_disputed: Bool {
   directly_later   | false
   disputed_later   | true
   itself           | false
+  same             | false
+  disputed_same    | true
   disputed_earlier | true
   directly_earlier | false
   earlier          | false
@@ -24,6 +26,7 @@ pub data Page {
   own_row: Size,
   later_count: Size,
   earlier_count: Size,
+  same: List<Size>,  // the rest of its deposit
   evidence: Evidence?,
   uncounted: Source?,
   has_conflict: Bool,  // between the context's own range and its earliest date
@@ -32,7 +35,7 @@ pub data Page {
 }
 
 // Lists the contexts that are directly above and below, or with `shows_all`, every context that
-// must be later or earlier.
+// must be later or earlier. Either way it lists the rest of the deposit.
 pub fn Page.new(site: Site, context: Size, shows_all: Bool) -> Page {
   require context < site.records.contexts.size
 
@@ -40,6 +43,7 @@ pub fn Page.new(site: Site, context: Size, shows_all: Bool) -> Page {
   claim result.context == context and result.evidence == site.evidence(context)
   claim result.uncounted == site.uncounted(context)
   claim result.has_conflict == site.has_conflict(context)
+  claim result.same == site.strata.rest_of_deposit(context)
   claim result.own_loop == site.strata.loop_through(context)
 
   claim every row in result.rows {
@@ -66,6 +70,10 @@ pub fn Page.new(site: Site, context: Size, shows_all: Bool) -> Page {
     }
   }
 
+  claim every other in 0..site.records.contexts.size {
+    result.rows.has(Row { context: other, standing: :same }) == result.same.has(other)
+  }
+
   (later, earlier) = (later_rows(site, context), earlier_rows(site, context))
   disputed = site.strata.disputed_at(context)
 
@@ -82,6 +90,10 @@ pub fn Page.new(site: Site, context: Size, shows_all: Bool) -> Page {
 
   own_row = rows.size
   rows.push(Row { context, standing: :itself })
+  same = site.strata.rest_of_deposit(context)
+  rows += same.map(other => Row { context: other, standing: :same })
+  rows += site.strata.disputed_same_as(context)
+    .map(other => Row { context: other, standing: :disputed_same })
   for link in disputed {
     // Rows are only added, so no later one is lost.
     invariant if shows_all {
@@ -106,6 +118,7 @@ pub fn Page.new(site: Site, context: Size, shows_all: Bool) -> Page {
     own_row,
     later_count: later.size,
     earlier_count: earlier.size,
+    same,
     evidence: site.evidence(context),
     uncounted: site.uncounted(context),
     has_conflict: site.has_conflict(context),

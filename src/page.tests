@@ -26,8 +26,14 @@ test "a page lists what the model does" (sketch: Sketch, choice: u8, shows_all: 
       .filter(other => recorded.has(here, other) and not trusted.has(here, other))
     expect listed(page, :disputed_earlier) == expected.spots()
       .filter(other => recorded.has(other, here) and not trusted.has(other, here))
-    for at, row in page.rows {
-      expect not page.rows[at..].any(below => trusted.leads_up(row.context, below.context))
+    expect listed(page, :same) == expected.rest_of_deposit(here)
+    expect listed(page, :disputed_same)
+      == expected.spots().filter(other => expected.is_disputed_pair(here, other))
+
+    // A disputed "same as" is listed beside the page's own context, wherever the other belongs.
+    placed = page.rows.filter(row => row.standing is not :disputed_same)
+    for at, row in placed {
+      expect not placed[at..].any(below => trusted.leads_up(row.context, below.context))
     }
 
     expect page.finds.map(at => dig.things[at]) == dig.things.filter(thing => thing.spot == here)

@@ -6,6 +6,8 @@ table standing_label(standing: Standing) -> Str {
   :directly_later   => "↑ above"
   :disputed_later   => "? above"
   :itself           => "● here"
+  :same             => "= same"
+  :disputed_same    => "? same"
   :disputed_earlier => "? below"
   :directly_earlier => "↓ below"
   :earlier          => "⇣ earlier"
@@ -37,6 +39,7 @@ fn page_screen(edit app: App, shown: Page) {
 
   if ui.is_pressed(:char('u'), help: "up") { walk(edit app, :up) }
   if ui.is_pressed(:char('d'), help: "down") { walk(edit app, :down) }
+  if ui.is_pressed(:char('s'), help: "same") { walk(edit app, :across) }
   if ui.is_pressed(:char('a'), help: if app.shows_all { "direct" } else { "all" }) {
     app.toggle_shows_all()
   }

@@ -6,13 +6,18 @@ part of view
 fn record_overlay(edit app: App) {
   site = copy app.site
   shown = copy app.page else panic("the record is only offered on a page")
-  count = shown.finds.size + 1
+  finds_row = shown.same.size + 1
+  count = finds_row + 1 + shown.finds.size
   ui.overlay(:center, width: :fill, height: :fill, () => ui.panel("Whole record", () => {
     ui.scroll_list("record", count, takes_focus: false, row => {
       if row == 0 {
         whole_context(site.value, shown.value)
+      } else if row < finds_row {
+        ui.text("Same as {name_of(site.value, shown.same[row - 1])}")
+      } else if row == finds_row {
+        ui.text("\nFinds: {shown.finds.size}", style: heading)
       } else {
-        whole_find(site.value, shown.value, shown.finds[row - 1])
+        whole_find(site.value, shown.value, shown.finds[row - finds_row - 1])
       }
     })
 
@@ -42,7 +47,6 @@ fn whole_context(site: Site, shown: Page) {
   if not record.kind.is_empty() { ui.text("Type: {record.kind}") }
   recorded_range(record.formed)
   if not record.description.is_empty() { ui.text(record.description) }
-  ui.text("\nFinds: {shown.finds.size}", style: heading)
 }
 
 fn whole_find(site: Site, shown: Page, at: Size) {

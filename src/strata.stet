@@ -113,6 +113,26 @@ pub fn Strata.disputed_at(self, context: Size) -> List<Link> {
   })
 }
 
+// The other contexts of this one's deposit, in order of position.
+pub fn Strata.rest_of_deposit(self, context: Size) -> List<Size> {
+  require context < @count()
+  claim every other in result { other < @count() }
+  claim every other in 0..@count() {
+    result.has(other) == (other != context and @are_one_deposit(context, other))
+  }
+
+  if @looped[context] { return [] }
+  search = @same.search([context])
+  List
+    .filled_by(@count(), at => Size(at))
+    .filter(other => other != context and search.visits[other] is not none)
+}
+
+// The contexts that a disputed "same as" pairs with this one, in order of position.
+pub fn Strata.disputed_same_as(self, context: Size) -> List<Size> {
+  if @looped[context] { @same.next[context].sorted() } else { [] }
+}
+
 pub fn Strata.is_disputed(self, step: Step) -> Bool {
   // A relation is disputed exactly when relations alone lead back from its upper context to its
   // lower, and every other relation is trusted.

@@ -526,3 +526,46 @@ test "a same-as opens a loop of its own, even where relations run both ways besi
   expect screens.panel(screen_of(files, "l\t\t\r"), "Loop through 1")[..2]
     == ["1 lies above 2 relations.csv:2", "2 is the same as 1 same.csv:2"]
 }
+
+// What each row of a page's sequence says before the context's type.
+fn sequence_in(screen: Str, counts: Str) -> List<Text> {
+  screens.panel(screen, "Sequence: {counts}")
+    .filter(row => not row.contains("compared") and not row.ends_with("only."))
+    .map(row => row.words().list()[..3].join(" "))
+}
+
+test "a page lists the rest of its deposit, and s goes there" {
+  files = fixtures.street_files(each("2,12\n", "12,2\n"))
+  expect sequence_in(screen_of(files, "g12\r"), "2 later, 2 earlier")
+    == ["↑ above 11", "● here 12", "= same 2", "↓ below 13"]
+  expect sequence_in(screen_of(files, "g12\ra"), "2 later, 2 earlier").sorted()
+    == ["= same 2", "↑ above 11", "↓ below 13", "⇡ later 1", "⇣ earlier 3", "● here 12"]
+  expect shows(screen_of(files, "g12\r"), ["d down s same"])
+  expect screen_of(files, "g12\rs").starts_with("Context 2 street")
+  expect screen_of(files, "g12\rsb") == screen_of(files, "g12\r")
+  expect shows(screen_of(files, "g11\rs"), ["Context 11", "Nothing is known to be the same as 11."])
+}
+
+test "same-as carries on, and each context of a deposit is listed once" {
+  var files = fixtures.street_files(each("2,12\n12,22\n", "2,12\n12,22\n22,2\n12,2\n"))
+  files.contexts.add("22,C,street,,\n")
+  expect dates_in(screen_of(files, "")).has("22 2600 BCE")
+  expect not shows(screen_of(files, ""), ["contradiction"])
+  expect sequence_in(screen_of(files, "g22\r"), "2 later, 2 earlier")
+    == ["● here 22", "= same 2", "= same 12"]
+  expect screens.record_rows(screen_of(files, "g22\ri")).filter(row => row.starts_with("Same"))
+    == ["Same as 2 street", "Same as 12 street"]
+  expect shows(screen_of(files, "g22\rs"), ["Context 22", "2 contexts are the same as 22."])
+  expect screen_of(files, "g22\rs\r").starts_with("Context 2 street")
+  expect screen_of(files, "g22\r\ts{down}\r").starts_with("Context 12 street")
+}
+
+test "a disputed same-as is listed in red, and Enter opens it though s doesn't" {
+  files = fixtures.street_files("2,12\n3,11\n")
+  expect sequence_in(screen_of(files, "g2\r"), "1 later, 1 earlier")
+    == ["↑ above 1", "● here 2", "? same 12", "↓ below 3"]
+  expect red_on(files, "g2\r").ends_with("same as 2 ? same 12 street -")
+  expect screen_of(files, "g2\rs").starts_with("Context 2 street")
+  expect screen_of(files, "g2\r{down}\r").starts_with("Context 12 street")
+  expect not shows(screen_of(files, "g2\ri"), ["Same as"])
+}
