@@ -1,10 +1,11 @@
 // Types into the browser on invented digs, from their files to the screen.
 import extra/term_ui as ui
+import extra/tui
 import ./app { App }
 import ./digs { Dig, Layer, Relation, Sketch, Thing }
 import ./fixtures
 import ./model { Model }
-import ./screens
+import ./screens { Listed }
 import ./view
 
 const up = "\x1b[A"
@@ -22,13 +23,17 @@ fn Browser.new(dig: Dig, size: (Int, Int) = screens.size) -> Browser {
 // Returns the screen after these keys.
 fn Browser.press(edit self, keys: Str) -> Text {
   @session.send_keys(keys)
+  @frame().text()
+}
+
+fn Browser.frame(edit self) -> tui.Frame {
   edit state = @app
-  @session.render((edit provider) => with ui.View = edit provider { view.show(edit state) }).text()
+  @session.render((edit provider) => with ui.View = edit provider { view.show(edit state) })
 }
 
 test "whatever is typed, the screen agrees with the model" (sketch: Sketch, choices: [u8; 16]) {
   set_time_limit(120s)
-  keys = ["\r", "\t", up, down, escape, "u", "d", "a", "b", "l", "t{down}", "f{down}", "x"]
+  keys = ["\r", "\t", up, down, escape, "u", "d", "s", "a", "b", "l", "t{down}", "f{down}", "x"]
   for dig in sketch.digs() {
     expected = Model(dig)
     var browser = Browser(dig)
@@ -52,23 +57,28 @@ test "whatever is typed, the screen agrees with the model" (sketch: Sketch, choi
   }
 }
 
-// Reads the relations in a dialog, scrolling to the end of a long chain, and closes it.
-fn Browser.read_chain(edit self, expected: Model, title: Str) -> List<Size> {
-  var visible = relations_in(@press(""), title)
+// Reads the steps in a dialog, scrolling to the end of a long chain, and closes it.
+fn Browser.read_steps(edit self, expected: Model, title: Str) -> List<Listed> {
+  var visible = step_rows(@press(""), title)
   var rows = copy visible
   loop {
-    scrolled = relations_in(@press(down), title)
+    scrolled = step_rows(@press(down), title)
     if scrolled == visible { break }
     rows.push(scrolled[scrolled.size - 1])
     visible = scrolled
   }
 
   _ = @press(escape)
-  screens.chain_in(expected, rows)
+  screens.steps_in(expected, rows)
 }
 
-fn relations_in(screen: Str, title: Str) -> List<Text> {
-  screens.panel(screen, title).filter(row => row.contains("lies above"))
+fn Browser.read_chain(edit self, expected: Model, title: Str) -> List<Size> {
+  screens.chain_of(@read_steps(expected, title))
+}
+
+fn step_rows(screen: Str, title: Str) -> List<Text> {
+  screens.panel(screen, title)
+    .filter(row => row.contains("lies above") or row.contains("is the same as"))
 }
 
 fn Browser.expect_comparison(edit self, expected: Model, here: Size, other: Size) {
@@ -85,8 +95,10 @@ fn Browser.expect_comparison(edit self, expected: Model, here: Size, other: Size
 
   title = "{a} and {b}"
   expect screens.panel(@press("g{a}\rc{b}\r"), title).join(" ").starts_with(verdict)
-  chain = @read_chain(expected, title)
-  expect expected.supports_verdict(chain, here, other)
+  steps = @read_steps(expected, title)
+  expect expected.supports_verdict(screens.chain_of(steps), here, other)
+  expect steps.any(step => step.is_disputed(expected))
+    == (expected.verdict(here, other) is :in_loop | :doubtful)
 }
 
 test "each kind of verdict is shown with a chain that bears it out" (sketch: Sketch, choice: u16) {
@@ -123,46 +135,75 @@ test "every contradiction is shown as a loop, and so is a context's own" (sketch
   }
 }
 
-fn steps_of(chain: [Size]) -> List<Relation> {
-  List.filled_by(chain.size - 1, at => Relation { lower: chain[at], upper: chain[at + 1] })
-}
-
 // Reads the loop in the dialog that's open, which has to be a shortest one for its lowest step.
-fn Browser.read_loop(edit self, expected: Model) -> List<Size> {
+// Returns that step.
+fn Browser.read_loop(edit self, expected: Model) -> Listed {
   title =
     @press("").cut_text("╭ Loop through ").1.map(rest => Text(rest)) else panic("no loop is shown")
   start = screens.spot_in(expected, title)
-  chain = @read_chain(expected, "Loop through {screens.number(expected, start)}")
-  expect expected.recorded.is_chain(chain, start, start)
-  expect chain.size == 2 or expected.recorded.steps[chain[1]][start] == chain.size - 2
-  chain
+  steps = @read_steps(expected, "Loop through {screens.number(expected, start)}")
+  (chain, lowest) = (screens.chain_of(steps), steps[steps.size - 1])
+  expect expected.recorded.is_chain(chain, start, start) and steps.any(step => not step.is_same)
+  rest = if lowest.is_same {
+    [expected.recorded.steps[chain[1]][start], expected.recorded.steps[start][chain[1]]]
+      .filter_map(count => count)
+      .min()
+  } else {
+    expected.recorded.ways[chain[1]][start]
+  }
+
+  expect rest == steps.size - 1
+  lowest
 }
 
-test "every disputed relation is listed once, and can be seen in a loop" (
+test "every step of a contradiction is listed once, and can be seen in a loop" (
   sketch: Sketch,
   choice: u8,
 ) {
   set_time_limit(120s)
   for dig in sketch.digs() {
     expected = Model(dig)
-    var browser = Browser(dig, (160, 160)), listed = List<Relation>()
+    var browser = Browser(dig, (160, 160)), listed = List<Listed>()
     for at, _ in expected.tangles() {
       screen = browser.press("l{home}{down.repeat(at)}")
-      others = relations_in(screen, "In other loops")
-        .flat_map(row => steps_of(screens.chain_in(expected, [row])))
-      listed += steps_of(screens.chain_in(expected, relations_in(screen, "Loop"))) + others
+      others = screens.steps_in(expected, step_rows(screen, "In other loops"))
+      in_loop = screens.steps_in(expected, step_rows(screen, "Loop"))
+      expect browser.red_steps(expected)
+        == (in_loop + others).filter(step => step.is_disputed(expected))
+
+      // A loop may take one "same as" both ways.
+      listed += Set.of(in_loop.map(step => step.key())).keys() + others.map(step => step.key())
       if not others.is_empty() {
         row = choice % others.size
         _ = browser.press("\t\t{home}{down.repeat(row)}\r")
-        expect steps_of(browser.read_loop(expected))[0] == others[row]
+        expect browser.read_loop(expected).key() == others[row].key()
       }
 
       _ = browser.press(escape)
     }
 
-    disputed = dig.relations.filter(pair => expected.recorded.leads_up(pair.upper, pair.lower))
-    expect Set.of(listed) == Set.of(disputed) and listed.size == Set.of(disputed).size
+    all = dig.relations.map(pair => Listed { lower: pair.lower, upper: pair.upper, is_same: false })
+      + dig.twins.map(row => Listed { lower: row.first, upper: row.second, is_same: true }.key())
+    caught = all.filter(step => {
+      expected.recorded.leads_up(step.lower, step.lower)
+        and expected.recorded.leads(step.upper, step.lower)
+    })
+
+    expect Set.of(listed) == Set.of(caught) and listed.size == Set.of(caught).size
   }
+}
+
+// The steps that are in red on the screen, from the top down.
+fn Browser.red_steps(edit self, expected: Model) -> List<Listed> {
+  var steps = List<Listed>()
+  for run in @frame().runs().flat_map(runs => runs) {
+    if run.style.color is not :red or run.text.starts_with("Contradictions") { continue }
+    (upper, lower) =
+      (screens.spot_in(expected, run.text), screens.spot_in(expected, run.text.cut(' ').1 else ""))
+    steps.push(Listed { lower, upper, is_same: run.text.contains("same") })
+  }
+
+  steps
 }
 
 test "a loop that's too long for its line is cut short there, and can be read in full" {
@@ -223,7 +264,7 @@ test "a filter shortens the list, and changes nothing on a page" (
   }
 }
 
-type Move = up | down | back | open_row(u8) | open_evidence(u8)
+type Move = up | down | across | back | open_row(u8) | open_evidence(u8)
 
 test "a walk goes where the relations and the chosen rows lead" (
   sketch: Sketch,
@@ -240,6 +281,7 @@ test "a walk goes where the relations and the chosen rows lead" (
       (keys, ways): (Text, List<Size>) = match move {
         :up => ("u", expected.spots().filter(other => expected.trusted.has(here, other)))
         :down => ("d", expected.spots().filter(other => expected.trusted.has(other, here)))
+        :across => ("s", expected.rest_of_deposit(here))
         :back => {
           if trail.size == 1 { continue }
           _ = trail.pop()
@@ -251,7 +293,7 @@ test "a walk goes where the relations and the chosen rows lead" (
           ("{home}{down.repeat(at)}\r", [screens.spot_in(expected, rows[at])])
         }
         :open_evidence(choice) => {
-          rows = relations_in(screen, "Chain of evidence")
+          rows = step_rows(screen, "Chain of evidence")
           if rows.is_empty() { continue }
           at = choice % rows.size
           ("\t{down.repeat(at + 1)}\r", [screens.spot_in(expected, rows[at])])
@@ -266,18 +308,22 @@ test "a walk goes where the relations and the chosen rows lead" (
   }
 }
 
-test "whatever was done on a page, u and d lead to a context directly above or below" (
+test "whatever was done on a page, u, d and s lead to a context directly above, below or the same" (
   sketch: Sketch,
   start: u8,
   choices: [u8; 4],
-  goes_up: Bool,
+  direction: app.Direction,
 ) {
   set_time_limit(120s)
   staying = ["\t", up, down, "a", "c{escape}"]
   for dig in sketch.digs() {
     expected = Model(dig)
     ways = expected.spots().map(here => expected.spots().filter(other => {
-      if goes_up { expected.trusted.has(here, other) } else { expected.trusted.has(other, here) }
+      match direction {
+        :up => expected.trusted.has(here, other)
+        :down => expected.trusted.has(other, here)
+        :across => other != here and expected.deposits.leads(here, other)
+      }
     }))
 
     for count, alike in expected.spots().group_by(spot => min(ways[spot].size, 2)) {
@@ -285,7 +331,7 @@ test "whatever was done on a page, u and d lead to a context directly above or b
       var browser = Browser(dig)
       _ = browser.press("g{screens.number(expected, here)}\r")
       for choice in choices { _ = browser.press(staying[choice % staying.size]) }
-      _ = browser.press(if goes_up { "u" } else { "d" })
+      _ = browser.press(["u", "d", "s"][Int(direction)])
       if count > 1 { _ = browser.press("\r") }
 
       reached = browser.app.page?.context else panic("the page was closed")
@@ -296,13 +342,20 @@ test "whatever was done on a page, u and d lead to a context directly above or b
 
 type NarrowWidth = Int where 40 <= it <= 80
 
-// What follows each word that places a context, in the rows of the panels.
+// What follows each word that places a context, in the rows of the panels. A row may wrap, so each
+// column of panels is read from top to bottom.
 fn placed_contexts(screen: Str) -> List<Text> {
-  var placed = List<Text>()
+  var placed = List<Text>(), columns = Map<Int, List<Text>>()
   for line in screen.lines().filter(line => line.starts_with("│")) {
-    words = line.replace("│", " ").replace("…", " ").words().map(word => Text(word))
+    for at, cell in line.split_text("│").list() {
+      spaced = cell.replace("= same", "same-as").replace("? same", "same-as").replace("…", " ")
+      columns.get_or_insert(at, []).append(spaced.words().map(word => Text(word)))
+    }
+  }
+
+  for _, words in columns {
     for at in 1..words.size {
-      if words[at - 1] is "above" | "below" | "here" | "later" | "earlier"
+      if words[at - 1] is "above" | "below" | "same-as" | "as" | "here" | "later" | "earlier"
           and words[at].to_int() is not none {
         placed.push(words[at])
       }

@@ -35,7 +35,8 @@ pub data Buried { spot: Spot, year: FewYears? }
 
 pub type LargeSize = Int where site_size < it <= 40
 
-// What a test takes as its parameter. Each one gives a small, crowded dig and a large one.
+// What a test takes as its parameter. Each one gives a small, crowded dig and a large one, both
+// without "same as" and with it.
 pub data Sketch {
   pairs: List<Pair>,
   mistakes: Spot,
@@ -46,7 +47,7 @@ pub data Sketch {
   seed: u32,
 }
 
-pub fn Sketch.digs(self) -> List<Dig> { [@small(), @large()] }
+pub fn Sketch.digs(self) -> List<Dig> { [@small(), @large()] + @tied_digs() }
 
 // The same two digs, with some of their layers said to be one deposit.
 pub fn Sketch.tied_digs(self) -> List<Dig> {

@@ -7,7 +7,7 @@ fn listed(page: Page, standing: Standing) -> List<Size> {
 }
 
 test "a page lists what the model does" (sketch: Sketch, choice: u8, shows_all: Bool) {
-  for dig in sketch.digs() + sketch.tied_digs() {
+  for dig in sketch.digs() {
     expected = Model(dig)
     (recorded, trusted) = (expected.recorded, expected.trusted)
     here = Int(choice) % dig.layers.size

@@ -206,7 +206,7 @@ test "every row with a slip is named, and no other" (
   damages: List<(Damage, u8)>,
 ) {
   file = each(contexts_file, relations_file, finds_file, same_file)
-  for dig in sketch.digs() + sketch.tied_digs() {
+  for dig in sketch.digs() {
     var book = Workbook(dig), spoiled = Set<Int>()
     edit sheet = book.sheet(file)
     for (slip, row) in slips {

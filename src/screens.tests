@@ -1,6 +1,6 @@
 // Reads the text of a screen as a researcher would, and compares it with the model. This calls
 // none of the program's code.
-import ./digs { Layer, Relation, Thing }
+import ./digs { Layer, Relation, Thing, Twins }
 import ./model { Model, Witness, without_case }
 import ./spreadsheet { Workbook }
 
@@ -131,14 +131,28 @@ fn expect_range(model: Model, screen: Str, here: Size) {
 
 // If the line is cut short, what's left has to be the start of a shortest loop.
 fn expect_loop_line(model: Model, line: Str, here: Size) {
-  var words = line.split_text(" above ").list()
+  var words = line.replace("same as", "same").words().map(word => Text(word))
   is_cut = line.ends_with("…")
   if is_cut { _ = words.pop() }
-  chain = words.map(word => spot_in(model, word)).reversed()
+  var downward: List<Size> = [spot_in(model, words[0])], rises = false
+  for at in 2..words.size by 2 {
+    (upper, lower) = (downward[downward.size - 1], spot_in(model, words[at]))
+    is_above = model.recorded.has(lower, upper)
+    expect words[at - 1] == if is_above { "above" } else { "same" }
+    rises = rises or is_above
+    downward.push(lower)
+  }
+
+  chain = downward.reversed()
   if not is_cut { return expect_loop(model, chain, here) }
   expect model.recorded.is_chain(chain, chain[0], here)
-  expect model.recorded.steps[here][chain[0]].map(rest => rest + chain.size - 1)
-    == model.recorded.steps[here][here]
+  rest = if rises {
+    model.recorded.ways[here][chain[0]]
+  } else {
+    model.recorded.steps[here][chain[0]]
+  }
+
+  expect rest.map(count => count + chain.size - 1) == model.recorded.steps[here][here]
 }
 
 pub fn sequence(model: Model, screen: Str, here: Size) -> List<Text> {
@@ -158,6 +172,8 @@ fn expect_sequence(model: Model, screen: Str, here: Size, shows_all: Bool) {
       above.push("⇡ later {row}")
     }
 
+    if model.rest_of_deposit(here).has(other) { below.push("= same {row}") }
+    if model.is_disputed_pair(here, other) { below.push("? same {row}") }
     if model.recorded.has(other, here) {
       below.push("{if model.trusted.has(other, here) { "↓" } else { "?" }} below {row}")
     } else if shows_all and model.trusted.leads_up(other, here) {
@@ -192,7 +208,14 @@ fn expect_evidence(model: Model, screen: Str, here: Size) {
 
   downward = rows[..rows.size - 1].map(row => spot_in(model, row))
   expect model.trusted.is_chain(downward.reversed(), cited[0].spot, here)
-  steps = downward.map(spot => name(model, spot)).join(" lies above ")
+  var steps = name(model, here)
+  for at in 1..downward.size {
+    is_same = model.trusted.twins.has((downward[at], downward[at - 1]))
+    steps.add(
+      " {if is_same { "is the same as" } else { "lies above" }} {name(model, downward[at])}"
+    )
+  }
+
   expect rows.join(" ") == "{steps} {end_of_chain(model, cited[0])}"
 }
 
@@ -240,7 +263,9 @@ fn whole_record(model: Model, here: Size, cited: Size?) -> Text {
   var text = "Context {layer.number} Trench: {layer.trench}"
   if not layer.kind.is_empty() { text.add(" Type: {layer.kind}") }
   if has_range(layer) { text.add(" Recorded range: {formed(model, here)}") }
-  text.add(" {layer.description} Finds: {model.dig.things.count(thing => thing.spot == here)}")
+  text.add(" {layer.description}")
+  for other in model.rest_of_deposit(here) { text.add(" Same as {name(model, other)}") }
+  text.add(" Finds: {model.dig.things.count(thing => thing.spot == here)}")
   for at, thing in model.dig.things {
     if thing.spot != here { continue }
     mark = mark_of(model, at, cited)
@@ -250,25 +275,64 @@ fn whole_record(model: Model, here: Size, cited: Size?) -> Text {
   text
 }
 
-// Reads rows such as "2 lies above 1 relations.csv:7" as a chain from the bottom up. Each has to go
-// on from the one before, and give the first line that records it.
-pub fn chain_in(model: Model, rows: [Text]) -> List<Size> {
-  last = rows.last() else return []
-  bottom = spot_in(model, last.cut_text("lies above").1 else "")
-  downward = rows.map(row => spot_in(model, row)) + [bottom]
-  lines = Workbook(model.dig).relations.save(model.dig.seed).lines
-  for at, row in rows {
-    (upper, lower) = (downward[at], downward[at + 1])
-    first = model.dig.relations.find(Relation { lower, upper }) else panic("{row} isn't recorded")
-    expect row
-      == "{number(model, upper)} lies above {number(model, lower)} relations.csv:{lines[first]}"
-  }
+// A row of a chain or a loop. A "same as" has no direction, but is listed in one.
+pub data Listed { lower: Size, upper: Size, is_same: Bool }
 
-  downward.reversed()
+// The same however it's listed.
+pub fn Listed.key(self) -> Listed {
+  if @is_same {
+    Listed { lower: min(@lower, @upper), upper: max(@lower, @upper), is_same: true }
+  } else {
+    self
+  }
 }
 
+pub fn Listed.is_disputed(self, model: Model) -> Bool {
+  if @is_same {
+    model.is_disputed_pair(@lower, @upper)
+  } else {
+    not model.trusted.has(@lower, @upper)
+  }
+}
+
+// Reads rows such as "2 lies above 1 relations.csv:7" and "2 is the same as 1 same.csv:3". Each has
+// to give the first line that records it.
+pub fn steps_in(model: Model, rows: [Text]) -> List<Listed> {
+  if rows.is_empty() { return [] }
+  (dig, book) = (model.dig, Workbook(model.dig))
+  (relation_lines, same_lines) =
+    (book.relations.save(dig.seed).lines, book.same.save(dig.seed).lines)
+  var steps = List<Listed>()
+  for row in rows {
+    (upper, lower) = (spot_in(model, row), spot_in(model, row.cut(' ').1 else ""))
+    (first, second) = (number(model, upper), number(model, lower))
+    is_same = row.contains("same")
+    if is_same {
+      either = [Twins { first: upper, second: lower }, Twins { first: lower, second: upper }]
+      at = dig.twins.find_where(twins => either.has(twins)) else panic("{row} isn't recorded")
+      expect row == "{first} is the same as {second} same.csv:{same_lines[at]}"
+    } else {
+      at = dig.relations.find(Relation { lower, upper }) else panic("{row} isn't recorded")
+      expect row == "{first} lies above {second} relations.csv:{relation_lines[at]}"
+    }
+
+    steps.push(Listed { lower, upper, is_same })
+  }
+
+  steps
+}
+
+// The chain that these steps make, from the bottom up. Each has to go on from the one before.
+pub fn chain_of(steps: [Listed]) -> List<Size> {
+  last = steps.last() else return []
+  for at in 1..steps.size { expect steps[at].upper == steps[at - 1].lower }
+  [last.lower] + steps.map(step => step.upper).reversed()
+}
+
+fn chain_in(model: Model, rows: [Text]) -> List<Size> { chain_of(steps_in(model, rows)) }
+
 pub fn expect_loop(model: Model, chain: [Size], spot: Size) {
-  expect model.recorded.is_chain(chain, spot, spot)
+  expect model.recorded.is_chain_up(chain, spot, spot)
   expect model.recorded.steps[spot][spot] == chain.size - 1
 }
 
@@ -282,5 +346,6 @@ pub fn expect_tangles(model: Model, screen: Str, chosen: Size) {
   })
 
   rows = panel(screen, "Loop").filter(row => not row.starts_with("Other loops"))
+  expect rows.any(row => row.contains("lies above"))
   expect_loop(model, chain_in(model, rows), tangles[chosen][0])
 }

@@ -65,7 +65,7 @@ fn witness_of(expected: Model, source: Source) -> Witness {
 }
 
 test "the dates, and what is named for them, agree with the model" (sketch: Sketch) {
-  for dig in sketch.digs() + sketch.tied_digs() {
+  for dig in sketch.digs() {
     (site, expected) = (fixtures.site_of(dig), Model(dig))
     for spot in expected.spots() {
       expect site.earliest(spot).map(year => Int(year)) == expected.earliest(spot)

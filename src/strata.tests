@@ -59,7 +59,7 @@ test "a same-as isn't hidden by relations between its two contexts" {
 }
 
 test "what's earlier and later agrees with the model" (sketch: Sketch) {
-  for dig in sketch.digs() + sketch.tied_digs() {
+  for dig in sketch.digs() {
     (strata, expected) = (strata_of(dig), Model(dig))
     expect strata.trusted.all
       == strata.relations.filter(link => expected.trusted.has(link.from, link.to))
@@ -75,7 +75,7 @@ test "what's earlier and later agrees with the model" (sketch: Sketch) {
 }
 
 test "the tangles and the shortest loops agree with the model" (sketch: Sketch) {
-  for dig in sketch.digs() + sketch.tied_digs() {
+  for dig in sketch.digs() {
     (strata, expected) = (strata_of(dig), Model(dig))
     expect strata.tangles() == expected.tangles()
     for spot in expected.spots() {
@@ -87,7 +87,7 @@ test "the tangles and the shortest loops agree with the model" (sketch: Sketch) 
 }
 
 test "a comparison agrees with the model" (sketch: Sketch, choice: u8) {
-  for dig in sketch.digs() + sketch.tied_digs() {
+  for dig in sketch.digs() {
     (strata, expected) = (strata_of(dig), Model(dig))
     a = Int(choice) % dig.layers.size
     for b in expected.spots() {

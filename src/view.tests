@@ -224,7 +224,25 @@ test "no keys break the browser, on any site or screen" (
   choices: List<u8>,
 ) {
   set_time_limit(120s)
-  keys = ["\r", "\t", up, down, escape, "u", "d", "a", "b", "l", "t", "f", "x", "i", "g1\r", "c2\r"]
+  keys = [
+    "\r",
+    "\t",
+    up,
+    down,
+    escape,
+    "u",
+    "d",
+    "s",
+    "a",
+    "b",
+    "l",
+    "t",
+    "f",
+    "x",
+    "i",
+    "g1\r",
+    "c2\r",
+  ]
   for dig in sketch.digs() {
     var state = App(fixtures.site_of(dig))
     var session = ui.Session.new(size)
