@@ -75,7 +75,13 @@ fn step_row(site: Site, step: Step) {
 
   line = found else panic("only recorded steps are shown")
   ui.row(gap: 1, () => {
-    numbers_label(numbers_of(site, [link.to, link.from], words), step_style(site, step))
+    (numbers, style) = (numbers_of(site, [link.to, link.from], words), step_style(site, step))
+    match step {
+      :above(_) => numbers_label(numbers, style)
+      // It's longer, so it may have to wrap.
+      :same(_) => ui.text(numbers, style: style, width: :fit)
+    }
+
     ui.label("{file}:{line}", style: muted, align: :right, width: :fill)
   })
 }

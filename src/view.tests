@@ -587,3 +587,16 @@ test "a disputed same-as is listed in red, and Enter opens it though s doesn't" 
   expect screen_of(files, "g2\r{down}\r").starts_with("Context 12 street")
   expect not shows(screen_of(files, "g2\ri"), ["Same as"])
 }
+
+test "a narrow screen keeps both numbers of a same-as whole, wherever it would a relation's" {
+  files = records.Files {
+    contexts: "context,trench\n10001,A\n10002,A\n",
+    relations: "upper,lower\n10001,10002\n",
+    same: "context,same_as\n10001,10002\n",
+  }
+
+  var state = App(Site(records.Records.read(files))), session = ui.Session.new((40, 24))
+  session.send_keys("l")
+  expect screens.panel(render(edit session, edit state).text(), "Loop")
+    == ["10001 lies above 10002…", "10002 is the same as …", "10001"]
+}
