@@ -1,5 +1,5 @@
 // Types into the built program, PROGRAM, on a terminal of its own, and checks what it draws. The
-// site is far larger than a real one, and is one deep column, so its chains are as long as can be.
+// sites are far larger than a real one, and their chains are as long as can be.
 import exec
 import io
 import net
@@ -29,6 +29,39 @@ fn write_site() {
   io.save("dig/finds.csv", finds)
 }
 
+// Two trenches, in which each context is the same as the one at its level in the other. The only
+// find is at the bottom of the first.
+fn write_trenches() {
+  half = depth / 2
+  var contexts = "context,trench\n", relations = "upper,lower\n", same = "context,same_as\n"
+  for number in 1..=depth {
+    contexts.add("{number},{if number <= half { "A" } else { "B" }}\n")
+    if number % half != 0 { relations.add("{number},{number + 1}\n") }
+    if number <= half { same.add("{number},{number + half}\n") }
+  }
+
+  save_tied(contexts, relations, same, half)
+}
+
+// Each context is the same as the next, and the only find is in the first.
+fn write_deposit() {
+  var contexts = "context,trench\n", same = "context,same_as\n"
+  for number in 1..=depth {
+    contexts.add("{number},A\n")
+    if number < depth { same.add("{number},{number + 1}\n") }
+  }
+
+  save_tied(contexts, "upper,lower\n", same, 1)
+}
+
+fn save_tied(contexts: Str, relations: Str, same: Str, find_in: Int) {
+  io.make_folders("dig")
+  io.save("dig/contexts.csv", contexts)
+  io.save("dig/relations.csv", relations)
+  io.save("dig/same.csv", same)
+  io.save("dig/finds.csv", "find,context,kind,from,to\nS1,{find_in},seal,2600 BCE,\n")
+}
+
 // Types the keys, and plays the program's output on `screen`, which is a terminal emulator, until
 // that shows `text`.
 fn type_until(terminal: net.Conn, edit screen: tui.Pane, keys: Str, text: Str) {
@@ -39,7 +72,8 @@ fn type_until(terminal: net.Conn, edit screen: tui.Pane, keys: Str, text: Str) {
   }
 }
 
-fn main() {
+// Each step is some keys, and what the screen has to show after them.
+fn browse(steps: [(Str, Str)]) {
   program = settings.program("PROGRAM") else panic("PROGRAM isn't set")
   options = exec.Start {
     input: :terminal,
@@ -49,11 +83,20 @@ fn main() {
     input_permit: exec.any_input(),
   }
 
-  write_site()
   :started(child) = exec.start("{program} dig", options) else panic("it didn't start")
   terminal = Exec.stream(child, :input) else panic("it has no terminal")
   var screen = tui.Pane.new(80, 24, 0)
-  steps = [
+  for (keys, text) in steps { type_until(terminal, edit screen, keys, text) }
+  terminal.add("q".bytes)
+
+  // Read to the end, since it can't end while the terminal's buffer is full.
+  while tasks.limit_waits(30s, () => terminal.next()) is not none {}
+  if not exec.wait_for_end(child) is :exited(0) { panic("it didn't end cleanly") }
+}
+
+fn main() {
+  write_site()
+  browse([
     ("", "200,000 contexts"),
     ("f\x1b[F\r", "Kind of find: seal"),
     ("g1\r", "Earliest date: 2600 BCE, set by seal S1 (2600–2450 BCE) in 100000."),
@@ -66,12 +109,26 @@ fn main() {
     ("i", "Whole record"),
     ("\x1b[F", "pottery P99999"),
     ("\x1b", "Context 200000 floor"),
-  ]
+  ])
 
-  for (keys, text) in steps { type_until(terminal, edit screen, keys, text) }
-  terminal.add("q".bytes)
+  write_trenches()
+  browse([
+    ("", "100,000 contexts"),
+    ("l", "The relations don't contradict each other."),
+    ("g50001\r", "Earliest date: 2600 BCE, set by seal S1 (2600 BCE or later) in 50000."),
+    ("a", "Sequence: 0 later, 99998 earlier"),
+    ("c50000\r", "50001 must be later than 50000."),
+    ("\rs", "Context 1, trench A"),
+  ])
 
-  // Read to the end, since it can't end while the terminal's buffer is full.
-  while tasks.limit_waits(30s, () => terminal.next()) is not none {}
-  if not exec.wait_for_end(child) is :exited(0) { panic("it didn't end cleanly") }
+  write_deposit()
+  browse([
+    ("", "100,000 contexts"),
+    ("g100000\r", "Earliest date: 2600 BCE, set by seal S1 (2600 BCE or later) in 1."),
+    ("s", "99999 contexts are the same as 100000."),
+    ("c1\r", "100000 and 1 are the same deposit."),
+    ("\ri", "Whole record"),
+    ("\x1b[F", "Same as 99999"),
+    ("\x1b", "Context 100000"),
+  ])
 }
