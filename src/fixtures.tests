@@ -9,12 +9,14 @@ import ./years { Range, Year }
 const example_contexts: Str = embed "../example/contexts.csv"
 const example_relations: Str = embed "../example/relations.csv"
 const example_finds: Str = embed "../example/finds.csv"
+const example_same: Str = embed "../example/same.csv"
 
 pub fn example_site() -> Site {
   Site(Records.read(Files {
     contexts: example_contexts,
     relations: example_relations,
     finds: example_finds,
+    same: example_same,
   }))
 }
 

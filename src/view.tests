@@ -45,11 +45,11 @@ test "Enter opens the context that's selected in the list" {
 
 test "a page lists what's directly above and below, and a adds the rest" {
   direct = page_after(104, [])
-  expect shows(direct, ["4 later, 8 earlier", "↑ above 103", "● here 104", "↓ below 105"])
+  expect shows(direct, ["6 later, 8 earlier", "↑ above 103", "● here 104", "↓ below 105"])
   expect shows(direct, ["↓ below 106", "Each row is compared with 104 only."])
     and not shows(direct, ["⇣"])
-  expect shows(page_after(104, ["a"]), ["⇡ later 100", "↑ above 103", "⇣ earlier 111"])
-  expect shows(page_after(104, ["a", "\x1b[F"]), ["↑ above 103", "⇣ earlier 112"])
+  expect shows(page_after(104, ["a"]), ["⇡ later 100", "↑ above 103", "⇣ earlier 109"])
+  expect shows(page_after(104, ["a", "\x1b[F"]), ["↑ above 103", "⇣ earlier 111", "⇣ earlier 112"])
 }
 
 test "u and d walk up and down, and stop at the ends" {
@@ -106,6 +106,11 @@ test "a page lists its finds, and says which sets the date and which are residua
     "seal SF2, 2450–2200 BCE residual",
   ])
   expect shows(page_after(104, []), ["bangle SF3, undated Shell bangle"])
+}
+
+test "the example's topsoil is one deposit, which a coin in trench A dates" {
+  expect shows(page_after(300, []), ["Earliest date: 1862 CE", "= same 100", "= same 200"])
+  expect shows(page_after(300, []), ["is the same as 200", "is the same as 100", "lies above 101"])
 }
 
 test "a context in the chain of evidence can be opened" {

@@ -1,0 +1,3 @@
+context,same_as
+100,200
+200,300
