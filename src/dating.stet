@@ -116,10 +116,12 @@ pub fn Dates.evidence(self, context: Size) -> Evidence? {
       and connects(@search.links, evidence.chain, @records.context_of(evidence.source), context)
   }
 
-  // Of the sources that reach the context with that date, none is higher than the one that's cited.
+  // Of the sources that reach the context with that date, none is higher than the one that's cited,
+  // unless that's the context's own.
   claim every source: Source {
     every way: List<Size> {
       if result is some(evidence)
+          and evidence.chain != [context]
           and @records.has(source)
           and @records.range_of(source).from == evidence.year
           and connects(@search.links, way, @records.context_of(source), context) {
@@ -147,6 +149,8 @@ pub fn Dates.evidence(self, context: Size) -> Evidence? {
     }
   } by {
     if result is some(evidence) and evidence.source == :range(find.context) {
+      prove @records.has(:find(at)) and @records.context_of(:find(at)) == find.context
+      prove @records.range_of(:find(at)).from == find.made.from
       find_comes_first(self, at, evidence.chain, context)
     }
   }
@@ -154,13 +158,29 @@ pub fn Dates.evidence(self, context: Size) -> Evidence? {
   clue = @clues[(try @search.visits[context]).start]
 
   // The search gave the whole deposit to one clue, but a context's own comes first in a tie.
-  if @clues.first_where(other => other.context == context and other.year == clue.year)
-      is some(own) {
+  if @own_clue(context, clue.year) is some(own) {
     return Evidence { source: own.source, year: own.year, chain: [context] }
   }
 
   chain = @search.chain_to(context) else panic("the search reached it")
   Evidence { source: clue.source, year: clue.year, chain }
+}
+
+// The find in this context that has this date, or failing that its range.
+fn Dates.own_clue(self, context: Size, year: Year) -> Clue? {
+  claim if result is some(own) {
+    is_true_to(@records, own) and own.context == context and own.year == year
+  }
+
+  claim every source: Source {
+    if @records.has(source)
+        and @records.range_of(source).from == year
+        and @records.context_of(source) == context {
+      result is some(own) and (own.source is :find(_) or source is :range(_))
+    }
+  }
+
+  @clues[try @clues.find_where(clue => clue.context == context and clue.year == year)]
 }
 
 // Every datable find or range limits each context that a chain leads to from its own.

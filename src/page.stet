@@ -1,8 +1,9 @@
 // What a context's page has on it. It's worked out once, when the page is opened.
-import ./chains { Search }
+import ./chains { Search, leads_to }
 import ./dating { Evidence }
 import ./records { Find, Source }
 import ./site { Site }
+import ./strata
 import ./years { Year }
 
 // How another context stands to the page's own.
@@ -70,8 +71,9 @@ pub fn Page.new(site: Site, context: Size, shows_all: Bool) -> Page {
     }
   }
 
-  claim every other in 0..site.records.contexts.size {
-    result.rows.has(Row { context: other, standing: :same }) == result.same.has(other)
+  claim every other in result.same { result.rows.has(Row { context: other, standing: :same }) }
+  claim every row in result.rows {
+    if row.standing is :same { result.same.has(row.context) }
   }
 
   (later, earlier) = (later_rows(site, context), earlier_rows(site, context))
@@ -82,6 +84,8 @@ pub fn Page.new(site: Site, context: Size, shows_all: Bool) -> Page {
     invariant if shows_all {
       every row in later { rows.has(row) }
     }
+
+    invariant every row in rows { row.standing is not :same }
 
     if link.from == context {
       rows.push(Row { context: link.to, standing: :disputed_later })
@@ -98,6 +102,10 @@ pub fn Page.new(site: Site, context: Size, shows_all: Bool) -> Page {
     // Rows are only added, so no later one is lost.
     invariant if shows_all {
       every row in later { rows.has(row) }
+    }
+
+    invariant every row in rows {
+      if row.standing is :same { same.has(row.context) }
     }
 
     if link.to == context {
@@ -146,6 +154,14 @@ fn later_rows(site: Site, context: Size) -> List<Row> {
     }
   }
 
+  prove every other in 0..site.records.contexts.size {
+    is_before(site, context, other)
+      == (leads_to(site.strata.trusted.all, context, other)
+        and site.strata.height(other) != site.strata.height(context))
+  } by {
+    strata.before_is_lower(site.strata, context, other)
+  }
+
   rows_of(site, context, site.strata.search_up(context), :directly_later, :later)
 }
 
@@ -159,6 +175,14 @@ fn earlier_rows(site: Site, context: Size) -> List<Row> {
     if is_before(site, other, context) {
       any row in result { row.context == other }
     }
+  }
+
+  prove every other in 0..site.records.contexts.size {
+    is_before(site, other, context)
+      == (leads_to(site.strata.trusted.all, other, context)
+        and site.strata.height(other) != site.strata.height(context))
+  } by {
+    strata.before_is_lower(site.strata, other, context)
   }
 
   rows_of(site, context, site.strata.search_down(context), :directly_earlier, :earlier)

@@ -1,7 +1,7 @@
 // Gives each context a level, so that two share one exactly when each leads to the other. The graph
 // library doesn't prove that of its answer, so both halves are checked here.
 import graph
-import ./chains { Link, Links, is_chain, leads_to }
+import ./chains { Link, Links, Route, connects, is_chain, leads_by, leads_to, takes_any }
 
 pub spec fn never_falls(levels: [Size], links: [Link]) -> Bool {
   every link in links {
@@ -102,9 +102,78 @@ pub proof fn leads_no_lower(levels: [Size], links: [Link], from: Size, to: Size)
   require never_falls(levels, links) and from < levels.size and to < levels.size
   claim if leads_to(links, from, to) { levels[from] <= levels[to] }
 
-  prove every route: chains.Route {
-    if chains.connects(links, route.chain, from, to) { levels[from] <= levels[to] }
+  prove every route: Route {
+    if connects(links, route.chain, from, to) { levels[from] <= levels[to] }
   } by {
     levels_along(levels, links, route.chain)
+  }
+}
+
+// A chain that ends on the level where it began never left it.
+pub proof fn stays_level(levels: [Size], links: [Link], chain: [Size]) {
+  require never_falls(levels, links) and is_chain(links, chain) and chain[0] < levels.size
+  claim every i in 0..chain.size {
+    chain[i] < levels.size
+      and chain[chain.size - 1] < levels.size
+      and levels[chain[0]] <= levels[chain[i]] <= levels[chain[chain.size - 1]]
+  } by {
+    levels_along(levels, links, chain[..i + 1])
+    levels_along(levels, links, chain[i..])
+  }
+}
+
+pub spec fn lies_on(levels: [Size], link: Link, level: Size) -> Bool {
+  link.from < levels.size
+    and link.to < levels.size
+    and levels[link.from] == level
+    and levels[link.to] == level
+}
+
+// So it only needs the links that lie on that level.
+pub proof fn leads_on_level(levels: [Size], links: [Link], fewer: [Link], from: Size, to: Size) {
+  require never_falls(levels, links) and from < levels.size and to < levels.size
+  require levels[from] == levels[to] and leads_to(links, from, to)
+  require every link in links {
+    if lies_on(levels, link, levels[from]) { fewer.has(link) }
+  }
+
+  claim leads_to(fewer, from, to)
+
+  prove every route: Route {
+    if connects(links, route.chain, from, to) { leads_to(fewer, from, to) }
+  } by {
+    stays_level(levels, links, route.chain)
+    prove is_chain(fewer, route.chain)
+  }
+}
+
+// Within a level, a chain can take a needed link just if one lies on that level.
+pub proof fn leads_by_on_level(
+  levels: [Size],
+  links: [Link],
+  needed: [Link],
+  from: Size,
+  to: Size,
+) {
+  require never_falls(levels, links) and are_joined(levels, links)
+  require every link in needed { links.has(link) }
+  require from < levels.size and to < levels.size and levels[from] == levels[to]
+  claim leads_by(links, needed, from, to)
+    == any link in needed { lies_on(levels, link, levels[from]) }
+
+  prove every link in needed {
+    if lies_on(levels, link, levels[from]) { leads_by(links, needed, from, to) }
+  } by {
+    chains.leads_by_link(links, needed, from, link, to)
+  }
+
+  prove every route: Route {
+    if connects(links, route.chain, from, to) and takes_any(route.chain, needed) {
+      any link in needed { lies_on(levels, link, levels[from]) }
+    }
+  } by {
+    stays_level(levels, links, route.chain)
+    spec at = chains.last_taken(route.chain, needed)
+    prove lies_on(levels, Link { from: route.chain[at - 1], to: route.chain[at] }, levels[from])
   }
 }

@@ -41,8 +41,12 @@ pub fn Site.new(take records: Records) -> Site {
 
 // How a link of a chain reads. If it's recorded both ways, then its "same as" is disputed.
 pub fn Site.step_of(self, link: Link) -> Step {
-  is_same = @records.same.has(records.pair_of(link)) and not @records.relations.has(link)
-  if is_same { :same(link) } else { :above(link) }
+  claim if @strata.recorded.all.has(link) {
+    result == if @strata.relations.has(link) { Step.above(link) } else { Step.same(link) }
+  }
+
+  is_pair = @records.same.has(link) or @records.same.has(link.reversed())
+  if is_pair and not @records.relations.has(link) { :same(link) } else { :above(link) }
 }
 
 pub fn Site.has_dates(self) -> Bool { not @dates.is_empty() }
@@ -90,6 +94,10 @@ pub fn Site.evidence(self, context: Size) -> Evidence? {
   // relations, unless that takes a disputed "same as".
   claim if result is some(evidence) and @records.context_of(evidence.source) != context {
     not leads_by(@strata.firm(), @strata.relations, context, @records.context_of(evidence.source))
+  } by {
+    if result is some(cited) and cited.chain[0] != context {
+      strata.trusted_is_uncontradicted(@strata, cited.chain, cited.chain[0], context)
+    }
   }
 
   // Of sources that tie, the one that's cited is never known to lie below another.
@@ -102,6 +110,9 @@ pub fn Site.evidence(self, context: Size) -> Evidence? {
         not @strata.is_before(cited.chain[0], onward[0])
       }
     }
+  } by {
+    ranking.levels_along(@strata.levels, @strata.trusted.all, onward)
+    if result is some(cited) { strata.before_is_lower(@strata, cited.chain[0], onward[0]) }
   }
 
   // And one in the context itself always wins, even over the rest of its deposit.
@@ -166,4 +177,58 @@ pub fn Site.has_conflict(self, context: Size) -> Bool {
 // Any date is later than no limit at all.
 spec fn is_later(date: Year?, limit: Year?) -> Bool {
   date is some(year) and if limit is some(other) { year > other }
+}
+
+// The harm: no row of same.csv, right or wrong, loses or reverses an order that the same records
+// give without the file, or makes a date earlier or unknown.
+pub proof fn same_as_only_adds(alone: Site, tied: Site, a: Size, b: Size) {
+  require identical(alone.records, Records { ..tied.records, same: Map() })
+  require a < tied.records.contexts.size and b < tied.records.contexts.size
+  claim if alone.strata.is_before(a, b) {
+    tied.strata.is_before(a, b) and not tied.strata.is_before(b, a)
+  }
+
+  claim if alone.evidence(a) is some(before) {
+    tied.earliest(a) is some(limit) and limit >= before.year
+  }
+
+  strata.stays_trusted(alone.strata, tied.strata, a, b)
+  strata.before_is_lower(tied.strata, a, b)
+  strata.before_is_lower(tied.strata, b, a)
+  if alone.evidence(a) is some(before) {
+    prove connects(tied.strata.trusted.all, before.chain, tied.records.context_of(before.source), a)
+    dating.every_date_counts(tied.dates, before.source, before.chain, a)
+  }
+}
+
+// The contexts of one deposit have one earliest date, and neither is called earlier than the other.
+pub proof fn deposit_is_of_one_age(site: Site, a: Size, b: Size) {
+  require a < site.records.contexts.size and b < site.records.contexts.size
+  require site.strata.are_one_deposit(a, b)
+  claim site.evidence(a)?.year == site.evidence(b)?.year
+  claim not site.strata.is_before(a, b) and not site.strata.is_before(b, a)
+
+  strata.same_joins(site.strata, a, b)
+  strata.before_is_lower(site.strata, a, b)
+  strata.before_is_lower(site.strata, b, a)
+  date_is_carried(site, a, b)
+  date_is_carried(site, b, a)
+}
+
+proof fn date_is_carried(site: Site, from: Size, to: Size) {
+  require from < site.records.contexts.size and to < site.records.contexts.size
+  require leads_to(site.strata.trusted.all, from, to)
+  claim if site.evidence(from) is some(first) {
+    site.earliest(to) is some(limit) and limit >= first.year
+  }
+
+  first = site.evidence(from) else return
+  prove every route: chains.Route {
+    if connects(site.strata.trusted.all, route.chain, from, to) {
+      site.earliest(to) is some(limit) and limit >= first.year
+    }
+  } by {
+    chains.chains_join(site.strata.trusted.all, [], first.chain, route.chain)
+    dating.every_date_counts(site.dates, first.source, first.chain + route.chain[1..], to)
+  }
 }

@@ -1,10 +1,12 @@
 // What the records say about the order of the contexts, which are known here only by their
 // positions. Links and chains run upward, from the lower context to the upper one. A "lies above"
 // is a *relation*, and is one link. A "same as" is a link each way.
+part strata_proofs
+
 import ./chains {
   Link, Links, Route, Search, connects, is_chain, is_reverse, leads_by, leads_to, takes, takes_any,
 }
-import ./ranking { are_joined, find_levels, levels_along, never_falls, rises }
+import ./ranking { are_joined, find_levels, levels_along, lies_on, never_falls, rises }
 
 // A link alone doesn't say which it is, since two contexts can be recorded both ways.
 pub type Step = above(Link) | same(Link)
@@ -29,11 +31,13 @@ pub type Strata {
   claim @trusted_downward.next.size == @levels.size and @same.next.size == @levels.size
   claim @groups.size == @levels.size and @looped.size == @levels.size
   claim is_reverse(@trusted_downward.all, @trusted.all) and is_reverse(@same.all, @same.all)
-  claim @recorded.all == @relations + @same.all
+  claim every link: Link {
+    @recorded.all.has(link) == (@relations.has(link) or @same.all.has(link))
+  }
   claim never_falls(@groups, @recorded.all) and are_joined(@groups, @recorded.all)
   claim never_falls(@levels, @relations) and never_falls(@levels, @trusted.all)
   claim every context in 0..@looped.size {
-    @looped[context] == leads_by(@recorded.all, @relations, context, context)
+    @looped[context] == any link in @relations { lies_on(@groups, link, @groups[context]) }
   }
   claim every link in @relations {
     rises(@levels, link) != leads_to(@relations, link.to, link.from)
@@ -53,13 +57,19 @@ pub fn Strata.new(count: Size, take relations: List<Link>, pairs: [Link]) -> Str
     result.same.all.has(link) == (pairs.has(link) or pairs.has(link.reversed()))
   }
 
-  same = pairs + pairs.map(link => link.reversed())
+  same = both_ways(pairs)
   recorded = relations + same
   groups = find_levels(count, recorded)
   looped = find_looped(groups, relations)
 
   trusted_same = same.filter(link => not looped[link.from])
   levels = if trusted_same == same { groups } else { find_levels(count, relations + trusted_same) }
+  prove every link in relations {
+    rises(levels, link) != leads_to(relations, link.to, link.from)
+  } by {
+    relations_stand_alone(relations, trusted_same, groups, levels, link)
+  }
+
   rising = relations.filter(link => levels[link.from] < levels[link.to])
   trusted = Links(count, rising + trusted_same)
   Strata {
@@ -74,10 +84,30 @@ pub fn Strata.new(count: Size, take relations: List<Link>, pairs: [Link]) -> Str
   }
 }
 
+fn both_ways(pairs: [Link]) -> List<Link> {
+  claim every link: Link {
+    result.has(link) == (pairs.has(link) or pairs.has(link.reversed()))
+  }
+
+  claim is_reverse(result, result)
+
+  pairs + pairs.map(link => link.reversed())
+}
+
 // For each context, whether a relation lies within its group.
 fn find_looped(groups: [Size], relations: [Link]) -> List<Bool> {
+  claim result.size == groups.size
+  claim every context in 0..groups.size {
+    result[context] == any link in relations { lies_on(groups, link, groups[context]) }
+  }
+
   var by_group = List.filled(groups.size, false)
-  for link in relations {
+  for at, link in relations {
+    invariant by_group.size == groups.size
+    invariant every group in 0..by_group.size {
+      by_group[group] == any done in relations[..at] { lies_on(groups, done, group) }
+    }
+
     if groups[link.from] == groups[link.to] { by_group[groups[link.from]] = true }
   }
 
@@ -121,8 +151,16 @@ pub fn Strata.rest_of_deposit(self, context: Size) -> List<Size> {
     result.has(other) == (other != context and @are_one_deposit(context, other))
   }
 
+  proof within_group(self, context, context)
   if @looped[context] { return [] }
   search = @same.search([context])
+  prove every other in 0..@count() {
+    (search.visits[other] is not none) == leads_to(@same.all, context, other)
+  } by {
+    chains.invents_nothing(search, other)
+    chains.goes_where_start_leads(search, context, other)
+  }
+
   List
     .filled_by(@count(), at => Size(at))
     .filter(other => other != context and search.visits[other] is not none)
@@ -138,11 +176,15 @@ pub fn Strata.is_disputed(self, step: Step) -> Bool {
   // lower, and every other relation is trusted.
   claim if step is :above(link) and @relations.has(link) {
     result == leads_to(@relations, link.to, link.from) and result != @trusted.all.has(link)
+  } by {
+    trusted_steps(self)
   }
 
   // A "same as" is disputed exactly when its contexts are in any loop.
   claim if step is :same(link) and @same.all.has(link) {
     result == @puts_below(link.from, link.from) and result == @puts_below(link.to, link.to)
+  } by {
+    if step is :same(pair) { same_stays_in_group(self, pair) }
   }
 
   match step {
@@ -209,7 +251,23 @@ pub spec fn are_tangles(
 pub fn Strata.tangles(self) -> List<List<Size>> {
   claim are_tangles(result, @count(), @recorded.all, @relations)
 
+  prove every a in 0..@count() {
+    every b in 0..@count() {
+      (@groups[a] == @groups[b])
+        == (leads_to(@recorded.all, a, b) and leads_to(@recorded.all, b, a))
+    }
+  } by {
+    ranking.leads_no_lower(@groups, @recorded.all, a, b)
+
+    // If each leads to the other, neither can be the lower.
+    ranking.leads_no_lower(@groups, @recorded.all, b, a)
+  }
+
   looped = List.filled_by(@count(), at => Size(at)).filter(context => @looped[context])
+  prove every context in 0..@count() { looped.has(context) == @puts_below(context, context) } by {
+    within_group(self, context, context)
+  }
+
   by_level(looped, @groups)
 }
 
@@ -253,12 +311,27 @@ fn Strata.rising_chain(self, from: Size, to: Size) -> List<Size>? {
     across.visits[link.to] is not none and up.visits[link.from] is not none
   })
 
+  prove every route: Route {
+    if connects(@recorded.all, route.chain, from, to) and takes_any(route.chain, @relations) {
+      closing.size > 0
+    }
+  } by {
+    spec at = chains.last_taken(route.chain, @relations)
+    chains.misses_nothing(up, 0, route.chain[..at])
+    prove is_chain(@same.all, route.chain[at..])
+    chains.chain_turns_round(@same.all, route.chain[at..])
+    chains.misses_nothing(across, 0, route.chain[at..].reversed())
+    prove closing.has(Link { from: route.chain[at - 1], to: route.chain[at] })
+  }
+
   last = try closing.min_by(link => {
     (up.visits[link.from]?.steps else 0) + (across.visits[link.to]?.steps else 0)
   })
 
   before = up.chain_to(last.from) else panic("the search reached it")
   after = across.chain_to(last.to) else panic("the search reached it")
+  proof chains.chain_turns_round(@same.all, after)
+  proof chains.link_joins(@recorded.all, @relations, before, after.reversed())
   before + after.reversed()
 }
 
@@ -268,6 +341,7 @@ pub fn Strata.loop_through(self, context: Size) -> List<Size>? {
   claim if result is some(found) { @is_loop(found, context) }
   claim if @puts_below(context, context) { result is not none }
 
+  proof within_group(self, context, context)
   if @looped[context] { @rising_chain(context, context) } else { none }
 }
 
@@ -297,9 +371,12 @@ pub fn Strata.loop_along(self, step: Step) -> List<Size>? {
   match step {
     :above(link) => [link.from] + try @recorded.chain(link.to, link.from)
     :same(link) => {
-      forward = [link.from] + try @rising_chain(link.to, link.from)
-      backward = [link.to] + try @rising_chain(link.from, link.to)
-      if backward.size < forward.size { backward } else { forward }
+      proof same_stays_in_group(self, link)
+      (back, there) = (try @rising_chain(link.to, link.from), try @rising_chain(link.from, link.to))
+      (start, rest) = if there.size < back.size { (link.to, there) } else { (link.from, back) }
+      proof chains.chains_join(@recorded.all, @relations, [start, rest[0]], rest)
+      prove [start, rest[0]] + rest[1..] == [start] + rest and ([start] + rest)[1..] == rest
+      [start] + rest
     }
   }
 }
@@ -330,8 +407,18 @@ pub fn Strata.steps_beside(self, found: [Size]) -> List<Step> {
   }
 
   group = @groups[found[0]]
-  var links = Set<Link>()
-  for i in 1..found.size { links.add(Link { from: found[i - 1], to: found[i] }) }
+  links = links_in(found)
+  prove every link in @recorded.all {
+    @is_tangled_with(found[0], link) == lies_on(@groups, link, group)
+  } by {
+    ranking.leads_no_lower(@groups, @recorded.all, found[0], link.from)
+    ranking.leads_no_lower(@groups, @recorded.all, link.to, found[0])
+  }
+
+  prove every link in @same.all { @groups[link.from] == @groups[link.to] } by {
+    same_stays_in_group(self, link)
+  }
+
   relations = @relations.filter(link => @groups[link.from] == group and @groups[link.to] == group)
   beside = relations.filter(link => not links.has(link)).map(link => Step.above(link))
   pairs = @same.all.filter(link => link.from <= link.to and @groups[link.from] == group)
@@ -340,6 +427,14 @@ pub fn Strata.steps_beside(self, found: [Size]) -> List<Step> {
   crossings = links.difference(Set.of(relations))
   left_out = pairs.filter(link => not crossings.has(link) and not crossings.has(link.reversed()))
   beside + left_out.map(link => Step.same(link))
+}
+
+fn links_in(chain: [Size]) -> Set<Link> {
+  claim every link: Link { result.has(link) == takes(chain, link) }
+
+  var links = Set<Link>()
+  for i in 1..chain.size { links.add(Link { from: chain[i - 1], to: chain[i] }) }
+  links
 }
 
 pub spec fn Strata.is_tangled_with(self, context: Size, link: Link) -> Bool {
@@ -391,23 +486,67 @@ pub fn Strata.compare(self, a: Size, b: Size) -> Order {
     not leads_to(@recorded.all, a, b) and not leads_to(@recorded.all, b, a)
   }
 
+  proof how_two_stand(self, a, b)
+  proof how_two_stand(self, b, a)
   if a == b { return :same }
   across = @same.chain(b, a)
   if across is some(chain) and not @looped[a] { return :one_deposit(chain) }
-  if @trusted.chain(a, b) is some(chain) { return :earlier(chain) }
-  if @trusted.chain(b, a) is some(chain) { return :later(chain) }
+  if @trusted_chain(a, b) is some(chain) { return :earlier(chain) }
+  if @trusted_chain(b, a) is some(chain) { return :later(chain) }
   if across is some(chain) { return :in_loop(@loop_across(a, b, chain)) }
-  match (@recorded.chain(a, b), @recorded.chain(b, a)) {
-    (some(there), some(back)) => :in_loop(there + back[1..])
+  match (@recorded_chain(a, b), @recorded_chain(b, a)) {
+    (some(there), some(back)) => {
+      proof chains.chains_join(@recorded.all, @relations, there, back)
+      :in_loop(there + back[1..])
+    }
     (some(chain), none) | (none, some(chain)) => :doubtful(chain)
     (none, none) => :unconnected
   }
 }
 
+fn Strata.trusted_chain(self, lower: Size, upper: Size) -> List<Size>? {
+  require lower < @count() and upper < @count() and lower != upper
+  proved require not @are_one_deposit(lower, upper)
+  claim (result is not none) == @is_before(lower, upper)
+  claim if result is some(found) {
+    connects(@recorded.all, found, lower, upper)
+      and is_chain(@trusted.all, found)
+      and takes_any(found, @relations)
+  }
+
+  found = try @trusted.chain(lower, upper)
+  proof rises_or_crosses(self, found)
+  proof chains.chain_leads_by(@trusted.all, @relations, found)
+  found
+}
+
+fn Strata.recorded_chain(self, lower: Size, upper: Size) -> List<Size>? {
+  require lower < @count() and upper < @count()
+  proved require not leads_to(@same.all, lower, upper)
+  claim (result is not none) == leads_to(@recorded.all, lower, upper)
+  claim if result is some(found) {
+    connects(@recorded.all, found, lower, upper) and takes_any(found, @relations)
+  }
+
+  found = try @recorded.chain(lower, upper)
+  proof chains.chain_leads(@recorded.all, found)
+  prove if not takes_any(found, @relations) { leads_to(@same.all, lower, upper) } by {
+    chains.chain_leads(@same.all, found)
+  }
+
+  found
+}
+
 // A loop through two contexts that disputed "same as" steps join, which lead `back` from b to a.
 // There and back by those alone wouldn't be a loop.
 fn Strata.loop_across(self, a: Size, b: Size, back: [Size]) -> List<Size> {
+  proved require connects(@same.all, back, b, a)
+  claim @is_loop(result, a) and result.has(b)
+
   up = @rising_chain(a, b) else panic("they're in a loop")
   down = @rising_chain(b, a) else panic("they're in a loop")
+  proof chains.chain_turns_round(@same.all, back)
+  proof chains.chains_join(@recorded.all, @relations, up, back)
+  proof chains.chains_join(@recorded.all, @relations, back.reversed(), down)
   if up.size <= down.size { up + back[1..] } else { back.reversed() + down[1..] }
 }

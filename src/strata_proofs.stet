@@ -1,0 +1,209 @@
+// Why the groups and the levels stand for what the chains say.
+part of strata
+
+// A trusted "same as" is in no loop, so it can't be what puts a relation in one.
+proof fn relations_stand_alone(
+  relations: [Link],
+  trusted_same: [Link],
+  groups: [Size],
+  levels: [Size],
+  link: Link,
+) {
+  require relations.has(link) and groups.size == levels.size
+  require never_falls(groups, relations + trusted_same)
+  require never_falls(levels, relations + trusted_same)
+    and are_joined(levels, relations + trusted_same)
+  require every step in trusted_same {
+    every relation in relations { not lies_on(groups, relation, groups[step.from]) }
+  }
+
+  claim rises(levels, link) != leads_to(relations, link.to, link.from)
+
+  prove (relations + trusted_same).has(link)
+  prove never_falls(levels, relations)
+
+  ranking.leads_no_lower(levels, relations, link.to, link.from)
+  if levels[link.from] == levels[link.to] {
+    ranking.leads_no_lower(groups, relations + trusted_same, link.to, link.from)
+    prove lies_on(groups, link, groups[link.to])
+    ranking.leads_on_level(groups, relations + trusted_same, relations, link.to, link.from)
+  }
+}
+
+// In a looped group, the records put each context below every one, and in another group below none.
+proof fn within_group(strata: Strata, a: Size, b: Size) {
+  require a < strata.count() and b < strata.count() and strata.groups[a] == strata.groups[b]
+  claim strata.looped[a] == strata.looped[b]
+  claim strata.puts_below(a, b) == strata.looped[a] and strata.puts_below(a, a) == strata.looped[a]
+
+  ranking.leads_by_on_level(strata.groups, strata.recorded.all, strata.relations, a, b)
+  ranking.leads_by_on_level(strata.groups, strata.recorded.all, strata.relations, a, a)
+}
+
+proof fn same_stays_in_group(strata: Strata, link: Link) {
+  require strata.same.all.has(link)
+  claim lies_on(strata.groups, link, strata.groups[link.from])
+    and strata.same.all.has(link.reversed())
+  claim strata.looped[link.from] == strata.looped[link.to]
+  claim strata.puts_below(link.from, link.from) == strata.looped[link.from]
+  claim strata.puts_below(link.to, link.to) == strata.looped[link.from]
+  claim strata.puts_below(link.from, link.to) == strata.looped[link.from]
+  claim strata.puts_below(link.to, link.from) == strata.looped[link.from]
+
+  prove strata.recorded.all.has(link) and strata.recorded.all.has(link.reversed())
+
+  within_group(strata, link.from, link.to)
+  within_group(strata, link.to, link.from)
+}
+
+// A trusted step is a relation that rises, or else a "same as" that doesn't.
+proof fn trusted_steps(strata: Strata) {
+  claim every link in strata.trusted.all {
+    strata.recorded.all.has(link) and rises(strata.levels, link) == strata.relations.has(link)
+  } by {
+    if strata.same.all.has(link) and not strata.looped[link.from] {
+      same_stays_in_group(strata, link)
+      prove strata.trusted.all.has(link.reversed())
+    }
+  }
+}
+
+// So a trusted chain rises if it has a relation, and otherwise stays in one deposit.
+proof fn rises_or_crosses(strata: Strata, chain: [Size]) {
+  require is_chain(strata.trusted.all, chain) and chain[0] < strata.count()
+  claim is_chain(strata.recorded.all, chain) and chain[chain.size - 1] < strata.count()
+  claim takes_any(chain, strata.relations)
+    == (strata.levels[chain[0]] < strata.levels[chain[chain.size - 1]])
+  claim if chain.size > 1 and not takes_any(chain, strata.relations) {
+    strata.are_one_deposit(chain[0], chain[chain.size - 1])
+  }
+
+  trusted_steps(strata)
+  ranking.stays_level(strata.levels, strata.trusted.all, chain)
+  if takes_any(chain, strata.relations) {
+    spec at = chains.last_taken(chain, strata.relations)
+    prove rises(strata.levels, Link { from: chain[at - 1], to: chain[at] })
+  } else if chain.size > 1 {
+    prove is_chain(strata.same.all, chain)
+    prove strata.trusted.all.has(Link { from: chain[0], to: chain[1] })
+    prove not strata.looped[chain[0]]
+    chains.chain_leads(strata.same.all, chain)
+    within_group(strata, chain[0], chain[0])
+    same_joins(strata, chain[0], chain[chain.size - 1])
+  }
+}
+
+// "Same as" works both ways, and is trusted throughout a deposit or nowhere in it.
+pub proof fn same_joins(strata: Strata, a: Size, b: Size) {
+  require a < strata.count() and b < strata.count() and leads_to(strata.same.all, a, b)
+  claim leads_to(strata.same.all, b, a)
+  claim strata.looped[a] == strata.looped[b] and strata.are_one_deposit(a, b) != strata.looped[a]
+  claim strata.puts_below(a, b) == strata.looped[a] and strata.puts_below(b, a) == strata.looped[a]
+  claim if strata.are_one_deposit(a, b) {
+    strata.are_one_deposit(b, a)
+      and leads_to(strata.trusted.all, a, b)
+      and leads_to(strata.trusted.all, b, a)
+      and strata.levels[a] == strata.levels[b]
+  }
+
+  chains.leads_back(strata.same.all, strata.same.all, a, b)
+  prove never_falls(strata.groups, strata.same.all)
+  ranking.leads_no_lower(strata.groups, strata.same.all, a, b)
+  ranking.leads_no_lower(strata.groups, strata.same.all, b, a)
+  within_group(strata, a, b)
+  within_group(strata, b, a)
+  if not strata.looped[a] {
+    prove every link in strata.same.all {
+      if lies_on(strata.groups, link, strata.groups[a]) { strata.trusted.all.has(link) }
+    } by {
+      within_group(strata, a, link.from)
+    }
+
+    ranking.leads_on_level(strata.groups, strata.same.all, strata.trusted.all, a, b)
+    ranking.leads_on_level(strata.groups, strata.same.all, strata.trusted.all, b, a)
+    ranking.leads_no_lower(strata.levels, strata.trusted.all, a, b)
+    ranking.leads_no_lower(strata.levels, strata.trusted.all, b, a)
+  }
+}
+
+// Of the contexts that trusted steps lead to, the later ones are just those on a higher level.
+pub proof fn before_is_lower(strata: Strata, a: Size, b: Size) {
+  require a < strata.count() and b < strata.count()
+  claim strata.is_before(a, b)
+    == (leads_to(strata.trusted.all, a, b) and strata.levels[a] != strata.levels[b])
+  claim if leads_to(strata.trusted.all, a, b) { strata.levels[a] <= strata.levels[b] }
+
+  ranking.leads_no_lower(strata.levels, strata.trusted.all, a, b)
+  prove every route: Route {
+    if connects(strata.trusted.all, route.chain, a, b) {
+      takes_any(route.chain, strata.relations) == (strata.levels[a] < strata.levels[b])
+    }
+  } by {
+    rises_or_crosses(strata, route.chain)
+  }
+}
+
+// What a comparison needs to know before it looks for any chain.
+proof fn how_two_stand(strata: Strata, a: Size, b: Size) {
+  require a < strata.count() and b < strata.count()
+  claim if strata.is_before(a, b) {
+    a != b
+      and not strata.is_before(b, a)
+      and not leads_to(strata.firm(), b, a)
+      and not strata.are_one_deposit(a, b)
+      and not strata.are_one_deposit(b, a)
+  }
+
+  claim leads_to(strata.same.all, a, b) == leads_to(strata.same.all, b, a)
+  claim if leads_to(strata.same.all, a, b) {
+    strata.are_one_deposit(a, b) != strata.looped[a]
+      and strata.looped[a] == strata.looped[b]
+      and strata.puts_below(a, b) == strata.looped[a]
+  }
+
+  claim if strata.puts_below(a, b) { leads_to(strata.recorded.all, a, b) }
+
+  before_is_lower(strata, a, b)
+  before_is_lower(strata, b, a)
+  prove never_falls(strata.levels, strata.firm())
+  ranking.leads_no_lower(strata.levels, strata.firm(), b, a)
+  if leads_to(strata.same.all, a, b) { same_joins(strata, a, b) }
+  if leads_to(strata.same.all, b, a) { same_joins(strata, b, a) }
+}
+
+// If trusted steps lead from one context to another, then nothing puts the second below the first,
+// unless it needs a disputed "same as".
+pub proof fn trusted_is_uncontradicted(strata: Strata, up: [Size], from: Size, to: Size) {
+  require from < strata.count() and connects(strata.trusted.all, up, from, to) and from != to
+  claim not leads_by(strata.firm(), strata.relations, to, from)
+
+  rises_or_crosses(strata, up)
+  if takes_any(up, strata.relations) {
+    // The level rises on the way up, so it would have to fall on the way back.
+    prove never_falls(strata.levels, strata.firm())
+    ranking.leads_no_lower(strata.levels, strata.firm(), to, from)
+  } else {
+    // They're one deposit, so they're in no loop.
+    same_joins(strata, from, to)
+    trusted_steps(strata)
+    prove every link in strata.firm() { strata.recorded.all.has(link) }
+    prove every route: Route {
+      if connects(strata.firm(), route.chain, to, from) {
+        connects(strata.recorded.all, route.chain, to, from)
+      }
+    }
+  }
+}
+
+// Which relations are trusted doesn't depend on any "same as".
+pub proof fn stays_trusted(alone: Strata, tied: Strata, a: Size, b: Size) {
+  require alone.relations == tied.relations
+  require every link: Link { not alone.same.all.has(link) }
+  claim every link in alone.trusted.all { tied.trusted.all.has(link) }
+  claim if alone.is_before(a, b) { tied.is_before(a, b) }
+
+  prove every link in alone.trusted.all { tied.trusted.all.has(link) }
+  prove every route: Route {
+    if is_chain(alone.trusted.all, route.chain) { is_chain(tied.trusted.all, route.chain) }
+  }
+}
