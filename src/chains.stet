@@ -250,10 +250,7 @@ pub fn Links.chain(self, from: Size, to: Size) -> List<Size>? {
 
   claim (result is not none) == leads_to(@all, from, to)
 
-  search = @search([from])
-  proof invents_nothing(search, to)
-  proof goes_where_start_leads(search, from, to)
-  search.chain_to(to)
+  @search([from]).chain_to(to)
 }
 
 // A search misses nothing: whatever a chain from a start leads to was reached, from that start or
@@ -329,16 +326,6 @@ pub proof fn leads_with_more(links: [Link], more: [Link], from: Size, to: Size) 
   claim leads_to(more, from, to)
 }
 
-// Offers the prover a chain, as the one that `leads_by` says exists.
-pub proof fn chain_leads_by(links: [Link], needed: [Link], chain: [Size]) {
-  require is_chain(links, chain) and takes_any(chain, needed)
-  claim leads_by(links, needed, chain[0], chain[chain.size - 1])
-
-  spec route = Route { chain }
-  prove connects(links, route.chain, chain[0], chain[chain.size - 1])
-    and takes_any(route.chain, needed)
-}
-
 // Two chains make one, where a link joins them.
 pub proof fn link_joins(links: [Link], needed: [Link], before: [Size], after: [Size]) {
   require is_chain(links, before) and is_chain(links, after)
@@ -346,28 +333,6 @@ pub proof fn link_joins(links: [Link], needed: [Link], before: [Size], after: [S
   claim connects(links, before + after, before[0], after[after.size - 1])
   claim if needed.has(Link { from: before[before.size - 1], to: after[0] }) {
     takes_any(before + after, needed)
-  }
-
-  prove (before + after)[before.size - 1] == before[before.size - 1]
-  prove (before + after)[before.size] == after[0]
-}
-
-// And so they do where one ends at the start of the other.
-pub proof fn chains_join(links: [Link], needed: [Link], first: [Size], second: [Size]) {
-  require is_chain(links, first) and is_chain(links, second) and first[first.size - 1] == second[0]
-  claim connects(links, first + second[1..], first[0], second[second.size - 1])
-  claim (first + second[1..]).has(second[0])
-  claim if takes_any(first, needed) or takes_any(second, needed) {
-    takes_any(first + second[1..], needed)
-  }
-
-  spec whole = first + second[1..]
-  prove every i in 0..first.size { whole[i] == first[i] }
-  prove every i in 0..second.size { whole[first.size - 1 + i] == second[i] }
-  prove every i in 1..second.size {
-    if needed.has(Link { from: second[i - 1], to: second[i] }) { takes_any(whole, needed) }
-  } by {
-    prove whole[first.size - 1 + i] == second[i] and whole[first.size - 2 + i] == second[i - 1]
   }
 }
 
@@ -390,7 +355,6 @@ pub proof fn leads_by_link(links: [Link], needed: [Link], from: Size, link: Link
     }
   } by {
     link_joins(links, needed, first.chain, second.chain)
-    chain_leads_by(links, needed, first.chain + second.chain)
   }
 }
 

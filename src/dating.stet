@@ -150,7 +150,6 @@ pub fn Dates.evidence(self, context: Size) -> Evidence? {
   } by {
     if result is some(evidence) and evidence.source == :range(find.context) {
       prove @records.has(:find(at)) and @records.context_of(:find(at)) == find.context
-      prove @records.range_of(:find(at)).from == find.made.from
       find_comes_first(self, at, evidence.chain, context)
     }
   }

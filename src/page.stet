@@ -81,12 +81,6 @@ pub fn Page.new(site: Site, context: Size, shows_all: Bool) -> Page {
 
   var rows = later.filter(row => shows_all or row.standing is :directly_later)
   for link in disputed {
-    invariant if shows_all {
-      every row in later { rows.has(row) }
-    }
-
-    invariant every row in rows { row.standing is not :same }
-
     if link.from == context {
       rows.push(Row { context: link.to, standing: :disputed_later })
     }
@@ -102,10 +96,6 @@ pub fn Page.new(site: Site, context: Size, shows_all: Bool) -> Page {
     // Rows are only added, so no later one is lost.
     invariant if shows_all {
       every row in later { rows.has(row) }
-    }
-
-    invariant every row in rows {
-      if row.standing is :same { same.has(row.context) }
     }
 
     if link.to == context {

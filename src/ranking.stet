@@ -117,7 +117,6 @@ pub proof fn stays_level(levels: [Size], links: [Link], chain: [Size]) {
       and chain[chain.size - 1] < levels.size
       and levels[chain[0]] <= levels[chain[i]] <= levels[chain[chain.size - 1]]
   } by {
-    levels_along(levels, links, chain[..i + 1])
     levels_along(levels, links, chain[i..])
   }
 }
@@ -143,7 +142,6 @@ pub proof fn leads_on_level(levels: [Size], links: [Link], fewer: [Link], from: 
     if connects(links, route.chain, from, to) { leads_to(fewer, from, to) }
   } by {
     stays_level(levels, links, route.chain)
-    prove is_chain(fewer, route.chain)
   }
 }
 
@@ -173,7 +171,5 @@ pub proof fn leads_by_on_level(
     }
   } by {
     stays_level(levels, links, route.chain)
-    spec at = chains.last_taken(route.chain, needed)
-    prove lies_on(levels, Link { from: route.chain[at - 1], to: route.chain[at] }, levels[from])
   }
 }

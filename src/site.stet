@@ -111,7 +111,6 @@ pub fn Site.evidence(self, context: Size) -> Evidence? {
       }
     }
   } by {
-    ranking.levels_along(@strata.levels, @strata.trusted.all, onward)
     if result is some(cited) { strata.before_is_lower(@strata, cited.chain[0], onward[0]) }
   }
 
@@ -212,6 +211,8 @@ pub proof fn deposit_is_of_one_age(site: Site, a: Size, b: Size) {
   strata.before_is_lower(site.strata, a, b)
   strata.before_is_lower(site.strata, b, a)
   date_is_carried(site, a, b)
+
+  // Each is then no earlier than the other.
   date_is_carried(site, b, a)
 }
 
@@ -228,7 +229,6 @@ proof fn date_is_carried(site: Site, from: Size, to: Size) {
       site.earliest(to) is some(limit) and limit >= first.year
     }
   } by {
-    chains.chains_join(site.strata.trusted.all, [], first.chain, route.chain)
     dating.every_date_counts(site.dates, first.source, first.chain + route.chain[1..], to)
   }
 }

@@ -103,7 +103,6 @@ fn find_looped(groups: [Size], relations: [Link]) -> List<Bool> {
 
   var by_group = List.filled(groups.size, false)
   for at, link in relations {
-    invariant by_group.size == groups.size
     invariant every group in 0..by_group.size {
       by_group[group] == any done in relations[..at] { lies_on(groups, done, group) }
     }
@@ -158,7 +157,6 @@ pub fn Strata.rest_of_deposit(self, context: Size) -> List<Size> {
     (search.visits[other] is not none) == leads_to(@same.all, context, other)
   } by {
     chains.invents_nothing(search, other)
-    chains.goes_where_start_leads(search, context, other)
   }
 
   List
@@ -176,8 +174,6 @@ pub fn Strata.is_disputed(self, step: Step) -> Bool {
   // lower, and every other relation is trusted.
   claim if step is :above(link) and @relations.has(link) {
     result == leads_to(@relations, link.to, link.from) and result != @trusted.all.has(link)
-  } by {
-    trusted_steps(self)
   }
 
   // A "same as" is disputed exactly when its contexts are in any loop.
@@ -319,9 +315,7 @@ fn Strata.rising_chain(self, from: Size, to: Size) -> List<Size>? {
     spec at = chains.last_taken(route.chain, @relations)
     chains.misses_nothing(up, 0, route.chain[..at])
     prove is_chain(@same.all, route.chain[at..])
-    chains.chain_turns_round(@same.all, route.chain[at..])
     chains.misses_nothing(across, 0, route.chain[at..].reversed())
-    prove closing.has(Link { from: route.chain[at - 1], to: route.chain[at] })
   }
 
   last = try closing.min_by(link => {
@@ -331,7 +325,6 @@ fn Strata.rising_chain(self, from: Size, to: Size) -> List<Size>? {
   before = up.chain_to(last.from) else panic("the search reached it")
   after = across.chain_to(last.to) else panic("the search reached it")
   proof chains.chain_turns_round(@same.all, after)
-  proof chains.link_joins(@recorded.all, @relations, before, after.reversed())
   before + after.reversed()
 }
 
@@ -374,8 +367,6 @@ pub fn Strata.loop_along(self, step: Step) -> List<Size>? {
       proof same_stays_in_group(self, link)
       (back, there) = (try @rising_chain(link.to, link.from), try @rising_chain(link.from, link.to))
       (start, rest) = if there.size < back.size { (link.to, there) } else { (link.from, back) }
-      proof chains.chains_join(@recorded.all, @relations, [start, rest[0]], rest)
-      prove [start, rest[0]] + rest[1..] == [start] + rest and ([start] + rest)[1..] == rest
       [start] + rest
     }
   }
@@ -495,10 +486,7 @@ pub fn Strata.compare(self, a: Size, b: Size) -> Order {
   if @trusted_chain(b, a) is some(chain) { return :later(chain) }
   if across is some(chain) { return :in_loop(@loop_across(a, b, chain)) }
   match (@recorded_chain(a, b), @recorded_chain(b, a)) {
-    (some(there), some(back)) => {
-      proof chains.chains_join(@recorded.all, @relations, there, back)
-      :in_loop(there + back[1..])
-    }
+    (some(there), some(back)) => :in_loop(there + back[1..])
     (some(chain), none) | (none, some(chain)) => :doubtful(chain)
     (none, none) => :unconnected
   }
@@ -516,7 +504,6 @@ fn Strata.trusted_chain(self, lower: Size, upper: Size) -> List<Size>? {
 
   found = try @trusted.chain(lower, upper)
   proof rises_or_crosses(self, found)
-  proof chains.chain_leads_by(@trusted.all, @relations, found)
   found
 }
 
@@ -529,7 +516,6 @@ fn Strata.recorded_chain(self, lower: Size, upper: Size) -> List<Size>? {
   }
 
   found = try @recorded.chain(lower, upper)
-  proof chains.chain_leads(@recorded.all, found)
   prove if not takes_any(found, @relations) { leads_to(@same.all, lower, upper) } by {
     chains.chain_leads(@same.all, found)
   }
@@ -546,7 +532,5 @@ fn Strata.loop_across(self, a: Size, b: Size, back: [Size]) -> List<Size> {
   up = @rising_chain(a, b) else panic("they're in a loop")
   down = @rising_chain(b, a) else panic("they're in a loop")
   proof chains.chain_turns_round(@same.all, back)
-  proof chains.chains_join(@recorded.all, @relations, up, back)
-  proof chains.chains_join(@recorded.all, @relations, back.reversed(), down)
   if up.size <= down.size { up + back[1..] } else { back.reversed() + down[1..] }
 }

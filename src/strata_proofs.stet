@@ -19,13 +19,9 @@ proof fn relations_stand_alone(
 
   claim rises(levels, link) != leads_to(relations, link.to, link.from)
 
-  prove (relations + trusted_same).has(link)
-  prove never_falls(levels, relations)
-
   ranking.leads_no_lower(levels, relations, link.to, link.from)
   if levels[link.from] == levels[link.to] {
     ranking.leads_no_lower(groups, relations + trusted_same, link.to, link.from)
-    prove lies_on(groups, link, groups[link.to])
     ranking.leads_on_level(groups, relations + trusted_same, relations, link.to, link.from)
   }
 }
@@ -37,7 +33,6 @@ proof fn within_group(strata: Strata, a: Size, b: Size) {
   claim strata.puts_below(a, b) == strata.looped[a] and strata.puts_below(a, a) == strata.looped[a]
 
   ranking.leads_by_on_level(strata.groups, strata.recorded.all, strata.relations, a, b)
-  ranking.leads_by_on_level(strata.groups, strata.recorded.all, strata.relations, a, a)
 }
 
 proof fn same_stays_in_group(strata: Strata, link: Link) {
@@ -50,8 +45,6 @@ proof fn same_stays_in_group(strata: Strata, link: Link) {
   claim strata.puts_below(link.from, link.to) == strata.looped[link.from]
   claim strata.puts_below(link.to, link.from) == strata.looped[link.from]
 
-  prove strata.recorded.all.has(link) and strata.recorded.all.has(link.reversed())
-
   within_group(strata, link.from, link.to)
   within_group(strata, link.to, link.from)
 }
@@ -60,11 +53,6 @@ proof fn same_stays_in_group(strata: Strata, link: Link) {
 proof fn trusted_steps(strata: Strata) {
   claim every link in strata.trusted.all {
     strata.recorded.all.has(link) and rises(strata.levels, link) == strata.relations.has(link)
-  } by {
-    if strata.same.all.has(link) and not strata.looped[link.from] {
-      same_stays_in_group(strata, link)
-      prove strata.trusted.all.has(link.reversed())
-    }
   }
 }
 
@@ -80,16 +68,9 @@ proof fn rises_or_crosses(strata: Strata, chain: [Size]) {
 
   trusted_steps(strata)
   ranking.stays_level(strata.levels, strata.trusted.all, chain)
-  if takes_any(chain, strata.relations) {
-    spec at = chains.last_taken(chain, strata.relations)
-    prove rises(strata.levels, Link { from: chain[at - 1], to: chain[at] })
-  } else if chain.size > 1 {
+  if chain.size > 1 and not takes_any(chain, strata.relations) {
     prove is_chain(strata.same.all, chain)
-    prove strata.trusted.all.has(Link { from: chain[0], to: chain[1] })
-    prove not strata.looped[chain[0]]
-    chains.chain_leads(strata.same.all, chain)
     within_group(strata, chain[0], chain[0])
-    same_joins(strata, chain[0], chain[chain.size - 1])
   }
 }
 
@@ -165,7 +146,6 @@ proof fn how_two_stand(strata: Strata, a: Size, b: Size) {
 
   before_is_lower(strata, a, b)
   before_is_lower(strata, b, a)
-  prove never_falls(strata.levels, strata.firm())
   ranking.leads_no_lower(strata.levels, strata.firm(), b, a)
   if leads_to(strata.same.all, a, b) { same_joins(strata, a, b) }
   if leads_to(strata.same.all, b, a) { same_joins(strata, b, a) }
@@ -185,8 +165,6 @@ pub proof fn trusted_is_uncontradicted(strata: Strata, up: [Size], from: Size, t
   } else {
     // They're one deposit, so they're in no loop.
     same_joins(strata, from, to)
-    trusted_steps(strata)
-    prove every link in strata.firm() { strata.recorded.all.has(link) }
     prove every route: Route {
       if connects(strata.firm(), route.chain, to, from) {
         connects(strata.recorded.all, route.chain, to, from)
@@ -202,7 +180,6 @@ pub proof fn stays_trusted(alone: Strata, tied: Strata, a: Size, b: Size) {
   claim every link in alone.trusted.all { tied.trusted.all.has(link) }
   claim if alone.is_before(a, b) { tied.is_before(a, b) }
 
-  prove every link in alone.trusted.all { tied.trusted.all.has(link) }
   prove every route: Route {
     if is_chain(alone.trusted.all, route.chain) { is_chain(tied.trusted.all, route.chain) }
   }
