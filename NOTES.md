@@ -71,7 +71,8 @@ its first context below its last only if it has a "lies above".
   until contexts.csv is right.
 - A row is named by its first line, but a ditto mark by the line that it's on. The next line starts
   a new row.
-- A narrow screen cuts a row's type, date or file and line before its context numbers.
+- A narrow screen cuts a row's type, date or file and line before its context numbers. A step that
+  reads "is the same as" wraps if it doesn't fit.
 - A page may cut a description or a find with "…". The whole record, which `i` opens, cuts nothing
   at 40 columns or more, and Esc returns from it to the page as it was left.
 - A find's label, its kind and a context's trench can't be blank. Labels needn't be unique.

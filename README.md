@@ -7,7 +7,8 @@ later, the earliest date at which each context could have formed, and the eviden
     tmp/main example
 
 example/ is an invented Harappan site. Type `g`, `203` and Enter to see a drain that's dated by a
-jar two layers down. Then press `l` to see the mistake in trench C.
+jar two layers down. Then press `l` to see the mistake in trench C. Go to `300` to see a topsoil
+that's one deposit in all three trenches, and is dated by a coin in trench A.
 
 ## Keys
 | Key | What it does |
@@ -15,11 +16,12 @@ jar two layers down. Then press `l` to see the mistake in trench C.
 | ↑ ↓, Enter | Choose a context and open it. Tab moves between a page's panels |
 | `t`, `f`, `x` | In the list: filter by trench, filter by kind of find, clear the filters |
 | `u`, `d` | On a page: go up to the context directly later, or down to the one directly earlier |
+| `s` | On a page: go to a context that's the same deposit |
 | `a` | On a page: list all that must be later or earlier, or only the direct ones again |
 | `c` | On a page: compare this context with another, and see the chain between them |
 | `i` | On a page: read the whole record, with every find and nothing cut. ↑ ↓, PgUp, PgDn, Home and End scroll it, and Esc returns |
 | `b`, Esc | Go back one page, or leave the pages |
-| `l` | Show the loops in contradictory records, with the lines to check. Where loops cross, Tab to the other relations, and Enter shows the loop of each |
+| `l` | Show the loops in contradictory records, with the lines to check. Where loops cross, Tab to the other steps, and Enter shows the loop of each |
 | `g`, `q` | Go to a context by its number, and quit |
 
 ## The records
@@ -30,11 +32,12 @@ Give it a folder of CSV files in UTF-8, each with a row of headings. Other colum
 | contexts.csv | `context` (a whole number), `trench` | `type`, `from`, `to`, `description` |
 | relations.csv | `upper`, `lower`: the first context lies above the second | |
 | finds.csv, if there are finds | `find`, `context`, `kind`, `from`, `to` | `description` |
+| same.csv, if any contexts are the same | `context`, `same_as`: the two are one deposit | |
 
 `from` and `to` are when a find could have been made, or when a context formed if it was dated
 directly. They're years such as `2600 BCE`, `2600 cal BC` or `150 CE`, and either may be blank. A
-context's earliest date is the latest `from` among the finds and ranges in it and below it. A `to`
-dates nothing, but a page warns if its context's own `to` is before that date.
+context's earliest date is the latest `from` among the finds and ranges in its deposit and below it.
+A `to` dates nothing, but a page warns if its context's own `to` is before that date.
 
 If a row can't be understood, its file and line are printed, and the browser doesn't start.
 
@@ -43,38 +46,71 @@ cell whose opening quote is followed, white space aside, by the separator or the
 Other quoted cells may span lines, so other stray quotes that pair up are still read as one cell,
 along with any rows between them.
 
-A relation that's part of a loop is *disputed*. It's shown in red, and it orders nothing and carries
-no date until it's mended. The other relations are *trusted*.
+## Same as
+A street that runs through two trenches has a number in each. A row of same.csv says that two
+contexts are one *deposit*. It works both ways and carries on: if 2 is 12 and 12 is 22, then 2 is
+22. A repeated pair counts once, and a row that names one context twice is refused.
+
+- **Order.** A chain's *steps* are "lies above" and "same as". It orders its ends only if it has a
+  "lies above". Comparing two contexts of one deposit says that they're the same deposit.
+- **Dates.** A find or range limits every context of its deposit, and all above any of them. The
+  evidence shows each crossing, and in a tie a context cites its own find or range. A find stays in
+  its own context for lists, counts and filters, and a range stays on its own page.
+- **Pages.** The sequence lists the rest of the deposit as "= same", and the whole record names
+  them. "Directly" above or below means by one "lies above" of that very context, while the counts
+  and `a` take in all that any trusted chain orders.
+
+## Contradictions
+A *loop* is a chain that returns to its start and has a "lies above". It may take one "same as" both
+ways. "Lies above" is seen in the ground, while "same as" is a judgement, so that gives way first:
+
+- A "same as" is *disputed* if its contexts are in any loop. The page of each lists the other as
+  "? same", which Enter opens and `s` doesn't follow.
+- A "lies above" is disputed only if it's in a loop of "lies above" alone.
+
+A disputed step is shown in red, and it orders nothing and carries no date until it's mended. A date
+that only it would bring is named as not counted, and an order that needs it is in doubt. The other
+steps are *trusted*, and aren't red even where they're listed in a loop.
 
 ## What's proved
 **Order.**
-- A comparison calls one context earlier or later only with a chain of trusted relations between
-  them, and never if any chain runs the other way. It always orders two that such a chain joins.
-- It calls two unconnected only if no chain joins them, and says that they're in a loop if chains
-  run both ways. Each step of any chain that it gives was recorded.
-- A page calls a context later or earlier only if a chain of trusted relations says so, and with
-  `a` it lists every such context.
+- A comparison calls one context earlier or later exactly when a trusted chain with a "lies above"
+  joins them. No chain then runs the other way, unless it needs a disputed "same as".
+- It calls two the same deposit exactly when "same as" steps alone join them and they're in no loop.
+- It calls two unconnected only if no chain joins them. If the records put each above the other, and
+  trusted steps don't order them, it says that they're in a loop. Each step of any chain that it
+  gives was recorded.
+- A page calls a context later or earlier only if a trusted chain with a "lies above" says so, and
+  with `a` it lists every such context. As the same, it lists just the rest of its deposit.
 
 **Dates.** A *source* is a find, or a context's own range.
-- A context's earliest date is a real source's `from`, and its evidence is a chain of trusted
-  relations from that source's context up to it.
-- That date is no earlier than the `from` of any source in the context, or below it by trusted
-  relations.
-- No context is dated by a source from another context that any records put above it.
-- If sources tie for the date, the one that's cited isn't below another of them by trusted
-  relations, and isn't a range if a find in the same context has that date.
-- If any records put a source below a context, and it's later than that context's date, then the
+- A context's earliest date is a real source's `from`, and its evidence is a chain of trusted steps
+  from that source's context to it.
+- That date is no earlier than the `from` of any source in its deposit, or below that by trusted
+  steps.
+- No context is dated by a source from another context that any chain puts above it, unless that
+  chain needs a disputed "same as".
+- If sources tie for the date, one in the context itself is cited. The one that's cited isn't below
+  another of them by trusted steps, and isn't a range if a find in the same context has that date.
+- If any chain leads from a source to a context, and it's later than that context's date, then the
   latest such source is named as not counted. No other is.
 - A context's range conflicts with the evidence exactly when its `to` is before that date.
 - A page holds just that evidence, that uncounted source and that conflict, for its own context.
 
+**Same as.**
+- Whatever same.csv says, every order that the same records give without it still holds and isn't
+  reversed, and no date is earlier or unknown.
+- The contexts of a deposit have one earliest date, and none is earlier than another.
+
 **Contradictions.**
-- A relation is disputed if it's in a loop, and trusted if it isn't.
+- A "lies above" is disputed exactly when it's in a loop of "lies above" alone, and a "same as"
+  exactly when its contexts are in any loop. The trusted steps are just the others.
 - The list of contradictions has every context that's in a loop, and no other. Two of them are in
-  the same contradiction exactly when each is recorded, by some chain, above the other.
-- If a context is in a loop, a loop through it is found, and each step of that was recorded.
-- Each relation in a contradiction is either a step of its loop or is listed beside it, and a loop
-  that goes by any such relation is found.
+  the same contradiction exactly when a chain leads from each to the other.
+- If a context is in a loop, a loop through it is found. Each step of that was recorded, and at
+  least one is a "lies above".
+- Each step in a contradiction is either in its loop or is listed beside it, and a loop that goes by
+  any such step is found.
 
 All of those rely on a graph library to group the contexts into loops. The library isn't proved, so
 its answer is **checked each time records are loaded**, and the program would stop if it were wrong.
@@ -89,6 +125,7 @@ That check is proved to accept no wrong grouping. That it accepts the right one 
 
 **Reading.** These start from a row's cells, and take the parsing of a number or a year as given.
 - A relation is read with its `upper` above its `lower`, and a find into the context that it names.
+- A "same as" is read as the two contexts that it names, and they aren't the same number.
 - A find's `from` and `to` are the years in those cells, and are unknown only if the cell is blank.
   A context's are read by the same function. That they're kept with that context is only tested.
 - In records that load, no two contexts share a number, and nothing refers to a missing context.
@@ -96,9 +133,10 @@ That check is proved to accept no wrong grouping. That it accepts the right one 
 The proofs stop short of the keys and the screen, and don't rule out a crash.
 
 ## What's only tested
-The tests invent sites of 7 to 40 contexts, and write them as CSV files with shuffled columns, gaps
-in the numbers, extra columns, blank rows, quotes and many kinds of white space.
-- On those files: that every row arrives with all its cells, and each relation with its line, and
+The tests invent sites of 7 to 40 contexts, with and without "same as", and write them as CSV files
+with shuffled columns, gaps in the numbers, extra columns, blank rows, quotes and many kinds of
+white space.
+- On those files: that every row arrives with all its cells, and each step with its line, and
   that every bad row is refused by its line, even one with a ditto mark, a stray quote or the wrong
   number of cells.
 - On rows of ditto marks and awkward but well-formed quoted cells, with any separator but a tab:
@@ -112,9 +150,10 @@ in the numbers, extra columns, blank rows, quotes and many kinds of white space.
   has every word, and that Esc leaves it for the page as it was. On any screen up to 100 by 100,
   that random keys and clicks don't crash it.
 - By examples: how years are spelled, broken CSV, the messages and the exit codes. test/run.stet
-  types into the built program on a site of 200,000 contexts.
+  types into the built program on a site of 200,000 contexts, on two tied trenches of 50,000 each,
+  and on one deposit of 100,000.
 
-Of the colors, only the red of a disputed relation is tested.
+Of the colors, only which steps are red is tested.
 
 The program can only read the folder that it's given, and can change no file, which is enforced as
 it runs.
