@@ -78,3 +78,13 @@ pub fn street_files(rows: Str = "2,12\n") -> Files {
     same: "context,same_as\n{rows}",
   }
 }
+
+// The same, but trench B stops at street 12, and trench C has street 22 above 23.
+pub fn part_dug_files(rows: Str = "2,12\n12,22\n") -> Files {
+  Files {
+    ..street_files(rows),
+    contexts: "context,trench,type\n1,A,dump\n2,A,street\n3,A,fill\n"
+      + "11,B,floor\n12,B,street\n22,C,street\n23,C,natural\n",
+    relations: "upper,lower\n1,2\n2,3\n11,12\n22,23\n",
+  }
+}

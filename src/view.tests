@@ -605,3 +605,52 @@ test "a narrow screen keeps both numbers of a same-as whole, wherever it would a
   expect screens.panel(render(edit session, edit state).text(), "Loop")
     == ["10001 lies above 10002…", "10002 is the same as …", "10001"]
 }
+
+const go_on = "Press s to go on through its deposit."
+
+test "where a trench stops at a street, d says how much is earlier, until the next key" {
+  files = fixtures.part_dug_files()
+  opening = each("g12\r", "g12\ra", "t{down}{down}\r{down}\r")
+  var state = App(Site(records.Records.read(files))), session = ui.Session.new((each(80, 40), 24))
+  session.send_keys(opening)
+  page = render(edit session, edit state).text()
+  session.send_keys("d")
+  expect shows(render(edit session, edit state).text(), [
+    "Context 12 street",
+    "Nothing is recorded directly below 12, but 2 contexts must be earlier. {go_on}",
+  ])
+
+  session.send_keys("z")
+  expect render(edit session, edit state).text() == page
+  expect screen_of(files, "{opening}du").starts_with("Context 11 floor")
+}
+
+test "where a trench starts at a street, u says how much is later" {
+  files = fixtures.part_dug_files()
+  expect shows(screen_of(files, "g22\ru"), [
+    "Context 22 street",
+    "Nothing is recorded directly above 22, but 2 contexts must be later. {go_on}",
+  ])
+  expect screen_of(files, "g22\rud").starts_with("Context 23 natural")
+}
+
+test "s and then d lead on to the one context under a street" {
+  files = fixtures.part_dug_files("2,12\n")
+  expect shows(screen_of(files, "g12\rd"), [
+    "Nothing is recorded directly below 12, but 1 context must be earlier. {go_on}",
+  ])
+  expect screen_of(files, "g12\rds").starts_with("Context 2 street")
+  expect screen_of(files, "g12\rdsd").starts_with("Context 3 fill")
+}
+
+test "where the known sequence does end, u and d say so, even in a deposit" {
+  files = fixtures.part_dug_files(each("2,12\n12,22\n", "3,23\n"))
+  expect shows(screen_of(files, "g3\rd"), ["Nothing is known to lie below 3."])
+  expect shows(screen_of(files, "g11\ru"), ["Nothing is known to lie above 11."])
+}
+
+test "a disputed same-as is no way on" {
+  files = fixtures.part_dug_files("2,12\n12,22\n3,11\n")
+  expect shows(screen_of(files, "g12\rd"), ["0 earlier", "Nothing is known to lie below 12."])
+  expect shows(screen_of(files, "g22\ru"), ["0 later", "Nothing is known to lie above 22."])
+}
