@@ -39,6 +39,7 @@ pub type App {
 }
   // The list is never stale, and nothing that the researcher does changes a date or a relation.
   claim @filter.value.lists(@site.records.contexts.size, @listed.value)
+  claim if @page is some(shown) { shown.value.knows_the_ends(@site.value) }
   claim every method { identical(@site, old @site) }
 
 pub fn App.new(take site: Site) -> App {
@@ -134,7 +135,7 @@ pub fn App.walk(edit self, direction: Direction) {
   number = @site.records.contexts[current.context].number
   choices = current.rows.filter(row => row.standing == direction.standing)
   match choices {
-    [] => @notice = "Nothing is known to {direction.after_none} {number}."
+    [] => @notice = why_no_step(@site.value, current.value, direction)
     [only] => @open(only.context)
     else => {
       nearest = if direction is :up { choices[choices.size - 1] } else { choices[0] }
@@ -143,6 +144,20 @@ pub fn App.walk(edit self, direction: Direction) {
         "{choices.size} contexts {direction.after_several} {number}. Choose one and press Enter."
     }
   }
+}
+
+// What to say when no context is one step away in this direction.
+fn why_no_step(site: Site, shown: Page, direction: Direction) -> Text {
+  proved require shown.knows_the_ends(site)
+
+  // The harm: the researcher is told that the known sequence ends only where it does.
+  claim result.starts_with("Nothing is known to lie above")
+    == (direction is :up and page.is_top(site, shown.context))
+  claim result.starts_with("Nothing is known to lie below")
+    == (direction is :down and page.is_bottom(site, shown.context))
+
+  number = site.records.contexts[shown.context].number
+  "Nothing is known to {direction.after_none} {number}."
 }
 
 pub fn App.ask_for_number(edit self, purpose: Purpose) {

@@ -342,6 +342,28 @@ test "whatever was done on a page, u, d and s lead to a context directly above, 
 
 type NarrowWidth = Int where 40 <= it <= 80
 
+test "wherever u or d stays on a page, it says what the model knows of that direction" (
+  sketch: Sketch,
+  width: NarrowWidth,
+  choice: u8,
+) {
+  set_time_limit(120s)
+  settings = ["", "\ra", "t{down}\r", "f{down}\r"]
+  for dig in sketch.digs() {
+    expected = Model(dig)
+    var browser = Browser(dig, (width, 24))
+    _ = browser.press(settings[choice % settings.size])
+    for here in expected.spots() {
+      for (key, is_up) in [("u", true), ("d", false)] {
+        if expected.counts_beyond(here, is_up).0 == 1 { continue }
+        screen = browser.press("g{screens.number(expected, here)}\r{key}")
+        expect screens.footer(screen) == screens.walk_notice(expected, here, is_up)
+        expect browser.app.page?.context == here
+      }
+    }
+  }
+}
+
 // What follows each word that places a context, in the rows of the panels. A row may wrap, so each
 // column of panels is read from top to bottom.
 fn placed_contexts(screen: Str) -> List<Text> {

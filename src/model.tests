@@ -83,6 +83,15 @@ pub fn Model.rest_of_deposit(self, spot: Size) -> List<Size> {
   @spots().filter(other => other != spot and @deposits.leads(spot, other))
 }
 
+// How many layers lie directly above this one, and how many must be later. Or the same downward.
+pub fn Model.counts_beyond(self, spot: Size, is_up: Bool) -> (Size, Size) {
+  pairs = @spots().map(other => if is_up { (spot, other) } else { (other, spot) })
+  (
+    pairs.count(((lower, upper)) => @trusted.has(lower, upper)),
+    pairs.count(((lower, upper)) => @trusted.leads_up(lower, upper)),
+  )
+}
+
 pub fn Model.is_disputed_pair(self, a: Size, b: Size) -> Bool {
   @recorded.twins.has((a, b)) and not @trusted.twins.has((a, b))
 }

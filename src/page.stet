@@ -46,6 +46,7 @@ pub fn Page.new(site: Site, context: Size, shows_all: Bool) -> Page {
   claim result.has_conflict == site.has_conflict(context)
   claim result.same == site.strata.rest_of_deposit(context)
   claim result.own_loop == site.strata.loop_through(context)
+  claim result.knows_the_ends(site)
 
   claim every row in result.rows {
     if row.standing is :later | :directly_later { is_before(site, context, row.context) }
@@ -130,6 +131,21 @@ pub fn is_residual(find: Find, earliest: Year?) -> Bool { find.made.ends_before(
 
 pub spec fn is_before(site: Site, lower: Size, upper: Size) -> Bool {
   site.strata.is_before(lower, upper)
+}
+
+// Whether no context must be later than this one.
+pub spec fn is_top(site: Site, context: Size) -> Bool {
+  every other in 0..site.records.contexts.size { not is_before(site, context, other) }
+}
+
+pub spec fn is_bottom(site: Site, context: Size) -> Bool {
+  every other in 0..site.records.contexts.size { not is_before(site, other, context) }
+}
+
+// Whether a count is 0 just where the known sequence ends.
+pub spec fn Page.knows_the_ends(self, site: Site) -> Bool {
+  (@later_count == 0) == is_top(site, @context)
+    and (@earlier_count == 0) == is_bottom(site, @context)
 }
 
 fn later_rows(site: Site, context: Size) -> List<Row> {

@@ -191,6 +191,23 @@ fn expect_sequence(model: Model, screen: Str, here: Size, shows_all: Bool) {
     == (above.size > 1 or below.size > 1)
 }
 
+// What's under the panels of a page, however it wraps: a notice, or else the help for its keys.
+pub fn footer(screen: Str) -> Text { squeezed(screen.split_text("╯").list().last() else "") }
+
+// What a page says when `u` or `d` has no one context to open.
+pub fn walk_notice(model: Model, here: Size, is_up: Bool) -> Text {
+  (side, age) = if is_up { ("above", "later") } else { ("below", "earlier") }
+  (direct, all) = model.counts_beyond(here, is_up)
+  place = "{side} {number(model, here)}"
+  if all == 0 { return "Nothing is known to lie {place}." }
+  if direct > 1 {
+    return "{direct} contexts lie directly {place}. Choose one and press Enter."
+  }
+
+  "Nothing is recorded directly {place}, but {all} context{if all > 1 { "s" } else { "" }} must be {age}."
+    + " Press s to go on through its deposit."
+}
+
 fn expect_evidence(model: Model, screen: Str, here: Size) {
   stated = line_after(screen, "Earliest date: ") else panic("the page gives no date")
   rows = panel(screen, "Chain of evidence")
