@@ -25,6 +25,8 @@ its first context below its last only if it has a "lies above".
 10. Contexts that trusted "same as" steps join have one earliest date, and neither is called earlier
     than the other.
 11. Every order and every date rests on a chain of recorded steps, none of them disputed.
+12. I'm told that nothing is known to lie below a context only when no context must be earlier than
+    it, and that nothing is known to lie above it only when none must be later.
 
 ## Other rules
 - A context's number is unique across the whole site, and leading zeros don't count.

@@ -58,7 +58,8 @@ contexts are one *deposit*. It works both ways and carries on: if 2 is 12 and 12
   its own context for lists, counts and filters, and a range stays on its own page.
 - **Pages.** The sequence lists the rest of the deposit as "= same", and the whole record names
   them. "Directly" above or below means by one "lies above" of that very context, while the counts
-  and `a` take in all that any trusted chain orders.
+  and `a` take in all that any trusted chain orders. So where a trench stops at a street, `d` stays
+  on the page, says how many contexts must be earlier, and points you to `s`. `u` does likewise.
 
 ## Contradictions
 A *loop* is a chain that returns to its start and has a "lies above". It may take one "same as" both
@@ -82,6 +83,9 @@ steps are *trusted*, and aren't red even where they're listed in a loop.
   gives was recorded.
 - A page calls a context later or earlier only if a trusted chain with a "lies above" says so, and
   with `a` it lists every such context. As the same, it lists just the rest of its deposit.
+- A page counts 0 earlier exactly when no context must be earlier. When `d` has nowhere to go, its
+  message is that nothing is known to lie below in just that case. The same goes for later and `u`.
+  Any other count, and the rest of the wording, are only tested.
 
 **Dates.** A *source* is a find, or a context's own range.
 - A context's earliest date is a real source's `from`, and its evidence is a chain of trusted steps
@@ -147,11 +151,11 @@ white space.
 - By typing into the browser and comparing its screen with that model: the list, the pages, dates,
   ranges, chains of evidence, verdicts, loops and their lines, and where each move leads. From 40 to
   80 columns, that the rows of a sequence or a loop name the same contexts, that the whole record
-  has every word, and that Esc leaves it for the page as it was. On any screen up to 100 by 100,
-  that random keys and clicks don't crash it.
+  has every word, that Esc leaves it for the page as it was, and what `u` and `d` say when they stay
+  on a page. On any screen up to 100 by 100, that random keys and clicks don't crash it.
 - By examples: how years are spelled, broken CSV, the messages and the exit codes. test/run.stet
   types into the built program on a site of 200,000 contexts, on two tied trenches of 50,000 each,
-  and on one deposit of 100,000.
+  on a trench that stops at the top of another of 100,000, and on one deposit of 100,000.
 
 Of the colors, only which steps are red is tested.
 

@@ -157,7 +157,22 @@ fn why_no_step(site: Site, shown: Page, direction: Direction) -> Text {
     == (direction is :down and page.is_bottom(site, shown.context))
 
   number = site.records.contexts[shown.context].number
-  "Nothing is known to {direction.after_none} {number}."
+  match direction {
+    :up if shown.later_count > 0 =>
+      way_through_deposit("above {number}", shown.later_count, "later")
+    :down if shown.earlier_count > 0 =>
+      way_through_deposit("below {number}", shown.earlier_count, "earlier")
+    else => "Nothing is known to {direction.after_none} {number}."
+  }
+}
+
+fn way_through_deposit(place: Str, count: Size, age: Str) -> Text {
+  claim result.starts_with("Nothing is recorded")
+
+  // `with_noun` would put commas in the count, which the page doesn't.
+  noun = if count == 1 { "context" } else { "contexts" }
+  "Nothing is recorded directly {place}, but {count} {noun} must be {age}. "
+    + "Press s to go on through its deposit."
 }
 
 pub fn App.ask_for_number(edit self, purpose: Purpose) {

@@ -43,6 +43,17 @@ fn write_trenches() {
   save_tied(contexts, relations, same, half)
 }
 
+// One deep trench, and another that stops at context 0, which is the same as the first one's top.
+fn write_shallow_trench() {
+  var contexts = "context,trench\n0,B\n", relations = "upper,lower\n"
+  for number in 1..=depth {
+    contexts.add("{number},A\n")
+    if number < depth { relations.add("{number},{number + 1}\n") }
+  }
+
+  save_tied(contexts, relations, "context,same_as\n0,1\n", depth)
+}
+
 // Each context is the same as the next, and the only find is in the first.
 fn write_deposit() {
   var contexts = "context,trench\n", same = "context,same_as\n"
@@ -119,6 +130,15 @@ fn main() {
     ("a", "Sequence: 0 later, 99998 earlier"),
     ("c50000\r", "50001 must be later than 50000."),
     ("\rs", "Context 1, trench A"),
+  ])
+
+  write_shallow_trench()
+  browse([
+    ("", "100,001 contexts"),
+    ("g0\r", "Sequence: 0 later, 99999 earlier"),
+    ("d", "Nothing is recorded directly below 0, but 99999 contexts must be earlier."),
+    ("u", "Nothing is known to lie above 0."),
+    ("sd", "Context 2, trench A"),
   ])
 
   write_deposit()
