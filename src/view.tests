@@ -654,3 +654,18 @@ test "a disputed same-as is no way on" {
   expect shows(screen_of(files, "g12\rd"), ["0 earlier", "Nothing is known to lie below 12."])
   expect shows(screen_of(files, "g22\ru"), ["0 later", "Nothing is known to lie above 22."])
 }
+
+test "a notice loses no word to a page that fills a narrow screen" {
+  seals = "SF1,12,unicorn seal of fired steatite,2200 BCE,1900 BCE\n".repeat(4)
+  var files = with_finds(fixtures.part_dug_files(), seals)
+  files.contexts = files.contexts
+    .replace("\n", ",,\n")
+    .replace("type,,", "type,to,description")
+    .replace("12,B,street,,", "12,B,street,2700 BCE,{"Packed earth and potsherds. ".repeat(5)}")
+  var state = App(Site(records.Records.read(files))), session = ui.Session.new((40, 20))
+  session.send_keys("g12\rd")
+  expect shows(render(edit session, edit state).text(), [
+    "Context 12 street",
+    "Nothing is recorded directly below 12, but 2 contexts must be earlier. {go_on}",
+  ])
+}
