@@ -341,23 +341,24 @@ test "whatever was done on a page, u, d and s lead to a context directly above, 
 }
 
 type NarrowWidth = Int where 40 <= it <= 80
+type Height = Int where 10 <= it <= 30
 
 test "wherever u or d stays on a page, it says what the model knows of that direction" (
   sketch: Sketch,
-  width: NarrowWidth,
+  size: (NarrowWidth, Height),
   choice: u8,
 ) {
   set_time_limit(120s)
   settings = ["", "\ra", "t{down}\r", "f{down}\r"]
-  for dig in sketch.digs() {
+  for dig in sketch.digs().map(plain => plain.wordy()) {
     expected = Model(dig)
-    var browser = Browser(dig, (width, 24))
+    var browser = Browser(dig, size)
     _ = browser.press(settings[choice % settings.size])
     for here in expected.spots() {
       for (key, is_up) in [("u", true), ("d", false)] {
         if expected.counts_beyond(here, is_up).0 == 1 { continue }
         screen = browser.press("g{screens.number(expected, here)}\r{key}")
-        expect screens.footer(screen) == screens.walk_notice(expected, here, is_up)
+        screens.expect_notice(screen, screens.walk_notice(expected, here, is_up))
         expect browser.app.page?.context == here
       }
     }
@@ -412,8 +413,6 @@ fn Browser.read_record(edit self) -> List<Text> {
     visible = scrolled
   }
 }
-
-type Height = Int where 10 <= it <= 30
 
 test "the whole record has every word of a context and its finds" (
   sketch: Sketch,

@@ -191,8 +191,16 @@ fn expect_sequence(model: Model, screen: Str, here: Size, shows_all: Bool) {
     == (above.size > 1 or below.size > 1)
 }
 
-// What's under the panels of a page, however it wraps: a notice, or else the help for its keys.
-pub fn footer(screen: Str) -> Text { squeezed(screen.split_text("╯").list().last() else "") }
+// The screen's last lines have to be the whole notice, however it wraps.
+pub fn expect_notice(screen: Str, notice: Str) {
+  lines = screen.lines().map(line => squeezed(line))
+  var shown = ""
+  for _, line in reverse lines {
+    if shown.size < notice.size { shown = squeezed("{line} {shown}") }
+  }
+
+  expect shown == notice
+}
 
 // What a page says when `u` or `d` has no one context to open.
 pub fn walk_notice(model: Model, here: Size, is_up: Bool) -> Text {
