@@ -75,6 +75,8 @@ its first context below its last only if it has a "lies above".
   a new row.
 - A narrow screen cuts a row's type, date or file and line before its context numbers. A step that
   reads "is the same as" wraps if it doesn't fit.
+- A message at the foot of the screen wraps, and a page that's too full is cut to make room for it.
+- The count in a message from `u` or `d` has no commas, like the page's own.
 - A page may cut a description or a find with "…". The whole record, which `i` opens, cuts nothing
   at 40 columns or more, and Esc returns from it to the page as it was left.
 - A find's label, its kind and a context's trench can't be blank. Labels needn't be unique.

@@ -29,13 +29,11 @@ pub fn show(edit app: App) {
     false
   })
 
-  current = copy app.page
-  if current is some(open_page) {
-    page_screen(edit app, open_page.value)
-  } else if app.shows_loops {
-    loops_screen(edit app)
+  if app.notice.is_empty() {
+    current_screen(edit app)
   } else {
-    list_screen(edit app)
+    // The screen gets only the rows that the notice leaves, or a full page would cut that short.
+    ui.column(height: :fill, () => current_screen(edit app))
   }
 
   if ui.is_pressed(:char('g'), help: "go to") { app.ask_for_number(:go_to) }
@@ -49,6 +47,17 @@ pub fn show(edit app: App) {
     :number(purpose) => number_dialog(edit app, purpose)
     :comparison(first, second, order) => comparison_dialog(edit app, first, second, order)
     :record => record_overlay(edit app)
+  }
+}
+
+fn current_screen(edit app: App) {
+  current = copy app.page
+  if current is some(open_page) {
+    page_screen(edit app, open_page.value)
+  } else if app.shows_loops {
+    loops_screen(edit app)
+  } else {
+    list_screen(edit app)
   }
 }
 
