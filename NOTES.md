@@ -1,7 +1,11 @@
 # Notes
 
 ## Open questions about the spec
-None.
+- Should a disputed step ever leave a row out of a page? The ticket "Walk the sequence as a matrix
+  draws it" says "any chain of recorded steps". But leaving a row out says that it lies beyond
+  another, and rule 11 lets no order rest on a disputed step. If 1 is above 2 and 3, and those are in
+  a loop, each would hide the other, and `d` would say that nothing is recorded below 1. One wrong
+  row of same.csv could do the same, against rule 9. So only trusted steps leave a row out.
 
 ## Rules that must always hold
 A *step* is a recorded "lies above", or a recorded "same as" taken either way. A chain of steps puts
@@ -27,11 +31,17 @@ its first context below its last only if it has a "lies above".
 11. Every order and every date rests on a chain of recorded steps, none of them disputed.
 12. I'm told that nothing is known to lie below a context only when no context must be earlier than
     it, and that nothing is known to lie above it only when none must be later.
+13. Unless `a` is on, `d` never offers me a context that must be earlier than another of its choices,
+    and `u` never offers one that must be later than another.
+14. Leaving a row out of a page changes no date, count of later or earlier contexts, or comparison.
 
 ## Other rules
 - A context's number is unique across the whole site, and leading zeros don't count.
 - "Directly" earlier or later means by one "lies above" of that very context, even if a longer chain
-  implies it too.
+  implies it too. Unless `a` is on, a page leaves out a "↓ below" that must be earlier than another
+  "↓ below", and a "↑ above" that must be later than another "↑ above".
+- Two contexts of one deposit don't leave each other out, since neither is earlier. A "? above" or
+  "? below" is never left out, and leaves no other row out.
 - "Lies above" and "same as" are the only steps. There's no "abuts", and "same as" is read from
   same.csv alone, so an extra column that says either is ignored.
 - Nothing passes through a loop of "lies above" alone, so one wrong line cuts a sequence in two: in
