@@ -217,6 +217,30 @@ pub fn Strata.search_down(self, context: Size) -> Search {
   @trusted_downward.search([context])
 }
 
+// Those of these contexts that needn't be earlier than another of them. One search does for all,
+// since it starts from the highest first, and so takes each context from the highest that leads to
+// it. If that's no higher than the context itself, it's only the same deposit.
+pub fn Strata.latest_of(self, contexts: [Size]) -> Set<Size> {
+  require contexts.all(context => context < @count())
+
+  @reached_on_level(@trusted_downward.search(contexts.sorted_by(context => -@levels[context])))
+}
+
+// The same for those that needn't be later than another.
+pub fn Strata.earliest_of(self, contexts: [Size]) -> Set<Size> {
+  require contexts.all(context => context < @count())
+
+  @reached_on_level(@trusted.search(contexts.sorted_by(context => @levels[context])))
+}
+
+// The starts that this search first reached from their own level.
+fn Strata.reached_on_level(self, search: Search) -> Set<Size> {
+  Set.of(search.starts.filter(start => {
+    origin = search.origin(start) else panic("a search reaches all its starts")
+    @levels[origin] == @levels[start]
+  }))
+}
+
 // Every context that's in a loop is in a tangle, and no other is. Two of them are in the same
 // tangle exactly when each leads to the other, so separate contradictions aren't counted as one.
 pub spec fn are_tangles(

@@ -74,6 +74,28 @@ test "what's earlier and later agrees with the model" (sketch: Sketch) {
   }
 }
 
+test "two contexts of one deposit, or in a loop, can both be the latest of a set" {
+  strata = upward([(2, 1), (3, 4), (4, 3)], [(0, 1)])
+  expect strata.latest_of([2, 0]) == Set.of([Size(0)])
+  expect strata.latest_of([0, 1, 2, 3, 4]) == Set.of([Size(0), 1, 3, 4])
+  expect strata.earliest_of([0, 1, 2, 3, 4]) == Set.of([Size(2), 3, 4])
+  expect strata.latest_of([]).is_empty()
+}
+
+test "the latest and earliest of any contexts agree with the model" (
+  sketch: Sketch,
+  choices: List<u8>,
+) {
+  for dig in sketch.digs() {
+    (strata, trusted) = (strata_of(dig), Model(dig).trusted)
+    chosen = choices.map(choice => Size(Int(choice) % dig.layers.size))
+    expect strata.latest_of(chosen)
+      == Set.of(chosen.filter(spot => not chosen.any(other => trusted.leads_up(spot, other))))
+    expect strata.earliest_of(chosen)
+      == Set.of(chosen.filter(spot => not chosen.any(other => trusted.leads_up(other, spot))))
+  }
+}
+
 test "the tangles and the shortest loops agree with the model" (sketch: Sketch) {
   for dig in sketch.digs() {
     (strata, expected) = (strata_of(dig), Model(dig))
