@@ -279,8 +279,8 @@ test "a walk goes where the relations and the chosen rows lead" (
     for move in moves {
       here = trail[trail.size - 1]
       (keys, ways): (Text, List<Size>) = match move {
-        :up => ("u", expected.spots().filter(other => expected.trusted.has(here, other)))
-        :down => ("d", expected.spots().filter(other => expected.trusted.has(other, here)))
+        :up => ("u", expected.listed_above(here, false))
+        :down => ("d", expected.listed_below(here, false))
         :across => ("s", expected.rest_of_deposit(here))
         :back => {
           if trail.size == 1 { continue }
@@ -316,15 +316,14 @@ test "whatever was done on a page, u, d and s lead to a context directly above, 
 ) {
   set_time_limit(120s)
   staying = ["\t", up, down, "a", "c{escape}"]
+  shows_all = choices.count(choice => staying[choice % staying.size] == "a") % 2 == 1
   for dig in sketch.digs() {
     expected = Model(dig)
-    ways = expected.spots().map(here => expected.spots().filter(other => {
-      match direction {
-        :up => expected.trusted.has(here, other)
-        :down => expected.trusted.has(other, here)
-        :across => other != here and expected.deposits.leads(here, other)
-      }
-    }))
+    ways = expected.spots().map(here => match direction {
+      :up => expected.listed_above(here, shows_all)
+      :down => expected.listed_below(here, shows_all)
+      :across => expected.rest_of_deposit(here)
+    })
 
     for count, alike in expected.spots().group_by(spot => min(ways[spot].size, 2)) {
       here = alike[start % alike.size]
@@ -350,15 +349,17 @@ test "wherever u or d stays on a page, it says what the model knows of that dire
 ) {
   set_time_limit(120s)
   settings = ["", "\ra", "t{down}\r", "f{down}\r"]
+  setting = settings[choice % settings.size]
+  shows_all = setting.ends_with("a")
   for dig in sketch.digs().map(plain => plain.wordy()) {
     expected = Model(dig)
     var browser = Browser(dig, size)
-    _ = browser.press(settings[choice % settings.size])
+    _ = browser.press(setting)
     for here in expected.spots() {
       for (key, is_up) in [("u", true), ("d", false)] {
-        if expected.counts_beyond(here, is_up).0 == 1 { continue }
+        if expected.counts_beyond(here, is_up, shows_all).0 == 1 { continue }
         screen = browser.press("g{screens.number(expected, here)}\r{key}")
-        screens.expect_notice(screen, screens.walk_notice(expected, here, is_up))
+        screens.expect_notice(screen, screens.walk_notice(expected, here, is_up, shows_all))
         expect browser.app.page?.context == here
       }
     }

@@ -88,3 +88,14 @@ pub fn part_dug_files(rows: Str = "2,12\n12,22\n") -> Files {
     relations: "upper,lower\n1,2\n2,3\n11,12\n22,23\n",
   }
 }
+
+// Pit 1 was dug through floor 2 and fill 3 into natural 4, and is recorded above all three. These
+// are more rows for each file.
+pub fn pit_files(contexts: Str = "", relations: Str = "", same: Str = "") -> Files {
+  Files {
+    contexts: "context,trench,type\n1,A,pit cut\n2,A,floor\n3,A,fill\n4,A,natural\n{contexts}",
+    relations: "upper,lower\n1,2\n1,3\n1,4\n2,3\n3,4\n{relations}",
+    finds: "find,context,kind,from,to\nP1,3,pottery,2600 BCE,2450 BCE\n",
+    same: "context,same_as\n{same}",
+  }
+}

@@ -83,13 +83,25 @@ pub fn Model.rest_of_deposit(self, spot: Size) -> List<Size> {
   @spots().filter(other => other != spot and @deposits.leads(spot, other))
 }
 
-// How many layers lie directly above this one, and how many must be later. Or the same downward.
-pub fn Model.counts_beyond(self, spot: Size, is_up: Bool) -> (Size, Size) {
-  pairs = @spots().map(other => if is_up { (spot, other) } else { (other, spot) })
-  (
-    pairs.count(((lower, upper)) => @trusted.has(lower, upper)),
-    pairs.count(((lower, upper)) => @trusted.leads_up(lower, upper)),
-  )
+// The layers that a page lists as "↑ above". Unless it shows all, it leaves out each that can also
+// be reached from another of them, going up.
+pub fn Model.listed_above(self, spot: Size, shows_all: Bool) -> List<Size> {
+  direct = @spots().filter(other => @trusted.has(spot, other))
+  direct.filter(upper => shows_all or not direct.any(other => @trusted.leads_up(other, upper)))
+}
+
+pub fn Model.listed_below(self, spot: Size, shows_all: Bool) -> List<Size> {
+  direct = @spots().filter(other => @trusted.has(other, spot))
+  direct.filter(lower => shows_all or not direct.any(other => @trusted.leads_up(lower, other)))
+}
+
+// How many layers a page lists above this one, and how many must be later. Or the same downward.
+pub fn Model.counts_beyond(self, spot: Size, is_up: Bool, shows_all: Bool) -> (Size, Size) {
+  if is_up {
+    (@listed_above(spot, shows_all).size, @spots().count(other => @trusted.leads_up(spot, other)))
+  } else {
+    (@listed_below(spot, shows_all).size, @spots().count(other => @trusted.leads_up(other, spot)))
+  }
 }
 
 pub fn Model.is_disputed_pair(self, a: Size, b: Size) -> Bool {

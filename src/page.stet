@@ -35,8 +35,8 @@ pub data Page {
   finds: List<Size>,  // those in this context
 }
 
-// Lists the contexts that are directly above and below, or with `shows_all`, every context that
-// must be later or earlier. Either way it lists the rest of the deposit.
+// Lists the contexts that a Harris matrix draws directly above and below, or with `shows_all`,
+// every context that must be later or earlier. Either way it lists the rest of the deposit.
 pub fn Page.new(site: Site, context: Size, shows_all: Bool) -> Page {
   require context < site.records.contexts.size
 
@@ -80,7 +80,7 @@ pub fn Page.new(site: Site, context: Size, shows_all: Bool) -> Page {
   (later, earlier) = (later_rows(site, context), earlier_rows(site, context))
   disputed = site.strata.disputed_at(context)
 
-  var rows = later.filter(row => shows_all or row.standing is :directly_later)
+  var rows = if shows_all { later } else { nearest_above(site, later) }
   for link in disputed {
     if link.from == context {
       rows.push(Row { context: link.to, standing: :disputed_later })
@@ -104,7 +104,7 @@ pub fn Page.new(site: Site, context: Size, shows_all: Bool) -> Page {
     }
   }
 
-  rows += earlier.filter(row => shows_all or row.standing is :directly_earlier)
+  rows += if shows_all { earlier } else { nearest_below(site, earlier) }
 
   var finds = List<Size>()
   for at, find in site.records.finds {
@@ -192,6 +192,19 @@ fn earlier_rows(site: Site, context: Size) -> List<Row> {
   }
 
   rows_of(site, context, site.strata.search_down(context), :directly_earlier, :earlier)
+}
+
+// The rows that are directly above, less each that must be later than another of them.
+fn nearest_above(site: Site, later: [Row]) -> List<Row> {
+  direct = later.filter(row => row.standing is :directly_later)
+  nearest = site.strata.earliest_of(direct.map(row => row.context))
+  direct.filter(row => nearest.has(row.context))
+}
+
+fn nearest_below(site: Site, earlier: [Row]) -> List<Row> {
+  direct = earlier.filter(row => row.standing is :directly_earlier)
+  nearest = site.strata.latest_of(direct.map(row => row.context))
+  direct.filter(row => nearest.has(row.context))
 }
 
 // Leaves out the context's own deposit, which is at its own height. Sorts by height, so that no

@@ -17,8 +17,8 @@ test "a page lists what the model does" (sketch: Sketch, choice: u8, shows_all: 
     later = expected.spots().filter(other => trusted.leads_up(here, other))
     earlier = expected.spots().filter(other => trusted.leads_up(other, here))
     expect (page.later_count, page.earlier_count) == (later.size, earlier.size)
-    expect listed(page, :directly_later) == later.filter(other => trusted.has(here, other))
-    expect listed(page, :directly_earlier) == earlier.filter(other => trusted.has(other, here))
+    expect listed(page, :directly_later) == expected.listed_above(here, shows_all)
+    expect listed(page, :directly_earlier) == expected.listed_below(here, shows_all)
     expect listed(page, :later) == later.filter(other => shows_all and not trusted.has(here, other))
     expect listed(page, :earlier)
       == earlier.filter(other => shows_all and not trusted.has(other, here))

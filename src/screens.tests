@@ -163,19 +163,24 @@ pub fn sequence(model: Model, screen: Str, here: Size) -> List<Text> {
 }
 
 fn expect_sequence(model: Model, screen: Str, here: Size, shows_all: Bool) {
+  (uppers, lowers) = (model.listed_above(here, shows_all), model.listed_below(here, shows_all))
   var above = List<Text>(), below = List<Text>()
   for other in model.spots() {
     row = "{name(model, other)} {date(model, other)}"
-    if model.recorded.has(here, other) {
-      above.push("{if model.trusted.has(here, other) { "↑" } else { "?" }} above {row}")
+    if uppers.has(other) {
+      above.push("↑ above {row}")
+    } else if model.recorded.has(here, other) and not model.trusted.has(here, other) {
+      above.push("? above {row}")
     } else if shows_all and model.trusted.leads_up(here, other) {
       above.push("⇡ later {row}")
     }
 
     if model.rest_of_deposit(here).has(other) { below.push("= same {row}") }
     if model.is_disputed_pair(here, other) { below.push("? same {row}") }
-    if model.recorded.has(other, here) {
-      below.push("{if model.trusted.has(other, here) { "↓" } else { "?" }} below {row}")
+    if lowers.has(other) {
+      below.push("↓ below {row}")
+    } else if model.recorded.has(other, here) and not model.trusted.has(other, here) {
+      below.push("? below {row}")
     } else if shows_all and model.trusted.leads_up(other, here) {
       below.push("⇣ earlier {row}")
     }
@@ -203,9 +208,9 @@ pub fn expect_notice(screen: Str, notice: Str) {
 }
 
 // What a page says when `u` or `d` has no one context to open.
-pub fn walk_notice(model: Model, here: Size, is_up: Bool) -> Text {
+pub fn walk_notice(model: Model, here: Size, is_up: Bool, shows_all: Bool) -> Text {
   (side, age) = if is_up { ("above", "later") } else { ("below", "earlier") }
-  (direct, all) = model.counts_beyond(here, is_up)
+  (direct, all) = model.counts_beyond(here, is_up, shows_all)
   place = "{side} {number(model, here)}"
   if all == 0 { return "Nothing is known to lie {place}." }
   if direct > 1 {

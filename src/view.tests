@@ -669,3 +669,61 @@ test "a notice loses no word to a page that fills a narrow screen" {
     "Nothing is recorded directly below 12, but 2 contexts must be earlier. {go_on}",
   ])
 }
+
+test "a pit's page lists only the layer under its top, and d and u walk the one sequence" {
+  files = fixtures.pit_files()
+  expect sequence_in(screen_of(files, "g1\r"), "0 later, 3 earlier") == ["● here 1", "↓ below 2"]
+  for at, number in [2, 3, 4, 3, 2, 1] {
+    expect screen_of(files, "g1\r{"ddduuu"[..at + 1]}").starts_with("Context {number} ")
+  }
+}
+
+test "a relation that a page leaves out still dates it, and is still a step in a comparison" {
+  files = fixtures.pit_files()
+  expect shows(screen_of(files, "g1\r"), ["Earliest date: 2600 BCE"])
+  expect screens.panel(screen_of(files, "g1\r"), "Chain of evidence")
+    == ["1 pit cut", "lies above 3 fill", "holds pottery P1, 2600–2450 BCE"]
+  expect screens.panel(screen_of(files, "g1\rc4\r"), "1 and 4").filter(row => row.contains("above"))
+    == ["1 lies above 4 relations.csv:4"]
+}
+
+test "a shows every contact and lets d follow it, until it's pressed again" {
+  files = fixtures.pit_files()
+  expect sequence_in(screen_of(files, "g1\ra"), "0 later, 3 earlier")
+    == ["● here 1", "↓ below 2", "↓ below 3", "↓ below 4"]
+  expect shows(screen_of(files, "g1\rad"), [
+    "3 contexts lie directly below 1. Choose one and press Enter.",
+  ])
+  expect screen_of(files, "g1\radaz") == screen_of(files, "g1\r")
+  expect screen_of(files, "g1\radad").starts_with("Context 2 floor")
+}
+
+test "a real fork stays, and its message counts only the rows that are listed" {
+  files = fixtures.pit_files("5,A,wall\n", "1,5\n5,4\n")
+  expect sequence_in(screen_of(files, "g1\r"), "0 later, 4 earlier")[1..].sorted()
+    == ["↓ below 2", "↓ below 5"]
+  expect shows(screen_of(files, "g1\rd"), [
+    "2 contexts lie directly below 1. Choose one and press Enter.",
+  ])
+  expect sequence_in(screen_of(files, "g4\r"), "4 later, 0 earlier").sorted()
+    == ["↑ above 3", "↑ above 5", "● here 4"]
+}
+
+test "a chain through another trench leaves a row out, whatever the filter" {
+  var files = fixtures.pit_files("12,B,floor\n", same: "12,2\n")
+  files.relations = files.relations.replace("2,3", "12,3")
+  expect sequence_in(screen_of(files, each("g1\r", "t{down}\r\r")), "0 later, 4 earlier")
+    == ["● here 1", "↓ below 2"]
+  expect screen_of(files, "g3\ru").starts_with("Context 12 floor")
+  expect shows(screen_of(files, "g2\rd"), [
+    "Nothing is recorded directly below 2, but 2 contexts must be earlier. {go_on}",
+  ])
+}
+
+test "a context keeps its only relation, even if the rest of its deposit implies it" {
+  files = fixtures.pit_files("12,B,floor\n", "12,4\n", "12,2\n")
+  expect sequence_in(screen_of(files, "g12\r"), "1 later, 2 earlier")
+    == ["● here 12", "= same 2", "↓ below 4"]
+  expect screen_of(files, "g12\rd").starts_with("Context 4 natural")
+  expect sequence_in(screen_of(files, "g4\r"), "4 later, 0 earlier") == ["↑ above 3", "● here 4"]
+}
