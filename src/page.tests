@@ -40,6 +40,46 @@ test "a page lists what the model does" (sketch: Sketch, choice: u8, shows_all: 
   }
 }
 
+test "leaving rows out changes nothing else on a page, nor the order of the rest" (
+  sketch: Sketch,
+  choice: u8,
+) {
+  for dig in sketch.digs() {
+    (site, here) = (fixtures.site_of(dig), Int(choice) % dig.layers.size)
+    (short, full) = (Page(site, here, false), Page(site, here, true))
+    expect short.rows == full.rows.filter(row => short.rows.has(row))
+    expect Page { ..short, rows: full.rows, own_row: full.own_row } == full
+  }
+}
+
+// The harm: a row that's left out could cut a context off from the walk.
+test "u or d, with s, still leads to every context that must be later or earlier" (sketch: Sketch) {
+  for dig in sketch.digs() {
+    (site, expected) = (fixtures.site_of(dig), Model(dig))
+    pages = expected.spots().map(spot => Page(site, spot, false))
+    for start in expected.spots() {
+      expect walked(pages, start, :directly_later)
+        == expected.spots().filter(other => expected.trusted.leads(start, other))
+      expect walked(pages, start, :directly_earlier)
+        == expected.spots().filter(other => expected.trusted.leads(other, start))
+    }
+  }
+}
+
+// Every context that can be opened by following rows with this standing, and "= same".
+fn walked(pages: [Page], start: Size, standing: Standing) -> List<Size> {
+  var reached: List<Size> = [start], done = 0
+  while done < reached.size {
+    for row in pages[reached[done]].rows {
+      if row.standing == standing or row.standing is :same { reached.push_unique(row.context) }
+    }
+
+    done += 1
+  }
+
+  reached.sorted()
+}
+
 test "a find is residual only if its whole range is before the layer's limit" {
   find = Find {
     label: "P",

@@ -727,3 +727,37 @@ test "a context keeps its only relation, even if the rest of its deposit implies
   expect screen_of(files, "g12\rd").starts_with("Context 4 natural")
   expect sequence_in(screen_of(files, "g4\r"), "4 later, 0 earlier") == ["↑ above 3", "● here 4"]
 }
+
+test "two contexts of one deposit don't leave each other out" {
+  files = fixtures.pit_files("12,B,floor\n", "1,12\n", "12,2\n")
+  expect sequence_in(screen_of(files, "g1\r"), "0 later, 4 earlier")
+    == ["● here 1", "↓ below 2", "↓ below 12"]
+  expect shows(screen_of(files, "g1\rd"), ["2 contexts lie directly below 1."])
+}
+
+test "contexts in a loop don't leave each other out" {
+  files = fixtures.pit_files(relations: "3,2\n")
+  expect sequence_in(screen_of(files, "g1\r"), "0 later, 3 earlier")
+    == ["● here 1", "↓ below 2", "↓ below 3"]
+  expect shows(screen_of(files, "g1\rd"), ["2 contexts lie directly below 1."])
+}
+
+test "a wrong same-as leaves out no row" {
+  files = fixtures.pit_files(same: each("2,3\n", "2,4\n"))
+  expect sequence_in(screen_of(files, "g1\r"), "0 later, 3 earlier") == ["● here 1", "↓ below 2"]
+  expect screen_of(files, "g1\rddd").starts_with("Context 4 natural")
+}
+
+test "a row stays if the other way to it has a disputed step" {
+  var files = fixtures.pit_files(relations: "3,2\n")
+  files.relations = files.relations.replace("1,3\n", "")
+  expect sequence_in(screen_of(files, "g1\r"), "0 later, 2 earlier")
+    == ["● here 1", "↓ below 2", "↓ below 4"]
+}
+
+test "a disputed row is never left out, and doesn't take the place of one that d can follow" {
+  files = fixtures.pit_files(relations: "3,1\n")
+  expect sequence_in(screen_of(files, "g1\r"), "0 later, 1 earlier")
+    == ["? above 3", "● here 1", "? below 2", "? below 3", "↓ below 4"]
+  expect screen_of(files, "g1\rd").starts_with("Context 4 natural")
+}
