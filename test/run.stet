@@ -54,6 +54,18 @@ fn write_shallow_trench() {
   save_tied(contexts, relations, "context,same_as\n0,1\n", depth)
 }
 
+// One deep trench, and pit 0, which is recorded above every context in it.
+fn write_pit() {
+  var contexts = "context,trench\n0,A\n", relations = "upper,lower\n"
+  for number in 1..=depth {
+    contexts.add("{number},A\n")
+    relations.add("0,{number}\n")
+    if number < depth { relations.add("{number},{number + 1}\n") }
+  }
+
+  save_tied(contexts, relations, "context,same_as\n", depth)
+}
+
 // Each context is the same as the next, and the only find is in the first.
 fn write_deposit() {
   var contexts = "context,trench\n", same = "context,same_as\n"
@@ -83,8 +95,9 @@ fn type_until(terminal: net.Conn, edit screen: tui.Pane, keys: Str, text: Str) {
   }
 }
 
-// Each step is some keys, and what the screen has to show after them.
-fn browse(steps: [(Str, Str)]) {
+// Each step is some keys, and what the screen has to show after them. The `limit` is for each
+// step but the first, which waits for the records to load.
+fn browse(steps: [(Str, Str)], limit: Duration? = none) {
   program = settings.program("PROGRAM") else panic("PROGRAM isn't set")
   options = exec.Start {
     input: :terminal,
@@ -97,7 +110,13 @@ fn browse(steps: [(Str, Str)]) {
   :started(child) = exec.start("{program} dig", options) else panic("it didn't start")
   terminal = Exec.stream(child, :input) else panic("it has no terminal")
   var screen = tui.Pane.new(80, 24, 0)
-  for (keys, text) in steps { type_until(terminal, edit screen, keys, text) }
+  for at, (keys, text) in steps {
+    began = Clock.monotonic()
+    type_until(terminal, edit screen, keys, text)
+    taken = Clock.monotonic() - began
+    if at > 0 and limit is some(most) and taken > most { panic("it took {taken} to show {text}") }
+  }
+
   terminal.add("q".bytes)
 
   // Read to the end, since it can't end while the terminal's buffer is full.
@@ -140,6 +159,20 @@ fn main() {
     ("u", "Nothing is known to lie above 0."),
     ("sd", "Context 2, trench A"),
   ])
+
+  write_pit()
+  browse(
+    [
+      ("", "100,001 contexts"),
+      ("g0\r", "Sequence: 0 later, 100000 earlier"),
+      ("d", "Context 1, trench A"),
+      ("g100000\r", "Sequence: 100000 later, 0 earlier"),
+      ("u", "Context 99999, trench A"),
+      ("g0\ra", "↓ below   2"),
+      ("d", "100000 contexts lie directly below 0."),
+    ],
+    limit: 1s,
+  )
 
   write_deposit()
   browse([
