@@ -40,6 +40,7 @@ pub type App {
   // The list is never stale, and nothing that the researcher does changes a date or a relation.
   claim @filter.value.lists(@site.records.contexts.size, @listed.value)
   claim if @page is some(shown) { shown.value.knows_the_ends(@site.value) }
+  claim if @page is some(shown) and not @shows_all { shown.value.has_only_real_forks(@site.value) }
   claim every method { identical(@site, old @site) }
 
 pub fn App.new(take site: Site) -> App {
@@ -111,8 +112,9 @@ pub fn App.open_record(edit self) { @dialog = Frozen.of(Dialog.record) }
 pub fn App.close_loops(edit self) { @shows_loops = false }
 
 pub fn App.toggle_shows_all(edit self) {
+  stale = @page.take()
   @shows_all = not @shows_all
-  if @page?.context is some(current) { @show_page(current) }
+  if stale?.context is some(current) { @show_page(current) }
 }
 
 fn App.show_page(edit self, context: Size) {

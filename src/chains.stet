@@ -282,6 +282,37 @@ pub proof fn invents_nothing(search: Search, node: Size) {
   }
 }
 
+// Whether the node was reached from the first start that leads to it, and that start from itself.
+pub spec fn Search.knows_first_start(self, node: Size) -> Bool {
+  node < @visits.size
+    and @visits[node] is some(visit)
+    and visit.start < @starts.size
+    and leads_to(@links, @starts[visit.start], node)
+    and @starts[visit.start] < @visits.size
+    and @visits[@starts[visit.start]]?.start == visit.start
+    and every at in 0..visit.start { not leads_to(@links, @starts[at], node) }
+}
+
+pub proof fn finds_first_start(search: Search, node: Size) {
+  require node < search.visits.size and search.visits[node] is not none
+  claim search.knows_first_start(node)
+
+  invents_nothing(search, node)
+  prove every at, start in search.starts {
+    every route: Route {
+      if connects(search.links, route.chain, start, node) { is_reached_by(search.visits, node, at) }
+    }
+  } by {
+    misses_nothing(search, at, route.chain)
+  }
+
+  visit = search.visits[node] else return
+  first = search.starts[visit.start]
+  invents_nothing(search, first)
+  before = search.visits[first] else return
+  leads_on(search.links, search.starts[before.start], first, node)
+}
+
 pub proof fn goes_where_start_leads(search: Search, start: Size, node: Size) {
   require search.starts == [start] and node < search.visits.size
   claim search.went_to(node) == (node != start and leads_to(search.links, start, node))

@@ -48,6 +48,12 @@ pub fn Page.new(site: Site, context: Size, shows_all: Bool) -> Page {
   claim result.own_loop == site.strata.loop_through(context)
   claim result.knows_the_ends(site)
 
+  // The counts, like the dates, are the same whichever rows are listed.
+  claim result.later_count == later_rows(site, context).size
+  claim result.earlier_count == earlier_rows(site, context).size
+
+  claim if not shows_all { result.has_only_real_forks(site) }
+
   claim every row in result.rows {
     if row.standing is :later | :directly_later { is_before(site, context, row.context) }
   }
@@ -72,39 +78,76 @@ pub fn Page.new(site: Site, context: Size, shows_all: Bool) -> Page {
     }
   }
 
+  // The harm: a row is only left out if it lies beyond one that the same key still offers.
+  claim every row in later_rows(site, context) {
+    if row.standing is :directly_later {
+      result.rows.has(row) or any kept in result.rows {
+        kept.standing is :directly_later and is_before(site, kept.context, row.context)
+      }
+    }
+  }
+
+  claim every row in earlier_rows(site, context) {
+    if row.standing is :directly_earlier {
+      result.rows.has(row) or any kept in result.rows {
+        kept.standing is :directly_earlier and is_before(site, row.context, kept.context)
+      }
+    }
+  }
+
   claim every other in result.same { result.rows.has(Row { context: other, standing: :same }) }
   claim every row in result.rows {
     if row.standing is :same { result.same.has(row.context) }
   }
 
   (later, earlier) = (later_rows(site, context), earlier_rows(site, context))
+  prove (later.size == 0) == is_top(site, context)
+  prove (earlier.size == 0) == is_bottom(site, context)
+  above = if shows_all { later } else { nearest_above(site, later) }
+  below = if shows_all { earlier } else { nearest_below(site, earlier) }
+  prove every row in above { later.has(row) }
+  prove every row in below { earlier.has(row) }
   disputed = site.strata.disputed_at(context)
 
-  var rows = if shows_all { later } else { nearest_above(site, later) }
+  var rows = List<Row>()
   for link in disputed {
     if link.from == context {
       rows.push(Row { context: link.to, standing: :disputed_later })
     }
   }
 
-  own_row = rows.size
+  own_row = above.size + rows.size
   rows.push(Row { context, standing: :itself })
   same = site.strata.rest_of_deposit(context)
   rows += same.map(other => Row { context: other, standing: :same })
   rows += site.strata.disputed_same_as(context)
     .map(other => Row { context: other, standing: :disputed_same })
   for link in disputed {
-    // Rows are only added, so no later one is lost.
-    invariant if shows_all {
-      every row in later { rows.has(row) }
-    }
-
     if link.to == context {
       rows.push(Row { context: link.from, standing: :disputed_earlier })
     }
   }
 
-  rows += if shows_all { earlier } else { nearest_below(site, earlier) }
+  prove every row in rows {
+    row.standing is not :later | :directly_later | :earlier | :directly_earlier
+  }
+
+  prove every row in rows {
+    if row.standing is :same { same.has(row.context) }
+  }
+
+  spec top = above
+  spec bottom = below
+  rows = above + rows + below
+  prove every row in top { rows.has(row) }
+  prove every row in bottom { rows.has(row) }
+  prove every row in rows {
+    if row.standing is :later | :directly_later { top.has(row) }
+  }
+
+  prove every row in rows {
+    if row.standing is :earlier | :directly_earlier { bottom.has(row) }
+  }
 
   var finds = List<Size>()
   for at, find in site.records.finds {
@@ -130,6 +173,7 @@ pub fn Page.new(site: Site, context: Size, shows_all: Bool) -> Page {
 pub fn is_residual(find: Find, earliest: Year?) -> Bool { find.made.ends_before(earliest) }
 
 pub spec fn is_before(site: Site, lower: Size, upper: Size) -> Bool {
+  opaque
   site.strata.is_before(lower, upper)
 }
 
@@ -146,6 +190,17 @@ pub spec fn is_bottom(site: Site, context: Size) -> Bool {
 pub spec fn Page.knows_the_ends(self, site: Site) -> Bool {
   (@later_count == 0) == is_top(site, @context)
     and (@earlier_count == 0) == is_bottom(site, @context)
+}
+
+// Whether no choice for `u` must be later than another, and none for `d` earlier than another.
+pub spec fn Page.has_only_real_forks(self, site: Site) -> Bool {
+  every a in @rows {
+    every b in @rows {
+      if a.standing == b.standing and a.standing is :directly_later | :directly_earlier {
+        not is_before(site, a.context, b.context)
+      }
+    }
+  }
 }
 
 fn later_rows(site: Site, context: Size) -> List<Row> {
@@ -196,14 +251,46 @@ fn earlier_rows(site: Site, context: Size) -> List<Row> {
 
 // The rows that are directly above, less each that must be later than another of them.
 fn nearest_above(site: Site, later: [Row]) -> List<Row> {
+  claim every row in result { later.has(row) and row.standing is :directly_later }
+  claim every a in result {
+    every b in result { not is_before(site, a.context, b.context) }
+  }
+
+  claim every row in later {
+    if row.standing is :directly_later {
+      result.has(row) or any kept in result { is_before(site, kept.context, row.context) }
+    }
+  }
+
   direct = later.filter(row => row.standing is :directly_later)
   nearest = site.strata.earliest_of(direct.map(row => row.context))
+  prove every context in nearest { direct.has(Row { context, standing: :directly_later }) }
+  prove every row in direct {
+    nearest.has(row.context) or any other in nearest { is_before(site, other, row.context) }
+  }
+
   direct.filter(row => nearest.has(row.context))
 }
 
 fn nearest_below(site: Site, earlier: [Row]) -> List<Row> {
+  claim every row in result { earlier.has(row) and row.standing is :directly_earlier }
+  claim every a in result {
+    every b in result { not is_before(site, a.context, b.context) }
+  }
+
+  claim every row in earlier {
+    if row.standing is :directly_earlier {
+      result.has(row) or any kept in result { is_before(site, row.context, kept.context) }
+    }
+  }
+
   direct = earlier.filter(row => row.standing is :directly_earlier)
   nearest = site.strata.latest_of(direct.map(row => row.context))
+  prove every context in nearest { direct.has(Row { context, standing: :directly_earlier }) }
+  prove every row in direct {
+    nearest.has(row.context) or any other in nearest { is_before(site, row.context, other) }
+  }
+
   direct.filter(row => nearest.has(row.context))
 }
 

@@ -222,19 +222,72 @@ pub fn Strata.search_down(self, context: Size) -> Search {
 // it. If that's no higher than the context itself, it's only the same deposit.
 pub fn Strata.latest_of(self, contexts: [Size]) -> Set<Size> {
   require contexts.all(context => context < @count())
+  claim every context in result { contexts.has(context) }
+  claim every context in result {
+    every other in contexts { not @is_before(context, other) }
+  }
 
-  @reached_on_level(@trusted_downward.search(contexts.sorted_by(context => -@levels[context])))
+  claim every context in contexts {
+    result.has(context) or any other in result { @is_before(context, other) }
+  }
+
+  search = @trusted_downward.search(contexts.sorted_by(context => -@levels[context]))
+  prove every a in contexts {
+    every b in contexts {
+      @is_before(a, b) == (leads_to(search.links, b, a) and @levels[a] < @levels[b])
+        and if leads_to(search.links, b, a) { @levels[a] <= @levels[b] }
+    }
+  } by {
+    before_is_lower(self, a, b)
+    chains.leads_back(@trusted.all, @trusted_downward.all, a, b)
+    chains.leads_back(@trusted_downward.all, @trusted.all, b, a)
+  }
+
+  prove every context in contexts { search.knows_first_start(context) } by {
+    chains.finds_first_start(search, context)
+  }
+
+  @reached_on_level(search)
 }
 
 // The same for those that needn't be later than another.
 pub fn Strata.earliest_of(self, contexts: [Size]) -> Set<Size> {
   require contexts.all(context => context < @count())
+  claim every context in result { contexts.has(context) }
+  claim every context in result {
+    every other in contexts { not @is_before(other, context) }
+  }
 
-  @reached_on_level(@trusted.search(contexts.sorted_by(context => @levels[context])))
+  claim every context in contexts {
+    result.has(context) or any other in result { @is_before(other, context) }
+  }
+
+  search = @trusted.search(contexts.sorted_by(context => @levels[context]))
+  prove every a in contexts {
+    every b in contexts {
+      @is_before(a, b) == (leads_to(search.links, a, b) and @levels[a] < @levels[b])
+        and if leads_to(search.links, a, b) { @levels[a] <= @levels[b] }
+    }
+  } by {
+    before_is_lower(self, a, b)
+  }
+
+  prove every context in contexts { search.knows_first_start(context) } by {
+    chains.finds_first_start(search, context)
+  }
+
+  @reached_on_level(search)
 }
 
 // The starts that this search first reached from their own level.
 fn Strata.reached_on_level(self, search: Search) -> Set<Size> {
+  proved require search.visits.size == @count()
+  claim every start in result { search.starts.has(start) }
+  claim every start in search.starts {
+    search.visits[start] is some(visit)
+      and result.has(start) == (@levels[search.starts[visit.start]] == @levels[start])
+  }
+
   Set.of(search.starts.filter(start => {
     origin = search.origin(start) else panic("a search reaches all its starts")
     @levels[origin] == @levels[start]
