@@ -308,6 +308,8 @@ pub proof fn finds_first_start(search: Search, node: Size) {
 
   visit = search.visits[node] else return
   first = search.starts[visit.start]
+
+  // An earlier start that led to this one would lead on to the node.
   invents_nothing(search, first)
   before = search.visits[first] else return
   leads_on(search.links, search.starts[before.start], first, node)

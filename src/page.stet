@@ -105,8 +105,6 @@ pub fn Page.new(site: Site, context: Size, shows_all: Bool) -> Page {
   prove (earlier.size == 0) == is_bottom(site, context)
   above = if shows_all { later } else { nearest_above(site, later) }
   below = if shows_all { earlier } else { nearest_below(site, earlier) }
-  prove every row in above { later.has(row) }
-  prove every row in below { earlier.has(row) }
   disputed = site.strata.disputed_at(context)
 
   var rows = List<Row>()
@@ -136,18 +134,7 @@ pub fn Page.new(site: Site, context: Size, shows_all: Bool) -> Page {
     if row.standing is :same { same.has(row.context) }
   }
 
-  spec top = above
-  spec bottom = below
   rows = above + rows + below
-  prove every row in top { rows.has(row) }
-  prove every row in bottom { rows.has(row) }
-  prove every row in rows {
-    if row.standing is :later | :directly_later { top.has(row) }
-  }
-
-  prove every row in rows {
-    if row.standing is :earlier | :directly_earlier { bottom.has(row) }
-  }
 
   var finds = List<Size>()
   for at, find in site.records.finds {

@@ -196,6 +196,8 @@ pub proof fn same_as_only_adds(alone: Site, tied: Site, a: Size, b: Size) {
   strata.before_is_lower(tied.strata, b, a)
   if alone.evidence(a) is some(before) {
     prove connects(tied.strata.trusted.all, before.chain, tied.records.context_of(before.source), a)
+
+    // The chain that gave the date is still trusted, so that date still counts.
     dating.every_date_counts(tied.dates, before.source, before.chain, a)
   }
 }
