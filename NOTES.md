@@ -38,10 +38,8 @@ its first context below its last only if it has a "lies above".
 ## Other rules
 - A context's number is unique across the whole site, and leading zeros don't count.
 - "Directly" earlier or later means by one "lies above" of that very context, even if a longer chain
-  implies it too. Unless `a` is on, a page leaves out a "↓ below" that must be earlier than another
-  "↓ below", and a "↑ above" that must be later than another "↑ above".
-- Two contexts of one deposit don't leave each other out, since neither is earlier. A "? above" or
-  "? below" is never left out, and leaves no other row out.
+  implies it too, and a page leaves it out.
+- A "? above" or "? below" leaves no other row out, since `u` and `d` don't follow it.
 - "Lies above" and "same as" are the only steps. There's no "abuts", and "same as" is read from
   same.csv alone, so an extra column that says either is ignored.
 - Nothing passes through a loop of "lies above" alone, so one wrong line cuts a sequence in two: in

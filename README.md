@@ -17,12 +17,25 @@ that's one deposit in all three trenches, and is dated by a coin in trench A.
 | `t`, `f`, `x` | In the list: filter by trench, filter by kind of find, clear the filters |
 | `u`, `d` | On a page: go up to the context directly later, or down to the one directly earlier |
 | `s` | On a page: go to a context that's the same deposit |
-| `a` | On a page: list all that must be later or earlier, or only the direct ones again |
+| `a` | On a page: list all that must be later or earlier, with every recorded contact, or only the nearest again |
 | `c` | On a page: compare this context with another, and see the chain between them |
 | `i` | On a page: read the whole record, with every find and nothing cut. ↑ ↓, PgUp, PgDn, Home and End scroll it, and Esc returns |
 | `b`, Esc | Go back one page, or leave the pages |
 | `l` | Show the loops in contradictory records, with the lines to check. Where loops cross, Tab to the other steps, and Enter shows the loop of each |
 | `g`, `q` | Go to a context by its number, and quit |
+
+## What a page leaves out
+Context sheets record every contact, so a pit that was dug through a floor and a fill into natural is
+recorded above all three. Like a Harris matrix, its page lists only the floor.
+
+Of the contexts that are recorded directly below, a page leaves out each that must be earlier than
+another of them, and of those directly above, each that must be later than another. `u` and `d`
+choose among the rows that remain. **Press `a` to see and follow every contact.**
+
+- Only the context's own relations are thinned, so one that has just one below it keeps it.
+- The chain that leaves a row out may cross a "same as", but not a disputed step. Two contexts of one
+  deposit don't leave each other out, and the disputed rows are always listed.
+- The counts, dates, chains of evidence, comparisons and loops still use every relation.
 
 ## The records
 Give it a folder of CSV files in UTF-8, each with a row of headings. Other columns are ignored.
@@ -86,6 +99,10 @@ steps are *trusted*, and aren't red even where they're listed in a loop.
 - A page counts 0 earlier exactly when no context must be earlier. When `d` has nowhere to go, its
   message is that nothing is known to lie below in just that case. The same goes for later and `u`.
   Any other count, and the rest of the wording, are only tested.
+- Unless `a` is on, no "↓ below" row of the open page must be earlier than another, and no "↑ above"
+  row later than another. One is left out only if it lies beyond one that stays. Which contexts are
+  direct in the first place, and that `u` and `d` offer just those rows, are only tested.
+- A page's date and counts are the same whichever rows it leaves out.
 
 **Dates.** A *source* is a find, or a context's own range.
 - A context's earliest date is a real source's `from`, and its evidence is a chain of trusted steps
@@ -125,7 +142,8 @@ That check is proved to accept no wrong grouping. That it accepts the right one 
   library's way of comparing names.
 - Choosing one sets that filter, and leaves the other as it was.
 - The list always has just the contexts that pass both filters, once each and in order.
-- No filter or move changes the site's records, relations or dates.
+- No filter or move, nor `a`, changes the site's records, relations or dates, which are all that a
+  comparison reads.
 
 **Reading.** These start from a row's cells, and take the parsing of a number or a year as given.
 - A relation is read with its `upper` above its `lower`, and a find into the context that it names.
@@ -145,9 +163,10 @@ white space.
   number of cells.
 - On rows of ditto marks and awkward but well-formed quoted cells, with any separator but a tab:
   that the file is refused, or else no row is lost or made up.
-- Against a slow, plain model: which of a page's rows are direct or disputed, their order, a page's
-  finds and which are residual, which of a tie is named as not counted, that a loop is a shortest
-  one, and that the menus offer every trench and kind of find.
+- Against a slow, plain model: which of a page's rows are direct or disputed, their order, that `u`
+  or `d` with `s` still reaches every later or earlier context, a page's finds and which are
+  residual, which of a tie is named as not counted, that a loop is a shortest one, and that the menus
+  offer every trench and kind of find.
 - By typing into the browser and comparing its screen with that model: the list, the pages, dates,
   ranges, chains of evidence, verdicts, loops and their lines, and where each move leads. From 40 to
   80 columns, that the rows of a sequence or a loop name the same contexts, that the whole record
@@ -155,7 +174,8 @@ white space.
   on a page. On any screen up to 100 by 100, that random keys and clicks don't crash it.
 - By examples: how years are spelled, broken CSV, the messages and the exit codes. test/run.stet
   types into the built program on a site of 200,000 contexts, on two tied trenches of 50,000 each,
-  on a trench that stops at the top of another of 100,000, and on one deposit of 100,000.
+  on a trench that stops at the top of another of 100,000, and on one deposit of 100,000. It also
+  opens, within a second, a pit that's recorded above each of 100,000 contexts.
 
 Of the colors, only which steps are red is tested.
 
