@@ -87,18 +87,21 @@ that only it would bring is named as not counted, and an order that needs it is 
 steps are *trusted*, and aren't red even where they're listed in a loop.
 
 ## What's proved
+The proofs are about the answers that the program works out from the records that it loaded. That
+every row of your files is loaded, that each key asks for the right answer, and that the screen shows
+it truly are only tested. The proofs don't rule out a crash.
+
 **Order.**
-- A comparison calls one context earlier or later exactly when a trusted chain with a "lies above"
-  joins them. No chain then runs the other way, unless it needs a disputed "same as".
+- A comparison calls one context earlier than another exactly when a trusted chain puts it below.
+  No chain then runs the other way, unless it needs a disputed "same as".
 - It calls two the same deposit exactly when "same as" steps alone join them and they're in no loop.
 - It calls two unconnected only if no chain joins them. If the records put each above the other, and
   trusted steps don't order them, it says that they're in a loop. Each step of any chain that it
   gives was recorded.
-- A page calls a context later or earlier only if a trusted chain with a "lies above" says so, and
-  with `a` it lists every such context. As the same, it lists just the rest of its deposit.
-- A page counts 0 earlier exactly when no context must be earlier. When `d` has nowhere to go, its
-  message is that nothing is known to lie below in just that case. The same goes for later and `u`.
-  Any other count, and the rest of the wording, are only tested.
+- A page calls a context later or earlier only if a trusted chain says so, and with `a` it lists
+  every such context. Its "= same" rows are just the rest of its deposit.
+- A page counts 0 earlier exactly when no context must be earlier, and only then does `d` say that
+  nothing is known to lie below. The same goes for later and `u`. Other counts are only tested.
 - Unless `a` is on, no "↓ below" row of the open page must be earlier than another, and no "↑ above"
   row later than another. One is left out only if it lies beyond one that stays. Which contexts are
   direct in the first place, and that `u` and `d` offer just those rows, are only tested.
@@ -111,12 +114,12 @@ steps are *trusted*, and aren't red even where they're listed in a loop.
   steps.
 - No context is dated by a source from another context that any chain puts above it, unless that
   chain needs a disputed "same as".
-- If sources tie for the date, one in the context itself is cited. The one that's cited isn't below
-  another of them by trusted steps, and isn't a range if a find in the same context has that date.
-- If any chain leads from a source to a context, and it's later than that context's date, then the
-  latest such source is named as not counted. No other is.
-- A context's range conflicts with the evidence exactly when its `to` is before that date.
-- A page holds just that evidence, that uncounted source and that conflict, for its own context.
+- If sources tie for the date, the context's own is cited if it has one. None is cited over one that
+  must lie above it, and a range isn't cited over a find in the same context.
+- A source is named as not counted exactly when a disputed step keeps out a later date. The one
+  that's named is the latest of those kept out.
+- A context's range conflicts with the evidence exactly when its `to` is before its earliest date.
+- A page is given these answers for its own context, and not another's.
 
 **Same as.**
 - Whatever same.csv says, every order that the same records give without it still holds and isn't
@@ -138,21 +141,20 @@ its answer is **checked each time records are loaded**, and the program would st
 That check is proved to accept no wrong grouping. That it accepts the right one is only tested.
 
 **Filters.**
-- A trench or a kind of find in a menu stands for just the contexts that have it, by the Unicode
-  library's way of comparing names.
+- A trench or a kind of find in a menu stands for just the contexts that have it. Which spellings
+  count as one name is left to the Unicode library.
 - Choosing one sets that filter, and leaves the other as it was.
 - The list always has just the contexts that pass both filters, once each and in order.
 - No filter or move, nor `a`, changes the site's records, relations or dates, which are all that a
   comparison reads.
 
-**Reading.** These start from a row's cells, and take the parsing of a number or a year as given.
+**Reading.** The first three are about one row that's been accepted. Finding its cells, parsing a
+number or a year, accepting every good row, and keeping the row just as it was read are only tested.
 - A relation is read with its `upper` above its `lower`, and a find into the context that it names.
 - A "same as" is read as the two contexts that it names, and they aren't the same number.
 - A find's `from` and `to` are the years in those cells, and are unknown only if the cell is blank.
-  A context's are read by the same function. That they're kept with that context is only tested.
+  A context's are read in the same way.
 - In records that load, no two contexts share a number, and nothing refers to a missing context.
-
-The proofs stop short of the keys and the screen, and don't rule out a crash.
 
 ## What's only tested
 The tests invent sites of 7 to 40 contexts, with and without "same as", and write them as CSV files
