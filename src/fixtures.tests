@@ -99,3 +99,15 @@ pub fn pit_files(contexts: Str = "", relations: Str = "", same: Str = "") -> Fil
     same: "context,same_as\n{same}",
   }
 }
+
+// Trench A has 2 above 3, which holds the only find, and trench B has 12, which is the same as 2.
+// The headings and the cells of 2 come after those for the number and the trench.
+pub fn two_trench_files(headings: Str = "", cells: Str = "") -> Files {
+  blanks = ",".repeat(headings.count(","))
+  Files {
+    contexts: "context,trench{headings}\n2,A{cells}\n3,A{blanks}\n12,B{blanks}\n",
+    relations: "upper,lower\n2,3\n",
+    finds: "find,context,kind,from,to\nP1,3,pottery,2600 BCE,2450 BCE\n",
+    same: "context,same_as\n2,12\n",
+  }
+}

@@ -1,7 +1,9 @@
 // These tests run the real main on a fake terminal. Time is simulated, so waiting takes no time.
+import file_details
 import sockets { FakeSignals }
 import system { FakeDisk, FakeEnv, FakeLog, FakeStdin, FakeStdout }
 import unix { FakeTerminal }
+import extra/tui
 
 fn disk_with_records() -> FakeDisk {
   var disk = FakeDisk.new()
@@ -11,7 +13,7 @@ fn disk_with_records() -> FakeDisk {
 }
 
 with Env = FakeEnv { vars: Map(), arguments: ["dig"] },
-  Fs, Disk = disk_with_records(),
+  Fs, Disk, FileControl = disk_with_records(),
   Log = FakeLog.new(),
   Signals = FakeSignals.new(),
   Stdin = FakeStdin { input: [], stays_open: true },
@@ -92,4 +94,20 @@ test "a same.csv that can't be read isn't taken for a missing one" {
   run_as_written()
   Fs.files["dig/same.csv"] = [0xff]
   expect main() == 1 and Log.lines.any(line => line.contains("same.csv"))
+}
+
+// What the terminal showed before the program left the full screen.
+fn drawn() -> Text {
+  var screen = tui.Pane.new(80, 24, 0)
+  _ = screen.push(Stdout.out.cut_bytes("\x1b[?1049l").0)
+  screen.frame(0).text()
+}
+
+test "a same.csv that's misnamed, or is a link to nothing, is warned of" {
+  run_as_written()
+  Stdin.after(1s, "q")
+  Fs.files["dig/Same.csv"] = concat(["context,same_as\n1,2\n"])
+  if each(false, true) { file_details.make_symlink("gone.csv", "dig/same.csv") }
+  expect main() == 0
+  expect drawn().contains(`No "same as" was loaded from same.csv.`)
 }

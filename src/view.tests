@@ -761,3 +761,14 @@ test "a disputed row is never left out, and doesn't take the place of one that d
     == ["? above 3", "● here 1", "? below 2", "? below 3", "↓ below 4"]
   expect screen_of(files, "g1\rd").starts_with("Context 4 natural")
 }
+
+const no_same = `No "same as" was loaded from same.csv.`
+
+test "the list says so if no same-as was loaded" {
+  var files = fixtures.two_trench_files()
+  expect shows(screen_of(files, ""), ["12 B 2600 BCE"])
+  expect not screen_of(files, "").contains(no_same) and not list_after([]).contains(no_same)
+
+  files.same = if each(false, true) { "context,same_as\n" } else { none }
+  expect shows(screen_of(files, ""), [no_same, "12 B -"])
+}
