@@ -5,7 +5,10 @@ import ./app { App }
 import ./digs { Dig, Layer, Relation, Sketch, Thing }
 import ./fixtures
 import ./model { Model }
+import ./records { Files, Records }
 import ./screens { Listed }
+import ./site { Site }
+import ./spreadsheet { Workbook }
 import ./view
 
 const up = "\x1b[A"
@@ -18,6 +21,10 @@ type Browser { app: App, session: ui.Session }
 
 fn Browser.new(dig: Dig, size: (Int, Int) = screens.size) -> Browser {
   Browser { app: App(fixtures.site_of(dig)), session: ui.Session.new(size) }
+}
+
+fn Browser.of_files(files: Files, size: (Int, Int) = screens.size) -> Browser {
+  Browser { app: App(Site(Records.read(files))), session: ui.Session.new(size) }
 }
 
 // Returns the screen after these keys.
@@ -493,4 +500,30 @@ test "a long description and the last of 30 finds can be read in full" {
   expect rows.join(" ").contains(description)
   expect rows.join(" ").contains("(lot 17) 2200–1900 BCE sets the date {things[29].description}")
   expect browser.press(escape) == page and browser.press("\r").starts_with("Context 2")
+}
+
+// What became of a file that a site can do without.
+type Fate = kept | emptied | lost
+
+test "the list warns of each optional file exactly when no record came from it" (
+  sketch: Sketch,
+  finds: Fate,
+  same: Fate,
+) {
+  set_time_limit(120s)
+  for dig in sketch.digs() {
+    var book = Workbook(dig)
+    if finds is not :kept { book.finds.rows.clear() }
+    if same is not :kept { book.same.rows.clear() }
+    var files = fixtures.files_of(book, dig.seed)
+    if finds is :lost { files.finds = none }
+    if same is :lost { files.same = none }
+
+    var browser = Browser.of_files(files)
+    for keys in ["", "t{down}\r", "f{end}\r"] {
+      screen = browser.press(keys)
+      expect screen.contains("No finds were loaded from finds.csv") == book.finds.rows.is_empty()
+      expect screen.contains(`No "same as" was loaded from same.csv.`) == book.same.rows.is_empty()
+    }
+  }
 }
