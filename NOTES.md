@@ -34,6 +34,7 @@ its first context below its last only if it has a "lies above".
 13. Unless `a` is on, `d` never offers me a context that must be earlier than another of its choices,
     and `u` never offers one that must be later than another.
 14. Leaving a row out of a page changes no date, count of later or earlier contexts, or comparison.
+15. The list warns me exactly when no "same as" was loaded.
 
 ## Other rules
 - A context's number is unique across the whole site, and leading zeros don't count.

@@ -26,10 +26,14 @@ fn list_screen(edit app: App) {
     ui.label("The records have {count}. Press l to see the context numbers.", style: warning)
   }
 
-  // Otherwise a misnamed file of finds would pass for a site with nothing datable.
+  // Otherwise a misnamed file would pass for a site that has no such records.
   if site.records.finds.is_empty() {
     outcome = if site.has_dates() { "" } else { ", so nothing is dated" }
     ui.label("No finds were loaded from {records.finds_file}{outcome}.", style: caution)
+  }
+
+  if site.records.same.is_empty() {
+    ui.label("No \"same as\" was loaded from {records.same_file}.", style: caution)
   }
 
   ui.separator()
