@@ -772,3 +772,24 @@ test "the list says so if no same-as was loaded" {
   files.same = if each(false, true) { "context,same_as\n" } else { none }
   expect shows(screen_of(files, ""), [no_same, "12 B -"])
 }
+
+test "the list names the unread columns of a contexts.csv that has no from" {
+  from = each("date_from", "from\u{200b}")
+  files = fixtures.two_trench_files(",{from},date_to", ",2200 BCE,2000 BCE")
+  expect shows(screen_of(files, each("", "t{down}\r")), [
+    "contexts.csv has no \"from\" column. Not read: {from}, date_to",
+    "2 A 2600 BCE",
+  ])
+}
+
+test "it doesn't if there's a from, or if no column with a heading is unread" {
+  (headings, cells, date) = each(
+    (",from,to,recorder", ",2200 BCE,2000 BCE,RK", "2200 BCE"),
+    (",from,date_to", ",2200 BCE,2000 BCE", "2200 BCE"),
+    (",type", ",", "2600 BCE"),
+    (",", ",", "2600 BCE"),
+  )
+  screen = screen_of(fixtures.two_trench_files(headings, cells), "")
+  expect shows(screen, ["2 A {date}"]) and not screen.contains("contexts.csv")
+  expect not list_after([]).contains("contexts.csv")
+}
