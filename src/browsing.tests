@@ -527,3 +527,44 @@ test "the list warns of each optional file exactly when no record came from it" 
     }
   }
 }
+
+// A heading of contexts.csv as it's typed, with the column that it's read as, or else how it's
+// named.
+table Heading | typed: Str     | read_as: Str? | named: Str? {
+  from        | "from"         | "from"        | none
+  loud_from   | " FROM\u{a0}"  | "from"        | none
+  to          | "To"           | "to"          | none
+  kind        | "type"         | "type"        | none
+  description | "Description"  | "description" | none
+  empty       | ""             | none          | none
+  blank       | " \u{a0}"      | none          | none
+  date_from   | "date_from"    | none          | "date_from"
+  hidden_from | "from\u{200b}" | none          | "from\u{200b}"
+  two_lines   | "\"Date\nTo\"" | none          | "Date To"
+  recorder    | " recorder"    | none          | "recorder"
+}
+
+test "the list names the unread columns of contexts.csv, in order, exactly when it has no from" (
+  drawn: List<Heading>,
+) {
+  separator = each(",", ";", "\t", "|")
+  var headings = List<Heading>()
+  for heading in drawn.first_items(each(2, 7)) {
+    // A column that's read can't be there twice.
+    if heading.read_as is none or headings.all(other => other.read_as != heading.read_as) {
+      headings.push(heading)
+    }
+  }
+
+  first_row = headings.map(heading => "{heading.typed},").join("") + "context,trench"
+  contexts = "{first_row}\n{",".repeat(headings.size)}1,A\n".replace(",", separator)
+  var browser = Browser.of_files(Files { contexts, relations: "upper,lower\n" })
+  unread = headings.filter_map(heading => heading.named)
+  is_due = not unread.is_empty() and headings.all(heading => heading.read_as != "from")
+  expect browser.press("").lines().first_where(line => line.contains("contexts.csv"))
+    == if is_due {
+      "contexts.csv has no \"from\" column. Not read: {unread.join(", ")}"
+    } else {
+      none
+    }
+}
