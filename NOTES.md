@@ -34,7 +34,8 @@ its first context below its last only if it has a "lies above".
 13. Unless `a` is on, `d` never offers me a context that must be earlier than another of its choices,
     and `u` never offers one that must be later than another.
 14. Leaving a row out of a page changes no date, count of later or earlier contexts, or comparison.
-15. The list warns me exactly when no "same as" was loaded.
+15. The list warns me exactly when no "same as" was loaded, and exactly when contexts.csv has an
+    unread column and no `from`. Neither stops the records from loading.
 
 ## Other rules
 - A context's number is unique across the whole site, and leading zeros don't count.
@@ -64,6 +65,9 @@ its first context below its last only if it has a "lies above".
   equals the earliest date doesn't conflict with it, and a conflict changes no date or relation.
 - A range isn't a find, so it's in no list, count or filter of finds. The list says so if no finds
   were loaded, and adds that nothing is dated only if no context has a `from`.
+- The unread headings are named in file order and in their own case, even if repeated. That warning
+  may take two rows, and is cut after those. A zero-width character isn't drawn, so "from" itself
+  may seem to be among them.
 - Loops that share contexts are one contradiction, shown by a shortest loop through its
   lowest-numbered context. Its other steps, trusted or not, are listed under that, and each opens
   its own loop.

@@ -54,9 +54,12 @@ A `to` dates nothing, but a page warns if its context's own `to` is before that 
 
 If a row can't be understood, its file and line are printed, and the browser doesn't start.
 
-A misnamed file isn't read, so the list warns of what may be missing:
+A misnamed file or column isn't read, so the list warns of what may be missing:
 - `No finds were loaded from finds.csv`, or `No "same as" was loaded from same.csv.`, whenever that
   file gave none, for whatever reason. No other name is tried, not even Same.csv.
+- `contexts.csv has no "from" column. Not read: date_from, date_to`, if it has no `from` and has any
+  column with a heading that isn't read. It doesn't guess which was meant. That's the only column
+  that's watched, so a misnamed `to` beside a good `from` gets no warning.
 
 Ditto marks (`"`) are refused, in any column. A line is taken to have one if it ends inside a quoted
 cell whose opening quote is followed, white space aside, by the separator or the end of the line.

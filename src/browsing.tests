@@ -539,7 +539,7 @@ table Heading | typed: Str     | read_as: Str? | named: Str? {
   empty       | ""             | none          | none
   blank       | " \u{a0}"      | none          | none
   date_from   | "date_from"    | none          | "date_from"
-  hidden_from | "from\u{200b}" | none          | "from\u{200b}"
+  hidden_from | "from\u{200b}" | none          | "from"
   two_lines   | "\"Date\nTo\"" | none          | "Date To"
   recorder    | " recorder"    | none          | "recorder"
 }

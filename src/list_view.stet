@@ -21,21 +21,7 @@ fn list_screen(edit app: App) {
     }
   })
 
-  if not site.tangles.is_empty() {
-    count = site.tangles.size.with_noun("contradiction", "contradictions")
-    ui.label("The records have {count}. Press l to see the context numbers.", style: warning)
-  }
-
-  // Otherwise a misnamed file would pass for a site that has no such records.
-  if site.records.finds.is_empty() {
-    outcome = if site.has_dates() { "" } else { ", so nothing is dated" }
-    ui.label("No finds were loaded from {records.finds_file}{outcome}.", style: caution)
-  }
-
-  if site.records.same.is_empty() {
-    ui.label("No \"same as\" was loaded from {records.same_file}.", style: caution)
-  }
-
+  warnings(site.value)
   ui.separator()
   if listed.is_empty() {
     ui.text("There are no contexts to show.")
@@ -57,6 +43,31 @@ fn list_screen(edit app: App) {
   if ui.is_pressed(:char('l'), help: "loops") { app.open_loops() }
   if app.filter.value != Filter {} and ui.is_pressed(:char('x'), help: "unfilter") {
     app.set_filter(Filter {})
+  }
+}
+
+fn warnings(site: Site) {
+  if not site.tangles.is_empty() {
+    count = site.tangles.size.with_noun("contradiction", "contradictions")
+    ui.label("The records have {count}. Press l to see the context numbers.", style: warning)
+  }
+
+  // Otherwise a misnamed file would pass for a site that has no such records.
+  if site.records.finds.is_empty() {
+    outcome = if site.has_dates() { "" } else { ", so nothing is dated" }
+    ui.label("No finds were loaded from {records.finds_file}{outcome}.", style: caution)
+  }
+
+  if site.records.same.is_empty() {
+    ui.label("No \"same as\" was loaded from {records.same_file}.", style: caution)
+  }
+
+  if not site.records.unread_headings.is_empty() {
+    unread = site.records.unread_headings.join(", ")
+    message = "{records.contexts_file} has no \"from\" column. Not read: {unread}"
+
+    // At 40 columns, the headings only begin on the second row.
+    ui.column(height: :at_most(2), () => ui.text(message, style: caution))
   }
 }
 

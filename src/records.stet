@@ -21,7 +21,8 @@ pub data Records {
   contexts: List<Context>,     // in order of their numbers
   relations: Map<Link, Size>,  // from the lower context to the upper, with the line that says so
   finds: List<Find>,
-  same: Map<Link, Size> = Map(),  // the pairs that are one deposit, as `pair_of` gives them
+  same: Map<Link, Size> = Map(),     // the pairs that are one deposit, as `pair_of` gives them
+  unread_headings: List<Text> = [],  // those of contexts.csv, but only if it has no "from"
 }
 
 // "Same as" has no direction, so a pair is always kept with its lower number first.
@@ -84,7 +85,8 @@ pub fn Records.read(files: Files) -> Records {
   finds = if files.finds is some(text) { read_finds(text, contexts, edit problems) } else { [] }
   same = if files.same is some(text) { read_same(text, contexts, edit problems) } else { Map() }
   if not problems.is_empty() { fail Unreadable { problems } }
-  Records { contexts, relations, finds, same }
+  unread_headings = sheet.unread_in_place_of("from", files.contexts, context_columns)
+  Records { contexts, relations, finds, same, unread_headings }
 }
 
 pub spec fn are_in_order(contexts: [Context]) -> Bool {
@@ -103,16 +105,16 @@ pub fn position_of(contexts: [Context], number: Number) -> Size? {
   if contexts.get(at)?.number == number { at } else { none }
 }
 
+const context_columns = Columns {
+  required: ["context", "trench"],
+  optional: ["type", "from", "to", "description"],
+}
+
 fn read_contexts(text: Str, edit problems: List<Problem>) -> List<Context> {
   claim are_in_order(result)
 
   var contexts = List<Context>(), lines = Map<Number, Size>()
-  columns = Columns {
-    required: ["context", "trench"],
-    optional: ["type", "from", "to", "description"],
-  }
-
-  sheet.read_rows(contexts_file, text, columns, edit problems, row => {
+  sheet.read_rows(contexts_file, text, context_columns, edit problems, row => {
     invariant every context in contexts { lines.has(context.number) }
     invariant every i in 0..contexts.size {
       every j in 0..contexts.size { i == j or contexts[i].number != contexts[j].number }

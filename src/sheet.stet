@@ -68,6 +68,18 @@ pub fn read_rows(
   }
 }
 
+// If a file has no column of this name, returns the headings that aren't read, as they're typed,
+// since it may be under one of them. The file has to be one that `read_rows` accepts.
+pub fn unread_in_place_of(column: Str, text: Str, columns: Columns) -> List<Text> {
+  var rows = Splitter(text, separator_of(text, columns))
+  names = rows.headings() catch _ { panic("the file was accepted") }
+  if names.has(column) { return [] }
+  known = columns.required + columns.optional
+  rows.reader.row
+    .map(cell => tidy(cell))
+    .filter(heading => not heading.is_empty() and not known.has(heading.lower_ascii()))
+}
+
 const separators: List<csv.Separator> = [',', ';', '\t', '|']
 
 // The headings alone decide, since a guess from the rows is upset by what's in them. If they can't

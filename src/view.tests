@@ -774,10 +774,10 @@ test "the list says so if no same-as was loaded" {
 }
 
 test "the list names the unread columns of a contexts.csv that has no from" {
-  from = each("date_from", "from\u{200b}")
+  (from, drawn) = each(("date_from", "date_from"), ("from\u{200b}", "from"))
   files = fixtures.two_trench_files(",{from},date_to", ",2200 BCE,2000 BCE")
   expect shows(screen_of(files, each("", "t{down}\r")), [
-    "contexts.csv has no \"from\" column. Not read: {from}, date_to",
+    "contexts.csv has no \"from\" column. Not read: {drawn}, date_to",
     "2 A 2600 BCE",
   ])
 }
