@@ -111,3 +111,14 @@ pub fn two_trench_files(headings: Str = "", cells: Str = "") -> Files {
     same: "context,same_as\n2,12\n",
   }
 }
+
+// Contexts 1 to `count`, each in a trench of its own and above the next. These are more rows for
+// relations.csv.
+pub fn column_files(count: Size, relations: Str = "") -> Files {
+  Files {
+    contexts: "context,trench\n" + List.filled_by(count, at => "{at + 1},T{at + 1}\n").join(""),
+    relations: "upper,lower\n"
+      + List.filled_by(count - 1, at => "{at + 1},{at + 2}\n").join("")
+      + relations,
+  }
+}

@@ -5,14 +5,15 @@ import ./screens
 
 const up = "\x1b[A"
 const down = "\x1b[B"
+const end = "\x1b[F"
 const escape = "\x1b"
 
 fn render(edit session: ui.Session, edit app: App) -> tui.Frame {
   session.render((edit provider) => with ui.View = edit provider { show(edit app) })
 }
 
-fn frame_of(take app: App, keys: [Str]) -> tui.Frame {
-  var state = app, session = ui.Session.new((80, 24))
+fn frame_of(take app: App, keys: [Str], size: (Int, Int) = (80, 24)) -> tui.Frame {
+  var state = app, session = ui.Session.new(size)
   for group in keys { session.send_keys(group) }
   render(edit session, edit state)
 }
@@ -315,8 +316,8 @@ test "the finds that don't fit can be scrolled to" {
 }
 
 // The screen after these keys are typed on the list of a site with these files.
-fn screen_of(files: records.Files, keys: Str) -> Text {
-  frame_of(App(Site(records.Records.read(files))), [keys]).text()
+fn screen_of(files: records.Files, keys: Str, size: (Int, Int) = (80, 24)) -> Text {
+  frame_of(App(Site(records.Records.read(files))), [keys], size).text()
 }
 
 test "a context's own range dates it and those above, and none below" {
@@ -792,4 +793,46 @@ test "it doesn't if there's a from, or if no column with a heading is unread" {
   screen = screen_of(fixtures.two_trench_files(headings, cells), "")
   expect shows(screen, ["2 A {date}"]) and not screen.contains("contexts.csv")
   expect not list_after([]).contains("contexts.csv")
+}
+
+test "a comparison keeps its verdict on a short screen, while its steps scroll to the last" {
+  (files, size) = (fixtures.column_files(13, "7,6\n"), each((80, 15), (80, 14), (40, 12)))
+  (keys, step) = each(("", "1 lies above 2"), (end, "12 lies above 13"))
+  expect shows(screens.panel(screen_of(files, "g1\rc13\r{keys}", size), "1 and 13").join(" "), [
+    "1 and 13 are connected only through a loop, so their order is in doubt.",
+    step,
+  ])
+}
+
+// The row that's under the cursor after these keys.
+fn cursor_row(files: records.Files, keys: Str, size: (Int, Int)) -> Text {
+  frame = frame_of(App(Site(records.Records.read(files))), [keys], size)
+  ui.highlighted_text(frame).words().list().join(" ")
+}
+
+test "on a short screen, a menu shows the last row before Enter chooses it" {
+  files = fixtures.column_files(12)
+  expect cursor_row(files, "t{end}", (80, 13)) == "T12 1 context"
+  expect shows(screen_of(files, "t{end}\r", (80, 13)), ["1 of 12 contexts Trench: T12"])
+}
+
+test "on the least screen, both menus show the cursor's row all the way down" {
+  finds = List.filled_by(30, at => "F,1,K{at + 1},,\n").join("")
+  files = records.Files { ..fixtures.column_files(30), finds: "find,context,kind,from,to\n{finds}" }
+  (key, letter) = each(("t", "T"), ("f", "K"))
+  for row in 1..=30 {
+    expect cursor_row(files, key + down.repeat(row), (40, 12)) == "{letter}{row} 1 context"
+  }
+}
+
+test "on the least screen, the list shows the cursor's row under all four warnings" {
+  var files = fixtures.column_files(30, "7,6\n")
+  files.contexts = files.contexts.replace("\n", ",\n").replace("trench,", "trench,date_from")
+  expect cursor_row(files, end, (40, 12)) == "30 T30 -"
+  expect shows(screen_of(files, end, (40, 12)), [
+    "The records have 1 contradiction.",
+    "No finds were loaded from finds.csv",
+    no_same,
+    `contexts.csv has no "from" column. Not read: date_from`,
+  ])
 }
