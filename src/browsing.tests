@@ -64,19 +64,23 @@ test "whatever is typed, the screen agrees with the model" (sketch: Sketch, choi
   }
 }
 
-// Reads the steps in a dialog, scrolling to the end of a long chain, and closes it.
+// Reads the steps in a dialog, and closes it.
 fn Browser.read_steps(edit self, expected: Model, title: Str) -> List<Listed> {
+  rows = @scroll_through(title)
+  _ = @press(escape)
+  screens.steps_in(expected, rows)
+}
+
+// Returns the steps in a dialog, scrolling to the end of a long chain.
+fn Browser.scroll_through(edit self, title: Str) -> List<Text> {
   var visible = step_rows(@press(""), title)
   var rows = copy visible
   loop {
     scrolled = step_rows(@press(down), title)
-    if scrolled == visible { break }
+    if scrolled == visible { return rows }
     rows.push(scrolled[scrolled.size - 1])
     visible = scrolled
   }
-
-  _ = @press(escape)
-  screens.steps_in(expected, rows)
 }
 
 fn Browser.read_chain(edit self, expected: Model, title: Str) -> List<Size> {
@@ -567,4 +571,87 @@ test "the list names the unread columns of contexts.csv, in order, exactly when 
     } else {
       none
     }
+}
+
+// A screen that's no smaller than the least, and is often just that wide or that high.
+data Window { more_columns: u8, more_rows: u8 }
+
+fn Window.size(self) -> (Int, Int) {
+  (40 + max(Int(@more_columns) % 80 - 20, 0), 12 + max(Int(@more_rows) % 20 - 4, 0))
+}
+
+type Count = Int where 2 <= it <= 40
+
+const wheel_down = "\x1b[<65;20;7M"
+const moving_keys: List<Str> = [up, down, home, end, "\x1b[5~", "\x1b[6~", "\t", wheel_down]
+
+// The words of a comparison that come before its steps and its keys.
+fn verdict_in(screen: Str, title: Str) -> Text {
+  screens.panel(screen, title)
+    .filter(row => not row.contains(".csv") and not row.contains("escape"))
+    .join(" ")
+}
+
+test "a dialog reaches every step on any screen, and a verdict never leaves it" (
+  count: Count,
+  mistakes: List<(u8, u8)>,
+  window: Window,
+  moves: [(u8, Window); 6],
+) {
+  set_time_limit(120s)
+  rows =
+    mistakes.first_items(2).map(((upper, lower)) => "{1 + upper % count},{1 + lower % count}\n")
+  files = fixtures.column_files(count, rows.join("") + each("", "{count},1\n"))
+  for (keys, title) in [("g1\rc{count}\r", "1 and {count}"), ("g1\rl", "Loop through 1")] {
+    var roomy = Browser.of_files(files), browser = Browser.of_files(files, window.size())
+    verdict = verdict_in(roomy.press(keys), title)
+    if roomy.app.dialog is none { continue }
+    expect verdict_in(browser.press(keys), title) == verdict
+    expect browser.scroll_through(title) == roomy.scroll_through(title)
+    for (key, resized) in moves {
+      expect verdict_in(browser.press(moving_keys[key % moving_keys.size]), title) == verdict
+      browser.session.resize(resized.size())
+      expect verdict_in(browser.press(""), title) == verdict
+    }
+  }
+}
+
+// The first word of the row that's under the cursor.
+fn Browser.under_cursor(edit self) -> Text {
+  ui.highlighted_text(@frame()).words().first() else panic("the cursor is out of sight")
+}
+
+test "on any screen, Enter chooses the row of the list or a menu that's seen under the cursor" (
+  count: Count,
+  window: Window,
+  moves: [(u8, Window); 6],
+) {
+  set_time_limit(120s)
+
+  // It has every warning that it can, and the one about its headings is long.
+  var files = fixtures.column_files(count, "1,1\n")
+  files.contexts =
+    files.contexts.replace("\n", ",\n").replace("trench,", "trench,{"date from ".repeat(30)}")
+  opening = each("", "t{down}\r", "t", "f")
+  if opening == "f" {
+    files.finds =
+      "find,context,kind,from,to\n" + List.filled_by(count, at => "F,1,K{at},,\n").join("")
+  }
+
+  for moves_made in 0..=moves.size {
+    var browser = Browser.of_files(files, window.size())
+    _ = browser.press(opening)
+    for at, (key, resized) in moves[..moves_made] {
+      _ = browser.press(moving_keys[key % moving_keys.size])
+      if at % 2 == 1 { browser.session.resize(resized.size()) }
+    }
+
+    seen = browser.under_cursor()
+    screen = browser.press("\r")
+    match opening {
+      "t" => expect seen == (browser.app.filter.trench?.name else "any")
+      "f" => expect seen == (browser.app.filter.find_kind?.name else "any")
+      else => expect screen.starts_with("Context {seen},")
+    }
+  }
 }
