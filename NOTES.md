@@ -36,6 +36,8 @@ its first context below its last only if it has a "lies above".
 14. Leaving a row out of a page changes no date, count of later or earlier contexts, or comparison.
 15. The list warns me exactly when no "same as" was loaded, and exactly when contexts.csv has an
     unread column and no `from`. Neither stops the records from loading.
+16. From 40 by 12 up, I can always see a comparison's whole verdict, and the row that Enter will
+    choose in the list or a menu.
 
 ## Other rules
 - A context's number is unique across the whole site, and leading zeros don't count.

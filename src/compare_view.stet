@@ -2,7 +2,7 @@
 part of view
 
 fn number_dialog(edit app: App, purpose: Purpose) {
-  ui.dialog("number", purpose.title, () => {
+  dialog_box("number", purpose.title, () => {
     if ui.text_input("number", edit app.typed, placeholder: "context number") {
       app.submit_number(purpose)
     }
@@ -26,11 +26,9 @@ fn comparison_dialog(edit app: App, first: Size, second: Size, order: Order) {
     :unconnected => ("No chain of relations connects {a} and {b}, so their order is unknown.", [])
   }
 
-  ui.dialog("comparison", "{a} and {b}", width: :fixed(60), () => {
+  dialog_box("comparison", "{a} and {b}", width: :fixed(60), () => {
     ui.text(verdict, style: heading)
-    if chain.size > 1 {
-      step_list(site.value, chain, :fixed(min(chain.size - 1, max_dialog_rows)))
-    }
+    if chain.size > 1 { step_list(site.value, chain, room_for(chain.size - 1)) }
 
     if ui.is_pressed(:escape, help: "close") or ui.is_pressed(:enter) { app.close_dialog() }
     ui.key_help()

@@ -84,13 +84,12 @@ fn list_cell(site: Site, at: Size, column: Size) -> Text {
 
 // The first row is "any", and the choices follow it.
 fn filter_dialog(edit app: App, facet: Facet, choices: [Choice]) {
-  ui.dialog("filter", facet.label, () => {
-    height = min(choices.size + 1, max_dialog_rows)
+  dialog_box("filter", facet.label, () => {
     app.dialog_cursor = ui.list(
       "choices",
       choices.size + 1,
       app.dialog_cursor,
-      height: :fixed(height),
+      height: room_for(choices.size + 1),
       row => {
         choice = choices.get(row - 1) else return ui.label("any")
         ui.row(gap: 1, () => {

@@ -108,12 +108,12 @@ fn loop_warning(site: Site, found: [Size]) {
 }
 
 fn loop_dialog(edit app: App, found: [Size], along: Step?) {
-  ui.dialog(
+  dialog_box(
     "loop",
     "Loop through {numbers_of(app.site.value, found[..1], "")}",
     width: :fixed(60),
     () => {
-      step_list(app.site.value, found, :fixed(min(found.size - 1, max_dialog_rows)), along)
+      step_list(app.site.value, found, room_for(found.size - 1), along)
       if ui.is_pressed(:escape, help: "close") or ui.is_pressed(:enter) { app.close_dialog() }
       ui.key_help()
     },

@@ -61,6 +61,15 @@ fn current_screen(edit app: App) {
   }
 }
 
+// A `ui.dialog` that's too tall for the screen scrolls as a whole. This one shortens the list
+// that's in it instead, so the rest stays in sight.
+fn dialog_box(name: Str, title: Str, width: ui.Length = :fixed(50), children: fn()) {
+  ui.dialog(name, title, width: width, height: :at_most(Size.largest()), children)
+}
+
+// For a list in a dialog.
+fn room_for(rows: Size) -> ui.Length { :at_most(min(rows, max_dialog_rows)) }
+
 // Where a row is too narrow, its other labels are cut before these context numbers are.
 fn numbers_label(numbers: Str, style: Style = Style {}) {
   ui.label(numbers, style: style, width: :fixed(numbers.size))
