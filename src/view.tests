@@ -836,3 +836,81 @@ test "on the least screen, the list shows the cursor's row under all four warnin
     `contexts.csv has no "from" column. Not read: date_from`,
   ])
 }
+
+// Each run of digits on the screen, with any ellipsis that follows it.
+fn numbers_on(screen: Str) -> List<Text> {
+  var spaced = ""
+  for char in screen.chars {
+    spaced.push_char(if char is '0'..='9' | '…' { char } else { ' ' })
+  }
+
+  spaced.words().filter(word => word[0].is_digit()).map(word => Text(word))
+}
+
+// Whether nothing on the screen looks like just the start of one of these numbers.
+fn keeps_whole(screen: Str, numbers: [Str]) -> Bool {
+  numbers_on(screen).all(seen => {
+    numbers.has(seen)
+      or not seen.ends_with("…")
+        and (seen.size < 3 or numbers.all(number => not number.starts_with(seen)))
+  })
+}
+
+// What's in the second of two panels, whose title may be cut.
+fn right_panel(screen: Str) -> Text {
+  screen.lines().filter_map(line => line.cut_text("││").1).join(" ").replace("│", "")
+}
+
+test "at 40 columns, a chain of evidence names each context, whatever its type" {
+  files = records.Files {
+    contexts: "context,trench,type\n1,A,pit\n12040,A,floor\n120402,A,floor\n120403,A,floor\n",
+    relations: "upper,lower\n1,120402\n120402,120403\n120403,12040\n",
+    finds: "find,context,kind,from,to\nP1,12040,pottery,2600 BCE,2450 BCE\n",
+  }
+
+  evidence = right_panel(screen_of(files, "g1\r", (40, 24)))
+  expect numbers_on(evidence)[..4] == ["1", "120402", "120403", "12040"]
+}
+
+fn mound_files(description: Str = "") -> records.Files {
+  records.Files {
+    contexts: "context,trench,type,description\n2024101,Mound AB 1,foundation cut,{description}\n"
+      + "2024102,Mound AB 1,foundation cut,\n",
+    relations: "upper,lower\n2024101,2024102\n",
+    finds: "find,context,kind,from,to\nP1,2024102,pottery,2600 BCE,2450 BCE\n",
+  }
+}
+
+const mound_numbers: List<Str> = ["2024101", "2024102"]
+
+test "at 40 columns, seven digits are whole in the list, the sequence and the evidence" {
+  expect shows(screen_of(mound_files(), "", (40, 24)), ["2024101 Mound", "2024102 Mound"])
+  page = screen_of(mound_files(), "g2024101\r", (40, 24))
+  expect shows(page, ["● here 2024101", "↓ below 2024102"]) and keeps_whole(page, mound_numbers)
+  expect shows(right_panel(page), ["2024101", "above 2024102"])
+}
+
+test "at 40 columns, a loop has both numbers of each step, and no part of one" {
+  files = records.Files {
+    contexts: "context,trench\n100001,A\n100002,A\n",
+    relations: "upper,lower\n100001,100002\n100002,100001\n",
+  }
+
+  expect shows(screens.panel(screen_of(files, "l", (40, 24)), "Loop").join(" "), [
+    "100001 lies above 100002",
+    "100002 lies above 100001",
+  ])
+  expect keeps_whole(screen_of(files, each("l", "g100001\r"), (40, 24)), ["100001", "100002"])
+}
+
+test "a dialog doesn't cover half of a number" {
+  expect keeps_whole(screen_of(mound_files(), "t", (56, 12)), mound_numbers)
+}
+
+test "a description that's cut short doesn't end in part of a number" {
+  files = mound_files("Trench dug to rob wall 2024102 of its bricks. ".repeat(9))
+  keys = each("", "g2024101\r")
+  for width in 40..=90 {
+    expect keeps_whole(screen_of(files, keys, (width, 24)), mound_numbers)
+  }
+}
