@@ -2,7 +2,7 @@
 import extra/term_ui as ui
 import extra/tui
 import ./app { App }
-import ./digs { Dig, Layer, Relation, Sketch, Thing }
+import ./digs { Dig, Digits, Layer, Relation, Sketch, Thing }
 import ./fixtures
 import ./model { Model }
 import ./records { Files, Records }
@@ -406,8 +406,9 @@ test "a narrow screen names the same contexts as a wide one" (
   choice: u8,
 ) {
   set_time_limit(120s)
-  for dig in sketch.digs() {
-    var narrow = Browser(dig, (width, 160)), wide = Browser(dig, (160, 160))
+  cases = sketch.digs().flat_map(plain => [(plain, width), (plain.renumbered(7), 40 + width % 8)])
+  for (dig, columns) in cases {
+    var narrow = Browser(dig, (columns, 160)), wide = Browser(dig, (160, 160))
     for keys in ["l", "g{dig.layers[choice % dig.layers.size].number}\ra"] {
       expect placed_contexts(narrow.press(keys)) == placed_contexts(wide.press(keys))
     }
@@ -652,6 +653,48 @@ test "on any screen, Enter chooses the row of the list or a menu that's seen und
       "t" => expect seen == (browser.app.filter.trench?.name else "any")
       "f" => expect seen == (browser.app.filter.find_kind?.name else "any")
       else => expect screen.starts_with("Context {seen},")
+    }
+  }
+}
+
+// The two screens are of one dig, under numbers that share no digit. So they differ just where a
+// number is shown, or a part of one. Each comes with the ellipsis that follows it, if one does.
+fn numbers_shown(screen: Str, renumbered: Str) -> List<Text> {
+  others = renumbered.char_list()
+  var differences = ""
+  for at, char in screen.char_list() {
+    differences.push_char(if char != others[at] or char == '…' { char } else { ' ' })
+  }
+
+  differences.words().filter(word => not word.starts_with("…")).map(word => Text(word))
+}
+
+test "on every screen from the least up, a context's number is shown whole or not at all" (
+  sketch: Sketch,
+  digits: Digits,
+  windows: [Window; 3],
+  choices: [(u8, u8); 6],
+) {
+  set_time_limit(120s)
+  keys = ["\r", "\t", down, end, escape, "u", "d", "s", "a", "l", "i", "t", "f", "c", "g"]
+  for plain in sketch.digs() {
+    pair = [1, 5]
+      .map(lowest => plain.renumbered(digits, lowest))
+      .map(dig => if dig.seed % 2 == 0 { dig.cross_referenced() } else { dig })
+    var browsers = pair.map(dig => Browser(dig))
+    for (key, spot) in choices {
+      for at, edit browser in browsers {
+        typed = keys[key % keys.size]
+        number = pair[at].layers[spot % plain.layers.size].number
+        _ = browser.press(if typed is "c" | "g" { "{typed}{number}\r" } else { typed })
+      }
+
+      for window in windows {
+        for edit browser in browsers { browser.session.resize(window.size()) }
+        for shown in numbers_shown(browsers[0].press(""), browsers[1].press("")) {
+          expect pair[0].layers.map(layer => "{layer.number}").has(shown)
+        }
+      }
     }
   }
 }

@@ -216,6 +216,45 @@ pub fn Dig.wordy(self) -> Dig {
   dig
 }
 
+pub type Digits = Int where 3 <= it <= 7
+
+// The same dig, with numbers of one length that are made of the four digits from `lowest` up.
+pub fn Dig.renumbered(self, digits: Digits, lowest: Int = 1) -> Dig {
+  var dig = copy self
+  for at, edit layer in dig.layers {
+    layer.number = 0
+    for place in reverse 0..digits {
+      layer.number = layer.number * 10 + lowest + at / 4.pow(place) % 4
+    }
+  }
+
+  dig
+}
+
+// The same dig, with the numbers of its layers among the words that describe them and their finds.
+pub fn Dig.cross_referenced(self) -> Dig {
+  var rng = random.new(@seed), dig = copy self
+  for edit layer in dig.layers {
+    @refer(edit layer.trench, 2, edit rng)
+    @refer(edit layer.kind, 2, edit rng)
+    @refer(edit layer.description, 20, edit rng)
+  }
+
+  for edit thing in dig.things {
+    @refer(edit thing.kind, 2, edit rng)
+    @refer(edit thing.description, 4, edit rng)
+  }
+
+  dig
+}
+
+fn Dig.refer(self, edit text: Text, most: Size, edit rng: Rng) {
+  for _ in 0..rng.below(most + 1) {
+    words = pick([" of", " cuts", " north of", " 彩陶", ","], edit rng)
+    text.add("{words} {@layers[rng.below(@layers.size)].number}")
+  }
+}
+
 fn invent_word(edit rng: Rng) -> Text {
   pick([" ash", " black-on-red", " 彩陶", " Öst"], edit rng).repeat(1 + rng.below(2))
     + List.filled_by(rng.below(2) * rng.below(20), _ => "/{rng.below(1000)}").join("")
