@@ -2,7 +2,7 @@
 part of view
 
 fn number_dialog(edit app: App, purpose: Purpose) {
-  dialog_box("number", purpose.title, () => {
+  widgets.dialog("number", purpose.title, () => {
     if ui.text_input("number", edit app.typed, placeholder: "context number") {
       app.submit_number(purpose)
     }
@@ -26,7 +26,7 @@ fn comparison_dialog(edit app: App, first: Size, second: Size, order: Order) {
     :unconnected => ("No chain of relations connects {a} and {b}, so their order is unknown.", [])
   }
 
-  dialog_box("comparison", "{a} and {b}", width: :fixed(60), () => {
+  widgets.dialog("comparison", "{a} and {b}", () => {
     ui.text(verdict, style: heading)
     if chain.size > 1 { step_list(site.value, chain, room_for(chain.size - 1)) }
 

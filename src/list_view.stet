@@ -1,8 +1,8 @@
 // The list of contexts, where the browser starts, and its filters.
 part of view
 
-const list_columns = [
-  ui.TableColumn { title: "Context", width: :fit },
+// The columns after the context's number, which are cut on a narrow screen.
+const other_columns = [
   ui.TableColumn { title: "Trench", width: :at_most(10) },
   ui.TableColumn { title: "Type", width: :at_most(14) },
   ui.TableColumn { title: "Not before", width: :fit },
@@ -12,12 +12,12 @@ const list_columns = [
 fn list_screen(edit app: App) {
   (site, listed) = (copy app.site, copy app.listed)
   ui.row(gap: 3, () => {
-    ui.label(
+    label(
       "{listed.size} of {site.records.contexts.size.with_noun("context", "contexts")}",
       style: heading,
     )
     for facet in Facet.all {
-      ui.label("{facet.label}: {app.filter.choice(facet)?.name else "any"}")
+      label("{facet.label}: {app.filter.choice(facet)?.name else "any"}")
     }
   })
 
@@ -29,10 +29,10 @@ fn list_screen(edit app: App) {
   } else {
     app.selected = ui.table_list(
       "contexts",
-      list_columns,
+      [number_column(site.value, listed.value)] + other_columns,
       listed.size,
       app.selected,
-      (row, column) => { ui.label(list_cell(site.value, listed.value[row], column)) },
+      (row, column) => { label(list_cell(site.value, listed.value[row], column)) },
     )
 
     if ui.is_pressed(:enter, help: "open") { app.open(listed.value[app.selected]) }
@@ -49,17 +49,17 @@ fn list_screen(edit app: App) {
 fn warnings(site: Site) {
   if not site.tangles.is_empty() {
     count = site.tangles.size.with_noun("contradiction", "contradictions")
-    ui.label("The records have {count}. Press l to see the context numbers.", style: warning)
+    label("The records have {count}. Press l to see the context numbers.", style: warning)
   }
 
   // Otherwise a misnamed file would pass for a site that has no such records.
   if site.records.finds.is_empty() {
     outcome = if site.has_dates() { "" } else { ", so nothing is dated" }
-    ui.label("No finds were loaded from {records.finds_file}{outcome}.", style: caution)
+    label("No finds were loaded from {records.finds_file}{outcome}.", style: caution)
   }
 
   if site.records.same.is_empty() {
-    ui.label("No \"same as\" was loaded from {records.same_file}.", style: caution)
+    label("No \"same as\" was loaded from {records.same_file}.", style: caution)
   }
 
   if not site.records.unread_headings.is_empty() {
@@ -67,8 +67,14 @@ fn warnings(site: Site) {
     message = "{records.contexts_file} has no \"from\" column. Not read: {unread}"
 
     // At 40 columns, the headings only begin on the second row.
-    ui.column(height: :at_most(2), () => ui.text(message, style: caution))
+    ui.column(height: :at_most(2), () => paragraph(message, style: caution))
   }
+}
+
+// The contexts are in order, so the last has the longest number.
+fn number_column(site: Site, listed: [Size]) -> ui.TableColumn {
+  (title, longest) = ("Context", numbers_of(site, listed.last_items(1), ""))
+  ui.TableColumn { title, width: :fixed(max(title.size, longest.size)) }
 }
 
 fn list_cell(site: Site, at: Size, column: Size) -> Text {
@@ -84,17 +90,17 @@ fn list_cell(site: Site, at: Size, column: Size) -> Text {
 
 // The first row is "any", and the choices follow it.
 fn filter_dialog(edit app: App, facet: Facet, choices: [Choice]) {
-  dialog_box("filter", facet.label, () => {
+  widgets.dialog("filter", facet.label, () => {
     app.dialog_cursor = ui.list(
       "choices",
       choices.size + 1,
       app.dialog_cursor,
       height: room_for(choices.size + 1),
       row => {
-        choice = choices.get(row - 1) else return ui.label("any")
+        choice = choices.get(row - 1) else return label("any")
         ui.row(gap: 1, () => {
-          ui.label(choice.name, width: :fill)
-          ui.label(choice.contexts.size.with_noun("context", "contexts"))
+          label(choice.name, width: :fill)
+          label(choice.contexts.size.with_noun("context", "contexts"))
         })
       },
     )

@@ -3,12 +3,12 @@ part of view
 
 fn loops_screen(edit app: App) {
   site = copy app.site
-  ui.label("Contradictions: {site.tangles.size}", style: warning)
+  label("Contradictions: {site.tangles.size}", style: warning)
   ui.text(what_is_set_aside(site.value))
   ui.row(() => {
     ui.panel("Contexts caught", width: :percent(35), () => {
       app.tangle_cursor = ui.list("tangles", site.tangles.size, app.tangle_cursor, at => {
-        ui.label(numbers_of(site.value, site.tangles[at], ", "))
+        label(numbers_of(site.value, site.tangles[at], ", "), width: :fill)
       })
     })
 
@@ -74,15 +74,8 @@ fn step_row(site: Site, step: Step) {
   }
 
   line = found else panic("only recorded steps are shown")
-  ui.row(gap: 1, () => {
-    (numbers, style) = (numbers_of(site, [link.to, link.from], words), step_style(site, step))
-    match step {
-      :above(_) => numbers_label(numbers, style)
-      // It's longer, so it may have to wrap.
-      :same(_) => ui.text(numbers, style: style, width: :fit)
-    }
-
-    ui.label("{file}:{line}", style: muted, align: :right, width: :fill)
+  numbered_row(numbers_of(site, [link.to, link.from], words), step_style(site, step), () => {
+    label("{file}:{line}", style: muted, align: :right, width: :fill)
   })
 }
 
@@ -93,31 +86,34 @@ fn step_style(site: Site, step: Step) -> Style {
 // The line on a context's page. A long loop is cut short, and is listed in full by `loop_dialog`.
 // Each step's words have its color.
 fn loop_warning(site: Site, found: [Size]) {
+  ui.with_size(height: :fixed(1), (columns, _) => {
+    ui.styled_text(loop_line(site, found, columns - widgets.margin), wraps: false)
+  })
+}
+
+// As many steps as fit in so many columns, and then an ellipsis if there are more.
+fn loop_line(site: Site, found: [Size], columns: Int) -> List<Run> {
   var runs: List<Run> = [
     Run { text: "In a loop (l lists it): {numbers_of(site, found[..1], "")}", style: warning },
   ]
   for at in reverse 0..found.size - 1 {
     step = site.step_of(link_at(found, at))
-    style = step_style(site, step)
-    if style != runs[runs.size - 1].style { runs.push(Run { text: "", style }) }
     words = if step is :above(_) { "above" } else { "same as" }
-    runs[runs.size - 1].text.add(" {words} {site.records.contexts[found[at]].number}")
+    text = " {words} {site.records.contexts[found[at]].number}"
+    style = step_style(site, step)
+    if tui.row_width(runs) + text.size > columns { return runs + [Run { text: " …", style }] }
+    runs.push(Run { text, style })
   }
 
-  ui.styled_text(runs, wraps: false)
+  runs
 }
 
 fn loop_dialog(edit app: App, found: [Size], along: Step?) {
-  dialog_box(
-    "loop",
-    "Loop through {numbers_of(app.site.value, found[..1], "")}",
-    width: :fixed(60),
-    () => {
-      step_list(app.site.value, found, room_for(found.size - 1), along)
-      if ui.is_pressed(:escape, help: "close") or ui.is_pressed(:enter) { app.close_dialog() }
-      ui.key_help()
-    },
-  )
+  widgets.dialog("loop", "Loop through {numbers_of(app.site.value, found[..1], "")}", () => {
+    step_list(app.site.value, found, room_for(found.size - 1), along)
+    if ui.is_pressed(:escape, help: "close") or ui.is_pressed(:enter) { app.close_dialog() }
+    ui.key_help()
+  })
 }
 
 fn numbers_of(site: Site, contexts: [Size], separator: Str) -> Text {

@@ -15,12 +15,9 @@ table standing_label(standing: Standing) -> Str {
 
 fn page_screen(edit app: App, shown: Page) {
   record = app.site.records.contexts[shown.context]
-  ui.label(
-    "Context {name_of(app.site.value, shown.context)}, trench {record.trench}",
-    style: heading,
-  )
+  label("Context {name_of(app.site.value, shown.context)}, trench {record.trench}", style: heading)
   if not record.description.is_empty() {
-    ui.column(height: :at_most(3), () => ui.text(record.description))
+    ui.column(height: :at_most(3), () => paragraph(record.description))
   }
 
   recorded_range(record.formed)
@@ -58,25 +55,25 @@ fn walk(edit app: App, direction: Direction) {
 }
 
 fn recorded_range(formed: Range) {
-  if formed != Range {} { ui.text("Recorded range: {formed.text()}") }
+  if formed != Range {} { paragraph("Recorded range: {formed.text()}") }
 }
 
 fn earliest_date(site: Site, shown: Page) {
   if shown.evidence is some(evidence) {
-    ui.styled_text([
+    widgets.styled_paragraph([
       Run { text: "Earliest date: {years.text(evidence.year)}", style: dated },
       Run { text: ", set by {citation(site, evidence.source)}." },
     ])
   } else {
-    ui.text("Earliest date: unknown. No datable find is known to be in it or below it.")
+    paragraph("Earliest date: unknown. No datable find is known to be in it or below it.")
   }
 
   if shown.has_conflict {
-    ui.text("The recorded range conflicts with the evidence.", style: caution)
+    paragraph("The recorded range conflicts with the evidence.", style: caution)
   }
 
   if shown.uncounted is some(source) {
-    ui.text(
+    paragraph(
       "Not counted, as it's connected only through a loop: {citation(site, source)}.",
       style: caution,
     )
@@ -116,7 +113,7 @@ fn sequence_panel(edit app: App, shown: Page) {
 
     // A list can't help putting its rows in an order, which the records may not support.
     if shown.own_row > 1 or shown.rows.size - shown.own_row > 2 {
-      ui.text(
+      paragraph(
         "Each row is compared with {site.records.contexts[shown.context].number} only.",
         style: muted,
       )
@@ -129,11 +126,9 @@ fn sequence_panel(edit app: App, shown: Page) {
 fn sequence_row(site: Site, row: page.Row) {
   record = site.records.contexts[row.context]
   style = if row.standing.is_disputed { warning } else { Style { bold: row.standing is :itself } }
-  ui.row(gap: 1, style: style, () => {
-    ui.label(standing_label(row.standing), width: :fixed(9))
-    numbers_label("{record.number}")
-    ui.label(record.kind, width: :fill)
-    ui.label(earliest_cell(site, row.context))
+  numbered_row("{unicode.pad_end(standing_label(row.standing), 9)} {record.number}", style, () => {
+    label(record.kind, style: style, width: :fill)
+    label(earliest_cell(site, row.context), style: style)
   })
 }
 
@@ -146,9 +141,10 @@ fn evidence_panel(edit app: App, evidence: Evidence) {
       at = chain.size - 1 - step
       name = name_of(site.value, chain[at])
       if step == 0 {
-        ui.label(name)
+        label(name)
       } else if site.step_of(link_at(chain, at)) is :above(_) {
-        ui.label("lies above {name}")
+        record = site.records.contexts[chain[at]]
+        numbered_row("lies above {record.number}", () => label(record.kind))
       } else {
         ui.text("is the same as {name}")  // This wraps, or a narrow screen would cut the number.
       }
@@ -167,17 +163,17 @@ fn finds_panel(site: Site, shown: Page) {
     ui.scroll_list("finds", shown.finds.size, at => {
       find = site.records.finds[shown.finds[at]]
       ui.row(gap: 2, () => {
-        ui.label("{find_name(site, shown.finds[at])}, {find.made.text()}")
+        label("{find_name(site, shown.finds[at])}, {find.made.text()}")
         find_marks(site, shown, shown.finds[at])
-        ui.label(find.description, style: muted, width: :fill)
+        label(find.description, style: muted, width: :fill)
       })
     })
   })
 }
 
 fn find_marks(site: Site, shown: Page, at: Size) {
-  if shown.evidence?.source == :find(at) { ui.label("sets the date", style: dated) }
+  if shown.evidence?.source == :find(at) { label("sets the date", style: dated) }
   if page.is_residual(site.records.finds[at], shown.evidence?.year) {
-    ui.label("residual", style: caution)
+    label("residual", style: caution)
   }
 }

@@ -21,7 +21,7 @@ fn record_overlay(edit app: App) {
       }
     })
 
-    ui.label("↑ ↓ scroll  escape close", style: muted)
+    label("↑ ↓ scroll  escape close", style: muted)
     ui.on_event(event => {
       match event {
         :key(:char('c' | 'z' | 'l'), :ctrl) => return false  // These quit, suspend and redraw.

@@ -372,7 +372,8 @@ pub fn expect_tangles(model: Model, screen: Str, chosen: Size) {
   expect screen.lines()[0] == "Contradictions: {tangles.size}"
   expect panel(screen, "Contexts caught") == tangles.map(tangle => {
     whole = tangle.map(spot => number(model, spot)).join(", ")
-    if whole.size <= tangle_width { whole } else { "{whole[..tangle_width - 1]}…" }
+    if whole.size <= tangle_width { return whole }
+    "{whole[..tangle_width - 1].cut_last(' ').0} …"
   })
 
   rows = panel(screen, "Loop").filter(row => not row.starts_with("Other loops"))

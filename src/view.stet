@@ -1,6 +1,7 @@
 // What the screen shows, and what each key does. Each screen has a part of its own.
 part compare_view, list_view, loops_view, page_view, record_view
 
+import unicode
 import extra/term_ui as ui
 import extra/tui { Run, Style }
 import ./app { App, Direction, Purpose }
@@ -11,6 +12,7 @@ import ./page { Page, Standing }
 import ./records { Source }
 import ./site { Site }
 import ./strata { Order, Step }
+import ./widgets { label, numbered_row, paragraph }
 import ./years { Range }
 
 const max_dialog_rows = 12
@@ -61,19 +63,8 @@ fn current_screen(edit app: App) {
   }
 }
 
-// A `ui.dialog` that's too tall for the screen scrolls as a whole. This one shortens the list
-// that's in it instead, so the rest stays in sight.
-fn dialog_box(name: Str, title: Str, width: ui.Length = :fixed(50), children: fn()) {
-  ui.dialog(name, title, width: width, height: :at_most(Size.largest()), children)
-}
-
 // For a list in a dialog.
 fn room_for(rows: Size) -> ui.Length { :at_most(min(rows, max_dialog_rows)) }
-
-// Where a row is too narrow, its other labels are cut before these context numbers are.
-fn numbers_label(numbers: Str, style: Style = Style {}) {
-  ui.label(numbers, style: style, width: :fixed(numbers.size))
-}
 
 // The link that leaves this position of a chain.
 fn link_at(chain: [Size], at: Size) -> Link { Link { from: chain[at], to: chain[at + 1] } }

@@ -604,7 +604,7 @@ test "a narrow screen keeps both numbers of a same-as whole, wherever it would a
   var state = App(Site(records.Records.read(files))), session = ui.Session.new((40, 24))
   session.send_keys("l")
   expect screens.panel(render(edit session, edit state).text(), "Loop")
-    == ["10001 lies above 10002…", "10002 is the same as …", "10001"]
+    == ["10001 lies above 10002", "10002 is the same as", "10001"]
 }
 
 const go_on = "Press s to go on through its deposit."
@@ -847,9 +847,11 @@ fn numbers_on(screen: Str) -> List<Text> {
   spaced.words().filter(word => word[0].is_digit()).map(word => Text(word))
 }
 
-// Whether nothing on the screen looks like just the start of one of these numbers.
+// Whether nothing on the screen looks like just the start of one of these numbers. A panel's title
+// may be cut.
 fn keeps_whole(screen: Str, numbers: [Str]) -> Bool {
-  numbers_on(screen).all(seen => {
+  untitled = screen.lines().filter(line => not line.starts_with("╭ Sequence")).join("\n")
+  numbers_on(untitled).all(seen => {
     numbers.has(seen)
       or not seen.ends_with("…")
         and (seen.size < 3 or numbers.all(number => not number.starts_with(seen)))

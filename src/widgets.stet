@@ -1,0 +1,61 @@
+// Widgets that never show part of a number, which would read as another context's. The library's
+// own cut wherever the room ends, so package.stet keeps the view from using those.
+import unicode
+import extra/term_ui as ui
+import extra/tui { Run, Style }
+
+// Room at the end of a row for the " …" that says that more follows.
+pub const margin = 2
+
+// The text in at most so many columns. It stops before a number that its ellipsis would touch.
+fn cut(text: Str, columns: Size) -> Text {
+  truncated = tui.truncate(text, columns)
+  if truncated == text or truncated.is_empty() { return truncated }
+  (kept, _) =
+    unicode.split_suffix_where(truncated.trim_suffix("…"), char => char is '0'..='9' | ',')
+  "{kept}…"
+}
+
+// One row of text. With no `width`, it asks for as much as it needs, and makes do with less.
+pub fn label(
+  text: Str,
+  style: Style = Style {},
+  align: ui.Align = :left,
+  width: ui.Length? = none,
+) {
+  ui.with_size(
+    width: width else :at_most(tui.display_width(text)),
+    height: :fixed(1),
+    (columns, _) => ui.label(cut(text, columns), style: style, align: align),
+  )
+}
+
+// A row that starts with context numbers, which wrap if they have to. The `rest` gets what's left.
+pub fn numbered_row(numbers: Str, style: Style = Style {}, rest: fn()) {
+  width = tui.display_width(numbers)
+  ui.with_size(height: :fit, (columns, _) => {
+    if columns < width + margin { return ui.text(numbers, style: style) }
+    ui.row(gap: 1, () => {
+      ui.label(numbers, style: style, width: :fixed(width))
+      rest()
+    })
+  })
+}
+
+// Text that wraps, where there may not be room for all its rows. The library then draws an ellipsis
+// over the last column, so each row stops short of that.
+pub fn styled_paragraph(runs: [Run]) {
+  ui.with_size(height: :fit, (columns, _) => {
+    var rows = tui.wrap(runs, max(columns - margin, 1))
+    for edit row in rows { tui.trim_row_end(edit row) }
+    ui.styled_text(rows.join([Run { text: "\n" }]))
+  })
+}
+
+pub fn paragraph(text: Str, style: Style = Style {}) { styled_paragraph([Run { text, style }]) }
+
+// A dialog spans the screen, or its edge could cover half of a number. On a short screen it
+// shortens the list that's in it, where a plain `ui.dialog` would scroll the rest out of sight.
+pub fn dialog(name: Str, title: Str, children: fn()) {
+  ui.dialog(name, title, width: :fill, height: :at_most(Size.largest()), children)
+}
