@@ -67,7 +67,7 @@ fn warnings(site: Site) {
     message = "{records.contexts_file} has no \"from\" column. Not read: {unread}"
 
     // At 40 columns, the headings only begin on the second row.
-    ui.column(height: :at_most(2), () => paragraph(message, style: caution))
+    widgets.excerpt(message, max_rows: 2, style: caution)
   }
 }
 

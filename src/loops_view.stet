@@ -6,11 +6,11 @@ fn loops_screen(edit app: App) {
   label("Contradictions: {site.tangles.size}", style: warning)
   ui.text(what_is_set_aside(site.value))
   ui.row(() => {
-    ui.panel("Contexts caught", width: :percent(35), () => {
+    ui.panel("Contexts caught", width: :percent(35), () => ui.with_size((columns, _) => {
       app.tangle_cursor = ui.list("tangles", site.tangles.size, app.tangle_cursor, at => {
-        label(numbers_of(site.value, site.tangles[at], ", "), width: :fill)
+        label(numbers_of(site.value, site.tangles[at].first_items(columns), ", "))
       })
-    })
+    }))
 
     tangle = site.tangles[app.tangle_cursor]
     found = site.strata.loop_through(tangle[0]) else panic("a tangle's contexts are in loops")

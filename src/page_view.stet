@@ -16,9 +16,7 @@ table standing_label(standing: Standing) -> Str {
 fn page_screen(edit app: App, shown: Page) {
   record = app.site.records.contexts[shown.context]
   label("Context {name_of(app.site.value, shown.context)}, trench {record.trench}", style: heading)
-  if not record.description.is_empty() {
-    ui.column(height: :at_most(3), () => paragraph(record.description))
-  }
+  if not record.description.is_empty() { widgets.excerpt(record.description, max_rows: 3) }
 
   recorded_range(record.formed)
   earliest_date(app.site.value, shown)

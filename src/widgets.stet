@@ -42,17 +42,27 @@ pub fn numbered_row(numbers: Str, style: Style = Style {}, rest: fn()) {
   })
 }
 
-// Text that wraps, where there may not be room for all its rows. The library then draws an ellipsis
-// over the last column, so each row stops short of that.
+// Text that wraps, where there may not be room for all its rows.
+pub fn paragraph(text: Str, style: Style = Style {}) { styled_paragraph([Run { text, style }]) }
+
 pub fn styled_paragraph(runs: [Run]) {
-  ui.with_size(height: :fit, (columns, _) => {
-    var rows = tui.wrap(runs, max(columns - margin, 1))
-    for edit row in rows { tui.trim_row_end(edit row) }
-    ui.styled_text(rows.join([Run { text: "\n" }]))
-  })
+  ui.with_size(height: :fit, (columns, _) => wrap_within_margin(runs, columns))
 }
 
-pub fn paragraph(text: Str, style: Style = Style {}) { styled_paragraph([Run { text, style }]) }
+// The start of a text that may be very long.
+pub fn excerpt(text: Str, max_rows: Size, style: Style = Style {}) {
+  ui.column(height: :at_most(max_rows), () => ui.with_size(height: :fit, (columns, _) => {
+    more_than_fits = tui.truncate(text, (max_rows + 1) * columns)
+    wrap_within_margin([Run { text: more_than_fits, style }], columns)
+  }))
+}
+
+// Where it runs out of rows, the library draws an ellipsis over the last column.
+fn wrap_within_margin(runs: [Run], columns: Size) {
+  var rows = tui.wrap(runs, max(columns - margin, 1))
+  for edit row in rows { tui.trim_row_end(edit row) }
+  ui.styled_text(rows.join([Run { text: "\n" }]))
+}
 
 // A dialog spans the screen, or its edge could cover half of a number. On a short screen it
 // shortens the list that's in it, where a plain `ui.dialog` would scroll the rest out of sight.
