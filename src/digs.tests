@@ -242,6 +242,7 @@ pub fn Dig.cross_referenced(self) -> Dig {
 
   for edit thing in dig.things {
     @refer(edit thing.kind, 2, edit rng)
+    @refer(edit thing.label, 2, edit rng)
     @refer(edit thing.description, 4, edit rng)
   }
 
@@ -250,8 +251,8 @@ pub fn Dig.cross_referenced(self) -> Dig {
 
 fn Dig.refer(self, edit text: Text, most: Size, edit rng: Rng) {
   for _ in 0..rng.below(most + 1) {
-    words = pick([" of", " cuts", " north of", " 彩陶", ","], edit rng)
-    text.add("{words} {@layers[rng.below(@layers.size)].number}")
+    words = pick([" of ", " cuts ", " north of ", ", ", "彩陶", ",", "/", "/", "/", "-"], edit rng)
+    text.add("{words}{@layers[rng.below(@layers.size)].number}")
   }
 }
 

@@ -916,3 +916,11 @@ test "a description that's cut short doesn't end in part of a number" {
     expect keeps_whole(screen_of(files, keys, (width, 24)), mound_numbers)
   }
 }
+
+test "a word that's wider than its row isn't broken inside a number" {
+  files = mound_files("Cuts {"2024102/".repeat(14)}2024101")
+  keys = each("g2024101\r", "g2024101\ri")
+  for width in 40..=47 {
+    expect keeps_whole(screen_of(files, keys, (width, 24)), mound_numbers)
+  }
+}
