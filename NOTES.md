@@ -38,6 +38,7 @@ its first context below its last only if it has a "lies above".
     unread column and no `from`. Neither stops the records from loading.
 16. From 40 by 12 up, I can always see a comparison's whole verdict, and the row that Enter will
     choose in the list or a menu.
+17. From 40 by 12 up, a context number of up to seven digits is shown whole or not at all.
 
 ## Other rules
 - A context's number is unique across the whole site, and leading zeros don't count.
@@ -88,8 +89,10 @@ its first context below its last only if it has a "lies above".
   until contexts.csv is right.
 - A row is named by its first line, but a ditto mark by the line that it's on. The next line starts
   a new row.
-- A narrow screen cuts a row's type, date or file and line before its context numbers. A step that
-  reads "is the same as" wraps if it doesn't fit.
+- A narrow screen cuts a row's type, date or file and line before its context numbers, and a step
+  wraps if those still don't fit. Text that's cut stops before any number that its "…" would touch,
+  even in a description, since that may name a context. Only a panel's title is cut anywhere.
+- A dialog is as wide as the screen, so that it can't cover half of a number.
 - A message at the foot of the screen wraps, and a page that's too full is cut to make room for it.
 - The count in a message from `u` or `d` has no commas, like the page's own.
 - A page may cut a description or a find with "…". The whole record, which `i` opens, cuts nothing

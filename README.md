@@ -11,8 +11,9 @@ jar two layers down. Then press `l` to see the mistake in trench C. Go to `300` 
 that's one deposit in all three trenches, and is dated by a coin in trench A.
 
 The least screen is 40 columns by 12 rows. From that size up, a comparison's whole verdict is always
-in sight, and so is the row that Enter will choose in the list or a menu. On a smaller screen, the
-browser only promises not to crash.
+in sight, and so is the row that Enter will choose in the list or a menu. A context number of up to
+seven digits is shown whole or not at all, though a panel's title, with its counts, may be cut. On a
+smaller screen, the browser only promises not to crash.
 
 ## Keys
 | Key | What it does |

@@ -24,7 +24,7 @@ fn list_screen(edit app: App) {
   warnings(site.value)
   ui.separator()
   if listed.is_empty() {
-    ui.text("There are no contexts to show.")
+    wrapped("There are no contexts to show.")
     ui.spacer()
   } else {
     app.selected = ui.table_list(

@@ -4,7 +4,7 @@ part of view
 fn loops_screen(edit app: App) {
   site = copy app.site
   label("Contradictions: {site.tangles.size}", style: warning)
-  ui.text(what_is_set_aside(site.value))
+  wrapped(what_is_set_aside(site.value))
   ui.row(() => {
     ui.panel("Contexts caught", width: :percent(35), () => ui.with_size((columns, _) => {
       app.tangle_cursor = ui.list("tangles", site.tangles.size, app.tangle_cursor, at => {
@@ -19,7 +19,7 @@ fn loops_screen(edit app: App) {
     ui.component("loop {tangle[0]}", () => ui.column(width: :fill, () => {
       ui.panel("Loop", () => {
         step_list(site.value, found)
-        if not others.is_empty() { ui.text("Other loops cross this one.", style: muted) }
+        if not others.is_empty() { wrapped("Other loops cross this one.", style: muted) }
       })
 
       if not others.is_empty() { crossing_panel(edit app, others) }

@@ -144,11 +144,11 @@ fn evidence_panel(edit app: App, evidence: Evidence) {
         record = site.records.contexts[chain[at]]
         numbered_row("lies above {record.number}", () => label(record.kind))
       } else {
-        ui.text("is the same as {name}")  // This wraps, or a narrow screen would cut the number.
+        wrapped("is the same as {name}")  // This wraps, or a narrow screen would cut the number.
       }
 
       if step == chain.size - 1 {
-        ui.text(end_of_chain(site.value, evidence.source), style: dated)
+        wrapped(end_of_chain(site.value, evidence.source), style: dated)
       }
     })
 

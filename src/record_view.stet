@@ -13,9 +13,9 @@ fn record_overlay(edit app: App) {
       if row == 0 {
         whole_context(site.value, shown.value)
       } else if row < finds_row {
-        ui.text("Same as {name_of(site.value, shown.same[row - 1])}")
+        wrapped("Same as {name_of(site.value, shown.same[row - 1])}")
       } else if row == finds_row {
-        ui.text("\nFinds: {shown.finds.size}", style: heading)
+        wrapped("\nFinds: {shown.finds.size}", style: heading)
       } else {
         whole_find(site.value, shown.value, shown.finds[row - finds_row - 1])
       }
@@ -42,17 +42,17 @@ fn record_overlay(edit app: App) {
 
 fn whole_context(site: Site, shown: Page) {
   record = site.records.contexts[shown.context]
-  ui.text("Context {record.number}", style: heading)
-  ui.text("Trench: {record.trench}")
-  if not record.kind.is_empty() { ui.text("Type: {record.kind}") }
+  wrapped("Context {record.number}", style: heading)
+  wrapped("Trench: {record.trench}")
+  if not record.kind.is_empty() { wrapped("Type: {record.kind}") }
   recorded_range(record.formed)
-  if not record.description.is_empty() { ui.text(record.description) }
+  if not record.description.is_empty() { wrapped(record.description) }
 }
 
 fn whole_find(site: Site, shown: Page, at: Size) {
   find = site.records.finds[at]
-  ui.text(find_name(site, at), style: heading)
-  ui.text(find.made.text())
+  wrapped(find_name(site, at), style: heading)
+  wrapped(find.made.text())
   find_marks(site, shown, at)
-  if not find.description.is_empty() { ui.text(find.description, style: muted) }
+  if not find.description.is_empty() { wrapped(find.description, style: muted) }
 }

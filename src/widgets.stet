@@ -42,6 +42,33 @@ pub fn numbered_row(numbers: Str, style: Style = Style {}, rest: fn()) {
   })
 }
 
+// The narrowest row that a researcher's words wrap in: a chain of evidence, at 40 columns.
+const narrowest_row = 17
+
+// A word that's wider than its row is broken anywhere, so this puts a zero-width space around each
+// number in a long one. That isn't drawn, and the word breaks there instead.
+fn with_breaks(text: Str) -> Text {
+  var result = ""
+  for word in text.split(' ') {
+    var previous = '0'
+    for char in word.chars {
+      if word.size > narrowest_row and char.is_digit() != previous.is_digit() {
+        result.add("\u{200b}")
+      }
+
+      result.push_char(char)
+      previous = char
+    }
+
+    result.push(' ')
+  }
+
+  result.trim_suffix(" ")
+}
+
+// Text that wraps, in a list or a dialog.
+pub fn wrapped(text: Str, style: Style = Style {}) { ui.text(with_breaks(text), style: style) }
+
 // Text that wraps, where there may not be room for all its rows.
 pub fn paragraph(text: Str, style: Style = Style {}) { styled_paragraph([Run { text, style }]) }
 
@@ -59,7 +86,8 @@ pub fn excerpt(text: Str, max_rows: Size, style: Style = Style {}) {
 
 // Where it runs out of rows, the library draws an ellipsis over the last column.
 fn wrap_within_margin(runs: [Run], columns: Size) {
-  var rows = tui.wrap(runs, max(columns - margin, 1))
+  breakable = runs.map(run => Run { text: with_breaks(run.text), style: run.style })
+  var rows = tui.wrap(breakable, max(columns - margin, 1))
   for edit row in rows { tui.trim_row_end(edit row) }
   ui.styled_text(rows.join([Run { text: "\n" }]))
 }
