@@ -1,11 +1,7 @@
 # Notes
 
 ## Open questions about the spec
-- Should a disputed step ever leave a row out of a page? The ticket "Walk the sequence as a matrix
-  draws it" says "any chain of recorded steps". But leaving a row out says that it lies beyond
-  another, and rule 11 lets no order rest on a disputed step. If 1 is above 2 and 3, and those are in
-  a loop, each would hide the other, and `d` would say that nothing is recorded below 1. One wrong
-  row of same.csv could do the same, against rule 9. So only trusted steps leave a row out.
+None.
 
 ## Rules that must always hold
 A *step* is a recorded "lies above", or a recorded "same as" taken either way. A chain of steps puts
@@ -39,6 +35,7 @@ its first context below its last only if it has a "lies above".
 16. From 40 by 12 up, I can always see a comparison's whole verdict, and the row that Enter will
     choose in the list or a menu.
 17. From 40 by 12 up, a context number of up to seven digits is shown whole or not at all.
+18. A disputed step never leaves a row out of a page.
 
 ## Other rules
 - A context's number is unique across the whole site, and leading zeros don't count.
@@ -69,8 +66,8 @@ its first context below its last only if it has a "lies above".
 - A range isn't a find, so it's in no list, count or filter of finds. The list says so if no finds
   were loaded, and adds that nothing is dated only if no context has a `from`.
 - The unread headings are named in file order and in their own case, even if repeated. That warning
-  may take two rows, and is cut after those. A zero-width character isn't drawn, so "from" itself
-  may seem to be among them.
+  may take two rows, and is cut after those. A zero-width character isn't drawn, so "from"
+  itself may seem to be among them.
 - Loops that share contexts are one contradiction, shown by a shortest loop through its
   lowest-numbered context. Its other steps, trusted or not, are listed under that, and each opens
   its own loop.

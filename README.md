@@ -69,7 +69,8 @@ A misnamed file or column isn't read, so the list warns of what may be missing:
 Ditto marks (`"`) are refused, in any column. A line is taken to have one if it ends inside a quoted
 cell whose opening quote is followed, white space aside, by the separator or the end of the line.
 Other quoted cells may span lines, so other stray quotes that pair up are still read as one cell,
-along with any rows between them.
+along with any rows between them. A ditto mark that a spreadsheet saved as `""""` is taken as a
+value.
 
 ## Same as
 A street that runs through two trenches has a number in each. A row of same.csv says that two
@@ -186,6 +187,10 @@ white space.
   80 columns, that the rows of a sequence or a loop name the same contexts, that the whole record
   has every word, that Esc leaves it for the page as it was, and what `u` and `d` say when they stay
   on a page. On any screen up to 100 by 100, that random keys and clicks don't crash it.
+- On drawn files and headings: that the list gives each warning exactly when it's due.
+- On screens from 40 by 12 up, while they're resized: that a verdict and the cursor of the list or a
+  menu stay in sight, that a dialog scrolls through every step, and that no context number is shown
+  in part, even one that's in a description.
 - By examples: how years are spelled, broken CSV, the messages and the exit codes. test/run.stet
   types into the built program on a site of 200,000 contexts, on two tied trenches of 50,000 each,
   on a trench that stops at the top of another of 100,000, and on one deposit of 100,000. It also

@@ -144,7 +144,7 @@ fn evidence_panel(edit app: App, evidence: Evidence) {
         record = site.records.contexts[chain[at]]
         numbered_row("lies above {record.number}", () => label(record.kind))
       } else {
-        wrapped("is the same as {name}")  // This wraps, or a narrow screen would cut the number.
+        wrapped("is the same as {name}")
       }
 
       if step == chain.size - 1 {
