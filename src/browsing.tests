@@ -3,7 +3,7 @@ import extra/term_ui as ui
 import extra/tui
 import ./app { App }
 import ./digs { Dig, Digits, Layer, Relation, Sketch, Thing }
-import ./fixtures
+import ./fixtures { column }
 import ./model { Model }
 import ./records { Files, Records }
 import ./screens { Listed }
@@ -600,9 +600,12 @@ test "a dialog reaches every step on any screen, and a verdict never leaves it" 
   moves: [(u8, Window); 6],
 ) {
   set_time_limit(120s)
-  rows =
-    mistakes.first_items(2).map(((upper, lower)) => "{1 + upper % count},{1 + lower % count}\n")
-  files = fixtures.column_files(count, rows.join("") + each("", "{count},1\n"))
+  var sample = column(count)
+  for (upper, lower) in mistakes.first_items(2) {
+    sample = sample.above(1 + upper % count, 1 + lower % count)
+  }
+
+  files = each(sample, sample.above(count, 1)).files()
   for (keys, title) in [("g1\rc{count}\r", "1 and {count}"), ("g1\rl", "Loop through 1")] {
     var roomy = Browser.of_files(files), browser = Browser.of_files(files, window.size())
     verdict = verdict_in(roomy.press(keys), title)
@@ -630,17 +633,14 @@ test "on any screen, Enter chooses the row of the list or a menu that's seen und
   set_time_limit(120s)
 
   // It has every warning that it can, and the one about its headings is long.
-  var files = fixtures.column_files(count, "1,1\n")
-  files.contexts =
-    files.contexts.replace("\n", ",\n").replace("trench,", "trench,{"date from ".repeat(30)}")
+  var sample = column(count).above(1, 1).cell(1, "date from ".repeat(30), "")
   opening = each("", "t{down}\r", "t", "f")
   if opening == "f" {
-    files.finds =
-      "find,context,kind,from,to\n" + List.filled_by(count, at => "F,1,K{at},,\n").join("")
+    for at in 0..count { sample = sample.find(1, "K{at}", "F") }
   }
 
   for moves_made in 0..=moves.size {
-    var browser = Browser.of_files(files, window.size())
+    var browser = Browser.of_files(sample.files(), window.size())
     _ = browser.press(opening)
     for at, (key, resized) in moves[..moves_made] {
       _ = browser.press(moving_keys[key % moving_keys.size])

@@ -52,73 +52,135 @@ pub fn files_of(book: Workbook, seed: u32) -> Files {
 // The dig is written as files and read back, as a researcher's would be.
 pub fn site_of(dig: Dig) -> Site { Site(Records.read(files_of(Workbook(dig), dig.seed))) }
 
-// Floor 1 lies above hearth 2, and that above natural 3, which holds the only find.
-pub fn hearth_files() -> Files {
+// A site that's written by hand, with a call for each record. Start from `Sample {}` or from one of
+// the sites below. Rows are written in the order of the calls, from line 2 of each file.
+pub data Sample {
+  contexts: Map<Int, Map<Text, Text>> = Map(),  // the cells of each, by their headings
+  relations: List<Text> = [],
+  finds: List<Text> = [],
+  pairs: List<Text> = [],
+}
+
+pub fn Sample.context(self, number: Int, trench: Str, kind: Str = "") -> Sample {
+  placed = @cell(number, "context", "{number}").cell(number, "trench", trench)
+  if kind.is_empty() { placed } else { placed.cell(number, "type", kind) }
+}
+
+// contexts.csv has each column that some context has a cell in, and the others leave it blank.
+pub fn Sample.cell(self, number: Int, heading: Str, value: Str) -> Sample {
+  var sample = copy self
+  sample.contexts.get_or_insert(number, Map()).put(heading, value)
+  sample
+}
+
+pub fn Sample.range(self, number: Int, from: Str, to: Str) -> Sample {
+  @cell(number, "from", from).cell(number, "to", to)
+}
+
+pub fn Sample.above(self, upper: Int, lower: Int) -> Sample {
+  Sample { ..self, relations: @relations + ["{upper},{lower}"] }
+}
+
+// Each of these contexts lies above the next.
+pub fn Sample.stack(self, numbers: [Int]) -> Sample {
+  var sample = copy self
+  for at in 1..numbers.size { sample = sample.above(numbers[at - 1], numbers[at]) }
+  sample
+}
+
+pub fn Sample.same(self, first: Int, second: Int) -> Sample {
+  Sample { ..self, pairs: @pairs + ["{first},{second}"] }
+}
+
+pub fn Sample.find(
+  self,
+  number: Int,
+  kind: Str,
+  label: Str,
+  from: Str = "",
+  to: Str = "",
+) -> Sample {
+  Sample { ..self, finds: @finds + ["{label},{number},{kind},{from},{to}"] }
+}
+
+// The find that dates most of these sites.
+pub fn Sample.pottery_in(self, number: Int) -> Sample {
+  @find(number, "pottery", "P1", "2600 BCE", "2450 BCE")
+}
+
+// A site with no finds, or no "same as", has no file for them.
+pub fn Sample.files(self) -> Files {
+  var headings: List<Text> = ["context", "trench"]
+  for _, cells in @contexts {
+    for heading, _ in cells { headings.push_unique(heading) }
+  }
+
+  rows =
+    @contexts.map((_, cells) => headings.map(heading => Text(cells.get(heading) else "")).join(","))
   Files {
-    contexts: "context,trench,type\n1,A,floor\n2,A,hearth\n3,A,natural\n",
-    relations: "upper,lower\n1,2\n2,3\n",
-    finds: "find,context,kind,from,to\nP1,3,pottery,2600 BCE,2450 BCE\n",
+    contexts: csv_of(headings.join(","), rows),
+    relations: csv_of("upper,lower", @relations),
+    finds: if @finds.is_empty() { none } else { csv_of("find,context,kind,from,to", @finds) },
+    same: if @pairs.is_empty() { none } else { csv_of("context,same_as", @pairs) },
   }
 }
 
-// The same, with the hearth's own `from` and `to` as they're typed.
-pub fn hearth_dated(range: Str) -> Files {
-  contexts = "context,trench,type,from,to\n1,A,floor,,\n2,A,hearth,{range}\n3,A,natural,,\n"
-  Files { ..hearth_files(), contexts }
+fn csv_of(headings: Str, rows: [Text]) -> Text {
+  "{headings}\n" + rows.map(row => "{row}\n").join("")
 }
 
-// Trench A has 1 above 2 above 3, which holds the only find, and trench B has 11 above 12 above 13.
-// These are the rows of same.csv.
-pub fn street_files(rows: Str = "2,12\n") -> Files {
-  Files {
-    contexts: "context,trench,type,from,to\n1,A,dump,,\n2,A,street,,\n3,A,fill,,\n"
-      + "11,B,floor,,\n12,B,street,,\n13,B,natural,,\n",
-    relations: "upper,lower\n1,2\n2,3\n11,12\n12,13\n",
-    finds: "find,context,kind,from,to\nP1,3,pottery,2600 BCE,2450 BCE\n",
-    same: "context,same_as\n{rows}",
-  }
+pub fn hearth() -> Sample {
+  Sample {}
+    .context(1, "A", "floor")
+    .context(2, "A", "hearth")
+    .context(3, "A", "natural")
+    .stack([1, 2, 3])
+    .pottery_in(3)
 }
 
-// The same, but trench B stops at street 12, and trench C has street 22 above 23.
-pub fn part_dug_files(rows: Str = "2,12\n12,22\n") -> Files {
-  Files {
-    ..street_files(rows),
-    contexts: "context,trench,type\n1,A,dump\n2,A,street\n3,A,fill\n"
-      + "11,B,floor\n12,B,street\n22,C,street\n23,C,natural\n",
-    relations: "upper,lower\n1,2\n2,3\n11,12\n22,23\n",
-  }
+// Two trenches through one street. A test says which contexts are the same.
+pub fn street() -> Sample { dug_to_street().context(13, "B", "natural").above(12, 13) }
+
+// Here trench B stops at the street, and trench C starts at it.
+pub fn part_dug_street() -> Sample {
+  dug_to_street().context(22, "C", "street").context(23, "C", "natural").above(22, 23)
 }
 
-// Pit 1 was dug through floor 2 and fill 3 into natural 4, and is recorded above all three. These
-// are more rows for each file.
-pub fn pit_files(contexts: Str = "", relations: Str = "", same: Str = "") -> Files {
-  Files {
-    contexts: "context,trench,type\n1,A,pit cut\n2,A,floor\n3,A,fill\n4,A,natural\n{contexts}",
-    relations: "upper,lower\n1,2\n1,3\n1,4\n2,3\n3,4\n{relations}",
-    finds: "find,context,kind,from,to\nP1,3,pottery,2600 BCE,2450 BCE\n",
-    same: "context,same_as\n{same}",
-  }
+// Trench A goes through the street, and trench B has got down to it.
+fn dug_to_street() -> Sample {
+  Sample {}
+    .context(1, "A", "dump")
+    .context(2, "A", "street")
+    .context(3, "A", "fill")
+    .context(11, "B", "floor")
+    .context(12, "B", "street")
+    .stack([1, 2, 3])
+    .stack([11, 12])
+    .pottery_in(3)
 }
 
-// Trench A has 2 above 3, which holds the only find, and trench B has 12, which is the same as 2.
-// The headings and the cells of 2 come after those for the number and the trench.
-pub fn two_trench_files(headings: Str = "", cells: Str = "") -> Files {
-  blanks = ",".repeat(headings.count(","))
-  Files {
-    contexts: "context,trench{headings}\n2,A{cells}\n3,A{blanks}\n12,B{blanks}\n",
-    relations: "upper,lower\n2,3\n",
-    finds: "find,context,kind,from,to\nP1,3,pottery,2600 BCE,2450 BCE\n",
-    same: "context,same_as\n2,12\n",
-  }
+// A pit was dug through a floor and a fill into natural, and is recorded above all three.
+pub fn pit() -> Sample {
+  pit_contexts().above(1, 2).above(1, 3).above(1, 4).stack([2, 3, 4])
 }
 
-// Contexts 1 to `count`, each in a trench of its own and above the next. These are more rows for
-// relations.csv.
-pub fn column_files(count: Size, relations: Str = "") -> Files {
-  Files {
-    contexts: "context,trench\n" + List.filled_by(count, at => "{at + 1},T{at + 1}\n").join(""),
-    relations: "upper,lower\n"
-      + List.filled_by(count - 1, at => "{at + 1},{at + 2}\n").join("")
-      + relations,
-  }
+// The same with no relations.
+pub fn pit_contexts() -> Sample {
+  Sample {}
+    .context(1, "A", "pit cut")
+    .context(2, "A", "floor")
+    .context(3, "A", "fill")
+    .context(4, "A", "natural")
+    .pottery_in(3)
+}
+
+pub fn two_trenches() -> Sample {
+  Sample {}.context(2, "A").context(3, "A").context(12, "B").above(2, 3).same(2, 12).pottery_in(3)
+}
+
+// Contexts 1 to `count`, each in a trench of its own and above the next.
+pub fn column(count: Size) -> Sample {
+  var sample = Sample {}
+  for number in 1..=count { sample = sample.context(number, "T{number}") }
+  sample.stack(List.filled_by(count, at => at + 1))
 }

@@ -59,16 +59,16 @@ test "a relation with an unknown context is refused" {
   ]
 }
 
-fn with_same(same: Str) -> Files { Files { ..only_contexts(three_contexts), same } }
+fn with_same_file(same: Str) -> Files { Files { ..only_contexts(three_contexts), same } }
 
 test "a pair that's the same counts once, whichever way round it's written" {
-  expect Records.read(with_same("context,same_as\n30,10\n10,30\n10,20\n30,10\n")).same
+  expect Records.read(with_same_file("context,same_as\n30,10\n10,30\n10,20\n30,10\n")).same
     == Map.of_pairs([(Link { from: 0, to: 2 }, Size(2)), (Link { from: 0, to: 1 }, Size(4))])
-  expect Records.read(with_same("context,same_as\n")).same.is_empty()
+  expect Records.read(with_same_file("context,same_as\n")).same.is_empty()
 }
 
 test "a context can't be the same as itself, however its number is written" {
-  expect problems_in(with_same("context,same_as\n10,010\n"))
+  expect problems_in(with_same_file("context,same_as\n10,010\n"))
     == ["same.csv:2: context 10 can't be the same as itself"]
 }
 
@@ -85,10 +85,10 @@ test "every pair that's the same arrives, with its first line" (sketch: Sketch) 
   }
 }
 
-fn with_finds(finds: Str) -> Files { Files { ..only_contexts(three_contexts), finds } }
+fn with_finds_file(finds: Str) -> Files { Files { ..only_contexts(three_contexts), finds } }
 
 test "a find may have a whole date range, half of one or none" {
-  finds = Records.read(with_finds("""
+  finds = Records.read(with_finds_file("""
     find,context,kind,from,to
     S1,20,seal,2600 BCE,2450 BCE
     P1,10,pottery,1900 BCE,
@@ -102,7 +102,7 @@ test "a find may have a whole date range, half of one or none" {
 }
 
 test "a doubtful date is refused, and never taken for no date" {
-  expect problems_in(with_finds("""
+  expect problems_in(with_finds_file("""
     find,context,kind,from,to
     S1,20,seal,2600,2450 BCE
     S2,20,seal,2450 BCE,2600 BCE
@@ -113,7 +113,7 @@ test "a doubtful date is refused, and never taken for no date" {
       "finds.csv:3: the range runs backward, from 2450 BCE to 2600 BCE",
       "finds.csv:4: context 21 isn't in contexts.csv",
     ]
-  expect problems_in(with_finds("find,context,kind,form,to\n"))
+  expect problems_in(with_finds_file("find,context,kind,form,to\n"))
     == [`finds.csv:1: there's no column called "from"`]
 }
 
@@ -136,15 +136,15 @@ test "a no-break space hides neither a column nor a year" {
   expect Records.read(only_contexts(contexts)).contexts[0].kind == "floor"
 
   finds = "find,context,kind,from,to\nS1,10,seal,2600\u{a0}BCE,\n"
-  expect Records.read(with_finds(finds)).finds[0].made.from == -2600
+  expect Records.read(with_finds_file(finds)).finds[0].made.from == -2600
 }
 
 test "any text is either read or refused" (text: Text, file: Int) {
   _ = problems_in(match file.floor_mod(4) {
     0 => only_contexts("context,trench\n{text}")
     1 => Files { contexts: three_contexts, relations: text }
-    2 => with_same("context,same_as\n{text}")
-    else => with_finds("find,context,kind,from,to\nS1,10,seal,{text}")
+    2 => with_same_file("context,same_as\n{text}")
+    else => with_finds_file("find,context,kind,from,to\nS1,10,seal,{text}")
   })
 }
 
@@ -320,13 +320,13 @@ test "two ditto marks don't swallow the find between them" {
     P1,3,pottery,2600 BCE,2450 BCE,"
     SF1,2,coin,150 CE,200 CE,"
     """
-  expect problems_in(Files { ..fixtures.hearth_files(), finds })
+  expect problems_in(Files { ..fixtures.hearth().files(), finds })
     == ["finds.csv:2: {ditto}", "finds.csv:3: {ditto}"]
 }
 
 test "ditto marks in an ignored column don't make up a relation" {
   relations = "upper;recorder;lower\n1;\";2\n2;\"{each("", " ")};3\n3;AB;9\n"
-  expect problems_in(Files { ..fixtures.hearth_files(), relations }) == [
+  expect problems_in(Files { ..fixtures.hearth().files(), relations }) == [
     "relations.csv:2: {ditto}",
     "relations.csv:3: {ditto}",
     "relations.csv:4: context 9 isn't in contexts.csv",
@@ -351,11 +351,11 @@ test "a ditto mark is named among the headings, beside tabs, and after a cell of
     ("upper\tby\tlower\r\n1\t\"\t2\r\n", 2),
     ("upper,note,lower\n1,\"see\nplan\",\"\n2,,3\n", 3),
   )
-  expect problems_in(Files { ..fixtures.hearth_files(), relations })
+  expect problems_in(Files { ..fixtures.hearth().files(), relations })
     == ["relations.csv:{line}: {ditto}"]
 }
 
 test "two ditto marks on one line leave it short of a cell" {
-  expect problems_in(Files { ..fixtures.hearth_files(), relations: "upper,lower\n\",\"\n" })
+  expect problems_in(Files { ..fixtures.hearth().files(), relations: "upper,lower\n\",\"\n" })
     == ["relations.csv:2: a row has a different number of cells than the header"]
 }

@@ -1,5 +1,7 @@
 // A Session runs the view with no terminal.
-import ./fixtures
+import ./fixtures {
+  Sample, column, hearth, part_dug_street, pit, pit_contexts, street, two_trenches,
+}
 import ./digs { Buried, Pair, Sketch }
 import ./screens
 
@@ -321,7 +323,7 @@ fn screen_of(files: records.Files, keys: Str, size: (Int, Int) = (80, 24)) -> Te
 }
 
 test "a context's own range dates it and those above, and none below" {
-  files = fixtures.hearth_dated("2200 BCE,2000 BCE")
+  files = hearth().range(2, "2200 BCE", "2000 BCE").files()
   expect shows(screen_of(files, ""), ["floor 2200 BCE", "hearth 2200 BCE", "natural 2600 BCE"])
   expect shows(screen_of(files, "g1\r"), [
     "Earliest date: 2200 BCE, set by the range recorded for 2 (2200–2000 BCE).",
@@ -334,18 +336,19 @@ test "a context's own range dates it and those above, and none below" {
 }
 
 test "a range isn't a find, and gives way to one with its date in the same context" {
-  var files = fixtures.hearth_dated("2200 BCE,2000 BCE")
+  sample = hearth().range(2, "2200 BCE", "2000 BCE")
+  var files = sample.files()
   expect screens.panel(screen_of(files, "f"), "Kind of find")
     == ["any", "pottery 1 context", "enter choose escape cancel"]
   expect not shows(screen_of(files, "g2\r"), ["Finds"])
 
-  files.finds = files.finds.map(finds => finds + "SF1,2,seal,2200 BCE,1900 BCE\n")
+  files = sample.find(2, "seal", "SF1", "2200 BCE", "1900 BCE").files()
   expect shows(screen_of(files, each("g1\r", "g2\r")), ["set by seal SF1 (2200–1900 BCE) in 2."])
   expect shows(screen_of(files, "g2\r"), ["Recorded range: 2200–2000 BCE"])
 }
 
 test "a range dates a site that has no finds" {
-  files = records.Files { ..fixtures.hearth_dated("2200 BCE,2000 BCE"), finds: none }
+  files = records.Files { ..hearth().range(2, "2200 BCE", "2000 BCE").files(), finds: none }
   expect shows(screen_of(files, ""), [
     "No finds were loaded from finds.csv.",
     "floor 2200 BCE",
@@ -354,13 +357,12 @@ test "a range dates a site that has no finds" {
   ])
   expect not shows(screen_of(files, ""), ["nothing is dated"])
 
-  only_end = records.Files { ..fixtures.hearth_dated(",2000 BCE"), finds: none }
+  only_end = records.Files { ..hearth().range(2, "", "2000 BCE").files(), finds: none }
   expect shows(screen_of(only_end, ""), ["nothing is dated", "floor -", "hearth -"])
 }
 
 test "a range that's only connected through a loop is named, and isn't counted" {
-  var files = fixtures.hearth_dated("2200 BCE,2000 BCE")
-  files.relations.add("2,1\n")
+  files = hearth().range(2, "2200 BCE", "2000 BCE").above(2, 1).files()
   expect shows(screen_of(files, "g2\r"), ["2200 BCE, set by the range recorded for 2"])
   expect shows(screen_of(files, "g1\r"), [
     "Earliest date: unknown.",
@@ -371,13 +373,13 @@ test "a range that's only connected through a loop is named, and isn't counted" 
 }
 
 test "a range that ends before the earliest date is warned of, and changes no date" {
-  (range, shown, conflicts) = each(
-    ("2900 BCE,2700 BCE", "2900–2700 BCE", true),
-    ("2900 BCE,2600 BCE", "2900–2600 BCE", false),
-    (",2700 BCE", "2700 BCE or earlier", true),
+  (from, to, shown, conflicts) = each(
+    ("2900 BCE", "2700 BCE", "2900–2700 BCE", true),
+    ("2900 BCE", "2600 BCE", "2900–2600 BCE", false),
+    ("", "2700 BCE", "2700 BCE or earlier", true),
   )
   for number in 1..=3 {
-    screen = screen_of(fixtures.hearth_dated(range), "g{number}\r")
+    screen = screen_of(hearth().range(2, from, to).files(), "g{number}\r")
     expect shows(screen, ["Earliest date: 2600 BCE, set by pottery P1"])
     expect shows(screen, ["Recorded range: {shown}"]) == (number == 2)
     expect shows(screen, ["conflicts with the evidence"]) == (number == 2 and conflicts)
@@ -428,7 +430,7 @@ fn dates_in(screen: Str) -> List<Text> {
 }
 
 test "a find dates the street in both trenches, and all above either" {
-  files = fixtures.street_files(each("2,12\n", "12,2\n"))
+  files = each(street().same(2, 12), street().same(12, 2)).files()
   trench_b: List<Text> = ["11 2600 BCE", "12 2600 BCE", "13 -"]
   expect dates_in(screen_of(files, "")) == ["1 2600 BCE", "2 2600 BCE", "3 2600 BCE"] + trench_b
   expect dates_in(screen_of(files, "t{down}{down}\r")) == trench_b
@@ -442,13 +444,13 @@ test "a find dates the street in both trenches, and all above either" {
 }
 
 test "with no rows in same.csv, or no such file, each trench is dated alone" {
-  var files = fixtures.street_files("")
-  if each(false, true) { files.same = none }
+  var files = street().files()
+  if each(false, true) { files.same = "context,same_as\n" }
   expect dates_in(screen_of(files, ""))[2..] == ["3 2600 BCE", "11 -", "12 -", "13 -"]
 }
 
 test "a comparison crosses between trenches, and only a lies-above gives an order" {
-  files = fixtures.street_files(each("2,12\n", "12,2\n"))
+  files = each(street().same(2, 12), street().same(12, 2)).files()
   expect screens.panel(screen_of(files, "g11\rc3\r"), "11 and 3")[..4] == [
     "11 must be later than 3.",
     "11 lies above 12 relations.csv:4",
@@ -460,16 +462,13 @@ test "a comparison crosses between trenches, and only a lies-above gives an orde
   expect shows(screen_of(files, each("g1\rc11\r", "g3\rc13\r")), ["No chain", "unknown."])
 }
 
-fn with_finds(files: records.Files, rows: Str) -> records.Files {
-  records.Files { ..files, finds: files.finds.map(finds => finds + rows) }
-}
-
 test "a deposit shares its date, but each context keeps its own finds and range" {
-  var files = with_finds(
-    fixtures.street_files(),
-    "SF1,12,seal,2200 BCE,1900 BCE\nB1,2,bead,2600 BCE,2450 BCE\n",
-  )
-  files.contexts = files.contexts.replace("\n2,A,street,,", "\n2,A,street,2500 BCE,2300 BCE")
+  sample = street()
+    .same(2, 12)
+    .range(2, "2500 BCE", "2300 BCE")
+    .find(12, "seal", "SF1", "2200 BCE", "1900 BCE")
+    .find(2, "bead", "B1", "2600 BCE", "2450 BCE")
+  var files = sample.files()
   expect dates_in(screen_of(files, ""))
     == ["1 2200 BCE", "2 2200 BCE", "3 2600 BCE", "11 2200 BCE", "12 2200 BCE", "13 -"]
   for number in [1, 2, 11, 12] {
@@ -481,14 +480,17 @@ test "a deposit shares its date, but each context keeps its own finds and range"
   expect not screen_of(files, "g12\r").contains("range")
   expect dates_in(screen_of(files, "f\x1b[F\r")) == ["12 2200 BCE"]
 
-  files = with_finds(files, "SF2,2,seal,2200 BCE,1900 BCE\n")
+  files = sample.find(2, "seal", "SF2", "2200 BCE", "1900 BCE").files()
   expect shows(screen_of(files, "g2\r"), ["set by seal SF2"])
   expect shows(screen_of(files, "g12\r"), ["set by seal SF1"])
 }
 
 test "a context's own range wins a tie with a find elsewhere in its deposit" {
-  var files = with_finds(fixtures.street_files(), "SF1,12,seal,2200 BCE,1900 BCE\n")
-  files.contexts = files.contexts.replace("\n2,A,street,,", "\n2,A,street,2200 BCE,")
+  files = street()
+    .same(2, 12)
+    .range(2, "2200 BCE", "")
+    .find(12, "seal", "SF1", "2200 BCE", "1900 BCE")
+    .files()
   expect shows(screen_of(files, "g2\r"), ["set by the range recorded for 2"])
 }
 
@@ -497,7 +499,7 @@ fn red_on(files: records.Files, keys: Str) -> Text {
 }
 
 test "a wrong same-as is shown in its loop, where only the same-as steps are red" {
-  files = fixtures.street_files("2,12\n3,11\n")
+  files = street().same(2, 12).same(3, 11).files()
   screen = screen_of(files, "l")
   expect shows(screen, ["Contradictions: 1", `every "same as" in a loop`, "still trusted."])
   expect screens.panel(screen, "Contexts caught") == ["2, 3, 11, 12"]
@@ -513,7 +515,7 @@ test "a wrong same-as is shown in its loop, where only the same-as steps are red
 }
 
 test "a wrong same-as leaves both trenches as they'd be alone" {
-  files = fixtures.street_files("2,12\n3,11\n")
+  files = street().same(2, 12).same(3, 11).files()
   expect dates_in(screen_of(files, ""))
     == ["1 2600 BCE", "2 2600 BCE", "3 2600 BCE", "11 -", "12 -", "13 -"]
   expect shows(screen_of(files, "g2\rc3\r"), ["2 must be later than 3."])
@@ -526,7 +528,7 @@ test "a wrong same-as leaves both trenches as they'd be alone" {
 }
 
 test "a same-as within one sequence doesn't carry a date down it" {
-  files = with_finds(fixtures.street_files("1,3\n"), "SF3,1,coin,150 CE,200 CE\n")
+  files = street().same(1, 3).find(1, "coin", "SF3", "150 CE", "200 CE").files()
   expect screens.panel(screen_of(files, "l"), "Contexts caught") == ["1, 2, 3"]
   expect dates_in(screen_of(files, ""))[..3] == ["1 150 CE", "2 2600 BCE", "3 2600 BCE"]
   expect shows(screen_of(files, each("g2\r", "g3\r")), ["Not counted", "coin SF3"])
@@ -534,8 +536,7 @@ test "a same-as within one sequence doesn't carry a date down it" {
 }
 
 test "a loop of relations disputes a same-as that touches it" {
-  var files = fixtures.street_files()
-  files.relations.add("13,12\n")
+  files = street().same(2, 12).above(13, 12).files()
   expect screens.panel(screen_of(files, "l"), "Contexts caught") == ["2, 12, 13"]
   expect red_on(files, "l")
     == "Contradictions: 1 2 is the same as 12 12 lies above 13 13 lies above 12 12 is the same as 2"
@@ -544,8 +545,7 @@ test "a loop of relations disputes a same-as that touches it" {
 }
 
 test "a same-as opens a loop of its own, even where relations run both ways beside it" {
-  var files = fixtures.street_files("1,2\n")
-  files.relations.add("2,1\n")
+  files = street().same(1, 2).above(2, 1).files()
   expect screens.panel(screen_of(files, "l"), "In other loops") == ["2 is the same as 1 same.csv:2"]
   expect screens.panel(screen_of(files, "l\t\t\r"), "Loop through 1")[..2]
     == ["1 lies above 2 relations.csv:2", "2 is the same as 1 same.csv:2"]
@@ -559,7 +559,7 @@ fn sequence_in(screen: Str, counts: Str) -> List<Text> {
 }
 
 test "a page lists the rest of its deposit, and s goes there" {
-  files = fixtures.street_files(each("2,12\n", "12,2\n"))
+  files = each(street().same(2, 12), street().same(12, 2)).files()
   expect sequence_in(screen_of(files, "g12\r"), "2 later, 2 earlier")
     == ["↑ above 11", "● here 12", "= same 2", "↓ below 13"]
   expect sequence_in(screen_of(files, "g12\ra"), "2 later, 2 earlier").sorted()
@@ -571,8 +571,8 @@ test "a page lists the rest of its deposit, and s goes there" {
 }
 
 test "same-as carries on, and each context of a deposit is listed once" {
-  var files = fixtures.street_files(each("2,12\n12,22\n", "2,12\n12,22\n22,2\n12,2\n"))
-  files.contexts.add("22,C,street,,\n")
+  sample = street().context(22, "C", "street").same(2, 12).same(12, 22)
+  files = each(sample, sample.same(22, 2).same(12, 2)).files()
   expect dates_in(screen_of(files, "")).has("22 2600 BCE")
   expect not shows(screen_of(files, ""), ["contradiction"])
   expect sequence_in(screen_of(files, "g22\r"), "2 later, 2 earlier")
@@ -585,7 +585,7 @@ test "same-as carries on, and each context of a deposit is listed once" {
 }
 
 test "a disputed same-as is listed in red, and Enter opens it though s doesn't" {
-  files = fixtures.street_files("2,12\n3,11\n")
+  files = street().same(2, 12).same(3, 11).files()
   expect sequence_in(screen_of(files, "g2\r"), "1 later, 1 earlier")
     == ["↑ above 1", "● here 2", "? same 12", "↓ below 3"]
   expect red_on(files, "g2\r").ends_with("same as 2 ? same 12 street -")
@@ -595,12 +595,8 @@ test "a disputed same-as is listed in red, and Enter opens it though s doesn't" 
 }
 
 test "a narrow screen keeps both numbers of a same-as whole, wherever it would a relation's" {
-  files = records.Files {
-    contexts: "context,trench\n10001,A\n10002,A\n",
-    relations: "upper,lower\n10001,10002\n",
-    same: "context,same_as\n10001,10002\n",
-  }
-
+  files =
+    Sample {}.context(10001, "A").context(10002, "A").above(10001, 10002).same(10001, 10002).files()
   var state = App(Site(records.Records.read(files))), session = ui.Session.new((40, 24))
   session.send_keys("l")
   expect screens.panel(render(edit session, edit state).text(), "Loop")
@@ -610,7 +606,7 @@ test "a narrow screen keeps both numbers of a same-as whole, wherever it would a
 const go_on = "Press s to go on through its deposit."
 
 test "where a trench stops at a street, d says how much is earlier, until the next key" {
-  files = fixtures.part_dug_files()
+  files = part_dug_street().same(2, 12).same(12, 22).files()
   opening = each("g12\r", "g12\ra", "t{down}{down}\r{down}\r")
   var state = App(Site(records.Records.read(files))), session = ui.Session.new((each(80, 40), 24))
   session.send_keys(opening)
@@ -627,7 +623,7 @@ test "where a trench stops at a street, d says how much is earlier, until the ne
 }
 
 test "where a trench starts at a street, u says how much is later" {
-  files = fixtures.part_dug_files()
+  files = part_dug_street().same(2, 12).same(12, 22).files()
   expect shows(screen_of(files, "g22\ru"), [
     "Context 22 street",
     "Nothing is recorded directly above 22, but 2 contexts must be later. {go_on}",
@@ -636,7 +632,7 @@ test "where a trench starts at a street, u says how much is later" {
 }
 
 test "s and then d lead on to the one context under a street" {
-  files = fixtures.part_dug_files("2,12\n")
+  files = part_dug_street().same(2, 12).files()
   expect shows(screen_of(files, "g12\rd"), [
     "Nothing is recorded directly below 12, but 1 context must be earlier. {go_on}",
   ])
@@ -645,24 +641,28 @@ test "s and then d lead on to the one context under a street" {
 }
 
 test "where the known sequence does end, u and d say so, even in a deposit" {
-  files = fixtures.part_dug_files(each("2,12\n12,22\n", "3,23\n"))
+  files = each(part_dug_street().same(2, 12).same(12, 22), part_dug_street().same(3, 23)).files()
   expect shows(screen_of(files, "g3\rd"), ["Nothing is known to lie below 3."])
   expect shows(screen_of(files, "g11\ru"), ["Nothing is known to lie above 11."])
 }
 
 test "a disputed same-as is no way on" {
-  files = fixtures.part_dug_files("2,12\n12,22\n3,11\n")
+  files = part_dug_street().same(2, 12).same(12, 22).same(3, 11).files()
   expect shows(screen_of(files, "g12\rd"), ["0 earlier", "Nothing is known to lie below 12."])
   expect shows(screen_of(files, "g22\ru"), ["0 later", "Nothing is known to lie above 22."])
 }
 
 test "a notice loses no word to a page that fills a narrow screen" {
-  seals = "SF1,12,unicorn seal of fired steatite,2200 BCE,1900 BCE\n".repeat(4)
-  var files = with_finds(fixtures.part_dug_files(), seals)
-  files.contexts = files.contexts
-    .replace("\n", ",,\n")
-    .replace("type,,", "type,to,description")
-    .replace("12,B,street,,", "12,B,street,2700 BCE,{"Packed earth and potsherds. ".repeat(5)}")
+  var sample = part_dug_street()
+    .same(2, 12)
+    .same(12, 22)
+    .cell(12, "to", "2700 BCE")
+    .cell(12, "description", "Packed earth and potsherds. ".repeat(5))
+  for _ in 0..4 {
+    sample = sample.find(12, "unicorn seal of fired steatite", "SF1", "2200 BCE", "1900 BCE")
+  }
+
+  files = sample.files()
   var state = App(Site(records.Records.read(files))), session = ui.Session.new((40, 20))
   session.send_keys("g12\rd")
   expect shows(render(edit session, edit state).text(), [
@@ -672,7 +672,7 @@ test "a notice loses no word to a page that fills a narrow screen" {
 }
 
 test "a pit's page lists only the layer under its top, and d and u walk the one sequence" {
-  files = fixtures.pit_files()
+  files = pit().files()
   expect sequence_in(screen_of(files, "g1\r"), "0 later, 3 earlier") == ["● here 1", "↓ below 2"]
   for at, number in [2, 3, 4, 3, 2, 1] {
     expect screen_of(files, "g1\r{"ddduuu"[..at + 1]}").starts_with("Context {number} ")
@@ -680,7 +680,7 @@ test "a pit's page lists only the layer under its top, and d and u walk the one 
 }
 
 test "a relation that a page leaves out still dates it, and is still a step in a comparison" {
-  files = fixtures.pit_files()
+  files = pit().files()
   expect shows(screen_of(files, "g1\r"), ["Earliest date: 2600 BCE"])
   expect screens.panel(screen_of(files, "g1\r"), "Chain of evidence")
     == ["1 pit cut", "lies above 3 fill", "holds pottery P1, 2600–2450 BCE"]
@@ -689,7 +689,7 @@ test "a relation that a page leaves out still dates it, and is still a step in a
 }
 
 test "a shows every contact and lets d follow it, until it's pressed again" {
-  files = fixtures.pit_files()
+  files = pit().files()
   expect sequence_in(screen_of(files, "g1\ra"), "0 later, 3 earlier")
     == ["● here 1", "↓ below 2", "↓ below 3", "↓ below 4"]
   expect shows(screen_of(files, "g1\rad"), [
@@ -700,7 +700,7 @@ test "a shows every contact and lets d follow it, until it's pressed again" {
 }
 
 test "a real fork stays, and its message counts only the rows that are listed" {
-  files = fixtures.pit_files("5,A,wall\n", "1,5\n5,4\n")
+  files = pit().context(5, "A", "wall").stack([1, 5, 4]).files()
   expect sequence_in(screen_of(files, "g1\r"), "0 later, 4 earlier")[1..].sorted()
     == ["↓ below 2", "↓ below 5"]
   expect shows(screen_of(files, "g1\rd"), [
@@ -711,8 +711,14 @@ test "a real fork stays, and its message counts only the rows that are listed" {
 }
 
 test "a chain through another trench leaves a row out, whatever the filter" {
-  var files = fixtures.pit_files("12,B,floor\n", same: "12,2\n")
-  files.relations = files.relations.replace("2,3", "12,3")
+  files = pit_contexts()
+    .context(12, "B", "floor")
+    .same(12, 2)
+    .above(1, 2)
+    .above(1, 3)
+    .above(1, 4)
+    .stack([12, 3, 4])
+    .files()
   expect sequence_in(screen_of(files, each("g1\r", "t{down}\r\r")), "0 later, 4 earlier")
     == ["● here 1", "↓ below 2"]
   expect screen_of(files, "g3\ru").starts_with("Context 12 floor")
@@ -722,7 +728,7 @@ test "a chain through another trench leaves a row out, whatever the filter" {
 }
 
 test "a context keeps its only relation, even if the rest of its deposit implies it" {
-  files = fixtures.pit_files("12,B,floor\n", "12,4\n", "12,2\n")
+  files = pit().context(12, "B", "floor").above(12, 4).same(12, 2).files()
   expect sequence_in(screen_of(files, "g12\r"), "1 later, 2 earlier")
     == ["● here 12", "= same 2", "↓ below 4"]
   expect screen_of(files, "g12\rd").starts_with("Context 4 natural")
@@ -730,34 +736,33 @@ test "a context keeps its only relation, even if the rest of its deposit implies
 }
 
 test "two contexts of one deposit don't leave each other out" {
-  files = fixtures.pit_files("12,B,floor\n", "1,12\n", "12,2\n")
+  files = pit().context(12, "B", "floor").above(1, 12).same(12, 2).files()
   expect sequence_in(screen_of(files, "g1\r"), "0 later, 4 earlier")
     == ["● here 1", "↓ below 2", "↓ below 12"]
   expect shows(screen_of(files, "g1\rd"), ["2 contexts lie directly below 1."])
 }
 
 test "contexts in a loop don't leave each other out" {
-  files = fixtures.pit_files(relations: "3,2\n")
+  files = pit().above(3, 2).files()
   expect sequence_in(screen_of(files, "g1\r"), "0 later, 3 earlier")
     == ["● here 1", "↓ below 2", "↓ below 3"]
   expect shows(screen_of(files, "g1\rd"), ["2 contexts lie directly below 1."])
 }
 
 test "a wrong same-as leaves out no row" {
-  files = fixtures.pit_files(same: each("2,3\n", "2,4\n"))
+  files = pit().same(2, each(3, 4)).files()
   expect sequence_in(screen_of(files, "g1\r"), "0 later, 3 earlier") == ["● here 1", "↓ below 2"]
   expect screen_of(files, "g1\rddd").starts_with("Context 4 natural")
 }
 
 test "a row stays if the other way to it has a disputed step" {
-  var files = fixtures.pit_files(relations: "3,2\n")
-  files.relations = files.relations.replace("1,3\n", "")
+  files = pit_contexts().above(1, 2).above(1, 4).stack([2, 3, 4]).above(3, 2).files()
   expect sequence_in(screen_of(files, "g1\r"), "0 later, 2 earlier")
     == ["● here 1", "↓ below 2", "↓ below 4"]
 }
 
 test "a disputed row is never left out, and doesn't take the place of one that d can follow" {
-  files = fixtures.pit_files(relations: "3,1\n")
+  files = pit().above(3, 1).files()
   expect sequence_in(screen_of(files, "g1\r"), "0 later, 1 earlier")
     == ["? above 3", "● here 1", "? below 2", "? below 3", "↓ below 4"]
   expect screen_of(files, "g1\rd").starts_with("Context 4 natural")
@@ -766,7 +771,7 @@ test "a disputed row is never left out, and doesn't take the place of one that d
 const no_same = `No "same as" was loaded from same.csv.`
 
 test "the list says so if no same-as was loaded" {
-  var files = fixtures.two_trench_files()
+  var files = two_trenches().files()
   expect shows(screen_of(files, ""), ["12 B 2600 BCE"])
   expect not screen_of(files, "").contains(no_same) and not list_after([]).contains(no_same)
 
@@ -776,27 +781,27 @@ test "the list says so if no same-as was loaded" {
 
 test "the list names the unread columns of a contexts.csv that has no from" {
   (from, drawn) = each(("date_from", "date_from"), ("from\u{200b}", "from"))
-  files = fixtures.two_trench_files(",{from},date_to", ",2200 BCE,2000 BCE")
+  files = two_trenches().cell(2, from, "2200 BCE").cell(2, "date_to", "2000 BCE").files()
   expect shows(screen_of(files, each("", "t{down}\r")), [
     "contexts.csv has no \"from\" column. Not read: {drawn}, date_to",
     "2 A 2600 BCE",
   ])
 }
 
-test "it doesn't if there's a from, or if no column with a heading is unread" {
-  (headings, cells, date) = each(
-    (",from,to,recorder", ",2200 BCE,2000 BCE,RK", "2200 BCE"),
-    (",from,date_to", ",2200 BCE,2000 BCE", "2200 BCE"),
-    (",type", ",", "2600 BCE"),
-    (",", ",", "2600 BCE"),
+test "the list names no column if contexts.csv has a from, or if none with a heading is unread" {
+  (sample, date) = each(
+    (two_trenches().range(2, "2200 BCE", "2000 BCE").cell(2, "recorder", "RK"), "2200 BCE"),
+    (two_trenches().cell(2, "from", "2200 BCE").cell(2, "date_to", "2000 BCE"), "2200 BCE"),
+    (two_trenches().cell(2, "type", ""), "2600 BCE"),
+    (two_trenches().cell(2, "", ""), "2600 BCE"),
   )
-  screen = screen_of(fixtures.two_trench_files(headings, cells), "")
+  screen = screen_of(sample.files(), "")
   expect shows(screen, ["2 A {date}"]) and not screen.contains("contexts.csv")
   expect not list_after([]).contains("contexts.csv")
 }
 
 test "a comparison keeps its verdict on a short screen, while its steps scroll to the last" {
-  (files, size) = (fixtures.column_files(13, "7,6\n"), each((80, 15), (80, 14), (40, 12)))
+  (files, size) = (column(13).above(7, 6).files(), each((80, 15), (80, 14), (40, 12)))
   (keys, step) = each(("", "1 lies above 2"), (end, "12 lies above 13"))
   expect shows(screens.panel(screen_of(files, "g1\rc13\r{keys}", size), "1 and 13").join(" "), [
     "1 and 13 are connected only through a loop, so their order is in doubt.",
@@ -811,14 +816,15 @@ fn cursor_row(files: records.Files, keys: Str, size: (Int, Int)) -> Text {
 }
 
 test "on a short screen, a menu shows the last row before Enter chooses it" {
-  files = fixtures.column_files(12)
+  files = column(12).files()
   expect cursor_row(files, "t{end}", (80, 13)) == "T12 1 context"
   expect shows(screen_of(files, "t{end}\r", (80, 13)), ["1 of 12 contexts Trench: T12"])
 }
 
 test "on the least screen, both menus show the cursor's row all the way down" {
-  finds = List.filled_by(30, at => "F,1,K{at + 1},,\n").join("")
-  files = records.Files { ..fixtures.column_files(30), finds: "find,context,kind,from,to\n{finds}" }
+  var sample = column(30)
+  for row in 1..=30 { sample = sample.find(1, "K{row}", "F") }
+  files = sample.files()
   (key, letter) = each(("t", "T"), ("f", "K"))
   for row in 1..=30 {
     expect cursor_row(files, key + down.repeat(row), (40, 12)) == "{letter}{row} 1 context"
@@ -826,8 +832,7 @@ test "on the least screen, both menus show the cursor's row all the way down" {
 }
 
 test "on the least screen, the list shows the cursor's row under all four warnings" {
-  var files = fixtures.column_files(30, "7,6\n")
-  files.contexts = files.contexts.replace("\n", ",\n").replace("trench,", "trench,date_from")
+  files = column(30).above(7, 6).cell(1, "date_from", "").files()
   expect cursor_row(files, end, (40, 12)) == "30 T30 -"
   expect shows(screen_of(files, end, (40, 12)), [
     "The records have 1 contradiction.",
@@ -864,40 +869,38 @@ fn right_panel(screen: Str) -> Text {
 }
 
 test "at 40 columns, a chain of evidence names each context, whatever its type" {
-  files = records.Files {
-    contexts: "context,trench,type\n1,A,pit\n12040,A,floor\n120402,A,floor\n120403,A,floor\n",
-    relations: "upper,lower\n1,120402\n120402,120403\n120403,12040\n",
-    finds: "find,context,kind,from,to\nP1,12040,pottery,2600 BCE,2450 BCE\n",
-  }
-
+  files = Sample {}
+    .context(1, "A", "pit")
+    .context(12040, "A", "floor")
+    .context(120402, "A", "floor")
+    .context(120403, "A", "floor")
+    .stack([1, 120402, 120403, 12040])
+    .pottery_in(12040)
+    .files()
   evidence = right_panel(screen_of(files, "g1\r", (40, 24)))
   expect numbers_on(evidence)[..4] == ["1", "120402", "120403", "12040"]
 }
 
-fn mound_files(description: Str = "") -> records.Files {
-  records.Files {
-    contexts: "context,trench,type,description\n2024101,Mound AB 1,foundation cut,{description}\n"
-      + "2024102,Mound AB 1,foundation cut,\n",
-    relations: "upper,lower\n2024101,2024102\n",
-    finds: "find,context,kind,from,to\nP1,2024102,pottery,2600 BCE,2450 BCE\n",
-  }
+fn mound() -> Sample {
+  Sample {}
+    .context(2024101, "Mound AB 1", "foundation cut")
+    .context(2024102, "Mound AB 1", "foundation cut")
+    .above(2024101, 2024102)
+    .pottery_in(2024102)
 }
 
 const mound_numbers: List<Str> = ["2024101", "2024102"]
 
 test "at 40 columns, seven digits are whole in the list, the sequence and the evidence" {
-  expect shows(screen_of(mound_files(), "", (40, 24)), ["2024101 Mound", "2024102 Mound"])
-  page = screen_of(mound_files(), "g2024101\r", (40, 24))
+  expect shows(screen_of(mound().files(), "", (40, 24)), ["2024101 Mound", "2024102 Mound"])
+  page = screen_of(mound().files(), "g2024101\r", (40, 24))
   expect shows(page, ["● here 2024101", "↓ below 2024102"]) and keeps_whole(page, mound_numbers)
   expect shows(right_panel(page), ["2024101", "above 2024102"])
 }
 
 test "at 40 columns, a loop has both numbers of each step, and no part of one" {
-  files = records.Files {
-    contexts: "context,trench\n100001,A\n100002,A\n",
-    relations: "upper,lower\n100001,100002\n100002,100001\n",
-  }
-
+  files =
+    Sample {}.context(100001, "A").context(100002, "A").stack([100001, 100002, 100001]).files()
   expect shows(screens.panel(screen_of(files, "l", (40, 24)), "Loop").join(" "), [
     "100001 lies above 100002",
     "100002 lies above 100001",
@@ -906,11 +909,12 @@ test "at 40 columns, a loop has both numbers of each step, and no part of one" {
 }
 
 test "a dialog doesn't cover half of a number" {
-  expect keeps_whole(screen_of(mound_files(), "t", (56, 12)), mound_numbers)
+  expect keeps_whole(screen_of(mound().files(), "t", (56, 12)), mound_numbers)
 }
 
 test "a description that's cut short doesn't end in part of a number" {
-  files = mound_files("Trench dug to rob wall 2024102 of its bricks. ".repeat(9))
+  description = "Trench dug to rob wall 2024102 of its bricks. ".repeat(9)
+  files = mound().cell(2024101, "description", description).files()
   keys = each("", "g2024101\r")
   for width in 40..=90 {
     expect keeps_whole(screen_of(files, keys, (width, 24)), mound_numbers)
@@ -918,7 +922,8 @@ test "a description that's cut short doesn't end in part of a number" {
 }
 
 test "a word that's wider than its row isn't broken inside a number" {
-  files = mound_files("Cuts {"2024102/".repeat(14)}2024101")
+  description = "Cuts {"2024102/".repeat(14)}2024101"
+  files = mound().cell(2024101, "description", description).files()
   keys = each("g2024101\r", "g2024101\ri")
   for width in 40..=47 {
     expect keeps_whole(screen_of(files, keys, (width, 24)), mound_numbers)
