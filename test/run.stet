@@ -9,80 +9,104 @@ import extra/tui
 
 const depth = 100_000
 
-// Context 1 is at the top. The only datable find is at the bottom, and beside the column is a loop
-// with as many contexts again. Each context in that has a range, and the last has 100,000 finds.
-fn write_site() {
-  var contexts = "context,trench,type,from,to\n", relations = "upper,lower\n"
-  var finds = "find,context,kind,from,to\nS1,{depth},seal,2600 BCE,2450 BCE\n"
+// The text of a site's files.
+type Dig {
+  contexts: Text = "context,trench,type,from,to\n",
+  relations: Text = "upper,lower\n",
+  finds: Text = "find,context,kind,from,to\n",
+  same: Text = "context,same_as\n",
+}
+
+fn Dig.context(edit self, number: Int, trench: Str, kind: Str = "", from: Str = "", to: Str = "") {
+  @contexts.add("{number},{trench},{kind},{from},{to}\n")
+}
+
+fn Dig.above(edit self, upper: Int, lower: Int) { @relations.add("{upper},{lower}\n") }
+
+// Each context from `top` to `bottom` lies above the next.
+fn Dig.stack(edit self, top: Int, bottom: Int) {
+  for number in top..bottom { @above(number, number + 1) }
+}
+
+// Adds the contexts from `top` to `bottom`, and stacks them.
+fn Dig.trench(edit self, name: Str, top: Int, bottom: Int) {
+  for number in top..=bottom { @context(number, name) }
+  @stack(top, bottom)
+}
+
+fn Dig.pair(edit self, first: Int, second: Int) { @same.add("{first},{second}\n") }
+
+fn Dig.find(edit self, number: Int, kind: Str, label: Str, from: Str = "", to: Str = "") {
+  @finds.add("{label},{number},{kind},{from},{to}\n")
+}
+
+fn Dig.save(self) {
+  io.make_folders("dig")
+  io.save("dig/contexts.csv", @contexts)
+  io.save("dig/relations.csv", @relations)
+  io.save("dig/finds.csv", @finds)
+  io.save("dig/same.csv", @same)
+}
+
+// The only datable find is at the bottom of the column, and beside that is a loop with as many
+// contexts again. Each context in the loop has a range, and the last has 100,000 finds.
+fn column_and_loop() -> Dig {
+  var dig = Dig {}
+  dig.find(depth, "seal", "S1", "2600 BCE", "2450 BCE")
   for number in 1..=2 * depth {
-    range = if number > depth { "2200 BCE,2000 BCE" } else { "," }
-    contexts.add("{number},T{number % 50},floor,{range}\n")
-    finds.add("B{number},{number},bead,,\n")
-    if number % depth != 0 { relations.add("{number},{number + 1}\n") }
+    (from, to) = if number > depth { ("2200 BCE", "2000 BCE") } else { ("", "") }
+    dig.context(number, "T{number % 50}", "floor", from, to)
+    dig.find(number, "bead", "B{number}")
   }
 
-  for number in 1..depth { finds.add("P{number},{2 * depth},pottery,,\n") }
-  relations.add("{2 * depth},{depth + 1}\n")
-  io.make_folders("dig")
-  io.save("dig/contexts.csv", contexts)
-  io.save("dig/relations.csv", relations)
-  io.save("dig/finds.csv", finds)
+  for number in 1..depth { dig.find(2 * depth, "pottery", "P{number}") }
+  dig.stack(1, depth)
+  dig.stack(depth + 1, 2 * depth)
+  dig.above(2 * depth, depth + 1)
+  dig
 }
 
-// Two trenches, in which each context is the same as the one at its level in the other. The only
-// find is at the bottom of the first.
-fn write_trenches() {
+// Each context is the same as the one that's as far down the other trench.
+fn tied_trenches() -> Dig {
   half = depth / 2
-  var contexts = "context,trench\n", relations = "upper,lower\n", same = "context,same_as\n"
-  for number in 1..=depth {
-    contexts.add("{number},{if number <= half { "A" } else { "B" }}\n")
-    if number % half != 0 { relations.add("{number},{number + 1}\n") }
-    if number <= half { same.add("{number},{number + half}\n") }
-  }
-
-  save_tied(contexts, relations, same, half)
+  var dig = Dig {}
+  dig.trench("A", 1, half)
+  dig.trench("B", half + 1, depth)
+  for number in 1..=half { dig.pair(number, number + half) }
+  dig.find(half, "seal", "S1", "2600 BCE")
+  dig
 }
 
-// One deep trench, and another that stops at context 0, which is the same as the first one's top.
-fn write_shallow_trench() {
-  var contexts = "context,trench\n0,B\n", relations = "upper,lower\n"
-  for number in 1..=depth {
-    contexts.add("{number},A\n")
-    if number < depth { relations.add("{number},{number + 1}\n") }
-  }
-
-  save_tied(contexts, relations, "context,same_as\n0,1\n", depth)
+fn deep_trench() -> Dig {
+  var dig = Dig {}
+  dig.trench("A", 1, depth)
+  dig.find(depth, "seal", "S1", "2600 BCE")
+  dig
 }
 
-// One deep trench, and pit 0, which is recorded above every context in it.
-fn write_pit() {
-  var contexts = "context,trench\n0,A\n", relations = "upper,lower\n"
-  for number in 1..=depth {
-    contexts.add("{number},A\n")
-    relations.add("0,{number}\n")
-    if number < depth { relations.add("{number},{number + 1}\n") }
-  }
-
-  save_tied(contexts, relations, "context,same_as\n", depth)
+// Trench B stops at context 0, which is the same as the deep trench's top.
+fn shallow_trench() -> Dig {
+  var dig = deep_trench()
+  dig.context(0, "B")
+  dig.pair(0, 1)
+  dig
 }
 
-// Each context is the same as the next, and the only find is in the first.
-fn write_deposit() {
-  var contexts = "context,trench\n", same = "context,same_as\n"
-  for number in 1..=depth {
-    contexts.add("{number},A\n")
-    if number < depth { same.add("{number},{number + 1}\n") }
-  }
-
-  save_tied(contexts, "upper,lower\n", same, 1)
+// Pit 0 is recorded above every context of the deep trench.
+fn pit() -> Dig {
+  var dig = deep_trench()
+  dig.context(0, "A")
+  for number in 1..=depth { dig.above(0, number) }
+  dig
 }
 
-fn save_tied(contexts: Str, relations: Str, same: Str, find_in: Int) {
-  io.make_folders("dig")
-  io.save("dig/contexts.csv", contexts)
-  io.save("dig/relations.csv", relations)
-  io.save("dig/same.csv", same)
-  io.save("dig/finds.csv", "find,context,kind,from,to\nS1,{find_in},seal,2600 BCE,\n")
+// Each context is the same as the next.
+fn one_deposit() -> Dig {
+  var dig = Dig {}
+  for number in 1..=depth { dig.context(number, "A") }
+  for number in 1..depth { dig.pair(number, number + 1) }
+  dig.find(1, "seal", "S1", "2600 BCE")
+  dig
 }
 
 // Types the keys, and plays the program's output on `screen`, which is a terminal emulator, until
@@ -97,7 +121,8 @@ fn type_until(terminal: net.Conn, edit screen: tui.Pane, keys: Str, text: Str) {
 
 // Each step is some keys, and what the screen has to show after them. The `limit` is for each
 // step but the first, which waits for the records to load.
-fn browse(steps: [(Str, Str)], limit: Duration? = none) {
+fn browse(dig: Dig, steps: [(Str, Str)], limit: Duration? = none) {
+  dig.save()
   program = settings.program("PROGRAM") else panic("PROGRAM isn't set")
   options = exec.Start {
     input: :terminal,
@@ -125,8 +150,7 @@ fn browse(steps: [(Str, Str)], limit: Duration? = none) {
 }
 
 fn main() {
-  write_site()
-  browse([
+  browse(column_and_loop(), [
     ("", "200,000 contexts"),
     ("f\x1b[F\r", "Kind of find: seal"),
     ("g1\r", "Earliest date: 2600 BCE, set by seal S1 (2600–2450 BCE) in 100000."),
@@ -141,8 +165,7 @@ fn main() {
     ("\x1b", "Context 200000 floor"),
   ])
 
-  write_trenches()
-  browse([
+  browse(tied_trenches(), [
     ("", "100,000 contexts"),
     ("l", "The relations don't contradict each other."),
     ("g50001\r", "Earliest date: 2600 BCE, set by seal S1 (2600 BCE or later) in 50000."),
@@ -151,8 +174,7 @@ fn main() {
     ("\rs", "Context 1, trench A"),
   ])
 
-  write_shallow_trench()
-  browse([
+  browse(shallow_trench(), [
     ("", "100,001 contexts"),
     ("g0\r", "Sequence: 0 later, 99999 earlier"),
     ("d", "Nothing is recorded directly below 0, but 99999 contexts must be earlier."),
@@ -160,8 +182,8 @@ fn main() {
     ("sd", "Context 2, trench A"),
   ])
 
-  write_pit()
   browse(
+    pit(),
     [
       ("", "100,001 contexts"),
       ("g0\r", "Sequence: 0 later, 100000 earlier"),
@@ -174,8 +196,7 @@ fn main() {
     limit: 1s,
   )
 
-  write_deposit()
-  browse([
+  browse(one_deposit(), [
     ("", "100,000 contexts"),
     ("g100000\r", "Earliest date: 2600 BCE, set by seal S1 (2600 BCE or later) in 1."),
     ("s", "99999 contexts are the same as 100000."),
