@@ -1,49 +1,21 @@
 // Types into the browser on invented digs, from their files to the screen.
-import extra/term_ui as ui
-import extra/tui
-import ./app { App }
+import ./app
+import ./browsing/browser {
+  Browser, down, end, escape, home, page_down, page_up, step_rows, up, wheel_down,
+}
 import ./digs { Dig, Digits, Layer, Relation, Sketch, Thing }
 import ./fixtures { column }
 import ./model { Model }
-import ./records { Files, Records }
+import ./records { Files }
 import ./screens { Listed }
-import ./site { Site }
 import ./spreadsheet { Workbook }
-import ./view
-
-const up = "\x1b[A"
-const down = "\x1b[B"
-const home = "\x1b[H"
-const end = "\x1b[F"
-const escape = "\x1b"
-
-type Browser { app: App, session: ui.Session }
-
-fn Browser.new(dig: Dig, size: (Int, Int) = screens.size) -> Browser {
-  Browser { app: App(fixtures.site_of(dig)), session: ui.Session.new(size) }
-}
-
-fn Browser.of_files(files: Files, size: (Int, Int) = screens.size) -> Browser {
-  Browser { app: App(Site(Records.read(files))), session: ui.Session.new(size) }
-}
-
-// Returns the screen after these keys.
-fn Browser.press(edit self, keys: Str) -> Text {
-  @session.send_keys(keys)
-  @frame().text()
-}
-
-fn Browser.frame(edit self) -> tui.Frame {
-  edit state = @app
-  @session.render((edit provider) => with ui.View = edit provider { view.show(edit state) })
-}
 
 test "whatever is typed, the screen agrees with the model" (sketch: Sketch, choices: [u8; 16]) {
   set_time_limit(120s)
   keys = ["\r", "\t", up, down, escape, "u", "d", "s", "a", "b", "l", "t{down}", "f{down}", "x"]
   for dig in sketch.digs() {
     expected = Model(dig)
-    var browser = Browser(dig)
+    var browser = Browser.of_dig(dig)
     for choice in choices {
       screen = browser.press(keys[choice % keys.size])
       state = browser.app
@@ -66,30 +38,13 @@ test "whatever is typed, the screen agrees with the model" (sketch: Sketch, choi
 
 // Reads the steps in a dialog, and closes it.
 fn Browser.read_steps(edit self, expected: Model, title: Str) -> List<Listed> {
-  rows = @scroll_through(title)
+  rows = @scroll_steps(title)
   _ = @press(escape)
   screens.steps_in(expected, rows)
 }
 
-// Returns the steps in a dialog, scrolling to the end of a long chain.
-fn Browser.scroll_through(edit self, title: Str) -> List<Text> {
-  var visible = step_rows(@press(""), title)
-  var rows = copy visible
-  loop {
-    scrolled = step_rows(@press(down), title)
-    if scrolled == visible { return rows }
-    rows.push(scrolled[scrolled.size - 1])
-    visible = scrolled
-  }
-}
-
 fn Browser.read_chain(edit self, expected: Model, title: Str) -> List<Size> {
   screens.chain_of(@read_steps(expected, title))
-}
-
-fn step_rows(screen: Str, title: Str) -> List<Text> {
-  screens.panel(screen, title)
-    .filter(row => row.contains("lies above") or row.contains("is the same as"))
 }
 
 fn Browser.expect_comparison(edit self, expected: Model, here: Size, other: Size) {
@@ -116,7 +71,7 @@ test "each kind of verdict is shown with a chain that bears it out" (sketch: Ske
   set_time_limit(120s)
   for dig in sketch.digs() {
     expected = Model(dig)
-    var browser = Browser(dig)
+    var browser = Browser.of_dig(dig)
     pairs = expected.spots().flat_map(a => expected.spots().map(b => (a, b)))
     for _, alike in pairs.group_by(((a, b)) => expected.verdict(a, b)) {
       (here, other) = alike[choice % alike.size]
@@ -129,7 +84,7 @@ test "every contradiction is shown as a loop, and so is a context's own" (sketch
   set_time_limit(120s)
   for dig in sketch.digs() {
     expected = Model(dig)
-    var browser = Browser(dig)
+    var browser = Browser.of_dig(dig)
     screen = browser.press("l")
     expect screen.contains("don't contradict each other") == expected.tangles().is_empty()
     for at, tangle in expected.tangles() {
@@ -174,7 +129,7 @@ test "every step of a contradiction is listed once, and can be seen in a loop" (
   set_time_limit(120s)
   for dig in sketch.digs() {
     expected = Model(dig)
-    var browser = Browser(dig, (160, 160)), listed = List<Listed>()
+    var browser = Browser.of_dig(dig, (160, 160)), listed = List<Listed>()
     for at, _ in expected.tangles() {
       screen = browser.press("l{home}{down.repeat(at)}")
       others = screens.steps_in(expected, step_rows(screen, "In other loops"))
@@ -207,11 +162,11 @@ test "every step of a contradiction is listed once, and can be seen in a loop" (
 // The steps that are in red on the screen, from the top down.
 fn Browser.red_steps(edit self, expected: Model) -> List<Listed> {
   var steps = List<Listed>()
-  for run in @frame().runs().flat_map(runs => runs) {
-    if run.style.color is not :red or run.text.starts_with("Contradictions") { continue }
+  for run in @red_runs_after("") {
+    if run.starts_with("Contradictions") { continue }
     (upper, lower) =
-      (screens.spot_in(expected, run.text), screens.spot_in(expected, run.text.cut(' ').1 else ""))
-    steps.push(Listed { lower, upper, is_same: run.text.contains("same") })
+      (screens.spot_in(expected, run), screens.spot_in(expected, run.cut(' ').1 else ""))
+    steps.push(Listed { lower, upper, is_same: run.contains("same") })
   }
 
   steps
@@ -231,7 +186,7 @@ test "a loop that's too long for its line is cut short there, and can be read in
   }
 
   expected = Model(ring)
-  var browser = Browser(ring)
+  var browser = Browser.of_dig(ring)
   screens.expect_tangles(expected, browser.press("l"), 0)
   screens.expect_page(expected, browser.press("\r"), 0, false)
   _ = browser.press("l")
@@ -253,7 +208,7 @@ test "a filter shortens the list, and changes nothing on a page" (
   set_time_limit(120s)
   for dig in sketch.digs() {
     expected = Model(dig)
-    var browser = Browser(dig)
+    var browser = Browser.of_dig(dig)
     for (trench_choice, kind_choice, row_choice) in choices {
       trench = browser.choose("t", "Trench", trench_choice)
       kind = browser.choose("f", "Kind of find", kind_choice)
@@ -285,7 +240,7 @@ test "a walk goes where the relations and the chosen rows lead" (
   set_time_limit(120s)
   for dig in sketch.digs() {
     expected = Model(dig)
-    var browser = Browser(dig), trail: List<Size> = [start % dig.layers.size]
+    var browser = Browser.of_dig(dig), trail: List<Size> = [start % dig.layers.size]
     var screen = browser.press("g{screens.number(expected, trail[0])}\r")
     for move in moves {
       here = trail[trail.size - 1]
@@ -338,7 +293,7 @@ test "whatever was done on a page, u, d and s lead to a context directly above, 
 
     for count, alike in expected.spots().group_by(spot => min(ways[spot].size, 2)) {
       here = alike[start % alike.size]
-      var browser = Browser(dig)
+      var browser = Browser.of_dig(dig)
       _ = browser.press("g{screens.number(expected, here)}\r")
       for choice in choices { _ = browser.press(staying[choice % staying.size]) }
       _ = browser.press(["u", "d", "s"][Int(direction)])
@@ -364,7 +319,7 @@ test "wherever u or d stays on a page, it says what the model knows of that dire
   shows_all = setting.ends_with("a")
   for dig in sketch.digs().map(plain => plain.wordy()) {
     expected = Model(dig)
-    var browser = Browser(dig, size)
+    var browser = Browser.of_dig(dig, size)
     _ = browser.press(setting)
     for here in expected.spots() {
       for (key, is_up) in [("u", true), ("d", false)] {
@@ -408,7 +363,7 @@ test "a narrow screen names the same contexts as a wide one" (
   set_time_limit(120s)
   cases = sketch.digs().flat_map(plain => [(plain, width), (plain.renumbered(7), 40 + width % 8)])
   for (dig, columns) in cases {
-    var narrow = Browser(dig, (columns, 160)), wide = Browser(dig, (160, 160))
+    var narrow = Browser.of_dig(dig, (columns, 160)), wide = Browser.of_dig(dig, (160, 160))
     for keys in ["l", "g{dig.layers[choice % dig.layers.size].number}\ra"] {
       expect placed_contexts(narrow.press(keys)) == placed_contexts(wide.press(keys))
     }
@@ -417,14 +372,8 @@ test "a narrow screen names the same contexts as a wide one" (
 
 // Opens the whole record, and scrolls to its end a row at a time.
 fn Browser.read_record(edit self) -> List<Text> {
-  var visible = screens.record_rows(@press("i"))
-  var rows = copy visible
-  loop {
-    scrolled = screens.record_rows(@press(down))
-    if scrolled == visible { return rows }
-    rows.push(scrolled[scrolled.size - 1])
-    visible = scrolled
-  }
+  _ = @press("i")
+  @scroll_through(screens.record_rows)
 }
 
 test "the whole record has every word of a context and its finds" (
@@ -435,7 +384,7 @@ test "the whole record has every word of a context and its finds" (
   set_time_limit(120s)
   for dig in sketch.digs().map(plain => plain.wordy()) {
     here = choice % dig.layers.size
-    var browser = Browser(dig, size)
+    var browser = Browser.of_dig(dig, size)
     _ = browser.press("g{dig.layers[here].number}\r")
     screens.expect_record(Model(dig), browser.read_record(), here)
   }
@@ -450,7 +399,7 @@ test "Esc leaves the whole record for the page as it was, with its focus and scr
   set_time_limit(120s)
   keys = ["\t", up, down, end, "a"]
   for dig in sketch.digs() {
-    var browser = Browser(dig, size), undisturbed = Browser(dig, size)
+    var browser = Browser.of_dig(dig, size), undisturbed = Browser.of_dig(dig, size)
     opening = "g{dig.layers[start % dig.layers.size].number}\r"
     expect browser.press(opening) == undisturbed.press(opening)
     for choice in choices {
@@ -496,7 +445,7 @@ test "a long description and the last of 30 finds can be read in full" {
     seed: 0,
   }
 
-  var browser = Browser(dig, (each(80, 40), 24))
+  var browser = Browser.of_dig(dig, (each(80, 40), 24))
   page = browser.press("g1\r{down}")
   expect page.contains("i record")
 
@@ -524,7 +473,7 @@ test "the list warns of each optional file exactly when no record came from it" 
     if finds is :lost { files.finds = none }
     if same is :lost { files.same = none }
 
-    var browser = Browser.of_files(files)
+    var browser = Browser(files, screens.size)
     for keys in ["", "t{down}\r", "f{end}\r"] {
       screen = browser.press(keys)
       expect screen.contains("No finds were loaded from finds.csv") == book.finds.rows.is_empty()
@@ -563,7 +512,7 @@ test "the list names the unread columns of contexts.csv, in order, exactly when 
 
   first_row = headings.map(heading => "{heading.typed},").join("") + "context,trench"
   contexts = "{first_row}\n{",".repeat(headings.size)}1,A\n".replace(",", separator)
-  var browser = Browser.of_files(Files { contexts, relations: "upper,lower\n" })
+  var browser = Browser(Files { contexts, relations: "upper,lower\n" }, screens.size)
   unread = headings.filter_map(heading => heading.named)
   is_due = not unread.is_empty() and headings.all(heading => heading.read_as != "from")
   expect browser.press("").lines().first_where(line => line.contains("contexts.csv"))
@@ -583,8 +532,7 @@ fn Window.size(self) -> (Int, Int) {
 
 type Count = Int where 2 <= it <= 40
 
-const wheel_down = "\x1b[<65;20;7M"
-const moving_keys: List<Str> = [up, down, home, end, "\x1b[5~", "\x1b[6~", "\t", wheel_down]
+const moving_keys: List<Str> = [up, down, home, end, page_up, page_down, "\t", wheel_down]
 
 // The words of a comparison that come before its steps and its keys.
 fn verdict_in(screen: Str, title: Str) -> Text {
@@ -607,22 +555,17 @@ test "a dialog reaches every step on any screen, and a verdict never leaves it" 
 
   files = each(sample, sample.above(count, 1)).files()
   for (keys, title) in [("g1\rc{count}\r", "1 and {count}"), ("g1\rl", "Loop through 1")] {
-    var roomy = Browser.of_files(files), browser = Browser.of_files(files, window.size())
+    var roomy = Browser(files, screens.size), browser = Browser(files, window.size())
     verdict = verdict_in(roomy.press(keys), title)
     if roomy.app.dialog is none { continue }
     expect verdict_in(browser.press(keys), title) == verdict
-    expect browser.scroll_through(title) == roomy.scroll_through(title)
+    expect browser.scroll_steps(title) == roomy.scroll_steps(title)
     for (key, resized) in moves {
       expect verdict_in(browser.press(moving_keys[key % moving_keys.size]), title) == verdict
-      browser.session.resize(resized.size())
+      browser.resize(resized.size())
       expect verdict_in(browser.press(""), title) == verdict
     }
   }
-}
-
-// The first word of the row that's under the cursor.
-fn Browser.under_cursor(edit self) -> Text {
-  ui.highlighted_text(@frame()).words().first() else panic("the cursor is out of sight")
 }
 
 test "on any screen, Enter chooses the row of the list or a menu that's seen under the cursor" (
@@ -640,14 +583,15 @@ test "on any screen, Enter chooses the row of the list or a menu that's seen und
   }
 
   for moves_made in 0..=moves.size {
-    var browser = Browser.of_files(sample.files(), window.size())
+    var browser = Browser(sample.files(), window.size())
     _ = browser.press(opening)
     for at, (key, resized) in moves[..moves_made] {
       _ = browser.press(moving_keys[key % moving_keys.size])
-      if at % 2 == 1 { browser.session.resize(resized.size()) }
+      if at % 2 == 1 { browser.resize(resized.size()) }
     }
 
-    seen = browser.under_cursor()
+    seen = Text(browser.cursor_after("").cut(' ').0)
+    expect not seen.is_empty()
     screen = browser.press("\r")
     match opening {
       "t" => expect seen == (browser.app.filter.trench?.name else "any")
@@ -681,7 +625,7 @@ test "on every screen from the least up, a context's number is shown whole or no
     pair = [1, 5]
       .map(lowest => plain.renumbered(digits, lowest))
       .map(dig => if dig.seed % 2 == 0 { dig.cross_referenced() } else { dig })
-    var browsers = pair.map(dig => Browser(dig))
+    var browsers = pair.map(dig => Browser.of_dig(dig))
     for (key, spot) in choices {
       for at, edit browser in browsers {
         typed = keys[key % keys.size]
@@ -690,7 +634,7 @@ test "on every screen from the least up, a context's number is shown whole or no
       }
 
       for window in windows {
-        for edit browser in browsers { browser.session.resize(window.size()) }
+        for edit browser in browsers { browser.resize(window.size()) }
         for shown in numbers_shown(browsers[0].press(""), browsers[1].press("")) {
           expect pair[0].layers.map(layer => "{layer.number}").has(shown)
         }
