@@ -11,13 +11,13 @@ const example_relations: Str = embed "../example/relations.csv"
 const example_finds: Str = embed "../example/finds.csv"
 const example_same: Str = embed "../example/same.csv"
 
-pub fn example_site() -> Site {
-  Site(Records.read(Files {
+pub fn example() -> Files {
+  Files {
     contexts: example_contexts,
     relations: example_relations,
     finds: example_finds,
     same: example_same,
-  }))
+  }
 }
 
 // A site for examples that are written by hand, in which each context's number is its position.
@@ -178,9 +178,14 @@ pub fn two_trenches() -> Sample {
   Sample {}.context(2, "A").context(3, "A").context(12, "B").above(2, 3).same(2, 12).pottery_in(3)
 }
 
-// Contexts 1 to `count`, each in a trench of its own and above the next.
-pub fn column(count: Size) -> Sample {
+// Contexts that each have a trench of their own, and no relations.
+pub fn numbered(first: Int, last: Int) -> Sample {
   var sample = Sample {}
-  for number in 1..=count { sample = sample.context(number, "T{number}") }
-  sample.stack(List.filled_by(count, at => at + 1))
+  for number in first..=last { sample = sample.context(number, "T{number}") }
+  sample
+}
+
+// The same from 1 to `count`, with each above the next.
+pub fn column(count: Size) -> Sample {
+  numbered(1, count).stack(List.filled_by(count, at => at + 1))
 }

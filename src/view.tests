@@ -1,97 +1,76 @@
-// A Session runs the view with no terminal.
-import ./fixtures {
-  Sample, column, hearth, part_dug_street, pit, pit_contexts, street, two_trenches,
+import ./browsing/browser {
+  Browser, backspace, control_down, down, end, escape, home, page_down, page_up, shows, up,
+  wheel_down, wheel_up,
 }
-import ./digs { Buried, Pair, Sketch }
+import ./digs { Sketch }
+import ./fixtures {
+  Sample, column, example, hearth, numbered, part_dug_street, pit, pit_contexts, street,
+  two_trenches,
+}
+import ./records { Files }
 import ./screens
 
-const up = "\x1b[A"
-const down = "\x1b[B"
-const end = "\x1b[F"
-const escape = "\x1b"
-
-fn render(edit session: ui.Session, edit app: App) -> tui.Frame {
-  session.render((edit provider) => with ui.View = edit provider { show(edit app) })
-}
-
-fn frame_of(take app: App, keys: [Str], size: (Int, Int) = (80, 24)) -> tui.Frame {
-  var state = app, session = ui.Session.new(size)
-  for group in keys { session.send_keys(group) }
-  render(edit session, edit state)
-}
-
-// The example site's list, after these keys.
-fn list_after(keys: [Str]) -> Text { frame_of(App(fixtures.example_site()), keys).text() }
-
-// The screen after these keys are typed on the page of one of the example's contexts.
-fn page_after(number: Int, keys: [Str]) -> Text {
-  var state = App(fixtures.example_site())
-  state.open(
-    state.site.records.contexts.find_where(context => Int(context.number) == number)
-      else panic("the example has no such context")
-  )
-  frame_of(state, keys).text()
-}
-
-// Whether the screen has these phrases in this order, however they're spaced.
-fn shows(screen: Str, phrases: [Str]) -> Bool {
-  squeezed = screen.words().list().join(" ")
-  var rest: Str = squeezed
-  for phrase in phrases { rest = rest.cut_text(phrase).1 else return false }
-  true
-}
-
 test "Enter opens the context that's selected in the list" {
-  expect shows(list_after([]), ["100 A topsoil", "Wind-blown silt", "101 A pit fill"])
-  expect list_after([down, "\r"]).starts_with("Context 101 pit fill, trench A")
+  expect shows(Browser(example()).press(""), ["100 A topsoil", "Wind-blown silt", "101 A pit fill"])
+  expect Browser(example()).press("{down}\r").starts_with("Context 101 pit fill, trench A")
 }
 
 test "a page lists what's directly above and below, and a adds the rest" {
-  direct = page_after(104, [])
+  direct = Browser(example()).press("g104\r")
   expect shows(direct, ["6 later, 8 earlier", "↑ above 103", "● here 104", "↓ below 105"])
   expect shows(direct, ["↓ below 106", "Each row is compared with 104 only."])
     and not shows(direct, ["⇣"])
-  expect shows(page_after(104, ["a"]), ["⇡ later 100", "↑ above 103", "⇣ earlier 109"])
-  expect shows(page_after(104, ["a", "\x1b[F"]), ["↑ above 103", "⇣ earlier 111", "⇣ earlier 112"])
+  expect shows(Browser(example()).press("g104\ra"), ["⇡ later 100", "↑ above 103", "⇣ earlier 109"])
+  expect shows(Browser(example()).press("g104\ra{end}"), [
+    "↑ above 103", "⇣ earlier 111", "⇣ earlier 112",
+  ])
 }
 
 test "u and d walk up and down, and stop at the ends" {
-  expect page_after(104, ["uu"]).starts_with("Context 102")
-  expect page_after(109, ["dd"]).starts_with("Context 111")
-  expect shows(page_after(101, ["uu"]), ["Context 100", "Nothing is known to lie above 100."])
-  expect not shows(page_after(101, ["uu", down]), ["Nothing is known"])
+  expect Browser(example()).press("g104\ruu").starts_with("Context 102")
+  expect Browser(example()).press("g109\rdd").starts_with("Context 111")
+  expect shows(Browser(example()).press("g101\ruu"), [
+    "Context 100",
+    "Nothing is known to lie above 100.",
+  ])
+  expect not shows(Browser(example()).press("g101\ruu{down}"), ["Nothing is known"])
 }
 
 test "where the way forks, the researcher chooses" {
-  expect shows(page_after(104, ["d"]), ["Context 104", "2 contexts lie directly below 104."])
-  chosen = [page_after(104, ["d\r"]), page_after(104, ["d", down, "\r"])]
+  expect shows(Browser(example()).press("g104\rd"), [
+    "Context 104",
+    "2 contexts lie directly below 104.",
+  ])
+  chosen = [Browser(example()).press("g104\rd\r"), Browser(example()).press("g104\rd{down}\r")]
   expect chosen.map(screen => Text(screen[..11])).sorted() == ["Context 105", "Context 106"]
-  expect page_after(104, [up, "\r"]).starts_with("Context 103")
+  expect Browser(example()).press("g104\r{up}\r").starts_with("Context 103")
 }
 
 test "Enter takes the choice at a fork, even if another panel had the keys" {
-  expect page_after(104, [each("\t", "\t\t"), "d\r"]).starts_with("Context 106")
+  expect Browser(example()).press("g104\r{each("\t", "\t\t")}d\r").starts_with("Context 106")
 }
 
 test "a disputed relation is listed, but isn't walked as if it were known" {
-  expect shows(page_after(302, []), ["0 later, 0 earlier", "? above 301", "? below 303"])
-  expect page_after(302, ["u"]).starts_with("Context 302")
+  expect shows(Browser(example()).press("g302\r"), [
+    "0 later, 0 earlier", "? above 301", "? below 303",
+  ])
+  expect Browser(example()).press("g302\ru").starts_with("Context 302")
 }
 
 test "b retraces the walk, and Esc goes straight to the list" {
-  expect page_after(104, ["uub"]).starts_with("Context 103")
-  expect page_after(104, ["uubbb"]) == list_after([])
-  expect page_after(104, ["uu", escape]) == list_after([])
+  expect Browser(example()).press("g104\ruub").starts_with("Context 103")
+  expect Browser(example()).press("g104\ruubbb") == Browser(example()).press("")
+  expect Browser(example()).press("g104\ruu{escape}") == Browser(example()).press("")
 }
 
 test "a page gives the earliest date, and the chain down to the find that sets it" {
-  expect shows(page_after(104, []), [
+  expect shows(Browser(example()).press("g104\r"), [
     "Earliest date: 2340 BCE, set by charcoal C1 (2340–2140 BCE) in 105.",
     "│104 floor",
     "│lies above 105 hearth",
     "│holds charcoal C1, 2340–2140 BCE",
   ])
-  expect shows(list_after([]), [
+  expect shows(Browser(example()).press(""), [
     "100 A topsoil 1862 CE",
     "102 A pit cut 1900 BCE",
     "112 A natural -",
@@ -99,52 +78,71 @@ test "a page gives the earliest date, and the chain down to the find that sets i
 }
 
 test "a find doesn't date the wall beside its layer, or the ground below" {
-  expect shows(page_after(106, []), ["Earliest date: 2600 BCE, set by pottery P3"])
-  expect shows(page_after(112, []), ["Earliest date: unknown."])
+  expect shows(Browser(example()).press("g106\r"), ["Earliest date: 2600 BCE, set by pottery P3"])
+  expect shows(Browser(example()).press("g112\r"), ["Earliest date: unknown."])
 }
 
 test "a page lists its finds, and says which sets the date and which are residual" {
-  expect shows(page_after(101, []), [
+  expect shows(Browser(example()).press("g101\r"), [
     "coin SF1, 1862–1876 CE sets the date",
     "seal SF2, 2450–2200 BCE residual",
   ])
-  expect shows(page_after(104, []), ["bangle SF3, undated Shell bangle"])
+  expect shows(Browser(example()).press("g104\r"), ["bangle SF3, undated Shell bangle"])
 }
 
 test "the example's topsoil is one deposit, which a coin in trench A dates" {
-  expect shows(page_after(300, []), ["Earliest date: 1862 CE", "= same 100", "= same 200"])
-  expect shows(page_after(300, []), ["is the same as 200", "is the same as 100", "lies above 101"])
+  expect shows(Browser(example()).press("g300\r"), [
+    "Earliest date: 1862 CE",
+    "= same 100",
+    "= same 200",
+  ])
+  expect shows(Browser(example()).press("g300\r"), [
+    "is the same as 200", "is the same as 100", "lies above 101",
+  ])
 }
 
 test "a context in the chain of evidence can be opened" {
-  expect page_after(203, ["\t", down, down, "\r"]).starts_with("Context 108")
+  expect Browser(example()).press("g203\r\t{down}{down}\r").starts_with("Context 108")
 }
 
 test "a find that's only connected through a loop is named, and isn't counted" {
-  expect shows(page_after(302, []), ["Earliest date: unknown.", "Not counted", "pottery P6"])
+  expect shows(Browser(example()).press("g302\r"), [
+    "Earliest date: unknown.",
+    "Not counted",
+    "pottery P6",
+  ])
 }
 
 test "the list is filtered by trench, by kind of find, or by both" {
-  trench_b: List<Str> = ["t", down, down, "\r"]
-  seals: List<Str> = ["f", "\x1b[F", up, up, "\r"]
-  expect shows(list_after(["t"]), ["any", "A 13 contexts", "B 6 contexts"])
-  expect shows(list_after(trench_b), ["6 of 25 contexts Trench: B", "200 B", "205 B"])
-  expect shows(list_after(seals), ["3 of 25", "Kind of find: seal", "101 A", "107 A", "202 B"])
-  expect shows(list_after(trench_b + seals), ["1 of 25", "202 B"])
-  expect shows(list_after(trench_b + seals + ["t", up, up, "\r"]), ["3 of 25 contexts Trench: any"])
-  expect shows(list_after(trench_b + seals + ["x"]), ["25 of 25"])
-  expect list_after(["t", down, escape]) == list_after([])
+  trench_b = "t{down}{down}\r"
+  seals = "f{end}{up}{up}\r"
+  expect shows(Browser(example()).press("t"), ["any", "A 13 contexts", "B 6 contexts"])
+  expect shows(Browser(example()).press(trench_b), ["6 of 25 contexts Trench: B", "200 B", "205 B"])
+  expect shows(Browser(example()).press(seals), [
+    "3 of 25", "Kind of find: seal", "101 A", "107 A", "202 B",
+  ])
+  expect shows(Browser(example()).press(trench_b + seals), ["1 of 25", "202 B"])
+  expect shows(Browser(example()).press(trench_b + seals + "t{up}{up}\r"), [
+    "3 of 25 contexts Trench: any",
+  ])
+  expect shows(Browser(example()).press(trench_b + seals + "x"), ["25 of 25"])
+  expect Browser(example()).press("t{down}{escape}") == Browser(example()).press("")
 }
 
 test "a filter that nothing passes says so" {
-  beads_in_a = ["t", down, "\r", "f", down, down, "\r", "\r"]
-  expect shows(list_after(beads_in_a), ["0 of 25", "bead", "There are no contexts to show."])
+  beads_in_a = "t{down}\rf{down}{down}\r\r"
+  expect shows(Browser(example()).press(beads_in_a), [
+    "0 of 25",
+    "bead",
+    "There are no contexts to show.",
+  ])
 }
 
 test "a filter changes no date and hides no relation" {
   // 205 is in trench B, and is dated by a find in trench A.
-  filtered = list_after(["t", down, down, "\r", "\x1b[F", "\r"])
-  expect filtered == page_after(205, []) and shows(filtered, ["2600 BCE", "↓ below 108"])
+  filtered = Browser(example()).press("t{down}{down}\r{end}\r")
+  expect filtered == Browser(example()).press("g205\r")
+    and shows(filtered, ["2600 BCE", "↓ below 108"])
 }
 
 const example_loop: List<Str> = [
@@ -154,74 +152,70 @@ const example_loop: List<Str> = [
 ]
 
 test "a contradiction is announced, and shown as a loop with the lines that record it" {
-  expect shows(list_after([]), ["The records have 1 contradiction."])
-  expect shows(list_after(["l"]), ["301, 302, 303"]) and shows(list_after(["l"]), example_loop)
-  expect list_after(["l\r"]).starts_with("Context 301")
-  expect list_after(["l\rb"]) == list_after(["l"]) and list_after(["l", escape]) == list_after([])
+  expect shows(Browser(example()).press(""), ["The records have 1 contradiction."])
+  expect shows(Browser(example()).press("l"), ["301, 302, 303"])
+    and shows(Browser(example()).press("l"), example_loop)
+  expect Browser(example()).press("l\r").starts_with("Context 301")
+  expect Browser(example()).press("l\rb") == Browser(example()).press("l")
+    and Browser(example()).press("l{escape}") == Browser(example()).press("")
 }
 
 test "the page of a context in a loop shows that loop" {
-  expect shows(page_after(302, []), ["302 above 303 above 301 above 302"])
-  expect shows(page_after(301, ["l"]), example_loop)
-  expect not shows(page_after(300, []), ["In a loop"])
+  expect shows(Browser(example()).press("g302\r"), ["302 above 303 above 301 above 302"])
+  expect shows(Browser(example()).press("g301\rl"), example_loop)
+  expect not shows(Browser(example()).press("g300\r"), ["In a loop"])
 }
 
 test "each contradiction has its own loop, even a context recorded above itself" {
-  pairs = [(0, 0), (2, 3), (3, 2), (3, 4), (4, 3)].map(((lower, upper)) => Pair { lower, upper })
-  state = App(fixtures.small_site(pairs, []))
-  expect shows(frame_of(state, ["l"]).text(), ["Contradictions: 2", "0 lies above 0"])
-  expect shows(frame_of(state, ["l", down]).text(), [
-    "2 lies above 3", "3 lies above 2", "Other loops",
-  ])
+  var browser = Browser(numbered(0, 6).above(0, 0).stack([3, 2, 3]).stack([4, 3, 4]).files())
+  expect shows(browser.press("l"), ["Contradictions: 2", "0 lies above 0"])
+  expect shows(browser.press(down), ["2 lies above 3", "3 lies above 2", "Other loops"])
 }
 
 test "a loop isn't hidden by another among the same contexts" {
-  ring = [(0, 1), (1, 2), (2, 0), (2, 1)]
-  slips_of_the_pen = [(1, 1), (2, 2), (1, 2), (2, 1)]
-  pairs = each(ring, slips_of_the_pen).map(((lower, upper)) => Pair { lower, upper })
-  expect shows(frame_of(App(fixtures.small_site(pairs, [])), ["l"]).text(), ["1 lies above 2"])
+  ring = numbered(0, 6).stack([2, 1, 0, 2]).above(1, 2)
+  slips_of_the_pen = numbered(0, 6).above(1, 1).above(2, 2).stack([2, 1, 2])
+  expect shows(Browser(each(ring, slips_of_the_pen).files()).press("l"), ["1 lies above 2"])
 }
 
 test "consistent records have no loops to show" {
-  screen = frame_of(App(fixtures.small_site([Pair { lower: 0, upper: 1 }], [])), ["l"]).text()
+  screen = Browser(numbered(0, 6).above(1, 0).files()).press("l")
   expect shows(screen, ["don't contradict each other"]) and not shows(screen, ["The records have"])
 }
 
 test "g goes to a context by its number, and a wrong number can be corrected" {
-  expect list_after([each("g205\r", "g 205\u{a0}\r")]).starts_with("Context 205")
-  expect shows(list_after(["g2055\r"]), ["There's no context 2055."])
-  expect list_after(["g2055\r\x7f\r"]).starts_with("Context 205")
-  expect shows(list_after(["gq\r"]), ["Type a context's number."])
+  expect Browser(example()).press(each("g205\r", "g 205\u{a0}\r")).starts_with("Context 205")
+  expect shows(Browser(example()).press("g2055\r"), ["There's no context 2055."])
+  expect Browser(example()).press("g2055\r{backspace}\r").starts_with("Context 205")
+  expect shows(Browser(example()).press("gq\r"), ["Type a context's number."])
 }
 
 test "two contexts are put in order only by a chain of relations" {
-  expect shows(page_after(104, ["c107\r"]), [
+  expect shows(Browser(example()).press("g104\rc107\r"), [
     "104 must be later than 107.",
     "104 lies above 105",
     "105 lies above 107",
   ])
-  expect shows(page_after(108, ["c203\r"]), ["108 must be earlier than 203."])
+  expect shows(Browser(example()).press("g108\rc203\r"), ["108 must be earlier than 203."])
 
   // The dates of these two are centuries apart, which still doesn't order them.
-  expect shows(page_after(103, ["c205\r"]), ["No chain of relations connects 103 and 205"])
+  expect shows(Browser(example()).press("g103\rc205\r"), [
+    "No chain of relations connects 103 and 205",
+  ])
 }
 
 test "a comparison says when a loop is in the way" {
-  expect shows(page_after(301, ["c303\r"]), ["each of 301 and 303 above the other."])
-  expect shows(page_after(301, ["c303\r"]), example_loop)
-  expect shows(page_after(300, ["c305\r"]), ["300 and 305 are connected only through a loop"])
-}
-
-fn red_text(keys: Str, site: Site = fixtures.example_site()) -> Text {
-  rows = frame_of(App(site), [keys]).runs()
-  red = rows.flat_map(runs => runs.filter(run => run.style.color is :red))
-  red.map(run => run.text).join(" ").words().list().join(" ")
+  expect shows(Browser(example()).press("g301\rc303\r"), ["each of 301 and 303 above the other."])
+  expect shows(Browser(example()).press("g301\rc303\r"), example_loop)
+  expect shows(Browser(example()).press("g300\rc305\r"), [
+    "300 and 305 are connected only through a loop",
+  ])
 }
 
 test "the disputed relations are red, and the trusted ones aren't" {
-  expect red_text("g300\rc305\r") == "301 lies above 302 302 lies above 303"
-  expect shows(red_text("g303\r"), ["? above 302", "? below 301"])
-  expect not shows(red_text("g303\r"), ["304"])
+  expect Browser(example()).red_after("g300\rc305\r") == "301 lies above 302 302 lies above 303"
+  expect shows(Browser(example()).red_after("g303\r"), ["? above 302", "? below 301"])
+  expect not shows(Browser(example()).red_after("g303\r"), ["304"])
 }
 
 type ScreenSize = Int where 1 <= it <= 100
@@ -252,12 +246,10 @@ test "no keys break the browser, on any site or screen" (
     "c2\r",
   ]
   for dig in sketch.digs() {
-    var state = App(fixtures.site_of(dig))
-    var session = ui.Session.new(size)
+    var browser = Browser.of_dig(dig, size)
     for choice in choices.first_items(40) {
-      session.send_keys(keys[choice % keys.size])
-      _ = render(edit session, edit state)
-      if state.page is some(open_page) { expect state.cursor < open_page.rows.size }
+      _ = browser.press(keys[choice % keys.size])
+      if browser.app.page is some(open_page) { expect browser.app.cursor < open_page.rows.size }
     }
   }
 }
@@ -269,107 +261,104 @@ test "nor does anything else that the screen listens for, such as a click" (
 ) {
   set_time_limit(120s)
   for dig in sketch.digs() {
-    var state = App(fixtures.site_of(dig)), session = ui.Session.new(size)
-    _ = render(edit session, edit state)
+    var browser = Browser.of_dig(dig, size)
+    _ = browser.press("")
     for choice in choices {
-      events = session.active_events().filter(event => event is not :key(:char('q'), _))
-      session.send_event(events[choice % events.size])
-      _ = render(edit session, edit state)
+      browser.send_any_event(choice, except: :char('q'))
+      _ = browser.press("")
     }
   }
 }
 
 test "a site with no contexts can be browsed" {
-  empty =
-    records.Records.read(records.Files { contexts: "context,trench", relations: "upper,lower" })
-  screen = frame_of(App(Site(empty)), ["\r", "t\r", "f\r", "l"]).text()
+  screen =
+    Browser(Files { contexts: "context,trench", relations: "upper,lower" }).press("\rt\rf\rl")
   expect shows(screen, ["0 of 0 contexts", "There are no contexts to show."])
 }
 
 test "the list says so if there are no finds" {
-  expect shows(frame_of(App(fixtures.small_site([], [])), []).text(), ["No finds were loaded"])
-  expect not shows(list_after([]), ["No finds were loaded"])
+  expect shows(Browser(numbered(0, 6).files()).press(""), ["No finds were loaded"])
+  expect not shows(Browser(example()).press(""), ["No finds were loaded"])
 }
 
 test "a narrow screen keeps the context numbers whole" {
-  var state = App(fixtures.example_site()), session = ui.Session.new((50, 20))
-  session.send_keys("g104\r")
-  expect shows(render(edit session, edit state).text(), ["↑ above 103", "● here 104"])
+  expect shows(Browser(example(), (50, 20)).press("g104\r"), ["↑ above 103", "● here 104"])
 }
 
 test "half of an 80-column terminal is enough for the numbers on a page and in a loop" {
   (keys, phrase) = each(("g203\r", "↑ above 202"), ("l", "301 lies above 302"))
-  var state = App(fixtures.example_site()), session = ui.Session.new((40, 24))
-  session.send_keys(keys)
-  expect shows(render(edit session, edit state).text(), [phrase])
+  expect shows(Browser(example(), (40, 24)).press(keys), [phrase])
 }
 
 test "a line break or a tab in a cell isn't drawn as a question mark" {
   contexts = "context,trench,type,description\n1,A,pit\tfill,\"floor\r\nburnt\"\n"
-  site = Site(records.Records.read(records.Files { contexts, relations: "upper,lower" }))
-  expect shows(frame_of(App(site), []).text(), ["1 A pit fill - floor burnt"])
+  screen = Browser(Files { contexts, relations: "upper,lower" }).press("")
+  expect shows(screen, ["1 A pit fill - floor burnt"])
+}
+
+// One context, in which only the last of the finds has a date.
+fn hoard(count: Size) -> Files {
+  var sample = Sample {}.context(0, "A")
+  for _ in 1..count { sample = sample.find(0, "bead", "B") }
+  sample.find(0, "coin", "C", "1 CE", "500 CE").files()
 }
 
 test "the finds that don't fit can be scrolled to" {
-  finds = List.filled(4, Buried { spot: 0, year: none }) + [Buried { spot: 0, year: 1 }]
-  state = App(fixtures.small_site([], finds))
-  expect not shows(frame_of(state, ["\r"]).text(), ["sets the date"])
-  expect shows(frame_of(state, ["\r\t\t", down]).text(), ["Finds: 5", "sets the date"])
-}
-
-// The screen after these keys are typed on the list of a site with these files.
-fn screen_of(files: records.Files, keys: Str, size: (Int, Int) = (80, 24)) -> Text {
-  frame_of(App(Site(records.Records.read(files))), [keys], size).text()
+  var browser = Browser(hoard(5))
+  expect not shows(browser.press("\r"), ["sets the date"])
+  expect shows(browser.press("\t\t{down}"), ["Finds: 5", "sets the date"])
 }
 
 test "a context's own range dates it and those above, and none below" {
   files = hearth().range(2, "2200 BCE", "2000 BCE").files()
-  expect shows(screen_of(files, ""), ["floor 2200 BCE", "hearth 2200 BCE", "natural 2600 BCE"])
-  expect shows(screen_of(files, "g1\r"), [
+  expect shows(Browser(files).press(""), ["floor 2200 BCE", "hearth 2200 BCE", "natural 2600 BCE"])
+  expect shows(Browser(files).press("g1\r"), [
     "Earliest date: 2200 BCE, set by the range recorded for 2 (2200–2000 BCE).",
     "│1 floor",
     "│lies above 2 hearth",
     "│has the recorded range 2200–2000 BCE",
   ])
-  expect shows(screen_of(files, "g2\r"), ["Earliest date: 2200 BCE, set by the range"])
-  expect shows(screen_of(files, "g3\r"), ["Earliest date: 2600 BCE, set by pottery P1"])
+  expect shows(Browser(files).press("g2\r"), ["Earliest date: 2200 BCE, set by the range"])
+  expect shows(Browser(files).press("g3\r"), ["Earliest date: 2600 BCE, set by pottery P1"])
 }
 
 test "a range isn't a find, and gives way to one with its date in the same context" {
   sample = hearth().range(2, "2200 BCE", "2000 BCE")
   var files = sample.files()
-  expect screens.panel(screen_of(files, "f"), "Kind of find")
+  expect screens.panel(Browser(files).press("f"), "Kind of find")
     == ["any", "pottery 1 context", "enter choose escape cancel"]
-  expect not shows(screen_of(files, "g2\r"), ["Finds"])
+  expect not shows(Browser(files).press("g2\r"), ["Finds"])
 
   files = sample.find(2, "seal", "SF1", "2200 BCE", "1900 BCE").files()
-  expect shows(screen_of(files, each("g1\r", "g2\r")), ["set by seal SF1 (2200–1900 BCE) in 2."])
-  expect shows(screen_of(files, "g2\r"), ["Recorded range: 2200–2000 BCE"])
+  expect shows(Browser(files).press(each("g1\r", "g2\r")), [
+    "set by seal SF1 (2200–1900 BCE) in 2.",
+  ])
+  expect shows(Browser(files).press("g2\r"), ["Recorded range: 2200–2000 BCE"])
 }
 
 test "a range dates a site that has no finds" {
-  files = records.Files { ..hearth().range(2, "2200 BCE", "2000 BCE").files(), finds: none }
-  expect shows(screen_of(files, ""), [
+  files = Files { ..hearth().range(2, "2200 BCE", "2000 BCE").files(), finds: none }
+  expect shows(Browser(files).press(""), [
     "No finds were loaded from finds.csv.",
     "floor 2200 BCE",
     "hearth 2200 BCE",
     "natural -",
   ])
-  expect not shows(screen_of(files, ""), ["nothing is dated"])
+  expect not shows(Browser(files).press(""), ["nothing is dated"])
 
-  only_end = records.Files { ..hearth().range(2, "", "2000 BCE").files(), finds: none }
-  expect shows(screen_of(only_end, ""), ["nothing is dated", "floor -", "hearth -"])
+  only_end = Files { ..hearth().range(2, "", "2000 BCE").files(), finds: none }
+  expect shows(Browser(only_end).press(""), ["nothing is dated", "floor -", "hearth -"])
 }
 
 test "a range that's only connected through a loop is named, and isn't counted" {
   files = hearth().range(2, "2200 BCE", "2000 BCE").above(2, 1).files()
-  expect shows(screen_of(files, "g2\r"), ["2200 BCE, set by the range recorded for 2"])
-  expect shows(screen_of(files, "g1\r"), [
+  expect shows(Browser(files).press("g2\r"), ["2200 BCE, set by the range recorded for 2"])
+  expect shows(Browser(files).press("g1\r"), [
     "Earliest date: unknown.",
     "Not counted",
     "the range recorded for 2 (2200–2000 BCE).",
   ])
-  expect shows(screen_of(files, "g3\r"), ["Earliest date: 2600 BCE"])
+  expect shows(Browser(files).press("g3\r"), ["Earliest date: 2600 BCE"])
 }
 
 test "a range that ends before the earliest date is warned of, and changes no date" {
@@ -379,7 +368,7 @@ test "a range that ends before the earliest date is warned of, and changes no da
     ("", "2700 BCE", "2700 BCE or earlier", true),
   )
   for number in 1..=3 {
-    screen = screen_of(hearth().range(2, from, to).files(), "g{number}\r")
+    screen = Browser(hearth().range(2, from, to).files()).press("g{number}\r")
     expect shows(screen, ["Earliest date: 2600 BCE, set by pottery P1"])
     expect shows(screen, ["Recorded range: {shown}"]) == (number == 2)
     expect shows(screen, ["conflicts with the evidence"]) == (number == 2 and conflicts)
@@ -387,38 +376,40 @@ test "a range that ends before the earliest date is warned of, and changes no da
 }
 
 test "nothing that's done in the whole record reaches the page under it" (choices: [u8; 20]) {
-  var state = App(fixtures.example_site()), session = ui.Session.new((40, 12))
-  session.send_keys("g104\r")
-  page = render(edit session, edit state).text()
-  session.send_keys("i")
+  var browser = Browser(example(), (40, 12))
+  page = browser.press("g104\r")
+  var screen = browser.press("i")
   keys = [
-    "\r", "\t", "\x7f", "u", "a", "b", "g", "q", "\x0e", "\x10", "\x04", "\x1b[1;5B", "\x1b[6~",
+    "\r",
+    "\t",
+    backspace,
+    "u",
+    "a",
+    "b",
+    "g",
+    "q",
+    "\x0e",
+    "\x10",
+    "\x04",
+    control_down,
+    page_down,
   ]
   for choice in choices {
-    expect render(edit session, edit state).text().contains("Whole record")
-    events = session.active_events().filter(event => event is not :key(:escape, _))
-    session.send_event(events[choice % events.size])
-    session.send_keys(keys[choice % keys.size])
+    expect screen.contains("Whole record")
+    browser.send_any_event(choice, except: :escape)
+    screen = browser.press(keys[choice % keys.size])
   }
 
-  session.send_keys(escape)
-  expect render(edit session, edit state).text() == page
+  expect browser.press(escape) == page
 }
 
 test "the whole record scrolls by the page, to its ends and by the wheel" {
-  state = App(
-    fixtures.small_site(
-      [],
-      List.filled(24, Buried { spot: 0, year: none }) + [Buried { spot: 0, year: 1 }],
-    )
-  )
-  (to_end, to_start) =
-    each(("\x1b[6~", "\x1b[5~"), ("\x1b[F", "\x1b[H"), ("\x1b[<65;9;9M", "\x1b[<64;9;9M"))
-  (there, back) = (to_end.repeat(20), to_start.repeat(20))
-  opened = frame_of(state, ["\ri"]).text()
+  (to_end, to_start) = each((page_down, page_up), (end, home), (wheel_down, wheel_up))
+  var browser = Browser(hoard(25))
+  opened = browser.press("\ri")
   expect shows(opened, ["Context 0"]) and not shows(opened, ["sets the date"])
-  expect shows(frame_of(state, ["\ri", there]).text(), ["Whole record", "sets the date"])
-  expect frame_of(state, ["\ri", there, back]).text() == opened
+  expect shows(browser.press(to_end.repeat(20)), ["Whole record", "sets the date"])
+  expect browser.press(to_start.repeat(20)) == opened
 }
 
 // The earliest date of each context in the list.
@@ -432,9 +423,9 @@ fn dates_in(screen: Str) -> List<Text> {
 test "a find dates the street in both trenches, and all above either" {
   files = each(street().same(2, 12), street().same(12, 2)).files()
   trench_b: List<Text> = ["11 2600 BCE", "12 2600 BCE", "13 -"]
-  expect dates_in(screen_of(files, "")) == ["1 2600 BCE", "2 2600 BCE", "3 2600 BCE"] + trench_b
-  expect dates_in(screen_of(files, "t{down}{down}\r")) == trench_b
-  expect screens.panel(screen_of(files, "g11\r"), "Chain of evidence") == [
+  expect dates_in(Browser(files).press("")) == ["1 2600 BCE", "2 2600 BCE", "3 2600 BCE"] + trench_b
+  expect dates_in(Browser(files).press("t{down}{down}\r")) == trench_b
+  expect screens.panel(Browser(files).press("g11\r"), "Chain of evidence") == [
     "11 floor",
     "lies above 12 street",
     "is the same as 2 street",
@@ -446,20 +437,20 @@ test "a find dates the street in both trenches, and all above either" {
 test "with no rows in same.csv, or no such file, each trench is dated alone" {
   var files = street().files()
   if each(false, true) { files.same = "context,same_as\n" }
-  expect dates_in(screen_of(files, ""))[2..] == ["3 2600 BCE", "11 -", "12 -", "13 -"]
+  expect dates_in(Browser(files).press(""))[2..] == ["3 2600 BCE", "11 -", "12 -", "13 -"]
 }
 
 test "a comparison crosses between trenches, and only a lies-above gives an order" {
   files = each(street().same(2, 12), street().same(12, 2)).files()
-  expect screens.panel(screen_of(files, "g11\rc3\r"), "11 and 3")[..4] == [
+  expect screens.panel(Browser(files).press("g11\rc3\r"), "11 and 3")[..4] == [
     "11 must be later than 3.",
     "11 lies above 12 relations.csv:4",
     "12 is the same as 2 same.csv:2",
     "2 lies above 3 relations.csv:3",
   ]
-  expect screens.panel(screen_of(files, "g2\rc12\r"), "2 and 12")[..2]
+  expect screens.panel(Browser(files).press("g2\rc12\r"), "2 and 12")[..2]
     == ["2 and 12 are the same deposit.", "2 is the same as 12 same.csv:2"]
-  expect shows(screen_of(files, each("g1\rc11\r", "g3\rc13\r")), ["No chain", "unknown."])
+  expect shows(Browser(files).press(each("g1\rc11\r", "g3\rc13\r")), ["No chain", "unknown."])
 }
 
 test "a deposit shares its date, but each context keeps its own finds and range" {
@@ -469,20 +460,21 @@ test "a deposit shares its date, but each context keeps its own finds and range"
     .find(12, "seal", "SF1", "2200 BCE", "1900 BCE")
     .find(2, "bead", "B1", "2600 BCE", "2450 BCE")
   var files = sample.files()
-  expect dates_in(screen_of(files, ""))
+  expect dates_in(Browser(files).press(""))
     == ["1 2200 BCE", "2 2200 BCE", "3 2600 BCE", "11 2200 BCE", "12 2200 BCE", "13 -"]
   for number in [1, 2, 11, 12] {
-    expect shows(screen_of(files, "g{number}\r"), ["set by seal SF1"])
+    expect shows(Browser(files).press("g{number}\r"), ["set by seal SF1"])
   }
 
-  expect screens.panel(screen_of(files, "g2\r"), "Finds: 1") == ["bead B1, 2600–2450 BCE residual"]
-  expect shows(screen_of(files, "g2\r"), ["Recorded range: 2500–2300 BCE", "range conflicts"])
-  expect not screen_of(files, "g12\r").contains("range")
-  expect dates_in(screen_of(files, "f\x1b[F\r")) == ["12 2200 BCE"]
+  expect screens.panel(Browser(files).press("g2\r"), "Finds: 1")
+    == ["bead B1, 2600–2450 BCE residual"]
+  expect shows(Browser(files).press("g2\r"), ["Recorded range: 2500–2300 BCE", "range conflicts"])
+  expect not Browser(files).press("g12\r").contains("range")
+  expect dates_in(Browser(files).press("f{end}\r")) == ["12 2200 BCE"]
 
   files = sample.find(2, "seal", "SF2", "2200 BCE", "1900 BCE").files()
-  expect shows(screen_of(files, "g2\r"), ["set by seal SF2"])
-  expect shows(screen_of(files, "g12\r"), ["set by seal SF1"])
+  expect shows(Browser(files).press("g2\r"), ["set by seal SF2"])
+  expect shows(Browser(files).press("g12\r"), ["set by seal SF1"])
 }
 
 test "a context's own range wins a tie with a find elsewhere in its deposit" {
@@ -491,16 +483,12 @@ test "a context's own range wins a tie with a find elsewhere in its deposit" {
     .range(2, "2200 BCE", "")
     .find(12, "seal", "SF1", "2200 BCE", "1900 BCE")
     .files()
-  expect shows(screen_of(files, "g2\r"), ["set by the range recorded for 2"])
-}
-
-fn red_on(files: records.Files, keys: Str) -> Text {
-  red_text(keys, Site(records.Records.read(files)))
+  expect shows(Browser(files).press("g2\r"), ["set by the range recorded for 2"])
 }
 
 test "a wrong same-as is shown in its loop, where only the same-as steps are red" {
   files = street().same(2, 12).same(3, 11).files()
-  screen = screen_of(files, "l")
+  screen = Browser(files).press("l")
   expect shows(screen, ["Contradictions: 1", `every "same as" in a loop`, "still trusted."])
   expect screens.panel(screen, "Contexts caught") == ["2, 3, 11, 12"]
   expect screens.panel(screen, "Loop") == [
@@ -509,45 +497,56 @@ test "a wrong same-as is shown in its loop, where only the same-as steps are red
     "11 lies above 12 relations.csv:4",
     "12 is the same as 2 same.csv:2",
   ]
-  expect red_on(files, "l") == "Contradictions: 1 3 is the same as 11 12 is the same as 2"
-  expect shows(screen_of(files, "g2\r"), ["2 above 3 same as 11 above 12 same as 2"])
-  expect red_on(files, "g2\r").starts_with("In a loop (l lists it): 2 same as 11 same as 2")
+  expect Browser(files).red_after("l")
+    == "Contradictions: 1 3 is the same as 11 12 is the same as 2"
+  expect shows(Browser(files).press("g2\r"), ["2 above 3 same as 11 above 12 same as 2"])
+  expect Browser(files)
+    .red_after("g2\r")
+    .starts_with("In a loop (l lists it): 2 same as 11 same as 2")
 }
 
 test "a wrong same-as leaves both trenches as they'd be alone" {
   files = street().same(2, 12).same(3, 11).files()
-  expect dates_in(screen_of(files, ""))
+  expect dates_in(Browser(files).press(""))
     == ["1 2600 BCE", "2 2600 BCE", "3 2600 BCE", "11 -", "12 -", "13 -"]
-  expect shows(screen_of(files, "g2\rc3\r"), ["2 must be later than 3."])
-  expect screen_of(files, "g2\rd").starts_with("Context 3 fill")
+  expect shows(Browser(files).press("g2\rc3\r"), ["2 must be later than 3."])
+  expect Browser(files).press("g2\rd").starts_with("Context 3 fill")
   expect [1, 2, 3, 11, 12, 13].filter(number => {
-    shows(screen_of(files, "g{number}\r"), ["Not counted", "pottery P1"])
+    shows(Browser(files).press("g{number}\r"), ["Not counted", "pottery P1"])
   }) == [11, 12]
 
-  expect shows(screen_of(files, "g1\rc13\r"), ["1 and 13 are connected only through", "in doubt."])
+  expect shows(Browser(files).press("g1\rc13\r"), [
+    "1 and 13 are connected only through",
+    "in doubt.",
+  ])
 }
 
 test "a same-as within one sequence doesn't carry a date down it" {
   files = street().same(1, 3).find(1, "coin", "SF3", "150 CE", "200 CE").files()
-  expect screens.panel(screen_of(files, "l"), "Contexts caught") == ["1, 2, 3"]
-  expect dates_in(screen_of(files, ""))[..3] == ["1 150 CE", "2 2600 BCE", "3 2600 BCE"]
-  expect shows(screen_of(files, each("g2\r", "g3\r")), ["Not counted", "coin SF3"])
-  expect shows(screen_of(files, "g1\rc3\r"), ["1 must be later than 3."])
+  expect screens.panel(Browser(files).press("l"), "Contexts caught") == ["1, 2, 3"]
+  expect dates_in(Browser(files).press(""))[..3] == ["1 150 CE", "2 2600 BCE", "3 2600 BCE"]
+  expect shows(Browser(files).press(each("g2\r", "g3\r")), ["Not counted", "coin SF3"])
+  expect shows(Browser(files).press("g1\rc3\r"), ["1 must be later than 3."])
 }
 
 test "a loop of relations disputes a same-as that touches it" {
   files = street().same(2, 12).above(13, 12).files()
-  expect screens.panel(screen_of(files, "l"), "Contexts caught") == ["2, 12, 13"]
-  expect red_on(files, "l")
+  expect screens.panel(Browser(files).press("l"), "Contexts caught") == ["2, 12, 13"]
+  expect Browser(files).red_after("l")
     == "Contradictions: 1 2 is the same as 12 12 lies above 13 13 lies above 12 12 is the same as 2"
-  expect shows(screen_of(files, "g2\r"), ["Earliest date: 2600 BCE"])
-  expect shows(screen_of(files, "g11\r"), ["Earliest date: unknown.", "Not counted", "pottery P1"])
+  expect shows(Browser(files).press("g2\r"), ["Earliest date: 2600 BCE"])
+  expect shows(Browser(files).press("g11\r"), [
+    "Earliest date: unknown.",
+    "Not counted",
+    "pottery P1",
+  ])
 }
 
 test "a same-as opens a loop of its own, even where relations run both ways beside it" {
   files = street().same(1, 2).above(2, 1).files()
-  expect screens.panel(screen_of(files, "l"), "In other loops") == ["2 is the same as 1 same.csv:2"]
-  expect screens.panel(screen_of(files, "l\t\t\r"), "Loop through 1")[..2]
+  expect screens.panel(Browser(files).press("l"), "In other loops")
+    == ["2 is the same as 1 same.csv:2"]
+  expect screens.panel(Browser(files).press("l\t\t\r"), "Loop through 1")[..2]
     == ["1 lies above 2 relations.csv:2", "2 is the same as 1 same.csv:2"]
 }
 
@@ -560,46 +559,47 @@ fn sequence_in(screen: Str, counts: Str) -> List<Text> {
 
 test "a page lists the rest of its deposit, and s goes there" {
   files = each(street().same(2, 12), street().same(12, 2)).files()
-  expect sequence_in(screen_of(files, "g12\r"), "2 later, 2 earlier")
+  expect sequence_in(Browser(files).press("g12\r"), "2 later, 2 earlier")
     == ["↑ above 11", "● here 12", "= same 2", "↓ below 13"]
-  expect sequence_in(screen_of(files, "g12\ra"), "2 later, 2 earlier").sorted()
+  expect sequence_in(Browser(files).press("g12\ra"), "2 later, 2 earlier").sorted()
     == ["= same 2", "↑ above 11", "↓ below 13", "⇡ later 1", "⇣ earlier 3", "● here 12"]
-  expect shows(screen_of(files, "g12\r"), ["d down s same"])
-  expect screen_of(files, "g12\rs").starts_with("Context 2 street")
-  expect screen_of(files, "g12\rsb") == screen_of(files, "g12\r")
-  expect shows(screen_of(files, "g11\rs"), ["Context 11", "Nothing is known to be the same as 11."])
+  expect shows(Browser(files).press("g12\r"), ["d down s same"])
+  expect Browser(files).press("g12\rs").starts_with("Context 2 street")
+  expect Browser(files).press("g12\rsb") == Browser(files).press("g12\r")
+  expect shows(Browser(files).press("g11\rs"), [
+    "Context 11",
+    "Nothing is known to be the same as 11.",
+  ])
 }
 
 test "same-as carries on, and each context of a deposit is listed once" {
   sample = street().context(22, "C", "street").same(2, 12).same(12, 22)
   files = each(sample, sample.same(22, 2).same(12, 2)).files()
-  expect dates_in(screen_of(files, "")).has("22 2600 BCE")
-  expect not shows(screen_of(files, ""), ["contradiction"])
-  expect sequence_in(screen_of(files, "g22\r"), "2 later, 2 earlier")
+  expect dates_in(Browser(files).press("")).has("22 2600 BCE")
+  expect not shows(Browser(files).press(""), ["contradiction"])
+  expect sequence_in(Browser(files).press("g22\r"), "2 later, 2 earlier")
     == ["● here 22", "= same 2", "= same 12"]
-  expect screens.record_rows(screen_of(files, "g22\ri")).filter(row => row.starts_with("Same"))
+  expect screens.record_rows(Browser(files).press("g22\ri")).filter(row => row.starts_with("Same"))
     == ["Same as 2 street", "Same as 12 street"]
-  expect shows(screen_of(files, "g22\rs"), ["Context 22", "2 contexts are the same as 22."])
-  expect screen_of(files, "g22\rs\r").starts_with("Context 2 street")
-  expect screen_of(files, "g22\r\ts{down}\r").starts_with("Context 12 street")
+  expect shows(Browser(files).press("g22\rs"), ["Context 22", "2 contexts are the same as 22."])
+  expect Browser(files).press("g22\rs\r").starts_with("Context 2 street")
+  expect Browser(files).press("g22\r\ts{down}\r").starts_with("Context 12 street")
 }
 
 test "a disputed same-as is listed in red, and Enter opens it though s doesn't" {
   files = street().same(2, 12).same(3, 11).files()
-  expect sequence_in(screen_of(files, "g2\r"), "1 later, 1 earlier")
+  expect sequence_in(Browser(files).press("g2\r"), "1 later, 1 earlier")
     == ["↑ above 1", "● here 2", "? same 12", "↓ below 3"]
-  expect red_on(files, "g2\r").ends_with("same as 2 ? same 12 street -")
-  expect screen_of(files, "g2\rs").starts_with("Context 2 street")
-  expect screen_of(files, "g2\r{down}\r").starts_with("Context 12 street")
-  expect not shows(screen_of(files, "g2\ri"), ["Same as"])
+  expect Browser(files).red_after("g2\r").ends_with("same as 2 ? same 12 street -")
+  expect Browser(files).press("g2\rs").starts_with("Context 2 street")
+  expect Browser(files).press("g2\r{down}\r").starts_with("Context 12 street")
+  expect not shows(Browser(files).press("g2\ri"), ["Same as"])
 }
 
 test "a narrow screen keeps both numbers of a same-as whole, wherever it would a relation's" {
   files =
     Sample {}.context(10001, "A").context(10002, "A").above(10001, 10002).same(10001, 10002).files()
-  var state = App(Site(records.Records.read(files))), session = ui.Session.new((40, 24))
-  session.send_keys("l")
-  expect screens.panel(render(edit session, edit state).text(), "Loop")
+  expect screens.panel(Browser(files, (40, 24)).press("l"), "Loop")
     == ["10001 lies above 10002", "10002 is the same as", "10001"]
 }
 
@@ -608,48 +608,45 @@ const go_on = "Press s to go on through its deposit."
 test "where a trench stops at a street, d says how much is earlier, until the next key" {
   files = part_dug_street().same(2, 12).same(12, 22).files()
   opening = each("g12\r", "g12\ra", "t{down}{down}\r{down}\r")
-  var state = App(Site(records.Records.read(files))), session = ui.Session.new((each(80, 40), 24))
-  session.send_keys(opening)
-  page = render(edit session, edit state).text()
-  session.send_keys("d")
-  expect shows(render(edit session, edit state).text(), [
+  var browser = Browser(files, (each(80, 40), 24))
+  page = browser.press(opening)
+  expect shows(browser.press("d"), [
     "Context 12 street",
     "Nothing is recorded directly below 12, but 2 contexts must be earlier. {go_on}",
   ])
 
-  session.send_keys("z")
-  expect render(edit session, edit state).text() == page
-  expect screen_of(files, "{opening}du").starts_with("Context 11 floor")
+  expect browser.press("z") == page
+  expect Browser(files).press("{opening}du").starts_with("Context 11 floor")
 }
 
 test "where a trench starts at a street, u says how much is later" {
   files = part_dug_street().same(2, 12).same(12, 22).files()
-  expect shows(screen_of(files, "g22\ru"), [
+  expect shows(Browser(files).press("g22\ru"), [
     "Context 22 street",
     "Nothing is recorded directly above 22, but 2 contexts must be later. {go_on}",
   ])
-  expect screen_of(files, "g22\rud").starts_with("Context 23 natural")
+  expect Browser(files).press("g22\rud").starts_with("Context 23 natural")
 }
 
 test "s and then d lead on to the one context under a street" {
   files = part_dug_street().same(2, 12).files()
-  expect shows(screen_of(files, "g12\rd"), [
+  expect shows(Browser(files).press("g12\rd"), [
     "Nothing is recorded directly below 12, but 1 context must be earlier. {go_on}",
   ])
-  expect screen_of(files, "g12\rds").starts_with("Context 2 street")
-  expect screen_of(files, "g12\rdsd").starts_with("Context 3 fill")
+  expect Browser(files).press("g12\rds").starts_with("Context 2 street")
+  expect Browser(files).press("g12\rdsd").starts_with("Context 3 fill")
 }
 
 test "where the known sequence does end, u and d say so, even in a deposit" {
   files = each(part_dug_street().same(2, 12).same(12, 22), part_dug_street().same(3, 23)).files()
-  expect shows(screen_of(files, "g3\rd"), ["Nothing is known to lie below 3."])
-  expect shows(screen_of(files, "g11\ru"), ["Nothing is known to lie above 11."])
+  expect shows(Browser(files).press("g3\rd"), ["Nothing is known to lie below 3."])
+  expect shows(Browser(files).press("g11\ru"), ["Nothing is known to lie above 11."])
 }
 
 test "a disputed same-as is no way on" {
   files = part_dug_street().same(2, 12).same(12, 22).same(3, 11).files()
-  expect shows(screen_of(files, "g12\rd"), ["0 earlier", "Nothing is known to lie below 12."])
-  expect shows(screen_of(files, "g22\ru"), ["0 later", "Nothing is known to lie above 22."])
+  expect shows(Browser(files).press("g12\rd"), ["0 earlier", "Nothing is known to lie below 12."])
+  expect shows(Browser(files).press("g22\ru"), ["0 later", "Nothing is known to lie above 22."])
 }
 
 test "a notice loses no word to a page that fills a narrow screen" {
@@ -663,9 +660,7 @@ test "a notice loses no word to a page that fills a narrow screen" {
   }
 
   files = sample.files()
-  var state = App(Site(records.Records.read(files))), session = ui.Session.new((40, 20))
-  session.send_keys("g12\rd")
-  expect shows(render(edit session, edit state).text(), [
+  expect shows(Browser(files, (40, 20)).press("g12\rd"), [
     "Context 12 street",
     "Nothing is recorded directly below 12, but 2 contexts must be earlier. {go_on}",
   ])
@@ -673,40 +668,42 @@ test "a notice loses no word to a page that fills a narrow screen" {
 
 test "a pit's page lists only the layer under its top, and d and u walk the one sequence" {
   files = pit().files()
-  expect sequence_in(screen_of(files, "g1\r"), "0 later, 3 earlier") == ["● here 1", "↓ below 2"]
+  expect sequence_in(Browser(files).press("g1\r"), "0 later, 3 earlier")
+    == ["● here 1", "↓ below 2"]
   for at, number in [2, 3, 4, 3, 2, 1] {
-    expect screen_of(files, "g1\r{"ddduuu"[..at + 1]}").starts_with("Context {number} ")
+    expect Browser(files).press("g1\r{"ddduuu"[..at + 1]}").starts_with("Context {number} ")
   }
 }
 
 test "a relation that a page leaves out still dates it, and is still a step in a comparison" {
   files = pit().files()
-  expect shows(screen_of(files, "g1\r"), ["Earliest date: 2600 BCE"])
-  expect screens.panel(screen_of(files, "g1\r"), "Chain of evidence")
+  expect shows(Browser(files).press("g1\r"), ["Earliest date: 2600 BCE"])
+  expect screens.panel(Browser(files).press("g1\r"), "Chain of evidence")
     == ["1 pit cut", "lies above 3 fill", "holds pottery P1, 2600–2450 BCE"]
-  expect screens.panel(screen_of(files, "g1\rc4\r"), "1 and 4").filter(row => row.contains("above"))
+  expect screens.panel(Browser(files).press("g1\rc4\r"), "1 and 4")
+      .filter(row => row.contains("above"))
     == ["1 lies above 4 relations.csv:4"]
 }
 
 test "a shows every contact and lets d follow it, until it's pressed again" {
   files = pit().files()
-  expect sequence_in(screen_of(files, "g1\ra"), "0 later, 3 earlier")
+  expect sequence_in(Browser(files).press("g1\ra"), "0 later, 3 earlier")
     == ["● here 1", "↓ below 2", "↓ below 3", "↓ below 4"]
-  expect shows(screen_of(files, "g1\rad"), [
+  expect shows(Browser(files).press("g1\rad"), [
     "3 contexts lie directly below 1. Choose one and press Enter.",
   ])
-  expect screen_of(files, "g1\radaz") == screen_of(files, "g1\r")
-  expect screen_of(files, "g1\radad").starts_with("Context 2 floor")
+  expect Browser(files).press("g1\radaz") == Browser(files).press("g1\r")
+  expect Browser(files).press("g1\radad").starts_with("Context 2 floor")
 }
 
 test "a real fork stays, and its message counts only the rows that are listed" {
   files = pit().context(5, "A", "wall").stack([1, 5, 4]).files()
-  expect sequence_in(screen_of(files, "g1\r"), "0 later, 4 earlier")[1..].sorted()
+  expect sequence_in(Browser(files).press("g1\r"), "0 later, 4 earlier")[1..].sorted()
     == ["↓ below 2", "↓ below 5"]
-  expect shows(screen_of(files, "g1\rd"), [
+  expect shows(Browser(files).press("g1\rd"), [
     "2 contexts lie directly below 1. Choose one and press Enter.",
   ])
-  expect sequence_in(screen_of(files, "g4\r"), "4 later, 0 earlier").sorted()
+  expect sequence_in(Browser(files).press("g4\r"), "4 later, 0 earlier").sorted()
     == ["↑ above 3", "↑ above 5", "● here 4"]
 }
 
@@ -719,70 +716,73 @@ test "a chain through another trench leaves a row out, whatever the filter" {
     .above(1, 4)
     .stack([12, 3, 4])
     .files()
-  expect sequence_in(screen_of(files, each("g1\r", "t{down}\r\r")), "0 later, 4 earlier")
+  expect sequence_in(Browser(files).press(each("g1\r", "t{down}\r\r")), "0 later, 4 earlier")
     == ["● here 1", "↓ below 2"]
-  expect screen_of(files, "g3\ru").starts_with("Context 12 floor")
-  expect shows(screen_of(files, "g2\rd"), [
+  expect Browser(files).press("g3\ru").starts_with("Context 12 floor")
+  expect shows(Browser(files).press("g2\rd"), [
     "Nothing is recorded directly below 2, but 2 contexts must be earlier. {go_on}",
   ])
 }
 
 test "a context keeps its only relation, even if the rest of its deposit implies it" {
   files = pit().context(12, "B", "floor").above(12, 4).same(12, 2).files()
-  expect sequence_in(screen_of(files, "g12\r"), "1 later, 2 earlier")
+  expect sequence_in(Browser(files).press("g12\r"), "1 later, 2 earlier")
     == ["● here 12", "= same 2", "↓ below 4"]
-  expect screen_of(files, "g12\rd").starts_with("Context 4 natural")
-  expect sequence_in(screen_of(files, "g4\r"), "4 later, 0 earlier") == ["↑ above 3", "● here 4"]
+  expect Browser(files).press("g12\rd").starts_with("Context 4 natural")
+  expect sequence_in(Browser(files).press("g4\r"), "4 later, 0 earlier")
+    == ["↑ above 3", "● here 4"]
 }
 
 test "two contexts of one deposit don't leave each other out" {
   files = pit().context(12, "B", "floor").above(1, 12).same(12, 2).files()
-  expect sequence_in(screen_of(files, "g1\r"), "0 later, 4 earlier")
+  expect sequence_in(Browser(files).press("g1\r"), "0 later, 4 earlier")
     == ["● here 1", "↓ below 2", "↓ below 12"]
-  expect shows(screen_of(files, "g1\rd"), ["2 contexts lie directly below 1."])
+  expect shows(Browser(files).press("g1\rd"), ["2 contexts lie directly below 1."])
 }
 
 test "contexts in a loop don't leave each other out" {
   files = pit().above(3, 2).files()
-  expect sequence_in(screen_of(files, "g1\r"), "0 later, 3 earlier")
+  expect sequence_in(Browser(files).press("g1\r"), "0 later, 3 earlier")
     == ["● here 1", "↓ below 2", "↓ below 3"]
-  expect shows(screen_of(files, "g1\rd"), ["2 contexts lie directly below 1."])
+  expect shows(Browser(files).press("g1\rd"), ["2 contexts lie directly below 1."])
 }
 
 test "a wrong same-as leaves out no row" {
   files = pit().same(2, each(3, 4)).files()
-  expect sequence_in(screen_of(files, "g1\r"), "0 later, 3 earlier") == ["● here 1", "↓ below 2"]
-  expect screen_of(files, "g1\rddd").starts_with("Context 4 natural")
+  expect sequence_in(Browser(files).press("g1\r"), "0 later, 3 earlier")
+    == ["● here 1", "↓ below 2"]
+  expect Browser(files).press("g1\rddd").starts_with("Context 4 natural")
 }
 
 test "a row stays if the other way to it has a disputed step" {
   files = pit_contexts().above(1, 2).above(1, 4).stack([2, 3, 4]).above(3, 2).files()
-  expect sequence_in(screen_of(files, "g1\r"), "0 later, 2 earlier")
+  expect sequence_in(Browser(files).press("g1\r"), "0 later, 2 earlier")
     == ["● here 1", "↓ below 2", "↓ below 4"]
 }
 
 test "a disputed row is never left out, and doesn't take the place of one that d can follow" {
   files = pit().above(3, 1).files()
-  expect sequence_in(screen_of(files, "g1\r"), "0 later, 1 earlier")
+  expect sequence_in(Browser(files).press("g1\r"), "0 later, 1 earlier")
     == ["? above 3", "● here 1", "? below 2", "? below 3", "↓ below 4"]
-  expect screen_of(files, "g1\rd").starts_with("Context 4 natural")
+  expect Browser(files).press("g1\rd").starts_with("Context 4 natural")
 }
 
 const no_same = `No "same as" was loaded from same.csv.`
 
 test "the list says so if no same-as was loaded" {
   var files = two_trenches().files()
-  expect shows(screen_of(files, ""), ["12 B 2600 BCE"])
-  expect not screen_of(files, "").contains(no_same) and not list_after([]).contains(no_same)
+  expect shows(Browser(files).press(""), ["12 B 2600 BCE"])
+  expect not Browser(files).press("").contains(no_same)
+    and not Browser(example()).press("").contains(no_same)
 
   files.same = if each(false, true) { "context,same_as\n" } else { none }
-  expect shows(screen_of(files, ""), [no_same, "12 B -"])
+  expect shows(Browser(files).press(""), [no_same, "12 B -"])
 }
 
 test "the list names the unread columns of a contexts.csv that has no from" {
   (from, drawn) = each(("date_from", "date_from"), ("from\u{200b}", "from"))
   files = two_trenches().cell(2, from, "2200 BCE").cell(2, "date_to", "2000 BCE").files()
-  expect shows(screen_of(files, each("", "t{down}\r")), [
+  expect shows(Browser(files).press(each("", "t{down}\r")), [
     "contexts.csv has no \"from\" column. Not read: {drawn}, date_to",
     "2 A 2600 BCE",
   ])
@@ -795,30 +795,24 @@ test "the list names no column if contexts.csv has a from, or if none with a hea
     (two_trenches().cell(2, "type", ""), "2600 BCE"),
     (two_trenches().cell(2, "", ""), "2600 BCE"),
   )
-  screen = screen_of(sample.files(), "")
+  screen = Browser(sample.files()).press("")
   expect shows(screen, ["2 A {date}"]) and not screen.contains("contexts.csv")
-  expect not list_after([]).contains("contexts.csv")
+  expect not Browser(example()).press("").contains("contexts.csv")
 }
 
 test "a comparison keeps its verdict on a short screen, while its steps scroll to the last" {
   (files, size) = (column(13).above(7, 6).files(), each((80, 15), (80, 14), (40, 12)))
   (keys, step) = each(("", "1 lies above 2"), (end, "12 lies above 13"))
-  expect shows(screens.panel(screen_of(files, "g1\rc13\r{keys}", size), "1 and 13").join(" "), [
+  expect shows(screens.panel(Browser(files, size).press("g1\rc13\r{keys}"), "1 and 13").join(" "), [
     "1 and 13 are connected only through a loop, so their order is in doubt.",
     step,
   ])
 }
 
-// The row that's under the cursor after these keys.
-fn cursor_row(files: records.Files, keys: Str, size: (Int, Int)) -> Text {
-  frame = frame_of(App(Site(records.Records.read(files))), [keys], size)
-  ui.highlighted_text(frame).words().list().join(" ")
-}
-
 test "on a short screen, a menu shows the last row before Enter chooses it" {
   files = column(12).files()
-  expect cursor_row(files, "t{end}", (80, 13)) == "T12 1 context"
-  expect shows(screen_of(files, "t{end}\r", (80, 13)), ["1 of 12 contexts Trench: T12"])
+  expect Browser(files, (80, 13)).cursor_after("t{end}") == "T12 1 context"
+  expect shows(Browser(files, (80, 13)).press("t{end}\r"), ["1 of 12 contexts Trench: T12"])
 }
 
 test "on the least screen, both menus show the cursor's row all the way down" {
@@ -827,14 +821,15 @@ test "on the least screen, both menus show the cursor's row all the way down" {
   files = sample.files()
   (key, letter) = each(("t", "T"), ("f", "K"))
   for row in 1..=30 {
-    expect cursor_row(files, key + down.repeat(row), (40, 12)) == "{letter}{row} 1 context"
+    expect Browser(files, (40, 12)).cursor_after(key + down.repeat(row))
+      == "{letter}{row} 1 context"
   }
 }
 
 test "on the least screen, the list shows the cursor's row under all four warnings" {
   files = column(30).above(7, 6).cell(1, "date_from", "").files()
-  expect cursor_row(files, end, (40, 12)) == "30 T30 -"
-  expect shows(screen_of(files, end, (40, 12)), [
+  expect Browser(files, (40, 12)).cursor_after(end) == "30 T30 -"
+  expect shows(Browser(files, (40, 12)).press(end), [
     "The records have 1 contradiction.",
     "No finds were loaded from finds.csv",
     no_same,
@@ -877,7 +872,7 @@ test "at 40 columns, a chain of evidence names each context, whatever its type" 
     .stack([1, 120402, 120403, 12040])
     .pottery_in(12040)
     .files()
-  evidence = right_panel(screen_of(files, "g1\r", (40, 24)))
+  evidence = right_panel(Browser(files, (40, 24)).press("g1\r"))
   expect numbers_on(evidence)[..4] == ["1", "120402", "120403", "12040"]
 }
 
@@ -892,8 +887,8 @@ fn mound() -> Sample {
 const mound_numbers: List<Str> = ["2024101", "2024102"]
 
 test "at 40 columns, seven digits are whole in the list, the sequence and the evidence" {
-  expect shows(screen_of(mound().files(), "", (40, 24)), ["2024101 Mound", "2024102 Mound"])
-  page = screen_of(mound().files(), "g2024101\r", (40, 24))
+  expect shows(Browser(mound().files(), (40, 24)).press(""), ["2024101 Mound", "2024102 Mound"])
+  page = Browser(mound().files(), (40, 24)).press("g2024101\r")
   expect shows(page, ["● here 2024101", "↓ below 2024102"]) and keeps_whole(page, mound_numbers)
   expect shows(right_panel(page), ["2024101", "above 2024102"])
 }
@@ -901,15 +896,15 @@ test "at 40 columns, seven digits are whole in the list, the sequence and the ev
 test "at 40 columns, a loop has both numbers of each step, and no part of one" {
   files =
     Sample {}.context(100001, "A").context(100002, "A").stack([100001, 100002, 100001]).files()
-  expect shows(screens.panel(screen_of(files, "l", (40, 24)), "Loop").join(" "), [
+  expect shows(screens.panel(Browser(files, (40, 24)).press("l"), "Loop").join(" "), [
     "100001 lies above 100002",
     "100002 lies above 100001",
   ])
-  expect keeps_whole(screen_of(files, each("l", "g100001\r"), (40, 24)), ["100001", "100002"])
+  expect keeps_whole(Browser(files, (40, 24)).press(each("l", "g100001\r")), ["100001", "100002"])
 }
 
 test "a dialog doesn't cover half of a number" {
-  expect keeps_whole(screen_of(mound().files(), "t", (56, 12)), mound_numbers)
+  expect keeps_whole(Browser(mound().files(), (56, 12)).press("t"), mound_numbers)
 }
 
 test "a description that's cut short doesn't end in part of a number" {
@@ -917,7 +912,7 @@ test "a description that's cut short doesn't end in part of a number" {
   files = mound().cell(2024101, "description", description).files()
   keys = each("", "g2024101\r")
   for width in 40..=90 {
-    expect keeps_whole(screen_of(files, keys, (width, 24)), mound_numbers)
+    expect keeps_whole(Browser(files, (width, 24)).press(keys), mound_numbers)
   }
 }
 
@@ -926,6 +921,6 @@ test "a word that's wider than its row isn't broken inside a number" {
   files = mound().cell(2024101, "description", description).files()
   keys = each("g2024101\r", "g2024101\ri")
   for width in 40..=47 {
-    expect keeps_whole(screen_of(files, keys, (width, 24)), mound_numbers)
+    expect keeps_whole(Browser(files, (width, 24)).press(keys), mound_numbers)
   }
 }
