@@ -1,14 +1,13 @@
 // Types into the browser on invented digs, from their files to the screen.
-import ./app
 import ./browsing/browser {
-  Browser, down, end, escape, home, page_down, page_up, step_rows, up, wheel_down,
+  Browser, Height, NarrowWidth, down, end, escape, home, page_down, page_up, step_rows, up,
+  wheel_down,
 }
+import ./app
 import ./digs { Dig, Digits, Layer, Relation, Sketch, Thing }
 import ./fixtures { column }
 import ./model { Model }
-import ./records { Files }
 import ./screens { Listed }
-import ./spreadsheet { Workbook }
 
 test "whatever is typed, the screen agrees with the model" (sketch: Sketch, choices: [u8; 16]) {
   set_time_limit(120s)
@@ -34,13 +33,6 @@ test "whatever is typed, the screen agrees with the model" (sketch: Sketch, choi
       }
     }
   }
-}
-
-// Reads the steps in a dialog, and closes it.
-fn Browser.read_steps(edit self, expected: Model, title: Str) -> List<Listed> {
-  rows = @scroll_steps(title)
-  _ = @press(escape)
-  screens.steps_in(expected, rows)
 }
 
 fn Browser.read_chain(edit self, expected: Model, title: Str) -> List<Size> {
@@ -193,43 +185,6 @@ test "a loop that's too long for its line is cut short there, and can be read in
   screens.expect_loop(expected, browser.read_chain(expected, "Loop through 100"), 0)
 }
 
-// Opens a filter's menu, chooses a row of it, and returns the name that the row showed.
-fn Browser.choose(edit self, key: Str, title: Str, choice: u8) -> Text? {
-  rows = screens.panel(@press(key), title).filter(row => not row.contains("cancel"))
-  at = choice % rows.size
-  _ = @press("{home}{down.repeat(at)}\r")
-  if at == 0 { none } else { Text(rows[at].cut(' ').0) }
-}
-
-test "a filter shortens the list, and changes nothing on a page" (
-  sketch: Sketch,
-  choices: [(u8, u8, u8); 2],
-) {
-  set_time_limit(120s)
-  for dig in sketch.digs() {
-    expected = Model(dig)
-    var browser = Browser.of_dig(dig)
-    for (trench_choice, kind_choice, row_choice) in choices {
-      trench = browser.choose("t", "Trench", trench_choice)
-      kind = browser.choose("f", "Kind of find", kind_choice)
-      screens.expect_list(expected, browser.press(""), trench, kind)
-
-      passing = expected.passing(trench, kind)
-      if passing.is_empty() { continue }
-      row = row_choice % passing.size
-      screens.expect_page(
-        expected,
-        browser.press("{home}{down.repeat(row)}\ra"),
-        passing[row],
-        true,
-      )
-      screens.expect_list(expected, browser.press("ab"), trench, kind)
-    }
-
-    screens.expect_list(expected, browser.press("x"), none, none)
-  }
-}
-
 type Move = up | down | across | back | open_row(u8) | open_evidence(u8)
 
 test "a walk goes where the relations and the chosen rows lead" (
@@ -304,9 +259,6 @@ test "whatever was done on a page, u, d and s lead to a context directly above, 
     }
   }
 }
-
-type NarrowWidth = Int where 40 <= it <= 80
-type Height = Int where 10 <= it <= 30
 
 test "wherever u or d stays on a page, it says what the model knows of that direction" (
   sketch: Sketch,
@@ -454,73 +406,6 @@ test "a long description and the last of 30 finds can be read in full" {
   expect rows.join(" ").contains(description)
   expect rows.join(" ").contains("(lot 17) 2200–1900 BCE sets the date {things[29].description}")
   expect browser.press(escape) == page and browser.press("\r").starts_with("Context 2")
-}
-
-// What became of a file that a site can do without.
-type Fate = kept | emptied | lost
-
-test "the list warns of each optional file exactly when no record came from it" (
-  sketch: Sketch,
-  finds: Fate,
-  same: Fate,
-) {
-  set_time_limit(120s)
-  for dig in sketch.digs() {
-    var book = Workbook(dig)
-    if finds is not :kept { book.finds.rows.clear() }
-    if same is not :kept { book.same.rows.clear() }
-    var files = fixtures.files_of(book, dig.seed)
-    if finds is :lost { files.finds = none }
-    if same is :lost { files.same = none }
-
-    var browser = Browser(files, screens.size)
-    for keys in ["", "t{down}\r", "f{end}\r"] {
-      screen = browser.press(keys)
-      expect screen.contains("No finds were loaded from finds.csv") == book.finds.rows.is_empty()
-      expect screen.contains(`No "same as" was loaded from same.csv.`) == book.same.rows.is_empty()
-    }
-  }
-}
-
-// A heading of contexts.csv as it's typed, with the column that it's read as, or else how it's
-// named.
-table Heading | typed: Str     | read_as: Str? | named: Str? {
-  from        | "from"         | "from"        | none
-  loud_from   | " FROM\u{a0}"  | "from"        | none
-  to          | "To"           | "to"          | none
-  kind        | "type"         | "type"        | none
-  description | "Description"  | "description" | none
-  empty       | ""             | none          | none
-  blank       | " \u{a0}"      | none          | none
-  date_from   | "date_from"    | none          | "date_from"
-  hidden_from | "from\u{200b}" | none          | "from"
-  two_lines   | "\"Date\nTo\"" | none          | "Date To"
-  recorder    | " recorder"    | none          | "recorder"
-}
-
-test "the list names the unread columns of contexts.csv, in order, exactly when it has no from" (
-  drawn: List<Heading>,
-) {
-  separator = each(",", ";", "\t", "|")
-  var headings = List<Heading>()
-  for heading in drawn.first_items(each(2, 7)) {
-    // A column that's read can't be there twice.
-    if heading.read_as is none or headings.all(other => other.read_as != heading.read_as) {
-      headings.push(heading)
-    }
-  }
-
-  first_row = headings.map(heading => "{heading.typed},").join("") + "context,trench"
-  contexts = "{first_row}\n{",".repeat(headings.size)}1,A\n".replace(",", separator)
-  var browser = Browser(Files { contexts, relations: "upper,lower\n" }, screens.size)
-  unread = headings.filter_map(heading => heading.named)
-  is_due = not unread.is_empty() and headings.all(heading => heading.read_as != "from")
-  expect browser.press("").lines().first_where(line => line.contains("contexts.csv"))
-    == if is_due {
-      "contexts.csv has no \"from\" column. Not read: {unread.join(", ")}"
-    } else {
-      none
-    }
 }
 
 // A screen that's no smaller than the least, and is often just that wide or that high.

@@ -20,7 +20,14 @@ pub fn example() -> Files {
   }
 }
 
-// A site for examples that are written by hand, in which each context's number is its position.
+// The loop in trench C, as it's listed.
+pub const example_loop: List<Str> = [
+  "301 lies above 302 relations.csv:23",
+  "302 lies above 303 relations.csv:24",
+  "303 lies above 301 relations.csv:27",
+]
+
+// A site that needs no files, in which each context's number is its position.
 pub fn small_site(pairs: [Pair], finds: [Buried]) -> Site {
   Site(Records {
     contexts: List.filled_by(site_size, at => Context {
@@ -188,4 +195,11 @@ pub fn numbered(first: Int, last: Int) -> Sample {
 // The same from 1 to `count`, with each above the next.
 pub fn column(count: Size) -> Sample {
   numbered(1, count).stack(List.filled_by(count, at => at + 1))
+}
+
+// One context, in which only the last of the finds has a date.
+pub fn hoard(count: Size) -> Files {
+  var sample = Sample {}.context(0, "A")
+  for _ in 1..count { sample = sample.find(0, "bead", "B") }
+  sample.find(0, "coin", "C", "1 CE", "500 CE").files()
 }

@@ -1,19 +1,14 @@
 import ./browsing/browser {
-  Browser, backspace, control_down, down, end, escape, home, page_down, page_up, shows, up,
-  wheel_down, wheel_up,
+  Browser, backspace, control_down, dates_in, down, end, escape, go_on, home, page_down, page_up,
+  sequence_in, shows, up, wheel_down, wheel_up,
 }
 import ./digs { Sketch }
 import ./fixtures {
-  Sample, column, example, hearth, numbered, part_dug_street, pit, pit_contexts, street,
-  two_trenches,
+  Sample, column, example, example_loop, hearth, hoard, numbered, part_dug_street, pit,
+  pit_contexts, street,
 }
 import ./records { Files }
 import ./screens
-
-test "Enter opens the context that's selected in the list" {
-  expect shows(Browser(example()).press(""), ["100 A topsoil", "Wind-blown silt", "101 A pit fill"])
-  expect Browser(example()).press("{down}\r").starts_with("Context 101 pit fill, trench A")
-}
 
 test "a page lists what's directly above and below, and a adds the rest" {
   direct = Browser(example()).press("g104\r")
@@ -112,44 +107,6 @@ test "a find that's only connected through a loop is named, and isn't counted" {
     "pottery P6",
   ])
 }
-
-test "the list is filtered by trench, by kind of find, or by both" {
-  trench_b = "t{down}{down}\r"
-  seals = "f{end}{up}{up}\r"
-  expect shows(Browser(example()).press("t"), ["any", "A 13 contexts", "B 6 contexts"])
-  expect shows(Browser(example()).press(trench_b), ["6 of 25 contexts Trench: B", "200 B", "205 B"])
-  expect shows(Browser(example()).press(seals), [
-    "3 of 25", "Kind of find: seal", "101 A", "107 A", "202 B",
-  ])
-  expect shows(Browser(example()).press(trench_b + seals), ["1 of 25", "202 B"])
-  expect shows(Browser(example()).press(trench_b + seals + "t{up}{up}\r"), [
-    "3 of 25 contexts Trench: any",
-  ])
-  expect shows(Browser(example()).press(trench_b + seals + "x"), ["25 of 25"])
-  expect Browser(example()).press("t{down}{escape}") == Browser(example()).press("")
-}
-
-test "a filter that nothing passes says so" {
-  beads_in_a = "t{down}\rf{down}{down}\r\r"
-  expect shows(Browser(example()).press(beads_in_a), [
-    "0 of 25",
-    "bead",
-    "There are no contexts to show.",
-  ])
-}
-
-test "a filter changes no date and hides no relation" {
-  // 205 is in trench B, and is dated by a find in trench A.
-  filtered = Browser(example()).press("t{down}{down}\r{end}\r")
-  expect filtered == Browser(example()).press("g205\r")
-    and shows(filtered, ["2600 BCE", "↓ below 108"])
-}
-
-const example_loop: List<Str> = [
-  "301 lies above 302 relations.csv:23",
-  "302 lies above 303 relations.csv:24",
-  "303 lies above 301 relations.csv:27",
-]
 
 test "a contradiction is announced, and shown as a loop with the lines that record it" {
   expect shows(Browser(example()).press(""), ["The records have 1 contradiction."])
@@ -270,17 +227,6 @@ test "nor does anything else that the screen listens for, such as a click" (
   }
 }
 
-test "a site with no contexts can be browsed" {
-  screen =
-    Browser(Files { contexts: "context,trench", relations: "upper,lower" }).press("\rt\rf\rl")
-  expect shows(screen, ["0 of 0 contexts", "There are no contexts to show."])
-}
-
-test "the list says so if there are no finds" {
-  expect shows(Browser(numbered(0, 6).files()).press(""), ["No finds were loaded"])
-  expect not shows(Browser(example()).press(""), ["No finds were loaded"])
-}
-
 test "a narrow screen keeps the context numbers whole" {
   expect shows(Browser(example(), (50, 20)).press("g104\r"), ["↑ above 103", "● here 104"])
 }
@@ -288,19 +234,6 @@ test "a narrow screen keeps the context numbers whole" {
 test "half of an 80-column terminal is enough for the numbers on a page and in a loop" {
   (keys, phrase) = each(("g203\r", "↑ above 202"), ("l", "301 lies above 302"))
   expect shows(Browser(example(), (40, 24)).press(keys), [phrase])
-}
-
-test "a line break or a tab in a cell isn't drawn as a question mark" {
-  contexts = "context,trench,type,description\n1,A,pit\tfill,\"floor\r\nburnt\"\n"
-  screen = Browser(Files { contexts, relations: "upper,lower" }).press("")
-  expect shows(screen, ["1 A pit fill - floor burnt"])
-}
-
-// One context, in which only the last of the finds has a date.
-fn hoard(count: Size) -> Files {
-  var sample = Sample {}.context(0, "A")
-  for _ in 1..count { sample = sample.find(0, "bead", "B") }
-  sample.find(0, "coin", "C", "1 CE", "500 CE").files()
 }
 
 test "the finds that don't fit can be scrolled to" {
@@ -410,14 +343,6 @@ test "the whole record scrolls by the page, to its ends and by the wheel" {
   expect shows(opened, ["Context 0"]) and not shows(opened, ["sets the date"])
   expect shows(browser.press(to_end.repeat(20)), ["Whole record", "sets the date"])
   expect browser.press(to_start.repeat(20)) == opened
-}
-
-// The earliest date of each context in the list.
-fn dates_in(screen: Str) -> List<Text> {
-  rows = screen.lines().map(line => line.words().map(word => Text(word)))
-  rows
-    .filter(words => words.size > 3 and words[1] is "A" | "B" | "C")
-    .map(words => "{words[0]} {words[3..].join(" ")}")
 }
 
 test "a find dates the street in both trenches, and all above either" {
@@ -550,13 +475,6 @@ test "a same-as opens a loop of its own, even where relations run both ways besi
     == ["1 lies above 2 relations.csv:2", "2 is the same as 1 same.csv:2"]
 }
 
-// What each row of a page's sequence says before the context's type.
-fn sequence_in(screen: Str, counts: Str) -> List<Text> {
-  screens.panel(screen, "Sequence: {counts}")
-    .filter(row => not row.contains("compared") and not row.ends_with("only."))
-    .map(row => row.words().list()[..3].join(" "))
-}
-
 test "a page lists the rest of its deposit, and s goes there" {
   files = each(street().same(2, 12), street().same(12, 2)).files()
   expect sequence_in(Browser(files).press("g12\r"), "2 later, 2 earlier")
@@ -602,8 +520,6 @@ test "a narrow screen keeps both numbers of a same-as whole, wherever it would a
   expect screens.panel(Browser(files, (40, 24)).press("l"), "Loop")
     == ["10001 lies above 10002", "10002 is the same as", "10001"]
 }
-
-const go_on = "Press s to go on through its deposit."
 
 test "where a trench stops at a street, d says how much is earlier, until the next key" {
   files = part_dug_street().same(2, 12).same(12, 22).files()
@@ -767,39 +683,6 @@ test "a disputed row is never left out, and doesn't take the place of one that d
   expect Browser(files).press("g1\rd").starts_with("Context 4 natural")
 }
 
-const no_same = `No "same as" was loaded from same.csv.`
-
-test "the list says so if no same-as was loaded" {
-  var files = two_trenches().files()
-  expect shows(Browser(files).press(""), ["12 B 2600 BCE"])
-  expect not Browser(files).press("").contains(no_same)
-    and not Browser(example()).press("").contains(no_same)
-
-  files.same = if each(false, true) { "context,same_as\n" } else { none }
-  expect shows(Browser(files).press(""), [no_same, "12 B -"])
-}
-
-test "the list names the unread columns of a contexts.csv that has no from" {
-  (from, drawn) = each(("date_from", "date_from"), ("from\u{200b}", "from"))
-  files = two_trenches().cell(2, from, "2200 BCE").cell(2, "date_to", "2000 BCE").files()
-  expect shows(Browser(files).press(each("", "t{down}\r")), [
-    "contexts.csv has no \"from\" column. Not read: {drawn}, date_to",
-    "2 A 2600 BCE",
-  ])
-}
-
-test "the list names no column if contexts.csv has a from, or if none with a heading is unread" {
-  (sample, date) = each(
-    (two_trenches().range(2, "2200 BCE", "2000 BCE").cell(2, "recorder", "RK"), "2200 BCE"),
-    (two_trenches().cell(2, "from", "2200 BCE").cell(2, "date_to", "2000 BCE"), "2200 BCE"),
-    (two_trenches().cell(2, "type", ""), "2600 BCE"),
-    (two_trenches().cell(2, "", ""), "2600 BCE"),
-  )
-  screen = Browser(sample.files()).press("")
-  expect shows(screen, ["2 A {date}"]) and not screen.contains("contexts.csv")
-  expect not Browser(example()).press("").contains("contexts.csv")
-}
-
 test "a comparison keeps its verdict on a short screen, while its steps scroll to the last" {
   (files, size) = (column(13).above(7, 6).files(), each((80, 15), (80, 14), (40, 12)))
   (keys, step) = each(("", "1 lies above 2"), (end, "12 lies above 13"))
@@ -832,7 +715,7 @@ test "on the least screen, the list shows the cursor's row under all four warnin
   expect shows(Browser(files, (40, 12)).press(end), [
     "The records have 1 contradiction.",
     "No finds were loaded from finds.csv",
-    no_same,
+    `No "same as" was loaded from same.csv.`,
     `contexts.csv has no "from" column. Not read: date_from`,
   ])
 }

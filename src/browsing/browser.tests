@@ -5,8 +5,9 @@ import extra/tui
 import ../app { App }
 import ../digs { Dig }
 import ../fixtures
+import ../model { Model }
 import ../records { Files, Records }
-import ../screens
+import ../screens { Listed }
 import ../site { Site }
 import ../spreadsheet { Workbook }
 import ../view
@@ -24,6 +25,10 @@ pub const backspace = "\x7f"
 
 // Put this last in a `press`, since a terminal reads it and the next key as that key with Alt.
 pub const escape = "\x1b"
+
+// For a test that takes the size of its screen as a parameter.
+pub type NarrowWidth = Int where 40 <= it <= 80
+pub type Height = Int where 10 <= it <= 30
 
 pub type Browser { pub readonly app: App, session: ui.Session }
 
@@ -77,6 +82,13 @@ pub fn Browser.scroll_steps(edit self, title: Str) -> List<Text> {
   @scroll_through(screen => step_rows(screen, title))
 }
 
+// Reads the steps in a dialog, and closes it.
+pub fn Browser.read_steps(edit self, expected: Model, title: Str) -> List<Listed> {
+  rows = @scroll_steps(title)
+  _ = @press(escape)
+  screens.steps_in(expected, rows)
+}
+
 fn Browser.frame_after(edit self, keys: Str) -> tui.Frame {
   @session.send_keys(keys)
   edit state = @app
@@ -97,3 +109,21 @@ pub fn step_rows(screen: Str, title: Str) -> List<Text> {
   screens.panel(screen, title)
     .filter(row => row.contains("lies above") or row.contains("is the same as"))
 }
+
+// The earliest date of each context in the list.
+pub fn dates_in(screen: Str) -> List<Text> {
+  rows = screen.lines().map(line => line.words().map(word => Text(word)))
+  rows
+    .filter(words => words.size > 3 and words[1] is "A" | "B" | "C")
+    .map(words => "{words[0]} {words[3..].join(" ")}")
+}
+
+// What each row of a page's sequence says before the context's type.
+pub fn sequence_in(screen: Str, counts: Str) -> List<Text> {
+  screens.panel(screen, "Sequence: {counts}")
+    .filter(row => not row.contains("compared") and not row.ends_with("only."))
+    .map(row => row.words().list()[..3].join(" "))
+}
+
+// How the notice ends where `u` or `d` can only go on by way of `s`.
+pub const go_on = "Press s to go on through its deposit."
