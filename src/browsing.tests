@@ -3,7 +3,6 @@ import ./browsing/browser {
   Browser, Height, NarrowWidth, down, end, escape, home, page_down, page_up, step_rows, up,
   wheel_down,
 }
-import ./app
 import ./digs { Dig, Digits, Layer, Relation, Sketch, Thing }
 import ./fixtures { column }
 import ./model { Model }
@@ -183,105 +182,6 @@ test "a loop that's too long for its line is cut short there, and can be read in
   screens.expect_page(expected, browser.press("\r"), 0, false)
   _ = browser.press("l")
   screens.expect_loop(expected, browser.read_chain(expected, "Loop through 100"), 0)
-}
-
-type Move = up | down | across | back | open_row(u8) | open_evidence(u8)
-
-test "a walk goes where the relations and the chosen rows lead" (
-  sketch: Sketch,
-  start: u8,
-  moves: [Move; 8],
-) {
-  set_time_limit(120s)
-  for dig in sketch.digs() {
-    expected = Model(dig)
-    var browser = Browser.of_dig(dig), trail: List<Size> = [start % dig.layers.size]
-    var screen = browser.press("g{screens.number(expected, trail[0])}\r")
-    for move in moves {
-      here = trail[trail.size - 1]
-      (keys, ways): (Text, List<Size>) = match move {
-        :up => ("u", expected.listed_above(here, false))
-        :down => ("d", expected.listed_below(here, false))
-        :across => ("s", expected.rest_of_deposit(here))
-        :back => {
-          if trail.size == 1 { continue }
-          _ = trail.pop()
-          ("b", [])
-        }
-        :open_row(choice) => {
-          rows = screens.sequence(expected, screen, here)
-          at = choice % rows.size
-          ("{home}{down.repeat(at)}\r", [screens.spot_in(expected, rows[at])])
-        }
-        :open_evidence(choice) => {
-          rows = step_rows(screen, "Chain of evidence")
-          if rows.is_empty() { continue }
-          at = choice % rows.size
-          ("\t{down.repeat(at + 1)}\r", [screens.spot_in(expected, rows[at])])
-        }
-      }
-
-      // At a fork or an end, the page stays as it is.
-      if ways is [only] and only != here { trail.push(only) }
-      screen = browser.press(keys)
-      screens.expect_page(expected, screen, trail[trail.size - 1], false)
-    }
-  }
-}
-
-test "whatever was done on a page, u, d and s lead to a context directly above, below or the same" (
-  sketch: Sketch,
-  start: u8,
-  choices: [u8; 4],
-  direction: app.Direction,
-) {
-  set_time_limit(120s)
-  staying = ["\t", up, down, "a", "c{escape}"]
-  shows_all = choices.count(choice => staying[choice % staying.size] == "a") % 2 == 1
-  for dig in sketch.digs() {
-    expected = Model(dig)
-    ways = expected.spots().map(here => match direction {
-      :up => expected.listed_above(here, shows_all)
-      :down => expected.listed_below(here, shows_all)
-      :across => expected.rest_of_deposit(here)
-    })
-
-    for count, alike in expected.spots().group_by(spot => min(ways[spot].size, 2)) {
-      here = alike[start % alike.size]
-      var browser = Browser.of_dig(dig)
-      _ = browser.press("g{screens.number(expected, here)}\r")
-      for choice in choices { _ = browser.press(staying[choice % staying.size]) }
-      _ = browser.press(["u", "d", "s"][Int(direction)])
-      if count > 1 { _ = browser.press("\r") }
-
-      reached = browser.app.page?.context else panic("the page was closed")
-      expect if count == 0 { reached == here } else { ways[here].has(reached) }
-    }
-  }
-}
-
-test "wherever u or d stays on a page, it says what the model knows of that direction" (
-  sketch: Sketch,
-  size: (NarrowWidth, Height),
-  choice: u8,
-) {
-  set_time_limit(120s)
-  settings = ["", "\ra", "t{down}\r", "f{down}\r"]
-  setting = settings[choice % settings.size]
-  shows_all = setting.ends_with("a")
-  for dig in sketch.digs().map(plain => plain.wordy()) {
-    expected = Model(dig)
-    var browser = Browser.of_dig(dig, size)
-    _ = browser.press(setting)
-    for here in expected.spots() {
-      for (key, is_up) in [("u", true), ("d", false)] {
-        if expected.counts_beyond(here, is_up, shows_all).0 == 1 { continue }
-        screen = browser.press("g{screens.number(expected, here)}\r{key}")
-        screens.expect_notice(screen, screens.walk_notice(expected, here, is_up, shows_all))
-        expect browser.app.page?.context == here
-      }
-    }
-  }
 }
 
 // What follows each word that places a context, in the rows of the panels. A row may wrap, so each

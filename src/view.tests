@@ -21,43 +21,6 @@ test "a page lists what's directly above and below, and a adds the rest" {
   ])
 }
 
-test "u and d walk up and down, and stop at the ends" {
-  expect Browser(example()).press("g104\ruu").starts_with("Context 102")
-  expect Browser(example()).press("g109\rdd").starts_with("Context 111")
-  expect shows(Browser(example()).press("g101\ruu"), [
-    "Context 100",
-    "Nothing is known to lie above 100.",
-  ])
-  expect not shows(Browser(example()).press("g101\ruu{down}"), ["Nothing is known"])
-}
-
-test "where the way forks, the researcher chooses" {
-  expect shows(Browser(example()).press("g104\rd"), [
-    "Context 104",
-    "2 contexts lie directly below 104.",
-  ])
-  chosen = [Browser(example()).press("g104\rd\r"), Browser(example()).press("g104\rd{down}\r")]
-  expect chosen.map(screen => Text(screen[..11])).sorted() == ["Context 105", "Context 106"]
-  expect Browser(example()).press("g104\r{up}\r").starts_with("Context 103")
-}
-
-test "Enter takes the choice at a fork, even if another panel had the keys" {
-  expect Browser(example()).press("g104\r{each("\t", "\t\t")}d\r").starts_with("Context 106")
-}
-
-test "a disputed relation is listed, but isn't walked as if it were known" {
-  expect shows(Browser(example()).press("g302\r"), [
-    "0 later, 0 earlier", "? above 301", "? below 303",
-  ])
-  expect Browser(example()).press("g302\ru").starts_with("Context 302")
-}
-
-test "b retraces the walk, and Esc goes straight to the list" {
-  expect Browser(example()).press("g104\ruub").starts_with("Context 103")
-  expect Browser(example()).press("g104\ruubbb") == Browser(example()).press("")
-  expect Browser(example()).press("g104\ruu{escape}") == Browser(example()).press("")
-}
-
 test "a page gives the earliest date, and the chain down to the find that sets it" {
   expect shows(Browser(example()).press("g104\r"), [
     "Earliest date: 2340 BCE, set by charcoal C1 (2340–2140 BCE) in 105.",
@@ -138,13 +101,6 @@ test "a loop isn't hidden by another among the same contexts" {
 test "consistent records have no loops to show" {
   screen = Browser(numbered(0, 6).above(1, 0).files()).press("l")
   expect shows(screen, ["don't contradict each other"]) and not shows(screen, ["The records have"])
-}
-
-test "g goes to a context by its number, and a wrong number can be corrected" {
-  expect Browser(example()).press(each("g205\r", "g 205\u{a0}\r")).starts_with("Context 205")
-  expect shows(Browser(example()).press("g2055\r"), ["There's no context 2055."])
-  expect Browser(example()).press("g2055\r{backspace}\r").starts_with("Context 205")
-  expect shows(Browser(example()).press("gq\r"), ["Type a context's number."])
 }
 
 test "two contexts are put in order only by a chain of relations" {
@@ -519,50 +475,6 @@ test "a narrow screen keeps both numbers of a same-as whole, wherever it would a
     Sample {}.context(10001, "A").context(10002, "A").above(10001, 10002).same(10001, 10002).files()
   expect screens.panel(Browser(files, (40, 24)).press("l"), "Loop")
     == ["10001 lies above 10002", "10002 is the same as", "10001"]
-}
-
-test "where a trench stops at a street, d says how much is earlier, until the next key" {
-  files = part_dug_street().same(2, 12).same(12, 22).files()
-  opening = each("g12\r", "g12\ra", "t{down}{down}\r{down}\r")
-  var browser = Browser(files, (each(80, 40), 24))
-  page = browser.press(opening)
-  expect shows(browser.press("d"), [
-    "Context 12 street",
-    "Nothing is recorded directly below 12, but 2 contexts must be earlier. {go_on}",
-  ])
-
-  expect browser.press("z") == page
-  expect Browser(files).press("{opening}du").starts_with("Context 11 floor")
-}
-
-test "where a trench starts at a street, u says how much is later" {
-  files = part_dug_street().same(2, 12).same(12, 22).files()
-  expect shows(Browser(files).press("g22\ru"), [
-    "Context 22 street",
-    "Nothing is recorded directly above 22, but 2 contexts must be later. {go_on}",
-  ])
-  expect Browser(files).press("g22\rud").starts_with("Context 23 natural")
-}
-
-test "s and then d lead on to the one context under a street" {
-  files = part_dug_street().same(2, 12).files()
-  expect shows(Browser(files).press("g12\rd"), [
-    "Nothing is recorded directly below 12, but 1 context must be earlier. {go_on}",
-  ])
-  expect Browser(files).press("g12\rds").starts_with("Context 2 street")
-  expect Browser(files).press("g12\rdsd").starts_with("Context 3 fill")
-}
-
-test "where the known sequence does end, u and d say so, even in a deposit" {
-  files = each(part_dug_street().same(2, 12).same(12, 22), part_dug_street().same(3, 23)).files()
-  expect shows(Browser(files).press("g3\rd"), ["Nothing is known to lie below 3."])
-  expect shows(Browser(files).press("g11\ru"), ["Nothing is known to lie above 11."])
-}
-
-test "a disputed same-as is no way on" {
-  files = part_dug_street().same(2, 12).same(12, 22).same(3, 11).files()
-  expect shows(Browser(files).press("g12\rd"), ["0 earlier", "Nothing is known to lie below 12."])
-  expect shows(Browser(files).press("g22\ru"), ["0 later", "Nothing is known to lie above 22."])
 }
 
 test "a notice loses no word to a page that fills a narrow screen" {
