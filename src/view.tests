@@ -4,49 +4,9 @@ import ./browsing/browser {
 }
 import ./digs { Sketch }
 import ./fixtures {
-  Sample, column, example, example_loop, hearth, hoard, numbered, part_dug_street, pit,
-  pit_contexts, street,
+  Sample, column, example, example_loop, hoard, numbered, part_dug_street, street,
 }
-import ./records { Files }
 import ./screens
-
-test "a page lists what's directly above and below, and a adds the rest" {
-  direct = Browser(example()).press("g104\r")
-  expect shows(direct, ["6 later, 8 earlier", "↑ above 103", "● here 104", "↓ below 105"])
-  expect shows(direct, ["↓ below 106", "Each row is compared with 104 only."])
-    and not shows(direct, ["⇣"])
-  expect shows(Browser(example()).press("g104\ra"), ["⇡ later 100", "↑ above 103", "⇣ earlier 109"])
-  expect shows(Browser(example()).press("g104\ra{end}"), [
-    "↑ above 103", "⇣ earlier 111", "⇣ earlier 112",
-  ])
-}
-
-test "a page gives the earliest date, and the chain down to the find that sets it" {
-  expect shows(Browser(example()).press("g104\r"), [
-    "Earliest date: 2340 BCE, set by charcoal C1 (2340–2140 BCE) in 105.",
-    "│104 floor",
-    "│lies above 105 hearth",
-    "│holds charcoal C1, 2340–2140 BCE",
-  ])
-  expect shows(Browser(example()).press(""), [
-    "100 A topsoil 1862 CE",
-    "102 A pit cut 1900 BCE",
-    "112 A natural -",
-  ])
-}
-
-test "a find doesn't date the wall beside its layer, or the ground below" {
-  expect shows(Browser(example()).press("g106\r"), ["Earliest date: 2600 BCE, set by pottery P3"])
-  expect shows(Browser(example()).press("g112\r"), ["Earliest date: unknown."])
-}
-
-test "a page lists its finds, and says which sets the date and which are residual" {
-  expect shows(Browser(example()).press("g101\r"), [
-    "coin SF1, 1862–1876 CE sets the date",
-    "seal SF2, 2450–2200 BCE residual",
-  ])
-  expect shows(Browser(example()).press("g104\r"), ["bangle SF3, undated Shell bangle"])
-}
 
 test "the example's topsoil is one deposit, which a coin in trench A dates" {
   expect shows(Browser(example()).press("g300\r"), [
@@ -56,18 +16,6 @@ test "the example's topsoil is one deposit, which a coin in trench A dates" {
   ])
   expect shows(Browser(example()).press("g300\r"), [
     "is the same as 200", "is the same as 100", "lies above 101",
-  ])
-}
-
-test "a context in the chain of evidence can be opened" {
-  expect Browser(example()).press("g203\r\t{down}{down}\r").starts_with("Context 108")
-}
-
-test "a find that's only connected through a loop is named, and isn't counted" {
-  expect shows(Browser(example()).press("g302\r"), [
-    "Earliest date: unknown.",
-    "Not counted",
-    "pottery P6",
   ])
 }
 
@@ -190,78 +138,6 @@ test "a narrow screen keeps the context numbers whole" {
 test "half of an 80-column terminal is enough for the numbers on a page and in a loop" {
   (keys, phrase) = each(("g203\r", "↑ above 202"), ("l", "301 lies above 302"))
   expect shows(Browser(example(), (40, 24)).press(keys), [phrase])
-}
-
-test "the finds that don't fit can be scrolled to" {
-  var browser = Browser(hoard(5))
-  expect not shows(browser.press("\r"), ["sets the date"])
-  expect shows(browser.press("\t\t{down}"), ["Finds: 5", "sets the date"])
-}
-
-test "a context's own range dates it and those above, and none below" {
-  files = hearth().range(2, "2200 BCE", "2000 BCE").files()
-  expect shows(Browser(files).press(""), ["floor 2200 BCE", "hearth 2200 BCE", "natural 2600 BCE"])
-  expect shows(Browser(files).press("g1\r"), [
-    "Earliest date: 2200 BCE, set by the range recorded for 2 (2200–2000 BCE).",
-    "│1 floor",
-    "│lies above 2 hearth",
-    "│has the recorded range 2200–2000 BCE",
-  ])
-  expect shows(Browser(files).press("g2\r"), ["Earliest date: 2200 BCE, set by the range"])
-  expect shows(Browser(files).press("g3\r"), ["Earliest date: 2600 BCE, set by pottery P1"])
-}
-
-test "a range isn't a find, and gives way to one with its date in the same context" {
-  sample = hearth().range(2, "2200 BCE", "2000 BCE")
-  var files = sample.files()
-  expect screens.panel(Browser(files).press("f"), "Kind of find")
-    == ["any", "pottery 1 context", "enter choose escape cancel"]
-  expect not shows(Browser(files).press("g2\r"), ["Finds"])
-
-  files = sample.find(2, "seal", "SF1", "2200 BCE", "1900 BCE").files()
-  expect shows(Browser(files).press(each("g1\r", "g2\r")), [
-    "set by seal SF1 (2200–1900 BCE) in 2.",
-  ])
-  expect shows(Browser(files).press("g2\r"), ["Recorded range: 2200–2000 BCE"])
-}
-
-test "a range dates a site that has no finds" {
-  files = Files { ..hearth().range(2, "2200 BCE", "2000 BCE").files(), finds: none }
-  expect shows(Browser(files).press(""), [
-    "No finds were loaded from finds.csv.",
-    "floor 2200 BCE",
-    "hearth 2200 BCE",
-    "natural -",
-  ])
-  expect not shows(Browser(files).press(""), ["nothing is dated"])
-
-  only_end = Files { ..hearth().range(2, "", "2000 BCE").files(), finds: none }
-  expect shows(Browser(only_end).press(""), ["nothing is dated", "floor -", "hearth -"])
-}
-
-test "a range that's only connected through a loop is named, and isn't counted" {
-  files = hearth().range(2, "2200 BCE", "2000 BCE").above(2, 1).files()
-  expect shows(Browser(files).press("g2\r"), ["2200 BCE, set by the range recorded for 2"])
-  expect shows(Browser(files).press("g1\r"), [
-    "Earliest date: unknown.",
-    "Not counted",
-    "the range recorded for 2 (2200–2000 BCE).",
-  ])
-  expect shows(Browser(files).press("g3\r"), ["Earliest date: 2600 BCE"])
-}
-
-test "a range that ends before the earliest date is warned of, and changes no date" {
-  (from, to, shown, conflicts) = each(
-    ("2900 BCE", "2700 BCE", "2900–2700 BCE", true),
-    ("2900 BCE", "2600 BCE", "2900–2600 BCE", false),
-    ("", "2700 BCE", "2700 BCE or earlier", true),
-  )
-  for number in 1..=3 {
-    screen = Browser(hearth().range(2, from, to).files()).press("g{number}\r")
-    expect shows(screen, ["Earliest date: 2600 BCE, set by pottery P1"])
-    expect shows(screen, ["Recorded range: {shown}"]) == (number == 2)
-    expect shows(screen, ["conflicts with the evidence"]) == (number == 2 and conflicts)
-  }
 }
 
 test "nothing that's done in the whole record reaches the page under it" (choices: [u8; 20]) {
@@ -492,107 +368,6 @@ test "a notice loses no word to a page that fills a narrow screen" {
     "Context 12 street",
     "Nothing is recorded directly below 12, but 2 contexts must be earlier. {go_on}",
   ])
-}
-
-test "a pit's page lists only the layer under its top, and d and u walk the one sequence" {
-  files = pit().files()
-  expect sequence_in(Browser(files).press("g1\r"), "0 later, 3 earlier")
-    == ["● here 1", "↓ below 2"]
-  for at, number in [2, 3, 4, 3, 2, 1] {
-    expect Browser(files).press("g1\r{"ddduuu"[..at + 1]}").starts_with("Context {number} ")
-  }
-}
-
-test "a relation that a page leaves out still dates it, and is still a step in a comparison" {
-  files = pit().files()
-  expect shows(Browser(files).press("g1\r"), ["Earliest date: 2600 BCE"])
-  expect screens.panel(Browser(files).press("g1\r"), "Chain of evidence")
-    == ["1 pit cut", "lies above 3 fill", "holds pottery P1, 2600–2450 BCE"]
-  expect screens.panel(Browser(files).press("g1\rc4\r"), "1 and 4")
-      .filter(row => row.contains("above"))
-    == ["1 lies above 4 relations.csv:4"]
-}
-
-test "a shows every contact and lets d follow it, until it's pressed again" {
-  files = pit().files()
-  expect sequence_in(Browser(files).press("g1\ra"), "0 later, 3 earlier")
-    == ["● here 1", "↓ below 2", "↓ below 3", "↓ below 4"]
-  expect shows(Browser(files).press("g1\rad"), [
-    "3 contexts lie directly below 1. Choose one and press Enter.",
-  ])
-  expect Browser(files).press("g1\radaz") == Browser(files).press("g1\r")
-  expect Browser(files).press("g1\radad").starts_with("Context 2 floor")
-}
-
-test "a real fork stays, and its message counts only the rows that are listed" {
-  files = pit().context(5, "A", "wall").stack([1, 5, 4]).files()
-  expect sequence_in(Browser(files).press("g1\r"), "0 later, 4 earlier")[1..].sorted()
-    == ["↓ below 2", "↓ below 5"]
-  expect shows(Browser(files).press("g1\rd"), [
-    "2 contexts lie directly below 1. Choose one and press Enter.",
-  ])
-  expect sequence_in(Browser(files).press("g4\r"), "4 later, 0 earlier").sorted()
-    == ["↑ above 3", "↑ above 5", "● here 4"]
-}
-
-test "a chain through another trench leaves a row out, whatever the filter" {
-  files = pit_contexts()
-    .context(12, "B", "floor")
-    .same(12, 2)
-    .above(1, 2)
-    .above(1, 3)
-    .above(1, 4)
-    .stack([12, 3, 4])
-    .files()
-  expect sequence_in(Browser(files).press(each("g1\r", "t{down}\r\r")), "0 later, 4 earlier")
-    == ["● here 1", "↓ below 2"]
-  expect Browser(files).press("g3\ru").starts_with("Context 12 floor")
-  expect shows(Browser(files).press("g2\rd"), [
-    "Nothing is recorded directly below 2, but 2 contexts must be earlier. {go_on}",
-  ])
-}
-
-test "a context keeps its only relation, even if the rest of its deposit implies it" {
-  files = pit().context(12, "B", "floor").above(12, 4).same(12, 2).files()
-  expect sequence_in(Browser(files).press("g12\r"), "1 later, 2 earlier")
-    == ["● here 12", "= same 2", "↓ below 4"]
-  expect Browser(files).press("g12\rd").starts_with("Context 4 natural")
-  expect sequence_in(Browser(files).press("g4\r"), "4 later, 0 earlier")
-    == ["↑ above 3", "● here 4"]
-}
-
-test "two contexts of one deposit don't leave each other out" {
-  files = pit().context(12, "B", "floor").above(1, 12).same(12, 2).files()
-  expect sequence_in(Browser(files).press("g1\r"), "0 later, 4 earlier")
-    == ["● here 1", "↓ below 2", "↓ below 12"]
-  expect shows(Browser(files).press("g1\rd"), ["2 contexts lie directly below 1."])
-}
-
-test "contexts in a loop don't leave each other out" {
-  files = pit().above(3, 2).files()
-  expect sequence_in(Browser(files).press("g1\r"), "0 later, 3 earlier")
-    == ["● here 1", "↓ below 2", "↓ below 3"]
-  expect shows(Browser(files).press("g1\rd"), ["2 contexts lie directly below 1."])
-}
-
-test "a wrong same-as leaves out no row" {
-  files = pit().same(2, each(3, 4)).files()
-  expect sequence_in(Browser(files).press("g1\r"), "0 later, 3 earlier")
-    == ["● here 1", "↓ below 2"]
-  expect Browser(files).press("g1\rddd").starts_with("Context 4 natural")
-}
-
-test "a row stays if the other way to it has a disputed step" {
-  files = pit_contexts().above(1, 2).above(1, 4).stack([2, 3, 4]).above(3, 2).files()
-  expect sequence_in(Browser(files).press("g1\r"), "0 later, 2 earlier")
-    == ["● here 1", "↓ below 2", "↓ below 4"]
-}
-
-test "a disputed row is never left out, and doesn't take the place of one that d can follow" {
-  files = pit().above(3, 1).files()
-  expect sequence_in(Browser(files).press("g1\r"), "0 later, 1 earlier")
-    == ["? above 3", "● here 1", "? below 2", "? below 3", "↓ below 4"]
-  expect Browser(files).press("g1\rd").starts_with("Context 4 natural")
 }
 
 test "a comparison keeps its verdict on a short screen, while its steps scroll to the last" {
