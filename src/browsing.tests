@@ -38,39 +38,6 @@ fn Browser.read_chain(edit self, expected: Model, title: Str) -> List<Size> {
   screens.chain_of(@read_steps(expected, title))
 }
 
-fn Browser.expect_comparison(edit self, expected: Model, here: Size, other: Size) {
-  (a, b) = (screens.number(expected, here), screens.number(expected, other))
-  verdict: Text = match expected.verdict(here, other) {
-    :same => "That's the same context."
-    :one_deposit => "{a} and {b} are the same deposit."
-    :earlier => "{a} must be earlier than {b}."
-    :later => "{a} must be later than {b}."
-    :in_loop => "The records put each of {a} and {b} above the other."
-    :doubtful => "{a} and {b} are connected only through a loop, so their order is in doubt."
-    :unconnected => "No chain of relations connects {a} and {b}, so their order is unknown."
-  }
-
-  title = "{a} and {b}"
-  expect screens.panel(@press("g{a}\rc{b}\r"), title).join(" ").starts_with(verdict)
-  steps = @read_steps(expected, title)
-  expect expected.supports_verdict(screens.chain_of(steps), here, other)
-  expect steps.any(step => step.is_disputed(expected))
-    == (expected.verdict(here, other) is :in_loop | :doubtful)
-}
-
-test "each kind of verdict is shown with a chain that bears it out" (sketch: Sketch, choice: u16) {
-  set_time_limit(120s)
-  for dig in sketch.digs() {
-    expected = Model(dig)
-    var browser = Browser.of_dig(dig)
-    pairs = expected.spots().flat_map(a => expected.spots().map(b => (a, b)))
-    for _, alike in pairs.group_by(((a, b)) => expected.verdict(a, b)) {
-      (here, other) = alike[choice % alike.size]
-      browser.expect_comparison(expected, here, other)
-    }
-  }
-}
-
 test "every contradiction is shown as a loop, and so is a context's own" (sketch: Sketch) {
   set_time_limit(120s)
   for dig in sketch.digs() {

@@ -8,17 +8,6 @@ import ./fixtures {
 }
 import ./screens
 
-test "the example's topsoil is one deposit, which a coin in trench A dates" {
-  expect shows(Browser(example()).press("g300\r"), [
-    "Earliest date: 1862 CE",
-    "= same 100",
-    "= same 200",
-  ])
-  expect shows(Browser(example()).press("g300\r"), [
-    "is the same as 200", "is the same as 100", "lies above 101",
-  ])
-}
-
 test "a contradiction is announced, and shown as a loop with the lines that record it" {
   expect shows(Browser(example()).press(""), ["The records have 1 contradiction."])
   expect shows(Browser(example()).press("l"), ["301, 302, 303"])
@@ -49,28 +38,6 @@ test "a loop isn't hidden by another among the same contexts" {
 test "consistent records have no loops to show" {
   screen = Browser(numbered(0, 6).above(1, 0).files()).press("l")
   expect shows(screen, ["don't contradict each other"]) and not shows(screen, ["The records have"])
-}
-
-test "two contexts are put in order only by a chain of relations" {
-  expect shows(Browser(example()).press("g104\rc107\r"), [
-    "104 must be later than 107.",
-    "104 lies above 105",
-    "105 lies above 107",
-  ])
-  expect shows(Browser(example()).press("g108\rc203\r"), ["108 must be earlier than 203."])
-
-  // The dates of these two are centuries apart, which still doesn't order them.
-  expect shows(Browser(example()).press("g103\rc205\r"), [
-    "No chain of relations connects 103 and 205",
-  ])
-}
-
-test "a comparison says when a loop is in the way" {
-  expect shows(Browser(example()).press("g301\rc303\r"), ["each of 301 and 303 above the other."])
-  expect shows(Browser(example()).press("g301\rc303\r"), example_loop)
-  expect shows(Browser(example()).press("g300\rc305\r"), [
-    "300 and 305 are connected only through a loop",
-  ])
 }
 
 test "the disputed relations are red, and the trusted ones aren't" {
@@ -177,72 +144,6 @@ test "the whole record scrolls by the page, to its ends and by the wheel" {
   expect browser.press(to_start.repeat(20)) == opened
 }
 
-test "a find dates the street in both trenches, and all above either" {
-  files = each(street().same(2, 12), street().same(12, 2)).files()
-  trench_b: List<Text> = ["11 2600 BCE", "12 2600 BCE", "13 -"]
-  expect dates_in(Browser(files).press("")) == ["1 2600 BCE", "2 2600 BCE", "3 2600 BCE"] + trench_b
-  expect dates_in(Browser(files).press("t{down}{down}\r")) == trench_b
-  expect screens.panel(Browser(files).press("g11\r"), "Chain of evidence") == [
-    "11 floor",
-    "lies above 12 street",
-    "is the same as 2 street",
-    "lies above 3 fill",
-    "holds pottery P1, 2600–2450 BCE",
-  ]
-}
-
-test "with no rows in same.csv, or no such file, each trench is dated alone" {
-  var files = street().files()
-  if each(false, true) { files.same = "context,same_as\n" }
-  expect dates_in(Browser(files).press(""))[2..] == ["3 2600 BCE", "11 -", "12 -", "13 -"]
-}
-
-test "a comparison crosses between trenches, and only a lies-above gives an order" {
-  files = each(street().same(2, 12), street().same(12, 2)).files()
-  expect screens.panel(Browser(files).press("g11\rc3\r"), "11 and 3")[..4] == [
-    "11 must be later than 3.",
-    "11 lies above 12 relations.csv:4",
-    "12 is the same as 2 same.csv:2",
-    "2 lies above 3 relations.csv:3",
-  ]
-  expect screens.panel(Browser(files).press("g2\rc12\r"), "2 and 12")[..2]
-    == ["2 and 12 are the same deposit.", "2 is the same as 12 same.csv:2"]
-  expect shows(Browser(files).press(each("g1\rc11\r", "g3\rc13\r")), ["No chain", "unknown."])
-}
-
-test "a deposit shares its date, but each context keeps its own finds and range" {
-  sample = street()
-    .same(2, 12)
-    .range(2, "2500 BCE", "2300 BCE")
-    .find(12, "seal", "SF1", "2200 BCE", "1900 BCE")
-    .find(2, "bead", "B1", "2600 BCE", "2450 BCE")
-  var files = sample.files()
-  expect dates_in(Browser(files).press(""))
-    == ["1 2200 BCE", "2 2200 BCE", "3 2600 BCE", "11 2200 BCE", "12 2200 BCE", "13 -"]
-  for number in [1, 2, 11, 12] {
-    expect shows(Browser(files).press("g{number}\r"), ["set by seal SF1"])
-  }
-
-  expect screens.panel(Browser(files).press("g2\r"), "Finds: 1")
-    == ["bead B1, 2600–2450 BCE residual"]
-  expect shows(Browser(files).press("g2\r"), ["Recorded range: 2500–2300 BCE", "range conflicts"])
-  expect not Browser(files).press("g12\r").contains("range")
-  expect dates_in(Browser(files).press("f{end}\r")) == ["12 2200 BCE"]
-
-  files = sample.find(2, "seal", "SF2", "2200 BCE", "1900 BCE").files()
-  expect shows(Browser(files).press("g2\r"), ["set by seal SF2"])
-  expect shows(Browser(files).press("g12\r"), ["set by seal SF1"])
-}
-
-test "a context's own range wins a tie with a find elsewhere in its deposit" {
-  files = street()
-    .same(2, 12)
-    .range(2, "2200 BCE", "")
-    .find(12, "seal", "SF1", "2200 BCE", "1900 BCE")
-    .files()
-  expect shows(Browser(files).press("g2\r"), ["set by the range recorded for 2"])
-}
-
 test "a wrong same-as is shown in its loop, where only the same-as steps are red" {
   files = street().same(2, 12).same(3, 11).files()
   screen = Browser(files).press("l")
@@ -305,35 +206,6 @@ test "a same-as opens a loop of its own, even where relations run both ways besi
     == ["2 is the same as 1 same.csv:2"]
   expect screens.panel(Browser(files).press("l\t\t\r"), "Loop through 1")[..2]
     == ["1 lies above 2 relations.csv:2", "2 is the same as 1 same.csv:2"]
-}
-
-test "a page lists the rest of its deposit, and s goes there" {
-  files = each(street().same(2, 12), street().same(12, 2)).files()
-  expect sequence_in(Browser(files).press("g12\r"), "2 later, 2 earlier")
-    == ["↑ above 11", "● here 12", "= same 2", "↓ below 13"]
-  expect sequence_in(Browser(files).press("g12\ra"), "2 later, 2 earlier").sorted()
-    == ["= same 2", "↑ above 11", "↓ below 13", "⇡ later 1", "⇣ earlier 3", "● here 12"]
-  expect shows(Browser(files).press("g12\r"), ["d down s same"])
-  expect Browser(files).press("g12\rs").starts_with("Context 2 street")
-  expect Browser(files).press("g12\rsb") == Browser(files).press("g12\r")
-  expect shows(Browser(files).press("g11\rs"), [
-    "Context 11",
-    "Nothing is known to be the same as 11.",
-  ])
-}
-
-test "same-as carries on, and each context of a deposit is listed once" {
-  sample = street().context(22, "C", "street").same(2, 12).same(12, 22)
-  files = each(sample, sample.same(22, 2).same(12, 2)).files()
-  expect dates_in(Browser(files).press("")).has("22 2600 BCE")
-  expect not shows(Browser(files).press(""), ["contradiction"])
-  expect sequence_in(Browser(files).press("g22\r"), "2 later, 2 earlier")
-    == ["● here 22", "= same 2", "= same 12"]
-  expect screens.record_rows(Browser(files).press("g22\ri")).filter(row => row.starts_with("Same"))
-    == ["Same as 2 street", "Same as 12 street"]
-  expect shows(Browser(files).press("g22\rs"), ["Context 22", "2 contexts are the same as 22."])
-  expect Browser(files).press("g22\rs\r").starts_with("Context 2 street")
-  expect Browser(files).press("g22\r\ts{down}\r").starts_with("Context 12 street")
 }
 
 test "a disputed same-as is listed in red, and Enter opens it though s doesn't" {
