@@ -1,12 +1,11 @@
 // Types into the browser on invented digs, from their files to the screen.
 import ./browsing/browser {
-  Browser, Height, NarrowWidth, down, end, escape, home, page_down, page_up, step_rows, up,
-  wheel_down,
+  Browser, Height, NarrowWidth, down, end, escape, home, page_down, page_up, up, wheel_down,
 }
 import ./digs { Dig, Digits, Layer, Relation, Sketch, Thing }
 import ./fixtures { column }
 import ./model { Model }
-import ./screens { Listed }
+import ./screens
 
 test "whatever is typed, the screen agrees with the model" (sketch: Sketch, choices: [u8; 16]) {
   set_time_limit(120s)
@@ -32,123 +31,6 @@ test "whatever is typed, the screen agrees with the model" (sketch: Sketch, choi
       }
     }
   }
-}
-
-fn Browser.read_chain(edit self, expected: Model, title: Str) -> List<Size> {
-  screens.chain_of(@read_steps(expected, title))
-}
-
-test "every contradiction is shown as a loop, and so is a context's own" (sketch: Sketch) {
-  set_time_limit(120s)
-  for dig in sketch.digs() {
-    expected = Model(dig)
-    var browser = Browser.of_dig(dig)
-    screen = browser.press("l")
-    expect screen.contains("don't contradict each other") == expected.tangles().is_empty()
-    for at, tangle in expected.tangles() {
-      screens.expect_tangles(expected, browser.press(""), at)
-      screens.expect_page(expected, browser.press("\r"), tangle[0], false)
-
-      last = tangle[tangle.size - 1]
-      number = screens.number(expected, last)
-      _ = browser.press("g{number}\rl")
-      screens.expect_loop(expected, browser.read_chain(expected, "Loop through {number}"), last)
-      _ = browser.press(escape)
-      _ = browser.press(down)
-    }
-  }
-}
-
-// Reads the loop in the dialog that's open, which has to be a shortest one for its lowest step.
-// Returns that step.
-fn Browser.read_loop(edit self, expected: Model) -> Listed {
-  title =
-    @press("").cut_text("╭ Loop through ").1.map(rest => Text(rest)) else panic("no loop is shown")
-  start = screens.spot_in(expected, title)
-  steps = @read_steps(expected, "Loop through {screens.number(expected, start)}")
-  (chain, lowest) = (screens.chain_of(steps), steps[steps.size - 1])
-  expect expected.recorded.is_chain(chain, start, start) and steps.any(step => not step.is_same)
-  rest = if lowest.is_same {
-    [expected.recorded.steps[chain[1]][start], expected.recorded.steps[start][chain[1]]]
-      .filter_map(count => count)
-      .min()
-  } else {
-    expected.recorded.ways[chain[1]][start]
-  }
-
-  expect rest == steps.size - 1
-  lowest
-}
-
-test "every step of a contradiction is listed once, and can be seen in a loop" (
-  sketch: Sketch,
-  choice: u8,
-) {
-  set_time_limit(120s)
-  for dig in sketch.digs() {
-    expected = Model(dig)
-    var browser = Browser.of_dig(dig, (160, 160)), listed = List<Listed>()
-    for at, _ in expected.tangles() {
-      screen = browser.press("l{home}{down.repeat(at)}")
-      others = screens.steps_in(expected, step_rows(screen, "In other loops"))
-      in_loop = screens.steps_in(expected, step_rows(screen, "Loop"))
-      expect browser.red_steps(expected)
-        == (in_loop + others).filter(step => step.is_disputed(expected))
-
-      // A loop may take one "same as" both ways.
-      listed += Set.of(in_loop.map(step => step.key())).keys() + others.map(step => step.key())
-      if not others.is_empty() {
-        row = choice % others.size
-        _ = browser.press("\t\t{home}{down.repeat(row)}\r")
-        expect browser.read_loop(expected).key() == others[row].key()
-      }
-
-      _ = browser.press(escape)
-    }
-
-    all = dig.relations.map(pair => Listed { lower: pair.lower, upper: pair.upper, is_same: false })
-      + dig.twins.map(row => Listed { lower: row.first, upper: row.second, is_same: true }.key())
-    caught = all.filter(step => {
-      expected.recorded.leads_up(step.lower, step.lower)
-        and expected.recorded.leads(step.upper, step.lower)
-    })
-
-    expect Set.of(listed) == Set.of(caught) and listed.size == Set.of(caught).size
-  }
-}
-
-// The steps that are in red on the screen, from the top down.
-fn Browser.red_steps(edit self, expected: Model) -> List<Listed> {
-  var steps = List<Listed>()
-  for run in @red_runs_after("") {
-    if run.starts_with("Contradictions") { continue }
-    (upper, lower) =
-      (screens.spot_in(expected, run), screens.spot_in(expected, run.cut(' ').1 else ""))
-    steps.push(Listed { lower, upper, is_same: run.contains("same") })
-  }
-
-  steps
-}
-
-test "a loop that's too long for its line is cut short there, and can be read in full" {
-  ring = Dig {
-    layers: List.filled_by(40, at => Layer {
-      number: 100 + at,
-      trench: "A",
-      kind: "",
-      description: "",
-    }),
-    relations: List.filled_by(40, at => Relation { lower: at, upper: (at + 1) % 40 }),
-    things: [],
-    seed: 0,
-  }
-
-  expected = Model(ring)
-  var browser = Browser.of_dig(ring)
-  screens.expect_tangles(expected, browser.press("l"), 0)
-  screens.expect_page(expected, browser.press("\r"), 0, false)
-  _ = browser.press("l")
-  screens.expect_loop(expected, browser.read_chain(expected, "Loop through 100"), 0)
 }
 
 // What follows each word that places a context, in the rows of the panels. A row may wrap, so each

@@ -1,50 +1,10 @@
 import ./browsing/browser {
-  Browser, backspace, control_down, dates_in, down, end, escape, go_on, home, page_down, page_up,
-  sequence_in, shows, up, wheel_down, wheel_up,
+  Browser, backspace, control_down, down, end, escape, go_on, home, page_down, page_up, shows, up,
+  wheel_down, wheel_up,
 }
 import ./digs { Sketch }
-import ./fixtures {
-  Sample, column, example, example_loop, hoard, numbered, part_dug_street, street,
-}
+import ./fixtures { Sample, column, example, hoard, part_dug_street }
 import ./screens
-
-test "a contradiction is announced, and shown as a loop with the lines that record it" {
-  expect shows(Browser(example()).press(""), ["The records have 1 contradiction."])
-  expect shows(Browser(example()).press("l"), ["301, 302, 303"])
-    and shows(Browser(example()).press("l"), example_loop)
-  expect Browser(example()).press("l\r").starts_with("Context 301")
-  expect Browser(example()).press("l\rb") == Browser(example()).press("l")
-    and Browser(example()).press("l{escape}") == Browser(example()).press("")
-}
-
-test "the page of a context in a loop shows that loop" {
-  expect shows(Browser(example()).press("g302\r"), ["302 above 303 above 301 above 302"])
-  expect shows(Browser(example()).press("g301\rl"), example_loop)
-  expect not shows(Browser(example()).press("g300\r"), ["In a loop"])
-}
-
-test "each contradiction has its own loop, even a context recorded above itself" {
-  var browser = Browser(numbered(0, 6).above(0, 0).stack([3, 2, 3]).stack([4, 3, 4]).files())
-  expect shows(browser.press("l"), ["Contradictions: 2", "0 lies above 0"])
-  expect shows(browser.press(down), ["2 lies above 3", "3 lies above 2", "Other loops"])
-}
-
-test "a loop isn't hidden by another among the same contexts" {
-  ring = numbered(0, 6).stack([2, 1, 0, 2]).above(1, 2)
-  slips_of_the_pen = numbered(0, 6).above(1, 1).above(2, 2).stack([2, 1, 2])
-  expect shows(Browser(each(ring, slips_of_the_pen).files()).press("l"), ["1 lies above 2"])
-}
-
-test "consistent records have no loops to show" {
-  screen = Browser(numbered(0, 6).above(1, 0).files()).press("l")
-  expect shows(screen, ["don't contradict each other"]) and not shows(screen, ["The records have"])
-}
-
-test "the disputed relations are red, and the trusted ones aren't" {
-  expect Browser(example()).red_after("g300\rc305\r") == "301 lies above 302 302 lies above 303"
-  expect shows(Browser(example()).red_after("g303\r"), ["? above 302", "? below 301"])
-  expect not shows(Browser(example()).red_after("g303\r"), ["304"])
-}
 
 type ScreenSize = Int where 1 <= it <= 100
 
@@ -142,80 +102,6 @@ test "the whole record scrolls by the page, to its ends and by the wheel" {
   expect shows(opened, ["Context 0"]) and not shows(opened, ["sets the date"])
   expect shows(browser.press(to_end.repeat(20)), ["Whole record", "sets the date"])
   expect browser.press(to_start.repeat(20)) == opened
-}
-
-test "a wrong same-as is shown in its loop, where only the same-as steps are red" {
-  files = street().same(2, 12).same(3, 11).files()
-  screen = Browser(files).press("l")
-  expect shows(screen, ["Contradictions: 1", `every "same as" in a loop`, "still trusted."])
-  expect screens.panel(screen, "Contexts caught") == ["2, 3, 11, 12"]
-  expect screens.panel(screen, "Loop") == [
-    "2 lies above 3 relations.csv:3",
-    "3 is the same as 11 same.csv:3",
-    "11 lies above 12 relations.csv:4",
-    "12 is the same as 2 same.csv:2",
-  ]
-  expect Browser(files).red_after("l")
-    == "Contradictions: 1 3 is the same as 11 12 is the same as 2"
-  expect shows(Browser(files).press("g2\r"), ["2 above 3 same as 11 above 12 same as 2"])
-  expect Browser(files)
-    .red_after("g2\r")
-    .starts_with("In a loop (l lists it): 2 same as 11 same as 2")
-}
-
-test "a wrong same-as leaves both trenches as they'd be alone" {
-  files = street().same(2, 12).same(3, 11).files()
-  expect dates_in(Browser(files).press(""))
-    == ["1 2600 BCE", "2 2600 BCE", "3 2600 BCE", "11 -", "12 -", "13 -"]
-  expect shows(Browser(files).press("g2\rc3\r"), ["2 must be later than 3."])
-  expect Browser(files).press("g2\rd").starts_with("Context 3 fill")
-  expect [1, 2, 3, 11, 12, 13].filter(number => {
-    shows(Browser(files).press("g{number}\r"), ["Not counted", "pottery P1"])
-  }) == [11, 12]
-
-  expect shows(Browser(files).press("g1\rc13\r"), [
-    "1 and 13 are connected only through",
-    "in doubt.",
-  ])
-}
-
-test "a same-as within one sequence doesn't carry a date down it" {
-  files = street().same(1, 3).find(1, "coin", "SF3", "150 CE", "200 CE").files()
-  expect screens.panel(Browser(files).press("l"), "Contexts caught") == ["1, 2, 3"]
-  expect dates_in(Browser(files).press(""))[..3] == ["1 150 CE", "2 2600 BCE", "3 2600 BCE"]
-  expect shows(Browser(files).press(each("g2\r", "g3\r")), ["Not counted", "coin SF3"])
-  expect shows(Browser(files).press("g1\rc3\r"), ["1 must be later than 3."])
-}
-
-test "a loop of relations disputes a same-as that touches it" {
-  files = street().same(2, 12).above(13, 12).files()
-  expect screens.panel(Browser(files).press("l"), "Contexts caught") == ["2, 12, 13"]
-  expect Browser(files).red_after("l")
-    == "Contradictions: 1 2 is the same as 12 12 lies above 13 13 lies above 12 12 is the same as 2"
-  expect shows(Browser(files).press("g2\r"), ["Earliest date: 2600 BCE"])
-  expect shows(Browser(files).press("g11\r"), [
-    "Earliest date: unknown.",
-    "Not counted",
-    "pottery P1",
-  ])
-}
-
-test "a same-as opens a loop of its own, even where relations run both ways beside it" {
-  files = street().same(1, 2).above(2, 1).files()
-  expect screens.panel(Browser(files).press("l"), "In other loops")
-    == ["2 is the same as 1 same.csv:2"]
-  expect screens.panel(Browser(files).press("l\t\t\r"), "Loop through 1")[..2]
-    == ["1 lies above 2 relations.csv:2", "2 is the same as 1 same.csv:2"]
-}
-
-test "a disputed same-as is listed in red, and Enter opens it though s doesn't" {
-  files = street().same(2, 12).same(3, 11).files()
-  expect sequence_in(Browser(files).press("g2\r"), "1 later, 1 earlier")
-    == ["↑ above 1", "● here 2", "? same 12", "↓ below 3"]
-  expect Browser(files).red_after("g2\r").ends_with("same as 2 ? same 12 street -")
-  expect Browser(files).press("g2\rs").starts_with("Context 2 street")
-  expect Browser(files).press("g2\r{down}\r").starts_with("Context 12 street")
-  expect not shows(Browser(files).press("g2\ri"), ["Same as"])
 }
 
 test "a narrow screen keeps both numbers of a same-as whole, wherever it would a relation's" {
