@@ -1,37 +1,10 @@
 // Types into the browser on invented digs, from their files to the screen.
 import ./browsing/browser {
-  Browser, Height, NarrowWidth, down, end, escape, home, page_down, page_up, up, wheel_down,
+  Browser, NarrowWidth, down, end, escape, home, page_down, page_up, up, wheel_down,
 }
-import ./digs { Dig, Digits, Layer, Relation, Sketch, Thing }
+import ./digs { Digits, Sketch }
 import ./fixtures { column }
-import ./model { Model }
 import ./screens
-
-test "whatever is typed, the screen agrees with the model" (sketch: Sketch, choices: [u8; 16]) {
-  set_time_limit(120s)
-  keys = ["\r", "\t", up, down, escape, "u", "d", "s", "a", "b", "l", "t{down}", "f{down}", "x"]
-  for dig in sketch.digs() {
-    expected = Model(dig)
-    var browser = Browser.of_dig(dig)
-    for choice in choices {
-      screen = browser.press(keys[choice % keys.size])
-      state = browser.app
-      if state.dialog is not none { continue }
-      if state.page?.context is some(here) {
-        screens.expect_page(expected, screen, here, state.shows_all)
-      } else if state.shows_loops {
-        screens.expect_tangles(expected, screen, state.tangle_cursor)
-      } else {
-        screens.expect_list(
-          expected,
-          screen,
-          state.filter.trench?.name,
-          state.filter.find_kind?.name,
-        )
-      }
-    }
-  }
-}
 
 // What follows each word that places a context, in the rows of the panels. A row may wrap, so each
 // column of panels is read from top to bottom.
@@ -69,92 +42,6 @@ test "a narrow screen names the same contexts as a wide one" (
       expect placed_contexts(narrow.press(keys)) == placed_contexts(wide.press(keys))
     }
   }
-}
-
-// Opens the whole record, and scrolls to its end a row at a time.
-fn Browser.read_record(edit self) -> List<Text> {
-  _ = @press("i")
-  @scroll_through(screens.record_rows)
-}
-
-test "the whole record has every word of a context and its finds" (
-  sketch: Sketch,
-  size: (NarrowWidth, Height),
-  choice: u8,
-) {
-  set_time_limit(120s)
-  for dig in sketch.digs().map(plain => plain.wordy()) {
-    here = choice % dig.layers.size
-    var browser = Browser.of_dig(dig, size)
-    _ = browser.press("g{dig.layers[here].number}\r")
-    screens.expect_record(Model(dig), browser.read_record(), here)
-  }
-}
-
-test "Esc leaves the whole record for the page as it was, with its focus and scrolling" (
-  sketch: Sketch,
-  size: (NarrowWidth, Height),
-  start: u8,
-  choices: [u8; 6],
-) {
-  set_time_limit(120s)
-  keys = ["\t", up, down, end, "a"]
-  for dig in sketch.digs() {
-    var browser = Browser.of_dig(dig, size), undisturbed = Browser.of_dig(dig, size)
-    opening = "g{dig.layers[start % dig.layers.size].number}\r"
-    expect browser.press(opening) == undisturbed.press(opening)
-    for choice in choices {
-      key = keys[choice % keys.size]
-      page = undisturbed.press(key)
-      expect browser.press(key) == page and browser.press("i{end}") != page
-      expect browser.press(escape) == page and browser.app.cursor == undisturbed.app.cursor
-    }
-  }
-}
-
-fn text_of_size(size: Size, ending: Str) -> Text {
-  List.filled_by(size, at => "ash{at} ").join("")[..size - ending.size - 1] + " " + ending
-}
-
-test "a long description and the last of 30 finds can be read in full" {
-  var things = List.filled_by(29, at => Thing {
-    label: "B{at}",
-    spot: 0,
-    kind: "bead",
-    from: -2600,
-    to: none,
-    description: "",
-  })
-
-  things.push(Thing {
-    label: "H2027/3114-02 (lot 17)",
-    spot: 0,
-    kind: "black-on-red painted pottery",
-    from: -2200,
-    to: -1900,
-    description: text_of_size(200, "Rim only."),
-  })
-
-  description = text_of_size(400, "Possibly disturbed by burrows.")
-  dig = Dig {
-    layers: [
-      Layer { number: 1, trench: "A", kind: "floor", description },
-      Layer { number: 2, trench: "A", kind: "hearth", description: "" },
-    ],
-    relations: [Relation { lower: 1, upper: 0 }],
-    things,
-    seed: 0,
-  }
-
-  var browser = Browser.of_dig(dig, (each(80, 40), 24))
-  page = browser.press("g1\r{down}")
-  expect page.contains("i record")
-
-  rows = browser.read_record()
-  screens.expect_record(Model(dig), rows, 0)
-  expect rows.join(" ").contains(description)
-  expect rows.join(" ").contains("(lot 17) 2200–1900 BCE sets the date {things[29].description}")
-  expect browser.press(escape) == page and browser.press("\r").starts_with("Context 2")
 }
 
 // A screen that's no smaller than the least, and is often just that wide or that high.

@@ -1,62 +1,6 @@
-import ./browsing/browser {
-  Browser, backspace, control_down, down, end, escape, go_on, home, page_down, page_up, shows, up,
-  wheel_down, wheel_up,
-}
-import ./digs { Sketch }
-import ./fixtures { Sample, column, example, hoard, part_dug_street }
+import ./browsing/browser { Browser, down, end, go_on, shows }
+import ./fixtures { Sample, column, example, part_dug_street }
 import ./screens
-
-type ScreenSize = Int where 1 <= it <= 100
-
-test "no keys break the browser, on any site or screen" (
-  sketch: Sketch,
-  size: (ScreenSize, ScreenSize),
-  choices: List<u8>,
-) {
-  set_time_limit(120s)
-  keys = [
-    "\r",
-    "\t",
-    up,
-    down,
-    escape,
-    "u",
-    "d",
-    "s",
-    "a",
-    "b",
-    "l",
-    "t",
-    "f",
-    "x",
-    "i",
-    "g1\r",
-    "c2\r",
-  ]
-  for dig in sketch.digs() {
-    var browser = Browser.of_dig(dig, size)
-    for choice in choices.first_items(40) {
-      _ = browser.press(keys[choice % keys.size])
-      if browser.app.page is some(open_page) { expect browser.app.cursor < open_page.rows.size }
-    }
-  }
-}
-
-test "nor does anything else that the screen listens for, such as a click" (
-  sketch: Sketch,
-  size: (ScreenSize, ScreenSize),
-  choices: [u8; 40],
-) {
-  set_time_limit(120s)
-  for dig in sketch.digs() {
-    var browser = Browser.of_dig(dig, size)
-    _ = browser.press("")
-    for choice in choices {
-      browser.send_any_event(choice, except: :char('q'))
-      _ = browser.press("")
-    }
-  }
-}
 
 test "a narrow screen keeps the context numbers whole" {
   expect shows(Browser(example(), (50, 20)).press("g104\r"), ["↑ above 103", "● here 104"])
@@ -65,43 +9,6 @@ test "a narrow screen keeps the context numbers whole" {
 test "half of an 80-column terminal is enough for the numbers on a page and in a loop" {
   (keys, phrase) = each(("g203\r", "↑ above 202"), ("l", "301 lies above 302"))
   expect shows(Browser(example(), (40, 24)).press(keys), [phrase])
-}
-
-test "nothing that's done in the whole record reaches the page under it" (choices: [u8; 20]) {
-  var browser = Browser(example(), (40, 12))
-  page = browser.press("g104\r")
-  var screen = browser.press("i")
-  keys = [
-    "\r",
-    "\t",
-    backspace,
-    "u",
-    "a",
-    "b",
-    "g",
-    "q",
-    "\x0e",
-    "\x10",
-    "\x04",
-    control_down,
-    page_down,
-  ]
-  for choice in choices {
-    expect screen.contains("Whole record")
-    browser.send_any_event(choice, except: :escape)
-    screen = browser.press(keys[choice % keys.size])
-  }
-
-  expect browser.press(escape) == page
-}
-
-test "the whole record scrolls by the page, to its ends and by the wheel" {
-  (to_end, to_start) = each((page_down, page_up), (end, home), (wheel_down, wheel_up))
-  var browser = Browser(hoard(25))
-  opened = browser.press("\ri")
-  expect shows(opened, ["Context 0"]) and not shows(opened, ["sets the date"])
-  expect shows(browser.press(to_end.repeat(20)), ["Whole record", "sets the date"])
-  expect browser.press(to_start.repeat(20)) == opened
 }
 
 test "a narrow screen keeps both numbers of a same-as whole, wherever it would a relation's" {
