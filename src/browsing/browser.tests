@@ -30,6 +30,13 @@ pub const escape = "\x1b"
 pub type NarrowWidth = Int where 40 <= it <= 80
 pub type Height = Int where 10 <= it <= 30
 
+// A screen that's no smaller than the least, and is often just that wide or that high.
+pub data Window { more_columns: u8, more_rows: u8 }
+
+pub fn Window.size(self) -> (Int, Int) {
+  (40 + max(Int(@more_columns) % 80 - 20, 0), 12 + max(Int(@more_rows) % 20 - 4, 0))
+}
+
 pub type Browser { pub readonly app: App, session: ui.Session }
 
 pub fn Browser.new(files: Files, size: (Int, Int) = (80, 24)) -> Browser {

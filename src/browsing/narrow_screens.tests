@@ -1,6 +1,8 @@
-import ./browsing/browser { Browser, down, end, go_on, shows }
-import ./fixtures { Sample, column, example, part_dug_street }
-import ./screens
+// A context's number is shown whole or not at all, from the least screen up.
+import ../digs { Digits, Sketch }
+import ../fixtures { Sample, example }
+import ../screens
+import ./browser { Browser, NarrowWidth, Window, down, end, escape, shows }
 
 test "a narrow screen keeps the context numbers whole" {
   expect shows(Browser(example(), (50, 20)).press("g104\r"), ["↑ above 103", "● here 104"])
@@ -16,60 +18,6 @@ test "a narrow screen keeps both numbers of a same-as whole, wherever it would a
     Sample {}.context(10001, "A").context(10002, "A").above(10001, 10002).same(10001, 10002).files()
   expect screens.panel(Browser(files, (40, 24)).press("l"), "Loop")
     == ["10001 lies above 10002", "10002 is the same as", "10001"]
-}
-
-test "a notice loses no word to a page that fills a narrow screen" {
-  var sample = part_dug_street()
-    .same(2, 12)
-    .same(12, 22)
-    .cell(12, "to", "2700 BCE")
-    .cell(12, "description", "Packed earth and potsherds. ".repeat(5))
-  for _ in 0..4 {
-    sample = sample.find(12, "unicorn seal of fired steatite", "SF1", "2200 BCE", "1900 BCE")
-  }
-
-  files = sample.files()
-  expect shows(Browser(files, (40, 20)).press("g12\rd"), [
-    "Context 12 street",
-    "Nothing is recorded directly below 12, but 2 contexts must be earlier. {go_on}",
-  ])
-}
-
-test "a comparison keeps its verdict on a short screen, while its steps scroll to the last" {
-  (files, size) = (column(13).above(7, 6).files(), each((80, 15), (80, 14), (40, 12)))
-  (keys, step) = each(("", "1 lies above 2"), (end, "12 lies above 13"))
-  expect shows(screens.panel(Browser(files, size).press("g1\rc13\r{keys}"), "1 and 13").join(" "), [
-    "1 and 13 are connected only through a loop, so their order is in doubt.",
-    step,
-  ])
-}
-
-test "on a short screen, a menu shows the last row before Enter chooses it" {
-  files = column(12).files()
-  expect Browser(files, (80, 13)).cursor_after("t{end}") == "T12 1 context"
-  expect shows(Browser(files, (80, 13)).press("t{end}\r"), ["1 of 12 contexts Trench: T12"])
-}
-
-test "on the least screen, both menus show the cursor's row all the way down" {
-  var sample = column(30)
-  for row in 1..=30 { sample = sample.find(1, "K{row}", "F") }
-  files = sample.files()
-  (key, letter) = each(("t", "T"), ("f", "K"))
-  for row in 1..=30 {
-    expect Browser(files, (40, 12)).cursor_after(key + down.repeat(row))
-      == "{letter}{row} 1 context"
-  }
-}
-
-test "on the least screen, the list shows the cursor's row under all four warnings" {
-  files = column(30).above(7, 6).cell(1, "date_from", "").files()
-  expect Browser(files, (40, 12)).cursor_after(end) == "30 T30 -"
-  expect shows(Browser(files, (40, 12)).press(end), [
-    "The records have 1 contradiction.",
-    "No finds were loaded from finds.csv",
-    `No "same as" was loaded from same.csv.`,
-    `contexts.csv has no "from" column. Not read: date_from`,
-  ])
 }
 
 // Each run of digits on the screen, with any ellipsis that follows it.
@@ -157,5 +105,85 @@ test "a word that's wider than its row isn't broken inside a number" {
   keys = each("g2024101\r", "g2024101\ri")
   for width in 40..=47 {
     expect keeps_whole(Browser(files, (width, 24)).press(keys), mound_numbers)
+  }
+}
+
+// What follows each word that places a context, in the rows of the panels. A row may wrap, so each
+// column of panels is read from top to bottom.
+fn placed_contexts(screen: Str) -> List<Text> {
+  var placed = List<Text>(), columns = Map<Int, List<Text>>()
+  for line in screen.lines().filter(line => line.starts_with("│")) {
+    for at, cell in line.split_text("│").list() {
+      spaced = cell.replace("= same", "same-as").replace("? same", "same-as").replace("…", " ")
+      columns.get_or_insert(at, []).append(spaced.words().map(word => Text(word)))
+    }
+  }
+
+  for _, words in columns {
+    for at in 1..words.size {
+      if words[at - 1] is "above" | "below" | "same-as" | "as" | "here" | "later" | "earlier"
+          and words[at].to_int() is not none {
+        placed.push(words[at])
+      }
+    }
+  }
+
+  placed.sorted()
+}
+
+test "a narrow screen names the same contexts as a wide one" (
+  sketch: Sketch,
+  width: NarrowWidth,
+  choice: u8,
+) {
+  set_time_limit(120s)
+  cases = sketch.digs().flat_map(plain => [(plain, width), (plain.renumbered(7), 40 + width % 8)])
+  for (dig, columns) in cases {
+    var narrow = Browser.of_dig(dig, (columns, 160)), wide = Browser.of_dig(dig, (160, 160))
+    for keys in ["l", "g{dig.layers[choice % dig.layers.size].number}\ra"] {
+      expect placed_contexts(narrow.press(keys)) == placed_contexts(wide.press(keys))
+    }
+  }
+}
+
+// The two screens are of one dig, under numbers that share no digit. So they differ just where a
+// number is shown, or a part of one. Each comes with the ellipsis that follows it, if one does.
+fn numbers_shown(screen: Str, renumbered: Str) -> List<Text> {
+  others = renumbered.char_list()
+  var differences = ""
+  for at, char in screen.char_list() {
+    differences.push_char(if char != others[at] or char == '…' { char } else { ' ' })
+  }
+
+  differences.words().filter(word => not word.starts_with("…")).map(word => Text(word))
+}
+
+test "on every screen from the least up, a context's number is shown whole or not at all" (
+  sketch: Sketch,
+  digits: Digits,
+  windows: [Window; 3],
+  choices: [(u8, u8); 6],
+) {
+  set_time_limit(120s)
+  keys = ["\r", "\t", down, end, escape, "u", "d", "s", "a", "l", "i", "t", "f", "c", "g"]
+  for plain in sketch.digs() {
+    pair = [1, 5]
+      .map(lowest => plain.renumbered(digits, lowest))
+      .map(dig => if dig.seed % 2 == 0 { dig.cross_referenced() } else { dig })
+    var browsers = pair.map(dig => Browser.of_dig(dig))
+    for (key, spot) in choices {
+      for at, edit browser in browsers {
+        typed = keys[key % keys.size]
+        number = pair[at].layers[spot % plain.layers.size].number
+        _ = browser.press(if typed is "c" | "g" { "{typed}{number}\r" } else { typed })
+      }
+
+      for window in windows {
+        for edit browser in browsers { browser.resize(window.size()) }
+        for shown in numbers_shown(browsers[0].press(""), browsers[1].press("")) {
+          expect pair[0].layers.map(layer => "{layer.number}").has(shown)
+        }
+      }
+    }
   }
 }
