@@ -59,6 +59,28 @@ test "bad records are listed, and the browser doesn't start" {
   expect Log.lines[0] == "contexts.csv:3: context 1 is already on line 2"
 }
 
+test "the files' problems are listed in order, but only once contexts.csv has none" {
+  run_as_written()
+  is_repeated = each(false, true)
+  repeat = if is_repeated { "2,B\n" } else { "" }
+  Fs.files["dig/contexts.csv"] = concat(["context,trench\n1,A\n2,A\n{repeat}"])
+  Fs.files["dig/relations.csv"] = concat(["upper,lower\n1,9\n"])
+  Fs.files["dig/finds.csv"] = concat(["find,context,kind,from,to\nP1,2,pottery,2600,\n"])
+  Fs.files["dig/same.csv"] = concat(["context,same_as\n1,1\n"])
+  problems: List<Text> = if is_repeated {
+    ["contexts.csv:4: context 2 is already on line 3"]
+  } else {
+    [
+      "relations.csv:2: context 9 isn't in contexts.csv",
+      `finds.csv:2: "2600" isn't a year, such as 2600 BCE or 150 CE`,
+      "same.csv:2: context 1 can't be the same as itself",
+    ]
+  }
+
+  expect main() == 1
+  expect Log.lines == problems + ["layers: the records can't be loaded until that is mended"]
+}
+
 test "a file of finds that can't be read isn't taken for a missing one" {
   run_as_written()
   Fs.files["dig/finds.csv"] = [0xff]

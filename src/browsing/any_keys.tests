@@ -66,7 +66,7 @@ test "no keys break the browser, on any site or screen" (
   }
 }
 
-test "nor does anything else that the screen listens for, such as a click" (
+test "nothing that the screen listens for, such as a click, breaks the browser" (
   sketch: Sketch,
   size: (ScreenSize, ScreenSize),
   choices: [u8; 40],

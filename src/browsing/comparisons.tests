@@ -3,7 +3,7 @@ import ../digs { Sketch }
 import ../fixtures { example, example_loop, street }
 import ../model { Model }
 import ../screens
-import ./browser { Browser, shows }
+import ./browser { Browser, backspace, shows }
 
 test "two contexts are put in order only by a chain of relations" {
   expect shows(Browser(example()).press("g104\rc107\r"), [
@@ -17,6 +17,13 @@ test "two contexts are put in order only by a chain of relations" {
   expect shows(Browser(example()).press("g103\rc205\r"), [
     "No chain of relations connects 103 and 205",
   ])
+}
+
+test "a number that's refused stays in the dialog, to be corrected" {
+  var browser = Browser(example())
+  expect screens.panel(browser.press("g104\rc999\r"), "Compare with")
+    == ["999", "There's no context 999."]
+  expect shows(browser.press("{backspace.repeat(3)}0107\r"), ["104 must be later than 107."])
 }
 
 test "a comparison crosses between trenches, and only a lies-above gives an order" {

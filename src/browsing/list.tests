@@ -39,6 +39,14 @@ test "the list is filtered by trench, by kind of find, or by both" {
   expect Browser(example()).press("t{down}{escape}") == Browser(example()).press("")
 }
 
+test "the selected context stays selected if it passes a new filter, and otherwise the first is" {
+  var browser = Browser(example())
+  expect browser.cursor_after(down.repeat(16)).starts_with("203 B")
+  expect browser.press("t{down}{down}\r\r").starts_with("Context 203")
+  expect browser.press("bx\r").starts_with("Context 203")
+  expect browser.press("bt{down}\r\r").starts_with("Context 100")
+}
+
 test "a filter that nothing passes says so" {
   beads_in_a = "t{down}\rf{down}{down}\r\r"
   expect shows(Browser(example()).press(beads_in_a), [

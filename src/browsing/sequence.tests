@@ -1,7 +1,7 @@
 // Which rows a page's sequence lists, and which it leaves out.
 import ../fixtures { example, pit, pit_contexts }
 import ../screens
-import ./browser { Browser, down, end, go_on, sequence_in, shows }
+import ./browser { Browser, down, end, escape, go_on, sequence_in, shows }
 
 test "a page lists what's directly above and below, and a adds the rest" {
   direct = Browser(example()).press("g104\r")
@@ -12,6 +12,12 @@ test "a page lists what's directly above and below, and a adds the rest" {
   expect shows(Browser(example()).press("g104\ra{end}"), [
     "↑ above 103", "⇣ earlier 111", "⇣ earlier 112",
   ])
+}
+
+test "a stays on after the pages are left" {
+  var browser = Browser(example())
+  _ = browser.press("g104\ra{escape}")
+  expect shows(browser.press("g203\r"), ["Context 203", "⇡ later 201", "⇣ earlier 112", "a direct"])
 }
 
 test "a pit's page lists only the layer under its top, and d and u walk the one sequence" {

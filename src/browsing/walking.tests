@@ -5,7 +5,8 @@ import ../fixtures { example, part_dug_street }
 import ../model { Model }
 import ../screens
 import ./browser {
-  Browser, Height, NarrowWidth, backspace, down, escape, go_on, home, shows, step_rows, up,
+  Browser, Height, NarrowWidth, backspace, down, escape, go_on, home, sequence_in, shows, step_rows,
+  up,
 }
 
 test "g goes to a context by its number, and a wrong number can be corrected" {
@@ -35,6 +36,15 @@ test "where the way forks, the researcher chooses" {
   expect Browser(example()).press("g104\r{up}\r").starts_with("Context 103")
 }
 
+test "at a fork above, the cursor goes to the choice that's next to the page's own row" {
+  var browser = Browser(example())
+  screen = browser.press("g108\ru")
+  expect shows(screen, ["3 contexts lie directly above 108. Choose one and press Enter."])
+  expect sequence_in(screen, "15 later, 4 earlier")[..4]
+    == ["↑ above 205", "↑ above 106", "↑ above 107", "● here 108"]
+  expect browser.press("\r").starts_with("Context 107")
+}
+
 test "Enter takes the choice at a fork, even if another panel had the keys" {
   expect Browser(example()).press("g104\r{each("\t", "\t\t")}d\r").starts_with("Context 106")
 }
@@ -50,6 +60,23 @@ test "b retraces the walk, and Esc goes straight to the list" {
   expect Browser(example()).press("g104\ruub").starts_with("Context 103")
   expect Browser(example()).press("g104\ruubbb") == Browser(example()).press("")
   expect Browser(example()).press("g104\ruu{escape}") == Browser(example()).press("")
+}
+
+test "Backspace retraces the walk as b does" {
+  var browser = Browser(example())
+  expect browser.press("g104\ruu").starts_with("Context 102")
+  expect browser.press(backspace).starts_with("Context 103")
+  expect browser.press(backspace).starts_with("Context 104")
+  expect browser.press(backspace) == Browser(example()).press("")
+}
+
+test "opening a page's own row adds nothing to the walk, and l forgets the walk" {
+  var browser = Browser(example())
+  expect browser.press("g104\ru").starts_with("Context 103")
+  expect browser.press("\r").starts_with("Context 103")
+  expect browser.press("b").starts_with("Context 104")
+  expect browser.press("l").starts_with("Contradictions: 1")
+  expect browser.press("b") == Browser(example()).press("")
 }
 
 test "where a trench stops at a street, d says how much is earlier, until the next key" {
