@@ -30,8 +30,8 @@ pub type App {
   pub selected: Size = 0,  // in the list of contexts
   pub cursor: Size = 0,    // in the page's rows
   pub evidence_cursor: Size = 0,
-  pub tangle_cursor: Size = 0,
-  pub crossing_cursor: Size = 0,  // in the steps that a tangle's loop leaves out
+  pub contradiction_cursor: Size = 0,
+  pub crossing_cursor: Size = 0,  // in the steps beside a contradiction's loop
   pub dialog_cursor: Size = 0,
   pub typed: Text = "",
   pub notice: Text = "",
@@ -95,7 +95,7 @@ pub fn App.close_page(edit self) { (@page, @trail) = (none, []) }
 pub fn App.open_loops(edit self) {
   if @page?.own_loop is some(found) {
     @open_loop(found)
-  } else if @site.tangles.is_empty() {
+  } else if @site.contradictions.is_empty() {
     @notice = "The relations don't contradict each other."
   } else {
     @close_page()

@@ -47,8 +47,8 @@ fn list_screen(edit app: App) {
 }
 
 fn warnings(site: Site) {
-  if not site.tangles.is_empty() {
-    count = site.tangles.size.with_noun("contradiction", "contradictions")
+  if not site.contradictions.is_empty() {
+    count = site.contradictions.size.with_noun("contradiction", "contradictions")
     label("The records have {count}. Press l to see the context numbers.", style: warning)
   }
 

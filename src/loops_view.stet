@@ -3,20 +3,26 @@ part of view
 
 fn loops_screen(edit app: App) {
   site = copy app.site
-  label("Contradictions: {site.tangles.size}", style: warning)
+  label("Contradictions: {site.contradictions.size}", style: warning)
   wrapped(what_is_set_aside(site.value))
   ui.row(() => {
     ui.panel("Contexts caught", width: :percent(35), () => ui.with_size((columns, _) => {
-      app.tangle_cursor = ui.list("tangles", site.tangles.size, app.tangle_cursor, at => {
-        label(numbers_of(site.value, site.tangles[at].first_items(columns), ", "))
-      })
+      app.contradiction_cursor = ui.list(
+        "contradictions",
+        site.contradictions.size,
+        app.contradiction_cursor,
+        at => {
+          label(numbers_of(site.value, site.contradictions[at].first_items(columns), ", "))
+        },
+      )
     }))
 
-    tangle = site.tangles[app.tangle_cursor]
-    found = site.strata.loop_through(tangle[0]) else panic("a tangle's contexts are in loops")
+    contradiction = site.contradictions[app.contradiction_cursor]
+    found = site.strata.loop_through(contradiction[0])
+      else panic("a contradiction's contexts are in loops")
     others = site.strata.steps_beside(found)
-    if ui.has_changed("tangle", "{tangle[0]}") { app.crossing_cursor = 0 }
-    ui.component("loop {tangle[0]}", () => ui.column(width: :fill, () => {
+    if ui.has_changed("contradiction", "{contradiction[0]}") { app.crossing_cursor = 0 }
+    ui.component("loop {contradiction[0]}", () => ui.column(width: :fill, () => {
       ui.panel("Loop", () => {
         step_list(site.value, found)
         if not others.is_empty() { wrapped("Other loops cross this one.", style: muted) }
@@ -26,7 +32,10 @@ fn loops_screen(edit app: App) {
     }))
   })
 
-  if ui.is_pressed(:enter, help: "open") { app.open(site.tangles[app.tangle_cursor][0]) }
+  if ui.is_pressed(:enter, help: "open") {
+    app.open(site.contradictions[app.contradiction_cursor][0])
+  }
+
   if ui.is_pressed(:escape, help: "close") or ui.is_pressed(:char('b')) { app.close_loops() }
 }
 
@@ -47,7 +56,7 @@ fn crossing_panel(edit app: App, steps: [Step]) {
 
     if ui.is_pressed(:enter, help: "its loop") {
       step = steps[app.crossing_cursor]
-      found = site.strata.loop_along(step) else panic("each step of a tangle is in a loop")
+      found = site.strata.loop_along(step) else panic("each step of a contradiction is in a loop")
       app.open_loop(found, step)
     }
   })

@@ -109,14 +109,14 @@ pub fn Model.is_disputed_pair(self, a: Size, b: Size) -> Bool {
 }
 
 // The groups of layers that are each above the others, by their lowest numbers.
-pub fn Model.tangles(self) -> List<List<Size>> {
-  var tangles = List<List<Size>>()
+pub fn Model.contradictions(self) -> List<List<Size>> {
+  var contradictions = List<List<Size>>()
   for a in @spots() {
-    tangle = @spots().filter(b => @recorded.leads_up(a, b) and @recorded.leads_up(b, a))
-    if tangle.first() == a { tangles.push(tangle) }
+    contradiction = @spots().filter(b => @recorded.leads_up(a, b) and @recorded.leads_up(b, a))
+    if contradiction.first() == a { contradictions.push(contradiction) }
   }
 
-  tangles
+  contradictions
 }
 
 pub type Verdict = same | one_deposit | earlier | later | in_loop | doubtful | unconnected

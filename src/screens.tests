@@ -5,9 +5,9 @@ import ./model { Model, Witness, without_case }
 import ./spreadsheet { Workbook }
 
 // This is enough for the largest dig, so only the dialogs and the finds scroll, and only a long
-// loop or tangle is cut short.
+// loop or contradiction is cut short.
 pub const size = (160, 60)
-const tangle_width = 53
+const contradiction_width = 53
 
 fn squeezed(line: Str) -> Text { line.words().list().join(" ") }
 
@@ -91,7 +91,8 @@ pub fn expect_list(model: Model, screen: Str, trench: Str?, kind: Str?) {
   )
 
   announced = line_after(screen, "The records have ").map(rest => Text(rest.cut(' ').0))
-  expect announced == if model.tangles().is_empty() { none } else { "{model.tangles().size}" }
+  expect announced
+    == if model.contradictions().is_empty() { none } else { "{model.contradictions().size}" }
 
   rows = lines[1..].filter(line => line.get(0) is some('0'..='9'))
   expect rows.size == passing.size
@@ -367,16 +368,16 @@ pub fn expect_loop(model: Model, chain: [Size], spot: Size) {
 }
 
 // The screen of contradictions, with this one chosen.
-pub fn expect_tangles(model: Model, screen: Str, chosen: Size) {
-  tangles = model.tangles()
-  expect screen.lines()[0] == "Contradictions: {tangles.size}"
-  expect panel(screen, "Contexts caught") == tangles.map(tangle => {
-    whole = tangle.map(spot => number(model, spot)).join(", ")
-    if whole.size <= tangle_width { return whole }
-    "{whole[..tangle_width - 1].cut_last(' ').0} …"
+pub fn expect_contradictions(model: Model, screen: Str, chosen: Size) {
+  contradictions = model.contradictions()
+  expect screen.lines()[0] == "Contradictions: {contradictions.size}"
+  expect panel(screen, "Contexts caught") == contradictions.map(contradiction => {
+    whole = contradiction.map(spot => number(model, spot)).join(", ")
+    if whole.size <= contradiction_width { return whole }
+    "{whole[..contradiction_width - 1].cut_last(' ').0} …"
   })
 
   rows = panel(screen, "Loop").filter(row => not row.starts_with("Other loops"))
   expect rows.any(row => row.contains("lies above"))
-  expect_loop(model, chain_in(model, rows), tangles[chosen][0])
+  expect_loop(model, chain_in(model, rows), contradictions[chosen][0])
 }

@@ -10,7 +10,7 @@ import ./years { Year }
 pub type Site {
   pub readonly records: Records,
   pub readonly strata: Strata,
-  pub readonly tangles: List<List<Size>>,
+  pub readonly contradictions: List<List<Size>>,
   dates: Dates,
   dates_if_trusting: Dates,
 }
@@ -19,7 +19,12 @@ pub type Site {
     @strata.same.all.has(link) == (@records.same.has(link) or @records.same.has(link.reversed()))
   }
   claim @strata.count() == @records.contexts.size
-  claim strata.are_tangles(@tangles, @strata.count(), @strata.recorded.all, @strata.relations)
+  claim strata.are_contradictions(
+    @contradictions,
+    @strata.count(),
+    @strata.recorded.all,
+    @strata.relations,
+  )
   claim identical(@dates.records, @records) and @dates.search.links == @strata.trusted.all
   claim @dates.search.visits.size == @records.contexts.size and @dates.heights == @strata.levels
   claim identical(@dates_if_trusting.records, @records)
@@ -33,7 +38,7 @@ pub fn Site.new(take records: Records) -> Site {
   Site {
     dates: Dates(strata.trusted, records, strata.levels),
     dates_if_trusting: Dates(strata.recorded, records, strata.levels),
-    tangles: strata.tangles(),
+    contradictions: strata.contradictions(),
     strata,
     records,
   }

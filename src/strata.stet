@@ -294,24 +294,25 @@ fn Strata.reached_on_level(self, search: Search) -> Set<Size> {
   }))
 }
 
-// Every context that's in a loop is in a tangle, and no other is. Two of them are in the same
-// tangle exactly when each leads to the other, so separate contradictions aren't counted as one.
-pub spec fn are_tangles(
-  tangles: [List<Size>],
+// Every context that's in a loop is in a contradiction, and no other is. Two of them are in the
+// same one exactly when each leads to the other, so separate contradictions aren't counted as one.
+pub spec fn are_contradictions(
+  contradictions: [List<Size>],
   count: Size,
   links: [Link],
   relations: [Link],
 ) -> Bool {
   every context in 0..count {
-    leads_by(links, relations, context, context) == any tangle in tangles { tangle.has(context) }
+    leads_by(links, relations, context, context)
+      == any contradiction in contradictions { contradiction.has(context) }
   }
-    and every tangle in tangles {
-      tangle.size > 0 and every context in tangle { context < count }
+    and every contradiction in contradictions {
+      contradiction.size > 0 and every context in contradiction { context < count }
     }
-    and every i in 0..tangles.size {
-      every j in 0..tangles.size {
-        every a in tangles[i] {
-          every b in tangles[j] {
+    and every i in 0..contradictions.size {
+      every j in 0..contradictions.size {
+        every a in contradictions[i] {
+          every b in contradictions[j] {
             (i == j) == (leads_to(links, a, b) and leads_to(links, b, a))
           }
         }
@@ -319,10 +320,10 @@ pub spec fn are_tangles(
     }
 }
 
-// What's recorded as lying above itself, in groups whose members are all in loops with each other.
-// Both the groups and their members are in order of position.
-pub fn Strata.tangles(self) -> List<List<Size>> {
-  claim are_tangles(result, @count(), @recorded.all, @relations)
+// The looped groups, each of which is one *contradiction*. Both they and their contexts are in
+// order of position.
+pub fn Strata.contradictions(self) -> List<List<Size>> {
+  claim are_contradictions(result, @count(), @recorded.all, @relations)
 
   prove every a in 0..@count() {
     every b in 0..@count() {
@@ -449,8 +450,8 @@ pub fn Strata.loop_along(self, step: Step) -> List<Size>? {
   }
 }
 
-// The steps that are in the same tangle as this loop, but aren't in the loop. Where one of its
-// links is recorded both ways, the loop is taken to have the relation.
+// The steps that are in the same contradiction as this loop, but aren't in the loop. Where one of
+// its links is recorded both ways, the loop is taken to have the relation.
 pub fn Strata.steps_beside(self, found: [Size]) -> List<Step> {
   require found.size > 0 and found[0] < @count()
   claim every step in result {
@@ -462,13 +463,13 @@ pub fn Strata.steps_beside(self, found: [Size]) -> List<Step> {
 
   // The harm: showing one loop never hides a step that's only in another.
   claim every link in @relations {
-    result.has(:above(link)) == (@is_tangled_with(found[0], link) and not takes(found, link))
+    result.has(:above(link)) == (@shares_contradiction(found[0], link) and not takes(found, link))
   }
 
   claim every link in @same.all {
     if link.from <= link.to {
       result.has(:same(link))
-        == (@is_tangled_with(found[0], link)
+        == (@shares_contradiction(found[0], link)
           and not @takes_same(found, link)
           and not @takes_same(found, link.reversed()))
     }
@@ -477,7 +478,7 @@ pub fn Strata.steps_beside(self, found: [Size]) -> List<Step> {
   group = @groups[found[0]]
   links = links_in(found)
   prove every link in @recorded.all {
-    @is_tangled_with(found[0], link) == lies_on(@groups, link, group)
+    @shares_contradiction(found[0], link) == lies_on(@groups, link, group)
   } by {
     ranking.leads_no_lower(@groups, @recorded.all, found[0], link.from)
     ranking.leads_no_lower(@groups, @recorded.all, link.to, found[0])
@@ -505,7 +506,7 @@ fn links_in(chain: [Size]) -> Set<Link> {
   links
 }
 
-pub spec fn Strata.is_tangled_with(self, context: Size, link: Link) -> Bool {
+pub spec fn Strata.shares_contradiction(self, context: Size, link: Link) -> Bool {
   leads_to(@recorded.all, context, link.from) and leads_to(@recorded.all, link.to, context)
 }
 

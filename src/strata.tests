@@ -23,7 +23,7 @@ test "two layers under one floor are both earlier than it, and aren't in order t
 
 test "a loop is found, and the relations outside it are still trusted" {
   strata = upward([(0, 1), (1, 2), (2, 3), (3, 1), (3, 4), (5, 5)])
-  expect strata.tangles() == [[1, 2, 3], [5]]
+  expect strata.contradictions() == [[1, 2, 3], [5]]
   expect strata.loop_through(2) == [2, 3, 1, 2] and strata.loop_through(5) == [5, 5]
   expect strata.loop_through(0) is none
   expect strata.trusted.all == [Link { from: 0, to: 1 }, Link { from: 3, to: 4 }]
@@ -35,14 +35,14 @@ test "the shortest loop is the one that's shown" {
 
 test "a ring of same-as steps is one deposit, and no loop" {
   strata = upward([(0, 1), (3, 4)], [(1, 2), (2, 3), (1, 3)])
-  expect strata.tangles().is_empty() and strata.loop_through(1) is none
+  expect strata.contradictions().is_empty() and strata.loop_through(1) is none
   expect strata.compare(1, 2) == :one_deposit([2, 1])
   expect strata.compare(0, 4) == :earlier([0, 1, 3, 4])
 }
 
 test "a wrong same-as is set aside, and the relations in its loop aren't" {
   strata = upward([(0, 1), (1, 2)], [(0, 2)])
-  expect strata.tangles() == [[0, 1, 2]] and strata.trusted.all == strata.relations
+  expect strata.contradictions() == [[0, 1, 2]] and strata.trusted.all == strata.relations
   expect strata.compare(2, 0) == :later([0, 1, 2])
 }
 
@@ -96,10 +96,10 @@ test "the latest and earliest of any contexts agree with the model" (
   }
 }
 
-test "the tangles and the shortest loops agree with the model" (sketch: Sketch) {
+test "the contradictions and the shortest loops agree with the model" (sketch: Sketch) {
   for dig in sketch.digs() {
     (strata, expected) = (strata_of(dig), Model(dig))
-    expect strata.tangles() == expected.tangles()
+    expect strata.contradictions() == expected.contradictions()
     for spot in expected.spots() {
       found = strata.loop_through(spot)
       expect found.map(chain => chain.size - 1) == expected.recorded.steps[spot][spot]

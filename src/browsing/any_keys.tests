@@ -17,7 +17,7 @@ test "whatever is typed, the screen agrees with the model" (sketch: Sketch, choi
       if state.page?.context is some(here) {
         screens.expect_page(expected, screen, here, state.shows_all)
       } else if state.shows_loops {
-        screens.expect_tangles(expected, screen, state.tangle_cursor)
+        screens.expect_contradictions(expected, screen, state.contradiction_cursor)
       } else {
         screens.expect_list(
           expected,

@@ -127,12 +127,12 @@ test "every contradiction is shown as a loop, and so is a context's own" (sketch
     expected = Model(dig)
     var browser = Browser.of_dig(dig)
     screen = browser.press("l")
-    expect screen.contains("don't contradict each other") == expected.tangles().is_empty()
-    for at, tangle in expected.tangles() {
-      screens.expect_tangles(expected, browser.press(""), at)
-      screens.expect_page(expected, browser.press("\r"), tangle[0], false)
+    expect screen.contains("don't contradict each other") == expected.contradictions().is_empty()
+    for at, contradiction in expected.contradictions() {
+      screens.expect_contradictions(expected, browser.press(""), at)
+      screens.expect_page(expected, browser.press("\r"), contradiction[0], false)
 
-      last = tangle[tangle.size - 1]
+      last = contradiction[contradiction.size - 1]
       number = screens.number(expected, last)
       _ = browser.press("g{number}\rl")
       screens.expect_loop(expected, browser.read_chain(expected, "Loop through {number}"), last)
@@ -157,7 +157,7 @@ test "a loop that's too long for its line is cut short there, and can be read in
 
   expected = Model(ring)
   var browser = Browser.of_dig(ring)
-  screens.expect_tangles(expected, browser.press("l"), 0)
+  screens.expect_contradictions(expected, browser.press("l"), 0)
   screens.expect_page(expected, browser.press("\r"), 0, false)
   _ = browser.press("l")
   screens.expect_loop(expected, browser.read_chain(expected, "Loop through 100"), 0)
@@ -205,7 +205,7 @@ test "every step of a contradiction is listed once, and can be seen in a loop" (
   for dig in sketch.digs() {
     expected = Model(dig)
     var browser = Browser.of_dig(dig, (160, 160)), listed = List<Listed>()
-    for at, _ in expected.tangles() {
+    for at, _ in expected.contradictions() {
       screen = browser.press("l{home}{down.repeat(at)}")
       others = screens.steps_in(expected, step_rows(screen, "In other loops"))
       in_loop = screens.steps_in(expected, step_rows(screen, "Loop"))
