@@ -15,12 +15,12 @@ pub data Evidence { source: Source, year: Year, chain: List<Size> }
 // reaches it.
 pub type Dates {
   pub readonly records: ProofOnly<Records>,
-  pub readonly heights: ProofOnly<List<Size>>,
+  pub readonly levels: ProofOnly<List<Size>>,
   clues: List<Clue>,
   pub readonly search: Search,
 }
   claim @search.starts == @clues.map(clue => clue.context)
-  claim every clue in @clues { is_true_to(@records, clue) and clue.context < @heights.size }
+  claim every clue in @clues { is_true_to(@records, clue) and clue.context < @levels.size }
   claim has_every_date(@clues, @records)
   claim every i in 0..@clues.size {
     every j in i..@clues.size { @clues[i].year >= @clues[j].year }
@@ -28,7 +28,7 @@ pub type Dates {
   claim every i in 0..@clues.size {
     every j in i..@clues.size {
       if @clues[i].year == @clues[j].year {
-        @heights[@clues[i].context] >= @heights[@clues[j].context]
+        @levels[@clues[i].context] >= @levels[@clues[j].context]
       }
     }
   }
@@ -58,20 +58,20 @@ spec fn has_every_date(clues: [Clue], records: Records) -> Bool {
   }
 }
 
-// Of sources with the same date, the one whose context has the greater height is cited, and then a
+// Of sources with the same date, the one whose context is on the higher level is cited, and then a
 // find before a range.
-pub fn Dates.new(links: Links, records: Records, heights: [Size]) -> Dates {
-  require heights.size == links.next.size and records.contexts.size == links.next.size
+pub fn Dates.new(links: Links, records: Records, levels: [Size]) -> Dates {
+  require levels.size == links.next.size and records.contexts.size == links.next.size
   require records.finds.all(find => find.context < links.next.size)
-  claim identical(result.records, records) and result.heights == heights
+  claim identical(result.records, records) and result.levels == levels
   claim result.search.links == links.all and result.search.visits.size == links.next.size
 
   var clues = clues_in(records)
-  clues.sort_by(clue => -heights[clue.context])
+  clues.sort_by(clue => -levels[clue.context])
   clues.sort_by(clue => -clue.year)
   Dates {
     records: proof_only(records),
-    heights: proof_only(heights),
+    levels: proof_only(levels),
     search: links.search(clues.map(clue => clue.context)),
     clues,
   }
@@ -125,7 +125,7 @@ pub fn Dates.evidence(self, context: Size) -> Evidence? {
           and @records.has(source)
           and @records.range_of(source).from == evidence.year
           and connects(@search.links, way, @records.context_of(source), context) {
-        @heights[@records.context_of(source)] <= @heights[@records.context_of(evidence.source)]
+        @levels[@records.context_of(source)] <= @levels[@records.context_of(evidence.source)]
       }
     }
   } by {

@@ -205,7 +205,7 @@ fn later_rows(site: Site, context: Size) -> List<Row> {
   prove every other in 0..site.records.contexts.size {
     is_before(site, context, other)
       == (leads_to(site.strata.trusted.all, context, other)
-        and site.strata.height(other) != site.strata.height(context))
+        and site.strata.levels[other] != site.strata.levels[context])
   } by {
     strata.before_is_lower(site.strata, context, other)
   }
@@ -228,7 +228,7 @@ fn earlier_rows(site: Site, context: Size) -> List<Row> {
   prove every other in 0..site.records.contexts.size {
     is_before(site, other, context)
       == (leads_to(site.strata.trusted.all, other, context)
-        and site.strata.height(other) != site.strata.height(context))
+        and site.strata.levels[other] != site.strata.levels[context])
   } by {
     strata.before_is_lower(site.strata, other, context)
   }
@@ -281,7 +281,7 @@ fn nearest_below(site: Site, earlier: [Row]) -> List<Row> {
   direct.filter(row => nearest.has(row.context))
 }
 
-// Leaves out the context's own deposit, which is at its own height. Sorts by height, so that no
+// Leaves out the context's own deposit, which is on its own level. Sorts by level, so that no
 // context is listed above one that must be later than it.
 fn rows_of(
   site: Site,
@@ -293,11 +293,11 @@ fn rows_of(
   claim every row in result {
     (row.standing == direct or row.standing == indirect)
       and search.went_to(row.context)
-      and site.strata.height(row.context) != site.strata.height(context)
+      and site.strata.levels[row.context] != site.strata.levels[context]
   }
 
   claim every other in 0..search.visits.size {
-    if search.went_to(other) and site.strata.height(other) != site.strata.height(context) {
+    if search.went_to(other) and site.strata.levels[other] != site.strata.levels[context] {
       any row in result { row.context == other }
     }
   }
@@ -306,11 +306,11 @@ fn rows_of(
   for other, visit in search.visits {
     if visit?.steps is some(steps)
         and steps > 0
-        and site.strata.height(other) != site.strata.height(context) {
+        and site.strata.levels[other] != site.strata.levels[context] {
       rows.push(Row { context: other, standing: if steps == 1 { direct } else { indirect } })
     }
   }
 
-  rows.sort_by_int(row => -site.strata.height(row.context))
+  rows.sort_by_int(row => -site.strata.levels[row.context])
   rows
 }

@@ -26,7 +26,7 @@ pub type Site {
     @strata.relations,
   )
   claim identical(@dates.records, @records) and @dates.search.links == @strata.trusted.all
-  claim @dates.search.visits.size == @records.contexts.size and @dates.heights == @strata.levels
+  claim @dates.search.visits.size == @records.contexts.size and @dates.levels == @strata.levels
   claim identical(@dates_if_trusting.records, @records)
   claim @dates_if_trusting.search.links == @strata.recorded.all
   claim @dates_if_trusting.search.visits.size == @records.contexts.size

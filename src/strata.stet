@@ -6,7 +6,7 @@ part strata_proofs
 import ./chains {
   Link, Links, Route, Search, connects, is_chain, is_reverse, leads_by, leads_to, takes, takes_any,
 }
-import ./ranking { are_joined, find_levels, levels_along, lies_on, never_falls, rises }
+import ./ranking { are_joined, find_ranks, ranks_along, lies_in, never_falls, rises }
 
 // A link alone doesn't say which it is, since two contexts can be recorded both ways.
 pub type Step = above(Link) | same(Link)
@@ -14,9 +14,10 @@ pub type Step = above(Link) | same(Link)
 // Contexts that each lead to the other share a *group*, which is looped if a relation lies within
 // it. A "same as" is *disputed* in a looped group, and *trusted* otherwise.
 //
-// `levels` does the same without the disputed "same as" steps. It never falls along a relation, so
-// it can't rise along one that's in a loop of relations alone, and just those are disputed. Levels
-// also rank contexts that no chain connects, so a difference in level says nothing about age.
+// Contexts share a *level* in the same way, but without the disputed "same as" steps. It never
+// falls along a relation, so it can't rise along one that's in a loop of relations alone, and just
+// those are disputed. A context's level is above that of all that must be earlier, and is that of
+// the rest of its deposit. Between two that no trusted chain joins, it says nothing about age.
 pub type Strata {
   pub readonly relations: List<Link>,
   pub readonly same: Links,
@@ -37,7 +38,7 @@ pub type Strata {
   claim never_falls(@groups, @recorded.all) and are_joined(@groups, @recorded.all)
   claim never_falls(@levels, @relations) and never_falls(@levels, @trusted.all)
   claim every context in 0..@looped.size {
-    @looped[context] == any link in @relations { lies_on(@groups, link, @groups[context]) }
+    @looped[context] == any link in @relations { lies_in(@groups, link, @groups[context]) }
   }
   claim every link in @relations {
     rises(@levels, link) != leads_to(@relations, link.to, link.from)
@@ -59,11 +60,11 @@ pub fn Strata.new(count: Size, take relations: List<Link>, pairs: [Link]) -> Str
 
   same = both_ways(pairs)
   recorded = relations + same
-  groups = find_levels(count, recorded)
+  groups = find_ranks(count, recorded)
   looped = find_looped(groups, relations)
 
   trusted_same = same.filter(link => not looped[link.from])
-  levels = if trusted_same == same { groups } else { find_levels(count, relations + trusted_same) }
+  levels = if trusted_same == same { groups } else { find_ranks(count, relations + trusted_same) }
   prove every link in relations {
     rises(levels, link) != leads_to(relations, link.to, link.from)
   } by {
@@ -98,13 +99,13 @@ fn both_ways(pairs: [Link]) -> List<Link> {
 fn find_looped(groups: [Size], relations: [Link]) -> List<Bool> {
   claim result.size == groups.size
   claim every context in 0..groups.size {
-    result[context] == any link in relations { lies_on(groups, link, groups[context]) }
+    result[context] == any link in relations { lies_in(groups, link, groups[context]) }
   }
 
   var by_group = List.filled(groups.size, false)
   for at, link in relations {
     invariant every group in 0..by_group.size {
-      by_group[group] == any done in relations[..at] { lies_on(groups, done, group) }
+      by_group[group] == any done in relations[..at] { lies_in(groups, done, group) }
     }
 
     if groups[link.from] == groups[link.to] { by_group[groups[link.from]] = true }
@@ -130,10 +131,6 @@ pub spec fn Strata.are_one_deposit(self, a: Size, b: Size) -> Bool {
 
 // Every step but the disputed "same as" ones.
 pub spec fn Strata.firm(self) -> [Link] { @relations + @trusted.all }
-
-// A context is higher than all that must be earlier than it, and level with the rest of its
-// deposit. Between two that no trusted chain joins, this is for sorting only.
-pub fn Strata.height(self, context: Size) -> Size { @levels[context] }
 
 // The disputed relations in which this context is the upper or the lower one.
 pub fn Strata.disputed_at(self, context: Size) -> List<Link> {
@@ -342,28 +339,28 @@ pub fn Strata.contradictions(self) -> List<List<Size>> {
     within_group(self, context, context)
   }
 
-  by_level(looped, @groups)
+  split_by_group(looped, @groups)
 }
 
-fn by_level(contexts: [Size], levels: [Size]) -> List<List<Size>> {
-  proved require every context in contexts { context < levels.size }
+fn split_by_group(contexts: [Size], groups: [Size]) -> List<List<Size>> {
+  proved require every context in contexts { context < groups.size }
   claim every context in contexts {
-    any group in result { group.has(context) }
+    any members in result { members.has(context) }
   }
 
-  claim every group in result {
-    group.size > 0 and every context in group { contexts.has(context) }
+  claim every members in result {
+    members.size > 0 and every context in members { contexts.has(context) }
   }
 
   claim every i, first in result {
     every j, second in result {
       every a in first {
-        every b in second { (i == j) == (levels[a] == levels[b]) }
+        every b in second { (i == j) == (groups[a] == groups[b]) }
       }
     }
   }
 
-  contexts.group_by(context => levels[context]).values()
+  contexts.group_by(context => groups[context]).values()
 }
 
 // Whether the chain is a loop: it returns to its start, by recorded steps, and has a relation.
@@ -478,7 +475,7 @@ pub fn Strata.steps_beside(self, found: [Size]) -> List<Step> {
   group = @groups[found[0]]
   links = links_in(found)
   prove every link in @recorded.all {
-    @shares_contradiction(found[0], link) == lies_on(@groups, link, group)
+    @shares_contradiction(found[0], link) == lies_in(@groups, link, group)
   } by {
     ranking.leads_no_lower(@groups, @recorded.all, found[0], link.from)
     ranking.leads_no_lower(@groups, @recorded.all, link.to, found[0])

@@ -14,7 +14,7 @@ proof fn relations_stand_alone(
   require never_falls(levels, relations + trusted_same)
     and are_joined(levels, relations + trusted_same)
   require every step in trusted_same {
-    every relation in relations { not lies_on(groups, relation, groups[step.from]) }
+    every relation in relations { not lies_in(groups, relation, groups[step.from]) }
   }
 
   claim rises(levels, link) != leads_to(relations, link.to, link.from)
@@ -22,7 +22,7 @@ proof fn relations_stand_alone(
   ranking.leads_no_lower(levels, relations, link.to, link.from)
   if levels[link.from] == levels[link.to] {
     ranking.leads_no_lower(groups, relations + trusted_same, link.to, link.from)
-    ranking.leads_on_level(groups, relations + trusted_same, relations, link.to, link.from)
+    ranking.leads_within_rank(groups, relations + trusted_same, relations, link.to, link.from)
   }
 }
 
@@ -32,12 +32,12 @@ proof fn within_group(strata: Strata, a: Size, b: Size) {
   claim strata.looped[a] == strata.looped[b]
   claim strata.puts_below(a, b) == strata.looped[a] and strata.puts_below(a, a) == strata.looped[a]
 
-  ranking.leads_by_on_level(strata.groups, strata.recorded.all, strata.relations, a, b)
+  ranking.leads_by_within_rank(strata.groups, strata.recorded.all, strata.relations, a, b)
 }
 
 proof fn same_stays_in_group(strata: Strata, link: Link) {
   require strata.same.all.has(link)
-  claim lies_on(strata.groups, link, strata.groups[link.from])
+  claim lies_in(strata.groups, link, strata.groups[link.from])
     and strata.same.all.has(link.reversed())
   claim strata.looped[link.from] == strata.looped[link.to]
   claim strata.puts_below(link.from, link.from) == strata.looped[link.from]
@@ -67,7 +67,7 @@ proof fn rises_or_crosses(strata: Strata, chain: [Size]) {
   }
 
   trusted_steps(strata)
-  ranking.stays_level(strata.levels, strata.trusted.all, chain)
+  ranking.keeps_rank(strata.levels, strata.trusted.all, chain)
   if chain.size > 1 and not takes_any(chain, strata.relations) {
     prove is_chain(strata.same.all, chain)
     within_group(strata, chain[0], chain[0])
@@ -95,13 +95,13 @@ pub proof fn same_joins(strata: Strata, a: Size, b: Size) {
   within_group(strata, b, a)
   if not strata.looped[a] {
     prove every link in strata.same.all {
-      if lies_on(strata.groups, link, strata.groups[a]) { strata.trusted.all.has(link) }
+      if lies_in(strata.groups, link, strata.groups[a]) { strata.trusted.all.has(link) }
     } by {
       within_group(strata, a, link.from)
     }
 
-    ranking.leads_on_level(strata.groups, strata.same.all, strata.trusted.all, a, b)
-    ranking.leads_on_level(strata.groups, strata.same.all, strata.trusted.all, b, a)
+    ranking.leads_within_rank(strata.groups, strata.same.all, strata.trusted.all, a, b)
+    ranking.leads_within_rank(strata.groups, strata.same.all, strata.trusted.all, b, a)
     ranking.leads_no_lower(strata.levels, strata.trusted.all, a, b)
     ranking.leads_no_lower(strata.levels, strata.trusted.all, b, a)
   }
