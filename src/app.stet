@@ -31,7 +31,7 @@ pub type App {
   pub cursor: Size = 0,    // in the page's rows
   pub evidence_cursor: Size = 0,
   pub contradiction_cursor: Size = 0,
-  pub crossing_cursor: Size = 0,  // in the steps beside a contradiction's loop
+  pub beside_cursor: Size = 0,  // in the steps beside a contradiction's loop
   pub dialog_cursor: Size = 0,
   pub typed: Text = "",
   pub notice: Text = "",

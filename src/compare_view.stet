@@ -16,7 +16,7 @@ fn comparison_dialog(edit app: App, first: Size, second: Size, order: Order) {
   site = copy app.site
   (a, b) = (site.records.contexts[first].number, site.records.contexts[second].number)
   (verdict, chain): (Text, [Size]) = match order {
-    :same => ("That's the same context.", [])
+    :itself => ("That's the same context.", [])
     :one_deposit(steps) => ("{a} and {b} are the same deposit.", steps)
     :earlier(steps) => ("{a} must be earlier than {b}.", steps)
     :later(steps) => ("{a} must be later than {b}.", steps)

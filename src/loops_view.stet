@@ -20,15 +20,15 @@ fn loops_screen(edit app: App) {
     contradiction = site.contradictions[app.contradiction_cursor]
     found = site.strata.loop_through(contradiction[0])
       else panic("a contradiction's contexts are in loops")
-    others = site.strata.steps_beside(found)
-    if ui.has_changed("contradiction", "{contradiction[0]}") { app.crossing_cursor = 0 }
+    beside = site.strata.steps_beside(found)
+    if ui.has_changed("contradiction", "{contradiction[0]}") { app.beside_cursor = 0 }
     ui.component("loop {contradiction[0]}", () => ui.column(width: :fill, () => {
       ui.panel("Loop", () => {
         step_list(site.value, found)
-        if not others.is_empty() { wrapped("Other loops cross this one.", style: muted) }
+        if not beside.is_empty() { wrapped("Other loops cross this one.", style: muted) }
       })
 
-      if not others.is_empty() { crossing_panel(edit app, others) }
+      if not beside.is_empty() { steps_beside_panel(edit app, beside) }
     }))
   })
 
@@ -47,15 +47,14 @@ fn what_is_set_aside(site: Site) -> Str {
   }
 }
 
-fn crossing_panel(edit app: App, steps: [Step]) {
+fn steps_beside_panel(edit app: App, steps: [Step]) {
   site = copy app.site
   ui.panel("In other loops", () => {
-    app.crossing_cursor = ui.list("crossing", steps.size, app.crossing_cursor, at => {
-      step_row(site.value, steps[at])
-    })
+    app.beside_cursor =
+      ui.list("beside", steps.size, app.beside_cursor, at => { step_row(site.value, steps[at]) })
 
     if ui.is_pressed(:enter, help: "its loop") {
-      step = steps[app.crossing_cursor]
+      step = steps[app.beside_cursor]
       found = site.strata.loop_along(step) else panic("each step of a contradiction is in a loop")
       app.open_loop(found, step)
     }

@@ -119,10 +119,10 @@ pub fn Model.contradictions(self) -> List<List<Size>> {
   contradictions
 }
 
-pub type Verdict = same | one_deposit | earlier | later | in_loop | doubtful | unconnected
+pub type Verdict = itself | one_deposit | earlier | later | in_loop | doubtful | unconnected
 
 pub fn Model.verdict(self, a: Size, b: Size) -> Verdict {
-  if a == b { return :same }
+  if a == b { return :itself }
   if @deposits.leads(a, b) { return :one_deposit }
   if @trusted.leads_up(a, b) { return :earlier }
   if @trusted.leads_up(b, a) { return :later }
@@ -133,7 +133,7 @@ pub fn Model.verdict(self, a: Size, b: Size) -> Verdict {
 // Whether this chain bears out the verdict on two layers.
 pub fn Model.supports_verdict(self, chain: [Size], a: Size, b: Size) -> Bool {
   match @verdict(a, b) {
-    :same | :unconnected => chain.is_empty()
+    :itself | :unconnected => chain.is_empty()
     :one_deposit => @deposits.is_chain(chain, b, a)
     :earlier => @trusted.is_chain_up(chain, a, b)
     :later => @trusted.is_chain_up(chain, b, a)

@@ -490,8 +490,9 @@ pub fn Strata.steps_beside(self, found: [Size]) -> List<Step> {
   pairs = @same.all.filter(link => link.from <= link.to and @groups[link.from] == group)
   if pairs.is_empty() { return beside }
 
-  crossings = links.difference(Set.of(relations))
-  left_out = pairs.filter(link => not crossings.has(link) and not crossings.has(link.reversed()))
+  pairs_taken = links.difference(Set.of(relations))
+  left_out =
+    pairs.filter(link => not pairs_taken.has(link) and not pairs_taken.has(link.reversed()))
   beside + left_out.map(link => Step.same(link))
 }
 
@@ -513,7 +514,7 @@ pub spec fn Strata.takes_same(self, chain: [Size], link: Link) -> Bool {
 
 // How one context stands to another, with the chain that says so.
 pub type Order =
-  | same
+  | itself
   | one_deposit(List<Size>)  // from the second to the first
   | earlier(List<Size>)
   | later(List<Size>)
@@ -523,7 +524,7 @@ pub type Order =
 
 pub fn Strata.compare(self, a: Size, b: Size) -> Order {
   require a < @count() and b < @count()
-  claim (result is :same) == (a == b)
+  claim (result is :itself) == (a == b)
   claim (result is :one_deposit(_)) == (a != b and @are_one_deposit(a, b))
   claim (result is :earlier(_)) == @is_before(a, b)
   claim (result is :later(_)) == @is_before(b, a)
@@ -554,7 +555,7 @@ pub fn Strata.compare(self, a: Size, b: Size) -> Order {
 
   proof how_two_stand(self, a, b)
   proof how_two_stand(self, b, a)
-  if a == b { return :same }
+  if a == b { return :itself }
   across = @same.chain(b, a)
   if across is some(chain) and not @looped[a] { return :one_deposit(chain) }
   if @trusted_chain(a, b) is some(chain) { return :earlier(chain) }
@@ -578,7 +579,7 @@ fn Strata.trusted_chain(self, lower: Size, upper: Size) -> List<Size>? {
   }
 
   found = try @trusted.chain(lower, upper)
-  proof rises_or_crosses(self, found)
+  proof rises_or_stays_in_deposit(self, found)
   found
 }
 

@@ -114,7 +114,7 @@ test "a comparison agrees with the model" (sketch: Sketch, choice: u8) {
     a = Int(choice) % dig.layers.size
     for b in expected.spots() {
       (verdict, chain): (Verdict, List<Size>) = match strata.compare(a, b) {
-        :same => (:same, [])
+        :itself => (:itself, [])
         :one_deposit(steps) => (:one_deposit, steps)
         :earlier(steps) => (:earlier, steps)
         :later(steps) => (:later, steps)

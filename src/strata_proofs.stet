@@ -57,7 +57,7 @@ proof fn trusted_steps(strata: Strata) {
 }
 
 // So a trusted chain rises if it has a relation, and otherwise stays in one deposit.
-proof fn rises_or_crosses(strata: Strata, chain: [Size]) {
+proof fn rises_or_stays_in_deposit(strata: Strata, chain: [Size]) {
   require is_chain(strata.trusted.all, chain) and chain[0] < strata.count()
   claim is_chain(strata.recorded.all, chain) and chain[chain.size - 1] < strata.count()
   claim takes_any(chain, strata.relations)
@@ -120,7 +120,7 @@ pub proof fn before_is_lower(strata: Strata, a: Size, b: Size) {
       takes_any(route.chain, strata.relations) == (strata.levels[a] < strata.levels[b])
     }
   } by {
-    rises_or_crosses(strata, route.chain)
+    rises_or_stays_in_deposit(strata, route.chain)
   }
 }
 
@@ -157,7 +157,7 @@ pub proof fn trusted_is_uncontradicted(strata: Strata, up: [Size], from: Size, t
   require from < strata.count() and connects(strata.trusted.all, up, from, to) and from != to
   claim not leads_by(strata.firm(), strata.relations, to, from)
 
-  rises_or_crosses(strata, up)
+  rises_or_stays_in_deposit(strata, up)
   if takes_any(up, strata.relations) {
     // The level rises on the way up, so it would have to fall on the way back.
     prove never_falls(strata.levels, strata.firm())

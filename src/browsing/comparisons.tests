@@ -26,7 +26,7 @@ test "a number that's refused stays in the dialog, to be corrected" {
   expect shows(browser.press("{backspace.repeat(3)}0107\r"), ["104 must be later than 107."])
 }
 
-test "a comparison crosses between trenches, and only a lies-above gives an order" {
+test "a comparison goes from one trench to another, and only a lies-above gives an order" {
   files = each(street().same(2, 12), street().same(12, 2)).files()
   expect screens.panel(Browser(files).press("g11\rc3\r"), "11 and 3")[..4] == [
     "11 must be later than 3.",
@@ -50,7 +50,7 @@ test "a comparison says when a loop is in the way" {
 fn Browser.expect_comparison(edit self, expected: Model, here: Size, other: Size) {
   (a, b) = (screens.number(expected, here), screens.number(expected, other))
   verdict: Text = match expected.verdict(here, other) {
-    :same => "That's the same context."
+    :itself => "That's the same context."
     :one_deposit => "{a} and {b} are the same deposit."
     :earlier => "{a} must be earlier than {b}."
     :later => "{a} must be later than {b}."
