@@ -210,7 +210,7 @@ fn later_rows(site: Site, context: Size) -> List<Row> {
     strata.before_is_lower(site.strata, context, other)
   }
 
-  rows_of(site, context, site.strata.search_up(context), :directly_later, :later)
+  rows_of(site, context, site.strata.search_toward(:above, context), :directly_later, :later)
 }
 
 fn earlier_rows(site: Site, context: Size) -> List<Row> {
@@ -233,7 +233,7 @@ fn earlier_rows(site: Site, context: Size) -> List<Row> {
     strata.before_is_lower(site.strata, other, context)
   }
 
-  rows_of(site, context, site.strata.search_down(context), :directly_earlier, :earlier)
+  rows_of(site, context, site.strata.search_toward(:below, context), :directly_earlier, :earlier)
 }
 
 // The rows that are directly above, less each that must be later than another of them.
@@ -250,7 +250,7 @@ fn nearest_above(site: Site, later: [Row]) -> List<Row> {
   }
 
   direct = later.filter(row => row.standing is :directly_later)
-  nearest = site.strata.earliest_of(direct.map(row => row.context))
+  nearest = site.strata.nearest_of(:above, direct.map(row => row.context))
   prove every context in nearest { direct.has(Row { context, standing: :directly_later }) }
   prove every row in direct {
     nearest.has(row.context) or any other in nearest { is_before(site, other, row.context) }
@@ -272,7 +272,7 @@ fn nearest_below(site: Site, earlier: [Row]) -> List<Row> {
   }
 
   direct = earlier.filter(row => row.standing is :directly_earlier)
-  nearest = site.strata.latest_of(direct.map(row => row.context))
+  nearest = site.strata.nearest_of(:below, direct.map(row => row.context))
   prove every context in nearest { direct.has(Row { context, standing: :directly_earlier }) }
   prove every row in direct {
     nearest.has(row.context) or any other in nearest { is_before(site, row.context, other) }

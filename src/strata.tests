@@ -17,8 +17,9 @@ fn upward(pairs: [(Size, Size)], same: [(Size, Size)] = []) -> Strata {
 
 test "two layers under one floor are both earlier than it, and aren't in order themselves" {
   strata = upward([(1, 0), (2, 0)])
-  expect strata.search_down(0).visits[..3].map(visit => visit?.steps) == [0, 1, 1]
-  expect strata.search_up(1).visits[2] is none and strata.search_down(1).visits[2] is none
+  expect strata.search_toward(:below, 0).visits[..3].map(visit => visit?.steps) == [0, 1, 1]
+  expect strata.search_toward(:above, 1).visits[2] is none
+    and strata.search_toward(:below, 1).visits[2] is none
 }
 
 test "a loop is found, and the relations outside it are still trusted" {
@@ -65,7 +66,7 @@ test "what's earlier and later agrees with the model" (sketch: Sketch) {
       == strata.relations.filter(link => expected.trusted.has(link.from, link.to))
         + strata.same.all.filter(link => expected.trusted.twins.has((link.from, link.to)))
     for a in expected.spots() {
-      (up, down) = (strata.search_up(a), strata.search_down(a))
+      (up, down) = (strata.search_toward(:above, a), strata.search_toward(:below, a))
       for b in expected.spots() {
         expect (up.visits[b] is not none) == expected.trusted.leads(a, b)
         expect (down.visits[b] is not none) == expected.trusted.leads(b, a)
@@ -76,10 +77,10 @@ test "what's earlier and later agrees with the model" (sketch: Sketch) {
 
 test "two contexts of one deposit, or in a loop, can both be the latest of a set" {
   strata = upward([(2, 1), (3, 4), (4, 3)], [(0, 1)])
-  expect strata.latest_of([2, 0]) == Set.of([Size(0)])
-  expect strata.latest_of([0, 1, 2, 3, 4]) == Set.of([Size(0), 1, 3, 4])
-  expect strata.earliest_of([0, 1, 2, 3, 4]) == Set.of([Size(2), 3, 4])
-  expect strata.latest_of([]).is_empty()
+  expect strata.nearest_of(:below, [2, 0]) == Set.of([Size(0)])
+  expect strata.nearest_of(:below, [0, 1, 2, 3, 4]) == Set.of([Size(0), 1, 3, 4])
+  expect strata.nearest_of(:above, [0, 1, 2, 3, 4]) == Set.of([Size(2), 3, 4])
+  expect strata.nearest_of(:below, []).is_empty()
 }
 
 test "the latest and earliest of any contexts agree with the model" (
@@ -89,9 +90,9 @@ test "the latest and earliest of any contexts agree with the model" (
   for dig in sketch.digs() {
     (strata, trusted) = (strata_of(dig), Model(dig).trusted)
     chosen = choices.map(choice => Size(Int(choice) % dig.layers.size))
-    expect strata.latest_of(chosen)
+    expect strata.nearest_of(:below, chosen)
       == Set.of(chosen.filter(spot => not chosen.any(other => trusted.leads_up(spot, other))))
-    expect strata.earliest_of(chosen)
+    expect strata.nearest_of(:above, chosen)
       == Set.of(chosen.filter(spot => not chosen.any(other => trusted.leads_up(other, spot))))
   }
 }

@@ -124,6 +124,27 @@ pub proof fn before_is_lower(strata: Strata, a: Size, b: Size) {
   }
 }
 
+// The same on either side.
+pub proof fn beyond_is_off_level(strata: Strata, side: Side, near: Size, far: Size) {
+  require near < strata.count() and far < strata.count()
+  claim strata.is_beyond(side, near, far)
+    == (strata.leads_toward(side, near, far) and strata.levels[near] != strata.levels[far])
+  claim if strata.leads_toward(side, near, far) {
+    strata.level_toward(side, near) <= strata.level_toward(side, far)
+  }
+
+  before_is_lower(strata, near, far)
+  before_is_lower(strata, far, near)
+}
+
+// A way down is a way up, read backward.
+proof fn links_lead_toward(strata: Strata, side: Side, near: Size, far: Size) {
+  claim leads_to(strata.links_toward(side).all, near, far) == strata.leads_toward(side, near, far)
+
+  chains.leads_back(strata.trusted.all, strata.trusted_downward.all, far, near)
+  chains.leads_back(strata.trusted_downward.all, strata.trusted.all, near, far)
+}
+
 // What a comparison needs to know before it looks for any chain.
 proof fn how_two_stand(strata: Strata, a: Size, b: Size) {
   require a < strata.count() and b < strata.count()
