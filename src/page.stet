@@ -1,9 +1,9 @@
 // What a context's page has on it. It's worked out once, when the page is opened.
-import ./chains { Search, leads_to }
+import ./chains { Search }
 import ./dating { Evidence }
 import ./records { Find, Source }
 import ./site { Site }
-import ./strata
+import ./strata { Side }
 import ./years { Year }
 
 // How another context stands to the page's own.
@@ -49,8 +49,8 @@ pub fn Page.new(site: Site, context: Size, shows_all: Bool) -> Page {
   claim result.knows_the_ends(site)
 
   // The counts, like the dates, are the same whichever rows are listed.
-  claim result.later_count == later_rows(site, context).size
-  claim result.earlier_count == earlier_rows(site, context).size
+  claim result.later_count == rows_beyond(site, context, :above).size
+  claim result.earlier_count == rows_beyond(site, context, :below).size
 
   claim if not shows_all { result.has_only_real_forks(site) }
 
@@ -79,7 +79,7 @@ pub fn Page.new(site: Site, context: Size, shows_all: Bool) -> Page {
   }
 
   // The harm: a row is only left out if it lies beyond one that the same key still offers.
-  claim every row in later_rows(site, context) {
+  claim every row in rows_beyond(site, context, :above) {
     if row.standing is :directly_later {
       result.rows.has(row) or any kept in result.rows {
         kept.standing is :directly_later and is_before(site, kept.context, row.context)
@@ -87,7 +87,7 @@ pub fn Page.new(site: Site, context: Size, shows_all: Bool) -> Page {
     }
   }
 
-  claim every row in earlier_rows(site, context) {
+  claim every row in rows_beyond(site, context, :below) {
     if row.standing is :directly_earlier {
       result.rows.has(row) or any kept in result.rows {
         kept.standing is :directly_earlier and is_before(site, row.context, kept.context)
@@ -100,11 +100,11 @@ pub fn Page.new(site: Site, context: Size, shows_all: Bool) -> Page {
     if row.standing is :same { result.same.has(row.context) }
   }
 
-  (later, earlier) = (later_rows(site, context), earlier_rows(site, context))
+  (later, earlier) = (rows_beyond(site, context, :above), rows_beyond(site, context, :below))
   prove (later.size == 0) == is_top(site, context)
   prove (earlier.size == 0) == is_bottom(site, context)
-  above = if shows_all { later } else { nearest_above(site, later) }
-  below = if shows_all { earlier } else { nearest_below(site, earlier) }
+  above = if shows_all { later } else { nearest_rows(site, later, :above) }
+  below = if shows_all { earlier } else { nearest_rows(site, earlier, :below) }
   disputed = site.strata.disputed_at(context)
 
   var rows = List<Row>()
@@ -164,6 +164,10 @@ pub spec fn is_before(site: Site, lower: Size, upper: Size) -> Bool {
   site.strata.is_before(lower, upper)
 }
 
+spec fn is_beyond(site: Site, side: Side, near: Size, far: Size) -> Bool {
+  if side is :above { is_before(site, near, far) } else { is_before(site, far, near) }
+}
+
 // Whether no context must be later than this one.
 pub spec fn is_top(site: Site, context: Size) -> Bool {
   every other in 0..site.records.contexts.size { not is_before(site, context, other) }
@@ -190,127 +194,86 @@ pub spec fn Page.has_only_real_forks(self, site: Site) -> Bool {
   }
 }
 
-fn later_rows(site: Site, context: Size) -> List<Row> {
+// How a context on this side stands, if one relation leads there and if it takes more steps.
+table standing_on(side: Side, is_direct: Bool) -> Standing {
+  :above | true  => :directly_later
+  :above | false => :later
+  :below | true  => :directly_earlier
+  :below | false => :earlier
+}
+
+// A row for each context that must be later, or for the side below, earlier. They're sorted by
+// level, so that none is listed above one that must be later than it.
+fn rows_beyond(site: Site, context: Size, side: Side) -> List<Row> {
   proved require context < site.records.contexts.size
   claim every row in result {
-    row.standing is :later | :directly_later and is_before(site, context, row.context)
+    (row.standing == standing_on(side, true) or row.standing == standing_on(side, false))
+      and is_beyond(site, side, context, row.context)
   }
 
   claim every other in 0..site.records.contexts.size {
-    if is_before(site, context, other) {
+    if is_beyond(site, side, context, other) {
       any row in result { row.context == other }
     }
   }
 
   prove every other in 0..site.records.contexts.size {
-    is_before(site, context, other)
-      == (leads_to(site.strata.trusted.all, context, other)
+    is_beyond(site, side, context, other)
+      == (site.strata.leads_toward(side, context, other)
         and site.strata.levels[other] != site.strata.levels[context])
   } by {
-    strata.before_is_lower(site.strata, context, other)
+    strata.beyond_is_off_level(site.strata, side, context, other)
   }
 
-  rows_of(site, context, site.strata.search_toward(:above, context), :directly_later, :later)
+  rows_of(site.strata.search_toward(side, context), side, site.strata.levels, context)
 }
 
-fn earlier_rows(site: Site, context: Size) -> List<Row> {
-  proved require context < site.records.contexts.size
+// The search also reaches the context's own deposit, which is on its own level.
+fn rows_of(search: Search, side: Side, levels: [Size], context: Size) -> List<Row> {
+  proved require levels.size == search.visits.size and context < levels.size
   claim every row in result {
-    row.standing is :earlier | :directly_earlier and is_before(site, row.context, context)
-  }
-
-  claim every other in 0..site.records.contexts.size {
-    if is_before(site, other, context) {
-      any row in result { row.context == other }
-    }
-  }
-
-  prove every other in 0..site.records.contexts.size {
-    is_before(site, other, context)
-      == (leads_to(site.strata.trusted.all, other, context)
-        and site.strata.levels[other] != site.strata.levels[context])
-  } by {
-    strata.before_is_lower(site.strata, other, context)
-  }
-
-  rows_of(site, context, site.strata.search_toward(:below, context), :directly_earlier, :earlier)
-}
-
-// The rows that are directly above, less each that must be later than another of them.
-fn nearest_above(site: Site, later: [Row]) -> List<Row> {
-  claim every row in result { later.has(row) and row.standing is :directly_later }
-  claim every a in result {
-    every b in result { not is_before(site, a.context, b.context) }
-  }
-
-  claim every row in later {
-    if row.standing is :directly_later {
-      result.has(row) or any kept in result { is_before(site, kept.context, row.context) }
-    }
-  }
-
-  direct = later.filter(row => row.standing is :directly_later)
-  nearest = site.strata.nearest_of(:above, direct.map(row => row.context))
-  prove every context in nearest { direct.has(Row { context, standing: :directly_later }) }
-  prove every row in direct {
-    nearest.has(row.context) or any other in nearest { is_before(site, other, row.context) }
-  }
-
-  direct.filter(row => nearest.has(row.context))
-}
-
-fn nearest_below(site: Site, earlier: [Row]) -> List<Row> {
-  claim every row in result { earlier.has(row) and row.standing is :directly_earlier }
-  claim every a in result {
-    every b in result { not is_before(site, a.context, b.context) }
-  }
-
-  claim every row in earlier {
-    if row.standing is :directly_earlier {
-      result.has(row) or any kept in result { is_before(site, row.context, kept.context) }
-    }
-  }
-
-  direct = earlier.filter(row => row.standing is :directly_earlier)
-  nearest = site.strata.nearest_of(:below, direct.map(row => row.context))
-  prove every context in nearest { direct.has(Row { context, standing: :directly_earlier }) }
-  prove every row in direct {
-    nearest.has(row.context) or any other in nearest { is_before(site, row.context, other) }
-  }
-
-  direct.filter(row => nearest.has(row.context))
-}
-
-// Leaves out the context's own deposit, which is on its own level. Sorts by level, so that no
-// context is listed above one that must be later than it.
-fn rows_of(
-  site: Site,
-  context: Size,
-  search: Search,
-  direct: Standing,
-  indirect: Standing,
-) -> List<Row> {
-  claim every row in result {
-    (row.standing == direct or row.standing == indirect)
+    (row.standing == standing_on(side, true) or row.standing == standing_on(side, false))
       and search.went_to(row.context)
-      and site.strata.levels[row.context] != site.strata.levels[context]
+      and levels[row.context] != levels[context]
   }
 
   claim every other in 0..search.visits.size {
-    if search.went_to(other) and site.strata.levels[other] != site.strata.levels[context] {
+    if search.went_to(other) and levels[other] != levels[context] {
       any row in result { row.context == other }
     }
   }
 
   var rows = List<Row>()
   for other, visit in search.visits {
-    if visit?.steps is some(steps)
-        and steps > 0
-        and site.strata.levels[other] != site.strata.levels[context] {
-      rows.push(Row { context: other, standing: if steps == 1 { direct } else { indirect } })
+    if visit?.steps is some(steps) and steps > 0 and levels[other] != levels[context] {
+      rows.push(Row { context: other, standing: standing_on(side, steps == 1) })
     }
   }
 
-  rows.sort_by_int(row => -site.strata.levels[row.context])
+  rows.sort_by_int(row => -levels[row.context])
   rows
+}
+
+// The direct rows on one side, less each that must lie beyond another of them.
+fn nearest_rows(site: Site, rows: [Row], side: Side) -> List<Row> {
+  claim every row in result { rows.has(row) and row.standing == standing_on(side, true) }
+  claim every a in result {
+    every b in result { not is_beyond(site, side, a.context, b.context) }
+  }
+
+  claim every row in rows {
+    if row.standing == standing_on(side, true) {
+      result.has(row) or any kept in result { is_beyond(site, side, kept.context, row.context) }
+    }
+  }
+
+  standing = standing_on(side, true)
+  direct = rows.filter(row => row.standing == standing)
+  nearest = site.strata.nearest_of(side, direct.map(row => row.context))
+  prove every context in nearest { direct.has(Row { context, standing }) }
+  prove every row in direct {
+    nearest.has(row.context) or any other in nearest { is_beyond(site, side, other, row.context) }
+  }
+
+  direct.filter(row => nearest.has(row.context))
 }
