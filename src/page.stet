@@ -1,4 +1,6 @@
 // What a context's page has on it. It's worked out once, when the page is opened.
+part page_rules
+
 import ./chains { Search }
 import ./dating { Evidence }
 import ./records { Find, Source }
@@ -52,146 +54,66 @@ pub fn Page.new(site: Site, context: Size, shows_all: Bool) -> Page {
   claim result.later_count == rows_beyond(site, context, :above).size
   claim result.earlier_count == rows_beyond(site, context, :below).size
 
-  claim if not shows_all { result.has_only_real_forks(site) }
-
-  claim every row in result.rows {
-    if row.standing is :later | :directly_later { is_before(site, context, row.context) }
-  }
-
-  claim every row in result.rows {
-    if row.standing is :earlier | :directly_earlier { is_before(site, row.context, context) }
-  }
-
-  claim every other in 0..site.records.contexts.size {
-    if shows_all and is_before(site, context, other) {
-      any row in result.rows {
-        row.context == other and row.standing is :later | :directly_later
-      }
-    }
-  }
-
-  claim every other in 0..site.records.contexts.size {
-    if shows_all and is_before(site, other, context) {
-      any row in result.rows {
-        row.context == other and row.standing is :earlier | :directly_earlier
-      }
-    }
-  }
+  claim result.lists_only_known_orders(site) and result.lists_just_its_deposit()
+  claim if shows_all { result.lists_every_order(site) } else { result.has_only_real_forks(site) }
 
   // The harm: a row is only left out if it lies beyond one that the same key still offers.
-  claim every row in rows_beyond(site, context, :above) {
-    if row.standing is :directly_later {
-      result.rows.has(row) or any kept in result.rows {
-        kept.standing is :directly_later and is_before(site, kept.context, row.context)
-      }
-    }
-  }
-
-  claim every row in rows_beyond(site, context, :below) {
-    if row.standing is :directly_earlier {
-      result.rows.has(row) or any kept in result.rows {
-        kept.standing is :directly_earlier and is_before(site, row.context, kept.context)
-      }
-    }
-  }
-
-  claim every other in result.same { result.rows.has(Row { context: other, standing: :same }) }
-  claim every row in result.rows {
-    if row.standing is :same { result.same.has(row.context) }
-  }
+  claim result.keeps_a_way_up(site, rows_beyond(site, context, :above))
+  claim result.keeps_a_way_down(site, rows_beyond(site, context, :below))
 
   (later, earlier) = (rows_beyond(site, context, :above), rows_beyond(site, context, :below))
-  prove (later.size == 0) == is_top(site, context)
-  prove (earlier.size == 0) == is_bottom(site, context)
+  (later_count, earlier_count) = (later.size, earlier.size)
   above = if shows_all { later } else { nearest_rows(site, later, :above) }
   below = if shows_all { earlier } else { nearest_rows(site, earlier, :below) }
-  disputed = site.strata.disputed_at(context)
-
-  var rows = List<Row>()
-  for link in disputed {
-    if link.from == context {
-      rows.push(Row { context: link.to, standing: :disputed_later })
-    }
-  }
-
-  own_row = above.size + rows.size
-  rows.push(Row { context, standing: :itself })
   same = site.strata.rest_of_deposit(context)
-  rows += same.map(other => Row { context: other, standing: :same })
-  rows += site.strata.disputed_same_as(context)
-    .map(other => Row { context: other, standing: :disputed_same })
-  for link in disputed {
-    if link.to == context {
-      rows.push(Row { context: link.from, standing: :disputed_earlier })
-    }
-  }
-
-  prove every row in rows {
-    row.standing is not :later | :directly_later | :earlier | :directly_earlier
-  }
-
-  prove every row in rows {
-    if row.standing is :same { same.has(row.context) }
-  }
-
-  rows = above + rows + below
-
-  var finds = List<Size>()
-  for at, find in site.records.finds {
-    if find.context == context { finds.push(at) }
-  }
-
+  (middle, own_row) = middle_rows(site, context, same)
   Page {
     context,
-    rows,
-    own_row,
-    later_count: later.size,
-    earlier_count: earlier.size,
+    own_row: above.size + own_row,
+    rows: above + middle + below,
+    later_count,
+    earlier_count,
     same,
     evidence: site.evidence(context),
     uncounted: site.uncounted(context),
     has_conflict: site.has_conflict(context),
     own_loop: site.strata.loop_through(context),
-    finds,
+    finds: finds_in(site, context),
   }
 }
 
-// A find is residual if it was already old when its layer formed.
-pub fn is_residual(find: Find, earliest: Year?) -> Bool { find.made.ends_before(earliest) }
-
-pub spec fn is_before(site: Site, lower: Size, upper: Size) -> Bool {
-  opaque
-  site.strata.is_before(lower, upper)
-}
-
-spec fn is_beyond(site: Site, side: Side, near: Size, far: Size) -> Bool {
-  if side is :above { is_before(site, near, far) } else { is_before(site, far, near) }
-}
-
-// Whether no context must be later than this one.
-pub spec fn is_top(site: Site, context: Size) -> Bool {
-  every other in 0..site.records.contexts.size { not is_before(site, context, other) }
-}
-
-pub spec fn is_bottom(site: Site, context: Size) -> Bool {
-  every other in 0..site.records.contexts.size { not is_before(site, other, context) }
-}
-
-// Whether a count is 0 just where the known sequence ends.
-pub spec fn Page.knows_the_ends(self, site: Site) -> Bool {
-  (@later_count == 0) == is_top(site, @context)
-    and (@earlier_count == 0) == is_bottom(site, @context)
-}
-
-// Whether no choice for `u` must be later than another, and none for `d` earlier than another.
-pub spec fn Page.has_only_real_forks(self, site: Site) -> Bool {
-  every a in @rows {
-    every b in @rows {
-      if a.standing == b.standing and a.standing is :directly_later | :directly_earlier {
-        not is_before(site, a.context, b.context)
-      }
-    }
+// The rows that put nothing in order: the context's own, the `same` contexts and those that a
+// disputed step joins it to. Also returns where its own row is among them.
+fn middle_rows(site: Site, context: Size, same: [Size]) -> (List<Row>, Size) {
+  claim every row in result.0 {
+    row.standing is not :later | :directly_later | :earlier | :directly_earlier
+      and if row.standing is :same { same.has(row.context) }
   }
+
+  claim every other in same { result.0.has(Row { context: other, standing: :same }) }
+
+  disputed = site.strata.disputed_at(context)
+  uppers = disputed.filter(link => link.from == context).map(link => link.to)
+  lowers = disputed.filter(link => link.to == context).map(link => link.from)
+  rows = rows_with(:disputed_later, uppers)
+    + rows_with(:itself, [context])
+    + rows_with(:same, same)
+    + rows_with(:disputed_same, site.strata.disputed_same_as(context))
+    + rows_with(:disputed_earlier, lowers)
+  (rows, uppers.size)
+}
+
+fn rows_with(standing: Standing, contexts: [Size]) -> List<Row> {
+  contexts.map(context => Row { context, standing })
+}
+
+fn finds_in(site: Site, context: Size) -> List<Size> {
+  var finds = List<Size>()
+  for at, find in site.records.finds {
+    if find.context == context { finds.push(at) }
+  }
+
+  finds
 }
 
 // How a context on this side stands, if one relation leads there and if it takes more steps.
@@ -208,17 +130,20 @@ fn rows_beyond(site: Site, context: Size, side: Side) -> List<Row> {
   proved require context < site.records.contexts.size
   claim every row in result {
     (row.standing == standing_on(side, true) or row.standing == standing_on(side, false))
-      and is_beyond(site, side, context, row.context)
+      and site.strata.is_beyond(side, context, row.context)
   }
 
   claim every other in 0..site.records.contexts.size {
-    if is_beyond(site, side, context, other) {
+    if site.strata.is_beyond(side, context, other) {
       any row in result { row.context == other }
     }
   }
 
+  claim if side is :above { (result.size == 0) == is_top(site, context) }
+  claim if side is :below { (result.size == 0) == is_bottom(site, context) }
+
   prove every other in 0..site.records.contexts.size {
-    is_beyond(site, side, context, other)
+    site.strata.is_beyond(side, context, other)
       == (site.strata.leads_toward(side, context, other)
         and site.strata.levels[other] != site.strata.levels[context])
   } by {
@@ -258,12 +183,13 @@ fn rows_of(search: Search, side: Side, levels: [Size], context: Size) -> List<Ro
 fn nearest_rows(site: Site, rows: [Row], side: Side) -> List<Row> {
   claim every row in result { rows.has(row) and row.standing == standing_on(side, true) }
   claim every a in result {
-    every b in result { not is_beyond(site, side, a.context, b.context) }
+    every b in result { not site.strata.is_beyond(side, a.context, b.context) }
   }
 
   claim every row in rows {
     if row.standing == standing_on(side, true) {
-      result.has(row) or any kept in result { is_beyond(site, side, kept.context, row.context) }
+      result.has(row)
+        or any kept in result { site.strata.is_beyond(side, kept.context, row.context) }
     }
   }
 
@@ -272,8 +198,12 @@ fn nearest_rows(site: Site, rows: [Row], side: Side) -> List<Row> {
   nearest = site.strata.nearest_of(side, direct.map(row => row.context))
   prove every context in nearest { direct.has(Row { context, standing }) }
   prove every row in direct {
-    nearest.has(row.context) or any other in nearest { is_beyond(site, side, other, row.context) }
+    nearest.has(row.context)
+      or any other in nearest { site.strata.is_beyond(side, other, row.context) }
   }
 
   direct.filter(row => nearest.has(row.context))
 }
+
+// A find is residual if it was already old when its layer formed.
+pub fn is_residual(find: Find, earliest: Year?) -> Bool { find.made.ends_before(earliest) }
