@@ -8,7 +8,7 @@ fn number_dialog(edit app: App, purpose: Purpose) {
     }
 
     if ui.is_pressed(:escape, help: "cancel") { app.close_dialog() }
-    if app.notice.is_empty() { ui.key_help() } else { wrapped(app.notice, style: caution) }
+    if app.notice.is_empty() { ui.key_help() } else { whole_text(app.notice, style: caution) }
   })
 }
 
@@ -27,7 +27,7 @@ fn comparison_dialog(edit app: App, first: Size, second: Size, order: Order) {
   }
 
   widgets.dialog("comparison", "{a} and {b}", () => {
-    wrapped(verdict, style: heading)
+    whole_text(verdict, style: heading)
     if chain.size > 1 { step_list(site.value, chain, room_for(chain.size - 1)) }
 
     if ui.is_pressed(:escape, help: "close") or ui.is_pressed(:enter) { app.close_dialog() }

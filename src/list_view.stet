@@ -24,7 +24,7 @@ fn list_screen(edit app: App) {
   warnings(site.value)
   ui.separator()
   if listed.is_empty() {
-    wrapped("There are no contexts to show.")
+    whole_text("There are no contexts to show.")
     ui.spacer()
   } else {
     app.selected = ui.table_list(
@@ -67,7 +67,7 @@ fn warnings(site: Site) {
     message = "{records.contexts_file} has no \"from\" column. Not read: {unread}"
 
     // At 40 columns, the headings only begin on the second row.
-    widgets.excerpt(message, max_rows: 2, style: caution)
+    clipped_text(message, style: caution, max_rows: 2)
   }
 }
 

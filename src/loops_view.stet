@@ -4,7 +4,7 @@ part of view
 fn loops_screen(edit app: App) {
   site = copy app.site
   label("Contradictions: {site.contradictions.size}", style: warning)
-  wrapped(what_is_set_aside(site.value))
+  whole_text(what_is_set_aside(site.value))
   ui.row(() => {
     ui.panel("Contexts caught", width: :percent(35), () => ui.with_size((columns, _) => {
       app.contradiction_cursor = ui.list(
@@ -25,7 +25,7 @@ fn loops_screen(edit app: App) {
     ui.component("loop {contradiction[0]}", () => ui.column(width: :fill, () => {
       ui.panel("Loop", () => {
         step_list(site.value, found)
-        if not beside.is_empty() { wrapped("Other loops cross this one.", style: muted) }
+        if not beside.is_empty() { whole_text("Other loops cross this one.", style: muted) }
       })
 
       if not beside.is_empty() { steps_beside_panel(edit app, beside) }

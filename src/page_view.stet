@@ -16,7 +16,7 @@ table standing_label(standing: Standing) -> Str {
 fn page_screen(edit app: App, shown: Page) {
   record = app.site.records.contexts[shown.context]
   label("Context {name_of(app.site.value, shown.context)}, trench {record.trench}", style: heading)
-  if not record.description.is_empty() { widgets.excerpt(record.description, max_rows: 3) }
+  if not record.description.is_empty() { clipped_text(record.description, max_rows: 3) }
 
   recorded_range(record.formed)
   earliest_date(app.site.value, shown)
@@ -53,25 +53,25 @@ fn walk(edit app: App, direction: Direction) {
 }
 
 fn recorded_range(formed: Range) {
-  if formed != Range {} { paragraph("Recorded range: {formed.text()}") }
+  if formed != Range {} { clipped_text("Recorded range: {formed.text()}") }
 }
 
 fn earliest_date(site: Site, shown: Page) {
   if shown.evidence is some(evidence) {
-    widgets.styled_paragraph([
+    clipped_runs([
       Run { text: "Earliest date: {years.text(evidence.year)}", style: dated },
       Run { text: ", set by {citation(site, evidence.source)}." },
     ])
   } else {
-    paragraph("Earliest date: unknown. No datable find is known to be in it or below it.")
+    clipped_text("Earliest date: unknown. No datable find is known to be in it or below it.")
   }
 
   if shown.has_conflict {
-    paragraph("The recorded range conflicts with the evidence.", style: caution)
+    clipped_text("The recorded range conflicts with the evidence.", style: caution)
   }
 
   if shown.uncounted is some(source) {
-    paragraph(
+    clipped_text(
       "Not counted, as it's connected only through a loop: {citation(site, source)}.",
       style: caution,
     )
@@ -111,7 +111,7 @@ fn sequence_panel(edit app: App, shown: Page) {
 
     // A list can't help putting its rows in an order, which the records may not support.
     if shown.own_row > 1 or shown.rows.size - shown.own_row > 2 {
-      paragraph(
+      clipped_text(
         "Each row is compared with {site.records.contexts[shown.context].number} only.",
         style: muted,
       )
@@ -144,11 +144,11 @@ fn evidence_panel(edit app: App, evidence: Evidence) {
         record = site.records.contexts[chain[at]]
         numbered_row("lies above {record.number}", () => label(record.kind))
       } else {
-        wrapped("is the same as {name}")
+        whole_text("is the same as {name}")
       }
 
       if step == chain.size - 1 {
-        wrapped(end_of_chain(site.value, evidence.source), style: dated)
+        whole_text(end_of_chain(site.value, evidence.source), style: dated)
       }
     })
 

@@ -13,9 +13,9 @@ fn record_overlay(edit app: App) {
       if row == 0 {
         whole_context(site.value, shown.value)
       } else if row < finds_row {
-        wrapped("Same as {name_of(site.value, shown.same[row - 1])}")
+        whole_text("Same as {name_of(site.value, shown.same[row - 1])}")
       } else if row == finds_row {
-        wrapped("\nFinds: {shown.finds.size}", style: heading)
+        whole_text("\nFinds: {shown.finds.size}", style: heading)
       } else {
         whole_find(site.value, shown.value, shown.finds[row - finds_row - 1])
       }
@@ -42,17 +42,17 @@ fn record_overlay(edit app: App) {
 
 fn whole_context(site: Site, shown: Page) {
   record = site.records.contexts[shown.context]
-  wrapped("Context {record.number}", style: heading)
-  wrapped("Trench: {record.trench}")
-  if not record.kind.is_empty() { wrapped("Type: {record.kind}") }
+  whole_text("Context {record.number}", style: heading)
+  whole_text("Trench: {record.trench}")
+  if not record.kind.is_empty() { whole_text("Type: {record.kind}") }
   recorded_range(record.formed)
-  if not record.description.is_empty() { wrapped(record.description) }
+  if not record.description.is_empty() { whole_text(record.description) }
 }
 
 fn whole_find(site: Site, shown: Page, at: Size) {
   find = site.records.finds[at]
-  wrapped(find_name(site, at), style: heading)
-  wrapped(find.made.text())
+  whole_text(find_name(site, at), style: heading)
+  whole_text(find.made.text())
   find_marks(site, shown, at)
-  if not find.description.is_empty() { wrapped(find.description, style: muted) }
+  if not find.description.is_empty() { whole_text(find.description, style: muted) }
 }

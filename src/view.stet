@@ -12,7 +12,7 @@ import ./page { Page, Standing }
 import ./records { Source }
 import ./site { Site }
 import ./strata { Order, Step }
-import ./widgets { label, numbered_row, paragraph, wrapped }
+import ./widgets { clipped_runs, clipped_text, label, numbered_row, whole_text }
 import ./years { Range }
 
 const max_dialog_rows = 12
@@ -40,7 +40,7 @@ pub fn show(edit app: App) {
 
   if ui.is_pressed(:char('g'), help: "go to") { app.ask_for_number(:go_to) }
   if ui.is_pressed(:char('q'), help: "quit") { ui.quit() }
-  if app.notice.is_empty() { ui.key_help() } else { wrapped(app.notice, style: caution) }
+  if app.notice.is_empty() { ui.key_help() } else { whole_text(app.notice, style: caution) }
 
   dialog = copy app.dialog else return
   match dialog.value {

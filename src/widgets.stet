@@ -1,5 +1,12 @@
 // Widgets that never show part of a number, which would read as another context's. The library's
 // own cut wherever the room ends, so package.stet keeps the view from using those.
+//
+// Choose one for a text by the rows that it can count on:
+// - `label` has one row, and cuts what doesn't fit.
+// - `whole_text` wraps, where it's sure of all its rows: in a dialog, in a list that scrolls, or at
+//   the foot of the screen.
+// - `clipped_text` wraps, where its last rows may be lost: on a page that's too full, or past its
+//   `max_rows`. `clipped_runs` is the same in several styles.
 import unicode
 import extra/term_ui as ui
 import extra/tui { Run, Style }
@@ -8,6 +15,7 @@ import extra/tui { Run, Style }
 pub const margin = 2
 
 // The text in at most so many columns. It stops before a number that its ellipsis would touch.
+// Commas count as part of a number, or "100,000 contexts" could be cut to "100,…".
 fn cut(text: Str, columns: Size) -> Text {
   truncated = tui.truncate(text, columns)
   if truncated == text or truncated.is_empty() { return truncated }
@@ -66,25 +74,23 @@ fn with_breaks(text: Str) -> Text {
   result.trim_suffix(" ")
 }
 
-// Text that wraps, in a list or a dialog.
-pub fn wrapped(text: Str, style: Style = Style {}) { ui.text(with_breaks(text), style: style) }
+pub fn whole_text(text: Str, style: Style = Style {}) { ui.text(with_breaks(text), style: style) }
 
-// Text that wraps, where there may not be room for all its rows.
-pub fn paragraph(text: Str, style: Style = Style {}) { styled_paragraph([Run { text, style }]) }
-
-pub fn styled_paragraph(runs: [Run]) {
-  ui.with_size(height: :fit, (columns, _) => wrap_within_margin(runs, columns))
-}
-
-// The start of a text that may be very long.
-pub fn excerpt(text: Str, max_rows: Size, style: Style = Style {}) {
-  ui.column(height: :at_most(max_rows), () => ui.with_size(height: :fit, (columns, _) => {
-    more_than_fits = tui.truncate(text, (max_rows + 1) * columns)
+pub fn clipped_text(text: Str, style: Style = Style {}, max_rows: Size? = none) {
+  rows = max_rows else return clipped_runs([Run { text, style }])
+  ui.column(height: :at_most(rows), () => ui.with_size(height: :fit, (columns, _) => {
+    // The text may be very long, and wrapping all of it would slow every key.
+    more_than_fits = tui.truncate(text, (rows + 1) * columns)
     wrap_within_margin([Run { text: more_than_fits, style }], columns)
   }))
 }
 
-// Where it runs out of rows, the library draws an ellipsis over the last column.
+pub fn clipped_runs(runs: [Run]) {
+  ui.with_size(height: :fit, (columns, _) => wrap_within_margin(runs, columns))
+}
+
+// Where it runs out of rows, the library draws an ellipsis over the last column. The margin keeps
+// that off any number.
 fn wrap_within_margin(runs: [Run], columns: Size) {
   breakable = runs.map(run => Run { text: with_breaks(run.text), style: run.style })
   var rows = tui.wrap(breakable, max(columns - margin, 1))
