@@ -134,7 +134,7 @@ pub table Direction | standing: Standing | after_none: Str  | after_several: Str
 // researcher chooses.
 pub fn App.walk(edit self, direction: Direction) {
   current = @page else return
-  number = @site.records.contexts[current.context].number
+  number = @site.number_of(current.context)
   choices = current.rows.filter(row => row.standing == direction.standing)
   match choices {
     [] => @notice = why_no_step(@site.value, current.value, direction)
@@ -158,7 +158,7 @@ fn why_no_step(site: Site, shown: Page, direction: Direction) -> Text {
   claim result.starts_with("Nothing is known to lie below")
     == (direction is :down and page.is_bottom(site, shown.context))
 
-  number = site.records.contexts[shown.context].number
+  number = site.number_of(shown.context)
   match direction {
     :up if shown.later_count > 0 =>
       way_through_deposit("above {number}", shown.later_count, "later")

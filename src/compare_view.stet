@@ -14,7 +14,7 @@ fn number_dialog(edit app: App, purpose: Purpose) {
 
 fn comparison_dialog(edit app: App, first: Size, second: Size, order: Order) {
   site = copy app.site
-  (a, b) = (site.records.contexts[first].number, site.records.contexts[second].number)
+  (a, b) = (site.number_of(first), site.number_of(second))
   (verdict, chain): (Text, [Size]) = match order {
     :itself => ("That's the same context.", [])
     :one_deposit(steps) => ("{a} and {b} are the same deposit.", steps)

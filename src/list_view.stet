@@ -73,7 +73,7 @@ fn warnings(site: Site) {
 
 // The contexts are in order, so the last has the longest number.
 fn number_column(site: Site, listed: [Size]) -> ui.TableColumn {
-  (title, longest) = ("Context", numbers_of(site, listed.last_items(1), ""))
+  (title, longest) = ("Context", "{site.number_of(listed[listed.size - 1])}")
   ui.TableColumn { title, width: :fixed(max(title.size, longest.size)) }
 }
 

@@ -12,7 +12,7 @@ fn loops_screen(edit app: App) {
         site.contradictions.size,
         app.contradiction_cursor,
         at => {
-          label(numbers_of(site.value, site.contradictions[at].first_items(columns), ", "))
+          label(numbers_within(site.value, site.contradictions[at], columns))
         },
       )
     }))
@@ -37,6 +37,12 @@ fn loops_screen(edit app: App) {
   }
 
   if ui.is_pressed(:escape, help: "close") or ui.is_pressed(:char('b')) { app.close_loops() }
+}
+
+// Enough of these contexts' numbers to fill so many columns, as each takes one at least. There may
+// be 100,000, and joining them all would slow every key.
+fn numbers_within(site: Site, contexts: [Size], columns: Size) -> Text {
+  contexts.first_items(columns).map(context => "{site.number_of(context)}").join(", ")
 }
 
 fn what_is_set_aside(site: Site) -> Str {
@@ -76,13 +82,14 @@ fn step_list(site: Site, chain: [Size], height: ui.Length = :fill, along: Step? 
 
 fn step_row(site: Site, step: Step) {
   (link, words, file, found) = match step {
-    :above(link) => (link, " lies above ", records.relations_file, site.records.relations.get(link))
+    :above(link) => (link, "lies above", records.relations_file, site.records.relations.get(link))
     :same(link) =>
-      (link, " is the same as ", records.same_file, site.records.same.get(records.pair_of(link)))
+      (link, "is the same as", records.same_file, site.records.same.get(records.pair_of(link)))
   }
 
   line = found else panic("only recorded steps are shown")
-  numbered_row(numbers_of(site, [link.to, link.from], words), step_style(site, step), () => {
+  numbers = "{site.number_of(link.to)} {words} {site.number_of(link.from)}"
+  numbered_row(numbers, step_style(site, step), () => {
     label("{file}:{line}", style: muted, align: :right, width: :fill)
   })
 }
@@ -102,12 +109,12 @@ fn loop_warning(site: Site, found: [Size]) {
 // As many steps as fit in so many columns, and then an ellipsis if there are more.
 fn loop_line(site: Site, found: [Size], columns: Int) -> List<Run> {
   var runs: List<Run> = [
-    Run { text: "In a loop (l lists it): {numbers_of(site, found[..1], "")}", style: warning },
+    Run { text: "In a loop (l lists it): {site.number_of(found[0])}", style: warning },
   ]
   for at in reverse 0..found.size - 1 {
     step = site.step_of(link_at(found, at))
     words = if step is :above(_) { "above" } else { "same as" }
-    text = " {words} {site.records.contexts[found[at]].number}"
+    text = " {words} {site.number_of(found[at])}"
     style = step_style(site, step)
     if tui.row_width(runs) + text.size > columns { return runs + [Run { text: " …", style }] }
     runs.push(Run { text, style })
@@ -117,13 +124,9 @@ fn loop_line(site: Site, found: [Size], columns: Int) -> List<Run> {
 }
 
 fn loop_dialog(edit app: App, found: [Size], along: Step?) {
-  widgets.dialog("loop", "Loop through {numbers_of(app.site.value, found[..1], "")}", () => {
+  widgets.dialog("loop", "Loop through {app.site.number_of(found[0])}", () => {
     step_list(app.site.value, found, room_for(found.size - 1), along)
     if ui.is_pressed(:escape, help: "close") or ui.is_pressed(:enter) { app.close_dialog() }
     ui.key_help()
   })
-}
-
-fn numbers_of(site: Site, contexts: [Size], separator: Str) -> Text {
-  contexts.map(context => "{site.records.contexts[context].number}").join(separator)
 }

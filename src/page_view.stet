@@ -79,7 +79,7 @@ fn earliest_date(site: Site, shown: Page) {
 }
 
 fn citation(site: Site, source: Source) -> Text {
-  number = site.records.contexts[site.records.context_of(source)].number
+  number = site.number_of(site.records.context_of(source))
   range = site.records.range_of(source).text()
   match source {
     :find(at) => "{find_name(site, at)} ({range}) in {number}"
@@ -111,10 +111,7 @@ fn sequence_panel(edit app: App, shown: Page) {
 
     // A list can't help putting its rows in an order, which the records may not support.
     if shown.own_row > 1 or shown.rows.size - shown.own_row > 2 {
-      clipped_text(
-        "Each row is compared with {site.records.contexts[shown.context].number} only.",
-        style: muted,
-      )
+      clipped_text("Each row is compared with {site.number_of(shown.context)} only.", style: muted)
     }
 
     if ui.is_pressed(:enter, help: "open") { app.open(shown.rows[app.cursor].context) }

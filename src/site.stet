@@ -2,7 +2,7 @@
 import ./chains { Link, connects, leads_by, leads_to }
 import ./dating { Dates, Evidence }
 import ./ranking
-import ./records { Records, Source }
+import ./records { Number, Records, Source }
 import ./strata { Step, Strata }
 import ./years { Year }
 
@@ -43,6 +43,8 @@ pub fn Site.new(take records: Records) -> Site {
     records,
   }
 }
+
+pub fn Site.number_of(self, context: Size) -> Number { @records.contexts[context].number }
 
 // How a link of a chain reads. If it's recorded both ways, then its "same as" is disputed.
 pub fn Site.step_of(self, link: Link) -> Step {

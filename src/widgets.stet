@@ -4,7 +4,7 @@
 // Choose one for a text by the rows that it can count on:
 // - `label` has one row, and cuts what doesn't fit.
 // - `whole_text` wraps, where it's sure of all its rows: in a dialog, in a list that scrolls, or at
-//   the foot of the screen.
+//   the foot of the screen. It does anywhere for words that can't have a number among them.
 // - `clipped_text` wraps, where its last rows may be lost: on a page that's too full, or past its
 //   `max_rows`. `clipped_runs` is the same in several styles.
 import unicode
