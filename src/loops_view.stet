@@ -67,62 +67,6 @@ fn steps_beside_panel(edit app: App, steps: [Step]) {
   })
 }
 
-// Lists a chain's steps from the top down, each with the line that records it. A loop that
-// was found `along` a "same as" begins with it, even if a relation joins the same two contexts.
-fn step_list(site: Site, chain: [Size], height: ui.Length = :fill, along: Step? = none) {
-  ui.scroll_list("steps", chain.size - 1, height: height, row => {
-    at = chain.size - 2 - row
-    link = link_at(chain, at)
-    step_row(
-      site,
-      if at == 0 and along is some(:same(_)) { :same(link) } else { site.step_of(link) },
-    )
-  })
-}
-
-fn step_row(site: Site, step: Step) {
-  (link, words, file, found) = match step {
-    :above(link) => (link, "lies above", records.relations_file, site.records.relations.get(link))
-    :same(link) =>
-      (link, "is the same as", records.same_file, site.records.same.get(records.pair_of(link)))
-  }
-
-  line = found else panic("only recorded steps are shown")
-  numbers = "{site.number_of(link.to)} {words} {site.number_of(link.from)}"
-  numbered_row(numbers, step_style(site, step), () => {
-    label("{file}:{line}", style: muted, align: :right, width: :fill)
-  })
-}
-
-fn step_style(site: Site, step: Step) -> Style {
-  if site.strata.is_disputed(step) { warning } else { Style {} }
-}
-
-// The line on a context's page. A long loop is cut short, and is listed in full by `loop_dialog`.
-// Each step's words have its color.
-fn loop_warning(site: Site, found: [Size]) {
-  ui.with_size(height: :fixed(1), (columns, _) => {
-    ui.styled_text(loop_line(site, found, columns - widgets.margin), wraps: false)
-  })
-}
-
-// As many steps as fit in so many columns, and then an ellipsis if there are more.
-fn loop_line(site: Site, found: [Size], columns: Int) -> List<Run> {
-  var runs: List<Run> = [
-    Run { text: "In a loop (l lists it): {site.number_of(found[0])}", style: warning },
-  ]
-  for at in reverse 0..found.size - 1 {
-    step = site.step_of(link_at(found, at))
-    words = if step is :above(_) { "above" } else { "same as" }
-    text = " {words} {site.number_of(found[at])}"
-    style = step_style(site, step)
-    if tui.row_width(runs) + text.size > columns { return runs + [Run { text: " …", style }] }
-    runs.push(Run { text, style })
-  }
-
-  runs
-}
-
 fn loop_dialog(edit app: App, found: [Size], along: Step?) {
   widgets.dialog("loop", "Loop through {app.site.number_of(found[0])}", () => {
     step_list(app.site.value, found, room_for(found.size - 1), along)

@@ -78,6 +78,31 @@ fn earliest_date(site: Site, shown: Page) {
   }
 }
 
+// The page's own loop. A long loop is cut short, and is listed in full by `loop_dialog`.
+// Each step's words have its color.
+fn loop_warning(site: Site, found: [Size]) {
+  ui.with_size(height: :fixed(1), (columns, _) => {
+    ui.styled_text(loop_line(site, found, columns - widgets.margin), wraps: false)
+  })
+}
+
+// As many steps as fit in so many columns, and then an ellipsis if there are more.
+fn loop_line(site: Site, found: [Size], columns: Int) -> List<Run> {
+  var runs: List<Run> = [
+    Run { text: "In a loop (l lists it): {site.number_of(found[0])}", style: warning },
+  ]
+  for at in reverse 0..found.size - 1 {
+    step = site.step_of(link_at(found, at))
+    words = if step is :above(_) { "above" } else { "same as" }
+    text = " {words} {site.number_of(found[at])}"
+    style = step_style(site, step)
+    if tui.row_width(runs) + text.size > columns { return runs + [Run { text: " …", style }] }
+    runs.push(Run { text, style })
+  }
+
+  runs
+}
+
 fn citation(site: Site, source: Source) -> Text {
   number = site.number_of(site.records.context_of(source))
   range = site.records.range_of(source).text()

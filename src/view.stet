@@ -1,5 +1,6 @@
-// What the screen shows, and what each key does. Each screen has a part of its own.
-part compare_view, list_view, loops_view, page_view, record_view
+// What the screen shows, and what each key does. Each screen has a part of its own, and so do the
+// lists of steps that several of them show.
+part compare_view, list_view, loops_view, page_view, record_view, steps_view
 
 import unicode
 import extra/term_ui as ui
@@ -65,9 +66,6 @@ fn current_screen(edit app: App) {
 
 // For a list in a dialog.
 fn room_for(rows: Size) -> ui.Length { :at_most(min(rows, max_dialog_rows)) }
-
-// The link that leaves this position of a chain.
-fn link_at(chain: [Size], at: Size) -> Link { Link { from: chain[at], to: chain[at + 1] } }
 
 // A context's number and type, as in "104 floor".
 fn name_of(site: Site, context: Size) -> Text {
