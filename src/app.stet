@@ -3,8 +3,8 @@ import unicode
 import ./filter { Choice, Facet, Filter }
 import ./page { Page, Standing }
 import ./records
-import ./site { Site }
-import ./strata { Order, Step }
+import ./site { Loop, Site }
+import ./strata { Order }
 
 pub table Purpose | title: Str {
   go_to           | "Go to"
@@ -13,7 +13,7 @@ pub table Purpose | title: Str {
 
 pub type Dialog =
   | menu(Facet, List<Choice>)
-  | one_loop(List<Size>, Step?)  // with the step that it was opened for
+  | one_loop(Loop)
   | number(Purpose)
   | comparison(Size, Size, Order)
   | record
@@ -94,7 +94,7 @@ pub fn App.close_page(edit self) { (@page, @trail) = (none, []) }
 // Shows the loop that the open context is in, or else all of the site's contradictions.
 pub fn App.open_loops(edit self) {
   if @page?.own_loop is some(found) {
-    @open_loop(found)
+    @open_loop(@site.loop_of(found))
   } else if @site.contradictions.is_empty() {
     @notice = "The relations don't contradict each other."
   } else {
@@ -103,9 +103,7 @@ pub fn App.open_loops(edit self) {
   }
 }
 
-pub fn App.open_loop(edit self, found: [Size], along: Step? = none) {
-  @dialog = Frozen.of(Dialog.one_loop(found, along))
-}
+pub fn App.open_loop(edit self, take found: Loop) { @dialog = Frozen.of(Dialog.one_loop(found)) }
 
 pub fn App.open_record(edit self) { @dialog = Frozen.of(Dialog.record) }
 

@@ -5,6 +5,9 @@ pub data Link { from: Size, to: Size }
 
 pub fn Link.reversed(self) -> Link { Link { from: @to, to: @from } }
 
+// The link that leaves this position of a chain.
+pub fn link_at(chain: [Size], at: Size) -> Link { Link { from: chain[at], to: chain[at + 1] } }
+
 // A chain is one node or more, each of which is linked to the next.
 pub spec fn is_chain(links: [Link], chain: [Size]) -> Bool {
   chain.size > 0

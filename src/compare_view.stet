@@ -28,7 +28,10 @@ fn comparison_dialog(edit app: App, first: Size, second: Size, order: Order) {
 
   widgets.dialog("comparison", "{a} and {b}", () => {
     whole_text(verdict, style: heading)
-    if chain.size > 1 { step_list(site.value, chain, room_for(chain.size - 1)) }
+    count = chain.size - 1
+    if count > 0 {
+      step_list(site.value, count, room_for(count), at => site.step_at(chain, at))
+    }
 
     if ui.is_pressed(:escape, help: "close") or ui.is_pressed(:enter) { app.close_dialog() }
     ui.key_help()

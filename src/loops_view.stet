@@ -24,7 +24,7 @@ fn loops_screen(edit app: App) {
     if ui.has_changed("contradiction", "{contradiction[0]}") { app.beside_cursor = 0 }
     ui.component("loop {contradiction[0]}", () => ui.column(width: :fill, () => {
       ui.panel("Loop", () => {
-        step_list(site.value, found)
+        step_list(site.value, found.size - 1, :fill, at => site.step_at(found, at))
         if not beside.is_empty() { whole_text("Other loops cross this one.", style: muted) }
       })
 
@@ -60,16 +60,17 @@ fn steps_beside_panel(edit app: App, steps: [Step]) {
       ui.list("beside", steps.size, app.beside_cursor, at => { step_row(site.value, steps[at]) })
 
     if ui.is_pressed(:enter, help: "its loop") {
-      step = steps[app.beside_cursor]
-      found = site.strata.loop_along(step) else panic("each step of a contradiction is in a loop")
-      app.open_loop(found, step)
+      found = site.loop_along(steps[app.beside_cursor])
+        else panic("each step of a contradiction is in a loop")
+      app.open_loop(found)
     }
   })
 }
 
-fn loop_dialog(edit app: App, found: [Size], along: Step?) {
-  widgets.dialog("loop", "Loop through {app.site.number_of(found[0])}", () => {
-    step_list(app.site.value, found, room_for(found.size - 1), along)
+fn loop_dialog(edit app: App, found: Loop) {
+  (site, count) = (copy app.site, found.step_count())
+  widgets.dialog("loop", "Loop through {site.number_of(found.start())}", () => {
+    step_list(site.value, count, room_for(count), at => found.step_at(site.value, at))
     if ui.is_pressed(:escape, help: "close") or ui.is_pressed(:enter) { app.close_dialog() }
     ui.key_help()
   })

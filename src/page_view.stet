@@ -92,7 +92,7 @@ fn loop_line(site: Site, found: [Size], columns: Int) -> List<Run> {
     Run { text: "In a loop (l lists it): {site.number_of(found[0])}", style: warning },
   ]
   for at in reverse 0..found.size - 1 {
-    step = site.step_of(link_at(found, at))
+    step = site.step_at(found, at)
     words = if step is :above(_) { "above" } else { "same as" }
     text = " {words} {site.number_of(found[at])}"
     style = step_style(site, step)
@@ -162,7 +162,7 @@ fn evidence_panel(edit app: App, evidence: Evidence) {
       name = name_of(site.value, chain[at])
       if step == 0 {
         label(name)
-      } else if site.step_of(link_at(chain, at)) is :above(_) {
+      } else if site.step_at(chain, at) is :above(_) {
         record = site.records.contexts[chain[at]]
         numbered_row("lies above {record.number}", () => label(record.kind))
       } else {

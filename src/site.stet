@@ -1,5 +1,5 @@
 // An excavation's records, with all that follows from them.
-import ./chains { Link, connects, leads_by, leads_to }
+import ./chains { Link, connects, leads_by, leads_to, link_at }
 import ./dating { Dates, Evidence }
 import ./ranking
 import ./records { Number, Records, Source }
@@ -54,6 +54,34 @@ pub fn Site.step_of(self, link: Link) -> Step {
 
   is_pair = @records.same.has(link) or @records.same.has(link.reversed())
   if is_pair and not @records.relations.has(link) { :same(link) } else { :above(link) }
+}
+
+pub fn Site.step_at(self, chain: [Size], at: Size) -> Step { @step_of(link_at(chain, at)) }
+
+// A loop is one step, and the chain that leads back from there. It keeps that step, since a chain
+// can't tell a "same as" from a relation between the same two contexts, and each has its own loop.
+pub data Loop { first: Step, way_back: List<Size> }
+
+pub fn Loop.start(self) -> Size { @way_back[@way_back.size - 1] }
+
+pub fn Loop.step_count(self) -> Size { @way_back.size }
+
+pub fn Loop.step_at(self, site: Site, at: Size) -> Step {
+  if at == 0 { @first } else { site.step_at(@way_back, at - 1) }
+}
+
+// For a chain that returns to its start.
+pub fn Site.loop_of(self, chain: [Size]) -> Loop {
+  Loop { first: @step_at(chain, 0), way_back: chain[1..] }
+}
+
+// Returns a shortest loop that begins with this step, which a "same as" may take either way.
+pub fn Site.loop_along(self, step: Step) -> Loop? {
+  chain = try @strata.loop_along(step)
+  Loop {
+    first: if step is :same(_) { :same(link_at(chain, 0)) } else { step },
+    way_back: chain[1..],
+  }
 }
 
 pub fn Site.has_dates(self) -> Bool { not @dates.is_empty() }

@@ -1,17 +1,10 @@
 // The steps of a chain, as comparisons, loops and pages show them.
 part of view
 
-// Lists a chain's steps from the top down, each with the line that records it. A loop that
-// was found `along` a "same as" begins with it, even if a relation joins the same two contexts.
-fn step_list(site: Site, chain: [Size], height: ui.Length = :fill, along: Step? = none) {
-  ui.scroll_list("steps", chain.size - 1, height: height, row => {
-    at = chain.size - 2 - row
-    link = link_at(chain, at)
-    step_row(
-      site,
-      if at == 0 and along is some(:same(_)) { :same(link) } else { site.step_of(link) },
-    )
-  })
+// Lists steps from the top down, each with the line that records it. `step_at` counts from the
+// bottom, and is only asked for those in sight, since there may be 100,000.
+fn step_list(site: Site, count: Size, height: ui.Length, step_at: fn(Size) -> Step) {
+  ui.scroll_list("steps", count, height: height, row => step_row(site, step_at(count - 1 - row)))
 }
 
 fn step_row(site: Site, step: Step) {
@@ -31,6 +24,3 @@ fn step_row(site: Site, step: Step) {
 fn step_style(site: Site, step: Step) -> Style {
   if site.strata.is_disputed(step) { warning } else { Style {} }
 }
-
-// The link that leaves this position of a chain.
-fn link_at(chain: [Size], at: Size) -> Link { Link { from: chain[at], to: chain[at + 1] } }

@@ -6,12 +6,11 @@ import unicode
 import extra/term_ui as ui
 import extra/tui { Run, Style }
 import ./app { App, Direction, Purpose }
-import ./chains { Link }
 import ./dating { Evidence }
 import ./filter { Choice, Facet, Filter }
 import ./page { Page, Standing }
 import ./records { Source }
-import ./site { Site }
+import ./site { Loop, Site }
 import ./strata { Order, Step }
 import ./widgets { clipped_runs, clipped_text, label, numbered_row, whole_text }
 import ./years { Range }
@@ -46,7 +45,7 @@ pub fn show(edit app: App) {
   dialog = copy app.dialog else return
   match dialog.value {
     :menu(facet, choices) => filter_dialog(edit app, facet, choices)
-    :one_loop(found, along) => loop_dialog(edit app, found, along)
+    :one_loop(found) => loop_dialog(edit app, found)
     :number(purpose) => number_dialog(edit app, purpose)
     :comparison(first, second, order) => comparison_dialog(edit app, first, second, order)
     :record => record_overlay(edit app)
