@@ -9,6 +9,16 @@ pub data Problem { file: Text, line: Size, message: Text }
 // What's wrong with one row. The file and the line are added by `read_rows`.
 pub data BadRow { message: Text }
 
+// Why a line can't be split into a row.
+type Flaw = ditto_mark | not_csv(csv.ErrorKind)
+
+fn Flaw.message(self) -> Text {
+  match self {
+    :ditto_mark => "a quote on its own looks like a ditto mark, so write the value out"
+    :not_csv(kind) => "{kind.message()}"
+  }
+}
+
 pub type Row { pub readonly line: Size, names: [Text], cells: [Text] }
 
 // A spreadsheet doesn't show how words are spaced, so that mustn't tell two names apart.
@@ -48,8 +58,8 @@ pub fn read_rows(
   read: fn(Row) fails BadRow,
 ) {
   var rows = Splitter(text, separator_of(text, columns))
-  names = rows.headings() catch bad {
-    problems.push(Problem { file, line: rows.line, message: bad.message })
+  names = rows.headings() catch flaw {
+    problems.push(Problem { file, line: rows.line, message: flaw.message() })
     return
   }
 
@@ -60,10 +70,15 @@ pub fn read_rows(
   loop {
     {
       if not rows.next() { return }
-      if rows.reader.row.size != names.size { fail broken(:wrong_cell_count) }
+      if rows.reader.row.size != names.size { fail Flaw.not_csv(:wrong_cell_count) }
       read(Row { line: rows.line, names, cells: rows.reader.row })
-    } catch bad {
-      problems.push(Problem { file, line: rows.line, message: bad.message })
+    } catch failure {
+      message = match failure {
+        Flaw(flaw) => flaw.message()
+        BadRow(bad) => bad.message
+      }
+
+      problems.push(Problem { file, line: rows.line, message })
     }
   }
 }
@@ -87,7 +102,7 @@ const separators: List<csv.Separator> = [',', ';', '\t', '|']
 fn separator_of(text: Str, columns: Columns) -> csv.Separator {
   best = separators.max_by(separator => {
     var rows = Splitter(text, separator)
-    names = rows.headings() catch bad { return (0, bad.message == ditto_message) }
+    names = rows.headings() catch flaw { return (0, flaw is :ditto_mark) }
     (columns.required.count(column => names.has(column)), false)
   })
 
@@ -122,17 +137,15 @@ fn Splitter.next(edit self) -> Bool {
       :need_input => if @reader.is_mid_row() and has_ditto_mark(text, @separator) {
         _ = @reader.end()  // The next line starts a new row.
         @line = @lines_read
-        fail BadRow { message: ditto_message }
+        fail Flaw.ditto_mark
       }
-      :invalid(kind) => fail broken(kind)
+      :invalid(kind) => fail Flaw.not_csv(kind)
     }
   }
 
-  if @reader.end() is :invalid(kind) { fail broken(kind) }
+  if @reader.end() is :invalid(kind) { fail Flaw.not_csv(kind) }
   false
 }
-
-const ditto_message = "a quote on its own looks like a ditto mark, so write the value out"
 
 // For a line that ends inside a quoted cell. To CSV, a ditto mark opens a cell that takes in every
 // row as far as the next mark.
@@ -154,5 +167,3 @@ fn opening_quote(line: Str) -> Size? {
 fn Splitter.headings(edit self) -> List<Text> {
   if @next() { @reader.row.map(name => tidy(name).lower_ascii()) } else { [] }
 }
-
-fn broken(kind: csv.ErrorKind) -> BadRow { BadRow { message: "{kind.message()}" } }
