@@ -62,7 +62,8 @@ fn warnings(site: Site) {
     label("No \"same as\" was loaded from {records.same_file}.", style: caution)
   }
 
-  if not site.records.unread_headings.is_empty() {
+  // The dates may be under one of the headings that weren't read.
+  if not site.records.has_from_column and not site.records.unread_headings.is_empty() {
     unread = site.records.unread_headings.join(", ")
     message = "{records.contexts_file} has no \"from\" column. Not read: {unread}"
 

@@ -1,6 +1,6 @@
 // The excavation's records, and how they're read from its CSV files.
 import ./chains { Link }
-import ./sheet { BadRow, Columns, Problem, Row }
+import ./sheet { BadRow, Columns, Headings, Problem, Row }
 import ./years { Range, Year }
 
 // The number that the excavators gave a context. The code refers to a context by its position in
@@ -22,7 +22,8 @@ pub data Records {
   relations: Map<Link, Size>,  // from the lower context to the upper, with the line that says so
   finds: List<Find>,
   same: Map<Link, Size> = Map(),     // the pairs that are one deposit, as `pair_of` gives them
-  unread_headings: List<Text> = [],  // those of contexts.csv, but only if it has no "from"
+  unread_headings: List<Text> = [],  // of contexts.csv
+  has_from_column: Bool = false,     // in contexts.csv
 }
 
 // "Same as" has no direction, so a pair is always kept with its lower number first.
@@ -77,7 +78,7 @@ pub fn Records.read(files: Files) -> Records {
   }
 
   var problems = List<Problem>()
-  contexts = read_contexts(files.contexts, edit problems)
+  (contexts, headings) = read_contexts(files.contexts, edit problems)
 
   // The other files refer to the contexts, so each mistake so far would be echoed there.
   if not problems.is_empty() { fail Unreadable { problems } }
@@ -85,8 +86,14 @@ pub fn Records.read(files: Files) -> Records {
   finds = if files.finds is some(text) { read_finds(text, contexts, edit problems) } else { [] }
   same = if files.same is some(text) { read_same(text, contexts, edit problems) } else { Map() }
   if not problems.is_empty() { fail Unreadable { problems } }
-  unread_headings = sheet.unread_in_place_of("from", files.contexts, context_columns)
-  Records { contexts, relations, finds, same, unread_headings }
+  Records {
+    contexts,
+    relations,
+    finds,
+    same,
+    unread_headings: headings.unread(context_columns),
+    has_from_column: headings.has("from"),
+  }
 }
 
 pub spec fn are_in_order(contexts: [Context]) -> Bool {
@@ -110,11 +117,11 @@ const context_columns = Columns {
   optional: ["type", "from", "to", "description"],
 }
 
-fn read_contexts(text: Str, edit problems: List<Problem>) -> List<Context> {
-  claim are_in_order(result)
+fn read_contexts(text: Str, edit problems: List<Problem>) -> (List<Context>, Headings) {
+  claim are_in_order(result.0)
 
   var contexts = List<Context>(), lines = Map<Number, Size>()
-  sheet.read_rows(contexts_file, text, context_columns, edit problems, row => {
+  headings = sheet.read_rows(contexts_file, text, context_columns, edit problems, row => {
     invariant every context in contexts { lines.has(context.number) }
     invariant every i in 0..contexts.size {
       every j in 0..contexts.size { i == j or contexts[i].number != contexts[j].number }
@@ -135,7 +142,7 @@ fn read_contexts(text: Str, edit problems: List<Problem>) -> List<Context> {
     })
   })
 
-  contexts.sorted_by(context => context.number)
+  (contexts.sorted_by(context => context.number), headings)
 }
 
 // A relation that's recorded twice, as on the sheets of both its contexts, counts once.
@@ -144,7 +151,7 @@ fn read_relations(text: Str, contexts: [Context], edit problems: List<Problem>) 
 
   var relations = Map<Link, Size>()
   columns = Columns { required: ["upper", "lower"] }
-  sheet.read_rows(relations_file, text, columns, edit problems, row => {
+  _ = sheet.read_rows(relations_file, text, columns, edit problems, row => {
     link = relation_in(row, contexts)
     if not relations.has(link) { relations[link] = row.line }
   })
@@ -169,7 +176,7 @@ fn read_same(text: Str, contexts: [Context], edit problems: List<Problem>) -> Ma
 
   var same = Map<Link, Size>()
   columns = Columns { required: ["context", "same_as"] }
-  sheet.read_rows(same_file, text, columns, edit problems, row => {
+  _ = sheet.read_rows(same_file, text, columns, edit problems, row => {
     pair = pair_in(row, contexts)
     if not same.has(pair) { same[pair] = row.line }
   })
@@ -205,7 +212,7 @@ fn read_finds(text: Str, contexts: [Context], edit problems: List<Problem>) -> L
     optional: ["description"],
   }
 
-  sheet.read_rows(
+  _ = sheet.read_rows(
     finds_file,
     text,
     columns,

@@ -22,6 +22,12 @@ test "contexts are read by their column names, and sorted by number" {
   ]
 }
 
+test "the unread headings are kept as they're typed, whether or not there's a from" {
+  column = each("From", "to")
+  records = Records.read(only_contexts("context,Seen By,trench,,{column}\n"))
+  expect records.unread_headings == ["Seen By"] and records.has_from_column == (column == "From")
+}
+
 test "a spreadsheet's semicolons are accepted" {
   records = Records.read(only_contexts("context;trench;description\n1;A;ash, bone\n"))
   expect records.contexts[0].description == "ash, bone"

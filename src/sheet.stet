@@ -37,6 +37,19 @@ pub fn Row.required(self, column: Str) -> Text {
   cell
 }
 
+// A file's headings as they're typed, and the column's name that each is taken for.
+pub type Headings { typed: List<Text> = [], names: List<Text> = [] }
+
+pub fn Headings.has(self, column: Str) -> Bool { @names.has(column) }
+
+// Those that aren't blank and name none of these columns, as they're typed.
+pub fn Headings.unread(self, columns: Columns) -> List<Text> {
+  known = columns.required + columns.optional
+  @typed.filter(heading => not heading.is_empty() and not known.has(name_of(heading)))
+}
+
+fn name_of(heading: Str) -> Text { heading.lower_ascii() }
+
 // The columns that are read from a file. Any others are ignored.
 pub data Columns { required: List<Text>, optional: List<Text> = [] }
 
@@ -48,30 +61,30 @@ fn Columns.faults_in(self, names: [Text]) -> List<Text> {
     + repeated.map(column => "there's more than one column called \"{column}\"")
 }
 
-// Passes each row that isn't blank to `read`. It goes on after a bad row, so that a person can mend
-// them all in one sitting.
+// Passes each row that isn't blank to `read`, and returns the headings. It goes on after a bad row,
+// so that a person can mend them all in one sitting.
 pub fn read_rows(
   file: Str,
   text: Str,
   columns: Columns,
   edit problems: List<Problem>,
   read: fn(Row) fails BadRow,
-) {
+) -> Headings {
   var rows = Splitter(text, separator_of(text, columns))
-  names = rows.headings() catch flaw {
+  headings = rows.headings() catch flaw {
     problems.push(Problem { file, line: rows.line, message: flaw.message() })
-    return
+    return Headings {}
   }
 
-  faults = columns.faults_in(names)
+  faults = columns.faults_in(headings.names)
   for message in faults { problems.push(Problem { file, line: rows.line, message }) }
-  if not faults.is_empty() { return }
+  if not faults.is_empty() { return headings }
 
   loop {
     {
-      if not rows.next() { return }
-      if rows.reader.row.size != names.size { fail Flaw.not_csv(:wrong_cell_count) }
-      read(Row { line: rows.line, names, cells: rows.reader.row })
+      if not rows.next() { return headings }
+      if rows.reader.row.size != headings.names.size { fail Flaw.not_csv(:wrong_cell_count) }
+      read(Row { line: rows.line, names: headings.names, cells: rows.reader.row })
     } catch failure {
       message = match failure {
         Flaw(flaw) => flaw.message()
@@ -83,18 +96,6 @@ pub fn read_rows(
   }
 }
 
-// If a file has no column of this name, returns the headings that aren't read, as they're typed,
-// since it may be under one of them. The file has to be one that `read_rows` accepts.
-pub fn unread_in_place_of(column: Str, text: Str, columns: Columns) -> List<Text> {
-  var rows = Splitter(text, separator_of(text, columns))
-  names = rows.headings() catch _ { panic("the file was accepted") }
-  if names.has(column) { return [] }
-  known = columns.required + columns.optional
-  rows.reader.row
-    .map(cell => tidy(cell))
-    .filter(heading => not heading.is_empty() and not known.has(heading.lower_ascii()))
-}
-
 const separators: List<csv.Separator> = [',', ';', '\t', '|']
 
 // The headings alone decide, since a guess from the rows is upset by what's in them. If they can't
@@ -102,8 +103,8 @@ const separators: List<csv.Separator> = [',', ';', '\t', '|']
 fn separator_of(text: Str, columns: Columns) -> csv.Separator {
   best = separators.max_by(separator => {
     var rows = Splitter(text, separator)
-    names = rows.headings() catch flaw { return (0, flaw is :ditto_mark) }
-    (columns.required.count(column => names.has(column)), false)
+    headings = rows.headings() catch flaw { return (0, flaw is :ditto_mark) }
+    (columns.required.count(column => headings.has(column)), false)
   })
 
   best else panic("there are separators")
@@ -164,6 +165,8 @@ fn opening_quote(line: Str) -> Size? {
 }
 
 // Reads the first row. An empty file has no headings.
-fn Splitter.headings(edit self) -> List<Text> {
-  if @next() { @reader.row.map(name => tidy(name).lower_ascii()) } else { [] }
+fn Splitter.headings(edit self) -> Headings {
+  if not @next() { return Headings {} }
+  typed = @reader.row.map(cell => tidy(cell))
+  Headings { names: typed.map(heading => name_of(heading)), typed }
 }

@@ -58,7 +58,7 @@ test "a file is refused if it has a ditto mark, and otherwise read as it was typ
   lines = ["a,b,c,end"] + rows.map(row => row.map(cell => Text(cell.text)).join(",") + ",x")
   var problems = List<Problem>(), arrived = List<List<Text>>()
   text = lines.join("\n").replace(",", separator)
-  read_rows("", text, Columns { required: ["a", "b", "c"] }, edit problems, row => {
+  _ = read_rows("", text, Columns { required: ["a", "b", "c"] }, edit problems, row => {
     arrived.push(["a", "b", "c"].map(column => row.optional(column).replace(separator, ",")))
   })
 
