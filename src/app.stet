@@ -122,10 +122,11 @@ fn App.show_page(edit self, context: Size) {
   @page = Frozen.of(opened)
 }
 
-pub table Direction | standing: Standing | after_none: Str  | after_several: Str {
-  up                | :directly_later    | "lie above"      | "lie directly above"
-  down              | :directly_earlier  | "lie below"      | "lie directly below"
-  across            | :same              | "be the same as" | "are the same as"
+// Where `u`, `d` and `s` lead, with all the words in which their notices differ.
+pub table Direction | standing: Standing | place: Str    | verb: Str | plural_verb: Str | age: Str? {
+  up                | :directly_later    | "above"       | "lie"     | "lie directly"   | "later"
+  down              | :directly_earlier  | "below"       | "lie"     | "lie directly"   | "earlier"
+  across            | :same              | "the same as" | "be"      | "are"            | none
 }
 
 // Opens the context that's directly later, directly earlier or the same. If there are several, the
@@ -140,8 +141,8 @@ pub fn App.walk(edit self, direction: Direction) {
     else => {
       nearest = if direction is :up { choices[choices.size - 1] } else { choices[0] }
       @cursor = current.rows.find(nearest) else panic("it's one of the rows")
-      @notice =
-        "{choices.size} contexts {direction.after_several} {number}. Choose one and press Enter."
+      @notice = "{choices.size} contexts {direction.plural_verb} {direction.place} {number}. "
+        + "Choose one and press Enter."
     }
   }
 }
@@ -157,12 +158,11 @@ fn why_no_step(site: Site, shown: Page, direction: Direction) -> Text {
     == (direction is :down and page.is_bottom(site, shown.context))
 
   number = site.number_of(shown.context)
-  match direction {
-    :up if shown.later_count > 0 =>
-      way_through_deposit("above {number}", shown.later_count, "later")
-    :down if shown.earlier_count > 0 =>
-      way_through_deposit("below {number}", shown.earlier_count, "earlier")
-    else => "Nothing is known to {direction.after_none} {number}."
+  count = if direction is :up { shown.later_count } else { shown.earlier_count }
+  if direction.age is some(age) and count > 0 {
+    way_through_deposit("{direction.place} {number}", count, age)
+  } else {
+    "Nothing is known to {direction.verb} {direction.place} {number}."
   }
 }
 
