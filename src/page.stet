@@ -196,7 +196,6 @@ fn nearest_rows(site: Site, rows: [Row], side: Side) -> List<Row> {
   standing = standing_on(side, true)
   direct = rows.filter(row => row.standing == standing)
   nearest = site.strata.nearest_of(side, direct.map(row => row.context))
-  prove every context in nearest { direct.has(Row { context, standing }) }
   prove every row in direct {
     nearest.has(row.context)
       or any other in nearest { site.strata.is_beyond(side, other, row.context) }

@@ -142,7 +142,6 @@ proof fn links_lead_toward(strata: Strata, side: Side, near: Size, far: Size) {
   claim leads_to(strata.links_toward(side).all, near, far) == strata.leads_toward(side, near, far)
 
   chains.leads_back(strata.trusted.all, strata.trusted_downward.all, far, near)
-  chains.leads_back(strata.trusted_downward.all, strata.trusted.all, near, far)
 }
 
 // What a comparison needs to know before it looks for any chain.
