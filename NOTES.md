@@ -25,10 +25,10 @@ README.md explains the words "step", "chain", "deposit", "loop", "trusted" and "
    than the other.
 9. I'm told that nothing is known to lie below a context only when no context must be earlier than
    it, and that nothing is known to lie above it only when none must be later.
-10. Unless `a` is on, `d` never offers me a context that must be earlier than another of its choices,
-    and `u` never offers one that must be later than another. A disputed step never leaves a row out
-    of a page, even as a "? above" or "? below" row. Leaving a row out changes no date, count of
-    later or earlier contexts, or comparison.
+10. Unless `a` is on, `d` never offers me a context that must be earlier than another of its
+    choices, and `u` never offers one that must be later than another. A disputed step never leaves
+    a row out of a page, even as a "? above" or "? below" row. Leaving a row out changes no date,
+    count of later or earlier contexts, or comparison.
 11. The list warns me exactly when no "same as" was loaded, and exactly when contexts.csv has an
     unread column and no `from`. Neither stops the records from loading.
 12. From 40 by 12 up, I can always see a comparison's whole verdict, and the row that Enter will
@@ -41,6 +41,7 @@ README.md explains the words "step", "chain", "deposit", "loop", "trusted" and "
 - A find's label, its kind and a context's trench can't be blank. Labels needn't be unique.
 - A year needs its era. There's no year 0, BP isn't accepted, and a range can't run backward.
 - A relation or a "same as" that's recorded twice counts once, and is shown with its first line.
+  A "same as" that names one context twice is refused.
 - In a cell or a heading, any run of white space, such as a line break or a no-break space, is read
   as one space. Zero-width characters are kept, since some scripts need them.
 - The separator is whichever of comma, semicolon, tab and bar gives the required headings. Blank
@@ -54,15 +55,24 @@ README.md explains the words "step", "chain", "deposit", "loop", "trusted" and "
 
 **The list**
 - Trenches and kinds of find that differ only in case are the same. The filter by kind of find keeps
-  the contexts that hold such a find themselves, and a range isn't a find.
+  the contexts that hold such a find themselves.
 - The warning that no finds were loaded adds that nothing is dated only if no context has a `from`.
 - The unread headings are named in file order and in their own case, even if repeated. That warning
   may take two rows, and is cut after those. A zero-width character isn't drawn, so "from"
   itself may seem to be among them.
 
 **Pages**
+- A find or a range dates its whole deposit, but belongs to its own context's page alone. A range is
+  in no list, count or filter of finds.
+- The counts of later and earlier contexts, and `a`, take in all that any trusted chain orders. So
+  where a trench stops at a street, `d` stays on the page, says how many contexts must be earlier,
+  and points to `s`. `u` does likewise.
+- Only a context's own relations are thinned, so one that has just one below it keeps it. The chain
+  that leaves a row out may take a "same as", but two contexts of one deposit don't leave each other
+  out. The disputed rows are always listed, and chains of evidence and loops still use every
+  relation.
 - A page lists "= same" and then "? same" just under its own row. "? same" is only for a context
-  that one row of same.csv pairs with this one, and the whole record doesn't name it.
+  that one row of same.csv pairs with this one, and the whole record names only the "= same".
 - Where the way forks, `u`, `d` and `s` move the cursor to the choices. They don't follow a disputed
   step, though Enter opens one. The count in their message has no commas, like the page's own.
 - A page shows its context's range, even half of one, whether or not that sets the date. A `to` that
@@ -73,13 +83,13 @@ README.md explains the words "step", "chain", "deposit", "loop", "trusted" and "
   may be the one that's cited.
 
 **Contradictions**
-- A context that's recorded above itself is a loop.
+- A context that's recorded above itself is a loop, and a loop may take one "same as" both ways.
 - Two contexts in one contradiction are each said to be above the other, unless trusted steps order
-  them. That goes for the two of a disputed "same as" too.
+  them. That goes for the two of a disputed "same as" too. Any other order that needs a disputed
+  step is said to be in doubt.
 - If two contexts are recorded both as the same and as one above the other, a chain that could take
   either step takes the "lies above".
-- Loops that share contexts are one contradiction, shown by a shortest loop through its
-  lowest-numbered context. Its other steps, trusted or not, are listed under that.
+- A contradiction is shown by a shortest loop through its lowest-numbered context.
 - The line that gives a page's loop shortens its steps to "above" and "same as", with no file.
 - `l` on a page that isn't in a loop leaves the pages, so `b` doesn't come back to it.
 
