@@ -37,8 +37,8 @@ street, `l` to see a mistake in the records of trench C, and `q` to quit.
 | `g`, `q` | Go to a context by its number, or quit. |
 
 ## Write your own records
-Put these CSV files in a folder, in UTF-8 and each with a row of headings, and run `tmp/main
-FOLDER`. Other columns are ignored. The program can read only that folder, and can change no file.
+Put these CSV files in a folder, in UTF-8 and each with a row of headings. Other columns are
+ignored. Then run `tmp/main FOLDER`, which can read only that folder, and can change no file.
 
 | File | Columns | Optional columns |
 |-|-|-|
