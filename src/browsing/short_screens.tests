@@ -111,8 +111,9 @@ test "on any screen, Enter chooses the row of the list or a menu that's seen und
     for at in 0..count { sample = sample.find(1, "K{at}", "F") }
   }
 
+  files = sample.files()
   for moves_made in 0..=moves.size {
-    var browser = Browser(sample.files(), window.size())
+    var browser = Browser(files, window.size())
     _ = browser.press(opening)
     for at, (key, resized) in moves[..moves_made] {
       _ = browser.press(moving_keys[key % moving_keys.size])
